@@ -1,0 +1,113 @@
+// Text is compared by its words, so that a copy is still a copy after a mail program has wrapped it
+// again, put > before its lines or changed its quotation marks.
+import unicode
+
+// The positions from `start` up to, but not including, `end`.
+pub data Span { start: Size, end: Size } where start <= end
+
+pub fn Span.size(self) -> Size { @end - @start }
+
+// What a character does to the word that it's in or beside.
+type CharKind = separates | joins | stands_alone | invisible
+
+fn kind_of(c: Char) -> CharKind {
+  if c is 'a'..='z' | 'A'..='Z' | '0'..='9' { return :joins }
+  if Int(c) < 0x80 { return :separates }
+  if unicode.is_default_ignorable(c) { return :invisible }
+  if is_in_unspaced_script(c) { return :stands_alone }
+
+  match unicode.category(c).label[0] {
+    'L' | 'M' | 'N' => :joins
+    'S' => :stands_alone  // An emoji can be a whole answer.
+    else => :separates
+  }
+}
+
+// These scripts put no spaces between words, so each character counts as one.
+fn is_in_unspaced_script(c: Char) -> Bool {
+  unicode.script(c) is :han | :hiragana | :katakana | :thai | :lao | :khmer | :myanmar
+}
+
+// Returns the bytes that each word takes up, in order.
+pub fn split(text: Str) -> List<Span> {
+  var spans = List<Span>(), is_in_word = false
+  for (start, c) in unicode.char_indices(text) {
+    end = start + c.utf8_size()
+    match kind_of(c) {
+      :invisible => {}
+      :separates => is_in_word = false
+      :stands_alone => {
+        spans.push(Span { start, end })
+        is_in_word = false
+      }
+      :joins => {
+        if is_in_word { spans[spans.size - 1].end = end } else { spans.push(Span { start, end }) }
+        is_in_word = true
+      }
+    }
+  }
+
+  spans
+}
+
+// Returns the word without its case, its invisible characters and its ligatures.
+fn plain_spelling(word: Str) -> Text {
+  if word.is_ascii() { return word.lower_ascii() }
+
+  var visible = ""
+  for c in word.chars {
+    if not unicode.is_default_ignorable(c) { visible.push_char(c) }
+  }
+
+  unicode.fold_full(unicode.nfkc(visible))
+}
+
+// Two words are the same if they have the same key.
+pub type WordKey = u32
+
+// The key of something that has no words. No word has it.
+pub const no_word: WordKey = 0
+
+// Numbers the different words in a case.
+pub type Vocabulary { keys: Map<Text, WordKey> }
+
+pub fn Vocabulary.new() -> Vocabulary { Vocabulary { keys: Map() } }
+
+pub fn Vocabulary.keys_of(edit self, text: Str) -> List<WordKey> {
+  split(text).map(span => {
+    unused_key = WordKey(@keys.size + 1)
+    @keys.get_or_insert(plain_spelling(text[span.start..span.end]), unused_key)
+  })
+}
+
+// Returns each place where `phrase` occurs in `text`. Places may overlap.
+//
+// This is the Knuth-Morris-Pratt search. A plain one takes quadratic time on text that repeats
+// itself, as a spreadsheet's does.
+pub fn find_all(text: [WordKey], phrase: [WordKey]) -> List<Span> {
+  require not phrase.is_empty()
+
+  // fallbacks[i] is the size of the longest proper prefix that phrase[..=i] ends with.
+  var fallbacks = List<Size>.filled(phrase.size, 0)
+  for at in 1..phrase.size {
+    fallbacks[at] = extend_match(phrase, fallbacks, fallbacks[at - 1], phrase[at])
+  }
+
+  var found = List<Span>(), matched: Size = 0
+  for at, key in text {
+    matched = extend_match(phrase, fallbacks, matched, key)
+    if matched == phrase.size {
+      found.push(Span { start: at + 1 - phrase.size, end: at + 1 })
+      matched = fallbacks[matched - 1]
+    }
+  }
+
+  found
+}
+
+// Returns how much of the phrase has matched once `key` follows its first `matched` words.
+fn extend_match(phrase: [WordKey], fallbacks: [Size], matched: Size, key: WordKey) -> Size {
+  var size = matched
+  while size > 0 and phrase[size] != key { size = fallbacks[size - 1] }
+  if phrase[size] == key { size + 1 } else { 0 }
+}

@@ -1,0 +1,43 @@
+fn words_in(text: Str) -> List<Text> { split(text).map(span => copy text[span.start..span.end]) }
+
+fn read_alike(first: Str, second: Str) -> Bool {
+  var vocabulary = Vocabulary.new()
+  vocabulary.keys_of(first) == vocabulary.keys_of(second)
+}
+
+test "text is split at spaces and punctuation" {
+  expect words_in("> Don't pay $5,000.") == ["Don", "t", "pay", "5", "000"]
+  expect words_in(" -- ?").is_empty()
+}
+
+test "an emoji is a word, and so is each character of a script without spaces" {
+  expect words_in("ok👍") == ["ok", "👍"]
+  expect words_in("不要签署, José") == ["不", "要", "签", "署", "José"]
+}
+
+test "what mail programs do to a text leaves its words the same" {
+  expect read_alike("Don't sign the final offer.", "> DON’T sign\r\n> the\u{a0}ﬁnal of\u{ad}fer")
+  expect read_alike("Jos\u{e9} Straße", "jose\u{301} STRASSE")
+  expect not read_alike("Do sign", "Do not sign")
+}
+
+test "words are in order, and never cut a character" (text: Text) {
+  var end = 0
+  for span in split(text) {
+    expect end <= span.start < span.end and text.slice(span.start, span.end) is not none
+    end = span.end
+  }
+}
+
+test "the search finds what a plain one does" (text: List<Bool>, first: Bool, rest: List<Bool>) {
+  keys = text.map(bit => WordKey(if bit { 1 } else { 2 }))
+  phrase = ([first] + rest.first_items(5)).map(bit => WordKey(if bit { 1 } else { 2 }))
+
+  var expected = List<Span>()
+  for start in 0..=keys.size - phrase.size {
+    end = start + phrase.size
+    if keys[start..end] == phrase { expected.push(Span { start, end }) }
+  }
+
+  expect find_all(keys, phrase) == expected
+}
