@@ -1,0 +1,58 @@
+// What the firm's team supplies for one case. Build a CaseFile yourself, or read one from JSON.
+import json { Json }
+import time { Date }
+import ./roles { Standing }
+
+pub data CaseFile { rules: Rules, people: List<Person>, messages: List<Message> }
+
+pub data Rules {
+  // What each role counts as. This is where a case says whether in-house lawyers are counsel, or
+  // which employees are the client.
+  roles: Map<Text, Standing>,
+}
+
+pub data Person { id: Text, name: Text, roles: List<Role> = [] }
+
+// Both days are included.
+pub data Role { role: Text, from: Date, until: Date? = none }
+
+// `from`, `to`, `cc` and `bcc` hold people's ids.
+pub data Message {
+  id: Text,
+  date: Date,
+  from: Text,
+  to: List<Text> = [],
+  cc: List<Text> = [],
+  bcc: List<Text> = [],
+  subject: Text = "",
+  body: Text,
+  attachments: List<Attachment> = [],
+}
+
+// `text` is what could be extracted from the file, which for a scan may be nothing.
+pub data Attachment { id: Text, name: Text, text: Text = "" }
+
+pub CaseFile is Json
+
+// An unknown field is refused, because a misspelled `bcc` would hide an outsider.
+pub fn parse(source: [u8]) -> CaseFile { json.decode_strict<CaseFile>(source) }
+
+// A mistake in a case file. No message quotes a document's text.
+pub type Problem =
+  | repeated_person(person: Text)
+  | repeated_document(document: Text)
+  | unknown_role(person: Text, role: Text)
+  | role_ends_before_it_starts(person: Text, role: Text)
+  | unknown_person(message: Text, person: Text)
+
+pub Problem is Shown {
+  fn text(self) -> LogLine {
+    match self {
+      :repeated_person(person) => "two people have the id {person}"
+      :repeated_document(document) => "two documents have the id {document}"
+      :unknown_role(person, role) => "{person} has the role {role}, which isn't in the rules"
+      :role_ends_before_it_starts(person, role) => "{person}'s role {role} ends before it starts"
+      :unknown_person(message, person) => "{message} names {person}, who isn't among the people"
+    }
+  }
+}

@@ -1,0 +1,53 @@
+// A case's documents, with all their words in one row. From here on, a word is known by its
+// position in that row.
+import ./case_file { CaseFile, Problem }
+import ./headers { Directory, Header }
+import ./words { Span, Vocabulary, WordKey, no_word }
+
+// A message or an attachment. Its title is its subject or its file name.
+pub data Document { header: Header, title: Str, body: Str, title_words: Span, body_words: Span }
+
+pub fn Document.words(self) -> Span { Span { start: @title_words.start, end: @body_words.end } }
+
+pub type Corpus {
+  pub readonly documents: List<Document> = [],
+  pub readonly keys: List<WordKey> = [],
+  positions: Map<Text, Size> = Map(),
+  vocabulary: Vocabulary = Vocabulary.new(),
+}
+
+// The documents stay in the file's order, with each message followed by its attachments.
+pub fn Corpus.of(file: CaseFile) -> Corpus {
+  directory = Directory.of(file)
+  var corpus = Corpus {}
+  for message in file.messages {
+    header = directory.header_of(message)
+    corpus.add(header, message.subject, message.body)
+    for attachment in message.attachments {
+      attached = Header { ..header, id: attachment.id, attached_to: message.id }
+      corpus.add(attached, attachment.name, attachment.text)
+    }
+  }
+
+  corpus
+}
+
+fn Corpus.add(edit self, take header: Header, take title: Str, take body: Str) {
+  if @positions.has(header.id) { fail Problem.repeated_document(header.id) }
+  @positions[header.id] = @documents.size
+
+  title_words = @append(@vocabulary.keys_of(title))
+
+  // A body with no words, such as a scan, gets a placeholder, so that it can be tagged and quoted.
+  body_keys = @vocabulary.keys_of(body)
+  body_words = @append(if body_keys.is_empty() { [no_word] } else { body_keys })
+  @documents.push(Document { header, title, body, title_words, body_words })
+}
+
+fn Corpus.append(edit self, keys: [WordKey]) -> Span {
+  start = @keys.size
+  @keys.extend(keys)
+  Span { start, end: @keys.size }
+}
+
+pub fn Corpus.keys_in(self, span: Span) -> [WordKey] { @keys[span.start..span.end] }

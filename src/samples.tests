@@ -1,0 +1,45 @@
+// A small cast, and short ways to write their mail, for the other tests.
+import time { Date }
+import ./case_file { CaseFile, Message, Person, Role, Rules }
+
+pub fn day(text: Str) -> Date { Date.parse(text) else panic("a test's date is valid") }
+
+fn role(name: Str, from: Str, until: Str? = none) -> Role {
+  Role { role: name, from: day(from), until: until.map(text => day(text)) }
+}
+
+// Gil is a manager until the end of June 2025, and then the company's lawyer. Dan leaves then.
+fn cast() -> List<Person> {
+  [
+    Person { id: "lee", name: "Lee Chen", roles: [role("solicitor", "2020-01-01")] },
+    Person { id: "pat", name: "Pat Diaz", roles: [role("paralegal", "2020-01-01")] },
+    Person { id: "ann", name: "Ann Roy", roles: [role("manager", "2020-01-01")] },
+    Person { id: "bob", name: "Bob Ito", roles: [role("manager", "2020-01-01")] },
+    Person { id: "dan", name: "Dan Fox", roles: [role("manager", "2020-01-01", "2025-06-30")] },
+    Person {
+      id: "gil",
+      name: "Gil Moss",
+      roles: [role("manager", "2020-01-01", "2025-06-30"), role("in-house", "2025-07-01")],
+    },
+    Person { id: "sam", name: "Sam Vale" },
+  ]
+}
+
+pub fn case_of(messages: [Message]) -> CaseFile {
+  rules = Rules {
+    roles: Map.of_pairs([
+      ("solicitor", :counsel),
+      ("in-house", :counsel),
+      ("manager", :client),
+      ("paralegal", :confidant),
+    ]),
+  }
+
+  CaseFile { rules, people: cast(), messages: copy messages }
+}
+
+pub fn mail(id: Str, from: Str, to: Str, body: Str) -> Message {
+  Message { id, date: day("2025-03-01"), from, to: [to], body }
+}
+
+pub fn on(date: Str, message: Message) -> Message { Message { ..message, date: day(date) } }
