@@ -9,7 +9,12 @@ pub data Rules {
   // What each role counts as. This is where a case says whether in-house lawyers are counsel, or
   // which employees are the client.
   roles: Map<Text, Standing>,
+  // What becomes of text that's tagged as advice, or a request for it, when no counsel is on the
+  // message. It may be a lawyer's advice that someone is passing on.
+  advice_without_counsel: WithoutCounsel = :review,
 }
+
+pub type WithoutCounsel = review | produce
 
 pub data Person { id: Text, name: Text, roles: List<Role> = [] }
 
@@ -26,11 +31,17 @@ pub data Message {
   bcc: List<Text> = [],
   subject: Text = "",
   body: Text,
+  tags: List<Tag> = [],
   attachments: List<Attachment> = [],
 }
 
 // `text` is what could be extracted from the file, which for a scan may be nothing.
-pub data Attachment { id: Text, name: Text, text: Text = "" }
+pub data Attachment { id: Text, name: Text, text: Text = "", tags: List<Tag> = [] }
+
+// A reviewer's view of a document, or of each place where `passage` occurs in it.
+pub data Tag { purpose: Purpose, passage: Text? = none }
+
+pub type Purpose = legal_advice | advice_request | business | personal | unsure
 
 pub CaseFile is Json
 
