@@ -55,6 +55,7 @@ pub type Problem =
   | unknown_role(person: Text, role: Text)
   | role_ends_before_it_starts(person: Text, role: Text)
   | unknown_person(message: Text, person: Text)
+  | tag_not_found(document: Text, tag_number: Int)
 
 pub Problem is Shown {
   fn text(self) -> LogLine {
@@ -64,6 +65,7 @@ pub Problem is Shown {
       :unknown_role(person, role) => "{person} has the role {role}, which isn't in the rules"
       :role_ends_before_it_starts(person, role) => "{person}'s role {role} ends before it starts"
       :unknown_person(message, person) => "{message} names {person}, who isn't among the people"
+      :tag_not_found(document, number) => "{document} doesn't have the passage of its tag {number}"
     }
   }
 }

@@ -1,13 +1,25 @@
 // A case's documents, with all their words in one row. From here on, a word is known by its
 // position in that row.
-import ./case_file { CaseFile, Problem }
+import ./case_file { CaseFile, Problem, Tag }
 import ./headers { Directory, Header }
-import ./words { Span, Vocabulary, WordKey, no_word }
+import ./words { Span, Vocabulary, WordKey, find_all, no_word }
 
 // A message or an attachment. Its title is its subject or its file name.
-pub data Document { header: Header, title: Str, body: Str, title_words: Span, body_words: Span }
+pub data Document {
+  header: Header,
+  title: Str,
+  body: Str,
+  tags: [Tag],
+  title_words: Span,
+  body_words: Span,
+}
 
 pub fn Document.words(self) -> Span { Span { start: @title_words.start, end: @body_words.end } }
+
+// Counts a span of this document's words from the first of them.
+pub fn Document.local(self, span: Span) -> Span {
+  Span { start: span.start - @title_words.start, end: span.end - @title_words.start }
+}
 
 pub type Corpus {
   pub readonly documents: List<Document> = [],
@@ -22,17 +34,17 @@ pub fn Corpus.of(file: CaseFile) -> Corpus {
   var corpus = Corpus {}
   for message in file.messages {
     header = directory.header_of(message)
-    corpus.add(header, message.subject, message.body)
+    corpus.add(header, message.subject, message.body, message.tags)
     for attachment in message.attachments {
       attached = Header { ..header, id: attachment.id, attached_to: message.id }
-      corpus.add(attached, attachment.name, attachment.text)
+      corpus.add(attached, attachment.name, attachment.text, attachment.tags)
     }
   }
 
   corpus
 }
 
-fn Corpus.add(edit self, take header: Header, take title: Str, take body: Str) {
+fn Corpus.add(edit self, take header: Header, take title: Str, take body: Str, take tags: [Tag]) {
   if @positions.has(header.id) { fail Problem.repeated_document(header.id) }
   @positions[header.id] = @documents.size
 
@@ -41,7 +53,7 @@ fn Corpus.add(edit self, take header: Header, take title: Str, take body: Str) {
   // A body with no words, such as a scan, gets a placeholder, so that it can be tagged and quoted.
   body_keys = @vocabulary.keys_of(body)
   body_words = @append(if body_keys.is_empty() { [no_word] } else { body_keys })
-  @documents.push(Document { header, title, body, title_words, body_words })
+  @documents.push(Document { header, title, body, tags, title_words, body_words })
 }
 
 fn Corpus.append(edit self, keys: [WordKey]) -> Span {
@@ -51,3 +63,16 @@ fn Corpus.append(edit self, keys: [WordKey]) -> Span {
 }
 
 pub fn Corpus.keys_in(self, span: Span) -> [WordKey] { @keys[span.start..span.end] }
+
+// Returns each place in the document's title or body that has the words of `passage`.
+pub fn Corpus.find_passage(self, document: Document, passage: Str) -> List<Span> {
+  phrase = @vocabulary.known_keys_of(passage) else return []
+  if phrase.is_empty() { return [] }
+  @find_phrase(document, phrase)
+}
+
+pub fn Corpus.find_phrase(self, document: Document, phrase: [WordKey]) -> List<Span> {
+  [document.title_words, document.body_words].flat_map(part => {
+    find_all(@keys_in(part), phrase).map(place => place.shifted(part.start))
+  })
+}

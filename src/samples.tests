@@ -1,6 +1,6 @@
 // A small cast, and short ways to write their mail, for the other tests.
 import time { Date }
-import ./case_file { CaseFile, Message, Person, Role, Rules }
+import ./case_file { CaseFile, Message, Person, Purpose, Role, Rules, Tag }
 
 pub fn day(text: Str) -> Date { Date.parse(text) else panic("a test's date is valid") }
 
@@ -38,8 +38,13 @@ pub fn case_of(messages: [Message]) -> CaseFile {
   CaseFile { rules, people: cast(), messages: copy messages }
 }
 
-pub fn mail(id: Str, from: Str, to: Str, body: Str) -> Message {
-  Message { id, date: day("2025-03-01"), from, to: [to], body }
+pub fn mail(id: Str, from: Str, to: Str, body: Str, purpose: Purpose? = :business) -> Message {
+  tags: List<Tag> = if purpose is some(given) { [Tag { purpose: given }] } else { [] }
+  Message { id, date: day("2025-03-01"), from, to: [to], body, tags }
+}
+
+pub fn with_tag(message: Message, purpose: Purpose, passage: Str) -> Message {
+  Message { ..message, tags: message.tags + [Tag { purpose, passage }] }
 }
 
 pub fn on(date: Str, message: Message) -> Message { Message { ..message, date: day(date) } }

@@ -7,6 +7,10 @@ pub data Span { start: Size, end: Size } where start <= end
 
 pub fn Span.size(self) -> Size { @end - @start }
 
+pub fn Span.shifted(self, offset: Size) -> Span {
+  Span { start: @start + offset, end: @end + offset }
+}
+
 // What a character does to the word that it's in or beside.
 type CharKind = separates | joins | stands_alone | invisible
 
@@ -78,6 +82,16 @@ pub fn Vocabulary.keys_of(edit self, text: Str) -> List<WordKey> {
     unused_key = WordKey(@keys.size + 1)
     @keys.get_or_insert(plain_spelling(text[span.start..span.end]), unused_key)
   })
+}
+
+// Returns none if the text has a word that the vocabulary doesn't.
+pub fn Vocabulary.known_keys_of(self, text: Str) -> List<WordKey>? {
+  var keys = List<WordKey>()
+  for span in split(text) {
+    keys.push(try @keys.get(plain_spelling(text[span.start..span.end])))
+  }
+
+  keys
 }
 
 // Returns each place where `phrase` occurs in `text`. Places may overlap.

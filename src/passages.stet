@@ -1,0 +1,75 @@
+// Finds the passages that are protected, or may be, in their own right. Copies come later.
+import ./case_file { Problem, Rules }
+import ./corpus { Corpus, Document }
+import ./verdicts { Purposes, Setting, Verdict }
+import ./words { Span, no_word }
+
+// A run of words in one document, whose verdict isn't :open.
+pub data Passage { document: Size, words: Span, verdict: Verdict }
+
+pub fn find_passages(corpus: Corpus, rules: Rules) -> List<Passage> {
+  var passages = List<Passage>()
+  for index, document in corpus.documents {
+    verdicts = judge_words(corpus, document, rules)
+    for part in [document.title_words, document.body_words] {
+      local = document.local(part)
+      var start = part.start
+      for run in verdicts[local.start..local.end].chunks_by(verdict => verdict) {
+        words = Span { start, end: start + run.size }
+        if run[0] != :open {
+          passages.push(Passage { document: index, words, verdict: run[0] })
+        }
+
+        start = words.end
+      }
+    }
+  }
+
+  passages
+}
+
+// Returns a verdict for each of the document's words. Tags on a passage come before those on the
+// whole document.
+fn judge_words(corpus: Corpus, document: Document, rules: Rules) -> List<Verdict> {
+  setting = Setting.of(document.header.audience, rules.advice_without_counsel)
+  overall = setting.judge(overall_purposes(document))
+  is_in_scope = overall_scope(corpus, document)
+  specific = passage_purposes(corpus, document)
+
+  List.filled_by(specific.size, at => {
+    if not specific[at].is_empty() { return setting.judge(specific[at]) }
+    if is_in_scope[at] { overall } else { :open }
+  })
+}
+
+fn overall_purposes(document: Document) -> Purposes {
+  var overall = Purposes {}, of_passages = Purposes {}
+  for tag in document.tags {
+    if tag.passage is none { overall.add(tag.purpose) } else { of_passages.add(tag.purpose) }
+  }
+
+  // To pick out the advice says that the rest isn't. To pick out some business says no such thing.
+  if overall.is_empty() and of_passages.is_legal() { overall.add(:business) }
+  overall
+}
+
+// Returns, for each of the document's words, whether a tag on the whole document speaks of it.
+fn overall_scope(corpus: Corpus, document: Document) -> List<Bool> {
+  is_blank = corpus.keys[document.body_words.start] == no_word
+  List.filled(document.title_words.size(), is_blank) + List.filled(document.body_words.size(), true)
+}
+
+// Returns, for each of the document's words, what the tags on its passages say.
+fn passage_purposes(corpus: Corpus, document: Document) -> List<Purposes> {
+  var purposes = List.filled(document.words().size(), Purposes {})
+  for index, tag in document.tags {
+    passage = tag.passage else continue
+    places = corpus.find_passage(document, passage)
+    if places.is_empty() { fail Problem.tag_not_found(document.header.id, index + 1) }
+    for place in places.map(found => document.local(found)) {
+      for at in place.start..place.end { purposes[at].add(tag.purpose) }
+    }
+  }
+
+  purposes
+}
