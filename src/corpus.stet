@@ -2,7 +2,7 @@
 // position in that row.
 import ./case_file { CaseFile, Problem, Tag }
 import ./headers { Directory, Header }
-import ./words { Span, Vocabulary, WordKey, find_all, no_word }
+import ./words { Span, Vocabulary, WordKey, find_all, no_word, split }
 
 // A message or an attachment. Its title is its subject or its file name.
 pub data Document {
@@ -15,6 +15,12 @@ pub data Document {
 }
 
 pub fn Document.words(self) -> Span { Span { start: @title_words.start, end: @body_words.end } }
+
+// Returns the bytes of each word of the body. A placeholder takes up all of it.
+pub fn Document.split_body(self) -> List<Span> {
+  spans = split(@body)
+  if spans.is_empty() { [Span { start: 0, end: @body.size }] } else { spans }
+}
 
 // Counts a span of this document's words from the first of them.
 pub fn Document.local(self, span: Span) -> Span {

@@ -1,9 +1,12 @@
 // Text is compared by its words, so that a copy is still a copy after a mail program has wrapped it
 // again, put > before its lines or changed its quotation marks.
+import json { Json }
 import unicode
 
 // The positions from `start` up to, but not including, `end`.
 pub data Span { start: Size, end: Size } where start <= end
+
+pub Span is Json
 
 pub fn Span.size(self) -> Size { @end - @start }
 

@@ -1,0 +1,85 @@
+// Decides what to propose for one document, from what was found in it.
+import json { Json }
+import ./corpus { Document }
+import ./covering { Mark, is_covered, spans_to_cover }
+import ./verdicts { Doubt, Ground }
+import ./words { Span, split }
+
+pub type Action = produce | redact | withhold | review
+
+// A ground for keeping text back, and the document in which that text earned its protection.
+pub data Basis { ground: Ground, source: Text }
+
+// Something for a lawyer to look at.
+pub type Concern =
+  | doubtful(Doubtful)
+  | unreadable  // An attachment with no text can't be searched for copies.
+
+pub data Doubtful { reason: Doubt }
+
+// There's a mark for each word.
+pub data Findings {
+  title: List<Mark>,
+  body: List<Mark>,
+  grounds: List<Basis> = [],
+  concerns: List<Concern> = [],
+}
+
+// `in_title` and `in_body` are the bytes that are protected, or under review may be.
+pub data Proposal {
+  id: Text,
+  action: Action,
+  grounds: List<Basis> = [],
+  concerns: List<Concern> = [],
+  in_title: List<Span> = [],
+  in_body: List<Span> = [],
+}
+
+pub Concern is Json { tag = :member("kind") }
+pub Proposal is Json
+
+fn Findings.has(self, mark: Mark) -> Bool { @title.has(mark) or @body.has(mark) }
+
+fn Findings.action(self) -> Action {
+  spec marks = @title + @body
+
+  claim (result == :review) == (marks.has(:suspect) or not @concerns.is_empty())
+  claim if result == :produce {
+    every mark in marks { not mark.is_sensitive() }
+  }
+
+  // Nothing is kept back without protected text, and no ordinary word of a body is withheld.
+  claim if result is :redact | :withhold { marks.has(:protected) }
+  claim if result == :withhold { not @body.has(:ordinary) }
+
+  if @has(:suspect) or not @concerns.is_empty() { return :review }
+  if not @has(:protected) { return :produce }
+  if @body.has(:ordinary) { :redact } else { :withhold }
+}
+
+// Whether the other side is kept from seeing a word, when these spans are those of its part.
+pub spec fn keeps_back(action: Action, word: Span, spans: [Span]) -> Bool {
+  action is :review | :withhold or (action == :redact and is_covered(word, spans))
+}
+
+pub fn propose(document: Document, findings: Findings) -> Proposal {
+  claim result.id == document.header.id
+
+  // Every sensitive word is covered, or else its document is withheld or sent for review.
+  claim every at, word in split(document.title) {
+    if findings.title[at].is_sensitive() { keeps_back(result.action, word, result.in_title) }
+  }
+
+  claim every at, word in document.split_body() {
+    if findings.body[at].is_sensitive() { keeps_back(result.action, word, result.in_body) }
+  }
+
+  Proposal {
+    id: document.header.id,
+    action: findings.action(),
+    grounds: findings.grounds,
+    concerns: findings.concerns,
+    in_title: spans_to_cover(document.title, split(document.title), findings.title),
+    in_body: spans_to_cover(document.body, document.split_body(), findings.body),
+  }
+}
