@@ -56,6 +56,7 @@ pub type Problem =
   | role_ends_before_it_starts(person: Text, role: Text)
   | unknown_person(message: Text, person: Text)
   | tag_not_found(document: Text, tag_number: Int)
+  | too_large
 
 pub Problem is Shown {
   fn text(self) -> LogLine {
@@ -66,6 +67,7 @@ pub Problem is Shown {
       :role_ends_before_it_starts(person, role) => "{person}'s role {role} ends before it starts"
       :unknown_person(message, person) => "{message} names {person}, who isn't among the people"
       :tag_not_found(document, number) => "{document} doesn't have the passage of its tag {number}"
+      :too_large => "the case has over a billion words and connections between them"
     }
   }
 }

@@ -70,6 +70,11 @@ fn Corpus.append(edit self, keys: [WordKey]) -> Span {
 
 pub fn Corpus.keys_in(self, span: Span) -> [WordKey] { @keys[span.start..span.end] }
 
+// Returns whether the document's body has no words.
+pub fn Corpus.is_blank(self, document: Document) -> Bool {
+  @keys[document.body_words.start] == no_word
+}
+
 // Returns each place in the document's title or body that has the words of `passage`.
 pub fn Corpus.find_passage(self, document: Document, passage: Str) -> List<Span> {
   phrase = @vocabulary.known_keys_of(passage) else return []

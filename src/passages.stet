@@ -2,7 +2,7 @@
 import ./case_file { Problem, Rules }
 import ./corpus { Corpus, Document }
 import ./verdicts { Purposes, Setting, Verdict }
-import ./words { Span, no_word }
+import ./words { Span }
 
 // A run of words in one document, whose verdict isn't :open.
 pub data Passage { document: Size, words: Span, verdict: Verdict }
@@ -55,7 +55,7 @@ fn overall_purposes(document: Document) -> Purposes {
 
 // Returns, for each of the document's words, whether a tag on the whole document speaks of it.
 fn overall_scope(corpus: Corpus, document: Document) -> List<Bool> {
-  is_blank = corpus.keys[document.body_words.start] == no_word
+  is_blank = corpus.is_blank(document)
   List.filled(document.title_words.size(), is_blank) + List.filled(document.body_words.size(), true)
 }
 

@@ -1,0 +1,27 @@
+// The library's way in. Screen a case file, and then read the proposals.
+import ./case_file { CaseFile }
+import ./corpus { Corpus, Document }
+import ./passages { find_passages }
+import ./proposals { Proposal, propose }
+import ./tracing { Trace }
+
+pub data Screened { document: Document, proposal: Proposal }
+
+// It has every document in the file's order, with each message followed by its attachments.
+pub type Screening { pub readonly documents: List<Screened> }
+
+// Fails with a Problem if the file has a mistake in it.
+pub fn screen(file: CaseFile) -> Screening {
+  corpus = Corpus.of(file)
+  passages = find_passages(corpus, file.rules)
+  trace = Trace.of(corpus, passages)
+
+  var documents = List<Screened>()
+  for index, document in corpus.documents {
+    documents.push(Screened { document, proposal: propose(document, trace.findings(index)) })
+  }
+
+  Screening { documents }
+}
+
+pub fn Screening.proposals(self) -> List<Proposal> { @documents.map(each => each.proposal) }
