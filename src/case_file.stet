@@ -3,7 +3,12 @@ import json { Json }
 import time { Date }
 import ./roles { Standing }
 
-pub data CaseFile { rules: Rules, people: List<Person>, messages: List<Message> }
+pub data CaseFile {
+  rules: Rules,
+  people: List<Person>,
+  messages: List<Message>,
+  quotes: List<Quote> = [],
+}
 
 pub data Rules {
   // What each role counts as. This is where a case says whether in-house lawyers are counsel, or
@@ -43,6 +48,14 @@ pub data Tag { purpose: Purpose, passage: Text? = none }
 
 pub type Purpose = legal_advice | advice_request | business | personal | unsure
 
+// Says that the document `target` quotes or forwards the document `source`.
+pub data Quote {
+  source: Text,
+  target: Text,
+  passage: Text? = none,   // What's quoted, if it isn't the source's whole body.
+  reworded: Text? = none,  // How it reads in the target, if that's different.
+}
+
 pub CaseFile is Json
 
 // An unknown field is refused, because a misspelled `bcc` would hide an outsider.
@@ -56,6 +69,10 @@ pub type Problem =
   | role_ends_before_it_starts(person: Text, role: Text)
   | unknown_person(message: Text, person: Text)
   | tag_not_found(document: Text, tag_number: Int)
+  | unknown_document(quote_number: Int, document: Text)
+  | quote_not_found(quote_number: Int, document: Text)
+  | quote_before_its_source(quote_number: Int)
+  | quotes_itself(document: Text)
   | too_large
 
 pub Problem is Shown {
@@ -67,6 +84,10 @@ pub Problem is Shown {
       :role_ends_before_it_starts(person, role) => "{person}'s role {role} ends before it starts"
       :unknown_person(message, person) => "{message} names {person}, who isn't among the people"
       :tag_not_found(document, number) => "{document} doesn't have the passage of its tag {number}"
+      :unknown_document(number, document) => "quote {number} names {document}, which isn't there"
+      :quote_not_found(number, document) => "{document} doesn't have the words of quote {number}"
+      :quote_before_its_source(number) => "the target of quote {number} is older than its source"
+      :quotes_itself(document) => "the quotes lead from {document} back to itself"
       :too_large => "the case has over a billion words and connections between them"
     }
   }

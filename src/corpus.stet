@@ -68,6 +68,8 @@ fn Corpus.append(edit self, keys: [WordKey]) -> Span {
   Span { start, end: @keys.size }
 }
 
+pub fn Corpus.position_of(self, id: Str) -> Size? { @positions.get(id) }
+
 pub fn Corpus.keys_in(self, span: Span) -> [WordKey] { @keys[span.start..span.end] }
 
 // Returns whether the document's body has no words.
@@ -78,11 +80,13 @@ pub fn Corpus.is_blank(self, document: Document) -> Bool {
 // Returns each place in the document's title or body that has the words of `passage`.
 pub fn Corpus.find_passage(self, document: Document, passage: Str) -> List<Span> {
   phrase = @vocabulary.known_keys_of(passage) else return []
-  if phrase.is_empty() { return [] }
   @find_phrase(document, phrase)
 }
 
 pub fn Corpus.find_phrase(self, document: Document, phrase: [WordKey]) -> List<Span> {
+  // Two placeholders needn't stand for the same thing.
+  if phrase.is_empty() or phrase.has(no_word) { return [] }
+
   [document.title_words, document.body_words].flat_map(part => {
     find_all(@keys_in(part), phrase).map(place => place.shifted(part.start))
   })

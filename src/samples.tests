@@ -1,6 +1,6 @@
 // A small cast, and short ways to write their mail, for the other tests.
 import time { Date }
-import ./case_file { CaseFile, Message, Person, Purpose, Role, Rules, Tag }
+import ./case_file { CaseFile, Message, Person, Purpose, Quote, Role, Rules, Tag }
 
 pub fn day(text: Str) -> Date { Date.parse(text) else panic("a test's date is valid") }
 
@@ -25,7 +25,7 @@ fn cast() -> List<Person> {
   ]
 }
 
-pub fn case_of(messages: [Message]) -> CaseFile {
+pub fn case_of(messages: [Message], quotes: [Quote] = []) -> CaseFile {
   rules = Rules {
     roles: Map.of_pairs([
       ("solicitor", :counsel),
@@ -35,7 +35,7 @@ pub fn case_of(messages: [Message]) -> CaseFile {
     ]),
   }
 
-  CaseFile { rules, people: cast(), messages: copy messages }
+  CaseFile { rules, people: cast(), messages: copy messages, quotes: copy quotes }
 }
 
 pub fn mail(id: Str, from: Str, to: Str, body: Str, purpose: Purpose? = :business) -> Message {
@@ -48,3 +48,5 @@ pub fn with_tag(message: Message, purpose: Purpose, passage: Str) -> Message {
 }
 
 pub fn on(date: Str, message: Message) -> Message { Message { ..message, date: day(date) } }
+
+pub fn quote(source: Str, target: Str) -> Quote { Quote { source, target } }

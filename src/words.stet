@@ -97,7 +97,8 @@ pub fn Vocabulary.known_keys_of(self, text: Str) -> List<WordKey>? {
   keys
 }
 
-// Returns each place where `phrase` occurs in `text`. Places may overlap.
+// Returns each place where `phrase` occurs in `text`. A place that overlaps the one before it is
+// left out, so that together they're no longer than the text.
 //
 // This is the Knuth-Morris-Pratt search. A plain one takes quadratic time on text that repeats
 // itself, as a spreadsheet's does.
@@ -115,7 +116,7 @@ pub fn find_all(text: [WordKey], phrase: [WordKey]) -> List<Span> {
     matched = extend_match(phrase, fallbacks, matched, key)
     if matched == phrase.size {
       found.push(Span { start: at + 1 - phrase.size, end: at + 1 })
-      matched = fallbacks[matched - 1]
+      matched = 0
     }
   }
 

@@ -36,7 +36,8 @@ test "the search finds what a plain one does" (text: List<Bool>, first: Bool, re
   var expected = List<Span>()
   for start in 0..=keys.size - phrase.size {
     end = start + phrase.size
-    if keys[start..end] == phrase { expected.push(Span { start, end }) }
+    is_apart = expected.all(earlier => earlier.end <= start)
+    if is_apart and keys[start..end] == phrase { expected.push(Span { start, end }) }
   }
 
   expect find_all(keys, phrase) == expected

@@ -1,0 +1,71 @@
+// Finds the words at both ends of each quotation link.
+import graph { Graph }
+import ./case_file { Problem, Quote }
+import ./corpus { Corpus }
+import ./words { Span }
+
+// `originals` and `copies` are each place where the passage occurs in the source and the target.
+// If the quotation is exact, they all have the same words.
+pub data Quotation {
+  source: Size,
+  target: Size,
+  originals: List<Span>,
+  copies: List<Span>,
+  is_exact: Bool,
+}
+
+pub fn find_quotations(corpus: Corpus, quotes: [Quote]) -> List<Quotation> {
+  quotations = List.filled_by(quotes.size, at => find_quotation(corpus, quotes[at], at + 1))
+  refuse_circles(corpus, quotations)
+  quotations
+}
+
+fn find_quotation(corpus: Corpus, quote: Quote, number: Int) -> Quotation {
+  source = corpus.position_of(quote.source) else fail Problem.unknown_document(number, quote.source)
+  target = corpus.position_of(quote.target) else fail Problem.unknown_document(number, quote.target)
+  quoted = corpus.documents[source]
+  quoting = corpus.documents[target]
+
+  // A link that's the wrong way round would make a lawyer's words look like someone else's. An
+  // attachment, though, may be older than the message that it's on.
+  if quoting.header.date < quoted.header.date and quoted.header.attached_to is none {
+    fail Problem.quote_before_its_source(number)
+  }
+
+  originals: List<Span> = match quote.passage {
+    some(passage) => corpus.find_passage(quoted, passage)
+    none => [quoted.body_words]
+  }
+
+  original = originals.first() else fail Problem.quote_not_found(number, quote.source)
+  phrase = corpus.keys_in(original)
+  copies: List<Span> = match quote.reworded {
+    some(reworded) => corpus.find_passage(quoting, reworded)
+    none => corpus.find_phrase(quoting, phrase)
+  }
+
+  if copies.first() is some(first) {
+    return Quotation {
+      source,
+      target,
+      originals,
+      copies,
+      is_exact: corpus.keys_in(first) == phrase,
+    }
+  }
+
+  if quote.reworded is not none { fail Problem.quote_not_found(number, quote.target) }
+
+  // The words were changed and the link doesn't say to what, so they could be anywhere in the body.
+  Quotation { source, target, originals, copies: [quoting.body_words], is_exact: false }
+}
+
+// In a circle of quotations, nobody would have written the words, and so nothing would protect
+// them.
+fn refuse_circles(corpus: Corpus, quotations: [Quotation]) {
+  edges = quotations.map(quotation => (Int(quotation.source), Int(quotation.target)))
+  links = Graph.from_edges(corpus.documents.size, edges) else fail Problem.too_large
+  _ = links.reverse_toposort() catch cycle {
+    fail Problem.quotes_itself(corpus.documents[cycle.nodes[0]].header.id)
+  }
+}
