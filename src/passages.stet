@@ -2,15 +2,17 @@
 import ./case_file { Problem, Rules }
 import ./corpus { Corpus, Document }
 import ./verdicts { Purposes, Setting, Verdict }
+import ./wording { Wording }
 import ./words { Span }
 
 // A run of words in one document, whose verdict isn't :open.
 pub data Passage { document: Size, words: Span, verdict: Verdict }
 
-pub fn find_passages(corpus: Corpus, rules: Rules) -> List<Passage> {
+// The passages are in the order of the corpus.
+pub fn find_passages(corpus: Corpus, wording: [Wording], rules: Rules) -> List<Passage> {
   var passages = List<Passage>()
   for index, document in corpus.documents {
-    verdicts = judge_words(corpus, document, rules)
+    verdicts = judge_words(corpus, wording, document, rules)
     for part in [document.title_words, document.body_words] {
       local = document.local(part)
       var start = part.start
@@ -30,10 +32,15 @@ pub fn find_passages(corpus: Corpus, rules: Rules) -> List<Passage> {
 
 // Returns a verdict for each of the document's words. Tags on a passage come before those on the
 // whole document.
-fn judge_words(corpus: Corpus, document: Document, rules: Rules) -> List<Verdict> {
+fn judge_words(
+  corpus: Corpus,
+  wording: [Wording],
+  document: Document,
+  rules: Rules,
+) -> List<Verdict> {
   setting = Setting.of(document.header.audience, rules.advice_without_counsel)
   overall = setting.judge(overall_purposes(document))
-  is_in_scope = overall_scope(corpus, document)
+  is_in_scope = overall_scope(corpus, wording, document)
   specific = passage_purposes(corpus, document)
 
   List.filled_by(specific.size, at => {
@@ -54,9 +61,15 @@ fn overall_purposes(document: Document) -> Purposes {
 }
 
 // Returns, for each of the document's words, whether a tag on the whole document speaks of it.
-fn overall_scope(corpus: Corpus, document: Document) -> List<Bool> {
-  is_blank = corpus.is_blank(document)
-  List.filled(document.title_words.size(), is_blank) + List.filled(document.body_words.size(), true)
+// That's what its author wrote in the body. What they quoted is judged where it was first written,
+// so an ordinary email doesn't become protected by being forwarded to a lawyer.
+fn overall_scope(corpus: Corpus, wording: [Wording], document: Document) -> List<Bool> {
+  body = wording[document.body_words.start..document.body_words.end]
+
+  // A tag always speaks of something: failing those words, the quoted ones, or else the title.
+  spoken_of: Wording = if body.has(:own) { :own } else { :quoted }
+  List.filled(document.title_words.size(), corpus.is_blank(document))
+    + body.map(word => word == spoken_of)
 }
 
 // Returns, for each of the document's words, what the tags on its passages say.

@@ -1,10 +1,12 @@
 import ./case_file { Message }
 import ./samples { case_of, mail, with_tag }
+import ./wording { find_wording }
 
 // Returns the first word, the end and the verdict of each passage.
 fn passages_in(message: Message) -> List<(Int, Int, Verdict)> {
   file = case_of([message])
-  find_passages(Corpus.of(file), file.rules)
+  corpus = Corpus.of(file)
+  find_passages(corpus, find_wording(corpus, []), file.rules)
     .map(passage => (Int(passage.words.start), Int(passage.words.end), passage.verdict))
 }
 

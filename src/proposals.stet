@@ -13,9 +13,14 @@ pub data Basis { ground: Ground, source: Text }
 // Something for a lawyer to look at.
 pub type Concern =
   | doubtful(Doubtful)
+  | possible_copy(PossibleCopy)
   | unreadable  // An attachment with no text can't be searched for copies.
 
 pub data Doubtful { reason: Doubt }
+
+// Some words may come from a passage in `source`, but aren't a linked, exact quotation of one
+// that's protected.
+pub data PossibleCopy { source: Text }
 
 // There's a mark for each word.
 pub data Findings {

@@ -1,5 +1,6 @@
 // A search of a graph that remembers where each node was first reached from.
 import graph { Graph }
+import ./words { Span }
 
 pub type Reach { pub readonly is_reached: List<Bool>, labels: List<u32> }
   where labels.size == is_reached.size
@@ -13,11 +14,28 @@ pub fn Reach.new(graph: Graph) -> Reach {
 
 // Gives `label` to `starts` and to all that they lead to, apart from the nodes that have a label.
 pub fn Reach.spread(edit self, graph: Graph, starts: [Int], label: Size) {
-  for node in graph.mark_reached(edit @is_reached, starts, (_, _) => true) {
+  @spread_through(graph, starts, label, _ => true)
+}
+
+// Like `spread`, but only goes on to the nodes that pass `may_enter`.
+pub fn Reach.spread_through(
+  edit self,
+  graph: Graph,
+  starts: [Int],
+  label: Size,
+  may_enter: fn(Int) -> Bool,
+) {
+  for node in graph.mark_reached(edit @is_reached, starts, (_, next) => may_enter(next)) {
     @labels[node] = u32(label)
   }
 }
 
-pub fn Reach.label_of(self, node: Size) -> Size? {
-  if @is_reached[node] { Size(@labels[node]) } else { none }
+// Returns the labels of those of `nodes` that were reached and pass `counts`, each once.
+pub fn Reach.labels_in(self, nodes: Span, counts: fn(Size) -> Bool) -> List<Size> {
+  var labels = Set<Size>()
+  for node in nodes.start..nodes.end {
+    if @is_reached[node] and counts(node) { labels.add(@labels[node]) }
+  }
+
+  labels.keys()
 }

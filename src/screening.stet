@@ -1,9 +1,12 @@
 // The library's way in. Screen a case file, and then read the proposals.
 import ./case_file { CaseFile }
+import ./copy_graph { CopyGraph }
 import ./corpus { Corpus, Document }
 import ./passages { find_passages }
 import ./proposals { Proposal, propose }
+import ./quotations { find_quotations }
 import ./tracing { Trace }
+import ./wording { find_wording }
 
 pub data Screened { document: Document, proposal: Proposal }
 
@@ -13,8 +16,10 @@ pub type Screening { pub readonly documents: List<Screened> }
 // Fails with a Problem if the file has a mistake in it.
 pub fn screen(file: CaseFile) -> Screening {
   corpus = Corpus.of(file)
-  passages = find_passages(corpus, file.rules)
-  trace = Trace.of(corpus, passages)
+  quotations = find_quotations(corpus, file.quotes)
+  wording = find_wording(corpus, quotations)
+  passages = find_passages(corpus, wording, file.rules)
+  trace = Trace.of(corpus, passages, CopyGraph.of(corpus, passages, quotations))
 
   var documents = List<Screened>()
   for index, document in corpus.documents {

@@ -1,12 +1,20 @@
-import ./case_file { Attachment, Message, Purpose, Tag }
-import ./proposals { Action, Concern, Doubtful }
-import ./samples { case_of, mail, on }
+import ./case_file { Attachment, Message, Purpose, Quote, Tag }
+import ./covering { cover }
+import ./proposals { Action, Basis, Concern, Doubtful, PossibleCopy }
+import ./samples { case_of, mail, on, quote, with_tag }
 
 fn actions(file: CaseFile) -> List<Action> { screen(file).proposals().map(each => each.action) }
 
 fn concerns(file: CaseFile, index: Size) -> List<Concern> {
   screen(file).proposals()[index].concerns
 }
+
+fn covered_body(file: CaseFile, index: Size) -> Text {
+  screened = screen(file).documents[index]
+  cover(screened.document.body, screened.proposal.in_body)
+}
+
+fn copy_of(source: Str) -> Concern { :possible_copy(PossibleCopy { source }) }
 
 fn attaching(message: Message, id: Str, text: Str, purpose: Purpose) -> Message {
   attachment = Attachment { id, name: "{id}.pdf", text, tags: [Tag { purpose }] }
@@ -43,4 +51,97 @@ test "an attachment with no text is never cleared" {
   file = case_of([attaching(attaching(message, "a1", "", :business), "a2", "", :legal_advice)])
   expect actions(file) == [:produce, :review, :withhold]
   expect concerns(file, 1) == [:unreadable]
+}
+
+test "advice is followed through quotations of quotations, whatever their order in the file" {
+  file = case_of(
+    [
+      mail("m3", "bob", "ann", "Agreed.\n> FYI\n>> Do not\n>> sign it."),
+      mail("m2", "ann", "bob", "FYI\n> Do not sign it."),
+      mail("m1", "lee", "ann", "Do not sign it.", :legal_advice),
+    ],
+    [quote("m2", "m3"), quote("m1", "m2")],
+  )
+  expect actions(file) == [:redact, :redact, :withhold]
+  expect covered_body(file, 0) == "Agreed.\n> FYI\n>> [REDACTED]"
+  expect screen(file).proposals()[0].grounds == [Basis { ground: :legal_advice, source: "m1" }]
+}
+
+test "only the protected part of a quotation is covered" {
+  file = case_of(
+    [
+      with_tag(
+        mail("m1", "lee", "ann", "Lunch is at noon. Settle now."),
+        :legal_advice,
+        "Settle now",
+      ),
+      mail("m2", "ann", "bob", "> at noon. Settle"),
+      mail("m3", "ann", "sam", "> Lunch is at noon."),
+    ],
+    [
+      Quote { ..quote("m1", "m2"), passage: "at noon. Settle" },
+      Quote { ..quote("m1", "m3"), passage: "Lunch is at noon." },
+    ],
+  )
+  expect actions(file) == [:redact, :redact, :produce]
+  expect covered_body(file, 1) == "> at noon. [REDACTED]"
+}
+
+test "a forward that adds nothing is withheld, however it's tagged" {
+  forward = mail("m2", "ann", "bob", "> Do not sign.", each(:business, :legal_advice, none))
+  file =
+    case_of([mail("m1", "lee", "ann", "Do not sign.", :legal_advice), forward], [quote("m1", "m2")])
+  expect actions(file) == [:withhold, :withhold]
+}
+
+test "an ordinary email isn't protected by being forwarded to a lawyer" {
+  file = case_of(
+    [
+      mail("m1", "sam", "ann", "Pay by Friday."),
+      mail("m2", "ann", "lee", "Must we?\n> Pay by Friday.", :advice_request),
+    ],
+    [quote("m1", "m2")],
+  )
+  expect actions(file) == [:produce, :redact]
+  expect covered_body(file, 1) == "[REDACTED]\n> Pay by Friday."
+}
+
+test "a lawyer's own words stay covered when they repeat the quoted ones" {
+  file = case_of(
+    [
+      mail("m1", "bob", "ann", "Sign the lease."),
+      mail("m2", "lee", "ann", "Do not sign the lease.\n> Sign the lease.", :legal_advice),
+    ],
+    [quote("m1", "m2")],
+  )
+  expect actions(file) == [:produce, :withhold]
+}
+
+test "a reworded quotation is sent for review, and so is a quotation of that" {
+  file = case_of(
+    [
+      mail("m1", "lee", "ann", "Do not sign.", :legal_advice),
+      mail("m2", "ann", "bob", "Hi. Lee says to hold off."),
+      mail("m3", "bob", "ann", "Why? > hold off"),
+    ],
+    [
+      Quote { ..quote("m1", "m2"), reworded: "Lee says to hold off" },
+      Quote { ..quote("m2", "m3"), passage: "hold off" },
+    ],
+  )
+  expect actions(file) == [:withhold, :review, :review]
+  expect concerns(file, 2) == [copy_of("m1")]
+  expect covered_body(file, 1) == "Hi. [REDACTED]"
+}
+
+test "a quotation of text that's in doubt waits for the same ruling" {
+  file = case_of(
+    [
+      mail("m1", "lee", "ann", "Do not sign.", none),
+      mail("m2", "ann", "bob", "FYI > Do not sign."),
+    ],
+    [quote("m1", "m2")],
+  )
+  expect actions(file) == [:review, :review]
+  expect concerns(file, 1) == [copy_of("m1")]
 }

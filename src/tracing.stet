@@ -1,10 +1,9 @@
-// Follows each passage to the words that it accounts for, and says what that means for a document.
-import graph { Graph }
-import ./case_file { Problem }
+// Follows each passage to its copies, and says what that means for a document.
+import ./copy_graph { CopyGraph }
 import ./corpus { Corpus }
 import ./covering { Mark }
 import ./passages { Passage }
-import ./proposals { Basis, Concern, Doubtful, Findings }
+import ./proposals { Basis, Concern, Doubtful, Findings, PossibleCopy }
 import ./reach { Reach }
 import ./words { Span }
 
@@ -12,25 +11,18 @@ import ./words { Span }
 pub type Trace {
   corpus: read Corpus,
   passages: [Passage],
-  certain: Reach,   // the words that are protected
-  possible: Reach,  // those, and the words that may be
+  certain: Reach,   // the protected passages, and exact quotations of them
+  possible: Reach,  // every passage, and all that may be a copy of one
 }
 
-pub fn Trace.of(take corpus: read Corpus, take passages: [Passage]) -> Trace {
-  // The graph has a node for each word, and then one for each passage.
-  var edges = List<(Int, Int)>()
+pub fn Trace.of(take corpus: read Corpus, take passages: [Passage], copies: CopyGraph) -> Trace {
+  var certain = Reach.new(copies.graph), possible = Reach.new(copies.graph)
   for index, passage in passages {
-    for word in passage.words.start..passage.words.end {
-      edges.push((corpus.keys.size + index, word))
+    start = copies.node_of_passage(index)
+    possible.spread(copies.graph, [start], index)
+    if passage.verdict is :protected(_) {
+      certain.spread_through(copies.graph, [start], index, node => copies.is_exact(node))
     }
-  }
-
-  graph = Graph.from_edges(corpus.keys.size + passages.size, edges) else fail Problem.too_large
-  var certain = Reach.new(graph), possible = Reach.new(graph)
-  for index, passage in passages {
-    start = corpus.keys.size + index
-    if passage.verdict is :protected(_) { certain.spread(graph, [start], index) }
-    possible.spread(graph, [start], index)
   }
 
   Trace { corpus, passages, certain, possible }
@@ -38,24 +30,11 @@ pub fn Trace.of(take corpus: read Corpus, take passages: [Passage]) -> Trace {
 
 pub fn Trace.findings(self, index: Size) -> Findings {
   document = @corpus.documents[index]
-  var grounds = Set<Basis>(), concerns = Set<Concern>()
-  for word in document.words().start..document.words().end {
-    passage = @passages[@possible.label_of(word) else continue]
-    match passage.verdict {
-      :protected(ground) => grounds.add(Basis { ground, source: document.header.id })
-      :doubtful(reason) => concerns.add(:doubtful(Doubtful { reason }))
-      :open => panic("an open run of words isn't a passage")
-    }
-  }
-
-  is_unreadable = document.header.attached_to is not none and @corpus.is_blank(document)
-  if is_unreadable and @mark(document.body_words.start) != :protected { concerns.add(:unreadable) }
-
   Findings {
     title: @marks(document.title_words),
     body: @marks(document.body_words),
-    grounds: grounds.keys(),
-    concerns: concerns.keys(),
+    grounds: @grounds(document.words()),
+    concerns: @concerns(index),
   }
 }
 
@@ -67,3 +46,46 @@ fn Trace.mark(self, word: Size) -> Mark {
   if @certain.is_reached[word] { return :protected }
   if @possible.is_reached[word] { :suspect } else { :ordinary }
 }
+
+fn Trace.grounds(self, words: Span) -> List<Basis> {
+  var grounds = Set<Basis>()
+  for label in @certain.labels_in(words, _ => true) {
+    passage = @passages[label]
+    :protected(ground) = passage.verdict else panic("only protected passages are certain")
+    grounds.add(Basis { ground, source: @id_of(passage.document) })
+  }
+
+  grounds.keys()
+}
+
+fn Trace.concerns(self, index: Size) -> List<Concern> {
+  document = @corpus.documents[index]
+  var concerns = Set<Concern>()
+
+  // A doubt doesn't matter if the words are protected anyway, as a quotation.
+  for passage in @passages_in(index) {
+    if passage.verdict is :doubtful(reason) and @marks(passage.words).has(:suspect) {
+      concerns.add(:doubtful(Doubtful { reason }))
+    }
+  }
+
+  for label in @possible.labels_in(document.words(), word => @mark(word) == :suspect) {
+    passage = @passages[label]
+    concerns.add(match passage.verdict {
+      :doubtful(reason) if passage.document == index => :doubtful(Doubtful { reason })
+      else => :possible_copy(PossibleCopy { source: @id_of(passage.document) })
+    })
+  }
+
+  is_unreadable = document.header.attached_to is not none and @corpus.is_blank(document)
+  if is_unreadable and @mark(document.body_words.start) != :protected { concerns.add(:unreadable) }
+  concerns.keys()
+}
+
+fn Trace.passages_in(self, document: Size) -> [Passage] {
+  start = @passages.partition_point(passage => passage.document < document)
+  end = @passages.partition_point(passage => passage.document <= document)
+  @passages[start..end]
+}
+
+fn Trace.id_of(self, document: Size) -> Str { @corpus.documents[document].header.id }
