@@ -3,7 +3,7 @@ import ./case_file { Problem, Rules }
 import ./corpus { Corpus, Document }
 import ./verdicts { Purposes, Setting, Verdict }
 import ./wording { Wording }
-import ./words { Span }
+import ./words { Span, runs_of }
 
 // A run of words in one document, whose verdict isn't :open.
 pub data Passage { document: Size, words: Span, verdict: Verdict }
@@ -15,14 +15,10 @@ pub fn find_passages(corpus: Corpus, wording: [Wording], rules: Rules) -> List<P
     verdicts = judge_words(corpus, wording, document, rules)
     for part in [document.title_words, document.body_words] {
       local = document.local(part)
-      var start = part.start
-      for run in verdicts[local.start..local.end].chunks_by(verdict => verdict) {
-        words = Span { start, end: start + run.size }
-        if run[0] != :open {
-          passages.push(Passage { document: index, words, verdict: run[0] })
-        }
-
-        start = words.end
+      for run in runs_of(verdicts[local.start..local.end]) {
+        verdict = verdicts[local.start + run.start]
+        if verdict == :open { continue }
+        passages.push(Passage { document: index, words: run.shifted(part.start), verdict })
       }
     }
   }

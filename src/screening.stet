@@ -19,7 +19,8 @@ pub fn screen(file: CaseFile) -> Screening {
   quotations = find_quotations(corpus, file.quotes)
   wording = find_wording(corpus, quotations)
   passages = find_passages(corpus, wording, file.rules)
-  trace = Trace.of(corpus, passages, CopyGraph.of(corpus, passages, quotations))
+  copies = CopyGraph.of(corpus, wording, passages, quotations, file.rules)
+  trace = Trace.of(corpus, passages, copies)
 
   var documents = List<Screened>()
   for index, document in corpus.documents {

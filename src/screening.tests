@@ -145,3 +145,56 @@ test "a quotation of text that's in doubt waits for the same ruling" {
   expect actions(file) == [:review, :review]
   expect concerns(file, 1) == [copy_of("m1")]
 }
+
+const long_advice = "In my view the notice was served late, so you may lawfully end the lease."
+
+// Returns a case in which Lee gives this advice, and Ann then writes this to Bob, with no link.
+fn pasted(advice: Str, body: Str) -> CaseFile {
+  case_of([mail("m1", "lee", "ann", advice, :legal_advice), mail("m2", "ann", "bob", body)])
+}
+
+test "eight words of advice in a row are a copy, with no link, and seven aren't" {
+  file = pasted(long_advice, "Good news: THE NOTICE was served\nlate so you may. Ann")
+  expect actions(file) == [:withhold, :review]
+  expect concerns(file, 1) == [copy_of("m1")]
+  expect covered_body(file, 1) == "Good news: [REDACTED] Ann"
+  expect actions(pasted(long_advice, "The notice was served late, so you")) == [:withhold, :produce]
+}
+
+test "all of a short passage is a copy, unless the rules say that it's too short to tell" {
+  var file = pasted("Settle now.", "We should settle now, I hear.")
+  expect actions(file) == [:withhold, :review]
+  file.rules.shortest_copy_words = 3
+  expect actions(file) == [:withhold, :produce]
+}
+
+test "copies are found in subjects, file names and attachments, and in earlier mail" {
+  file = case_of([
+    mail("m1", "lee", "ann", "Settle now.", :legal_advice),
+    Message { ..mail("m2", "ann", "bob", "Hi"), subject: "Re: settle now" },
+    attaching(mail("m3", "ann", "bob", "Hi"), "a1", "Minutes. Settle now.", :business),
+    attaching(mail("m4", "ann", "bob", "Hi"), "settle_now", "Minutes.", :business),
+    on("2024-01-01", mail("m5", "ann", "bob", "Draft: settle now")),
+  ])
+  expect actions(file) == [:withhold, :review, :produce, :review, :produce, :review, :review]
+}
+
+test "a second copy beside a linked one isn't overlooked" {
+  var file = pasted(long_advice, "So the notice was served late, so you may go.\n> {long_advice}")
+  file.quotes.push(quote("m1", "m2"))
+  expect actions(file) == [:withhold, :review]
+}
+
+test "links and pasting are followed in any mix" {
+  file = case_of(
+    [
+      mail("m1", "lee", "ann", "Settle now.", :legal_advice),
+      mail("m2", "ann", "bob", "Lee: settle now"),
+      mail("m3", "bob", "ann", "So we pay up?"),
+      mail("m4", "bob", "dan", "Dan, we pay up."),
+    ],
+    [Quote { ..quote("m2", "m3"), passage: "settle now", reworded: "we pay up" }],
+  )
+  expect actions(file) == [:withhold, :review, :review, :review]
+  expect concerns(file, 3) == [copy_of("m1")]
+}

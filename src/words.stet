@@ -14,6 +14,19 @@ pub fn Span.shifted(self, offset: Size) -> Span {
   Span { start: @start + offset, end: @end + offset }
 }
 
+// Returns the span of each run of equal items.
+pub fn runs_of<T: Equal>(items: [T]) -> List<Span> {
+  var runs = List<Span>(), start = 0
+  for end in 1..=items.size {
+    if end == items.size or items[end] != items[start] {
+      runs.push(Span { start, end })
+      start = end
+    }
+  }
+
+  runs
+}
+
 // What a character does to the word that it's in or beside.
 type CharKind = separates | joins | stands_alone | invisible
 
