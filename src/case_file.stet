@@ -21,6 +21,8 @@ pub data Rules {
   copy_words: WordCount = 8,
   // A passage with fewer words than this, such as "Yes", is only followed along links.
   shortest_copy_words: WordCount = 1,
+  // Signatures and footers. Without this, every email with a lawyer's footer looks like a copy.
+  boilerplate: List<Text> = [],
 }
 
 pub type WordCount = Int where it >= 1

@@ -79,8 +79,12 @@ pub fn Corpus.is_blank(self, document: Document) -> Bool {
 
 // Returns each place in the document's title or body that has the words of `passage`.
 pub fn Corpus.find_passage(self, document: Document, passage: Str) -> List<Span> {
-  phrase = @vocabulary.known_keys_of(passage) else return []
-  @find_phrase(document, phrase)
+  @find_phrase(document, @phrase_of(passage))
+}
+
+// Returns the words to search for. There are none if the text has a word that no document does.
+pub fn Corpus.phrase_of(self, text: Str) -> List<WordKey> {
+  @vocabulary.known_keys_of(text) else []
 }
 
 pub fn Corpus.find_phrase(self, document: Document, phrase: [WordKey]) -> List<Span> {

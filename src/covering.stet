@@ -3,6 +3,7 @@ import ./words { Span }
 
 pub type Mark =
   | ordinary
+  | boilerplate  // It needn't be covered, but isn't worth producing by itself.
   | protected
   | suspect  // It may be protected, and a lawyer has to say.
 

@@ -64,8 +64,8 @@ fn overall_scope(corpus: Corpus, wording: [Wording], document: Document) -> List
 
   // A tag always speaks of something: failing those words, the quoted ones, or else the title.
   spoken_of: Wording = if body.has(:own) { :own } else { :quoted }
-  List.filled(document.title_words.size(), corpus.is_blank(document))
-    + body.map(word => word == spoken_of)
+  says_nothing = corpus.is_blank(document) or not body.has(spoken_of)
+  List.filled(document.title_words.size(), says_nothing) + body.map(word => word == spoken_of)
 }
 
 // Returns, for each of the document's words, what the tags on its passages say.

@@ -6,7 +6,7 @@ import ./wording { find_wording }
 fn passages_in(message: Message) -> List<(Int, Int, Verdict)> {
   file = case_of([message])
   corpus = Corpus.of(file)
-  find_passages(corpus, find_wording(corpus, []), file.rules)
+  find_passages(corpus, find_wording(corpus, [], []), file.rules)
     .map(passage => (Int(passage.words.start), Int(passage.words.end), passage.verdict))
 }
 

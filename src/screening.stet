@@ -17,10 +17,10 @@ pub type Screening { pub readonly documents: List<Screened> }
 pub fn screen(file: CaseFile) -> Screening {
   corpus = Corpus.of(file)
   quotations = find_quotations(corpus, file.quotes)
-  wording = find_wording(corpus, quotations)
+  wording = find_wording(corpus, quotations, file.rules.boilerplate)
   passages = find_passages(corpus, wording, file.rules)
   copies = CopyGraph.of(corpus, wording, passages, quotations, file.rules)
-  trace = Trace.of(corpus, passages, copies)
+  trace = Trace.of(corpus, wording, passages, copies)
 
   var documents = List<Screened>()
   for index, document in corpus.documents {

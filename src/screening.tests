@@ -198,3 +198,22 @@ test "links and pasting are followed in any mix" {
   expect actions(file) == [:withhold, :review, :review, :review]
   expect concerns(file, 3) == [copy_of("m1")]
 }
+
+const footer = "Lee Chen, Chen and Partners. This email may be confidential and privileged."
+
+test "a footer that the rules list is neither advice nor a reason to produce" {
+  var file = case_of([
+    mail("m1", "lee", "ann", "Settle now.\n--\n{footer}", :legal_advice),
+    mail("m2", "lee", "bob", "My invoice is attached.\n--\n{footer}"),
+  ])
+  expect actions(file) == [:withhold, :review]
+  file.rules.boilerplate = [footer, "Sent from my phone", ""]
+  expect actions(file) == [:withhold, :produce]
+}
+
+test "advice in a subject is withheld when the body is only a footer" {
+  var file =
+    case_of([Message { ..mail("m1", "lee", "ann", footer, :legal_advice), subject: "Settle" }])
+  file.rules.boilerplate = [footer]
+  expect actions(file) == [:withhold]
+}

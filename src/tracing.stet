@@ -5,17 +5,24 @@ import ./covering { Mark }
 import ./passages { Passage }
 import ./proposals { Basis, Concern, Doubtful, Findings, PossibleCopy }
 import ./reach { Reach }
+import ./wording { Wording }
 import ./words { Span }
 
 // Each Reach labels a word with a position in `passages`.
 pub type Trace {
   corpus: read Corpus,
+  wording: [Wording],
   passages: [Passage],
   certain: Reach,   // the protected passages, and exact quotations of them
   possible: Reach,  // every passage, and all that may be a copy of one
 }
 
-pub fn Trace.of(take corpus: read Corpus, take passages: [Passage], copies: CopyGraph) -> Trace {
+pub fn Trace.of(
+  take corpus: read Corpus,
+  take wording: [Wording],
+  take passages: [Passage],
+  copies: CopyGraph,
+) -> Trace {
   var certain = Reach.new(copies.graph), possible = Reach.new(copies.graph)
   for index, passage in passages {
     start = copies.node_of_passage(index)
@@ -25,7 +32,7 @@ pub fn Trace.of(take corpus: read Corpus, take passages: [Passage], copies: Copy
     }
   }
 
-  Trace { corpus, passages, certain, possible }
+  Trace { corpus, wording, passages, certain, possible }
 }
 
 pub fn Trace.findings(self, index: Size) -> Findings {
@@ -44,7 +51,8 @@ fn Trace.marks(self, words: Span) -> List<Mark> {
 
 fn Trace.mark(self, word: Size) -> Mark {
   if @certain.is_reached[word] { return :protected }
-  if @possible.is_reached[word] { :suspect } else { :ordinary }
+  if @possible.is_reached[word] { return :suspect }
+  if @wording[word] == :boilerplate { :boilerplate } else { :ordinary }
 }
 
 fn Trace.grounds(self, words: Span) -> List<Basis> {
