@@ -14,6 +14,7 @@ pub data Basis { ground: Ground, source: Text }
 pub type Concern =
   | doubtful(Doubtful)
   | possible_copy(PossibleCopy)
+  | possible_waiver(Disclosure)
   | unreadable  // An attachment with no text can't be searched for copies.
 
 pub data Doubtful { reason: Doubt }
@@ -21,6 +22,10 @@ pub data Doubtful { reason: Doubt }
 // Some words may come from a passage in `source`, but aren't a linked, exact quotation of one
 // that's protected.
 pub data PossibleCopy { source: Text }
+
+// Outsiders were on the document `disclosed_in`, which has a passage of `source`, or a copy of some
+// of it. So that passage may have lost its protection.
+pub data Disclosure { source: Text, disclosed_in: Text, outsiders: List<Text> }
 
 // There's a mark for each word.
 pub data Findings {

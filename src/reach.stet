@@ -39,3 +39,7 @@ pub fn Reach.labels_in(self, nodes: Span, counts: fn(Size) -> Bool) -> List<Size
 
   labels.keys()
 }
+
+pub fn Reach.label_of(self, node: Size) -> Size? {
+  if @is_reached[node] { Size(@labels[node]) } else { none }
+}

@@ -1,6 +1,6 @@
 import ./case_file { Attachment, Message, Purpose, Quote, Tag }
 import ./covering { cover }
-import ./proposals { Action, Basis, Concern, Doubtful, PossibleCopy }
+import ./proposals { Action, Basis, Concern, Disclosure, Doubtful, PossibleCopy }
 import ./samples { case_of, mail, on, quote, with_tag }
 
 fn actions(file: CaseFile) -> List<Action> { screen(file).proposals().map(each => each.action) }
@@ -15,6 +15,10 @@ fn covered_body(file: CaseFile, index: Size) -> Text {
 }
 
 fn copy_of(source: Str) -> Concern { :possible_copy(PossibleCopy { source }) }
+
+fn waiver(source: Str, disclosed_in: Str, outsider: Str) -> Concern {
+  :possible_waiver(Disclosure { source, disclosed_in, outsiders: [outsider] })
+}
 
 fn attaching(message: Message, id: Str, text: Str, purpose: Purpose) -> Message {
   attachment = Attachment { id, name: "{id}.pdf", text, tags: [Tag { purpose }] }
@@ -216,4 +220,55 @@ test "advice in a subject is withheld when the body is only a footer" {
     case_of([Message { ..mail("m1", "lee", "ann", footer, :legal_advice), subject: "Settle" }])
   file.rules.boilerplate = [footer]
   expect actions(file) == [:withhold]
+}
+
+test "a forward to an outsider sends the advice and every copy for review" {
+  file = case_of(
+    [
+      mail("m1", "lee", "ann", "Settle now.", :legal_advice),
+      mail("m2", "ann", "bob", "FYI > Settle now."),
+      on("2025-08-01", mail("m3", "bob", "dan", "Look > Settle now.")),
+      on("2025-04-01", mail("m4", "ann", "sam", "> Settle now.")),
+      mail("m5", "lee", "ann", "Admit nothing.", :legal_advice),
+    ],
+    [quote("m1", "m2"), quote("m1", "m3"), quote("m1", "m4")],
+  )
+  expect actions(file) == [:review, :review, :review, :review, :withhold]
+  expect concerns(file, each(0, 1, 3)) == [waiver("m1", "m4", "sam")]
+  expect concerns(file, 2) == [waiver("m1", "m3", "dan")]
+}
+
+test "whether a forward is a disclosure depends on the date of the forward" {
+  advice = mail("m1", "lee", "dan", "Settle now.", :legal_advice)
+  forward = mail("m2", "ann", "dan", "FYI > Settle now.")
+  links = [quote("m1", "m2")]
+  expect actions(case_of([advice, on("2025-06-30", forward)], links)) == [:withhold, :redact]
+  expect actions(case_of([advice, on("2025-07-01", forward)], links)) == [:review, :review]
+}
+
+test "advice that's pasted into an outsider's attachment is disclosed too" {
+  leak = Message { ..mail("m2", "ann", "bob", "Hi"), bcc: ["sam"] }
+  file = case_of([
+    mail("m1", "lee", "ann", "Settle now.", :legal_advice),
+    attaching(leak, "a1", "We must settle now.", :business),
+  ])
+  expect actions(file) == [:review, :produce, :review]
+  expect concerns(file, 0) == [waiver("m1", "a1", "sam")]
+}
+
+test "advice that's sent straight to an outsider names them" {
+  file = case_of([Message { ..mail("m1", "lee", "ann", "Settle.", :legal_advice), cc: ["sam"] }])
+  expect concerns(file, 0)
+    == [:doubtful(Doubtful { reason: :outsider_present }), waiver("m1", "m1", "sam")]
+}
+
+test "a scan is followed to an outsider by its link" {
+  file = case_of(
+    [
+      attaching(mail("m1", "lee", "ann", "Hi"), "a1", "", :legal_advice),
+      attaching(mail("m2", "ann", "sam", "Hi"), "a2", "", :business),
+    ],
+    [quote("a1", "a2")],
+  )
+  expect concerns(file, 1) == [waiver("a1", "a2", "sam")]
 }

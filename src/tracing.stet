@@ -2,8 +2,9 @@
 import ./copy_graph { CopyGraph }
 import ./corpus { Corpus }
 import ./covering { Mark }
+import ./disclosures { first_disclosures }
 import ./passages { Passage }
-import ./proposals { Basis, Concern, Doubtful, Findings, PossibleCopy }
+import ./proposals { Basis, Concern, Disclosure, Doubtful, Findings, PossibleCopy }
 import ./reach { Reach }
 import ./wording { Wording }
 import ./words { Span }
@@ -13,8 +14,10 @@ pub type Trace {
   corpus: read Corpus,
   wording: [Wording],
   passages: [Passage],
-  certain: Reach,   // the protected passages, and exact quotations of them
-  possible: Reach,  // every passage, and all that may be a copy of one
+  certain: Reach,            // the protected passages, and exact quotations of them
+  possible: Reach,           // every passage, and all that may be a copy of one
+  exposed: Reach,            // the same, of just the passages that have been disclosed
+  disclosures: List<Size?>,  // for each passage, the document that first disclosed it
 }
 
 pub fn Trace.of(
@@ -23,16 +26,19 @@ pub fn Trace.of(
   take passages: [Passage],
   copies: CopyGraph,
 ) -> Trace {
-  var certain = Reach.new(copies.graph), possible = Reach.new(copies.graph)
+  disclosures = first_disclosures(corpus, passages, copies)
+  unreached = Reach.new(copies.graph)
+  var certain = copy unreached, possible = copy unreached, exposed = copy unreached
   for index, passage in passages {
     start = copies.node_of_passage(index)
     possible.spread(copies.graph, [start], index)
+    if disclosures[index] is not none { exposed.spread(copies.graph, [start], index) }
     if passage.verdict is :protected(_) {
       certain.spread_through(copies.graph, [start], index, node => copies.is_exact(node))
     }
   }
 
-  Trace { corpus, wording, passages, certain, possible }
+  Trace { corpus, wording, passages, certain, possible, exposed, disclosures }
 }
 
 pub fn Trace.findings(self, index: Size) -> Findings {
@@ -83,6 +89,18 @@ fn Trace.concerns(self, index: Size) -> List<Concern> {
       :doubtful(reason) if passage.document == index => :doubtful(Doubtful { reason })
       else => :possible_copy(PossibleCopy { source: @id_of(passage.document) })
     })
+  }
+
+  // A document with outsiders on it is a disclosure itself, even if it wasn't the first.
+  has_outsider = document.header.audience.has(:outsider)
+  for label in @exposed.labels_in(document.words(), _ => true) {
+    first = @disclosures[label] else panic("only disclosed passages are exposed")
+    disclosed = @corpus.documents[if has_outsider { index } else { first }].header
+    concerns.add(:possible_waiver(Disclosure {
+      source: @id_of(@passages[label].document),
+      disclosed_in: disclosed.id,
+      outsiders: disclosed.audience.outsiders(),
+    }))
   }
 
   is_unreadable = document.header.attached_to is not none and @corpus.is_blank(document)
