@@ -33,6 +33,8 @@ pub type Corpus {
   positions: Map<Text, Size> = Map(),
   vocabulary: Vocabulary = Vocabulary.new(),
 }
+  // So no two documents have the same id.
+  claim every at, document in @documents { @positions.get(document.header.id) == at }
 
 // The documents stay in the file's order, with each message followed by its attachments.
 pub fn Corpus.of(file: CaseFile) -> Corpus {
@@ -52,13 +54,13 @@ pub fn Corpus.of(file: CaseFile) -> Corpus {
 
 fn Corpus.add(edit self, take header: Header, take title: Str, take body: Str, take tags: [Tag]) {
   if @positions.has(header.id) { fail Problem.repeated_document(header.id) }
-  @positions[header.id] = @documents.size
 
   title_words = @append(@vocabulary.keys_of(title))
 
   // A body with no words, such as a scan, gets a placeholder, so that it can be tagged and quoted.
   body_keys = @vocabulary.keys_of(body)
   body_words = @append(if body_keys.is_empty() { [no_word] } else { body_keys })
+  @positions[header.id] = @documents.size
   @documents.push(Document { header, title, body, tags, title_words, body_words })
 }
 

@@ -1,4 +1,5 @@
 // These tests run the real main on a simulated machine.
+import csv
 import json
 import server/scenarios { CommandResult, run_command }
 import ./samples { case_of, mail, with_tag }
@@ -27,6 +28,19 @@ test "screen prints a proposal for each document" with scenarios {
       `{"id":"m4","action":"review","grounds":[],"concerns":[{"kind":"doubtful","reason":"untagged"}],"in_title":[],"in_body":[{"start":0,"end":8}]}`,
     ])
     expect run_command("screen -", input: small_case()) == run_command("screen case")
+  })
+}
+
+test "log prints the log, and says how many documents it leaves out" with scenarios {
+  with_tool(() => {
+    result = run_command("log case")
+    expect csv.rows(result.stdout, ',').map(cells => cells.join(",")) == [
+      "document,attached to,date,from,to,cc,bcc,treatment,grounds",
+      "m1,,2025-03-01,Lee Chen (counsel),Ann Roy (client),,,withheld,Confidential legal advice",
+      "m2,,2025-03-01,Lee Chen (counsel),Ann Roy (client),,,redacted,Confidential legal advice",
+    ]
+    expect result.stderr == "privilege: documents left out until a lawyer reviews them: 1\n"
+    expect result.exit_code == 0
   })
 }
 

@@ -3,7 +3,7 @@ import ./case_file { CaseFile }
 import ./copy_graph { CopyGraph }
 import ./corpus { Corpus, Document }
 import ./passages { find_passages }
-import ./proposals { Proposal, propose }
+import ./proposals { Action, Proposal, propose }
 import ./quotations { find_quotations }
 import ./tracing { Trace }
 import ./wording { find_wording }
@@ -12,6 +12,11 @@ pub data Screened { document: Document, proposal: Proposal }
 
 // It has every document in the file's order, with each message followed by its attachments.
 pub type Screening { pub readonly documents: List<Screened> }
+  claim every later in 0..@documents.size {
+    every earlier in 0..later {
+      @documents[earlier].document.header.id != @documents[later].document.header.id
+    }
+  }
 
 // Fails with a Problem if the file has a mistake in it.
 pub fn screen(file: CaseFile) -> Screening {
@@ -31,3 +36,7 @@ pub fn screen(file: CaseFile) -> Screening {
 }
 
 pub fn Screening.proposals(self) -> List<Proposal> { @documents.map(each => each.proposal) }
+
+pub fn Screening.count(self, action: Action) -> Size {
+  @documents.count(each => each.proposal.action == action)
+}

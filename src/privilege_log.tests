@@ -1,0 +1,71 @@
+import ./case_file { Attachment, CaseFile, Message, Tag }
+import ./samples { case_of, mail, on, quote, with_tag }
+import ./screening { screen }
+
+// Returns the rows below the heading, with their cells unquoted.
+fn rows(file: CaseFile) -> List<Text> {
+  csv.rows(to_csv(entries(screen(file))), ',')[1..].map(cells => cells.join(","))
+}
+
+test "withheld and redacted documents are logged, with people as they stood that day" {
+  request = Message { ..mail("m1", "gil", "lee", "May we?", :advice_request), cc: ["ann", "pat"] }
+  file = case_of(
+    [
+      request,
+      on("2025-07-01", mail("m2", "gil", "ann", "We asked: > May we?")),
+      mail("m3", "ann", "bob", "Sales are up."),
+      mail("m4", "lee", "bob", "Call me.", :unsure),
+    ],
+    [quote("m1", "m2")],
+  )
+  expect rows(file) == [
+    "m1,,2025-03-01,Gil Moss (client),Lee Chen (counsel),Ann Roy (client); Pat Diaz (confidant),,withheld,Confidential request for legal advice",
+    "m2,,2025-07-01,Gil Moss (counsel),Ann Roy (client),,,redacted,Confidential request for legal advice quoted from m1",
+  ]
+}
+
+test "a document with several passages has one row, and an attachment has its own" {
+  memo = Attachment { id: "a1", name: "memo", text: "Pay.", tags: [Tag { purpose: :legal_advice }] }
+  advice = with_tag(
+    mail("m1", "lee", "ann", "Settle. Why? Lie low.", :legal_advice),
+    :advice_request,
+    "Why",
+  )
+  expect rows(case_of([Message { ..advice, attachments: [memo] }])) == [
+    "m1,,2025-03-01,Lee Chen (counsel),Ann Roy (client),,,withheld,Confidential legal advice; Confidential request for legal advice",
+    "a1,m1,2025-03-01,Lee Chen (counsel),Ann Roy (client),,,withheld,Confidential legal advice",
+  ]
+}
+
+test "the log is the same whatever a withheld message and its attachment say" (
+  subject: Text,
+  body: Text,
+  name: Text,
+  text: Text,
+) {
+  // The subject and the name are tagged too, since by chance they may repeat the body.
+  tags: List<Tag> = [Tag { purpose: :legal_advice }]
+  memo = Attachment {
+    id: "a1",
+    name: "x {name}",
+    text,
+    tags: tags + [Tag { purpose: :legal_advice, passage: "x {name}" }],
+  }
+
+  message = Message {
+    ..mail("m1", "lee", "ann", body, :legal_advice),
+    subject: "y {subject}",
+    attachments: [memo],
+  }
+
+  expect rows(case_of([with_tag(message, :legal_advice, message.subject)])) == [
+    "m1,,2025-03-01,Lee Chen (counsel),Ann Roy (client),,,withheld,Confidential legal advice",
+    "a1,m1,2025-03-01,Lee Chen (counsel),Ann Roy (client),,,withheld,Confidential legal advice",
+  ]
+}
+
+test "a name can't run as a spreadsheet's formula" {
+  var file = case_of([mail("m1", "lee", "ann", "Settle.", :legal_advice)])
+  file.people[0].name = "=cmd()"
+  expect rows(file)[0].contains(",'=cmd() (counsel),")
+}
