@@ -4,12 +4,14 @@ import io
 import json { Json }
 import ./case_file
 import ./privilege_log
+import ./production { cleared_documents }
 import ./screening { Screening, screen }
 
 // Proposes which documents in a case file may be withheld as confidential legal advice.
 type Command =
-  | screen(case: cli.FileOrDash)  // print a proposal for each document, as JSON Lines
-  | log(case: cli.FileOrDash)     // print the log of withheld and redacted documents, as CSV
+  | screen(case: cli.FileOrDash)   // print a proposal for each document, as JSON Lines
+  | log(case: cli.FileOrDash)      // print the log of withheld and redacted documents, as CSV
+  | produce(case: cli.FileOrDash)  // print the cleared documents, redacted, as JSON Lines
 
 Command is cli.Cli
 
@@ -19,7 +21,7 @@ const lost_output: u8 = 3
 
 fn Command.case(self) -> cli.FileOrDash {
   match self {
-    :screen(case) | :log(case) => case
+    :screen(case) | :log(case) | :produce(case) => case
   }
 }
 
@@ -30,6 +32,10 @@ fn Command.print(self, screening: Screening) {
       io.with_stdout(add => add(privilege_log.to_csv(privilege_log.entries(screening))))
       warn_of_reviews(screening)
     }
+    :produce(_) => {
+      print_json_lines(cleared_documents(screening))
+      warn_of_reviews(screening)
+    }
   }
 }
 
@@ -37,7 +43,7 @@ fn print_json_lines<T: Json>(items: [T]) {
   io.with_stdout(add => for item in items { add(json.encode(item) + "\n") })
 }
 
-// Without this, someone could send out a log that's incomplete and never know it.
+// Without this, someone could send out a log or a production that's incomplete and never know it.
 fn warn_of_reviews(screening: Screening) {
   waiting = screening.count(:review)
   if waiting > 0 {

@@ -44,6 +44,18 @@ test "log prints the log, and says how many documents it leaves out" with scenar
   })
 }
 
+test "produce prints the cleared text" with scenarios {
+  with_tool(() => {
+    expect run_command("produce case") == CommandResult {
+      stdout: lines([
+        `{"id":"m2","title":"","body":"Lunch? [REDACTED]"}`,
+        `{"id":"m3","title":"","body":"Sales are up."}`,
+      ]),
+      stderr: "privilege: documents left out until a lawyer reviews them: 1\n",
+    }
+  })
+}
+
 test "a mistake in the case file, or a file that's missing, prints only a message" with scenarios {
   with_tool(() => {
     expect run_command("screen -", input: small_case().replace(`"m2"`, `"m1"`))
