@@ -1,0 +1,97 @@
+#!/usr/bin/env python3
+"""Runs each command of the built program, $PROGRAM, on a large case whose answers are known.
+
+An argument sets the number of threads, each of which has six documents.
+"""
+import csv
+import io
+import json
+import os
+import random
+import subprocess
+import sys
+
+THREADS = int(sys.argv[1]) if len(sys.argv) > 1 else 2000
+FOOTER = "Lee Chen, Chen and Partners. This email may be confidential and privileged."
+VOCABULARY = [f"w{number}" for number in range(20000)]
+
+rng = random.Random(1)
+messages, quotes, expected = [], [], {}
+
+
+def prose(word_count):
+    return " ".join(rng.choices(VOCABULARY, k=word_count)) + "."
+
+
+def send(id, sender, recipient, body, purpose, action, quoting=None):
+    messages.append({"id": id, "date": "2025-03-01", "from": sender, "to": [recipient],
+                     "subject": prose(4), "body": body, "tags": [{"purpose": purpose}]})
+    expected[id] = action
+    if quoting:
+        quotes.append({"source": quoting, "target": id})
+
+
+def add_thread(number):
+    is_leaked = number % 10 == 0
+    advice = f"SECRET{number} {prose(150)}\n{FOOTER}"
+    forward = f"{prose(50)}\n> {advice}"
+    send(f"advice{number}", "lee", "ann", advice, "legal_advice",
+         "review" if is_leaked else "withhold")
+    send(f"forward{number}", "ann", "bob", forward, "business",
+         "review" if is_leaked else "redact", quoting=f"advice{number}")
+    send(f"again{number}", "bob", "sam" if is_leaked else "ann", f"{prose(50)}\n> {forward}",
+         "business", "review" if is_leaked else "redact", quoting=f"forward{number}")
+    send(f"pasted{number}", "bob", "ann", f"{prose(50)} {advice[:200]}", "business", "review")
+    send(f"invoice{number}", "lee", "sam", f"{prose(150)}\n{FOOTER}", "business", "produce")
+    send(f"sales{number}", "ann", "sam", prose(300), "business", "produce")
+
+
+def add_awkward_documents():
+    # A chain of forwards, each quoting the one before, that's as long as the case has threads.
+    send("chain0", "lee", "ann", "SECRET chain", "legal_advice", "withhold")
+    for number in range(1, THREADS):
+        send(f"chain{number}", "ann", "bob", "> SECRET chain", "business", "withhold",
+             quoting=f"chain{number - 1}")
+
+    # Text that repeats itself, on which a plain search takes quadratic time.
+    zeros = "0 " * (THREADS * 50)
+    send("sheet", "lee", "ann", zeros + "SECRET", "legal_advice", "withhold")
+    send("sheets", "ann", "bob", zeros + zeros + "SECRET", "business", "review", quoting="sheet")
+
+
+def run(command):
+    return subprocess.run([os.environ["PROGRAM"], command, "case.json"], check=True,
+                          capture_output=True, text=True).stdout
+
+
+def ids_with(*actions):
+    return [id for id, action in expected.items() if action in actions]
+
+
+def person(id, role):
+    return {"id": id, "name": id, "roles": [{"role": role, "from": "2020-01-01"}]}
+
+
+for number in range(THREADS):
+    add_thread(number)
+add_awkward_documents()
+with open("case.json", "w") as file:
+    json.dump({
+        "rules": {"roles": {"solicitor": "counsel", "manager": "client", "supplier": "outsider"},
+                  "boilerplate": [FOOTER]},
+        "people": [person("lee", "solicitor"), person("ann", "manager"), person("bob", "manager"),
+                   person("sam", "supplier")],
+        "messages": messages,
+        "quotes": quotes,
+    }, file)
+
+proposals = [json.loads(line) for line in run("screen").splitlines()]
+assert {proposal["id"]: proposal["action"] for proposal in proposals} == expected
+
+log = run("log")
+assert [row["document"] for row in csv.DictReader(io.StringIO(log))] == ids_with("withhold", "redact")
+assert "SECRET" not in log
+
+production = run("produce")
+assert [json.loads(line)["id"] for line in production.splitlines()] == ids_with("produce", "redact")
+assert "SECRET" not in production
