@@ -25,6 +25,7 @@ pub fn Reach.spread_through(
   label: Size,
   may_enter: fn(Int) -> Bool,
 ) {
+  // allow(slow-guard): checking `starts` takes less time than the search from them.
   for node in graph.mark_reached(edit @is_reached, starts, (_, next) => may_enter(next)) {
     @labels[node] = u32(label)
   }

@@ -1,0 +1,219 @@
+// A slow, plain screening to compare the real one with. It calls none of the real code. It knows
+// only messages, with bodies that aren't empty and words that have one space between them.
+import ./case_file { CaseFile, Message, Purpose, Quote }
+import ./proposals { Action }
+import ./roles { Standing }
+
+// What the model proposes for a message, and the text that's left when it's covered.
+pub data Outcome { action: Action, is_waived: Bool, words_left: List<Text> }
+
+data Word { message: Int, is_in_body: Bool, text: Text }
+
+// A passage ends where the reason for its status changes.
+type Status = open | protected(Text) | doubtful(Text)
+
+// A place is the positions of some words in a row.
+type Place = List<Int>
+
+data Link { originals: List<Place>, copies: List<Place>, is_exact: Bool }
+type Model { file: CaseFile, words: List<Word> = [], links: List<Link> = [] }
+
+pub fn outcomes(file: CaseFile) -> List<Outcome> {
+  model = Model.of(file)
+  var certain = Set<Int>(), possible = Set<Int>(), waived = Set<Int>()
+  for passage in model.runs(model.positions(), at => model.status(at)) {
+    status = model.status(passage[0])
+    if status == :open { continue }
+    if status is :protected(_) { certain.add_all(model.follow(passage, true)) }
+    copies = model.follow(passage, false)
+    possible.add_all(copies)
+    if copies.any(at => model.standings(at).has(:outsider)) { waived.add_all(copies) }
+  }
+
+  List.filled_by(file.messages.size, message => {
+    all = model.positions().filter(at => model.words[at].message == message)
+    is_waived = all.any(at => waived.has(at))
+    action: Action = if is_waived or all.any(at => possible.has(at) and not certain.has(at)) {
+      :review
+    } else if not all.any(at => certain.has(at)) {
+      :produce
+    } else if model.body(message).all(at => certain.has(at) or model.is_boilerplate(at)) {
+      :withhold
+    } else {
+      :redact
+    }
+
+    Outcome { action, is_waived, words_left: model.texts(all.filter(at => not possible.has(at))) }
+  })
+}
+
+fn split_words(text: Str) -> List<Text> { text.words().map(word => copy word) }
+
+fn Model.of(file: CaseFile) -> Model {
+  var model = Model { file }
+  for message, mail in file.messages {
+    for text in split_words(mail.subject) {
+      model.words.push(Word { message, is_in_body: false, text })
+    }
+
+    for text in split_words(mail.body) {
+      model.words.push(Word { message, is_in_body: true, text })
+    }
+  }
+
+  model.links = file.quotes.map(quote => model.link(quote))
+  model
+}
+
+fn Model.link(self, quote: Quote) -> Link {
+  source = @file.messages.find_where(mail => mail.id == quote.source) else panic("no source")
+  target = @file.messages.find_where(mail => mail.id == quote.target) else panic("no target")
+  passage = split_words(quote.passage else @file.messages[source].body)
+  reworded = if quote.reworded is some(text) { split_words(text) } else { passage }
+  originals: List<Place> = if quote.passage is none {
+    [@body(source)]
+  } else {
+    @places_in(source, passage)
+  }
+
+  copies = @places_in(target, reworded)
+  if copies.is_empty() {
+    return Link { originals, copies: [@body(target)], is_exact: false }
+  }
+
+  Link { originals, copies, is_exact: passage == reworded }
+}
+
+fn Model.positions(self) -> Place { List.filled_by(@words.size, at => Int(at)) }
+
+fn Model.texts(self, place: Place) -> List<Text> { place.map(at => @words[at].text) }
+
+fn Model.body(self, message: Int) -> Place {
+  @positions().filter(at => @words[at].message == message and @words[at].is_in_body)
+}
+
+// Cuts a place at the end of each subject and body, and wherever `key` changes.
+fn Model.runs<K: Equal + Owned>(self, place: Place, key: fn(Int) -> K) -> List<Place> {
+  place.chunks_by(at => (@words[at].message, @words[at].is_in_body, key(at))).map(run => copy run)
+}
+
+fn Model.places(self, phrase: [Text]) -> List<Place> {
+  var places = List<Place>()
+  for start in 0..=@words.size - phrase.size {
+    if not every at in 0..phrase.size { @words[start + at].text == phrase[at] } { continue }
+    place = List.filled_by(phrase.size, at => start + at)
+    if @runs(place, _ => true).size == 1 { places.push(place) }
+  }
+
+  places
+}
+
+// A tag or a link means each of these places, which don't overlap.
+fn Model.places_in(self, message: Int, phrase: [Text]) -> List<Place> {
+  var places = List<Place>()
+  for place in @places(phrase) {
+    if @words[place[0]].message == message and not places.any(each => each.has(place[0])) {
+      places.push(place)
+    }
+  }
+
+  places
+}
+
+fn Model.is_boilerplate(self, at: Int) -> Bool { @file.rules.boilerplate.has(@words[at].text) }
+
+fn Model.is_own(self, at: Int) -> Bool {
+  not @is_boilerplate(at)
+    and not @links.any(link => link.is_exact and link.copies.size == 1 and link.copies[0].has(at))
+}
+
+fn Model.standing(self, id: Str, mail: Message) -> Standing {
+  person = @file.people.first_where(each => each.id == id) else panic("no person")
+  role = person.roles.first_where(each => each.from <= mail.date <= (each.until else mail.date))
+  if role is some(held) { @file.rules.roles[held.role] } else { :outsider }
+}
+
+// The standings on this word's message, with those who were copied last.
+fn Model.standings(self, at: Int) -> List<Standing> {
+  mail = @file.messages[@words[at].message]
+  ([mail.from] + mail.to + mail.cc + mail.bcc).map(id => @standing(id, mail))
+}
+
+// Returns what the tags say of this word, or none if it's judged elsewhere, or not at all.
+fn Model.purposes(self, at: Int) -> List<Purpose>? {
+  message = @words[at].message
+  tags = @file.messages[message].tags
+  specific = tags.filter(tag => {
+    tag.passage is some(text) and @places_in(message, split_words(text)).any(place => place.has(at))
+  })
+
+  if not specific.is_empty() { return specific.map(tag => tag.purpose) }
+
+  is_in_scope = if @body(message).any(each => @is_own(each)) {
+    @words[at].is_in_body and @is_own(at)
+  } else if @body(message).any(each => not @is_boilerplate(each)) {
+    @words[at].is_in_body and not @is_boilerplate(at)
+  } else {
+    not @words[at].is_in_body
+  }
+
+  overall = tags.filter(tag => tag.passage is none).map(tag => tag.purpose)
+  is_picked_over = overall.is_empty() and tags.any(tag => is_legal(tag.purpose))
+  if is_in_scope and not is_picked_over { overall } else { none }
+}
+
+fn is_legal(purpose: Purpose) -> Bool { purpose is :legal_advice | :advice_request }
+
+fn Model.status(self, at: Int) -> Status {
+  purposes = @purposes(at) else return :open
+  standings = @standings(at)
+  direct = standings[..1 + @file.messages[@words[at].message].to.size]
+  if purposes.has(:unsure) { return :doubtful("unsure") }
+  if purposes.is_empty() and standings.has(:counsel) { return :doubtful("untagged") }
+  if not purposes.any(each => is_legal(each)) { return :open }
+  if not standings.has(:counsel) { return :doubtful("no counsel") }
+  if not purposes.all(each => is_legal(each)) { return :doubtful("disputed") }
+  if standings.has(:outsider) { return :doubtful("outsider") }
+  if not direct.has(:counsel) { return :doubtful("only copied") }
+  :protected(if purposes.has(:legal_advice) { "advice" } else { "request" })
+}
+
+// Returns the words of a passage and of its copies, by going over the links until nothing's new.
+fn Model.follow(self, passage: Place, is_exact_only: Bool) -> Set<Int> {
+  var found = Set.of(passage), known_size = 0
+  if not is_exact_only { found.extend(@pasted(passage)) }
+  while found.size > known_size {
+    known_size = found.size
+    for link in @links {
+      for original in link.originals {
+        for offset, at in original {
+          if not found.has(at) { continue }
+          for place in link.copies {
+            if link.is_exact {
+              found.add(place[offset])
+            } else if not is_exact_only {
+              found.extend(@reworded(place))
+            }
+          }
+        }
+      }
+    }
+  }
+
+  found
+}
+
+fn Model.reworded(self, place: Place) -> List<Int> {
+  own_runs = @runs(place, at => @is_own(at)).filter(run => @is_own(run[0]))
+  place + own_runs.flat_map(run => @pasted(run))
+}
+
+fn Model.pasted(self, passage: Place) -> List<Int> {
+  size = min(passage.size, @file.rules.copy_words)
+  var found = List<Int>()
+  for start in 0..=passage.size - size {
+    for place in @places(@texts(passage)[start..start + size]) { found.extend(place) }
+  }
+
+  found
+}
