@@ -12,10 +12,11 @@ import ./corpus { Corpus }
 import ./passages { Passage }
 import ./phrases { PhraseBook, telltale_phrases }
 import ./quotations { Quotation }
+import ./reach { is_closed }
 import ./wording { Wording }
-import ./words { Span, WordKey, runs_of }
+import ./words { Span, is_marked, runs_of }
 
-pub type CopyGraph { pub readonly graph: Graph, first_passage: Size }
+pub type CopyGraph { pub readonly graph: Graph, pub readonly first_passage: Size }
 
 pub fn CopyGraph.of(
   corpus: Corpus,
@@ -24,34 +25,35 @@ pub fn CopyGraph.of(
   quotations: [Quotation],
   rules: Rules,
 ) -> CopyGraph {
-  var builder = Builder { node_count: corpus.keys.size }
-  for quotation in quotations {
-    if quotation.is_exact { builder.add_exact(quotation) }
-  }
-
-  first_passage = builder.node_count
-  var sought = List<Sought>()
-  for passage in passages {
-    node = builder.add_node()
-    builder.lead_to(node, passage.words)
-    sought.push(Sought { node, words: passage.words })
-  }
-
-  // A rewording is new text, which can be pasted on in its turn.
-  for quotation in quotations {
-    if quotation.is_exact { continue }
-    node = builder.add_reworded(quotation)
-    for place in quotation.copies {
-      for run in runs_of(wording[place.start..place.end]) {
-        words = run.shifted(place.start)
-        if wording[words.start] == :own { sought.push(Sought { node, words }) }
+  // A search of the graph follows every link, and goes from a passage to all of its words.
+  claim if succeeds {
+    every marks: [Bool] {
+      if is_closed(marks, result.graph) {
+        (every quotation in quotations { quotation.carries(marks) })
+          and marks_passages(marks, passages, result.first_passage)
       }
     }
   }
 
-  builder.add_phrases(corpus, sought, rules)
+  var builder = Builder { node_count: corpus.keys.size }
+  builder.add_exact_quotations(quotations)
+  first_passage = builder.add_passages(passages)
+  builder.add_reworded_quotations(quotations, wording)
+  builder.add_phrases(corpus, rules)
+
   graph = Graph.from_edges(builder.node_count, builder.edges) else fail Problem.too_large
+  prove every marks: [Bool] {
+    if is_closed(marks, graph) { follows(marks, builder.edges) }
+  }
+
   CopyGraph { graph, first_passage }
+}
+
+// Whether all of a passage's words are marked if its node is.
+pub spec fn marks_passages(marks: [Bool], passages: [Passage], first_passage: Int) -> Bool {
+  every index, passage in passages {
+    if is_marked(marks, first_passage + index) { passage.words.is_all_marked(marks) }
+  }
 }
 
 pub fn CopyGraph.node_of_passage(self, index: Size) -> Size { @first_passage + index }
@@ -62,40 +64,202 @@ pub fn CopyGraph.is_exact(self, node: Int) -> Bool { node < @first_passage }
 // Words to search the corpus for, and the node that leads to their copies.
 data Sought { node: Size, words: Span }
 
-type Builder { node_count: Size, edges: List<(Int, Int)> = [] }
+type Builder { node_count: Size, edges: List<(Int, Int)> = [], sought: List<Sought> = [] }
 
-fn Builder.add_node(edit self) -> Size {
-  @node_count += 1
-  @node_count - 1
+// Whether every edge from a marked node leads to a marked one. Each method that adds edges claims
+// what such marks must then be like.
+spec fn follows(marks: [Bool], edges: [(Int, Int)]) -> Bool {
+  every edge in edges {
+    if is_marked(marks, edge.0) { is_marked(marks, edge.1) }
+  }
+}
+
+// Returns the first of the new nodes.
+fn Builder.add_nodes(edit self, count: Size) -> Size {
+  @node_count += count
+  @node_count - count
 }
 
 fn Builder.lead_to(edit self, node: Size, words: Span) {
+  claim every marks: [Bool] {
+    if follows(marks, @edges) {
+      follows(marks, old @edges) and if is_marked(marks, node) { words.is_all_marked(marks) }
+    }
+  }
+
   for word in words.start..words.end { @edges.push((node, word)) }
 }
 
+fn Builder.lead_from(edit self, words: Span, node: Size) {
+  claim every marks: [Bool] {
+    if follows(marks, @edges) {
+      follows(marks, old @edges) and is_gathered(marks, words, node)
+    }
+  }
+
+  for word in words.start..words.end { @edges.push((word, node)) }
+}
+
+spec fn is_gathered(marks: [Bool], words: Span, node: Int) -> Bool {
+  every word in words.start..words.end {
+    if is_marked(marks, word) { is_marked(marks, node) }
+  }
+}
+
+// Adds an edge from each of `count` nodes in a row to the matching one of another row.
+fn Builder.pair_up(edit self, from: Size, to: Size, count: Size) {
+  claim every marks: [Bool] {
+    if follows(marks, @edges) {
+      follows(marks, old @edges) and is_paired(marks, from, to, count)
+    }
+  }
+
+  for offset in 0..count { @edges.push((from + offset, to + offset)) }
+}
+
+spec fn is_paired(marks: [Bool], from: Int, to: Int, count: Int) -> Bool {
+  every offset in 0..count {
+    if is_marked(marks, from + offset) { is_marked(marks, to + offset) }
+  }
+}
+
 fn Builder.add_exact(edit self, quotation: Quotation) {
-  for offset in 0..quotation.originals[0].size() {
-    node = @add_node()
-    for original in quotation.originals { @edges.push((original.start + offset, node)) }
-    for place in quotation.copies { @edges.push((node, place.start + offset)) }
+  proved require quotation.is_exact
+  claim every marks: [Bool] {
+    if follows(marks, @edges) { follows(marks, old @edges) and quotation.carries(marks) }
+  }
+
+  count = quotation.originals[0].size()
+  first = @add_nodes(count)
+  for at, original in quotation.originals {
+    invariant every marks: [Bool] {
+      if follows(marks, @edges) {
+        follows(marks, old @edges)
+          and every done in quotation.originals[..at] { is_paired(marks, done.start, first, count) }
+      }
+    }
+
+    @pair_up(original.start, first, count)
+  }
+
+  spec halfway = @edges
+  for at, place in quotation.copies {
+    invariant every marks: [Bool] {
+      if follows(marks, @edges) {
+        follows(marks, halfway)
+          and every done in quotation.copies[..at] { is_paired(marks, first, done.start, count) }
+      }
+    }
+
+    @pair_up(first, place.start, count)
   }
 }
 
 // Returns the quotation's node.
 fn Builder.add_reworded(edit self, quotation: Quotation) -> Size {
-  node = @add_node()
-  for original in quotation.originals {
-    for word in original.start..original.end { @edges.push((word, node)) }
+  proved require not quotation.is_exact
+  claim every marks: [Bool] {
+    if follows(marks, @edges) { follows(marks, old @edges) and quotation.carries(marks) }
   }
 
-  for place in quotation.copies { @lead_to(node, place) }
+  node = @add_nodes(1)
+  for at, original in quotation.originals {
+    invariant every marks: [Bool] {
+      if follows(marks, @edges) {
+        follows(marks, old @edges)
+          and every done in quotation.originals[..at] { is_gathered(marks, done, node) }
+      }
+    }
+
+    @lead_from(original, node)
+  }
+
+  spec halfway = @edges
+  for at, place in quotation.copies {
+    invariant every marks: [Bool] {
+      if follows(marks, @edges) {
+        follows(marks, halfway) and every done in quotation.copies[..at] {
+          if is_marked(marks, node) { done.is_all_marked(marks) }
+        }
+      }
+    }
+
+    @lead_to(node, place)
+  }
+
   node
 }
 
-fn Builder.add_phrases(edit self, corpus: Corpus, sought: [Sought], rules: Rules) {
+fn Builder.add_exact_quotations(edit self, quotations: [Quotation]) {
+  claim every marks: [Bool] {
+    if follows(marks, @edges) {
+      every quotation in quotations {
+        if quotation.is_exact { quotation.carries(marks) }
+      }
+    }
+  }
+
+  for quotation in quotations {
+    if quotation.is_exact { @add_exact(quotation) }
+  }
+}
+
+// Returns the first passage's node.
+fn Builder.add_passages(edit self, passages: [Passage]) -> Size {
+  claim every marks: [Bool] {
+    if follows(marks, @edges) {
+      follows(marks, old @edges) and marks_passages(marks, passages, result)
+    }
+  }
+
+  first = @add_nodes(passages.size)
+  for index, passage in passages {
+    invariant every marks: [Bool] {
+      if follows(marks, @edges) {
+        follows(marks, old @edges) and marks_passages(marks, passages[..index], first)
+      }
+    }
+
+    @lead_to(first + index, passage.words)
+    @sought.push(Sought { node: first + index, words: passage.words })
+  }
+
+  first
+}
+
+fn Builder.add_reworded_quotations(edit self, quotations: [Quotation], wording: [Wording]) {
+  claim every marks: [Bool] {
+    if follows(marks, @edges) {
+      follows(marks, old @edges) and every quotation in quotations {
+        if not quotation.is_exact { quotation.carries(marks) }
+      }
+    }
+  }
+
+  for quotation in quotations {
+    if quotation.is_exact { continue }
+    node = @add_reworded(quotation)
+
+    // A rewording is new text, which can be pasted on in its turn.
+    own_runs = quotation.copies.flat_map(place => own_runs_in(wording, place))
+    @sought.append(own_runs.map(words => Sought { node, words }))
+  }
+}
+
+fn own_runs_in(wording: [Wording], place: Span) -> List<Span> {
+  runs_of(wording[place.start..place.end])
+    .map(run => run.shifted(place.start))
+    .filter(run => wording[run.start] == :own)
+}
+
+fn Builder.add_phrases(edit self, corpus: Corpus, rules: Rules) {
+  claim every marks: [Bool] {
+    if follows(marks, @edges) { follows(marks, old @edges) }
+  }
+
   first_phrase = @node_count
   var book = PhraseBook.new()
-  for each in sought {
+  for each in @sought {
     for phrase in telltale_phrases(corpus.keys_in(each.words), rules) {
       @edges.push((each.node, first_phrase + book.add(phrase)))
     }

@@ -2,7 +2,7 @@
 import graph { Graph }
 import ./case_file { Problem, Quote }
 import ./corpus { Corpus }
-import ./words { Span }
+import ./words { Span, is_marked }
 
 // `originals` and `copies` are each place where the passage occurs in the source and the target.
 // If the quotation is exact, they all have the same words.
@@ -12,6 +12,24 @@ pub data Quotation {
   originals: List<Span>,
   copies: List<Span>,
   is_exact: Bool,
+} where not originals.is_empty() and originals.all(each => each.size() == originals[0].size())
+
+// Whether marks on the original words have been carried over to their copies: word for word if the
+// quotation is exact, and otherwise from any of them to all.
+pub spec fn Quotation.carries(self, marks: [Bool]) -> Bool {
+  every original in @originals {
+    every place in @copies {
+      every offset in 0..original.end - original.start {
+        if is_marked(marks, original.start + offset) {
+          if @is_exact {
+            is_marked(marks, place.start + offset)
+          } else {
+            place.is_all_marked(marks)
+          }
+        }
+      }
+    }
+  }
 }
 
 pub fn find_quotations(corpus: Corpus, quotes: [Quote]) -> List<Quotation> {

@@ -5,7 +5,18 @@ import ./words { Span }
 pub type Reach { pub readonly is_reached: List<Bool>, labels: List<u32> }
   where labels.size == is_reached.size
 
+// Whether no edge leads from a node that's marked to one that isn't.
+pub spec fn is_closed(marks: [Bool], graph: Graph) -> Bool {
+  marks.size == graph.node_count and every from in 0..marks.size {
+    every to in 0..marks.size {
+      if marks[from] and graph.has_edge(from, u32.wrap(to)) { marks[to] }
+    }
+  }
+}
+
 pub fn Reach.new(graph: Graph) -> Reach {
+  claim is_closed(result.is_reached, graph)
+
   Reach {
     is_reached: List.filled(graph.node_count, false),
     labels: List.filled(graph.node_count, u32(0)),
@@ -14,6 +25,12 @@ pub fn Reach.new(graph: Graph) -> Reach {
 
 // Gives `label` to `starts` and to all that they lead to, apart from the nodes that have a label.
 pub fn Reach.spread(edit self, graph: Graph, starts: [Int], label: Size) {
+  claim if is_closed(old @is_reached, graph) { is_closed(@is_reached, graph) }
+  claim every node in starts { @is_reached[node] }
+  claim every node, was_reached in old @is_reached {
+    if was_reached { @is_reached[node] }
+  }
+
   @spread_through(graph, starts, label, _ => true)
 }
 

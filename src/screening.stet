@@ -1,12 +1,12 @@
 // The library's way in. Screen a case file, and then read the proposals.
-import ./case_file { CaseFile }
-import ./copy_graph { CopyGraph }
+import ./case_file { CaseFile, Rules }
 import ./corpus { Corpus, Document }
-import ./passages { find_passages }
-import ./proposals { Action, Proposal, propose }
-import ./quotations { find_quotations }
-import ./tracing { Trace }
-import ./wording { find_wording }
+import ./passages { Passage, find_passages }
+import ./proposals { Action, Proposal, keeps_back, propose }
+import ./quotations { Quotation, find_quotations }
+import ./tracing { Trace, follows_all_links }
+import ./wording { Wording, find_wording }
+import ./words { is_marked, split }
 
 pub data Screened { document: Document, proposal: Proposal }
 
@@ -20,19 +20,75 @@ pub type Screening { pub readonly documents: List<Screened> }
 
 // Fails with a Problem if the file has a mistake in it.
 pub fn screen(file: CaseFile) -> Screening {
+  claim if succeeds {
+    every each in result.documents { each.proposal.id == each.document.header.id }
+  }
+
   corpus = Corpus.of(file)
   quotations = find_quotations(corpus, file.quotes)
   wording = find_wording(corpus, quotations, file.rules.boilerplate)
   passages = find_passages(corpus, wording, file.rules)
-  copies = CopyGraph.of(corpus, wording, passages, quotations, file.rules)
-  trace = Trace.of(corpus, wording, passages, copies)
+  proposals = propose_all(corpus, wording, passages, quotations, file.rules)
 
   var documents = List<Screened>()
-  for index, document in corpus.documents {
-    documents.push(Screened { document, proposal: propose(document, trace.findings(index)) })
+  for index, proposal in take proposals {
+    documents.push(Screened { document: corpus.documents[index], proposal })
   }
 
   Screening { documents }
+}
+
+fn propose_all(
+  corpus: Corpus,
+  wording: [Wording],
+  passages: [Passage],
+  quotations: [Quotation],
+  rules: Rules,
+) -> List<Proposal> {
+  claim if succeeds { result.size == corpus.documents.size }
+  claim if succeeds {
+    every index, proposal in result { proposal.id == corpus.documents[index].header.id }
+  }
+
+  // Every word of a passage, and every word that links lead to from there, is covered, or else its
+  // document is withheld or sent for review.
+  claim if succeeds {
+    any marks: [Bool] {
+      follows_all_links(marks, passages, quotations) and every index, proposal in result {
+        keeps_back_marked(proposal, corpus.documents[index], marks)
+      }
+    }
+  }
+
+  trace = Trace.of(corpus, wording, passages, quotations, rules)
+  var proposals = List<Proposal>()
+  for index, document in corpus.documents {
+    invariant proposals.size == index
+    invariant every done, proposal in proposals {
+      keeps_back_marked(proposal, corpus.documents[done], trace.possible.is_reached)
+    }
+
+    proposals.push(propose(document, trace.findings(index)))
+  }
+
+  proposals
+}
+
+// Whether the proposal keeps back each of the document's words that's marked.
+spec fn keeps_back_marked(proposal: Proposal, document: Document, marks: [Bool]) -> Bool {
+  is_title_kept = every at, word in split(document.title) {
+    if is_marked(marks, document.title_words.start + at) {
+      keeps_back(proposal.action, word, proposal.in_title)
+    }
+  }
+
+  is_body_kept = every at, word in document.split_body() {
+    if is_marked(marks, document.body_words.start + at) {
+      keeps_back(proposal.action, word, proposal.in_body)
+    }
+  }
+
+  is_title_kept and is_body_kept
 }
 
 pub fn Screening.proposals(self) -> List<Proposal> { @documents.map(each => each.proposal) }

@@ -1,35 +1,54 @@
 // Follows each passage to its copies, and says what that means for a document.
+import ./case_file { Rules }
 import ./copy_graph { CopyGraph }
 import ./corpus { Corpus }
 import ./covering { Mark }
 import ./disclosures { first_disclosures }
 import ./passages { Passage }
 import ./proposals { Basis, Concern, Disclosure, Doubtful, Findings, PossibleCopy }
-import ./reach { Reach }
+import ./quotations { Quotation }
+import ./reach { Reach, is_closed }
 import ./wording { Wording }
-import ./words { Span }
+import ./words { Span, is_marked }
 
 // Each Reach labels a word with a position in `passages`.
 pub type Trace {
-  corpus: read Corpus,
+  pub readonly corpus: read Corpus,
   wording: [Wording],
   passages: [Passage],
-  certain: Reach,            // the protected passages, and exact quotations of them
-  possible: Reach,           // every passage, and all that may be a copy of one
-  exposed: Reach,            // the same, of just the passages that have been disclosed
-  disclosures: List<Size?>,  // for each passage, the document that first disclosed it
+  certain: Reach,                // the protected passages, and exact quotations of them
+  pub readonly possible: Reach,  // every passage, and all that may be a copy of one
+  exposed: Reach,                // the same, of just the passages that have been disclosed
+  disclosures: List<Size?>,      // for each passage, the document that first disclosed it
+}
+
+// Whether every word of every passage is marked, along with all that any chain of links makes of
+// it.
+pub spec fn follows_all_links(marks: [Bool], passages: [Passage], quotations: [Quotation]) -> Bool {
+  (every passage in passages { passage.words.is_all_marked(marks) })
+    and every quotation in quotations { quotation.carries(marks) }
 }
 
 pub fn Trace.of(
   take corpus: read Corpus,
   take wording: [Wording],
   take passages: [Passage],
-  copies: CopyGraph,
+  quotations: [Quotation],
+  rules: Rules,
 ) -> Trace {
+  claim if succeeds { identical(result.corpus, corpus) }
+  claim if succeeds {
+    follows_all_links(result.possible.is_reached, passages, quotations)
+  }
+
+  copies = CopyGraph.of(corpus, wording, passages, quotations, rules)
   disclosures = first_disclosures(corpus, passages, copies)
   unreached = Reach.new(copies.graph)
   var certain = copy unreached, possible = copy unreached, exposed = copy unreached
   for index, passage in passages {
+    invariant is_closed(possible.is_reached, copies.graph)
+    invariant every done in 0..index { is_marked(possible.is_reached, copies.first_passage + done) }
+
     start = copies.node_of_passage(index)
     possible.spread(copies.graph, [start], index)
     if disclosures[index] is not none { exposed.spread(copies.graph, [start], index) }
@@ -42,12 +61,21 @@ pub fn Trace.of(
 }
 
 pub fn Trace.findings(self, index: Size) -> Findings {
+  claim @has_marked(@corpus.documents[index].title_words, result.title)
+  claim @has_marked(@corpus.documents[index].body_words, result.body)
+
   document = @corpus.documents[index]
   Findings {
     title: @marks(document.title_words),
     body: @marks(document.body_words),
     grounds: @grounds(document.words()),
     concerns: @concerns(index),
+  }
+}
+
+pub spec fn Trace.has_marked(self, words: Span, marks: [Mark]) -> Bool {
+  every at, mark in marks {
+    if is_marked(@possible.is_reached, words.start + at) { mark.is_sensitive() }
   }
 }
 

@@ -14,6 +14,13 @@ pub fn Span.shifted(self, offset: Size) -> Span {
   Span { start: @start + offset, end: @end + offset }
 }
 
+// Whether there's a mark at this position, and it's set.
+pub spec fn is_marked(marks: [Bool], at: Int) -> Bool { 0 <= at < marks.size and marks[at] }
+
+pub spec fn Span.is_all_marked(self, marks: [Bool]) -> Bool {
+  every at in @start..@end { is_marked(marks, at) }
+}
+
 // Returns the span of each run of equal items.
 pub fn runs_of<T: Equal>(items: [T]) -> List<Span> {
   var runs = List<Span>(), start = 0
