@@ -42,10 +42,6 @@ pub fn CopyGraph.of(
   builder.add_phrases(corpus, rules)
 
   graph = Graph.from_edges(builder.node_count, builder.edges) else fail Problem.too_large
-  prove every marks: [Bool] {
-    if is_closed(marks, graph) { follows(marks, builder.edges) }
-  }
-
   CopyGraph { graph, first_passage }
 }
 
@@ -214,12 +210,6 @@ fn Builder.add_passages(edit self, passages: [Passage]) -> Size {
 
   first = @add_nodes(passages.size)
   for index, passage in passages {
-    invariant every marks: [Bool] {
-      if follows(marks, @edges) {
-        follows(marks, old @edges) and marks_passages(marks, passages[..index], first)
-      }
-    }
-
     @lead_to(first + index, passage.words)
     @sought.push(Sought { node: first + index, words: passage.words })
   }

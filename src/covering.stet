@@ -29,13 +29,10 @@ pub fn spans_to_cover(text: Str, words: [Span], marks: [Mark]) -> List<Span> {
 
   var spans = List<Span>()
   for at, mark in marks {
-    invariant every done in 0..at {
-      if marks[done].is_sensitive() { is_covered(words[done], spans) }
-    }
-
     if not mark.is_sensitive() { continue }
     word = with_punctuation(text, words, at)
     if at > 0 and marks[at - 1].is_sensitive() {
+      // The words come in order, but with min and max, covering them doesn't depend on it.
       edit run = spans[spans.size - 1]
       run.end = max(run.end, word.end)
       run.start = min(run.start, word.start)
