@@ -1,16 +1,25 @@
 #!/bin/sh
-# Tries the built program, $PROGRAM. It runs in an empty folder.
+# Tries the built program, $PROGRAM, on the sample case. It runs in an empty folder.
 set -eu
 
-cat > case.json <<'END'
-{"rules": {"roles": {"solicitor": "counsel"}},
- "people": [{"id": "lee", "name": "Lee", "roles": [{"role": "solicitor", "from": "2020-01-01"}]}],
- "messages": [{"id": "m1", "date": "2025-03-01", "from": "lee", "body": "Do not sign.",
-               "tags": [{"purpose": "legal_advice"}]}]}
+sample="$(dirname "$0")/../examples/lease.json"
+
+"$PROGRAM" screen "$sample" > proposals
+cut -d '"' -f 4,8 proposals | tr '"' ' ' > actions
+diff - actions <<'END'
+m1 produce
+m2 withhold
+m2-a produce
+m3 redact
+m4 review
+m5 review
 END
 
-"$PROGRAM" screen case.json > proposals
-grep -qF '"id":"m1","action":"withhold"' proposals
+"$PROGRAM" log "$sample" > log
+test "$(cut -d , -f 1 log | paste -sd ' ')" = 'document m2 m3'
+
+"$PROGRAM" produce - < "$sample" > production
+grep -qF '"body":"Leave the budget as it is.\n> [REDACTED]"' production
 
 code=0
 "$PROGRAM" screen missing.json 2> errors || code=$?
