@@ -272,3 +272,31 @@ test "a scan is followed to an outsider by its link" {
   )
   expect concerns(file, 1) == [waiver("a1", "a2", "sam")]
 }
+
+const figure = "Settle for anything under $40,000."
+const opinion = "I have read the lease. The break clause is weak and we would lose in court."
+
+test "a tagged sentence is still sought when the words beside it are advice too" {
+  body = "Noon is fine. Your notice was served late. {figure}"
+  alone = with_tag(mail("m1", "lee", "ann", body, none), :legal_advice, figure)
+  advice = each(
+    alone,
+    with_tag(alone, :legal_advice, "Your notice was served late."),
+    with_tag(mail("m1", "lee", "ann", body, :legal_advice), :legal_advice, figure),
+  )
+  file = case_of([advice, mail("m2", "ann", "sam", "Lee says: {figure}")])
+  expect actions(file) == [:review, :review]
+  expect concerns(file, 0) == [waiver("m1", "m2", "sam")]
+  expect concerns(file, 1) == [copy_of("m1"), waiver("m1", "m2", "sam")]
+  expect covered_body(file, 1) == "Lee says: [REDACTED]"
+}
+
+test "a tagged piece of a passage is found in a subject" {
+  file = case_of([
+    with_tag(mail("m1", "lee", "ann", "{opinion} {figure}", :legal_advice), :legal_advice, figure),
+    Message { ..mail("m2", "ann", "bob", "See me."), subject: "Fw: {figure}" },
+  ])
+  expect actions(file) == [:withhold, :review]
+  expect concerns(file, 1) == [copy_of("m1")]
+  expect cover(file.messages[1].subject, screen(file).proposals()[1].in_title) == "Fw: [REDACTED]"
+}
