@@ -181,7 +181,10 @@ fn Model.status(self, at: Int) -> Status {
 // Returns the words of a passage and of its copies, by going over the links until nothing's new.
 fn Model.follow(self, passage: Place, is_exact_only: Bool) -> Set<Int> {
   var found = Set.of(passage), known_size = 0
-  if not is_exact_only { found.extend(@pasted(passage)) }
+  if not is_exact_only {
+    for piece in [passage] + @tagged_pieces(passage) { found.extend(@pasted(piece)) }
+  }
+
   while found.size > known_size {
     known_size = found.size
     for link in @links {
@@ -203,12 +206,25 @@ fn Model.follow(self, passage: Place, is_exact_only: Bool) -> Set<Int> {
   found
 }
 
+fn Model.tagged_pieces(self, passage: Place) -> List<Place> {
+  message = @words[passage[0]].message
+  @file.messages[message].tags
+    .flat_map(tag => if tag.passage is some(text) {
+      @places_in(message, split_words(text))
+    } else {
+      []
+    })
+    .map(place => place.filter(at => passage.has(at)))
+}
+
 fn Model.reworded(self, place: Place) -> List<Int> {
   own_runs = @runs(place, at => @is_own(at)).filter(run => @is_own(run[0]))
   place + own_runs.flat_map(run => @pasted(run))
 }
 
 fn Model.pasted(self, passage: Place) -> List<Int> {
+  if passage.size < @file.rules.shortest_copy_words { return [] }
+
   size = min(passage.size, @file.rules.copy_words)
   var found = List<Int>()
   for start in 0..=passage.size - size {

@@ -82,6 +82,7 @@ fn random_case(seed: u64) -> CaseFile {
   for _ in 0..1 + rng.below(3) { add_message(edit rng, edit file, "2025-06-30") }
   for _ in 0..rng.below(3) { add_message(edit rng, edit file, "2025-07-01") }
   rng.shuffle(edit file.messages)
+  if rng.below(3) == 0 { file.rules.shortest_copy_words = 2 + rng.below(2) }
   file
 }
 
