@@ -211,7 +211,9 @@ fn Builder.add_passages(edit self, passages: [Passage]) -> Size {
   first = @add_nodes(passages.size)
   for index, passage in passages {
     @lead_to(first + index, passage.words)
-    @sought.push(Sought { node: first + index, words: passage.words })
+    for words in [passage.words] + passage.tagged_pieces {
+      @sought.push(Sought { node: first + index, words })
+    }
   }
 
   first

@@ -1,18 +1,24 @@
 // Finds the passages that are protected, or may be, in their own right. Copies come later.
-import ./case_file { Problem, Rules }
+import ./case_file { Problem, Purpose, Rules }
 import ./corpus { Corpus, Document }
 import ./verdicts { Purposes, Setting, Verdict }
 import ./wording { Wording }
-import ./words { Span, runs_of }
+import ./words { Span, overlapping, runs_of }
 
-// A run of words in one document, whose verdict isn't :open.
-pub data Passage { document: Size, words: Span, verdict: Verdict }
+// A run of words in one document, whose verdict isn't :open. `tagged_pieces` has the part of it
+// that each tag on a passage names.
+pub data Passage { document: Size, words: Span, verdict: Verdict, tagged_pieces: List<Span> = [] }
+
+// One of the places that a tag on a passage names.
+data TaggedPlace { purpose: Purpose, words: Span }
 
 // The passages are in the order of the corpus.
 pub fn find_passages(corpus: Corpus, wording: [Wording], rules: Rules) -> List<Passage> {
   var passages = List<Passage>()
   for index, document in corpus.documents {
-    verdicts = judge_words(corpus, wording, document, rules)
+    tagged = tagged_places(corpus, document)
+    verdicts = judge_words(corpus, wording, document, tagged, rules)
+    first = passages.size
     for part in [document.title_words, document.body_words] {
       local = document.local(part)
       for run in runs_of(verdicts[local.start..local.end]) {
@@ -21,9 +27,21 @@ pub fn find_passages(corpus: Corpus, wording: [Wording], rules: Rules) -> List<P
         passages.push(Passage { document: index, words: run.shifted(part.start), verdict })
       }
     }
+
+    add_tagged_pieces(edit passages[first..], tagged)
   }
 
   passages
+}
+
+fn add_tagged_pieces(edit passages: [Passage], tagged: [TaggedPlace]) {
+  spans = passages.map(passage => passage.words)
+  for place in tagged {
+    met = overlapping(spans, place.words)
+    for at in met.start..met.end {
+      passages[at].tagged_pieces.push(place.words.within(spans[at]))
+    }
+  }
 }
 
 // Returns a verdict for each of the document's words. Tags on a passage come before those on the
@@ -32,12 +50,13 @@ fn judge_words(
   corpus: Corpus,
   wording: [Wording],
   document: Document,
+  tagged: [TaggedPlace],
   rules: Rules,
 ) -> List<Verdict> {
   setting = Setting.of(document.header.audience, rules.advice_without_counsel)
   overall = setting.judge(overall_purposes(document))
   is_in_scope = overall_scope(corpus, wording, document)
-  specific = passage_purposes(corpus, document)
+  specific = passage_purposes(document, tagged)
 
   List.filled_by(specific.size, at => {
     if not specific[at].is_empty() { return setting.judge(specific[at]) }
@@ -69,16 +88,24 @@ fn overall_scope(corpus: Corpus, wording: [Wording], document: Document) -> List
 }
 
 // Returns, for each of the document's words, what the tags on its passages say.
-fn passage_purposes(corpus: Corpus, document: Document) -> List<Purposes> {
+fn passage_purposes(document: Document, tagged: [TaggedPlace]) -> List<Purposes> {
   var purposes = List.filled(document.words().size(), Purposes {})
+  for place in tagged {
+    local = document.local(place.words)
+    for at in local.start..local.end { purposes[at].add(place.purpose) }
+  }
+
+  purposes
+}
+
+fn tagged_places(corpus: Corpus, document: Document) -> List<TaggedPlace> {
+  var tagged = List<TaggedPlace>()
   for index, tag in document.tags {
     passage = tag.passage else continue
     places = corpus.find_passage(document, passage)
     if places.is_empty() { fail Problem.tag_not_found(document.header.id, index + 1) }
-    for place in places.map(found => document.local(found)) {
-      for at in place.start..place.end { purposes[at].add(tag.purpose) }
-    }
+    tagged.append(places.map(words => TaggedPlace { purpose: tag.purpose, words }))
   }
 
-  purposes
+  tagged
 }

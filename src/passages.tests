@@ -36,6 +36,15 @@ test "passages that overlap are in doubt where their tags disagree" {
     == [(0, 1, advice), (1, 2, :doubtful(:reviewers_disagree))]
 }
 
+test "a tag that spans several passages names a piece of each, and none of the words between" {
+  message = with_tag(mail("m1", "ann", "bob", "a b c d e f g"), :business, "b c d e f")
+  file = case_of([with_tag(with_tag(message, :unsure, "a b c"), :unsure, "e f g")])
+  corpus = Corpus.of(file)
+  pieces = find_passages(corpus, find_wording(corpus, [], []), file.rules)
+    .map(passage => passage.tagged_pieces.map(piece => (Int(piece.start), Int(piece.end))))
+  expect pieces == [[(1, 3), (0, 3)], [(4, 6), (4, 7)]]
+}
+
 test "the rest of a message is taken as reviewed only if its advice was picked out" {
   message = mail("m1", "lee", "ann", "Lunch? Settle now.", none)
   expect passages_in(with_tag(message, :legal_advice, "Settle now")) == [(1, 3, advice)]

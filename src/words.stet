@@ -14,6 +14,20 @@ pub fn Span.shifted(self, offset: Size) -> Span {
   Span { start: @start + offset, end: @end + offset }
 }
 
+// Returns the part of this span that's in `bounds`. The two have to meet.
+pub fn Span.within(self, bounds: Span) -> Span {
+  Span { start: max(@start, bounds.start), end: min(@end, bounds.end) }
+}
+
+// Returns the positions in `spans` of those that overlap `other`. They have to be in order, and not
+// overlap each other.
+pub fn overlapping(spans: [Span], other: Span) -> Span {
+  Span {
+    start: spans.partition_point(span => span.end <= other.start),
+    end: spans.partition_point(span => span.start < other.end),
+  }
+}
+
 // Whether there's a mark at this position, and it's set.
 pub spec fn is_marked(marks: [Bool], at: Int) -> Bool { 0 <= at < marks.size and marks[at] }
 
