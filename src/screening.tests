@@ -300,3 +300,70 @@ test "a tagged piece of a passage is found in a subject" {
   expect concerns(file, 1) == [copy_of("m1")]
   expect cover(file.messages[1].subject, screen(file).proposals()[1].in_title) == "Fw: [REDACTED]"
 }
+
+fn quoting(source: Str, target: Str, passage: Str) -> Quote { Quote { source, target, passage } }
+
+// Returns a case in which m2 quotes the last sentence of Lee's m1, with a link. The others follow.
+fn budget_thread(others: [Message], purpose: Purpose = :legal_advice) -> CaseFile {
+  first: List<Message> = [
+    mail("m1", "lee", "ann", "{opinion} {figure}", purpose),
+    mail("m2", "ann", "bob", "Bob, hold the budget.\n> {figure}"),
+  ]
+  case_of(first + others, [quoting("m1", "m2", figure)])
+}
+
+fn budget_reply(to: Str) -> Message {
+  mail("m3", "bob", to, "Will do.\n> Bob, hold the budget.\n> {figure}")
+}
+
+test "a sentence that a link quotes is sought where there's no link" {
+  file = budget_thread([budget_reply("ann")])
+  expect actions(file) == [:withhold, :redact, :review]
+  expect covered_body(file, 1) == "Bob, hold the budget.\n> [REDACTED]"
+  expect concerns(file, 2) == [copy_of("m1")]
+}
+
+test "an outsider who has had a linked piece has had the advice" {
+  file = budget_thread([budget_reply("sam")])
+  expect actions(file) == [:review, :review, :review]
+  expect concerns(file, each(0, 1)) == [waiver("m1", "m3", "sam")]
+  expect concerns(file, 2) == [copy_of("m1"), waiver("m1", "m3", "sam")]
+}
+
+test "a linked piece of a passage that's in doubt is sought too" {
+  file = budget_thread([budget_reply("ann")], :unsure)
+  expect actions(file) == [:review, :review, :review]
+  expect concerns(file, 2) == [copy_of("m1")]
+  expect covered_body(file, 2) == "Will do.\n> Bob, hold the budget.\n> [REDACTED]"
+}
+
+test "a piece may come along several links, and leaves out the ordinary words that they quote" {
+  advice = "Settle for anything under $40,000 if he drops the claim for repairs."
+  file = case_of(
+    [
+      with_tag(mail("m1", "lee", "ann", "Noon is fine. {advice}", none), :legal_advice, advice),
+      mail("m2", "ann", "bob", "Noon is fine. Settle for anything under $40,000"),
+      mail("m3", "bob", "ann", "So anything under $40,000 then?"),
+      mail("m4", "bob", "ann", "Budget for anything under $40,000 please."),
+      mail("m5", "ann", "sam", "Noon is fine."),
+    ],
+    [
+      quoting("m1", "m2", "Noon is fine. Settle for anything under $40,000"),
+      quoting("m2", "m3", "anything under $40,000"),
+    ],
+  )
+  expect actions(file) == [:redact, :redact, :redact, :review, :produce]
+  expect concerns(file, 3) == [copy_of("m1")]
+  expect covered_body(file, 3) == "Budget for [REDACTED] please."
+}
+
+test "a piece that's too short isn't sought, and part of a short piece isn't a copy" {
+  var file = budget_thread([
+    mail("m3", "ann", "sam", "Without parking we would lose customers."),
+    mail("m4", "ann", "sam", "We won't settle for anything less."),
+    mail("m5", "bob", "ann", "Noted: {figure}"),
+  ])
+  file.messages[0] = with_tag(file.messages[0], :legal_advice, "we would lose")
+  file.rules.shortest_copy_words = 4
+  expect actions(file) == [:withhold, :redact, :produce, :produce, :review]
+}
