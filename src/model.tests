@@ -1,5 +1,6 @@
 // A slow, plain screening to compare the real one with. It calls none of the real code. It knows
-// only messages, with bodies that aren't empty and words that have one space between them.
+// only messages, with bodies that aren't empty and words that have one space between them. The
+// links to a message have to be listed before those from it.
 import ./case_file { CaseFile, Message, Purpose, Quote }
 import ./proposals { Action }
 import ./roles { Standing }
@@ -182,28 +183,28 @@ fn Model.status(self, at: Int) -> Status {
 fn Model.follow(self, passage: Place, is_exact_only: Bool) -> Set<Int> {
   var found = Set.of(passage), known_size = 0
   if not is_exact_only {
-    for piece in [passage] + @tagged_pieces(passage) { found.extend(@pasted(piece)) }
+    found.extend(@pasted(passage, [passage] + @tagged_pieces(passage)))
   }
 
   while found.size > known_size {
     known_size = found.size
     for link in @links {
-      for original in link.originals {
-        for offset, at in original {
-          if not found.has(at) { continue }
-          for place in link.copies {
-            if link.is_exact {
-              found.add(place[offset])
-            } else if not is_exact_only {
-              found.extend(@reworded(place))
-            }
-          }
+      if link.is_exact {
+        for original in link.originals {
+          found.extend(link.carry(original, original.filter(at => found.has(at))))
         }
+      } else if not is_exact_only and link.originals.join([]).any(at => found.has(at)) {
+        found.extend(@reworded(link.copies))
       }
     }
   }
 
   found
+}
+
+// Returns the words that an exact link makes of some words of one of its originals.
+fn Link.carry(self, original: Place, words: [Int]) -> List<Int> {
+  @copies.flat_map(place => words.map(at => place[at - original[0]]))
 }
 
 fn Model.tagged_pieces(self, passage: Place) -> List<Place> {
@@ -217,19 +218,49 @@ fn Model.tagged_pieces(self, passage: Place) -> List<Place> {
     .map(place => place.filter(at => passage.has(at)))
 }
 
-fn Model.reworded(self, place: Place) -> List<Int> {
-  own_runs = @runs(place, at => @is_own(at)).filter(run => @is_own(run[0]))
-  place + own_runs.flat_map(run => @pasted(run))
+fn Model.reworded(self, places: [Place]) -> List<Int> {
+  own_runs = places.flat_map(place => @runs_where(place, at => @is_own(at)))
+  trimmed = places.flat_map(place => {
+    said = place.filter(at => not @is_boilerplate(at))
+    place.filter(at => said.any(each => each <= at) and said.any(each => each >= at))
+  })
+
+  places.join([]) + @pasted(trimmed, own_runs)
 }
 
-fn Model.pasted(self, passage: Place) -> List<Int> {
-  if passage.size < @file.rules.shortest_copy_words { return [] }
+fn Model.runs_where(self, place: Place, counts: fn(Int) -> Bool) -> List<Place> {
+  @runs(place, at => counts(at)).filter(run => counts(run[0]))
+}
 
-  size = min(passage.size, @file.rules.copy_words)
-  var found = List<Int>()
-  for start in 0..=passage.size - size {
-    for place in @places(@texts(passage)[start..start + size]) { found.extend(place) }
+// Returns the unlinked copies of a passage or a rewording. They're found by the phrases of
+// `sought`, and by each piece that a link quotes from its words or from a copy of them.
+fn Model.pasted(self, words: [Int], sought: [Place]) -> List<Int> {
+  var phrases = Set.of(sought.flat_map(place => @phrases_of(place)))
+  loop {
+    places = phrases.keys().flat_map(phrase => @places(phrase))
+    known_size = phrases.size
+    var found = Set.of(words + places.join([]))
+    for link in @links.filter(each => each.is_exact) {
+      for original in link.originals {
+        for piece in @runs_where(original, at => found.has(at)) {
+          is_caught = piece.size >= @file.rules.copy_words
+            and places.any(place => place.all(at => piece.has(at)))
+          if is_caught or piece.size < @file.rules.shortest_copy_words {
+            found.extend(link.carry(original, piece))
+          } else {
+            phrases.add(@texts(piece))
+          }
+        }
+      }
+    }
+
+    if phrases.size == known_size { return places.join([]) }
   }
+}
 
-  found
+fn Model.phrases_of(self, place: Place) -> List<List<Text>> {
+  if place.size < @file.rules.shortest_copy_words { return [] }
+
+  size = min(place.size, @file.rules.copy_words)
+  List.filled_by(place.size - size + 1, start => @texts(copy place[start..start + size]))
 }

@@ -1,7 +1,7 @@
 // Has the team pick out a piece of some advice, and then plants that piece in another email with no
 // link. The answers are known from how each case is made, and owe nothing to the model.
 import random { Rng }
-import ./case_file { Attachment, CaseFile, Message, Purpose }
+import ./case_file { Attachment, CaseFile, Message, Purpose, Quote }
 import ./production { cleared_documents }
 import ./proposals { Concern, Disclosure, PossibleCopy }
 import ./samples { case_of, mail, with_tag }
@@ -84,4 +84,45 @@ test "a tagged piece of advice never goes out, and a lawyer is told if it has" (
   purpose = message.tags[message.tags.size - 1].purpose
   for piece in pieces { message = with_tag(message, purpose, piece.join(" ")) }
   for piece in pieces { expect_caught(edit rng, file, piece) }
+}
+
+// Adds a message that quotes, pastes or rewords the last one, among ordinary words of its own.
+// Returns the advice that it has.
+fn pass_on(edit rng: Rng, edit file: CaseFile, advice: [Text]) -> List<Text> {
+  last = file.messages[file.messages.size - 1]
+  id = "m{file.messages.size}"
+  var words = copy advice
+  match rng.below(6) {
+    0 if advice.size >= file.rules.shortest_copy_words => {}
+    1 => {
+      words = advice_words(edit rng).map(word => "{id}{word}")
+      file.quotes.push(Quote { source: last.id, target: id, reworded: words.join(" ") })
+    }
+    else => {
+      words = part_of(edit rng, last.body.words().map(word => copy word))
+      file.quotes.push(Quote { source: last.id, target: id, passage: words.join(" ") })
+    }
+  }
+
+  file.messages.push(mail(id, "ann", "bob", "before{id} {words.join(" ")} after{id}"))
+  words.filter(word => word.contains("secret"))
+}
+
+test "a linked piece of advice never goes out, however it came to be quoted" (seed: u64) {
+  var rng = random.new(seed), piece = advice_words(edit rng), pieces = List<List<Text>>()
+  var file = case_with(edit rng, piece)
+  while not piece.is_empty() and pieces.size < 5 {
+    piece = pass_on(edit rng, edit file, piece)
+    pieces.push(piece)
+  }
+
+  // An outsider may have all the words that were only quoted along with the advice.
+  ordinary = file.messages.flat_map(message => {
+    message.body.words().filter(word => not word.contains("secret")).map(word => copy word)
+  })
+
+  file.messages.push(mail("ordinary", "ann", "sam", ordinary.join(" ")))
+  expect screen(file).proposals()[file.messages.size - 1].action == :produce
+  rng.shuffle(edit file.quotes)
+  for planted in pieces { expect_caught(edit rng, file, planted) }
 }

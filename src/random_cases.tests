@@ -87,7 +87,8 @@ fn random_case(seed: u64) -> CaseFile {
 }
 
 fn real_outcomes(file: CaseFile) -> List<Outcome> {
-  screen(file).documents.map(screened => {
+  // Only the model needs the links in order.
+  screen(CaseFile { ..file, quotes: file.quotes.reversed() }).documents.map(screened => {
     title = cover(screened.document.title, screened.proposal.in_title)
     body = cover(screened.document.body, screened.proposal.in_body)
     Outcome {
