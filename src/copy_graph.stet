@@ -5,12 +5,13 @@
 // - one for each word of each exact quotation, between its originals and its copies
 // - one for each passage
 // - one for each reworded quotation, between all of its original words and all of its new ones
-// - one for each telltale phrase of those last two, which leads to its words wherever they occur
+// - one for each phrase that's sought for those last two, which leads to its words wherever they
+//   occur
 import graph { Graph }
 import ./case_file { Problem, Rules }
 import ./corpus { Corpus }
 import ./passages { Passage }
-import ./phrases { PhraseBook, telltale_phrases }
+import ./pieces { Search, Stretch }
 import ./quotations { Quotation }
 import ./reach { is_closed }
 import ./wording { Wording }
@@ -39,7 +40,7 @@ pub fn CopyGraph.of(
   builder.add_exact_quotations(quotations)
   first_passage = builder.add_passages(passages)
   builder.add_reworded_quotations(quotations, wording)
-  builder.add_phrases(corpus, rules)
+  builder.add_phrases(corpus, quotations, rules)
 
   graph = Graph.from_edges(builder.node_count, builder.edges) else fail Problem.too_large
   CopyGraph { graph, first_passage }
@@ -57,10 +58,13 @@ pub fn CopyGraph.node_of_passage(self, index: Size) -> Size { @first_passage + i
 // Returns whether an edge to this node keeps to words that are known to be the same, word for word.
 pub fn CopyGraph.is_exact(self, node: Int) -> Bool { node < @first_passage }
 
-// Words to search the corpus for, and the node that leads to their copies.
-data Sought { node: Size, words: Span }
-
-type Builder { node_count: Size, edges: List<(Int, Int)> = [], sought: List<Sought> = [] }
+// `sought` and `unsought` are gathered for `Search.of`.
+type Builder {
+  node_count: Size,
+  edges: List<(Int, Int)> = [],
+  sought: List<Stretch> = [],
+  unsought: List<Stretch> = [],
+}
 
 // Whether every edge from a marked node leads to a marked one. Each method that adds edges claims
 // what such marks must then be like.
@@ -212,7 +216,7 @@ fn Builder.add_passages(edit self, passages: [Passage]) -> Size {
   for index, passage in passages {
     @lead_to(first + index, passage.words)
     for words in [passage.words] + passage.tagged_pieces {
-      @sought.push(Sought { node: first + index, words })
+      @sought.push(Stretch { origin: first + index, words })
     }
   }
 
@@ -234,7 +238,11 @@ fn Builder.add_reworded_quotations(edit self, quotations: [Quotation], wording: 
 
     // A rewording is new text, which can be pasted on in its turn.
     own_runs = quotation.copies.flat_map(place => own_runs_in(wording, place))
-    @sought.append(own_runs.map(words => Sought { node, words }))
+    @sought.append(own_runs.map(words => Stretch { origin: node, words }))
+
+    // What it takes in from elsewhere only counts as a piece of it once a link quotes that.
+    places = quotation.copies.filter_map(place => without_boilerplate_ends(wording, place))
+    @unsought.append(places.map(words => Stretch { origin: node, words }))
   }
 }
 
@@ -244,23 +252,27 @@ fn own_runs_in(wording: [Wording], place: Span) -> List<Span> {
     .filter(run => wording[run.start] == :own)
 }
 
-fn Builder.add_phrases(edit self, corpus: Corpus, rules: Rules) {
+fn without_boilerplate_ends(wording: [Wording], place: Span) -> Span? {
+  words = wording[place.start..place.end]
+  first = try words.find_where(word => word != :boilerplate)
+  last = try words.find_last_where(word => word != :boilerplate)
+  Span { start: first, end: last + 1 }.shifted(place.start)
+}
+
+fn Builder.add_phrases(edit self, corpus: Corpus, quotations: [Quotation], rules: Rules) {
   claim every marks: [Bool] {
     if follows(marks, @edges) { follows(marks, old @edges) }
   }
 
-  first_phrase = @node_count
-  var book = PhraseBook.new()
-  for each in @sought {
-    for phrase in telltale_phrases(corpus.keys_in(each.words), rules) {
-      @edges.push((each.node, first_phrase + book.add(phrase)))
-    }
+  search = Search.of(corpus, @sought, @unsought, quotations, rules)
+  first_phrase = @add_nodes(search.book.size())
+  for number, origins in search.origins_by_phrase {
+    for origin in origins { @edges.push((origin, first_phrase + number)) }
   }
 
-  @node_count += book.size()
   for document in corpus.documents {
     for part in [document.title_words, document.body_words] {
-      book.each_match(corpus.keys_in(part), (number, place) => {
+      search.book.each_match(corpus.keys_in(part), (number, place) => {
         @lead_to(first_phrase + number, place.shifted(part.start))
       })
     }

@@ -23,9 +23,7 @@ pub fn Document.split_body(self) -> List<Span> {
 }
 
 // Counts a span of this document's words from the first of them.
-pub fn Document.local(self, span: Span) -> Span {
-  Span { start: span.start - @title_words.start, end: span.end - @title_words.start }
-}
+pub fn Document.local(self, span: Span) -> Span { span.counted_from(@title_words.start) }
 
 pub type Corpus {
   pub readonly documents: List<Document> = [],
@@ -71,6 +69,11 @@ fn Corpus.append(edit self, keys: [WordKey]) -> Span {
 }
 
 pub fn Corpus.position_of(self, id: Str) -> Size? { @positions.get(id) }
+
+// Returns the position of the document that has this word.
+pub fn Corpus.document_at(self, word: Size) -> Size {
+  @documents.partition_point(document => document.body_words.end <= word)
+}
 
 pub fn Corpus.keys_in(self, span: Span) -> [WordKey] { @keys[span.start..span.end] }
 

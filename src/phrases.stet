@@ -14,6 +14,7 @@ pub fn telltale_phrases(passage: [WordKey], rules: Rules) -> List<[WordKey]> {
 pub type PhraseBook {
   numbers: Map<List<WordKey>, Size>,
   sizes_by_first_word: Map<WordKey, List<Size>>,
+  pub readonly longest_size: Size = 0,
 }
 
 pub fn PhraseBook.new() -> PhraseBook { PhraseBook { numbers: Map(), sizes_by_first_word: Map() } }
@@ -24,6 +25,7 @@ pub fn PhraseBook.size(self) -> Size { @numbers.size }
 pub fn PhraseBook.add(edit self, phrase: [WordKey]) -> Size {
   require not phrase.is_empty()
 
+  @longest_size = max(@longest_size, phrase.size)
   @sizes_by_first_word.get_or_insert(phrase[0], []).push_unique(phrase.size)
   @numbers.get_or_insert(phrase, @numbers.size)
 }

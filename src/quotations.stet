@@ -32,10 +32,10 @@ pub spec fn Quotation.carries(self, marks: [Bool]) -> Bool {
   }
 }
 
+// The links to a document come before those from it.
 pub fn find_quotations(corpus: Corpus, quotes: [Quote]) -> List<Quotation> {
   quotations = List.filled_by(quotes.size, at => find_quotation(corpus, quotes[at], at + 1))
-  refuse_circles(corpus, quotations)
-  quotations
+  sources_first(corpus, quotations)
 }
 
 fn find_quotation(corpus: Corpus, quote: Quote, number: Int) -> Quotation {
@@ -78,12 +78,16 @@ fn find_quotation(corpus: Corpus, quote: Quote, number: Int) -> Quotation {
   Quotation { source, target, originals, copies: [quoting.body_words], is_exact: false }
 }
 
-// In a circle of quotations, nobody would have written the words, and so nothing would protect
-// them.
-fn refuse_circles(corpus: Corpus, quotations: [Quotation]) {
+// Fails if the quotations go in a circle. Nobody would have written their words, and so nothing
+// would protect them.
+fn sources_first(corpus: Corpus, quotations: [Quotation]) -> List<Quotation> {
   edges = quotations.map(quotation => (Int(quotation.source), Int(quotation.target)))
   links = Graph.from_edges(corpus.documents.size, edges) else fail Problem.too_large
-  _ = links.reverse_toposort() catch cycle {
+  targets_first = links.reverse_toposort() catch cycle {
     fail Problem.quotes_itself(corpus.documents[cycle.nodes[0]].header.id)
   }
+
+  var ranks = List.filled(corpus.documents.size, 0)
+  for at, document in targets_first { ranks[document] = -at }
+  quotations.sorted_by(quotation => ranks[quotation.source])
 }

@@ -58,6 +58,12 @@ test "a message can't quote a later one, but may quote a later one's attachment"
   expect quotations_in(case_of(messages, [quote("a1", "m1")]))[0].is_exact
 }
 
+test "the links to a document come before those from it" {
+  messages = ["m1", "m2", "m3", "m4"].map(id => mail(id, "ann", "bob", "Hi"))
+  file = case_of(messages, [quote("m1", "m3"), quote("m4", "m2"), quote("m2", "m1")])
+  expect quotations_in(file).map(quotation => Int(quotation.source)) == [3, 1, 0]
+}
+
 test "links can't go in a circle" {
   messages = [mail("m1", "ann", "bob", "Hi"), mail("m2", "bob", "ann", "Hi")]
   expect quotations_in(case_of(messages, [quote("m2", "m2")])) fails :quotes_itself("m2")

@@ -14,6 +14,10 @@ pub fn Span.shifted(self, offset: Size) -> Span {
   Span { start: @start + offset, end: @end + offset }
 }
 
+pub fn Span.counted_from(self, first: Size) -> Span {
+  Span { start: @start - first, end: @end - first }
+}
+
 // Returns the part of this span that's in `bounds`. The two have to meet.
 pub fn Span.within(self, bounds: Span) -> Span {
   Span { start: max(@start, bounds.start), end: min(@end, bounds.end) }
@@ -26,6 +30,20 @@ pub fn overlapping(spans: [Span], other: Span) -> Span {
     start: spans.partition_point(span => span.end <= other.start),
     end: spans.partition_point(span => span.start < other.end),
   }
+}
+
+// Returns each unbroken run of the positions that are in any of the spans, in order.
+pub fn merged(spans: [Span]) -> List<Span> {
+  var runs = List<Span>()
+  for span in spans.sorted_by(each => each.start) {
+    if runs.last() is some(last) and span.start <= last.end {
+      runs[runs.size - 1].end = max(last.end, span.end)
+    } else {
+      runs.push(span)
+    }
+  }
+
+  runs
 }
 
 // Whether there's a mark at this position, and it's set.

@@ -1,0 +1,173 @@
+// Decides which phrases to seek as copies of each passage and rewording. Besides its own phrases,
+// those are the pieces that links quote from it, or from a copy of it.
+//
+// Passages and rewordings are called origins here, and are known by their nodes in the graph.
+import ./case_file { Rules }
+import ./corpus { Corpus }
+import ./phrases { PhraseBook, telltale_phrases }
+import ./quotations { Quotation }
+import ./words { Span, WordKey, merged, overlapping }
+
+// Some words that are an origin's, or a copy of them.
+pub data Stretch { origin: Size, words: Span }
+
+pub type Search {
+  corpus: read Corpus,
+  rules: read Rules,
+  pub readonly book: PhraseBook = PhraseBook.new(),
+  pub readonly origins_by_phrase: List<List<Size>> = [],
+  followed: Followed = Map(),
+}
+
+// The stretches in each document that phrases may not find, and so have to be followed along links.
+type Followed = Map<Size, List<Stretch>>
+
+// The words of `sought` are looked for everywhere. Those of `unsought` only are if a link quotes
+// them. The links to a document have to come before those from it.
+pub fn Search.of(
+  take corpus: read Corpus,
+  sought: [Stretch],
+  unsought: [Stretch],
+  quotations: [Quotation],
+  take rules: read Rules,
+) -> Search {
+  var search = Search { corpus, rules }
+  for stretch in unsought { search.follow(stretch) }
+  for stretch in sought {
+    phrases = telltale_phrases(corpus.keys_in(stretch.words), rules)
+    for phrase in phrases { search.seek(stretch.origin, phrase) }
+    if phrases.is_empty() { search.follow(stretch) }
+  }
+
+  // A piece has copies of its own, and links may quote pieces of those. This ends, because a piece
+  // that's sought is found whole from then on.
+  loop {
+    var pass = Pass { followed: search.followed }
+    for quotation in quotations {
+      if quotation.is_exact { search.go_along(quotation, edit pass) }
+    }
+
+    if pass.new_pieces.is_empty() { return search }
+    for phrase, origins in pass.new_pieces {
+      for origin in origins { search.seek(origin, phrase) }
+    }
+  }
+}
+
+fn Search.seek(edit self, origin: Size, phrase: [WordKey]) {
+  number = @book.add(phrase)
+  @origins_by_phrase.grow_to(@book.size(), [])
+  if @origins_by_phrase[number].last() != origin { @origins_by_phrase[number].push(origin) }
+}
+
+fn Search.follow(edit self, take stretch: Stretch) {
+  @followed.get_or_insert(@corpus.document_at(stretch.words.start), []).push(stretch)
+}
+
+// What has been learned so far, in going down the links once.
+type Pass {
+  followed: Followed,
+  new_pieces: Map<List<WordKey>, Set<Size>> = Map(),  // the origins of each, by its words
+  // Quoted words in their context, which have nothing more to give. Without this, each link from a
+  // standard letter would be looked at for every letter.
+  settled: Set<(List<WordKey>, Span)> = Set(),
+}
+
+fn Search.go_along(self, quotation: Quotation, edit pass: Pass) {
+  var carried = Set<(Size, Span)>()
+  for at, followed in followed_in_originals(quotation, pass.followed) {
+    original = quotation.originals[at]
+    context = @context_of(quotation.source, original)
+
+    // A link that cuts no phrase in two only quotes copies that would be found whole.
+    if followed.is_empty() and context == original { continue }
+    setting = (copy @corpus.keys_in(context), original.counted_from(context.start))
+    if followed.is_empty() and pass.settled.has(setting) { continue }
+
+    for piece in @pieces_in(original, context, followed) {
+      if piece.is_to_be_sought {
+        pass.new_pieces.get_or_insert(@corpus.keys_in(piece.words), Set()).add(piece.origin)
+      } else {
+        carried.add((piece.origin, piece.words.counted_from(original.start)))
+      }
+    }
+
+    if followed.is_empty() and carried.is_empty() { pass.settled.add(setting) }
+  }
+
+  for (origin, words) in carried {
+    edit in_target = pass.followed.get_or_insert(quotation.target, [])
+    for place in quotation.copies {
+      in_target.push(Stretch { origin, words: words.shifted(place.start) })
+    }
+  }
+}
+
+// Returns, for each of the quotation's originals, the followed stretches that overlap it.
+fn followed_in_originals(quotation: Quotation, followed: Followed) -> List<List<Stretch>> {
+  var lists = List.filled(quotation.originals.size, List<Stretch>())
+  for stretch in followed.get(quotation.source) else return lists {
+    met = overlapping(quotation.originals, stretch.words)
+    for at in met.start..met.end { lists[at].push(stretch) }
+  }
+
+  lists
+}
+
+// Widens quoted words to take in any phrase that overlaps them.
+fn Search.context_of(self, source: Size, quoted: Span) -> Span {
+  document = @corpus.documents[source]
+  is_in_title = quoted.start < document.body_words.start
+  part = if is_in_title { document.title_words } else { document.body_words }
+  margin = @book.longest_size
+  Span { start: max(quoted.start - margin, part.start), end: min(quoted.end + margin, part.end) }
+}
+
+data Piece { origin: Size, words: Span, is_to_be_sought: Bool }
+
+// Returns each unbroken stretch of the quoted words that's a copy of one origin, unless its phrases
+// would find all of that stretch anyway.
+fn Search.pieces_in(self, quoted: Span, context: Span, followed: [Stretch]) -> List<Piece> {
+  // Only an origin with words that are followed, or a phrase that's cut, can have a new piece.
+  var unfound = Map<Size, List<Span>>(), inside = List<(Size, Span)>()
+  for stretch in followed {
+    unfound.get_or_insert(stretch.origin, []).push(stretch.words.within(quoted))
+  }
+
+  @book.each_match(@corpus.keys_in(context), (number, local) => {
+    place = local.shifted(context.start)
+    if place.end <= quoted.start or quoted.end <= place.start { return }
+    if place.within(quoted) == place {
+      inside.push((number, place))
+    } else {
+      for origin in @origins_by_phrase[number] {
+        unfound.get_or_insert(origin, []).push(place.within(quoted))
+      }
+    }
+  })
+
+  if unfound.is_empty() { return [] }
+
+  var found = Map<Size, List<Span>>()
+  for (number, place) in inside {
+    for origin in @origins_by_phrase[number] {
+      if unfound.has(origin) { found.get_or_insert(origin, []).push(place) }
+    }
+  }
+
+  var pieces = List<Piece>()
+  for origin, places in unfound {
+    whole = merged(found.get(origin) else [])
+    for words in merged(places + whole) {
+      met = overlapping(whole, words)
+      if whole[met.start..met.end] == [words] { continue }
+
+      // A long piece with a phrase in it can't go out whole, and it's costly to seek.
+      is_caught = words.size() >= @rules.copy_words and met.size() > 0
+      is_to_be_sought = words.size() >= @rules.shortest_copy_words and not is_caught
+      pieces.push(Piece { origin, words, is_to_be_sought })
+    }
+  }
+
+  pieces
+}
