@@ -1,7 +1,7 @@
 import ./case_file { Attachment, Message, Purpose, Quote, Tag }
 import ./covering { cover }
 import ./proposals { Action, Basis, Concern, Disclosure, Doubtful, PossibleCopy }
-import ./samples { case_of, mail, on, quote, with_tag }
+import ./samples { case_of, mail, on, quote, quoting, with_tag }
 
 fn actions(file: CaseFile) -> List<Action> { screen(file).proposals().map(each => each.action) }
 
@@ -300,8 +300,6 @@ test "a tagged piece of a passage is found in a subject" {
   expect concerns(file, 1) == [copy_of("m1")]
   expect cover(file.messages[1].subject, screen(file).proposals()[1].in_title) == "Fw: [REDACTED]"
 }
-
-fn quoting(source: Str, target: Str, passage: Str) -> Quote { Quote { source, target, passage } }
 
 // Returns a case in which m2 quotes the last sentence of Lee's m1, with a link. The others follow.
 fn budget_thread(others: [Message], purpose: Purpose = :legal_advice) -> CaseFile {

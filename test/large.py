@@ -1,7 +1,7 @@
 #!/usr/bin/env python3
 """Runs each command of the built program, $PROGRAM, on a large case whose answers are known.
 
-An argument sets the number of threads, each of which has six documents.
+An argument sets the number of threads, each of which has nine documents.
 """
 import csv
 import io
@@ -23,12 +23,12 @@ def prose(word_count):
     return " ".join(rng.choices(VOCABULARY, k=word_count)) + "."
 
 
-def send(id, sender, recipient, body, purpose, action, quoting=None):
+def send(id, sender, recipient, body, purpose, action, quoting=None, passage=None):
     messages.append({"id": id, "date": "2025-03-01", "from": sender, "to": [recipient],
                      "subject": prose(4), "body": body, "tags": [{"purpose": purpose}]})
     expected[id] = action
     if quoting:
-        quotes.append({"source": quoting, "target": id})
+        quotes.append({"source": quoting, "target": id, "passage": passage})
 
 
 def add_thread(number):
@@ -46,6 +46,18 @@ def add_thread(number):
     send(f"sales{number}", "ann", "sam", prose(300), "business", "produce")
 
 
+def add_pieces(number):
+    # A standard letter, which has a tagged piece of its own and a linked one that all of them share.
+    tagged, linked = f"SECRET{number} tagged", "SECRET figure"
+    letter = f"{tagged} {prose(20)} I have read the lease and we would lose. {linked}"
+    send(f"letter{number}", "lee", "ann", letter, "legal_advice", "withhold")
+    messages[-1]["tags"].append({"purpose": "legal_advice", "passage": tagged})
+    send(f"excerpt{number}", "ann", "bob", f"{prose(20)}\n> {linked}", "business", "redact",
+         quoting=f"letter{number}", passage=linked)
+    send(f"loose{number}", "bob", "ann", f"{prose(20)} {linked if number % 2 else tagged}",
+         "business", "review")
+
+
 def add_awkward_documents():
     # A chain of forwards, each quoting the one before, that's as long as the case has threads.
     send("chain0", "lee", "ann", "SECRET chain", "legal_advice", "withhold")
@@ -57,6 +69,7 @@ def add_awkward_documents():
     zeros = "0 " * (THREADS * 50)
     send("sheet", "lee", "ann", zeros + "SECRET", "legal_advice", "withhold")
     send("sheets", "ann", "bob", zeros + zeros + "SECRET", "business", "review", quoting="sheet")
+    send("cells", "ann", "bob", "0 " * 20, "business", "withhold", quoting="sheet", passage="0 " * 5)
 
 
 def run(command):
@@ -74,6 +87,7 @@ def person(id, role):
 
 for number in range(THREADS):
     add_thread(number)
+    add_pieces(number)
 add_awkward_documents()
 with open("case.json", "w") as file:
     json.dump({

@@ -1,0 +1,113 @@
+import ./case_file { CaseFile, Message, Quote }
+import ./proposals { Action }
+import ./samples { case_of, mail, quote, quoting }
+import ./screening { screen }
+
+const advice = "a b c d e f g h i j k l"
+
+// Returns a case in which Lee's m1 is the advice, and Ann writes these bodies as m2, m3 and so on.
+fn thread(bodies: [Str], links: [Quote]) -> CaseFile {
+  var file = case_of([mail("m1", "lee", "ann", advice, :legal_advice)], links)
+  for at, body in bodies { file.messages.push(mail("m{at + 2}", "ann", "bob", body)) }
+  file
+}
+
+// Returns what's proposed for one more message with this body, and no link.
+fn action_on(file: CaseFile, body: Str) -> Action {
+  messages: List<Message> = file.messages + [mail("last", "bob", "ann", body)]
+  screen(CaseFile { ..file, messages }).proposals()[file.messages.size].action
+}
+
+test "a link from an unlinked copy of a piece makes a piece in its turn" {
+  file = thread(
+    ["b c d e", "so b c d e then", "d e then"],
+    [quoting("m3", "m4", "d e then"), quoting("m1", "m2", "b c d e")],
+  )
+  expect action_on(file, "d e") == :review
+  expect action_on(file, each("b c d", "e then")) == :produce
+}
+
+test "a link from a subject makes a piece, and one from a fragment that isn't a copy doesn't" {
+  var file = thread(["Hi", "b c"], [quoting("m2", "m3", "b c")])
+  file.messages[1].subject = "a b c d e f g"
+  expect action_on(file, "b c") == :produce
+  file.messages[1].subject += " h"
+  expect action_on(file, "b c") == :review
+}
+
+test "a link that quotes two stretches of a passage makes two pieces" {
+  file = thread(
+    ["a b c d e f g h and e f g h i j k l", "g h and e f"],
+    [quoting("m2", "m3", "g h and e f")],
+  )
+  expect action_on(file, each("g h", "e f")) == :review
+  expect action_on(file, "h and e") == :produce
+}
+
+test "pieces that are too short to seek make one that isn't, if a link quotes them together" {
+  var file = thread(
+    ["a b c j k l", "a b c j k l"],
+    [quoting("m1", "m2", "a b c"), quoting("m1", "m2", "j k l")],
+  )
+  file.rules.shortest_copy_words = 4
+  expect action_on(file, "a b c j k l") == :produce
+  file.quotes.push(quote("m2", "m3"))
+  expect action_on(file, "a b c j k l") == :review
+  expect action_on(file, "a b c") == :produce
+}
+
+test "a long piece that's spliced from two copies is sought whole" {
+  splice = "i j k l a b c d e"
+  file = thread(["{advice} {advice}", splice], [quoting("m2", "m3", splice)])
+  expect action_on(file, splice) == :review
+  expect action_on(file, "i j k l a b c d") == :produce
+}
+
+test "a word-for-word link from a rewording makes a piece, and a reworded link doesn't" {
+  file = thread(
+    ["Lee says to hold off", "hold off"],
+    [
+      Quote { ..quoting("m1", "m2", "b c d"), reworded: "Lee says to hold off" },
+      quoting("m2", "m3", "hold off"),
+    ],
+  )
+  expect action_on(file, "We hold off.") == :review
+  expect action_on(file, "b c d") == :produce
+}
+
+test "to forward a rewording doesn't make advice of its footer, or of the mail that it quotes" {
+  body = each("Hold off. Sent by phone > Pay by Friday", "Sent by phone")
+  var file = thread([body, body, "Pay by Friday"], [quote("m1", "m2"), quote("m2", "m3")])
+  if body.contains("Pay") { file.quotes.push(quote("m4", "m2")) }
+  file.rules.boilerplate = ["Sent by phone"]
+  expect action_on(file, "Pay by Friday. Sent by phone") == :produce
+}
+
+test "words that a rewording quotes from other mail are a piece if a link picks them out" {
+  file = thread(
+    ["we pay up", "> we pay up", "> pay up"],
+    [
+      quote("m2", "m3"),
+      Quote { ..quote("m1", "m3"), reworded: "we pay up" },
+      quoting("m3", "m4", "pay up"),
+    ],
+  )
+  expect action_on(file, "So pay up.") == :review
+}
+
+test "each passage that shares some wording has its own pieces" {
+  file = case_of(
+    [
+      mail("m1", "lee", "ann", "{advice} m", :legal_advice),
+      mail("m2", "lee", "ann", "{advice} n", :legal_advice),
+      mail("m3", "ann", "bob", "k l m"),
+      mail("m4", "ann", "sam", "k l"),
+    ],
+    [quoting("m1", "m3", "k l m")],
+  )
+
+  // The link quotes "k l m" of m1, and so "k l" of what's a copy of m2.
+  expect screen(file)
+    .proposals()[3].concerns
+    .any(concern => { concern is :possible_copy(found) and found.source == "m2" })
+}
