@@ -56,6 +56,33 @@ test "pieces that are too short to seek make one that isn't, if a link quotes th
   expect action_on(file, "a b c") == :produce
 }
 
+test "a passage that's too short to seek can be part of a piece too" {
+  var file = thread(["no no no", "no no no"], [quote("m1", "m2"), quote("m2", "m3")])
+  file.messages[0].body = "No."
+  file.rules.shortest_copy_words = 3
+  expect action_on(file, "no no no") == :review
+}
+
+test "of several links that quote the same words, each is followed" {
+  body = "so a b c j k l"
+  var file = thread([body, body, body, body], [quoting("m1", "m5", "a b c")])
+  (linked, unlinked) = each(("m2", "m3"), ("m3", "m2"))
+  file.quotes += [quoting("m1", linked, "a b c"), quoting("m1", linked, "j k l")]
+  file.quotes += [quoting(linked, "m4", "a b c j k l"), quoting(unlinked, "m4", "a b c j k l")]
+  file.rules.shortest_copy_words = 4
+  expect action_on(file, "a b c j k l") == :review
+}
+
+test "the same words are a shorter piece where fewer of them are a copy" {
+  body = "{advice} a b"
+  (one, other) = each(("m2", "m3"), ("m3", "m2"))
+  var file =
+    thread([body, body, "j k l a b"], [quoting("m1", one, "a b"), quoting("m1", other, "c d")])
+  file.quotes += [quoting("m2", "m4", "j k l a b"), quoting("m3", "m4", "j k l a b")]
+  file.rules.shortest_copy_words = 3
+  expect action_on(file, "j k l") == :review
+}
+
 test "a long piece that's spliced from two copies is sought whole" {
   splice = "i j k l a b c d e"
   file = thread(["{advice} {advice}", splice], [quoting("m2", "m3", splice)])
