@@ -75,9 +75,8 @@ test "of several links that quote the same words, each is followed" {
 
 test "the same words are a shorter piece where fewer of them are a copy" {
   body = "{advice} a b"
-  (one, other) = each(("m2", "m3"), ("m3", "m2"))
-  var file =
-    thread([body, body, "j k l a b"], [quoting("m1", one, "a b"), quoting("m1", other, "c d")])
+  links: List<Quote> = [quoting("m1", "m2", "a b"), quoting("m1", "m3", "c d")]
+  var file = thread([body, body, "j k l a b"], each(links, links.reversed()))
   file.quotes += [quoting("m2", "m4", "j k l a b"), quoting("m3", "m4", "j k l a b")]
   file.rules.shortest_copy_words = 3
   expect action_on(file, "j k l") == :review
