@@ -1,13 +1,8 @@
 # Notes
 
 ## Open questions
-SPEC.md is a short brief. These were decided without the owner, each on the side of keeping advice back.
-
-- **What is a copy that nobody linked?** Here it's 8 words in a row from a protected passage, or all of a shorter passage. The case's rules can change that. A paraphrase or a shorter fragment is only caught if the team links it.
-- **Does a disclosure end protection?** The library never says so. It sends the advice and all its copies for review.
-- **How does a lawyer's ruling come back in?** It doesn't. The team can correct tags, links and roles and screen again, but a ruling on a disclosure has to be applied by hand, in the log too.
-- **Is a subject line protected?** A tag on a whole message covers its body, and its subject only if the body says nothing. A subject that gives the advice away needs a tag of its own. The same goes for an attachment's name.
-- **Who is someone with two roles on one day?** An outsider if either role is an outsider's. Otherwise counsel comes before client, and client before confidant.
+- **Are the words that a rewording quotes from other mail part of it?** For pieces, they are, which errs toward review. If a link picks out just those words, they're sought as a piece of the advice.
+- **Are two copies side by side one stretch?** They are, if they're copies of the same passage, or of the same rewording. A link that quotes the end of one and the start of the next makes one piece of them.
 
 ## Rules that must always hold
 1. A person's role is judged as of the message date.
@@ -16,14 +11,23 @@ SPEC.md is a short brief. These were decided without the owner, each on the side
 4. Nothing is withheld or redacted without a ground: advice, or a request for it, that passed in confidence to or from counsel.
 5. The log lists each withheld document exactly once.
 6. The log contains none of a document's body text.
+7. A piece of advice that the team tagged or linked is never handed over whole in any document, unless the case's rules call it too short to seek.
+8. If an outsider has had such a piece, a lawyer is told before the advice or any copy of it is cleared or withheld.
 
 ## Other rules
+- Only a lawyer says that a disclosure ended protection. The library sends the advice and all its copies for review.
+- A lawyer's ruling is applied by hand, in the log too. The team can correct tags, links and roles and screen again.
+- A tag on a whole message covers its body, and its subject only if the body says nothing. A revealing subject needs its own tag, and so does an attachment's name.
+- Of two roles on one day, an outsider's wins. Otherwise counsel comes before client, and client before confidant.
 - Text is compared by its words, ignoring case, punctuation, line breaks, ligatures and invisible characters. An emoji is a word, and so is each character of a script that has no spaces, such as Chinese.
 - A tag's or a link's `passage` means each place where those words occur in the title or the body. Of places that overlap, it means the first.
 - A tag on a passage comes before a tag on the whole document. If a document's only tags are on passages, the rest counts as business if one of them is legal, and otherwise as untagged.
 - Untagged text is in doubt if counsel is on the message, and is otherwise ordinary.
 - A tag on a whole document doesn't cover boilerplate, or a linked exact quotation, which is judged where it was first written. It does cover the quotation if the body has nothing else, or if the quoted words occur in it twice.
 - A passage ends where its ground, or the reason for doubting it, changes. Copies are sought, and disclosures flagged, passage by passage.
+- Words that are a copy of several passages give a piece to each. So where a link cuts through wording that two passages share, the part that it quotes is a piece of both, however short.
+- Boilerplate at either end of a rewording is no part of a piece.
+- A linked piece of `copy_words` words or more is caught by the passage's own runs of words, or by a shorter piece in it. If it has neither, as when it's spliced from two copies, it's sought whole.
 - If a link's words aren't in its target and it doesn't say how they were reworded, the target's whole body is taken as the rewording.
 - An attachment has its message's date and people, but is judged by its own tags. One with no text is withheld if it's protected, and is otherwise sent for review.
 - An outsider who sent a copy has had it, just as one who received it has. That holds even if their message is older than the advice.

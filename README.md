@@ -27,7 +27,7 @@ examples/lease.json is a small one, and src/case_file.stet defines every field.
 | `rules.roles` | What each role counts as: `counsel`, `client`, `confidant` (such as a paralegal) or `outsider` |
 | `rules.boilerplate` | Signatures and footers. List them, or every email with a lawyer's footer will look like a copy of advice |
 | `rules.copy_words` | How many words in a row make a copy. The default is 8 |
-| `rules.shortest_copy_words` | A passage that's shorter than this is only followed along links. The default is 1, so advice that's just "Yes" sends every "yes" for review |
+| `rules.shortest_copy_words` | A passage or a piece that's shorter than this is only followed along links. The default is 1, so advice that's just "Yes" sends every "yes" for review |
 | `rules.advice_without_counsel` | `review`, the default, or `produce`, for text that's tagged as legal with no counsel on the message |
 | `people` | An `id`, a `name` and `roles`, each with `role`, `from` and perhaps `until`. Both days are included. With no role that day, a person is an outsider |
 | `messages` | `id`, `date`, `from`, `to`, `cc`, `bcc`, `subject`, `body`, `tags` and `attachments`, each with `id`, `name`, extracted `text` and `tags` |
@@ -46,6 +46,15 @@ Any of these concerns sends a document for review instead:
 | `possible_waiver` | It has a protected or doubtful passage, or a copy of one, that outsiders have had some of |
 | `unreadable` | It's an attachment with no text to search |
 
+## Copies that nobody linked
+Every title and body is searched for `copy_words` words in a row from a protected or doubtful passage, or all of a shorter one. It's also searched for each *piece* of the passage, which is either of these:
+- the words of it that a tag's `passage` names
+- an unbroken stretch of it, or of a copy of it, that a word-for-word link quotes, however many links it has come along. Ordinary words that the link also quotes are left out.
+
+A piece with fewer than `copy_words` words is sought whole, and part of it isn't a copy. A copy of a piece is a copy of its passage: that passage's document is the `source`, links from the copy are followed, and if an outsider had it, the whole passage and all its copies are flagged. An unlinked copy goes for review, and is never redacted on that alone.
+
+**A short fragment that nobody tagged or linked isn't caught,** and a paraphrase needs a link.
+
 ## What's proved and what's tested
 Proved, for every call that returns:
 - **Roles.** A message's header has everyone on it, with their standing on its date. Nobody counts as counsel, client or confidant by a role that had ended or hadn't begun. Reading the roles from the file, and giving attachments that header, are only tested.
@@ -54,6 +63,6 @@ Proved, for every call that returns:
 - **The log.** Each withheld or redacted document has exactly one entry, and no other has any. An entry holds only the document's header, treatment and grounds. That no text of the document gets into those, or into the CSV, is only tested.
 - **The production** has only documents to produce or redact.
 
-Finding copies that nobody linked, and flagging disclosures, are only tested. The tests compare 1,500 random cases with a separate plain model, and check that planted advice never comes out. test/large.py runs each command on 14,000 documents.
+Finding pieces and copies that nobody linked, and flagging disclosures, are only tested. The tests compare 1,500 random cases with a separate plain model, and check that planted advice, and tagged or linked pieces of it, never come out. test/large.py runs each command on 20,000 documents.
 
-The whole case is held in memory. One of 105,000 documents and 140 MB took about 12 seconds and 4 GB.
+The whole case is held in memory. One of 150,000 documents and 156 MB took about 14 seconds and 4.4 GB. Where thousands of links cut through wording that thousands of passages share, such as a footer that isn't listed, the cost can grow with the product of the two. With 4,000 of each, it was about 8 seconds and up to 1 GB.

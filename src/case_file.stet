@@ -17,9 +17,10 @@ pub data Rules {
   // What becomes of text that's tagged as advice, or a request for it, when no counsel is on the
   // message. It may be a lawyer's advice that someone is passing on.
   advice_without_counsel: WithoutCounsel = :review,
-  // This many words in a row from a passage are a copy of it, and so is all of a shorter passage.
+  // This many words in a row from a passage are a copy of it, and so is all of a shorter passage,
+  // or of a shorter piece of one that's tagged or linked.
   copy_words: WordCount = 8,
-  // A passage with fewer words than this, such as "Yes", is only followed along links.
+  // A passage or a piece with fewer words than this, such as "Yes", is only followed along links.
   shortest_copy_words: WordCount = 1,
   // Signatures and footers. Without this, every email with a lawyer's footer looks like a copy.
   boilerplate: List<Text> = [],
