@@ -365,3 +365,114 @@ test "a piece that's too short isn't sought, and part of a short piece isn't a c
   file.rules.shortest_copy_words = 4
   expect actions(file) == [:withhold, :redact, :produce, :produce, :review]
 }
+
+const caution = "Please treat this as confidential and do not pass it on."
+const weak_clause = "The break clause is weak."
+
+// Returns a case in which two of Lee's emails begin alike, up to "The", and m3 quotes the rest of
+// the first, with a link. Ann then writes this to Sam.
+fn cautioned_thread(body: Str) -> CaseFile {
+  case_of(
+    [
+      mail("m1", "lee", "ann", "{caution} {weak_clause}", :legal_advice),
+      mail("m2", "lee", "bob", "{caution} The rent review is out of time.", :legal_advice),
+      mail("m3", "ann", "bob", "Hold the budget.\n> {weak_clause}"),
+      mail("m4", "ann", "sam", body),
+    ],
+    [quoting("m1", "m3", weak_clause)],
+  )
+}
+
+test "an outsider who has had only a scrap hasn't had the advice" {
+  file = cautioned_thread("The rent is paid.")
+  expect actions(file) == [:withhold, :withhold, :redact, :produce]
+  expect screen(file).proposals()[2].grounds == [Basis { ground: :legal_advice, source: "m1" }]
+  expect covered_body(file, 2) == "Hold the budget.\n> [REDACTED]"
+}
+
+test "a piece of one passage that begins with a scrap of another discloses only the first" {
+  file = cautioned_thread("Lee says: {weak_clause}")
+  expect concerns(file, each(0, 1, 2)) == [waiver("m1", "m4", "sam")]
+  expect concerns(file, 3) == [copy_of("m1"), waiver("m1", "m4", "sam")]
+  expect covered_body(file, 3) == "Lee says: [REDACTED]"
+}
+
+test "a scrap may be at the end of what a link quotes" {
+  file = case_of(
+    [
+      mail("m1", "lee", "ann", "Do not sign the lease. {caution}", :legal_advice),
+      mail("m2", "lee", "bob", "You may assign the lease. {caution}", :legal_advice),
+      mail("m3", "ann", "bob", "Hold the budget.\n> Do not sign the lease."),
+      mail("m4", "sam", "ann", "When does the lease end?"),
+    ],
+    [quoting("m1", "m3", "Do not sign the lease.")],
+  )
+  expect actions(file) == [:withhold, :withhold, :redact, :produce]
+  expect covered_body(file, 2) == "Hold the budget.\n> [REDACTED]"
+}
+
+test "a scrap is followed along its link, and isn't sought anywhere else" {
+  courtesy = "Please let me know if you have any questions."
+  file = case_of(
+    [
+      mail(
+        "m1",
+        "lee",
+        "ann",
+        "Your notice was served late. {courtesy} I would settle.",
+        :legal_advice,
+      ),
+      mail("m2", "ann", "bob", "{courtesy} I will call the builder."),
+      mail("m3", "bob", "ann", "Good.\n> I will call the builder."),
+      mail("m4", "ann", "sam", "I paid the rent."),
+    ],
+    [quoting("m2", "m3", "I will call the builder.")],
+  )
+  expect actions(file) == [:withhold, :review, :review, :produce]
+  expect concerns(file, each(1, 2)) == [copy_of("m1")]
+  expect covered_body(file, 2) == "Good.\n> [REDACTED] will call the builder."
+}
+
+const short_opinion = "Settle now. The break clause is weak and we would lose in court."
+
+test "a few of a passage's own words aren't a scrap, though the link quotes others too" {
+  advice = mail("m1", "lee", "ann", "Noon is fine. {short_opinion}", none)
+  file = case_of(
+    [
+      with_tag(advice, :legal_advice, short_opinion),
+      mail("m2", "ann", "bob", "See you there.\n> Noon is fine. Settle now."),
+      mail("m3", "bob", "ann", "So we settle now?"),
+    ],
+    [quoting("m1", "m2", "Noon is fine. Settle now.")],
+  )
+  expect actions(file) == [:redact, :redact, :review]
+  expect concerns(file, 2) == [copy_of("m1")]
+  expect covered_body(file, 2) == "So we [REDACTED]"
+}
+
+// Returns a case in which m2 has Lee's advice with no link, m3 quotes some of m2 with one, and Bob
+// then writes m4 to Ann.
+fn quoted_from_paste(quoted: Str, body: Str) -> CaseFile {
+  var file = pasted(short_opinion, "{short_opinion} Hold the budget.")
+  file.messages += [mail("m3", "bob", "ann", "Noted.\n> {quoted}"), mail("m4", "bob", "ann", body)]
+  file.quotes.push(quoting("m2", "m3", quoted))
+  file
+}
+
+test "three words of an unlinked copy are a scrap, if the link quotes others too" {
+  file = quoted_from_paste("lose in court. Hold the budget.", "Could we lose in court?")
+  expect actions(file) == [:withhold, :review, :review, :produce]
+  expect concerns(file, each(1, 2)) == [copy_of("m1")]
+  expect covered_body(file, 2) == "Noted.\n> [REDACTED] Hold the budget."
+}
+
+test "four words of an unlinked copy aren't a scrap, and nor is all that a link quotes" {
+  (quoted, body, covered) = each(
+    ("would lose in court. Hold the budget.", "He thinks we would lose in court.", "He thinks we"),
+    ("Settle now.", "So we settle now?", "So we"),
+  )
+  file = quoted_from_paste(quoted, body)
+  expect actions(file) == [:withhold, :review, :review, :review]
+  expect concerns(file, each(1, 2, 3)) == [copy_of("m1")]
+  expect covered_body(file, 3) == "{covered} [REDACTED]"
+}
