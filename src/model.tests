@@ -233,28 +233,38 @@ fn Model.runs_where(self, place: Place, counts: fn(Int) -> Bool) -> List<Place> 
 }
 
 // Returns the unlinked copies of a passage or a rewording. They're found by the phrases of
-// `sought`, and by each piece that a link quotes from its words or from a copy of them.
+// `sought`, and by each piece that a link quotes from its words or from a copy of them. A scrap is
+// only followed along links, from the round after it's met, which is when a piece is found too.
 fn Model.pasted(self, words: [Int], sought: [Place]) -> List<Int> {
-  var phrases = Set.of(sought.flat_map(place => @phrases_of(place)))
+  linked = @follow(copy words, true)
+  var phrases = Set.of(sought.flat_map(place => @phrases_of(place))), scraps = Set<List<Text>>()
   loop {
     places = phrases.keys().flat_map(phrase => @places(phrase))
-    known_size = phrases.size
+    known_size = phrases.size + scraps.size
+    known_scraps = copy scraps
     var found = Set.of(words + places.join([]))
     for link in @links.filter(each => each.is_exact) {
       for original in link.originals {
         for piece in @runs_where(original, at => found.has(at)) {
           is_caught = piece.size >= @file.rules.copy_words
             and places.any(place => place.all(at => piece.has(at)))
+          is_scrap = piece.size is 1 | 2 | 3
+            and original.any(at => not piece.has(at))
+            and not piece.any(at => linked.has(at))
           if is_caught or piece.size < @file.rules.shortest_copy_words {
             found.extend(link.carry(original, piece))
+          } else if is_scrap {
+            scraps.add(@texts(piece))
           } else {
             phrases.add(@texts(piece))
           }
+
+          if known_scraps.has(@texts(piece)) { found.extend(link.carry(original, piece)) }
         }
       }
     }
 
-    if phrases.size == known_size { return places.join([]) }
+    if phrases.size + scraps.size == known_size { return places.join([]) }
   }
 }
 

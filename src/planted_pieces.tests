@@ -86,35 +86,51 @@ test "a tagged piece of advice never goes out, and a lawyer is told if it has" (
   for piece in pieces { expect_caught(edit rng, file, piece) }
 }
 
+// A case in which some advice is passed from each message to the next.
+type Trail {
+  file: CaseFile,
+  advice: List<Text>,      // as the last message has it
+  is_linked: Bool = true,  // whether only links lie between that and the advice or its rewording
+  is_scrap: Bool = false,
+  pieces: List<List<Text>> = [],
+  scraps: List<List<Text>> = [],
+}
+
+fn Trail.drawn(edit rng: Rng) -> Trail {
+  advice = advice_words(edit rng)
+  var trail = Trail { file: case_with(edit rng, advice), advice }
+  while not trail.advice.is_empty() and trail.file.messages.size <= 5 { trail.pass_on(edit rng) }
+  trail
+}
+
 // Adds a message that quotes, pastes or rewords the last one, among ordinary words of its own.
-// Returns the advice that it has.
-fn pass_on(edit rng: Rng, edit file: CaseFile, advice: [Text]) -> List<Text> {
-  last = file.messages[file.messages.size - 1]
-  id = "m{file.messages.size}"
-  var words = copy advice
+fn Trail.pass_on(edit self, edit rng: Rng) {
+  last = @file.messages[@file.messages.size - 1]
+  id = "m{@file.messages.size}"
+  var words = copy @advice
   match rng.below(6) {
-    0 if advice.size >= file.rules.shortest_copy_words => {}
+    0 if words.size >= @file.rules.shortest_copy_words and not @is_scrap => @is_linked = false
     1 => {
       words = advice_words(edit rng).map(word => "{id}{word}")
-      file.quotes.push(Quote { source: last.id, target: id, reworded: words.join(" ") })
+      @file.quotes.push(Quote { source: last.id, target: id, reworded: words.join(" ") })
+      @is_linked = true
     }
     else => {
       words = part_of(edit rng, last.body.words().map(word => copy word))
-      file.quotes.push(Quote { source: last.id, target: id, passage: words.join(" ") })
+      @file.quotes.push(Quote { source: last.id, target: id, passage: words.join(" ") })
     }
   }
 
-  file.messages.push(mail(id, "ann", "bob", "before{id} {words.join(" ")} after{id}"))
-  words.filter(word => word.contains("secret"))
+  @file.messages.push(mail(id, "ann", "bob", "before{id} {words.join(" ")} after{id}"))
+  @advice = words.filter(word => word.contains("secret"))
+  @is_scrap = 1 <= @advice.size <= 3 and @advice != words and not @is_linked
+  if @is_scrap { @scraps.push(@advice) } else { @pieces.push(@advice) }
 }
 
 test "a linked piece of advice never goes out, however it came to be quoted" (seed: u64) {
-  var rng = random.new(seed), piece = advice_words(edit rng), pieces = List<List<Text>>()
-  var file = case_with(edit rng, piece)
-  while not piece.is_empty() and pieces.size < 5 {
-    piece = pass_on(edit rng, edit file, piece)
-    pieces.push(piece)
-  }
+  var rng = random.new(seed)
+  trail = Trail.drawn(edit rng)
+  var file = copy trail.file
 
   // An outsider may have all the words that were only quoted along with the advice.
   ordinary = file.messages.flat_map(message => {
@@ -124,5 +140,54 @@ test "a linked piece of advice never goes out, however it came to be quoted" (se
   file.messages.push(mail("ordinary", "ann", "sam", ordinary.join(" ")))
   expect screen(file).proposals()[file.messages.size - 1].action == :produce
   rng.shuffle(edit file.quotes)
-  for planted in pieces { expect_caught(edit rng, file, planted) }
+  for planted in trail.pieces { expect_caught(edit rng, file, planted) }
+}
+
+// Whether these words have a run of the advice in them, or one of its pieces.
+fn Trail.seeks(self, words: [Text]) -> Bool {
+  words.size >= @file.rules.copy_words
+    or @pieces.any(piece => not piece.is_empty() and piece.all(word => words.has(word)))
+}
+
+test "to repeat a scrap with no link changes nothing" {
+  var count = 0
+  for seed in 0..3000 {
+    var rng = random.new(u64(seed))
+    trail = Trail.drawn(edit rng)
+    for scrap in trail.scraps {
+      if trail.seeks(scrap) { continue }
+
+      (message, _) = carrier(edit rng, "sam", scrap)
+      planted = CaseFile { ..trail.file, messages: trail.file.messages + [message] }
+      proposals = screen(planted).proposals()
+      size = trail.file.messages.size
+      expect proposals[..size] == screen(trail.file).proposals()
+      expect proposals[size..].all(proposal => proposal.action == :produce)
+      count += 1
+    }
+  }
+
+  expect count >= 50
+}
+
+test "a scrap that links lead to never goes out, and a lawyer is told if it has" {
+  var count = 0
+  for seed in 0..3000 {
+    var rng = random.new(u64(seed))
+    var trail = Trail.drawn(edit rng)
+    if not trail.is_scrap { continue }
+
+    for cleared in cleared_documents(screen(trail.file)) {
+      expect not cleared.body.contains("secret")
+    }
+
+    edit last = trail.file.messages[trail.file.messages.size - 1]
+    last.to = ["sam"]
+    waiver: Concern =
+      :possible_waiver(Disclosure { source: "advice", disclosed_in: last.id, outsiders: ["sam"] })
+    expect screen(trail.file).proposals().all(proposal => proposal.concerns.has(waiver))
+    count += 1
+  }
+
+  expect count >= 20
 }

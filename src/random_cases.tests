@@ -6,7 +6,7 @@ import ./model { Outcome, outcomes }
 import ./privilege_log { entries, to_csv }
 import ./production { cleared_documents }
 import ./proposals { Action }
-import ./samples { case_of, mail, on, quote, with_tag }
+import ./samples { case_of, mail, on, quote, quoting, with_tag }
 import ./screening { screen }
 
 const people: List<Text> = ["lee", "lee", "lee", "ann", "ann", "bob", "pat", "gil", "gil", "dan"]
@@ -109,6 +109,41 @@ test "screening agrees with the plain model, on cases that call for every action
   }
 
   expect Action.all.all(action => counts[action] >= 100)
+}
+
+// Returns a case in which letters of advice begin alike, and other mail is put together from parts
+// of them, and of each other. It ends with a few words of each message, to show what's sought.
+fn patchwork_case(seed: u64) -> CaseFile {
+  var rng = random.new(seed), file = case_of([])
+  file.rules.copy_words = 3 + rng.below(3)
+  file.rules.shortest_copy_words = pick(edit rng, [1, 1, 2])
+  file.rules.boilerplate = ["footer"]
+  for id in ["a", "b"] {
+    file.messages.push(mail(id, "lee", "ann", "p q r s t {some_words(edit rng, 3)}", :legal_advice))
+  }
+
+  for number in 0..4 {
+    var message = mail("m{number}", "ann", "bob", "")
+    for _ in 0..2 {
+      source = pick(edit rng, file.messages)
+      passage = if rng.below(4) == 0 { copy source.body } else { part_of(edit rng, source.body) }
+      message.body += "{passage} {if rng.below(2) == 0 { some_words(edit rng, 1) } else { "" }} "
+      if rng.below(4) > 0 { file.quotes.push(quoting(source.id, message.id, passage)) }
+    }
+
+    file.messages.push(message)
+  }
+
+  parts = file.messages.map(message => part_of(edit rng, part_of(edit rng, message.body)))
+  file.messages.push(mail("last", "ann", pick(edit rng, ["bob", "sam"]), parts.join(" and ")))
+  file
+}
+
+test "screening agrees with the plain model, where links cut through copies" {
+  for seed in 0..500 {
+    file = patchwork_case(u64(seed))
+    expect real_outcomes(file) == outcomes(file)
+  }
 }
 
 test "a review always has a reason, and a cover a ground" (seed: u64) {
