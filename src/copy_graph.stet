@@ -10,8 +10,9 @@
 import graph { Graph }
 import ./case_file { Problem, Rules }
 import ./corpus { Corpus }
+import ./lineage { Stretch }
 import ./passages { Passage }
-import ./pieces { Search, Stretch }
+import ./pieces { Search }
 import ./quotations { Quotation }
 import ./reach { is_closed }
 import ./wording { Wording }

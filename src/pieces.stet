@@ -4,12 +4,10 @@
 // Passages and rewordings are called origins here, and are known by their nodes in the graph.
 import ./case_file { Rules }
 import ./corpus { Corpus }
+import ./lineage { Stretch }
 import ./phrases { PhraseBook, telltale_phrases }
 import ./quotations { Quotation }
 import ./words { Span, WordKey, merged, overlapping }
-
-// Some words that are an origin's, or a copy of them.
-pub data Stretch { origin: Size, words: Span }
 
 pub type Search {
   corpus: read Corpus,
