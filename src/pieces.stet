@@ -1,13 +1,18 @@
 // Decides which phrases to seek as copies of each passage and rewording. Besides its own phrases,
 // those are the pieces that links quote from it, or from a copy of it.
 //
+// A few words that a link cuts from an unlinked copy, as it quotes other words, are likely to match
+// by chance. They're a scrap, which is followed along links and isn't sought.
+//
 // Passages and rewordings are called origins here, and are known by their nodes in the graph.
 import ./case_file { Rules }
 import ./corpus { Corpus }
-import ./lineage { Stretch }
+import ./lineage { Lineage, Stretch }
 import ./phrases { PhraseBook, telltale_phrases }
 import ./quotations { Quotation }
 import ./words { Span, WordKey, merged, overlapping }
+
+const most_scrap_words = 3
 
 pub type Search {
   corpus: read Corpus,
@@ -15,7 +20,10 @@ pub type Search {
   pub readonly book: PhraseBook = PhraseBook.new(),
   pub readonly origins_by_phrase: List<List<Size>> = [],
   followed: Followed = Map(),
+  scraps: OriginsByWords = Map(),  // those that were met in earlier passes
 }
+
+type OriginsByWords = Map<List<WordKey>, Set<Size>>
 
 // The stretches in each document that phrases may not find, and so have to be followed along links.
 type Followed = Map<Size, List<Stretch>>
@@ -30,6 +38,7 @@ pub fn Search.of(
   take rules: read Rules,
 ) -> Search {
   var search = Search { corpus, rules }
+  var lineage = Lineage.of(corpus, sought + unsought, quotations)
   for stretch in unsought { search.follow(stretch) }
   for stretch in sought {
     phrases = telltale_phrases(corpus.keys_in(stretch.words), rules)
@@ -38,16 +47,20 @@ pub fn Search.of(
   }
 
   // A piece has copies of its own, and links may quote pieces of those. This ends, because a piece
-  // that's sought is found whole from then on.
+  // that's sought is found whole from then on, and a scrap is only new once.
   loop {
     var pass = Pass { followed: search.followed }
     for quotation in quotations {
-      if quotation.is_exact { search.go_along(quotation, edit pass) }
+      if quotation.is_exact { search.go_along(quotation, edit lineage, edit pass) }
     }
 
-    if pass.new_pieces.is_empty() { return search }
+    if pass.new_pieces.is_empty() and pass.new_scraps.is_empty() { return search }
     for phrase, origins in pass.new_pieces {
       for origin in origins { search.seek(origin, phrase) }
+    }
+
+    for words, origins in pass.new_scraps {
+      search.scraps.get_or_insert(words, Set()).add_all(origins)
     }
   }
 }
@@ -65,13 +78,14 @@ fn Search.follow(edit self, take stretch: Stretch) {
 // What has been learned so far, in going down the links once.
 type Pass {
   followed: Followed,
-  new_pieces: Map<List<WordKey>, Set<Size>> = Map(),  // the origins of each, by its words
+  new_pieces: OriginsByWords = Map(),
+  new_scraps: OriginsByWords = Map(),
   // Quoted words in their context, which have nothing more to give. Without this, each link from a
   // standard letter would be looked at for every letter.
   settled: Set<(List<WordKey>, Span)> = Set(),
 }
 
-fn Search.go_along(self, quotation: Quotation, edit pass: Pass) {
+fn Search.go_along(self, quotation: Quotation, edit lineage: Lineage, edit pass: Pass) {
   var carried = Set<(Size, Span)>()
   for at, followed in followed_in_originals(quotation, pass.followed) {
     original = quotation.originals[at]
@@ -82,15 +96,29 @@ fn Search.go_along(self, quotation: Quotation, edit pass: Pass) {
     setting = (copy @corpus.keys_in(context), original.counted_from(context.start))
     if followed.is_empty() and pass.settled.has(setting) { continue }
 
+    var has_scraps = false
     for piece in @pieces_in(original, context, followed) {
-      if piece.is_to_be_sought {
-        pass.new_pieces.get_or_insert(@corpus.keys_in(piece.words), Set()).add(piece.origin)
-      } else {
+      words = @corpus.keys_in(piece.words)
+
+      // Like a piece, a scrap only counts as a copy from the pass after it's met. Sooner than that,
+      // it could join a piece that it's put beside, which would then never be sought by itself.
+      is_known_scrap = @scraps.get(words) is some(origins) and origins.has(piece.origin)
+      if is_known_scrap or not piece.is_to_be_sought {
         carried.add((piece.origin, piece.words.counted_from(original.start)))
+      }
+
+      if not piece.is_to_be_sought { continue }
+      if piece.is_scrap_of(original, edit lineage) {
+        has_scraps = true
+        if not is_known_scrap {
+          pass.new_scraps.get_or_insert(words, Set()).add(piece.origin)
+        }
+      } else {
+        pass.new_pieces.get_or_insert(words, Set()).add(piece.origin)
       }
     }
 
-    if followed.is_empty() and carried.is_empty() { pass.settled.add(setting) }
+    if followed.is_empty() and carried.is_empty() and not has_scraps { pass.settled.add(setting) }
   }
 
   for (origin, words) in carried {
@@ -122,6 +150,10 @@ fn Search.context_of(self, source: Size, quoted: Span) -> Span {
 }
 
 data Piece { origin: Size, words: Span, is_to_be_sought: Bool }
+
+fn Piece.is_scrap_of(self, quoted: Span, edit lineage: Lineage) -> Bool {
+  @words.size() <= most_scrap_words and @words != quoted and not lineage.is_from(@words, @origin)
+}
 
 // Returns each unbroken stretch of the quoted words that's a copy of one origin, unless its phrases
 // would find all of that stretch anyway.

@@ -1,6 +1,6 @@
 import ./case_file { CaseFile, Message, Quote }
 import ./proposals { Action }
-import ./samples { case_of, mail, quote, quoting }
+import ./samples { case_of, mail, quote, quoting, with_tag }
 import ./screening { screen }
 
 const advice = "a b c d e f g h i j k l"
@@ -20,11 +20,11 @@ fn action_on(file: CaseFile, body: Str) -> Action {
 
 test "a link from an unlinked copy of a piece makes a piece in its turn" {
   file = thread(
-    ["b c d e", "so b c d e then", "d e then"],
-    [quoting("m3", "m4", "d e then"), quoting("m1", "m2", "b c d e")],
+    ["b c d e f", "so b c d e f then", "c d e f then"],
+    [quoting("m3", "m4", "c d e f then"), quoting("m1", "m2", "b c d e f")],
   )
-  expect action_on(file, "d e") == :review
-  expect action_on(file, each("b c d", "e then")) == :produce
+  expect action_on(file, "c d e f") == :review
+  expect action_on(file, each("b c d e", "d e f then")) == :produce
 }
 
 test "a link from a subject makes a piece, and one from a fragment that isn't a copy doesn't" {
@@ -37,11 +37,11 @@ test "a link from a subject makes a piece, and one from a fragment that isn't a 
 
 test "a link that quotes two stretches of a passage makes two pieces" {
   file = thread(
-    ["a b c d e f g h and e f g h i j k l", "g h and e f"],
-    [quoting("m2", "m3", "g h and e f")],
+    ["a b c d e f g h and c d e f g h i j", "e f g h and c d e f"],
+    [quoting("m2", "m3", "e f g h and c d e f")],
   )
-  expect action_on(file, each("g h", "e f")) == :review
-  expect action_on(file, "h and e") == :produce
+  expect action_on(file, each("e f g h", "c d e f")) == :review
+  expect action_on(file, "f g h and c d e") == :produce
 }
 
 test "pieces that are too short to seek make one that isn't, if a link quotes them together" {
@@ -76,10 +76,10 @@ test "of several links that quote the same words, each is followed" {
 test "the same words are a shorter piece where fewer of them are a copy" {
   body = "{advice} a b"
   links: List<Quote> = [quoting("m1", "m2", "a b"), quoting("m1", "m3", "c d")]
-  var file = thread([body, body, "j k l a b"], each(links, links.reversed()))
-  file.quotes += [quoting("m2", "m4", "j k l a b"), quoting("m3", "m4", "j k l a b")]
+  var file = thread([body, body, "i j k l a b"], each(links, links.reversed()))
+  file.quotes += [quoting("m2", "m4", "i j k l a b"), quoting("m3", "m4", "i j k l a b")]
   file.rules.shortest_copy_words = 3
-  expect action_on(file, "j k l") == :review
+  expect action_on(file, "i j k l") == :review
 }
 
 test "a long piece that's spliced from two copies is sought whole" {
@@ -126,14 +126,74 @@ test "each passage that shares some wording has its own pieces" {
     [
       mail("m1", "lee", "ann", "{advice} m", :legal_advice),
       mail("m2", "lee", "ann", "{advice} n", :legal_advice),
-      mail("m3", "ann", "bob", "k l m"),
-      mail("m4", "ann", "sam", "k l"),
+      mail("m3", "ann", "bob", "i j k l m"),
+      mail("m4", "ann", "sam", "i j k l"),
     ],
-    [quoting("m1", "m3", "k l m")],
+    [quoting("m1", "m3", "i j k l m")],
   )
 
-  // The link quotes "k l m" of m1, and so "k l" of what's a copy of m2.
+  // The link quotes "i j k l m" of m1, and so "i j k l" of what's a copy of m2.
   expect screen(file)
     .proposals()[3].concerns
     .any(concern => { concern is :possible_copy(found) and found.source == "m2" })
+}
+
+test "a few words are a piece if they came by links alone, and a scrap if they were pasted" {
+  body = "{advice} then"
+  var file = thread([body, body, "k l then"], [quote("m2", "m3"), quoting("m3", "m4", "k l then")])
+  expect action_on(file, "k l") == :produce
+  file.quotes.push(quoting("m1", "m2", each(advice, "l")))
+  expect action_on(file, "k l") == :review
+}
+
+test "a rewording has scraps as a passage does" {
+  body = "Lee says to hold off then"
+  reworded = Quote { ..quote("m1", "m2"), reworded: "Lee says to hold off" }
+  file = thread([body, body, "hold off then"], [reworded])
+  (source, action) = each(("m2", Action.review), ("m3", Action.produce))
+  links = file.quotes + [quoting(source, "m4", "hold off then")]
+  expect action_on(CaseFile { ..file, quotes: links }, "We hold off.") == action
+}
+
+test "a scrap becomes a piece if a later link quotes nothing else" {
+  var file = thread(
+    ["{advice} then", "k l then", "k l then", "k l"],
+    [quoting("m2", "m3", "k l then"), quote("m3", "m4")],
+  )
+  expect action_on(file, "k l") == :produce
+  file.quotes.push(quoting("m4", "m5", "k l"))
+  expect action_on(file, "k l") == :review
+}
+
+test "scraps that a link quotes side by side are one stretch" {
+  body = "so a b k l then"
+  file = thread(
+    ["so {advice} then", body, body],
+    [quoting("m2", "m3", "so a b"), quoting("m2", "m3", "k l then"), quote("m3", "m4")],
+  )
+  expect action_on(file, "a b k l") == :review
+  expect action_on(file, each("a b", "k l")) == :produce
+}
+
+test "a scrap doesn't hide linked advice that's quoted beside it" {
+  file = thread(
+    ["{advice} then", "a b c d e f g h i j l then", "h i j l then"],
+    [
+      quoting("m1", "m3", "a b c d e f g h i j"),
+      quoting("m2", "m3", "l then"),
+      quoting("m3", "m4", "h i j l then"),
+    ],
+  )
+  expect action_on(file, "h i j") == :review
+}
+
+test "the words of a scrap are still sought if they're tagged, or linked from the passage" {
+  var file = thread(["{advice} then", "k l then", "k l"], [quoting("m2", "m3", "k l then")])
+  if each(true, false) {
+    file.messages[0] = with_tag(file.messages[0], :legal_advice, "k l")
+  } else {
+    file.quotes.push(quoting("m1", "m4", "k l"))
+  }
+
+  expect action_on(file, "k l") == :review
 }
