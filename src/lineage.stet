@@ -46,6 +46,19 @@ pub fn Lineage.is_from(edit self, words: Span, origin: Size) -> Bool {
   false
 }
 
+// Returns the origins that any of these words is from.
+pub fn Lineage.origins_in(edit self, places: [Span]) -> List<Size> {
+  var origins = Set<Size>()
+  for place in places {
+    for word in place.start..place.end {
+      @trace(word)
+      origins.add_all(@traced[word])
+    }
+  }
+
+  origins.into_list()
+}
+
 // A chain of links may be too long for recursion. It never goes in a circle.
 fn Lineage.trace(edit self, first: Size) {
   var waiting: List<Size> = [first]

@@ -17,8 +17,9 @@ const most_scrap_words = 3
 pub type Search {
   corpus: read Corpus,
   rules: read Rules,
+  quoted_documents: Set<Size>,  // the sources of exact links
   pub readonly book: PhraseBook = PhraseBook.new(),
-  pub readonly origins_by_phrase: List<List<Size>> = [],
+  pub readonly origins_by_phrase: List<List<Size>> = [],  // each in order
   followed: Followed = Map(),
   scraps: OriginsByWords = Map(),  // those that were met in earlier passes
 }
@@ -29,7 +30,7 @@ type OriginsByWords = Map<List<WordKey>, Set<Size>>
 type Followed = Map<Size, List<Stretch>>
 
 // The words of `sought` are looked for everywhere. Those of `unsought` only are if a link quotes
-// them. The links to a document have to come before those from it.
+// them. The links to a document have to come before those from it, which have to be together.
 pub fn Search.of(
   take corpus: read Corpus,
   sought: [Stretch],
@@ -37,7 +38,8 @@ pub fn Search.of(
   quotations: [Quotation],
   take rules: read Rules,
 ) -> Search {
-  var search = Search { corpus, rules }
+  exact = quotations.filter(quotation => quotation.is_exact)
+  var search = Search { corpus, rules, quoted_documents: Set.of(exact.map(each => each.source)) }
   var lineage = Lineage.of(corpus, sought + unsought, quotations)
   for stretch in unsought { search.follow(stretch) }
   for stretch in sought {
@@ -50,8 +52,11 @@ pub fn Search.of(
   // that's sought is found whole from then on, and a scrap is only new once.
   loop {
     var pass = Pass { followed: search.followed }
-    for quotation in quotations {
-      if quotation.is_exact { search.go_along(quotation, edit lineage, edit pass) }
+    for links in exact.chunks_by(quotation => quotation.source) {
+      for quotation in links { search.go_along(quotation, edit lineage, edit pass) }
+
+      // A link may carry a scrap of every passage, so they're only kept while they're needed.
+      _ = pass.followed.swap_remove(links[0].source)
     }
 
     if pass.new_pieces.is_empty() and pass.new_scraps.is_empty() { return search }
@@ -68,7 +73,19 @@ pub fn Search.of(
 fn Search.seek(edit self, origin: Size, phrase: [WordKey]) {
   number = @book.add(phrase)
   @origins_by_phrase.grow_to(@book.size(), [])
-  if @origins_by_phrase[number].last() != origin { @origins_by_phrase[number].push(origin) }
+  edit origins = @origins_by_phrase[number]
+  at = origins.partition_point(each => each < origin)
+  if origins.get(at) != origin { origins.insert(at, origin) }
+}
+
+// Calls `found` with each origin of a phrase, or with just those that are `among` the ones given.
+fn Search.each_origin(self, number: Size, among: [Size]?, found: fn(Size)) {
+  origins = @origins_by_phrase[number]
+  for origin in among else origins {
+    if among is none or origins.get(origins.partition_point(each => each < origin)) == origin {
+      found(origin)
+    }
+  }
 }
 
 fn Search.follow(edit self, take stretch: Stretch) {
@@ -80,12 +97,17 @@ type Pass {
   followed: Followed,
   new_pieces: OriginsByWords = Map(),
   new_scraps: OriginsByWords = Map(),
-  // Quoted words in their context, which have nothing more to give. Without this, each link from a
-  // standard letter would be looked at for every letter.
-  settled: Set<(List<WordKey>, Span)> = Set(),
+  // The settings that carry nothing, each with the places of its scraps in the quoted words. Those
+  // are all that it has left to give, as pieces of an origin that they're linked from next time.
+  // Without this, each link from a standard letter would be looked at for every letter.
+  settled: Map<Setting, Set<Span>> = Map(),
 }
 
+// Quoted words in their context, and whether a link quotes the target in its turn.
+data Setting { context: List<WordKey>, quoted: Span, is_passed_on: Bool }
+
 fn Search.go_along(self, quotation: Quotation, edit lineage: Lineage, edit pass: Pass) {
+  is_passed_on = @quoted_documents.has(quotation.target)
   var carried = Set<(Size, Span)>()
   for at, followed in followed_in_originals(quotation, pass.followed) {
     original = quotation.originals[at]
@@ -93,23 +115,29 @@ fn Search.go_along(self, quotation: Quotation, edit lineage: Lineage, edit pass:
 
     // A link that cuts no phrase in two only quotes copies that would be found whole.
     if followed.is_empty() and context == original { continue }
-    setting = (copy @corpus.keys_in(context), original.counted_from(context.start))
-    if followed.is_empty() and pass.settled.has(setting) { continue }
+    quoted = original.counted_from(context.start)
+    setting = Setting { context: @corpus.keys_in(context), quoted, is_passed_on }
+    var among: List<Size>? = none
+    if followed.is_empty() and pass.settled.get(setting) is some(places) {
+      if places.is_empty() { continue }
+      among = lineage.origins_in(places.map(place => place.shifted(original.start)))
+    }
 
-    var has_scraps = false
-    for piece in @pieces_in(original, context, followed) {
+    var scraps = Set<Span>()
+    for piece in @pieces_in(original, context, followed, among) {
       words = @corpus.keys_in(piece.words)
+      place = piece.words.counted_from(original.start)
 
       // Like a piece, a scrap only counts as a copy from the pass after it's met. Sooner than that,
       // it could join a piece that it's put beside, which would then never be sought by itself.
       is_known_scrap = @scraps.get(words) is some(origins) and origins.has(piece.origin)
-      if is_known_scrap or not piece.is_to_be_sought {
-        carried.add((piece.origin, piece.words.counted_from(original.start)))
+      if is_passed_on and (is_known_scrap or not piece.is_to_be_sought) {
+        carried.add((piece.origin, place))
       }
 
       if not piece.is_to_be_sought { continue }
       if piece.is_scrap_of(original, edit lineage) {
-        has_scraps = true
+        scraps.add(place)
         if not is_known_scrap {
           pass.new_scraps.get_or_insert(words, Set()).add(piece.origin)
         }
@@ -118,7 +146,9 @@ fn Search.go_along(self, quotation: Quotation, edit lineage: Lineage, edit pass:
       }
     }
 
-    if followed.is_empty() and carried.is_empty() and not has_scraps { pass.settled.add(setting) }
+    if followed.is_empty() and carried.is_empty() and among is none {
+      pass.settled[setting] = scraps
+    }
   }
 
   for (origin, words) in carried {
@@ -149,6 +179,7 @@ fn Search.context_of(self, source: Size, quoted: Span) -> Span {
   Span { start: max(quoted.start - margin, part.start), end: min(quoted.end + margin, part.end) }
 }
 
+// `is_to_be_sought` leaves out whether it's a scrap, which depends on where its words came from.
 data Piece { origin: Size, words: Span, is_to_be_sought: Bool }
 
 fn Piece.is_scrap_of(self, quoted: Span, edit lineage: Lineage) -> Bool {
@@ -157,7 +188,13 @@ fn Piece.is_scrap_of(self, quoted: Span, edit lineage: Lineage) -> Bool {
 
 // Returns each unbroken stretch of the quoted words that's a copy of one origin, unless its phrases
 // would find all of that stretch anyway.
-fn Search.pieces_in(self, quoted: Span, context: Span, followed: [Stretch]) -> List<Piece> {
+fn Search.pieces_in(
+  self,
+  quoted: Span,
+  context: Span,
+  followed: [Stretch],
+  among: [Size]?,
+) -> List<Piece> {
   // Only an origin with words that are followed, or a phrase that's cut, can have a new piece.
   var unfound = Map<Size, List<Span>>(), inside = List<(Size, Span)>()
   for stretch in followed {
@@ -170,9 +207,9 @@ fn Search.pieces_in(self, quoted: Span, context: Span, followed: [Stretch]) -> L
     if place.within(quoted) == place {
       inside.push((number, place))
     } else {
-      for origin in @origins_by_phrase[number] {
+      @each_origin(number, among, origin => {
         unfound.get_or_insert(origin, []).push(place.within(quoted))
-      }
+      })
     }
   })
 
@@ -180,9 +217,9 @@ fn Search.pieces_in(self, quoted: Span, context: Span, followed: [Stretch]) -> L
 
   var found = Map<Size, List<Span>>()
   for (number, place) in inside {
-    for origin in @origins_by_phrase[number] {
+    @each_origin(number, among, origin => {
       if unfound.has(origin) { found.get_or_insert(origin, []).push(place) }
-    }
+    })
   }
 
   var pieces = List<Piece>()

@@ -197,3 +197,32 @@ test "the words of a scrap are still sought if they're tagged, or linked from th
 
   expect action_on(file, "k l") == :review
 }
+
+test "the same words in the same setting are a scrap from a paste, and a piece from a linked copy" {
+  body = "{advice} then"
+  (linked, first) = (each("m2", "m3"), each(0, 1))
+  links = [quoting("m2", "m4", "k l then"), quoting("m3", "m4", "k l then")]
+  var file = thread([body, body, "k l then"], [links[first], links[1 - first]])
+  expect action_on(file, "k l") == :produce
+  file.quotes.push(quote("m1", linked))
+  expect action_on(file, "k l") == :review
+}
+
+test "of two links that quote the same scrap, the one that's quoted in its turn is followed" {
+  file = thread(
+    ["{advice} then", "k l then", "k l then", "k l"],
+    [
+      quoting("m2", "m3", "k l then"),
+      quoting("m2", "m4", "k l then"),
+      quoting(each("m3", "m4"), "m5", "k l"),
+    ],
+  )
+  expect action_on(file, "k l") == :review
+}
+
+test "a scrap is followed along each link from a document" {
+  links: List<Quote> = [quote("m3", "m4"), quoting("m3", "m5", "k l")]
+  var file = thread(["{advice} then", "k l then", "k l then", "k l"], each(links, links.reversed()))
+  file.quotes.insert(1, quoting("m2", "m3", "k l then"))
+  expect action_on(file, "k l") == :review
+}

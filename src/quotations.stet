@@ -32,7 +32,7 @@ pub spec fn Quotation.carries(self, marks: [Bool]) -> Bool {
   }
 }
 
-// The links to a document come before those from it.
+// The links to a document come before those from it, which are together.
 pub fn find_quotations(corpus: Corpus, quotes: [Quote]) -> List<Quotation> {
   quotations = List.filled_by(quotes.size, at => find_quotation(corpus, quotes[at], at + 1))
   sources_first(corpus, quotations)

@@ -1,7 +1,7 @@
 #!/usr/bin/env python3
 """Runs each command of the built program, $PROGRAM, on a large case whose answers are known.
 
-An argument sets the number of threads, each of which has nine documents.
+An argument sets the number of threads, each of which has thirteen documents.
 """
 import csv
 import io
@@ -13,6 +13,7 @@ import sys
 
 THREADS = int(sys.argv[1]) if len(sys.argv) > 1 else 2000
 FOOTER = "Lee Chen, Chen and Partners. This email may be confidential and privileged."
+CAUTION = "Please treat this as confidential and do not pass it on."
 VOCABULARY = [f"w{number}" for number in range(20000)]
 
 rng = random.Random(1)
@@ -58,6 +59,20 @@ def add_pieces(number):
          "business", "review")
 
 
+def add_scraps(number):
+    # Letters that begin alike, so that a link to what follows takes a scrap of a third of them.
+    opening = rng.choice(["The", "Your", "We"])
+    sentence = f"{opening} SECRET{number} {prose(3)}"
+    send(f"warning{number}", "lee", "ann", f"{CAUTION} {sentence} {prose(10)}", "legal_advice",
+         "withhold")
+    cutting = f"{prose(5)}\n> {sentence}"
+    send(f"cutting{number}", "ann", "bob", cutting, "business", "redact",
+         quoting=f"warning{number}", passage=sentence)
+    send(f"reply{number}", "bob", "ann", f"{prose(5)}\n> {cutting}", "business", "redact",
+         quoting=f"cutting{number}")
+    send(f"chance{number}", "ann", "sam", f"{opening} {prose(10)}", "business", "produce")
+
+
 def add_awkward_documents():
     # A chain of forwards, each quoting the one before, that's as long as the case has threads.
     send("chain0", "lee", "ann", "SECRET chain", "legal_advice", "withhold")
@@ -88,6 +103,7 @@ def person(id, role):
 for number in range(THREADS):
     add_thread(number)
     add_pieces(number)
+    add_scraps(number)
 add_awkward_documents()
 with open("case.json", "w") as file:
     json.dump({
