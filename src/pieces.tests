@@ -1,5 +1,6 @@
 import ./case_file { CaseFile, Message, Quote }
 import ./proposals { Action }
+import ./quotations { find_quotations }
 import ./samples { case_of, mail, quote, quoting, with_tag }
 import ./screening { screen }
 
@@ -225,4 +226,68 @@ test "a scrap is followed along each link from a document" {
   var file = thread(["{advice} then", "k l then", "k l then", "k l"], each(links, links.reversed()))
   file.quotes.insert(1, quoting("m2", "m3", "k l then"))
   expect action_on(file, "k l") == :review
+}
+
+test "words that a rewording quotes from other mail are its own, and so aren't a scrap" {
+  file = thread(
+    ["we pay up", "> we pay up. Then", "> pay up. Then"],
+    [
+      quote("m2", "m3"),
+      Quote { ..quote("m1", "m3"), reworded: "we pay up" },
+      quoting("m3", "m4", "pay up then"),
+    ],
+  )
+  expect action_on(file, "So pay up.") == :review
+}
+
+// Returns the origins that a phrase is sought for, since a proposal would only name the first.
+fn origins_seeking(file: CaseFile, sought: [Stretch], phrase: Str) -> List<Size> {
+  corpus = Corpus.of(file)
+  quotations = find_quotations(corpus, file.quotes)
+  search = Search.of(corpus, sought, [], quotations, file.rules)
+  keys = corpus.phrase_of(phrase)
+  var origins = List<Size>()
+  search.book.each_match(keys, (number, place) => {
+    if place.size() == keys.size { origins.extend(search.origins_by_phrase[number]) }
+  })
+
+  origins
+}
+
+test "the end of a standard letter is a piece of just those letters that it's linked from" {
+  var file = case_of([]), sought = List<Stretch>()
+  unquoted = each(0..4)
+  for origin in each([0, 1, 2, 3], [3, 2, 1, 0]) {
+    start = 20 * sought.size
+    sought.push(Stretch { origin, words: Span { start, end: start + 12 } })
+    for kind, body in Map.of_pairs([
+      ("letter", "{advice}"),
+      ("a", "i j k l then"),
+      ("b", "k l then"),
+    ]) {
+      file.messages.push(mail("{kind}{origin}", "ann", "bob", body))
+    }
+
+    file.quotes.push(quoting("letter{origin}", "a{origin}", "i j k l"))
+    if origin != unquoted {
+      file.quotes.push(quoting("a{origin}", "b{origin}", "k l then"))
+    }
+  }
+
+  expect origins_seeking(file, sought, "i j k l") == [0, 1, 2, 3]
+  expect origins_seeking(file, sought, "k l") == [0, 1, 2, 3].filter(each => each != unquoted)
+}
+
+test "a short passage in the same words as a scrap gains nothing from the scrap" {
+  file = thread(
+    ["{advice} then", "{advice} then", "k l then"],
+    [quoting("m2", "m4", "k l then"), quoting("m3", "m4", "k l then")],
+  )
+  l = each(23, 36)  // in m2 or m3
+  sought = [
+    Stretch { origin: 0, words: Span { start: 0, end: 12 } },
+    Stretch { origin: 1, words: Span { start: l, end: l + 1 } },
+  ]
+  expect origins_seeking(file, sought, "l") == [1]
+  expect origins_seeking(file, sought, "k l").is_empty()
 }
