@@ -1,8 +1,7 @@
 # Notes
 
 ## Open questions
-- **Are the words that a rewording quotes from other mail part of it?** For pieces, they are, which errs toward review. If a link picks out just those words, they're sought as a piece of the advice.
-- **Are two copies side by side one stretch?** They are, if they're copies of the same passage, or of the same rewording. A link that quotes the end of one and the start of the next makes one piece of them.
+- **Should a scrap become a piece if a later link quotes just those words, or quotes them beside more of the passage?** It does, unless the new stretch is a scrap too. Each link is judged by itself, which errs toward review.
 
 ## Rules that must always hold
 1. A person's role is judged as of the message date.
@@ -13,6 +12,8 @@
 6. The log contains none of a document's body text.
 7. A piece of advice that the team tagged or linked is never handed over whole in any document, unless the case's rules call it too short to seek.
 8. If an outsider has had such a piece, a lawyer is told before the advice or any copy of it is cleared or withheld.
+9. No document goes for review, or is reported as a disclosure, merely because it repeats a scrap with no link.
+10. Advice that a link quotes from the passage itself, or from a linked copy, is a piece and never a scrap, whatever else the link quotes.
 
 ## Other rules
 - Only a lawyer says that a disclosure ended protection. The library sends the advice and all its copies for review.
@@ -25,7 +26,10 @@
 - Untagged text is in doubt if counsel is on the message, and is otherwise ordinary.
 - A tag on a whole document doesn't cover boilerplate, or a linked exact quotation, which is judged where it was first written. It does cover the quotation if the body has nothing else, or if the quoted words occur in it twice.
 - A passage ends where its ground, or the reason for doubting it, changes. Copies are sought, and disclosures flagged, passage by passage.
-- Words that are a copy of several passages give a piece to each. So where a link cuts through wording that two passages share, the part that it quotes is a piece of both, however short.
+- Words that are a copy of several passages give a piece to each. So where a link cuts through wording that two passages share, the part that it quotes is a piece of both, unless it's a scrap. It may be a piece of one and a scrap of the other.
+- The words that a rewording quotes from other mail are part of it, for pieces. If a link picks them out, they're sought as a piece of the advice.
+- Two copies side by side are one stretch, if they're copies of the same passage, or of the same rewording. A link that quotes the end of one and the start of the next makes one piece of them.
+- A scrap that a link leads to is a copy there, so it can be part of such a stretch.
 - Boilerplate at either end of a rewording is no part of a piece.
 - A linked piece of `copy_words` words or more is caught by the passage's own runs of words, or by a shorter piece in it. If it has neither, as when it's spliced from two copies, it's sought whole.
 - If a link's words aren't in its target and it doesn't say how they were reworded, the target's whole body is taken as the rewording.

@@ -49,11 +49,21 @@ Any of these concerns sends a document for review instead:
 ## Copies that nobody linked
 Every title and body is searched for `copy_words` words in a row from a protected or doubtful passage, or all of a shorter one. It's also searched for each *piece* of the passage, which is either of these:
 - the words of it that a tag's `passage` names
-- an unbroken stretch of it, or of a copy of it, that a word-for-word link quotes, however many links it has come along. Ordinary words that the link also quotes are left out.
+- an unbroken stretch of it, or of a copy of it, that a word-for-word link quotes, however many links it has come along. Ordinary words that the link also quotes are left out, and so is a scrap.
 
 A piece with fewer than `copy_words` words is sought whole, and part of it isn't a copy. A copy of a piece is a copy of its passage: that passage's document is the `source`, links from the copy are followed, and if an outsider had it, the whole passage and all its copies are flagged. An unlinked copy goes for review, and is never redacted on that alone.
 
-**A short fragment that nobody tagged or linked isn't caught,** and a paraphrase needs a link.
+A link may cut a few words from wording that other mail happens to share with a passage. Such a stretch is a *scrap* if all of these hold, where a rewording counts as a passage:
+- It has one, two or three words.
+- The link quotes other words too.
+- None of its words is the passage's own, or came from the passage by word-for-word links alone.
+
+A scrap isn't sought, unless the same words are a piece for another reason. It's still followed along links, so a document that they lead to is covered or reviewed, and an outsider on it is flagged.
+
+The search has these limits:
+- **A short fragment that nobody tagged or linked isn't caught,** and a paraphrase needs a link.
+- **A scrap that's repeated with no link isn't caught.**
+- **Four words or more that match by chance still go for review,** if a link cuts them from a copy.
 
 ## What's proved and what's tested
 Proved, for every call that returns:
@@ -63,6 +73,6 @@ Proved, for every call that returns:
 - **The log.** Each withheld or redacted document has exactly one entry, and no other has any. An entry holds only the document's header, treatment and grounds. That no text of the document gets into those, or into the CSV, is only tested.
 - **The production** has only documents to produce or redact.
 
-Finding pieces and copies that nobody linked, and flagging disclosures, are only tested. The tests compare 1,500 random cases with a separate plain model, and check that planted advice, and tagged or linked pieces of it, never come out. test/large.py runs each command on 20,000 documents.
+Finding pieces and copies that nobody linked, telling scraps from pieces, and flagging disclosures are only tested. The tests compare 2,000 random cases with a separate plain model. They check that planted advice, and tagged or linked pieces of it, never come out, and that a planted scrap changes nothing. test/large.py runs each command on 28,000 documents.
 
 The whole case is held in memory. One of 150,000 documents and 156 MB took about 14 seconds and 4.4 GB. Where thousands of links cut through wording that thousands of passages share, such as a footer that isn't listed, the cost can grow with the product of the two. With 4,000 of each, it was about 8 seconds and up to 1 GB.
