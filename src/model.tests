@@ -2,16 +2,19 @@
 // only messages, with bodies that aren't empty and words that have one space between them. The
 // links to a message have to be listed before those from it.
 import ./case_file { CaseFile, Message, Purpose, Quote }
-import ./proposals { Action }
+import ./proposals { Action, Basis, Concern, Disclosure, Doubtful, PossibleCopy }
 import ./roles { Standing }
+import ./verdicts { Verdict }
 
 // What the model proposes for a message, and the text that's left when it's covered.
-pub data Outcome { action: Action, is_waived: Bool, words_left: List<Text> }
+pub data Outcome {
+  action: Action,
+  grounds: Set<Basis>,
+  concerns: Set<Concern>,
+  words_left: List<Text>,
+}
 
 data Word { message: Int, is_in_body: Bool, text: Text }
-
-// A passage ends where the reason for its status changes.
-type Status = open | protected(Text) | doubtful(Text)
 
 // A place is the positions of some words in a row.
 type Place = List<Int>
@@ -19,34 +22,96 @@ type Place = List<Int>
 data Link { originals: List<Place>, copies: List<Place>, is_exact: Bool }
 type Model { file: CaseFile, words: List<Word> = [], links: List<Link> = [] }
 
+// `certain` has its words and their linked, exact copies, if it's protected. `possible` has its
+// words and all its copies.
+data Passage {
+  message: Int,
+  words: Place,
+  status: Verdict,
+  certain: Set<Int>,
+  possible: Set<Int>,
+  disclosed_in: Int?,
+}
+
 pub fn outcomes(file: CaseFile) -> List<Outcome> {
   model = Model.of(file)
-  var certain = Set<Int>(), possible = Set<Int>(), waived = Set<Int>()
-  for passage in model.runs(model.positions(), at => model.status(at)) {
-    status = model.status(passage[0])
-    if status == :open { continue }
-    if status is :protected(_) { certain.add_all(model.follow(passage, true)) }
-    copies = model.follow(passage, false)
-    possible.add_all(copies)
-    if copies.any(at => model.standings(at).has(:outsider)) { waived.add_all(copies) }
-  }
+  passages = model
+    .runs(model.positions(), at => model.status(at))
+    .filter(words => model.status(words[0]) != :open)
+    .map(words => model.passage(words))
 
-  List.filled_by(file.messages.size, message => {
-    all = model.positions().filter(at => model.words[at].message == message)
-    is_waived = all.any(at => waived.has(at))
-    action: Action = if is_waived or all.any(at => possible.has(at) and not certain.has(at)) {
-      :review
-    } else if not all.any(at => certain.has(at)) {
-      :produce
-    } else if model.body(message).all(at => certain.has(at) or model.is_boilerplate(at)) {
-      :withhold
-    } else {
-      :redact
+  List.filled_by(file.messages.size, message => model.outcome(message, passages))
+}
+
+fn Model.passage(self, words: Place) -> Passage {
+  status = @status(words[0])
+  possible = @follow(words, false)
+  Passage {
+    message: @words[words[0]].message,
+    words,
+    status,
+    certain: if status is :protected(_) { @follow(words, true) } else { Set() },
+    possible,
+    disclosed_in: possible
+      .map(at => @words[at].message)
+      .filter(message => not @outsiders(message).is_empty())
+      .min_by(message => (@file.messages[message].date, message)),
+  }
+}
+
+// A word that's a copy of several passages is put down to the first of them.
+fn Model.outcome(self, message: Int, passages: [Passage]) -> Outcome {
+  all = @positions().filter(at => @words[at].message == message)
+  var grounds = Set<Basis>(), concerns = Set<Concern>(), certain = Set<Int>()
+  for at in all {
+    if passages.first_where(each => each.certain.has(at)) is some(passage) {
+      :protected(ground) = passage.status else panic("it's protected")
+      grounds.add(Basis { ground, source: @id_of(passage.message) })
+      certain.add(at)
+    } else if passages.first_where(each => each.possible.has(at)) is some(passage) {
+      concerns.add(@suspicion(message, passage))
+      if passages.first_where(each => each.words.has(at)) is some(own) {
+        concerns.add(@suspicion(message, own))
+      }
     }
 
-    Outcome { action, is_waived, words_left: model.texts(all.filter(at => not possible.has(at))) }
+    leaked = passages.first_where(each => each.possible.has(at) and each.disclosed_in is not none)
+    if leaked is some(passage) { concerns.add(@waiver(message, passage)) }
+  }
+
+  action: Action = if not concerns.is_empty() {
+    :review
+  } else if grounds.is_empty() {
+    :produce
+  } else if @body(message).all(at => certain.has(at) or @is_boilerplate(at)) {
+    :withhold
+  } else {
+    :redact
+  }
+
+  left = all.filter(at => not passages.any(each => each.possible.has(at)))
+  Outcome { action, grounds, concerns, words_left: @texts(left) }
+}
+
+fn Model.suspicion(self, message: Int, passage: Passage) -> Concern {
+  if passage.message == message and passage.status is :doubtful(reason) {
+    :doubtful(Doubtful { reason })
+  } else {
+    :possible_copy(PossibleCopy { source: @id_of(passage.message) })
+  }
+}
+
+fn Model.waiver(self, message: Int, passage: Passage) -> Concern {
+  earliest = passage.disclosed_in else panic("it was disclosed")
+  named = if @outsiders(message).is_empty() { earliest } else { message }
+  :possible_waiver(Disclosure {
+    source: @id_of(passage.message),
+    disclosed_in: @id_of(named),
+    outsiders: @outsiders(named),
   })
 }
+
+fn Model.id_of(self, message: Int) -> Text { @file.messages[message].id }
 
 fn split_words(text: Str) -> List<Text> { text.words().map(word => copy word) }
 
@@ -130,14 +195,20 @@ fn Model.is_own(self, at: Int) -> Bool {
 
 fn Model.standing(self, id: Str, mail: Message) -> Standing {
   person = @file.people.first_where(each => each.id == id) else panic("no person")
-  role = person.roles.first_where(each => each.from <= mail.date <= (each.until else mail.date))
-  if role is some(held) { @file.rules.roles[held.role] } else { :outsider }
+  held = person.roles
+    .filter(each => each.from <= mail.date <= (each.until else mail.date))
+    .map(each => @file.rules.roles[each.role])
+
+  order: List<Standing> = [:outsider, :counsel, :client, :confidant]
+  order.first_where(standing => held.has(standing)) else :outsider
 }
 
-// The standings on this word's message, with those who were copied last.
-fn Model.standings(self, at: Int) -> List<Standing> {
-  mail = @file.messages[@words[at].message]
-  ([mail.from] + mail.to + mail.cc + mail.bcc).map(id => @standing(id, mail))
+// Those who were copied come last.
+fn everyone_on(mail: Message) -> List<Text> { [mail.from] + mail.to + mail.cc + mail.bcc }
+
+fn Model.outsiders(self, message: Int) -> List<Text> {
+  mail = @file.messages[message]
+  Set.of(everyone_on(mail).filter(id => @standing(id, mail) == :outsider)).keys()
 }
 
 // Returns what the tags say of this word, or none if it's judged elsewhere, or not at all.
@@ -165,18 +236,26 @@ fn Model.purposes(self, at: Int) -> List<Purpose>? {
 
 fn is_legal(purpose: Purpose) -> Bool { purpose is :legal_advice | :advice_request }
 
-fn Model.status(self, at: Int) -> Status {
+// A passage ends where this changes.
+fn Model.status(self, at: Int) -> Verdict {
   purposes = @purposes(at) else return :open
-  standings = @standings(at)
-  direct = standings[..1 + @file.messages[@words[at].message].to.size]
-  if purposes.has(:unsure) { return :doubtful("unsure") }
-  if purposes.is_empty() and standings.has(:counsel) { return :doubtful("untagged") }
+  mail = @file.messages[@words[at].message]
+  standings = everyone_on(mail).map(id => @standing(id, mail))
+  if purposes.has(:unsure) { return :doubtful(:reviewer_unsure) }
+  if purposes.is_empty() and standings.has(:counsel) { return :doubtful(:untagged) }
   if not purposes.any(each => is_legal(each)) { return :open }
-  if not standings.has(:counsel) { return :doubtful("no counsel") }
-  if not purposes.all(each => is_legal(each)) { return :doubtful("disputed") }
-  if standings.has(:outsider) { return :doubtful("outsider") }
-  if not direct.has(:counsel) { return :doubtful("only copied") }
-  :protected(if purposes.has(:legal_advice) { "advice" } else { "request" })
+  if not standings.has(:counsel) {
+    return if @file.rules.advice_without_counsel == :review {
+      :doubtful(:no_counsel)
+    } else {
+      :open
+    }
+  }
+
+  if not purposes.all(each => is_legal(each)) { return :doubtful(:reviewers_disagree) }
+  if standings.has(:outsider) { return :doubtful(:outsider_present) }
+  if not standings[..1 + mail.to.size].has(:counsel) { return :doubtful(:counsel_only_copied) }
+  :protected(if purposes.has(:legal_advice) { :legal_advice } else { :advice_request })
 }
 
 // Returns the words of a passage and of its copies, by going over the links until nothing's new.

@@ -1,13 +1,15 @@
 // Screens small, crowded cases, in which people quote, paste, reword and leak each other's words.
 import random { Rng }
-import ./case_file { CaseFile, Message, Purpose, Quote }
+import time { Date }
+import ./case_file { CaseFile, Message, Purpose, Quote, Role }
 import ./covering { cover, redaction_notice }
 import ./model { Outcome, outcomes }
 import ./privilege_log { entries, to_csv }
 import ./production { cleared_documents }
 import ./proposals { Action }
-import ./samples { case_of, mail, on, quote, quoting, with_tag }
+import ./samples { case_of, day, mail, on, quote, quoting, with_tag }
 import ./screening { screen }
+import ./verdicts { Doubt }
 
 const people: List<Text> = ["lee", "lee", "lee", "ann", "ann", "bob", "pat", "gil", "gil", "dan"]
 
@@ -47,6 +49,11 @@ fn add_message(edit rng: Rng, edit file: CaseFile, date: Str) {
   var message = on(date, mail(id, pick(edit rng, people), pick(edit rng, people), "", purpose))
   if rng.below(3) == 0 { message.subject = some_words(edit rng, 2) }
   if rng.below(10) == 0 { message.bcc = [pick(edit rng, ["sam", "lee", "pat"])] }
+  if rng.below(6) == 0 {
+    message.cc = [pick(edit rng, people), pick(edit rng, people)]
+  }
+
+  if rng.below(8) == 0 { message.to.push(pick(edit rng, people)) }
   message.body = some_words(edit rng, 5)
 
   for _ in 0..rng.below(min(file.messages.size + 1, 3)) {
@@ -75,6 +82,16 @@ fn add_message(edit rng: Rng, edit file: CaseFile, date: Str) {
   file.messages.push(message)
 }
 
+// Gives someone a second role, which may begin or end on the day of a message.
+fn add_role(edit rng: Rng, edit file: CaseFile) {
+  days = ["2025-06-29", "2025-06-30", "2025-07-01", "2025-07-02"].map(text => day(text))
+  first = rng.below(days.size)
+  until: Date? = if rng.below(3) == 0 { none } else { pick(edit rng, days[first..]) }
+  role = Role { role: pick(edit rng, file.rules.roles.keys()), from: days[first], until }
+  edit roles = file.people[rng.below(file.people.size)].roles
+  roles.insert(rng.below(roles.size + 1), role)
+}
+
 fn random_case(seed: u64) -> CaseFile {
   var rng = random.new(seed), file = case_of([])
   file.rules.copy_words = 1 + rng.below(4)
@@ -83,7 +100,15 @@ fn random_case(seed: u64) -> CaseFile {
   for _ in 0..rng.below(3) { add_message(edit rng, edit file, "2025-07-01") }
   rng.shuffle(edit file.messages)
   if rng.below(3) == 0 { file.rules.shortest_copy_words = 2 + rng.below(2) }
+  if rng.below(3) == 0 { file.rules.advice_without_counsel = :produce }
+  file.rules.roles["supplier"] = :outsider
+  for _ in 0..rng.below(4) { add_role(edit rng, edit file) }
   file
+}
+
+fn without_repeats<T: Key + Copy>(items: [T]) -> Set<T> {
+  expect Set.of(items).size == items.size
+  Set.of(items)
 }
 
 fn real_outcomes(file: CaseFile) -> List<Outcome> {
@@ -93,22 +118,29 @@ fn real_outcomes(file: CaseFile) -> List<Outcome> {
     body = cover(screened.document.body, screened.proposal.in_body)
     Outcome {
       action: screened.proposal.action,
-      is_waived: screened.proposal.concerns.any(concern => concern is :possible_waiver(_)),
+      grounds: without_repeats(screened.proposal.grounds),
+      concerns: without_repeats(screened.proposal.concerns),
       words_left: "{title} {body}".replace(redaction_notice, "").words().map(word => copy word),
     }
   })
 }
 
-test "screening agrees with the plain model, on cases that call for every action" {
-  var counts = Map<Action, Int>()
+test "screening agrees with the plain model, on cases that call for every action and doubt" {
+  var counts = Map<Action, Int>(), doubts = Map<Doubt, Int>()
   for seed in 0..1500 {
     file = random_case(u64(seed))
     expected = outcomes(file)
     expect real_outcomes(file) == expected
-    for outcome in expected { counts.increment(outcome.action) }
+    for outcome in expected {
+      counts.increment(outcome.action)
+      for concern in outcome.concerns {
+        if concern is :doubtful(doubt) { doubts.increment(doubt.reason) }
+      }
+    }
   }
 
   expect Action.all.all(action => counts[action] >= 100)
+  expect Doubt.all.all(doubt => doubts[doubt] >= 20)
 }
 
 // Returns a case in which letters of advice begin alike, and other mail is put together from parts
