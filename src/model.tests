@@ -1,31 +1,44 @@
-// A slow, plain screening to compare the real one with. It calls none of the real code. It knows
-// only messages, with bodies that aren't empty and words that have one space between them. The
-// links to a message have to be listed before those from it.
-import ./case_file { CaseFile, Message, Purpose, Quote }
+// A slow, plain screening to compare the real one with. It calls none of the real code. The only
+// letters that it knows are ASCII's and é. The links to a document have to be listed before those
+// from it.
+import ./case_file { CaseFile, Message, Purpose, Quote, Tag }
 import ./proposals { Action, Basis, Concern, Disclosure, Doubtful, PossibleCopy }
 import ./roles { Standing }
 import ./verdicts { Verdict }
 
-// What the model proposes for a message, and the text that's left when it's covered.
+// What the model proposes for a document, and how it reads when it's covered.
 pub data Outcome {
+  id: Text,
   action: Action,
   grounds: Set<Basis>,
   concerns: Set<Concern>,
-  words_left: List<Text>,
+  title: Text,
+  body: Text,
 }
 
-data Word { message: Int, is_in_body: Bool, text: Text }
+// `mail` is the message that it is, or that it's attached to.
+data Document { id: Text, title: Text, body: Text, tags: List<Tag>, mail: Message }
+
+// `start` and `end` count bytes. A body with no words has one with no text, which matches nothing.
+data Word { document: Int, is_in_body: Bool, text: Text, start: Int, end: Int }
 
 // A place is the positions of some words in a row.
 type Place = List<Int>
 
 data Link { originals: List<Place>, copies: List<Place>, is_exact: Bool }
-type Model { file: CaseFile, words: List<Word> = [], links: List<Link> = [] }
+
+type Model {
+  file: CaseFile,
+  documents: List<Document> = [],
+  words: List<Word> = [],
+  links: List<Link> = [],
+  boilerplate: Set<Int> = Set(),
+}
 
 // `certain` has its words and their linked, exact copies, if it's protected. `possible` has its
 // words and all its copies.
 data Passage {
-  message: Int,
+  document: Int,
   words: Place,
   status: Verdict,
   certain: Set<Int>,
@@ -40,101 +53,167 @@ pub fn outcomes(file: CaseFile) -> List<Outcome> {
     .filter(words => model.status(words[0]) != :open)
     .map(words => model.passage(words))
 
-  List.filled_by(file.messages.size, message => model.outcome(message, passages))
+  List.filled_by(model.documents.size, document => model.outcome(document, passages))
 }
 
 fn Model.passage(self, words: Place) -> Passage {
   status = @status(words[0])
   possible = @follow(words, false)
   Passage {
-    message: @words[words[0]].message,
+    document: @words[words[0]].document,
     words,
     status,
     certain: if status is :protected(_) { @follow(words, true) } else { Set() },
     possible,
     disclosed_in: possible
-      .map(at => @words[at].message)
-      .filter(message => not @outsiders(message).is_empty())
-      .min_by(message => (@file.messages[message].date, message)),
+      .map(at => @words[at].document)
+      .filter(document => not @outsiders(document).is_empty())
+      .min_by(document => (@documents[document].mail.date, document)),
   }
 }
 
 // A word that's a copy of several passages is put down to the first of them.
-fn Model.outcome(self, message: Int, passages: [Passage]) -> Outcome {
-  all = @positions().filter(at => @words[at].message == message)
+fn Model.outcome(self, document: Int, passages: [Passage]) -> Outcome {
+  all = @positions().filter(at => @words[at].document == document)
   var grounds = Set<Basis>(), concerns = Set<Concern>(), certain = Set<Int>()
   for at in all {
     if passages.first_where(each => each.certain.has(at)) is some(passage) {
       :protected(ground) = passage.status else panic("it's protected")
-      grounds.add(Basis { ground, source: @id_of(passage.message) })
+      grounds.add(Basis { ground, source: @id_of(passage.document) })
       certain.add(at)
     } else if passages.first_where(each => each.possible.has(at)) is some(passage) {
-      concerns.add(@suspicion(message, passage))
+      concerns.add(@suspicion(document, passage))
       if passages.first_where(each => each.words.has(at)) is some(own) {
-        concerns.add(@suspicion(message, own))
+        concerns.add(@suspicion(document, own))
       }
     }
 
     leaked = passages.first_where(each => each.possible.has(at) and each.disclosed_in is not none)
-    if leaked is some(passage) { concerns.add(@waiver(message, passage)) }
+    if leaked is some(passage) { concerns.add(@waiver(document, passage)) }
   }
+
+  is_scan = @id_of(document) != @documents[document].mail.id and @texts(@body(document)) == [""]
+  if is_scan and not certain.has(@body(document)[0]) { concerns.add(:unreadable) }
 
   action: Action = if not concerns.is_empty() {
     :review
   } else if grounds.is_empty() {
     :produce
-  } else if @body(message).all(at => certain.has(at) or @is_boilerplate(at)) {
+  } else if @body(document).all(at => certain.has(at) or @is_boilerplate(at)) {
     :withhold
   } else {
     :redact
   }
 
-  left = all.filter(at => not passages.any(each => each.possible.has(at)))
-  Outcome { action, grounds, concerns, words_left: @texts(left) }
+  hidden = all.filter(at => passages.any(each => each.possible.has(at)))
+  title = @covered(@documents[document].title, all.filter(at => not @words[at].is_in_body), hidden)
+  body = @covered(@documents[document].body, @body(document), hidden)
+  Outcome { id: @id_of(document), action, grounds, concerns, title, body }
 }
 
-fn Model.suspicion(self, message: Int, passage: Passage) -> Concern {
-  if passage.message == message and passage.status is :doubtful(reason) {
+// Writes out each word or a notice, and what's left of the gaps between them.
+fn Model.covered(self, text: Str, words: Place, hidden: Place) -> Text {
+  var covered = "", end = 0, was_hidden = false
+  for at in words {
+    word = @words[at]
+    is_hidden = hidden.has(at)
+    if not (was_hidden and is_hidden) {
+      covered += left_of_gap(text[end..word.start], was_hidden, is_hidden)
+      covered += if is_hidden { "[REDACTED]" } else { text[word.start..word.end] }
+    }
+
+    end = word.end
+    was_hidden = is_hidden
+  }
+
+  covered + left_of_gap(text[end..], was_hidden, false)
+}
+
+fn left_of_gap(gap: Str, follows_notice: Bool, precedes_notice: Bool) -> Str {
+  if follows_notice {
+    return gap[gap.bytes.find_where(byte => byte.is_space()) else gap.size..]
+  }
+
+  if precedes_notice {
+    return gap[..(gap.bytes.find_last_where(byte => byte.is_space()) else -1) + 1]
+  }
+
+  gap
+}
+
+fn Model.suspicion(self, document: Int, passage: Passage) -> Concern {
+  if passage.document == document and passage.status is :doubtful(reason) {
     :doubtful(Doubtful { reason })
   } else {
-    :possible_copy(PossibleCopy { source: @id_of(passage.message) })
+    :possible_copy(PossibleCopy { source: @id_of(passage.document) })
   }
 }
 
-fn Model.waiver(self, message: Int, passage: Passage) -> Concern {
+fn Model.waiver(self, document: Int, passage: Passage) -> Concern {
   earliest = passage.disclosed_in else panic("it was disclosed")
-  named = if @outsiders(message).is_empty() { earliest } else { message }
+  named = if @outsiders(document).is_empty() { earliest } else { document }
   :possible_waiver(Disclosure {
-    source: @id_of(passage.message),
+    source: @id_of(passage.document),
     disclosed_in: @id_of(named),
     outsiders: @outsiders(named),
   })
 }
 
-fn Model.id_of(self, message: Int) -> Text { @file.messages[message].id }
+fn Model.id_of(self, document: Int) -> Text { @documents[document].id }
 
-fn split_words(text: Str) -> List<Text> { text.words().map(word => copy word) }
+fn words_in(text: Str, document: Int, is_in_body: Bool) -> List<Word> {
+  is_letter = List.filled_by(text.size, at => {
+    text[at].is_letter() or text[at].is_digit() or "é".bytes.has(text[at])
+  })
+
+  var words = List<Word>(), start = 0
+  for run in is_letter.chunks_by(each => each) {
+    end = start + run.size
+    if run[0] {
+      words.push(Word { document, is_in_body, text: text[start..end].lower_ascii(), start, end })
+    }
+
+    start = end
+  }
+
+  if is_in_body and words.is_empty() {
+    words.push(Word { document, is_in_body, text: "", start: 0, end: text.size })
+  }
+
+  words
+}
+
+fn split_words(text: Str) -> List<Text> { words_in(text, 0, false).map(word => word.text) }
 
 fn Model.of(file: CaseFile) -> Model {
   var model = Model { file }
-  for message, mail in file.messages {
-    for text in split_words(mail.subject) {
-      model.words.push(Word { message, is_in_body: false, text })
-    }
-
-    for text in split_words(mail.body) {
-      model.words.push(Word { message, is_in_body: true, text })
+  for mail in file.messages {
+    model.add(Document { id: mail.id, title: mail.subject, body: mail.body, tags: mail.tags, mail })
+    for each in mail.attachments {
+      model.add(Document { id: each.id, title: each.name, body: each.text, tags: each.tags, mail })
     }
   }
 
   model.links = file.quotes.map(quote => model.link(quote))
+  for text in file.rules.boilerplate {
+    for document in 0..model.documents.size {
+      model.boilerplate.extend(model.places_in(document, split_words(text)).join([]))
+    }
+  }
+
   model
 }
 
+fn Model.add(edit self, document: Document) {
+  @words += words_in(document.title, @documents.size, false)
+  @words += words_in(document.body, @documents.size, true)
+  @documents.push(document)
+}
+
 fn Model.link(self, quote: Quote) -> Link {
-  source = @file.messages.find_where(mail => mail.id == quote.source) else panic("no source")
-  target = @file.messages.find_where(mail => mail.id == quote.target) else panic("no target")
-  passage = split_words(quote.passage else @file.messages[source].body)
+  source = @documents.find_where(each => each.id == quote.source) else panic("no source")
+  target = @documents.find_where(each => each.id == quote.target) else panic("no target")
+  passage = split_words(quote.passage else @documents[source].body)
   reworded = if quote.reworded is some(text) { split_words(text) } else { passage }
   originals: List<Place> = if quote.passage is none {
     [@body(source)]
@@ -154,16 +233,18 @@ fn Model.positions(self) -> Place { List.filled_by(@words.size, at => Int(at)) }
 
 fn Model.texts(self, place: Place) -> List<Text> { place.map(at => @words[at].text) }
 
-fn Model.body(self, message: Int) -> Place {
-  @positions().filter(at => @words[at].message == message and @words[at].is_in_body)
+fn Model.body(self, document: Int) -> Place {
+  @positions().filter(at => @words[at].document == document and @words[at].is_in_body)
 }
 
-// Cuts a place at the end of each subject and body, and wherever `key` changes.
+// Cuts a place at the end of each title and body, and wherever `key` changes.
 fn Model.runs<K: Equal + Owned>(self, place: Place, key: fn(Int) -> K) -> List<Place> {
-  place.chunks_by(at => (@words[at].message, @words[at].is_in_body, key(at))).map(run => copy run)
+  place.chunks_by(at => (@words[at].document, @words[at].is_in_body, key(at))).map(run => copy run)
 }
 
 fn Model.places(self, phrase: [Text]) -> List<Place> {
+  if phrase.is_empty() or phrase.has("") { return [] }
+
   var places = List<Place>()
   for start in 0..=@words.size - phrase.size {
     if not every at in 0..phrase.size { @words[start + at].text == phrase[at] } { continue }
@@ -175,10 +256,10 @@ fn Model.places(self, phrase: [Text]) -> List<Place> {
 }
 
 // A tag or a link means each of these places, which don't overlap.
-fn Model.places_in(self, message: Int, phrase: [Text]) -> List<Place> {
+fn Model.places_in(self, document: Int, phrase: [Text]) -> List<Place> {
   var places = List<Place>()
   for place in @places(phrase) {
-    if @words[place[0]].message == message and not places.any(each => each.has(place[0])) {
+    if @words[place[0]].document == document and not places.any(each => each.has(place[0])) {
       places.push(place)
     }
   }
@@ -186,7 +267,7 @@ fn Model.places_in(self, message: Int, phrase: [Text]) -> List<Place> {
   places
 }
 
-fn Model.is_boilerplate(self, at: Int) -> Bool { @file.rules.boilerplate.has(@words[at].text) }
+fn Model.is_boilerplate(self, at: Int) -> Bool { @boilerplate.has(at) }
 
 fn Model.is_own(self, at: Int) -> Bool {
   not @is_boilerplate(at)
@@ -206,24 +287,27 @@ fn Model.standing(self, id: Str, mail: Message) -> Standing {
 // Those who were copied come last.
 fn everyone_on(mail: Message) -> List<Text> { [mail.from] + mail.to + mail.cc + mail.bcc }
 
-fn Model.outsiders(self, message: Int) -> List<Text> {
-  mail = @file.messages[message]
+fn Model.outsiders(self, document: Int) -> List<Text> {
+  mail = @documents[document].mail
   Set.of(everyone_on(mail).filter(id => @standing(id, mail) == :outsider)).keys()
 }
 
 // Returns what the tags say of this word, or none if it's judged elsewhere, or not at all.
 fn Model.purposes(self, at: Int) -> List<Purpose>? {
-  message = @words[at].message
-  tags = @file.messages[message].tags
+  document = @words[at].document
+  tags = @documents[document].tags
   specific = tags.filter(tag => {
-    tag.passage is some(text) and @places_in(message, split_words(text)).any(place => place.has(at))
+    tag.passage is some(text)
+      and @places_in(document, split_words(text)).any(place => place.has(at))
   })
 
   if not specific.is_empty() { return specific.map(tag => tag.purpose) }
 
-  is_in_scope = if @body(message).any(each => @is_own(each)) {
+  is_in_scope = if @texts(@body(document)) == [""] {
+    true
+  } else if @body(document).any(each => @is_own(each)) {
     @words[at].is_in_body and @is_own(at)
-  } else if @body(message).any(each => not @is_boilerplate(each)) {
+  } else if @body(document).any(each => not @is_boilerplate(each)) {
     @words[at].is_in_body and not @is_boilerplate(at)
   } else {
     not @words[at].is_in_body
@@ -239,7 +323,7 @@ fn is_legal(purpose: Purpose) -> Bool { purpose is :legal_advice | :advice_reque
 // A passage ends where this changes.
 fn Model.status(self, at: Int) -> Verdict {
   purposes = @purposes(at) else return :open
-  mail = @file.messages[@words[at].message]
+  mail = @documents[@words[at].document].mail
   standings = everyone_on(mail).map(id => @standing(id, mail))
   if purposes.has(:unsure) { return :doubtful(:reviewer_unsure) }
   if purposes.is_empty() and standings.has(:counsel) { return :doubtful(:untagged) }
@@ -287,10 +371,10 @@ fn Link.carry(self, original: Place, words: [Int]) -> List<Int> {
 }
 
 fn Model.tagged_pieces(self, passage: Place) -> List<Place> {
-  message = @words[passage[0]].message
-  @file.messages[message].tags
+  document = @words[passage[0]].document
+  @documents[document].tags
     .flat_map(tag => if tag.passage is some(text) {
-      @places_in(message, split_words(text))
+      @places_in(document, split_words(text))
     } else {
       []
     })

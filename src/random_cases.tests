@@ -1,13 +1,13 @@
 // Screens small, crowded cases, in which people quote, paste, reword and leak each other's words.
 import random { Rng }
 import time { Date }
-import ./case_file { CaseFile, Message, Purpose, Quote, Role }
-import ./covering { cover, redaction_notice }
+import ./case_file { Attachment, CaseFile, Message, Purpose, Quote, Role, Tag }
+import ./covering { cover }
 import ./model { Outcome, outcomes }
 import ./privilege_log { entries, to_csv }
 import ./production { cleared_documents }
 import ./proposals { Action }
-import ./samples { case_of, day, mail, on, quote, quoting, with_tag }
+import ./samples { case_of, day, mail, on, quote, quoting }
 import ./screening { screen }
 import ./verdicts { Doubt }
 
@@ -27,10 +27,12 @@ const purposes: List<Purpose> = [
 
 fn pick<T: Copy>(edit rng: Rng, items: [T]) -> T { items[rng.below(items.size)] }
 
+const common_words: List<Text> = ["footer", "footer", "footer", "kind regards", "kind", "café"]
+
 fn some_words(edit rng: Rng, most: Int) -> Text {
   List
-    .filled_by(1 + rng.below(most), _ => if rng.below(8) == 0 {
-      "footer"
+    .filled_by(1 + rng.below(most), _ => if rng.below(6) == 0 {
+      pick(edit rng, common_words)
     } else {
       "w{rng.below(25)}"
     })
@@ -43,43 +45,110 @@ fn part_of(edit rng: Rng, text: Str) -> Text {
   words[start..start + 1 + rng.below(words.size - start)].join(" ")
 }
 
-fn add_message(edit rng: Rng, edit file: CaseFile, date: Str) {
-  id = "m{file.messages.size}"
-  purpose: Purpose? = if rng.below(12) == 0 { none } else { pick(edit rng, purposes) }
-  var message = on(date, mail(id, pick(edit rng, people), pick(edit rng, people), "", purpose))
-  if rng.below(3) == 0 { message.subject = some_words(edit rng, 2) }
+// The text of each message and attachment so far, for later ones to take from.
+type Drafts = List<Attachment>
+
+// Returns some words of the title or the body, or none if it finds that blank.
+fn passage_of(edit rng: Rng, draft: Attachment) -> Text? {
+  text = if rng.below(6) == 0 { draft.name } else { draft.text }
+  if text.is_empty() { none } else { part_of(edit rng, text) }
+}
+
+fn take_from(edit rng: Rng, source: Attachment, edit draft: Attachment, edit quotes: List<Quote>) {
+  link = quote(source.id, draft.id)
+  passage = passage_of(edit rng, source) else return quotes.push(link)
+  edit text = if rng.below(8) == 0 { draft.name } else { draft.text }
+  match rng.below(8) {
+    0 => text += " {passage}"
+    1 => quotes.push(link)
+    2 => quotes.push(Quote { ..link, passage, reworded: passage_of(edit rng, draft) })
+    3 | 4 => {
+      text += " {passage}"
+      quotes.push(Quote { ..link, passage })
+    }
+    else => {
+      if not source.text.is_empty() { text += " {source.text}" }
+      quotes.push(link)
+    }
+  }
+}
+
+fn add_draft(edit rng: Rng, edit drafts: Drafts, edit quotes: List<Quote>) -> Attachment {
+  var draft = Attachment { id: "d{drafts.size}", name: "" }
+  if rng.below(12) > 0 { draft.tags.push(Tag { purpose: pick(edit rng, purposes) }) }
+  if rng.below(3) == 0 { draft.name = some_words(edit rng, 2) }
+  if rng.below(6) > 0 { draft.text = some_words(edit rng, 5) }
+  for _ in 0..rng.below(min(drafts.size + 1, 3)) {
+    take_from(edit rng, pick(edit rng, drafts), edit draft, edit quotes)
+  }
+
+  for _ in 0..rng.below(5) / 2 {
+    draft.tags.push(Tag { purpose: pick(edit rng, purposes), passage: passage_of(edit rng, draft) })
+  }
+
+  drafts.push(draft)
+  draft
+}
+
+fn add_message(edit rng: Rng, edit file: CaseFile, edit drafts: Drafts, date: Str) {
+  draft = add_draft(edit rng, edit drafts, edit file.quotes)
+  var message = Message {
+    id: draft.id,
+    date: day(date),
+    from: pick(edit rng, people),
+    to: [pick(edit rng, people)],
+    subject: draft.name,
+    body: draft.text,
+    tags: draft.tags,
+    attachments: List.filled_by(rng.below(8) / 3 * rng.below(2), _ => {
+      add_draft(edit rng, edit drafts, edit file.quotes)
+    }),
+  }
+
   if rng.below(10) == 0 { message.bcc = [pick(edit rng, ["sam", "lee", "pat"])] }
   if rng.below(6) == 0 {
     message.cc = [pick(edit rng, people), pick(edit rng, people)]
   }
 
   if rng.below(8) == 0 { message.to.push(pick(edit rng, people)) }
-  message.body = some_words(edit rng, 5)
+  file.messages.push(message)
+}
 
-  for _ in 0..rng.below(min(file.messages.size + 1, 3)) {
-    source = pick(edit rng, file.messages)
-    passage = part_of(edit rng, source.body)
-    link = quote(source.id, id)
-    match rng.below(8) {
-      0 => message.body += " {passage}"
-      1 => file.quotes.push(link)
-      2 => file.quotes.push(Quote { ..link, passage, reworded: part_of(edit rng, message.body) })
-      3 | 4 => {
-        message.body += " {passage}"
-        file.quotes.push(Quote { ..link, passage })
-      }
-      else => {
-        message.body += " {source.body}"
-        file.quotes.push(link)
-      }
+const gaps: List<Text> = [
+  " ", " ", " ", ", ", ".\n> ", " ($", "-", "—", "” “", "?\r\n", " -- ", "\t",
+]
+
+// Changes a text's case, punctuation and line breaks, as mail programs and people do.
+fn punctuate(edit rng: Rng, edit text: Text) {
+  var marked: Text = pick(edit rng, gaps).trim_prefix(" ")
+  for word in text.words() {
+    marked += if rng.below(4) == 0 { word.upper_ascii() } else { copy word }
+    marked += pick(edit rng, gaps)
+  }
+
+  text = copy marked.trim_suffix(" ")
+}
+
+fn punctuate_document(edit rng: Rng, edit title: Text, edit body: Text, edit tags: [Tag]) {
+  punctuate(edit rng, edit title)
+  punctuate(edit rng, edit body)
+  for edit tag in tags {
+    if edit tag.passage is some(text) { punctuate(edit rng, edit text) }
+  }
+}
+
+fn punctuate_all(edit rng: Rng, edit file: CaseFile) {
+  for edit message in file.messages {
+    punctuate_document(edit rng, edit message.subject, edit message.body, edit message.tags)
+    for edit each in message.attachments {
+      punctuate_document(edit rng, edit each.name, edit each.text, edit each.tags)
     }
   }
 
-  for _ in 0..rng.below(5) / 2 {
-    message = with_tag(message, pick(edit rng, purposes), part_of(edit rng, message.body))
+  for edit link in file.quotes {
+    if edit link.passage is some(text) { punctuate(edit rng, edit text) }
+    if edit link.reworded is some(text) { punctuate(edit rng, edit text) }
   }
-
-  file.messages.push(message)
 }
 
 // Gives someone a second role, which may begin or end on the day of a message.
@@ -93,16 +162,17 @@ fn add_role(edit rng: Rng, edit file: CaseFile) {
 }
 
 fn random_case(seed: u64) -> CaseFile {
-  var rng = random.new(seed), file = case_of([])
+  var rng = random.new(seed), file = case_of([]), drafts = List<Attachment>()
   file.rules.copy_words = 1 + rng.below(4)
-  file.rules.boilerplate = ["footer"]
-  for _ in 0..1 + rng.below(3) { add_message(edit rng, edit file, "2025-06-30") }
-  for _ in 0..rng.below(3) { add_message(edit rng, edit file, "2025-07-01") }
+  file.rules.boilerplate = ["footer", "Kind regards,"]
+  for _ in 0..1 + rng.below(3) { add_message(edit rng, edit file, edit drafts, "2025-06-30") }
+  for _ in 0..rng.below(3) { add_message(edit rng, edit file, edit drafts, "2025-07-01") }
   rng.shuffle(edit file.messages)
   if rng.below(3) == 0 { file.rules.shortest_copy_words = 2 + rng.below(2) }
   if rng.below(3) == 0 { file.rules.advice_without_counsel = :produce }
   file.rules.roles["supplier"] = :outsider
   for _ in 0..rng.below(4) { add_role(edit rng, edit file) }
+  if rng.below(2) == 0 { punctuate_all(edit rng, edit file) }
   file
 }
 
@@ -114,19 +184,19 @@ fn without_repeats<T: Key + Copy>(items: [T]) -> Set<T> {
 fn real_outcomes(file: CaseFile) -> List<Outcome> {
   // Only the model needs the links in order.
   screen(CaseFile { ..file, quotes: file.quotes.reversed() }).documents.map(screened => {
-    title = cover(screened.document.title, screened.proposal.in_title)
-    body = cover(screened.document.body, screened.proposal.in_body)
     Outcome {
+      id: screened.proposal.id,
       action: screened.proposal.action,
       grounds: without_repeats(screened.proposal.grounds),
       concerns: without_repeats(screened.proposal.concerns),
-      words_left: "{title} {body}".replace(redaction_notice, "").words().map(word => copy word),
+      title: cover(screened.document.title, screened.proposal.in_title),
+      body: cover(screened.document.body, screened.proposal.in_body),
     }
   })
 }
 
 test "screening agrees with the plain model, on cases that call for every action and doubt" {
-  var counts = Map<Action, Int>(), doubts = Map<Doubt, Int>()
+  var counts = Map<Action, Int>(), doubts = Map<Doubt, Int>(), scans = 0
   for seed in 0..1500 {
     file = random_case(u64(seed))
     expected = outcomes(file)
@@ -135,12 +205,13 @@ test "screening agrees with the plain model, on cases that call for every action
       counts.increment(outcome.action)
       for concern in outcome.concerns {
         if concern is :doubtful(doubt) { doubts.increment(doubt.reason) }
+        if concern == :unreadable { scans += 1 }
       }
     }
   }
 
   expect Action.all.all(action => counts[action] >= 100)
-  expect Doubt.all.all(doubt => doubts[doubt] >= 20)
+  expect Doubt.all.all(doubt => doubts[doubt] >= 20) and scans >= 20
 }
 
 // Returns a case in which letters of advice begin alike, and other mail is put together from parts
@@ -192,6 +263,11 @@ test "advice never goes out, wherever it's put, with a link or without" (seed: u
     if rng.below(2) == 0 { message.body += "\n> {secret.upper_ascii()}" }
     if rng.below(4) == 0 { message.subject += " {secret}" }
     if rng.below(3) == 0 { file.quotes.push(quote("advice", message.id)) }
+    for edit attachment in message.attachments {
+      if rng.below(2) == 0 { attachment.text += " ({secret})" }
+      if rng.below(4) == 0 { attachment.name += " {secret.replace(" ", "_")}.pdf" }
+      if rng.below(3) == 0 { file.quotes.push(quote("advice", attachment.id)) }
+    }
   }
 
   file.messages.push(on("2025-01-01", mail("advice", "lee", "ann", secret, :legal_advice)))
