@@ -1,7 +1,7 @@
 // A slow, plain screening to compare the real one with. It calls none of the real code. The only
 // letters that it knows are ASCII's and é. The links to a document have to be listed before those
 // from it.
-import ./case_file { CaseFile, Message, Purpose, Quote, Tag }
+import ./case_file { CaseFile, Message, Person, Purpose, Quote, Tag }
 import ./proposals { Action, Basis, Concern, Disclosure, Doubtful, PossibleCopy }
 import ./roles { Standing }
 import ./verdicts { Verdict }
@@ -54,6 +54,39 @@ pub fn outcomes(file: CaseFile) -> List<Outcome> {
     .map(words => model.passage(words))
 
   List.filled_by(model.documents.size, document => model.outcome(document, passages))
+}
+
+// Returns the rows of the log, below its heading. No title or body goes into them.
+pub fn log_rows(file: CaseFile) -> List<List<Text>> {
+  model = Model.of(file)
+  var rows = List<List<Text>>()
+  for document, outcome in outcomes(file) {
+    if outcome.action is :produce | :review { continue }
+    mail = model.documents[document].mail
+    rows.push([
+      outcome.id,
+      if outcome.id == mail.id { "" } else { mail.id },
+      "{mail.date}",
+      model.named([mail.from], mail),
+      model.named(mail.to, mail),
+      model.named(mail.cc, mail),
+      model.named(mail.bcc, mail),
+      if outcome.action == :redact { "redacted" } else { "withheld" },
+      outcome.grounds.map(basis => described(basis, outcome.id)).join("; "),
+    ])
+  }
+
+  rows
+}
+
+fn Model.named(self, ids: [Text], mail: Message) -> Text {
+  ids.map(id => "{@person(id).name} ({@standing(id, mail).name})").join("; ")
+}
+
+fn described(basis: Basis, id: Str) -> Text {
+  request = if basis.ground == :advice_request { "request for " } else { "" }
+  source = if basis.source == id { "" } else { " quoted from {basis.source}" }
+  "Confidential {request}legal advice{source}"
 }
 
 fn Model.passage(self, words: Place) -> Passage {
@@ -274,9 +307,12 @@ fn Model.is_own(self, at: Int) -> Bool {
     and not @links.any(link => link.is_exact and link.copies.size == 1 and link.copies[0].has(at))
 }
 
+fn Model.person(self, id: Str) -> Person {
+  @file.people.first_where(each => each.id == id) else panic("no person")
+}
+
 fn Model.standing(self, id: Str, mail: Message) -> Standing {
-  person = @file.people.first_where(each => each.id == id) else panic("no person")
-  held = person.roles
+  held = @person(id).roles
     .filter(each => each.from <= mail.date <= (each.until else mail.date))
     .map(each => @file.rules.roles[each.role])
 

@@ -1,11 +1,12 @@
 // Screens small, crowded cases, in which people quote, paste, reword and leak each other's words.
+import csv
 import random { Rng }
 import time { Date }
 import ./case_file { Attachment, CaseFile, Message, Purpose, Quote, Role, Tag }
 import ./covering { cover }
-import ./model { Outcome, outcomes }
+import ./model { Outcome, log_rows, outcomes }
 import ./privilege_log { entries, to_csv }
-import ./production { cleared_documents }
+import ./production { Cleared, cleared_documents }
 import ./proposals { Action }
 import ./samples { case_of, day, mail, on, quote, quoting }
 import ./screening { screen }
@@ -214,6 +215,18 @@ test "screening agrees with the plain model, on cases that call for every action
   expect Doubt.all.all(doubt => doubts[doubt] >= 20) and scans >= 20
 }
 
+test "the log and the production are the plain model's" {
+  for seed in 0..500 {
+    file = random_case(u64(seed))
+    screening = screen(file)
+    expect csv.rows(to_csv(entries(screening)), ',')[1..] == log_rows(file)
+    expect cleared_documents(screening)
+      == outcomes(file)
+        .filter(each => each.action is :produce | :redact)
+        .map(each => Cleared { id: each.id, title: each.title, body: each.body })
+  }
+}
+
 // Returns a case in which letters of advice begin alike, and other mail is put together from parts
 // of them, and of each other. It ends with a few words of each message, to show what's sought.
 fn patchwork_case(seed: u64) -> CaseFile {
@@ -245,6 +258,13 @@ fn patchwork_case(seed: u64) -> CaseFile {
 test "screening agrees with the plain model, where links cut through copies" {
   for seed in 0..500 {
     file = patchwork_case(u64(seed))
+    expect real_outcomes(file) == outcomes(file)
+  }
+}
+
+// `stet test --for` tries new seeds here.
+test "screening agrees with the plain model, for any seed" (seed: u64) {
+  for file in [random_case(seed), patchwork_case(seed)] {
     expect real_outcomes(file) == outcomes(file)
   }
 }
