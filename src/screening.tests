@@ -172,6 +172,11 @@ test "all of a short passage is a copy, unless the rules say that it's too short
   expect actions(file) == [:withhold, :produce]
 }
 
+test "Japanese advice is still a copy when its voicing marks are separate characters" {
+  body = each("サインはタ\u{3099}メて\u{3099}す", "ｻｲﾝはﾀﾞﾒです")
+  expect actions(pasted("サインはダメです", body)) == [:withhold, :review]
+}
+
 test "copies are found in subjects, file names and attachments, and in earlier mail" {
   file = case_of([
     mail("m1", "lee", "ann", "Settle now.", :legal_advice),

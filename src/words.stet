@@ -67,12 +67,13 @@ pub fn runs_of<T: Equal>(items: [T]) -> List<Span> {
 }
 
 // What a character does to the word that it's in or beside.
-type CharKind = separates | joins | stands_alone | invisible
+type CharKind = separates | joins | stands_alone | voices | invisible
 
 fn kind_of(c: Char) -> CharKind {
   if c is 'a'..='z' | 'A'..='Z' | '0'..='9' { return :joins }
   if Int(c) < 0x80 { return :separates }
   if unicode.is_default_ignorable(c) { return :invisible }
+  if is_voicing_mark(c) { return :voices }
   if is_in_unspaced_script(c) { return :stands_alone }
 
   match unicode.category(c).label[0] {
@@ -87,6 +88,9 @@ fn is_in_unspaced_script(c: Char) -> Bool {
   unicode.script(c) is :han | :hiragana | :katakana | :thai | :lao | :khmer | :myanmar
 }
 
+// Japanese で may be one character, or て and one of these, as in a Mac's file names.
+fn is_voicing_mark(c: Char) -> Bool { Int(c) is 0x3099 | 0x309a | 0xff9e | 0xff9f }
+
 // Returns the bytes that each word takes up, in order.
 pub fn split(text: Str) -> List<Span> {
   var spans = List<Span>(), is_in_word = false
@@ -99,7 +103,8 @@ pub fn split(text: Str) -> List<Span> {
         spans.push(Span { start, end })
         is_in_word = false
       }
-      :joins => {
+      :voices if spans.last()?.end == start => spans[spans.size - 1].end = end
+      :joins | :voices => {
         if is_in_word { spans[spans.size - 1].end = end } else { spans.push(Span { start, end }) }
         is_in_word = true
       }

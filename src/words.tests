@@ -21,6 +21,13 @@ test "what mail programs do to a text leaves its words the same" {
   expect not read_alike("Do sign", "Do not sign")
 }
 
+test "a Japanese voicing mark belongs to the character before it" {
+  expect read_alike("ダメです", each("タ\u{3099}メて\u{3099}す", "ﾀﾞﾒです"))
+  expect read_alike("パリ2", each("ハ\u{309a}リ2", "ﾊﾟﾘ2"))
+  expect not read_alike("ダメ", "タメ")
+  expect words_in("\u{3099} て\u{3099}a") == ["\u{3099}", "て\u{3099}", "a"]
+}
+
 test "words are in order, and never cut a character" (text: Text) {
   var end = 0
   for span in split(text) {
