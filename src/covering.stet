@@ -1,5 +1,5 @@
 // Turns marks on words into the bytes to cover, and covers them.
-import ./words { Span }
+import ./words { Span, are_in_order }
 
 pub type Mark =
   | ordinary
@@ -20,6 +20,11 @@ pub spec fn is_covered(word: Span, spans: [Span]) -> Bool {
   any span in spans { span.start <= word.start and word.end <= span.end }
 }
 
+// Whether no byte of the word lies inside any of the spans.
+pub spec fn is_untouched(word: Span, spans: [Span]) -> Bool {
+  every span in spans { span.end <= word.start or word.end <= span.start }
+}
+
 // Returns a span for each run of sensitive words, given where each word is in the text.
 pub fn spans_to_cover(text: Str, words: [Span], marks: [Mark]) -> List<Span> {
   require marks.size == words.size
@@ -27,8 +32,25 @@ pub fn spans_to_cover(text: Str, words: [Span], marks: [Mark]) -> List<Span> {
     if marks[at].is_sensitive() { is_covered(words[at], result) }
   }
 
+  claim if are_in_order(words, text.size) {
+    every at in 0..words.size { marks[at].is_sensitive() or is_untouched(words[at], result) }
+  }
+
   var spans = List<Span>()
   for at, mark in marks {
+    invariant if are_in_order(words, text.size) and at > 0 and marks[at - 1].is_sensitive() {
+      spans.last() is some(run)
+        and every other in 0..at { marks[other].is_sensitive() or words[other].end <= run.start }
+    }
+
+    invariant if are_in_order(words, text.size) {
+      every other in 0..words.size {
+        marks[other].is_sensitive() or every span in spans {
+          span.end <= words[other].start or (other < at and words[other].end <= span.start)
+        }
+      }
+    }
+
     if not mark.is_sensitive() { continue }
     word = with_punctuation(text, words, at)
     if at > 0 and marks[at - 1].is_sensitive() {
@@ -47,6 +69,11 @@ pub fn spans_to_cover(text: Str, words: [Span], marks: [Mark]) -> List<Span> {
 // Widens a word over the punctuation that touches it, so that covering 5 in "$5?" leaves no hint.
 fn with_punctuation(text: Str, words: [Span], at: Size) -> Span {
   claim result.start <= words[at].start and words[at].end <= result.end
+  claim if are_in_order(words, text.size) {
+    every other, word in words {
+      (other >= at or word.end <= result.start) and (other <= at or result.end <= word.start)
+    }
+  }
 
   floor = if at > 0 { words[at - 1].end } else { 0 }
   ceiling = if at + 1 < words.size { words[at + 1].start } else { text.size }
@@ -58,12 +85,59 @@ fn with_punctuation(text: Str, words: [Span], at: Size) -> Span {
 
 // Returns the text with a notice in place of each span. The spans have to be in order, and apart.
 pub fn cover(text: Str, spans: [Span]) -> Text {
+  claim are_in_order(spans, text.size)
+  claim result.bytes == shown_up_to(text.bytes, spans, text.size)
+
   var covered = "", shown_from = 0
-  for span in spans {
+  for at, span in spans {
+    invariant are_in_order(spans[..at], shown_from)
+    invariant every end in shown_from..=text.size {
+      covered.bytes + text.bytes[shown_from..end] == shown_up_to(text.bytes, spans[..at], end)
+    }
+
     covered.add(text[shown_from..span.start])
     covered.add(redaction_notice)
     shown_from = span.end
   }
 
   covered + text[shown_from..]
+}
+
+// The text as far as `end`, with a notice in place of each span.
+spec fn shown_up_to(text: [u8], spans: [Span], end: Int) -> [u8] {
+  last = spans.last() else return bytes_between(text, 0, end)
+  shown_up_to(text, spans[..spans.size - 1], last.start)
+    + redaction_notice.bytes
+    + bytes_between(text, last.end, end)
+}
+
+spec fn bytes_between(text: [u8], start: Int, end: Int) -> [u8] {
+  if 0 <= start <= end <= text.size { text[start..end] } else { [] }
+}
+
+// Whether two texts are the same, apart from bytes that are inside the spans.
+pub spec fn differ_only_in(text: [u8], other: [u8], spans: [Span]) -> Bool {
+  text.size == other.size and every at in 0..text.size {
+    text[at] == other[at] or any span in spans { span.start <= at < span.end }
+  }
+}
+
+// What's under a notice is gone: any other bytes there would have come out just the same.
+pub proof fn covered_bytes_are_gone(text: Str, other: Str, spans: [Span]) {
+  require differ_only_in(text.bytes, other.bytes, spans)
+  claim if cover(text, spans) returns first and cover(other, spans) returns second {
+    first == second
+  }
+
+  if are_in_order(spans, text.size) { shown_alike(text.bytes, other.bytes, spans, text.size) }
+}
+
+proof fn shown_alike(text: [u8], other: [u8], spans: [Span], end: Int) {
+  require are_in_order(spans, end), 0 <= end <= text.size, text.size == other.size
+  require differ_only_in(text[..end], other[..end], spans)
+  claim shown_up_to(text, spans, end) == shown_up_to(other, spans, end)
+
+  if spans.last() is some(last) {
+    shown_alike(text, other, spans[..spans.size - 1], last.start)
+  }
 }

@@ -1,7 +1,7 @@
 // Decides what to propose for one document, from what was found in it.
 import json { Json }
 import ./corpus { Document }
-import ./covering { Mark, is_covered, spans_to_cover }
+import ./covering { Mark, is_covered, is_untouched, spans_to_cover }
 import ./verdicts { Doubt, Ground }
 import ./words { Span, split }
 
@@ -82,6 +82,15 @@ pub fn propose(document: Document, findings: Findings) -> Proposal {
 
   claim every at, word in document.split_body() {
     if findings.body[at].is_sensitive() { keeps_back(result.action, word, result.in_body) }
+  }
+
+  // No other word is covered, even in part.
+  claim every at, word in split(document.title) {
+    findings.title[at].is_sensitive() or is_untouched(word, result.in_title)
+  }
+
+  claim every at, word in document.split_body() {
+    findings.body[at].is_sensitive() or is_untouched(word, result.in_body)
   }
 
   Proposal {

@@ -53,6 +53,13 @@ pub spec fn Span.is_all_marked(self, marks: [Bool]) -> Bool {
   every at in @start..@end { is_marked(marks, at) }
 }
 
+// Whether each span ends before the next starts, or just as it does, and none goes past `size`.
+pub spec fn are_in_order(spans: [Span], size: Int) -> Bool {
+  every later, span in spans {
+    span.end <= size and every earlier in 0..later { spans[earlier].end <= span.start }
+  }
+}
+
 // Returns the span of each run of equal items.
 pub fn runs_of<T: Equal>(items: [T]) -> List<Span> {
   var runs = List<Span>(), start = 0
@@ -93,6 +100,8 @@ fn is_voicing_mark(c: Char) -> Bool { Int(c) is 0x3099 | 0x309a | 0xff9e | 0xff9
 
 // Returns the bytes that each word takes up, in order.
 pub fn split(text: Str) -> List<Span> {
+  claim are_in_order(result, text.size)
+
   var spans = List<Span>(), is_in_word = false
   for (start, c) in unicode.char_indices(text) {
     end = start + c.utf8_size()
