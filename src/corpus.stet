@@ -1,6 +1,6 @@
 // A case's documents, with all their words in one row. From here on, a word is known by its
 // position in that row.
-import ./case_file { CaseFile, Problem, Tag }
+import ./case_file { Attachment, CaseFile, Message, Problem, Tag }
 import ./headers { Directory, Header }
 import ./words { Span, Vocabulary, WordKey, find_all, no_word, split }
 
@@ -12,6 +12,44 @@ pub data Document {
   tags: [Tag],
   title_words: Span,
   body_words: Span,
+}
+
+spec fn Document.is_message(self, message: Message) -> Bool {
+  @header.id == message.id
+    and @header.attached_to is none
+    and @title == message.subject
+    and @body == message.body
+    and @tags == message.tags
+}
+
+spec fn Document.is_attachment(self, attachment: Attachment, message: Message) -> Bool {
+  @header.id == attachment.id
+    and @header.attached_to == message.id
+    and @title == attachment.name
+    and @body == attachment.text
+    and @tags == attachment.tags
+}
+
+// Whether this is one of the file's messages or attachments, with that message's date and people.
+pub spec fn Document.is_from(self, file: CaseFile) -> Bool {
+  any message in file.messages {
+    @header.describes(message, file)
+      and (@is_message(message)
+        or any attachment in message.attachments { @is_attachment(attachment, message) })
+  }
+}
+
+// Whether there's a document for each of the messages, and for each of their attachments.
+pub spec fn leave_nothing_out(documents: [Document], messages: [Message]) -> Bool {
+  every message in messages { has_documents(documents, message, message.attachments.size) }
+}
+
+spec fn has_documents(documents: [Document], message: Message, attachment_count: Int) -> Bool {
+  (any document in documents { document.is_message(message) })
+    and every at, attachment in message.attachments {
+      at >= attachment_count
+        or any document in documents { document.is_attachment(attachment, message) }
+    }
 }
 
 pub fn Document.words(self) -> Span { Span { start: @title_words.start, end: @body_words.end } }
@@ -33,15 +71,32 @@ pub type Corpus {
 }
   // So no two documents have the same id.
   claim every at, document in @documents { @positions.get(document.header.id) == at }
+  claim every document in @documents {
+    document.title_words.end == document.body_words.start
+      and document.body_words.start < document.body_words.end <= @keys.size
+  }
 
 // The documents stay in the file's order, with each message followed by its attachments.
 pub fn Corpus.of(file: CaseFile) -> Corpus {
+  claim if succeeds {
+    every document in result.documents { document.is_from(file) }
+  }
+
+  claim if succeeds { leave_nothing_out(result.documents, file.messages) }
+
   directory = Directory.of(file)
   var corpus = Corpus {}
-  for message in file.messages {
+  for at, message in file.messages {
+    invariant every document in corpus.documents { document.is_from(file) }
+    invariant leave_nothing_out(corpus.documents, file.messages[..at])
+
     header = directory.header_of(message)
     corpus.add(header, message.subject, message.body, message.tags)
-    for attachment in message.attachments {
+    for number, attachment in message.attachments {
+      invariant every document in corpus.documents { document.is_from(file) }
+      invariant leave_nothing_out(corpus.documents, file.messages[..at])
+      invariant has_documents(corpus.documents, message, number)
+
       attached = Header { ..header, id: attachment.id, attached_to: message.id }
       corpus.add(attached, attachment.name, attachment.text, attachment.tags)
     }

@@ -1,17 +1,70 @@
 // What may be said of a document without giving away its text.
 import time { Date }
 import ./case_file { CaseFile, Message, Person, Problem, Role, Rules }
-import ./roles { Audience, Participant, Term, standing_on }
+import ./roles { Audience, Participant, Standing, Term, standing_on }
 
 // There's no subject or file name here, since either may repeat the body.
 pub data Header { id: Text, attached_to: Text? = none, date: Date, audience: Audience }
 
+// Whether this has the message's date and everyone on it, each as the file says they stood that
+// day.
+pub spec fn Header.describes(self, message: Message, file: CaseFile) -> Bool {
+  @date == message.date
+    and is_judged(@audience.from, message.from, message.date, file)
+    and are_judged(@audience.to, message.to, message.date, file)
+    and are_judged(@audience.cc, message.cc, message.date, file)
+    and are_judged(@audience.bcc, message.bcc, message.date, file)
+}
+
+spec fn are_judged(people: [Participant], ids: [Text], day: Date, file: CaseFile) -> Bool {
+  people.size == ids.size and every at in 0..ids.size { is_judged(people[at], ids[at], day, file) }
+}
+
+spec fn is_judged(participant: Participant, id: Text, day: Date, file: CaseFile) -> Bool {
+  participant.id == id and any person in file.people {
+    person.id == id
+      and participant.name == person.name
+      and participant.standing == standing_of(person, day, file.rules)
+  }
+}
+
+spec fn standing_of(person: Person, day: Date, rules: Rules) -> Standing {
+  if has_role(person, :outsider, day, rules) { return :outsider }
+  if has_role(person, :counsel, day, rules) { return :counsel }
+  if has_role(person, :client, day, rules) { return :client }
+  if has_role(person, :confidant, day, rules) { :confidant } else { :outsider }
+}
+
+spec fn has_role(person: Person, standing: Standing, day: Date, rules: Rules) -> Bool {
+  any role in person.roles {
+    rules.roles.get(role.role) == standing
+      and role.from <= day
+      and not (role.until is some(last_day) and last_day < day)
+  }
+}
+
 data Career { name: Text, terms: List<Term> }
+
+spec fn Career.is_of(self, person: Person, rules: Rules) -> Bool {
+  @name == person.name and @terms.size == person.roles.size and every at, role in person.roles {
+    rules.roles.get(role.role) == @terms[at].standing
+      and @terms[at].first_day == role.from
+      and @terms[at].last_day == role.until
+  }
+}
 
 // Everyone in a case, by id.
 pub type Directory { careers: Map<Text, Career> }
 
+pub spec fn Directory.is_of(self, file: CaseFile) -> Bool {
+  every id, career in @careers {
+    any person in file.people { person.id == id and career.is_of(person, file.rules) }
+  }
+}
+
 pub fn Directory.of(file: CaseFile) -> Directory {
+  claim if succeeds { result.is_of(file) }
+
   var careers = Map<Text, Career>()
   for person in file.people {
     if careers.has(person.id) { fail Problem.repeated_person(person.id) }
@@ -31,24 +84,12 @@ fn term_of(role: Role, person: Person, rules: Rules) -> Term {
   Term { standing, first_day: role.from, last_day: role.until }
 }
 
-// Whether `participant` is the person with this id, as they stood on this day.
-spec fn Directory.describes(self, participant: Participant, id: Text, day: Date) -> Bool {
-  participant.id == id
-    and @careers.get(id) is some(career)
-    and participant.standing == standing_on(career.terms, day)
-}
-
-spec fn Directory.describes_all(self, people: [Participant], ids: [Text], day: Date) -> Bool {
-  people.size == ids.size and every at in 0..ids.size { @describes(people[at], ids[at], day) }
-}
-
 pub fn Directory.header_of(self, message: Message) -> Header {
-  // Nobody on the message is left out, and each is judged as of its date.
+  claim if succeeds { result.id == message.id and result.attached_to is none }
   claim if succeeds {
-    @describes(result.audience.from, message.from, message.date)
-      and @describes_all(result.audience.to, message.to, message.date)
-      and @describes_all(result.audience.cc, message.cc, message.date)
-      and @describes_all(result.audience.bcc, message.bcc, message.date)
+    every file: CaseFile {
+      if @is_of(file) { result.describes(message, file) }
+    }
   }
 
   audience = Audience {
@@ -63,6 +104,12 @@ pub fn Directory.header_of(self, message: Message) -> Header {
 
 // An unknown id isn't taken for an outsider, because it may be a misspelling of the only lawyer.
 fn Directory.participant(self, id: Str, message: Message) -> Participant {
+  claim if succeeds {
+    every file: CaseFile {
+      if @is_of(file) { is_judged(result, id, message.date, file) }
+    }
+  }
+
   career = @careers.get(id) else fail Problem.unknown_person(message.id, id)
   Participant { id, name: career.name, standing: standing_on(career.terms, message.date) }
 }

@@ -1,6 +1,6 @@
 // The library's way in. Screen a case file, and then read the proposals.
 import ./case_file { CaseFile, Rules }
-import ./corpus { Corpus, Document }
+import ./corpus { Corpus, Document, leave_nothing_out }
 import ./passages { Passage, find_passages }
 import ./proposals { Action, Proposal, keeps_back, propose }
 import ./quotations { Quotation, find_quotations }
@@ -22,6 +22,15 @@ pub type Screening { pub readonly documents: List<Screened> }
 pub fn screen(file: CaseFile) -> Screening {
   claim if succeeds {
     every each in result.documents { each.proposal.id == each.document.header.id }
+  }
+
+  // The documents are the file's, and the people on each are judged as of its date.
+  claim if succeeds {
+    every each in result.documents { each.document.is_from(file) }
+  }
+
+  claim if succeeds {
+    leave_nothing_out(result.documents.map(each => each.document), file.messages)
   }
 
   corpus = Corpus.of(file)
