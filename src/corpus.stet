@@ -54,6 +54,11 @@ spec fn has_documents(documents: [Document], message: Message, attachment_count:
 
 pub fn Document.words(self) -> Span { Span { start: @title_words.start, end: @body_words.end } }
 
+// Whether these are some words of the title, or some of the body.
+pub spec fn Document.holds(self, words: Span) -> Bool {
+  words.start < words.end and (words.is_inside(@title_words) or words.is_inside(@body_words))
+}
+
 // Returns the bytes of each word of the body. A placeholder takes up all of it.
 pub fn Document.split_body(self) -> List<Span> {
   spans = split(@body)
@@ -87,9 +92,6 @@ pub fn Corpus.of(file: CaseFile) -> Corpus {
   directory = Directory.of(file)
   var corpus = Corpus {}
   for at, message in file.messages {
-    invariant every document in corpus.documents { document.is_from(file) }
-    invariant leave_nothing_out(corpus.documents, file.messages[..at])
-
     header = directory.header_of(message)
     corpus.add(header, message.subject, message.body, message.tags)
     for number, attachment in message.attachments {
@@ -139,6 +141,8 @@ pub fn Corpus.is_blank(self, document: Document) -> Bool {
 
 // Returns each place in the document's title or body that has the words of `passage`.
 pub fn Corpus.find_passage(self, document: Document, passage: Str) -> List<Span> {
+  claim every place in result { document.holds(place) }
+
   @find_phrase(document, @phrase_of(passage))
 }
 
@@ -148,6 +152,8 @@ pub fn Corpus.phrase_of(self, text: Str) -> List<WordKey> {
 }
 
 pub fn Corpus.find_phrase(self, document: Document, phrase: [WordKey]) -> List<Span> {
+  claim every place in result { document.holds(place) and place.size() == phrase.size }
+
   // Two placeholders needn't stand for the same thing.
   if phrase.is_empty() or phrase.has(no_word) { return [] }
 

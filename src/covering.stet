@@ -90,7 +90,6 @@ pub fn cover(text: Str, spans: [Span]) -> Text {
 
   var covered = "", shown_from = 0
   for at, span in spans {
-    invariant are_in_order(spans[..at], shown_from)
     invariant every end in shown_from..=text.size {
       covered.bytes + text.bytes[shown_from..end] == shown_up_to(text.bytes, spans[..at], end)
     }

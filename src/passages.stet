@@ -1,7 +1,8 @@
 // Finds the passages that are protected, or may be, in their own right. Copies come later.
-import ./case_file { Problem, Purpose, Rules }
+import ./case_file { Problem, Purpose, Rules, Tag }
 import ./corpus { Corpus, Document }
-import ./verdicts { Purposes, Setting, Verdict }
+import ./tagging { has_ground, is_called_legal, names }
+import ./verdicts { Ground, Purposes, Setting, Verdict }
 import ./wording { Wording }
 import ./words { Span, overlapping, runs_of }
 
@@ -12,31 +13,164 @@ pub data Passage { document: Size, words: Span, verdict: Verdict, tagged_pieces:
 // One of the places that a tag on a passage names.
 data TaggedPlace { purpose: Purpose, words: Span }
 
-// The passages are in the order of the corpus.
-pub fn find_passages(corpus: Corpus, wording: [Wording], rules: Rules) -> List<Passage> {
-  var passages = List<Passage>()
-  for index, document in corpus.documents {
-    tagged = tagged_places(corpus, document)
-    verdicts = judge_words(corpus, wording, document, tagged, rules)
-    first = passages.size
-    for part in [document.title_words, document.body_words] {
-      local = document.local(part)
-      for run in runs_of(verdicts[local.start..local.end]) {
-        verdict = verdicts[local.start + run.start]
-        if verdict == :open { continue }
-        passages.push(Passage { document: index, words: run.shifted(part.start), verdict })
+// Whether it's in its document, every word of it has its ground, and it has every tagged piece.
+pub spec fn Passage.is_sound(self, corpus: Corpus) -> Bool {
+  if @document >= corpus.documents.size { return false }
+
+  document = corpus.documents[@document]
+  is_grounded = if @verdict is :protected(ground) {
+    every word in @words.start..@words.end { has_ground(corpus, document, word, ground) }
+  }
+
+  has_pieces = every tag in document.tags {
+    every place: Span {
+      if names(corpus, document, tag, place) and place.meets(@words) { @has_piece(place) }
+    }
+  }
+
+  document.holds(@words) and is_grounded and has_pieces
+}
+
+spec fn Passage.has_piece(self, place: Span) -> Bool {
+  any piece in @tagged_pieces {
+    piece.start == max(place.start, @words.start) and piece.end == min(place.end, @words.end)
+  }
+}
+
+// Whether each of the document's words that's called legal is in a passage. The case's rules may
+// let them go if no counsel is on the message.
+pub spec fn have_all_advice(
+  passages: [Passage],
+  corpus: Corpus,
+  wording: [Wording],
+  document: Document,
+  rules: Rules,
+) -> Bool {
+  if rules.advice_without_counsel == :review or document.header.audience.has(:counsel) {
+    every word in document.title_words.start..document.body_words.end {
+      if is_called_legal(corpus, wording, document, word) {
+        any passage in passages { passage.words.has(word) }
       }
     }
+  }
+}
 
-    add_tagged_pieces(edit passages[first..], tagged)
+// The passages are in the order of the corpus.
+pub fn find_passages(corpus: Corpus, wording: [Wording], rules: Rules) -> List<Passage> {
+  claim if succeeds {
+    every passage in result { passage.is_sound(corpus) }
+  }
+
+  claim if succeeds {
+    every document in corpus.documents { have_all_advice(result, corpus, wording, document, rules) }
+  }
+
+  var passages = List<Passage>()
+  for index in 0..corpus.documents.size {
+    passages.append(passages_of(corpus, wording, index, rules))
   }
 
   passages
 }
 
+fn passages_of(corpus: Corpus, wording: [Wording], index: Size, rules: Rules) -> List<Passage> {
+  claim if succeeds {
+    every passage in result { passage.is_sound(corpus) }
+  }
+
+  claim if succeeds {
+    have_all_advice(result, corpus, wording, corpus.documents[index], rules)
+  }
+
+  document = corpus.documents[index]
+  tagged = tagged_places(corpus, document)
+  verdicts = judge_words(corpus, wording, document, tagged, rules)
+  title_size = document.title_words.size()
+  in_title = cut_up(index, document.title_words.start, verdicts[..title_size], tagged)
+  in_title + cut_up(index, document.body_words.start, verdicts[title_size..], tagged)
+}
+
+// Returns the passages in a title or a body, whose first word is `first`.
+fn cut_up(
+  document: Size,
+  first: Size,
+  verdicts: [Verdict],
+  tagged: [TaggedPlace],
+) -> List<Passage> {
+  claim every at, verdict in verdicts {
+    verdict == :open or any passage in result { passage.words.has(first + at) }
+  }
+
+  claim every passage in result {
+    passage.document == document
+      and first <= passage.words.start < passage.words.end <= first + verdicts.size
+      and (every word in passage.words.start..passage.words.end {
+        verdicts[word - first] == passage.verdict
+      })
+  }
+
+  claim have_pieces(result, tagged)
+
+  var passages = List<Passage>()
+  runs = runs_of(verdicts)
+  for done, run in runs {
+    invariant every earlier in runs[..done] {
+      verdicts[earlier.start] == :open or any passage in passages {
+        passage.words.start == first + earlier.start and passage.words.end == first + earlier.end
+      }
+    }
+
+    invariant every later, passage in passages {
+      (done == runs.size or passage.words.end <= first + runs[done].start)
+        and every earlier in 0..later { passages[earlier].words.end <= passage.words.start }
+    }
+
+    invariant every passage in passages {
+      passage.document == document
+        and first <= passage.words.start < passage.words.end <= first + verdicts.size
+        and (every word in passage.words.start..passage.words.end {
+          verdicts[word - first] == passage.verdict
+        })
+    }
+
+    verdict = verdicts[run.start]
+    if verdict != :open {
+      passages.push(Passage { document, words: run.shifted(first), verdict })
+    }
+  }
+
+  add_tagged_pieces(edit passages, tagged)
+  passages
+}
+
+spec fn differ_only_in_pieces(passages: [Passage], others: [Passage]) -> Bool {
+  passages.size == others.size and every at, passage in passages {
+    passage.document == others[at].document
+      and passage.words == others[at].words
+      and passage.verdict == others[at].verdict
+  }
+}
+
+spec fn have_pieces(passages: [Passage], tagged: [TaggedPlace]) -> Bool {
+  every passage in passages {
+    every place in tagged {
+      if place.words.meets(passage.words) { passage.has_piece(place.words) }
+    }
+  }
+}
+
 fn add_tagged_pieces(edit passages: [Passage], tagged: [TaggedPlace]) {
+  proved require every later, passage in passages {
+    every earlier in 0..later { passages[earlier].words.end <= passage.words.start }
+  }
+
+  claim differ_only_in_pieces(passages, old passages) and have_pieces(passages, tagged)
+
   spans = passages.map(passage => passage.words)
-  for place in tagged {
+  for done, place in tagged {
+    invariant differ_only_in_pieces(passages, old passages)
+      and have_pieces(passages, tagged[..done])
+
     met = overlapping(spans, place.words)
     for at in met.start..met.end {
       passages[at].tagged_pieces.push(place.words.within(spans[at]))
@@ -53,6 +187,23 @@ fn judge_words(
   tagged: [TaggedPlace],
   rules: Rules,
 ) -> List<Verdict> {
+  proved require are_places_of(tagged, corpus, document, document.tags)
+  proved require document.title_words.end == document.body_words.start
+  claim result.size == document.body_words.end - document.title_words.start
+  claim every at, verdict in result {
+    if verdict is :protected(ground) {
+      has_ground(corpus, document, document.title_words.start + at, ground)
+    }
+  }
+
+  claim if rules.advice_without_counsel == :review or document.header.audience.has(:counsel) {
+    every at, verdict in result {
+      if is_called_legal(corpus, wording, document, document.title_words.start + at) {
+        verdict != :open
+      }
+    }
+  }
+
   setting = Setting.of(document.header.audience, rules.advice_without_counsel)
   overall = setting.judge(overall_purposes(document))
   is_in_scope = overall_scope(corpus, wording, document)
@@ -65,6 +216,11 @@ fn judge_words(
 }
 
 fn overall_purposes(document: Document) -> Purposes {
+  claim every ground: Ground {
+    result.gives(ground)
+      == any tag in document.tags { tag.passage is none and tag.purpose == ground.purpose() }
+  }
+
   var overall = Purposes {}, of_passages = Purposes {}
   for tag in document.tags {
     if tag.passage is none { overall.add(tag.purpose) } else { of_passages.add(tag.purpose) }
@@ -79,6 +235,13 @@ fn overall_purposes(document: Document) -> Purposes {
 // That's what its author wrote in the body. What they quoted is judged where it was first written,
 // so an ordinary email doesn't become protected by being forwarded to a lawyer.
 fn overall_scope(corpus: Corpus, wording: [Wording], document: Document) -> List<Bool> {
+  claim result.size == document.title_words.size() + document.body_words.size()
+  claim every word in document.body_words.start..document.body_words.end {
+    if wording[word] == :own {
+      result[document.title_words.size() + word - document.body_words.start]
+    }
+  }
+
   body = wording[document.body_words.start..document.body_words.end]
 
   // A tag always speaks of something: failing those words, the quoted ones, or else the title.
@@ -87,8 +250,20 @@ fn overall_scope(corpus: Corpus, wording: [Wording], document: Document) -> List
   List.filled(document.title_words.size(), says_nothing) + body.map(word => word == spoken_of)
 }
 
+// Whether `said` is what the tags that name this word say of it.
+spec fn sums_up(said: Purposes, tagged: [TaggedPlace], word: Int) -> Bool {
+  said.is_advice
+      == (any place in tagged { place.words.has(word) and place.purpose == :legal_advice })
+    and said.is_request
+      == (any place in tagged { place.words.has(word) and place.purpose == :advice_request })
+    and (said.is_empty() or any place in tagged { place.words.has(word) })
+}
+
 // Returns, for each of the document's words, what the tags on its passages say.
 fn passage_purposes(document: Document, tagged: [TaggedPlace]) -> List<Purposes> {
+  claim result.size == document.body_words.end - document.title_words.start
+  claim every at, said in result { sums_up(said, tagged, document.title_words.start + at) }
+
   var purposes = List.filled(document.words().size(), Purposes {})
   for place in tagged {
     local = document.local(place.words)
@@ -98,7 +273,30 @@ fn passage_purposes(document: Document, tagged: [TaggedPlace]) -> List<Purposes>
   purposes
 }
 
+// Whether `tagged` has just the places that these tags name.
+spec fn are_places_of(
+  tagged: [TaggedPlace],
+  corpus: Corpus,
+  document: Document,
+  tags: [Tag],
+) -> Bool {
+  (every each in tagged {
+    any tag in tags {
+      tag.purpose == each.purpose and names(corpus, document, tag, each.words)
+    }
+  })
+    and every tag in tags {
+      every place: Span {
+        if names(corpus, document, tag, place) {
+          any each in tagged { each.purpose == tag.purpose and each.words == place }
+        }
+      }
+    }
+}
+
 fn tagged_places(corpus: Corpus, document: Document) -> List<TaggedPlace> {
+  claim if succeeds { are_places_of(result, corpus, document, document.tags) }
+
   var tagged = List<TaggedPlace>()
   for index, tag in document.tags {
     passage = tag.passage else continue

@@ -63,6 +63,12 @@ pub fn Audience.has_directly(self, standing: Standing) -> Bool {
   @from.standing == standing or any_has(@to, standing)
 }
 
+// Whether the message passed to or from counsel, with no outsider on it.
+pub spec fn Audience.is_confidential(self) -> Bool {
+  (any person in [@from] + @to { person.standing == :counsel })
+    and every person in [@from] + @to + @cc + @bcc { person.standing != :outsider }
+}
+
 fn any_has(people: [Participant], standing: Standing) -> Bool {
   people.any(person => person.standing == standing)
 }

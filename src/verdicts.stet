@@ -36,6 +36,15 @@ pub fn Purposes.add(edit self, purpose: Purpose) {
   }
 }
 
+pub spec fn Ground.purpose(self) -> Purpose {
+  if self == :legal_advice { :legal_advice } else { :advice_request }
+}
+
+// Whether a reviewer has given this ground.
+pub spec fn Purposes.gives(self, ground: Ground) -> Bool {
+  if ground == :legal_advice { @is_advice } else { @is_request }
+}
+
 pub fn Purposes.is_legal(self) -> Bool { @is_advice or @is_request }
 
 pub fn Purposes.is_empty(self) -> Bool { self == Purposes {} }
@@ -85,10 +94,7 @@ pub proof fn protection_needs_a_ground(
   claim (Setting.of(audience, rule).judge(purposes) is :protected(_))
     == ((purposes.is_advice or purposes.is_request)
       and not (purposes.is_ordinary or purposes.is_unsure)
-      and (any person in [audience.from] + audience.to { person.standing == :counsel })
-      and every person in [audience.from] + audience.to + audience.cc + audience.bcc {
-        person.standing != :outsider
-      })
+      and audience.is_confidential())
 }
 
 // What any reviewer called advice or a request for it is never simply let go, unless the case's

@@ -23,9 +23,21 @@ pub fn Span.within(self, bounds: Span) -> Span {
   Span { start: max(@start, bounds.start), end: min(@end, bounds.end) }
 }
 
+pub spec fn Span.has(self, at: Int) -> Bool { @start <= at < @end }
+
+pub spec fn Span.is_inside(self, bounds: Span) -> Bool {
+  bounds.start <= @start and @end <= bounds.end
+}
+
+pub spec fn Span.meets(self, other: Span) -> Bool { @start < other.end and other.start < @end }
+
 // Returns the positions in `spans` of those that overlap `other`. They have to be in order, and not
 // overlap each other.
 pub fn overlapping(spans: [Span], other: Span) -> Span {
+  claim if are_in_order(spans, Int.max_value()) {
+    every at, span in spans { result.has(at) == span.meets(other) }
+  }
+
   Span {
     start: spans.partition_point(span => span.end <= other.start),
     end: spans.partition_point(span => span.start < other.end),
@@ -62,8 +74,25 @@ pub spec fn are_in_order(spans: [Span], size: Int) -> Bool {
 
 // Returns the span of each run of equal items.
 pub fn runs_of<T: Equal>(items: [T]) -> List<Span> {
+  claim are_in_order(result, items.size)
+  claim every at in 0..items.size {
+    any run in result { run.has(at) }
+  }
+
+  claim every run in result {
+    run.start < run.end and every at in run.start..run.end { items[at] == items[run.start] }
+  }
+
   var runs = List<Span>(), start = 0
-  for end in 1..=items.size {
+  for last in 0..items.size {
+    invariant 0 <= start <= last
+      and (start == last or last < items.size)
+      and are_in_order(runs, start)
+    invariant every at in 0..start {
+      any run in runs { run.has(at) }
+    }
+
+    end = last + 1
     if end == items.size or items[end] != items[start] {
       runs.push(Span { start, end })
       start = end
@@ -170,6 +199,7 @@ pub fn Vocabulary.known_keys_of(self, text: Str) -> List<WordKey>? {
 // itself, as a spreadsheet's does.
 pub fn find_all(text: [WordKey], phrase: [WordKey]) -> List<Span> {
   require not phrase.is_empty()
+  claim every place in result { place.end <= text.size and place.size() == phrase.size }
 
   // fallbacks[i] is the size of the longest proper prefix that phrase[..=i] ends with.
   var fallbacks = List<Size>.filled(phrase.size, 0)

@@ -1,0 +1,46 @@
+// What the reviewers' tags say of a document's words, for claims to use.
+import ./case_file { Tag }
+import ./corpus { Corpus, Document }
+import ./verdicts { Ground }
+import ./wording { Wording }
+import ./words { Span }
+
+// Whether the tag is on a passage, and this is one of the places that have it.
+pub spec fn names(corpus: Corpus, document: Document, tag: Tag, place: Span) -> Bool {
+  tag.passage is some(text)
+    and corpus.find_passage(document, text) returns _
+    and corpus.find_passage(document, text).has(place)
+}
+
+spec fn names_word(corpus: Corpus, document: Document, tag: Tag, word: Int) -> Bool {
+  tag.passage is some(text)
+    and corpus.find_passage(document, text) returns _
+    and any place in corpus.find_passage(document, text) { place.has(word) }
+}
+
+// Whether a reviewer called this word advice or a request for it: by a tag on a passage, or else by
+// one on the whole document, if it's the author's own word in the body.
+pub spec fn is_called_legal(
+  corpus: Corpus,
+  wording: [Wording],
+  document: Document,
+  word: Int,
+) -> Bool {
+  is_left_to_whole = document.body_words.has(word)
+    and 0 <= word < wording.size
+    and wording[word] == :own
+    and every tag in document.tags { not names_word(corpus, document, tag, word) }
+
+  any tag in document.tags {
+    tag.purpose is :legal_advice | :advice_request
+      and (names_word(corpus, document, tag, word) or (tag.passage is none and is_left_to_whole))
+  }
+}
+
+// Whether the word passed in confidence to or from counsel, under a tag that gives this ground.
+pub spec fn has_ground(corpus: Corpus, document: Document, word: Int, ground: Ground) -> Bool {
+  document.header.audience.is_confidential() and any tag in document.tags {
+    tag.purpose == ground.purpose()
+      and (tag.passage is none or names_word(corpus, document, tag, word))
+  }
+}
