@@ -2,7 +2,8 @@
 // position in that row.
 import ./case_file { Attachment, CaseFile, Message, Problem, Tag }
 import ./headers { Directory, Header }
-import ./words { Span, Vocabulary, WordKey, find_all, no_word, split }
+import ./matching { ends_with, find_all }
+import ./words { Span, Vocabulary, WordKey, no_word, split }
 
 // A message or an attachment. Its title is its subject or its file name.
 pub data Document {
@@ -76,6 +77,7 @@ pub type Corpus {
 }
   // So no two documents have the same id.
   claim every at, document in @documents { @positions.get(document.header.id) == at }
+  claim every id, at in @positions { at < @documents.size and @documents[at].header.id == id }
   claim every document in @documents {
     document.title_words.end == document.body_words.start
       and document.body_words.start < document.body_words.end <= @keys.size
@@ -139,9 +141,26 @@ pub fn Corpus.is_blank(self, document: Document) -> Bool {
   @keys[document.body_words.start] == no_word
 }
 
+// Whether these words are the phrase's.
+pub spec fn Corpus.reads(self, words: Span, phrase: [WordKey]) -> Bool {
+  words.end <= @keys.size and @keys[words.start..words.end] == phrase
+}
+
+// Whether each place has the phrase, and wherever the document has it, that starts in one of them.
+pub spec fn Corpus.are_places(self, places: [Span], document: Document, phrase: [WordKey]) -> Bool {
+  are_right = every place in places { document.holds(place) and @reads(place, phrase) }
+  are_all = every words: Span {
+    if document.holds(words) and @reads(words, phrase) and not phrase.has(no_word) {
+      any place in places { place.has(words.start) }
+    }
+  }
+
+  are_right and are_all
+}
+
 // Returns each place in the document's title or body that has the words of `passage`.
 pub fn Corpus.find_passage(self, document: Document, passage: Str) -> List<Span> {
-  claim every place in result { document.holds(place) }
+  claim @are_places(result, document, @phrase_of(passage))
 
   @find_phrase(document, @phrase_of(passage))
 }
@@ -152,12 +171,23 @@ pub fn Corpus.phrase_of(self, text: Str) -> List<WordKey> {
 }
 
 pub fn Corpus.find_phrase(self, document: Document, phrase: [WordKey]) -> List<Span> {
-  claim every place in result { document.holds(place) and place.size() == phrase.size }
+  claim @are_places(result, document, phrase)
 
   // Two placeholders needn't stand for the same thing.
   if phrase.is_empty() or phrase.has(no_word) { return [] }
 
-  [document.title_words, document.body_words].flat_map(part => {
-    find_all(@keys_in(part), phrase).map(place => place.shifted(part.start))
-  })
+  @find_in(document.title_words, phrase) + @find_in(document.body_words, phrase)
+}
+
+fn Corpus.find_in(self, part: Span, phrase: [WordKey]) -> List<Span> {
+  claim every place in result { place.is_inside(part) and @reads(place, phrase) }
+  claim every words: Span {
+    if words.is_inside(part) and @reads(words, phrase) {
+      any place in result { place.has(words.start) }
+    }
+  }
+
+  keys = @keys_in(part)
+
+  find_all(keys, phrase).map(place => place.shifted(part.start))
 }

@@ -125,14 +125,6 @@ fn cut_up(
         and every earlier in 0..later { passages[earlier].words.end <= passage.words.start }
     }
 
-    invariant every passage in passages {
-      passage.document == document
-        and first <= passage.words.start < passage.words.end <= first + verdicts.size
-        and (every word in passage.words.start..passage.words.end {
-          verdicts[word - first] == passage.verdict
-        })
-    }
-
     verdict = verdicts[run.start]
     if verdict != :open {
       passages.push(Passage { document, words: run.shifted(first), verdict })

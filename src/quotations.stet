@@ -32,13 +32,71 @@ pub spec fn Quotation.carries(self, marks: [Bool]) -> Bool {
   }
 }
 
+// Whether its ends are in its documents, and have the same words if it's exact.
+pub spec fn Quotation.is_sound(self, corpus: Corpus) -> Bool {
+  @source < corpus.documents.size
+    and @target < corpus.documents.size
+    and not @copies.is_empty()
+    and (every original in @originals { corpus.documents[@source].holds(original) })
+    and (every place in @copies { corpus.documents[@target].holds(place) })
+    and if @is_exact {
+      every original in @originals {
+        every place in @copies {
+          original.end <= corpus.keys.size
+            and corpus.reads(place, corpus.keys[original.start..original.end])
+        }
+      }
+    }
+}
+
+// Whether this is what the link says. If its words aren't in the target, all of that body is taken
+// for a rewording.
+spec fn Quotation.is_of(self, quote: Quote, corpus: Corpus) -> Bool {
+  if not @is_sound(corpus) { return false }
+
+  quoted = corpus.documents[@source]
+  quoting = corpus.documents[@target]
+  has_originals = match quote.passage {
+    some(passage) => corpus.phrase_of(passage) returns _
+      and corpus.are_places(@originals, quoted, corpus.phrase_of(passage))
+    none => @originals == [quoted.body_words]
+  }
+
+  phrase = corpus.keys[@originals[0].start..@originals[0].end]
+  has_copies = match quote.reworded {
+    some(reworded) => corpus.phrase_of(reworded) returns _
+      and corpus.are_places(@copies, quoting, corpus.phrase_of(reworded))
+    none if @is_exact => corpus.are_places(@copies, quoting, phrase)
+    none => @copies == [quoting.body_words] and corpus.are_places([], quoting, phrase)
+  }
+
+  quoted.header.id == quote.source
+    and quoting.header.id == quote.target
+    and has_originals
+    and has_copies
+}
+
+// Whether there's a quotation for each link, and for nothing else.
+pub spec fn are_links(quotations: [Quotation], quotes: [Quote], corpus: Corpus) -> Bool {
+  (every quote in quotes {
+    any quotation in quotations { quotation.is_of(quote, corpus) }
+  })
+    and every quotation in quotations {
+      any quote in quotes { quotation.is_of(quote, corpus) }
+    }
+}
+
 // The links to a document come before those from it, which are together.
 pub fn find_quotations(corpus: Corpus, quotes: [Quote]) -> List<Quotation> {
+  claim if succeeds { are_links(result, quotes, corpus) }
+
   quotations = List.filled_by(quotes.size, at => find_quotation(corpus, quotes[at], at + 1))
   sources_first(corpus, quotations)
 }
 
 fn find_quotation(corpus: Corpus, quote: Quote, number: Int) -> Quotation {
+  claim if succeeds { result.is_of(quote, corpus) }
+
   source = corpus.position_of(quote.source) else fail Problem.unknown_document(number, quote.source)
   target = corpus.position_of(quote.target) else fail Problem.unknown_document(number, quote.target)
   quoted = corpus.documents[source]
@@ -81,6 +139,8 @@ fn find_quotation(corpus: Corpus, quote: Quote, number: Int) -> Quotation {
 // Fails if the quotations go in a circle. Nobody would have written their words, and so nothing
 // would protect them.
 fn sources_first(corpus: Corpus, quotations: [Quotation]) -> List<Quotation> {
+  claim if succeeds { is_permutation(result, quotations) }
+
   edges = quotations.map(quotation => (Int(quotation.source), Int(quotation.target)))
   links = Graph.from_edges(corpus.documents.size, edges) else fail Problem.too_large
   targets_first = links.reverse_toposort() catch cycle {

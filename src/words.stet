@@ -191,37 +191,3 @@ pub fn Vocabulary.known_keys_of(self, text: Str) -> List<WordKey>? {
 
   keys
 }
-
-// Returns each place where `phrase` occurs in `text`. A place that overlaps the one before it is
-// left out, so that together they're no longer than the text.
-//
-// This is the Knuth-Morris-Pratt search. A plain one takes quadratic time on text that repeats
-// itself, as a spreadsheet's does.
-pub fn find_all(text: [WordKey], phrase: [WordKey]) -> List<Span> {
-  require not phrase.is_empty()
-  claim every place in result { place.end <= text.size and place.size() == phrase.size }
-
-  // fallbacks[i] is the size of the longest proper prefix that phrase[..=i] ends with.
-  var fallbacks = List<Size>.filled(phrase.size, 0)
-  for at in 1..phrase.size {
-    fallbacks[at] = extend_match(phrase, fallbacks, fallbacks[at - 1], phrase[at])
-  }
-
-  var found = List<Span>(), matched: Size = 0
-  for at, key in text {
-    matched = extend_match(phrase, fallbacks, matched, key)
-    if matched == phrase.size {
-      found.push(Span { start: at + 1 - phrase.size, end: at + 1 })
-      matched = 0
-    }
-  }
-
-  found
-}
-
-// Returns how much of the phrase has matched once `key` follows its first `matched` words.
-fn extend_match(phrase: [WordKey], fallbacks: [Size], matched: Size, key: WordKey) -> Size {
-  var size = matched
-  while size > 0 and phrase[size] != key { size = fallbacks[size - 1] }
-  if phrase[size] == key { size + 1 } else { 0 }
-}
