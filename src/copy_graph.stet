@@ -10,6 +10,7 @@
 import graph { Graph }
 import ./case_file { Problem, Rules }
 import ./corpus { Corpus }
+import ./evidence { Evidence }
 import ./lineage { Stretch }
 import ./passages { Passage }
 import ./pieces { Search }
@@ -20,28 +21,21 @@ import ./words { Span, is_marked, runs_of }
 
 pub type CopyGraph { pub readonly graph: Graph, pub readonly first_passage: Size }
 
-pub fn CopyGraph.of(
-  corpus: Corpus,
-  wording: [Wording],
-  passages: [Passage],
-  quotations: [Quotation],
-  rules: Rules,
-) -> CopyGraph {
+pub fn CopyGraph.of(evidence: Evidence, rules: Rules) -> CopyGraph {
   // A search of the graph follows every link, and goes from a passage to all of its words.
   claim if succeeds {
     every marks: [Bool] {
       if is_closed(marks, result.graph) {
-        (every quotation in quotations { quotation.carries(marks) })
-          and marks_passages(marks, passages, result.first_passage)
+        evidence.carries(marks) and marks_passages(marks, evidence.passages, result.first_passage)
       }
     }
   }
 
-  var builder = Builder { node_count: corpus.keys.size }
-  builder.add_exact_quotations(quotations)
-  first_passage = builder.add_passages(passages)
-  builder.add_reworded_quotations(quotations, wording)
-  builder.add_phrases(corpus, quotations, rules)
+  var builder = Builder { node_count: evidence.corpus.keys.size }
+  builder.add_exact_quotations(evidence.quotations)
+  first_passage = builder.add_passages(evidence.passages)
+  builder.add_reworded_quotations(evidence.quotations, evidence.wording)
+  builder.add_phrases(evidence.corpus, evidence.quotations, rules)
 
   graph = Graph.from_edges(builder.node_count, builder.edges) else fail Problem.too_large
   CopyGraph { graph, first_passage }

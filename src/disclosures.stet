@@ -1,12 +1,12 @@
 // Finds the passages that outsiders have had, in whole or in part.
 import ./copy_graph { CopyGraph }
-import ./corpus { Corpus }
-import ./passages { Passage }
+import ./evidence { Evidence }
 import ./reach { Reach }
 
 // Returns, for each passage, the earliest document with an outsider on it that the passage leads
 // to.
-pub fn first_disclosures(corpus: Corpus, passages: [Passage], copies: CopyGraph) -> List<Size?> {
+pub fn first_disclosures(evidence: Evidence, copies: CopyGraph) -> List<Size?> {
+  corpus = evidence.corpus
   var seen_outside = List<Size>()
   for index, document in corpus.documents {
     if document.header.audience.has(:outsider) { seen_outside.push(index) }
@@ -20,5 +20,8 @@ pub fn first_disclosures(corpus: Corpus, passages: [Passage], copies: CopyGraph)
     leads_outside.spread(backward, List.filled_by(words.size(), at => words.start + at), index)
   }
 
-  List.filled_by(passages.size, index => leads_outside.label_of(copies.node_of_passage(index)))
+  List.filled_by(
+    evidence.passages.size,
+    index => leads_outside.label_of(copies.node_of_passage(index)),
+  )
 }

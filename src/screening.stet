@@ -1,12 +1,10 @@
 // The library's way in. Screen a case file, and then read the proposals.
 import ./case_file { CaseFile, Rules }
-import ./corpus { Corpus, Document, leave_nothing_out }
-import ./passages { Passage, find_passages }
-import ./proposals { Action, Proposal, keeps_back, propose }
-import ./quotations { Quotation, find_quotations }
-import ./tracing { Trace, follows_all_links }
-import ./wording { Wording, find_wording }
-import ./words { is_marked, split }
+import ./corpus { Document, leave_nothing_out }
+import ./evidence { Evidence }
+import ./promises { keep_copies_back, keeps_back_marked }
+import ./proposals { Action, Proposal, propose }
+import ./tracing { Trace }
 
 pub data Screened { document: Document, proposal: Proposal }
 
@@ -33,71 +31,41 @@ pub fn screen(file: CaseFile) -> Screening {
     leave_nothing_out(result.documents.map(each => each.document), file.messages)
   }
 
-  corpus = Corpus.of(file)
-  quotations = find_quotations(corpus, file.quotes)
-  wording = find_wording(corpus, quotations, file.rules.boilerplate)
-  passages = find_passages(corpus, wording, file.rules)
-  proposals = propose_all(corpus, wording, passages, quotations, file.rules)
-
-  var documents = List<Screened>()
-  for index, proposal in take proposals {
-    documents.push(Screened { document: corpus.documents[index], proposal })
+  claim if succeeds and Evidence.of(file) returns evidence {
+    identical(result.documents.map(each => each.document), evidence.corpus.documents)
+      and keep_copies_back(result.documents.map(each => each.proposal), evidence)
   }
 
+  evidence = Evidence.of(file)
+  proposals = propose_all(evidence, file.rules)
+  var documents = List<Screened>()
+  spec all = proposals
+  for index, proposal in take proposals {
+    documents.push(Screened { document: evidence.corpus.documents[index], proposal })
+  }
+
+  prove identical(documents.map(each => each.proposal), all)
   Screening { documents }
 }
 
-fn propose_all(
-  corpus: Corpus,
-  wording: [Wording],
-  passages: [Passage],
-  quotations: [Quotation],
-  rules: Rules,
-) -> List<Proposal> {
-  claim if succeeds { result.size == corpus.documents.size }
+fn propose_all(evidence: Evidence, rules: Rules) -> List<Proposal> {
+  claim if succeeds { keep_copies_back(result, evidence) }
   claim if succeeds {
-    every index, proposal in result { proposal.id == corpus.documents[index].header.id }
+    every index, proposal in result { proposal.id == evidence.corpus.documents[index].header.id }
   }
 
-  // Every word of a passage, and every word that links lead to from there, is covered, or else its
-  // document is withheld or sent for review.
-  claim if succeeds {
-    any marks: [Bool] {
-      follows_all_links(marks, passages, quotations) and every index, proposal in result {
-        keeps_back_marked(proposal, corpus.documents[index], marks)
-      }
-    }
-  }
-
-  trace = Trace.of(corpus, wording, passages, quotations, rules)
+  trace = Trace.of(evidence, rules)
   var proposals = List<Proposal>()
-  for index, document in corpus.documents {
+  for index, document in evidence.corpus.documents {
     invariant proposals.size == index
     invariant every done, proposal in proposals {
-      keeps_back_marked(proposal, corpus.documents[done], trace.possible.is_reached)
+      keeps_back_marked(proposal, evidence.corpus.documents[done], trace.possible.is_reached)
     }
 
     proposals.push(propose(document, trace.findings(index)))
   }
 
   proposals
-}
-
-// Whether the proposal keeps back each of the document's words that's marked.
-spec fn keeps_back_marked(proposal: Proposal, document: Document, marks: [Bool]) -> Bool {
-  is_title_kept = every at, word in split(document.title) {
-    if is_marked(marks, document.title_words.start + at) {
-      keeps_back(proposal.action, word, proposal.in_title)
-    }
-  }
-
-  is_body_kept = every at, word in document.split_body() {
-    if is_marked(marks, document.body_words.start + at) {
-      keeps_back(proposal.action, word, proposal.in_body)
-    }
-  }
-
-  is_title_kept and is_body_kept
 }
 
 pub fn Screening.proposals(self) -> List<Proposal> { @documents.map(each => each.proposal) }

@@ -1,51 +1,36 @@
 // Follows each passage to its copies, and says what that means for a document.
 import ./case_file { Rules }
 import ./copy_graph { CopyGraph }
-import ./corpus { Corpus }
 import ./covering { Mark }
 import ./disclosures { first_disclosures }
+import ./evidence { Evidence }
 import ./passages { Passage }
 import ./proposals { Basis, Concern, Disclosure, Doubtful, Findings, PossibleCopy }
-import ./quotations { Quotation }
 import ./reach { Reach, is_closed }
-import ./wording { Wording }
 import ./words { Span, is_marked }
 
-// Each Reach labels a word with a position in `passages`.
+// Each Reach labels a word with the position of a passage.
 pub type Trace {
-  pub readonly corpus: read Corpus,
-  wording: [Wording],
-  passages: [Passage],
+  pub readonly evidence: read Evidence,
   certain: Reach,                // the protected passages, and exact quotations of them
   pub readonly possible: Reach,  // every passage, and all that may be a copy of one
   exposed: Reach,                // the same, of just the passages that have been disclosed
   disclosures: List<Size?>,      // for each passage, the document that first disclosed it
 }
 
-// Whether every word of every passage is marked, along with all that any chain of links makes of
-// it.
-pub spec fn follows_all_links(marks: [Bool], passages: [Passage], quotations: [Quotation]) -> Bool {
-  (every passage in passages { passage.words.is_all_marked(marks) })
-    and every quotation in quotations { quotation.carries(marks) }
-}
-
-pub fn Trace.of(
-  take corpus: read Corpus,
-  take wording: [Wording],
-  take passages: [Passage],
-  quotations: [Quotation],
-  rules: Rules,
-) -> Trace {
-  claim if succeeds { identical(result.corpus, corpus) }
+pub fn Trace.of(take evidence: read Evidence, rules: Rules) -> Trace {
+  claim if succeeds { identical(result.evidence, evidence) }
   claim if succeeds {
-    follows_all_links(result.possible.is_reached, passages, quotations)
+    evidence.carries(result.possible.is_reached) and every passage in evidence.passages {
+      passage.words.is_all_marked(result.possible.is_reached)
+    }
   }
 
-  copies = CopyGraph.of(corpus, wording, passages, quotations, rules)
-  disclosures = first_disclosures(corpus, passages, copies)
+  copies = CopyGraph.of(evidence, rules)
+  disclosures = first_disclosures(evidence, copies)
   unreached = Reach.new(copies.graph)
   var certain = copy unreached, possible = copy unreached, exposed = copy unreached
-  for index, passage in passages {
+  for index, passage in evidence.passages {
     invariant is_closed(possible.is_reached, copies.graph)
     invariant every done in 0..index { is_marked(possible.is_reached, copies.first_passage + done) }
 
@@ -57,14 +42,14 @@ pub fn Trace.of(
     }
   }
 
-  Trace { corpus, wording, passages, certain, possible, exposed, disclosures }
+  Trace { evidence, certain, possible, exposed, disclosures }
 }
 
 pub fn Trace.findings(self, index: Size) -> Findings {
-  claim @has_marked(@corpus.documents[index].title_words, result.title)
-  claim @has_marked(@corpus.documents[index].body_words, result.body)
+  claim @has_marked(@evidence.corpus.documents[index].title_words, result.title)
+  claim @has_marked(@evidence.corpus.documents[index].body_words, result.body)
 
-  document = @corpus.documents[index]
+  document = @evidence.corpus.documents[index]
   Findings {
     title: @marks(document.title_words),
     body: @marks(document.body_words),
@@ -86,13 +71,13 @@ fn Trace.marks(self, words: Span) -> List<Mark> {
 fn Trace.mark(self, word: Size) -> Mark {
   if @certain.is_reached[word] { return :protected }
   if @possible.is_reached[word] { return :suspect }
-  if @wording[word] == :boilerplate { :boilerplate } else { :ordinary }
+  if @evidence.wording[word] == :boilerplate { :boilerplate } else { :ordinary }
 }
 
 fn Trace.grounds(self, words: Span) -> List<Basis> {
   var grounds = Set<Basis>()
   for label in @certain.labels_in(words, _ => true) {
-    passage = @passages[label]
+    passage = @evidence.passages[label]
     :protected(ground) = passage.verdict else panic("only protected passages are certain")
     grounds.add(Basis { ground, source: @id_of(passage.document) })
   }
@@ -101,7 +86,7 @@ fn Trace.grounds(self, words: Span) -> List<Basis> {
 }
 
 fn Trace.concerns(self, index: Size) -> List<Concern> {
-  document = @corpus.documents[index]
+  document = @evidence.corpus.documents[index]
   var concerns = Set<Concern>()
 
   // A doubt doesn't matter if the words are protected anyway, as a quotation.
@@ -112,7 +97,7 @@ fn Trace.concerns(self, index: Size) -> List<Concern> {
   }
 
   for label in @possible.labels_in(document.words(), word => @mark(word) == :suspect) {
-    passage = @passages[label]
+    passage = @evidence.passages[label]
     concerns.add(match passage.verdict {
       :doubtful(reason) if passage.document == index => :doubtful(Doubtful { reason })
       else => :possible_copy(PossibleCopy { source: @id_of(passage.document) })
@@ -123,23 +108,23 @@ fn Trace.concerns(self, index: Size) -> List<Concern> {
   has_outsider = document.header.audience.has(:outsider)
   for label in @exposed.labels_in(document.words(), _ => true) {
     first = @disclosures[label] else panic("only disclosed passages are exposed")
-    disclosed = @corpus.documents[if has_outsider { index } else { first }].header
+    disclosed = @evidence.corpus.documents[if has_outsider { index } else { first }].header
     concerns.add(:possible_waiver(Disclosure {
-      source: @id_of(@passages[label].document),
+      source: @id_of(@evidence.passages[label].document),
       disclosed_in: disclosed.id,
       outsiders: disclosed.audience.outsiders(),
     }))
   }
 
-  is_unreadable = document.header.attached_to is not none and @corpus.is_blank(document)
+  is_unreadable = document.header.attached_to is not none and @evidence.corpus.is_blank(document)
   if is_unreadable and @mark(document.body_words.start) != :protected { concerns.add(:unreadable) }
   concerns.keys()
 }
 
 fn Trace.passages_in(self, document: Size) -> [Passage] {
-  start = @passages.partition_point(passage => passage.document < document)
-  end = @passages.partition_point(passage => passage.document <= document)
-  @passages[start..end]
+  start = @evidence.passages.partition_point(passage => passage.document < document)
+  end = @evidence.passages.partition_point(passage => passage.document <= document)
+  @evidence.passages[start..end]
 }
 
-fn Trace.id_of(self, document: Size) -> Str { @corpus.documents[document].header.id }
+fn Trace.id_of(self, document: Size) -> Str { @evidence.corpus.documents[document].header.id }

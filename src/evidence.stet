@@ -1,0 +1,48 @@
+// What a case file says in its own right, before any copy is followed.
+import ./case_file { CaseFile }
+import ./corpus { Corpus, leave_nothing_out }
+import ./passages { Passage, find_passages, have_all_advice }
+import ./quotations { Quotation, are_links, find_quotations }
+import ./wording { Wording, find_wording, is_fair }
+
+pub type Evidence {
+  pub readonly corpus: Corpus,
+  pub readonly quotations: List<Quotation>,
+  pub readonly wording: List<Wording>,
+  pub readonly passages: List<Passage>,
+}
+  claim every quotation in @quotations { quotation.is_sound(@corpus) }
+  claim every passage in @passages { passage.is_sound(@corpus) }
+
+// Fails with a Problem if the file has a mistake in it.
+pub fn Evidence.of(file: CaseFile) -> Evidence {
+  // The documents are the file's, and the people on each are judged as of its date.
+  claim if succeeds {
+    every document in result.corpus.documents { document.is_from(file) }
+  }
+
+  claim if succeeds { leave_nothing_out(result.corpus.documents, file.messages) }
+  claim if succeeds { are_links(result.quotations, file.quotes, result.corpus) }
+
+  // What's tagged as advice is in a passage, unless a whole document's tag doesn't speak of it.
+  claim if succeeds {
+    is_fair(result.wording, result.corpus, result.quotations, file.rules.boilerplate)
+  }
+
+  claim if succeeds {
+    every document in result.corpus.documents {
+      have_all_advice(result.passages, result.corpus, result.wording, document, file.rules)
+    }
+  }
+
+  corpus = Corpus.of(file)
+  quotations = find_quotations(corpus, file.quotes)
+  wording = find_wording(corpus, quotations, file.rules.boilerplate)
+  passages = find_passages(corpus, wording, file.rules)
+  Evidence { corpus, quotations, wording, passages }
+}
+
+// Whether every link has carried these marks over to its copies.
+pub spec fn Evidence.carries(self, marks: [Bool]) -> Bool {
+  every quotation in @quotations { quotation.carries(marks) }
+}
