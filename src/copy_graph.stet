@@ -10,16 +10,21 @@
 import graph { Graph }
 import ./case_file { Problem, Rules }
 import ./corpus { Corpus }
+import ./disclosures { are_outside, first_disclosures }
 import ./evidence { Evidence }
 import ./lineage { Stretch }
 import ./passages { Passage }
 import ./pieces { Search }
 import ./quotations { Quotation }
-import ./reach { is_closed }
+import ./reach { follows, is_closed }
 import ./wording { Wording }
 import ./words { Span, is_marked, runs_of }
 
-pub type CopyGraph { pub readonly graph: Graph, pub readonly first_passage: Size }
+pub type CopyGraph {
+  pub readonly graph: Graph,
+  pub readonly first_passage: Size,
+  pub readonly disclosures: List<Size?>,  // for each passage, the document that first disclosed it
+}
 
 pub fn CopyGraph.of(evidence: Evidence, rules: Rules) -> CopyGraph {
   // A search of the graph follows every link, and goes from a passage to all of its words.
@@ -31,14 +36,32 @@ pub fn CopyGraph.of(evidence: Evidence, rules: Rules) -> CopyGraph {
     }
   }
 
+  // All the copies of a passage that has no disclosure are `inside`, where no outsider has had one.
+  claim if succeeds {
+    result.disclosures.size == evidence.passages.size
+      and are_outside(result.disclosures, evidence.corpus)
+  }
+
+  claim if succeeds {
+    any inside: [Bool] {
+      evidence.carries(inside)
+        and evidence.corpus.is_kept_inside(inside)
+        and every index, passage in evidence.passages {
+          result.disclosures[index] is not none or passage.words.is_all_marked(inside)
+        }
+    }
+  }
+
   var builder = Builder { node_count: evidence.corpus.keys.size }
   builder.add_exact_quotations(evidence.quotations)
   first_passage = builder.add_passages(evidence.passages)
   builder.add_reworded_quotations(evidence.quotations, evidence.wording)
   builder.add_phrases(evidence.corpus, evidence.quotations, rules)
 
+  nodes = Span { start: first_passage, end: first_passage + evidence.passages.size }
+  disclosures = first_disclosures(evidence.corpus, nodes, builder.node_count, edit builder.edges)
   graph = Graph.from_edges(builder.node_count, builder.edges) else fail Problem.too_large
-  CopyGraph { graph, first_passage }
+  CopyGraph { graph, first_passage, disclosures }
 }
 
 // Whether all of a passage's words are marked if its node is.
@@ -53,20 +76,13 @@ pub fn CopyGraph.node_of_passage(self, index: Size) -> Size { @first_passage + i
 // Returns whether an edge to this node keeps to words that are known to be the same, word for word.
 pub fn CopyGraph.is_exact(self, node: Int) -> Bool { node < @first_passage }
 
-// `sought` and `unsought` are gathered for `Search.of`.
+// `sought` and `unsought` are gathered for `Search.of`. Each method that adds edges claims what
+// marks that follow them must then be like.
 type Builder {
   node_count: Size,
   edges: List<(Int, Int)> = [],
   sought: List<Stretch> = [],
   unsought: List<Stretch> = [],
-}
-
-// Whether every edge from a marked node leads to a marked one. Each method that adds edges claims
-// what such marks must then be like.
-spec fn follows(marks: [Bool], edges: [(Int, Int)]) -> Bool {
-  every edge in edges {
-    if is_marked(marks, edge.0) { is_marked(marks, edge.1) }
-  }
 }
 
 // Returns the first of the new nodes.

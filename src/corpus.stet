@@ -3,7 +3,7 @@
 import ./case_file { Attachment, CaseFile, Message, Problem, Tag }
 import ./headers { Directory, Header }
 import ./matching { ends_with, find_all }
-import ./words { Span, Vocabulary, WordKey, no_word, split }
+import ./words { Span, Vocabulary, WordKey, is_marked, no_word, split }
 
 // A message or an attachment. Its title is its subject or its file name.
 pub data Document {
@@ -54,6 +54,10 @@ spec fn has_documents(documents: [Document], message: Message, attachment_count:
 }
 
 pub fn Document.words(self) -> Span { Span { start: @title_words.start, end: @body_words.end } }
+
+pub spec fn Document.has_marked(self, marks: [Bool]) -> Bool {
+  any word in @title_words.start..@body_words.end { is_marked(marks, word) }
+}
 
 // Whether these are some words of the title, or some of the body.
 pub spec fn Document.holds(self, words: Span) -> Bool {
@@ -135,6 +139,13 @@ pub fn Corpus.document_at(self, word: Size) -> Size {
 }
 
 pub fn Corpus.keys_in(self, span: Span) -> [WordKey] { @keys[span.start..span.end] }
+
+// Whether no document with an outsider on it has a word that's marked.
+pub spec fn Corpus.is_kept_inside(self, marks: [Bool]) -> Bool {
+  every document in @documents {
+    if document.has_marked(marks) { not document.header.audience.has(:outsider) }
+  }
+}
 
 // Returns whether the document's body has no words.
 pub fn Corpus.is_blank(self, document: Document) -> Bool {

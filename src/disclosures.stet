@@ -1,27 +1,110 @@
 // Finds the passages that outsiders have had, in whole or in part.
-import ./copy_graph { CopyGraph }
-import ./evidence { Evidence }
-import ./reach { Reach }
+import graph { Graph }
+import ./case_file { Problem }
+import ./corpus { Corpus, Document }
+import ./reach { Reach, follows, is_closed }
+import ./words { Span, is_marked }
 
-// Returns, for each passage, the earliest document with an outsider on it that the passage leads
-// to.
-pub fn first_disclosures(evidence: Evidence, copies: CopyGraph) -> List<Size?> {
-  corpus = evidence.corpus
-  var seen_outside = List<Size>()
-  for index, document in corpus.documents {
-    if document.header.audience.has(:outsider) { seen_outside.push(index) }
+spec fn has_outsider(corpus: Corpus, index: Int) -> Bool {
+  0 <= index < corpus.documents.size and corpus.documents[index].header.audience.has(:outsider)
+}
+
+pub spec fn are_outside(disclosures: [Size?], corpus: Corpus) -> Bool {
+  every first in disclosures {
+    if first is some(index) { has_outsider(corpus, index) }
+  }
+}
+
+// Returns, for the node of each passage, the earliest document with an outsider on it that the
+// edges lead to.
+pub fn first_disclosures(
+  corpus: Corpus,
+  passages: Span,
+  node_count: Size,
+  edit edges: [(Int, Int)],
+) -> List<Size?> {
+  claim edges == old edges
+  claim if succeeds {
+    result.size == passages.size() and are_outside(result, corpus)
   }
 
-  // One search back from those documents does the work of a search forward from each passage.
-  backward = copies.graph.reversed()
+  // A passage that has none is among nodes that no edge leads out of, and that no outsider has had.
+  claim if succeeds {
+    any inside: [Bool] {
+      follows(inside, edges) and corpus.is_kept_inside(inside) and every index, first in result {
+        first is not none or is_marked(inside, passages.start + index)
+      }
+    }
+  }
+
+  // The edges are turned in place, since they take most of the memory. Graph.reversed makes no
+  // claim about its edges, so the proof couldn't use that.
+  turn_round(edit edges)
+  spec turned = edges
+  graph = Graph.from_edges(node_count, edges)
+  turn_round(edit edges)
+  backward = graph else fail Problem.too_large
+  leads_outside = reach_back(corpus, backward)
+
+  spec inside = leads_outside.is_reached.map(is_reached => not is_reached)
+  prove follows(leads_outside.is_reached, turned)
+  prove follows(inside, edges)
+  prove corpus.is_kept_inside(inside)
+  List.filled_by(passages.size(), index => leads_outside.label_of(passages.start + index))
+}
+
+fn turn_round(edit edges: [(Int, Int)]) {
+  claim every at, edge in old edges { edges[at] == (edge.1, edge.0) }
+
+  for edit edge in edges { edge = (edge.1, edge.0) }
+}
+
+// Labels each node with the earliest document that it leads to, of those with an outsider on them.
+// One search back from those does the work of a search forward from each passage.
+fn reach_back(corpus: Corpus, backward: Graph) -> Reach {
+  claim is_closed(result.is_reached, backward) and is_labelled_outside(result, corpus)
+  claim every index in 0..corpus.documents.size {
+    if has_outsider(corpus, index) { is_all_reached(corpus.documents[index], result) }
+  }
+
   var leads_outside = Reach.new(backward)
-  for index in seen_outside.sorted_by(at => corpus.documents[at].header.date) {
-    words = corpus.documents[index].words()
-    leads_outside.spread(backward, List.filled_by(words.size(), at => words.start + at), index)
+  seen = seen_outside(corpus)
+  for done, index in seen {
+    invariant is_closed(leads_outside.is_reached, backward)
+      and is_labelled_outside(leads_outside, corpus)
+    invariant every earlier in 0..done {
+      is_all_reached(corpus.documents[seen[earlier]], leads_outside)
+    }
+
+    leads_outside.spread_from(backward, corpus.documents[index].words(), index)
   }
 
-  List.filled_by(
-    evidence.passages.size,
-    index => leads_outside.label_of(copies.node_of_passage(index)),
-  )
+  leads_outside
+}
+
+spec fn is_labelled_outside(reach: Reach, corpus: Corpus) -> Bool {
+  every node, label in reach.labels {
+    if is_marked(reach.is_reached, node) { has_outsider(corpus, label) }
+  }
+}
+
+spec fn is_all_reached(document: Document, reach: Reach) -> Bool {
+  every word in document.title_words.start..document.body_words.end {
+    is_marked(reach.is_reached, word)
+  }
+}
+
+// Returns the documents that have an outsider on them, earliest first.
+fn seen_outside(corpus: Corpus) -> List<Size> {
+  claim every index in result { has_outsider(corpus, index) }
+  claim every index in 0..corpus.documents.size {
+    if has_outsider(corpus, index) { result.has(index) }
+  }
+
+  var seen = List<Size>()
+  for index, document in corpus.documents {
+    if document.header.audience.has(:outsider) { seen.push(index) }
+  }
+
+  seen.sorted_by(index => corpus.documents[index].header.date)
 }

@@ -46,3 +46,13 @@ pub fn Evidence.of(file: CaseFile) -> Evidence {
 pub spec fn Evidence.carries(self, marks: [Bool]) -> Bool {
   every quotation in @quotations { quotation.carries(marks) }
 }
+
+// Whether `exposed` has each passage that outsiders have had any of, with all its copies. Each of
+// the other passages is `inside` with all its copies, where no outsider has had a word.
+pub spec fn Evidence.has_every_leak(self, exposed: [Bool]) -> Bool {
+  @carries(exposed) and any inside: [Bool] {
+    @carries(inside) and @corpus.is_kept_inside(inside) and every passage in @passages {
+      passage.words.is_all_marked(exposed) or passage.words.is_all_marked(inside)
+    }
+  }
+}

@@ -2,14 +2,20 @@
 //
 // They speak of copies through marks, one for each word. Marks that include a passage, and that
 // every link carries on, include all that any chain of links makes of that passage.
-import ./corpus { Document }
+import ./corpus { Corpus, Document }
 import ./evidence { Evidence }
-import ./proposals { Proposal, keeps_back }
+import ./proposals { Concern, Proposal, keeps_back }
 import ./words { is_marked, split }
+
+pub spec fn keep_promises(proposals: [Proposal], evidence: Evidence) -> Bool {
+  keep_copies_back(proposals, evidence)
+    and flag_disclosures(proposals, evidence)
+    and every proposal in proposals { name_outsiders(proposal.concerns, evidence.corpus) }
+}
 
 // Every word of a passage, and every word that links lead to from there, is covered, or else its
 // document is withheld or sent for review.
-pub spec fn keep_copies_back(proposals: [Proposal], evidence: Evidence) -> Bool {
+spec fn keep_copies_back(proposals: [Proposal], evidence: Evidence) -> Bool {
   proposals.size == evidence.corpus.documents.size and any marks: [Bool] {
     evidence.carries(marks)
       and (every passage in evidence.passages { passage.words.is_all_marked(marks) })
@@ -34,4 +40,35 @@ pub spec fn keeps_back_marked(proposal: Proposal, document: Document, marks: [Bo
   }
 
   is_title_kept and is_body_kept
+}
+
+// If outsiders have had any of a passage or of a copy, every document that has any of them is sent
+// for review as a possible waiver.
+spec fn flag_disclosures(proposals: [Proposal], evidence: Evidence) -> Bool {
+  proposals.size == evidence.corpus.documents.size and any exposed: [Bool] {
+    evidence.has_every_leak(exposed) and every index, proposal in proposals {
+      flags_marked(proposal, evidence.corpus.documents[index], exposed)
+    }
+  }
+}
+
+pub spec fn flags_marked(proposal: Proposal, document: Document, marks: [Bool]) -> Bool {
+  if document.has_marked(marks) { proposal.action == :review and has_waiver(proposal.concerns) }
+}
+
+pub spec fn has_waiver(concerns: [Concern]) -> Bool {
+  any concern in concerns { concern is :possible_waiver(_) }
+}
+
+// Each possible waiver names a document that had outsiders on it, and names just those people.
+pub spec fn name_outsiders(concerns: [Concern], corpus: Corpus) -> Bool {
+  every concern in concerns {
+    if concern is :possible_waiver(waiver) {
+      any document in corpus.documents {
+        document.header.id == waiver.disclosed_in
+          and document.header.audience.has(:outsider)
+          and document.header.audience.are_outsiders(waiver.outsiders)
+      }
+    }
+  }
 }

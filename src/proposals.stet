@@ -74,6 +74,8 @@ pub spec fn keeps_back(action: Action, word: Span, spans: [Span]) -> Bool {
 
 pub fn propose(document: Document, findings: Findings) -> Proposal {
   claim result.id == document.header.id
+  claim result.grounds == findings.grounds and result.concerns == findings.concerns
+  claim result.concerns.is_empty() or result.action == :review
 
   // Every sensitive word is covered, or else its document is withheld or sent for review.
   claim every at, word in split(document.title) {

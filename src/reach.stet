@@ -1,8 +1,8 @@
 // A search of a graph that remembers where each node was first reached from.
 import graph { Graph }
-import ./words { Span }
+import ./words { Span, is_marked }
 
-pub type Reach { pub readonly is_reached: List<Bool>, labels: List<u32> }
+pub type Reach { pub readonly is_reached: List<Bool>, pub readonly labels: List<u32> }
   where labels.size == is_reached.size
 
 // Whether no edge leads from a node that's marked to one that isn't.
@@ -14,8 +14,15 @@ pub spec fn is_closed(marks: [Bool], graph: Graph) -> Bool {
   }
 }
 
+// The same, of a list of edges.
+pub spec fn follows(marks: [Bool], edges: [(Int, Int)]) -> Bool {
+  every edge in edges {
+    if is_marked(marks, edge.0) { is_marked(marks, edge.1) }
+  }
+}
+
 pub fn Reach.new(graph: Graph) -> Reach {
-  claim is_closed(result.is_reached, graph)
+  claim is_closed(result.is_reached, graph) and not result.is_reached.has(true)
 
   Reach {
     is_reached: List.filled(graph.node_count, false),
@@ -23,13 +30,22 @@ pub fn Reach.new(graph: Graph) -> Reach {
   }
 }
 
+// Whether all that was reached before keeps its label, and all that's new has this one.
+pub spec fn Reach.adds_only(self, label: Int, before: Reach) -> Bool {
+  @is_reached.size == before.is_reached.size and every node, was_reached in before.is_reached {
+    if was_reached {
+      @is_reached[node] and @labels[node] == before.labels[node]
+    } else {
+      not @is_reached[node] or @labels[node] == label
+    }
+  }
+}
+
 // Gives `label` to `starts` and to all that they lead to, apart from the nodes that have a label.
 pub fn Reach.spread(edit self, graph: Graph, starts: [Int], label: Size) {
   claim if is_closed(old @is_reached, graph) { is_closed(@is_reached, graph) }
   claim every node in starts { @is_reached[node] }
-  claim every node, was_reached in old @is_reached {
-    if was_reached { @is_reached[node] }
-  }
+  claim @adds_only(label, old self)
 
   @spread_through(graph, starts, label, _ => true)
 }
@@ -50,12 +66,30 @@ pub fn Reach.spread_through(
 
 // Returns the labels of those of `nodes` that were reached and pass `counts`, each once.
 pub fn Reach.labels_in(self, nodes: Span, counts: fn(Size) -> Bool) -> List<Size> {
+  claim every node in nodes.start..nodes.end {
+    if is_marked(@is_reached, node) and counts(node) { result.has(@labels[node]) }
+  }
+
+  claim every label in result {
+    any node in nodes.start..nodes.end { is_marked(@is_reached, node) and @labels[node] == label }
+  }
+
   var labels = Set<Size>()
   for node in nodes.start..nodes.end {
     if @is_reached[node] and counts(node) { labels.add(@labels[node]) }
   }
 
   labels.keys()
+}
+
+// Like `spread`, from a run of nodes.
+pub fn Reach.spread_from(edit self, graph: Graph, starts: Span, label: Size) {
+  claim if is_closed(old @is_reached, graph) { is_closed(@is_reached, graph) }
+  claim starts.is_all_marked(@is_reached) and @adds_only(label, old self)
+
+  nodes = List.filled_by(starts.size(), at => starts.start + at)
+  prove every node in starts.start..starts.end { nodes[node - starts.start] == node }
+  @spread(graph, nodes, label)
 }
 
 pub fn Reach.label_of(self, node: Size) -> Size? {

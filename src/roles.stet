@@ -73,8 +73,18 @@ fn any_has(people: [Participant], standing: Standing) -> Bool {
   people.any(person => person.standing == standing)
 }
 
+pub spec fn Audience.are_outsiders(self, ids: [Text]) -> Bool {
+  everyone = [@from] + @to + @cc + @bcc
+  (every person in everyone { person.standing != :outsider or ids.has(person.id) })
+    and every id in ids {
+      any person in everyone { person.id == id and person.standing == :outsider }
+    }
+}
+
 // Returns the ids of the outsiders on the message, each once.
 pub fn Audience.outsiders(self) -> List<Text> {
+  claim @are_outsiders(result)
+
   everyone = [@from] + @to + @cc + @bcc
   Set.of(everyone.filter(person => person.standing == :outsider).map(person => person.id)).keys()
 }

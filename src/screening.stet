@@ -2,7 +2,7 @@
 import ./case_file { CaseFile, Rules }
 import ./corpus { Document, leave_nothing_out }
 import ./evidence { Evidence }
-import ./promises { keep_copies_back, keeps_back_marked }
+import ./promises { flags_marked, keep_promises, keeps_back_marked, name_outsiders }
 import ./proposals { Action, Proposal, propose }
 import ./tracing { Trace }
 
@@ -33,7 +33,7 @@ pub fn screen(file: CaseFile) -> Screening {
 
   claim if succeeds and Evidence.of(file) returns evidence {
     identical(result.documents.map(each => each.document), evidence.corpus.documents)
-      and keep_copies_back(result.documents.map(each => each.proposal), evidence)
+      and keep_promises(result.documents.map(each => each.proposal), evidence)
   }
 
   evidence = Evidence.of(file)
@@ -49,7 +49,7 @@ pub fn screen(file: CaseFile) -> Screening {
 }
 
 fn propose_all(evidence: Evidence, rules: Rules) -> List<Proposal> {
-  claim if succeeds { keep_copies_back(result, evidence) }
+  claim if succeeds { keep_promises(result, evidence) }
   claim if succeeds {
     every index, proposal in result { proposal.id == evidence.corpus.documents[index].header.id }
   }
@@ -60,6 +60,8 @@ fn propose_all(evidence: Evidence, rules: Rules) -> List<Proposal> {
     invariant proposals.size == index
     invariant every done, proposal in proposals {
       keeps_back_marked(proposal, evidence.corpus.documents[done], trace.possible.is_reached)
+        and flags_marked(proposal, evidence.corpus.documents[done], trace.exposed.is_reached)
+        and name_outsiders(proposal.concerns, evidence.corpus)
     }
 
     proposals.push(propose(document, trace.findings(index)))

@@ -2,9 +2,10 @@
 import ./case_file { Rules }
 import ./copy_graph { CopyGraph }
 import ./covering { Mark }
-import ./disclosures { first_disclosures }
+import ./disclosures { are_outside }
 import ./evidence { Evidence }
 import ./passages { Passage }
+import ./promises { has_waiver, name_outsiders }
 import ./proposals { Basis, Concern, Disclosure, Doubtful, Findings, PossibleCopy }
 import ./reach { Reach, is_closed }
 import ./words { Span, is_marked }
@@ -14,9 +15,10 @@ pub type Trace {
   pub readonly evidence: read Evidence,
   certain: Reach,                // the protected passages, and exact quotations of them
   pub readonly possible: Reach,  // every passage, and all that may be a copy of one
-  exposed: Reach,                // the same, of just the passages that have been disclosed
+  pub readonly exposed: Reach,   // the same, of just the passages that have been disclosed
   disclosures: List<Size?>,      // for each passage, the document that first disclosed it
 }
+  claim are_outside(@disclosures, @evidence.corpus)
 
 pub fn Trace.of(take evidence: read Evidence, rules: Rules) -> Trace {
   claim if succeeds { identical(result.evidence, evidence) }
@@ -26,18 +28,16 @@ pub fn Trace.of(take evidence: read Evidence, rules: Rules) -> Trace {
     }
   }
 
-  copies = CopyGraph.of(evidence, rules)
-  disclosures = first_disclosures(evidence, copies)
-  unreached = Reach.new(copies.graph)
-  var certain = copy unreached, possible = copy unreached, exposed = copy unreached
-  for index, passage in evidence.passages {
-    invariant is_closed(possible.is_reached, copies.graph)
-    invariant every done in 0..index { is_marked(possible.is_reached, copies.first_passage + done) }
+  claim if succeeds { evidence.has_every_leak(result.exposed.is_reached) }
 
-    start = copies.node_of_passage(index)
-    possible.spread(copies.graph, [start], index)
-    if disclosures[index] is not none { exposed.spread(copies.graph, [start], index) }
+  copies = CopyGraph.of(evidence, rules)
+  disclosures = copies.disclosures
+  possible = reach_from(copies, disclosures.map(_ => true))
+  exposed = reach_from(copies, disclosures.map(first => first is not none))
+  var certain = Reach.new(copies.graph)
+  for index, passage in evidence.passages {
     if passage.verdict is :protected(_) {
+      start = copies.node_of_passage(index)
       certain.spread_through(copies.graph, [start], index, node => copies.is_exact(node))
     }
   }
@@ -45,9 +45,36 @@ pub fn Trace.of(take evidence: read Evidence, rules: Rules) -> Trace {
   Trace { evidence, certain, possible, exposed, disclosures }
 }
 
+// Returns all that the chosen passages lead to.
+fn reach_from(copies: CopyGraph, is_chosen: [Bool]) -> Reach {
+  claim is_closed(result.is_reached, copies.graph)
+  claim every index in 0..is_chosen.size {
+    not is_chosen[index] or is_marked(result.is_reached, copies.first_passage + index)
+  }
+
+  var reach = Reach.new(copies.graph)
+  for index in 0..is_chosen.size {
+    invariant is_closed(reach.is_reached, copies.graph)
+    invariant every done in 0..index {
+      not is_chosen[done] or is_marked(reach.is_reached, copies.first_passage + done)
+    }
+
+    if is_chosen[index] {
+      reach.spread(copies.graph, [copies.node_of_passage(index)], index)
+    }
+  }
+
+  reach
+}
+
 pub fn Trace.findings(self, index: Size) -> Findings {
   claim @has_marked(@evidence.corpus.documents[index].title_words, result.title)
   claim @has_marked(@evidence.corpus.documents[index].body_words, result.body)
+  claim if @evidence.corpus.documents[index].has_marked(@exposed.is_reached) {
+    has_waiver(result.concerns)
+  }
+
+  claim name_outsiders(result.concerns, @evidence.corpus)
 
   document = @evidence.corpus.documents[index]
   Findings {
@@ -87,6 +114,16 @@ fn Trace.grounds(self, words: Span) -> List<Basis> {
 
 fn Trace.concerns(self, index: Size) -> List<Concern> {
   document = @evidence.corpus.documents[index]
+  var concerns = @suspicions(index) + @waivers(index)
+  is_unreadable = document.header.attached_to is not none and @evidence.corpus.is_blank(document)
+  if is_unreadable and @mark(document.body_words.start) != :protected { concerns.push(:unreadable) }
+  concerns
+}
+
+fn Trace.suspicions(self, index: Size) -> List<Concern> {
+  claim not has_waiver(result)
+
+  document = @evidence.corpus.documents[index]
   var concerns = Set<Concern>()
 
   // A doubt doesn't matter if the words are protected anyway, as a quotation.
@@ -104,21 +141,31 @@ fn Trace.concerns(self, index: Size) -> List<Concern> {
     })
   }
 
-  // A document with outsiders on it is a disclosure itself, even if it wasn't the first.
-  has_outsider = document.header.audience.has(:outsider)
-  for label in @exposed.labels_in(document.words(), _ => true) {
-    first = @disclosures[label] else panic("only disclosed passages are exposed")
-    disclosed = @evidence.corpus.documents[if has_outsider { index } else { first }].header
-    concerns.add(:possible_waiver(Disclosure {
-      source: @id_of(@evidence.passages[label].document),
-      disclosed_in: disclosed.id,
-      outsiders: disclosed.audience.outsiders(),
-    }))
-  }
-
-  is_unreadable = document.header.attached_to is not none and @evidence.corpus.is_blank(document)
-  if is_unreadable and @mark(document.body_words.start) != :protected { concerns.add(:unreadable) }
   concerns.keys()
+}
+
+fn Trace.waivers(self, index: Size) -> List<Concern> {
+  claim if @evidence.corpus.documents[index].has_marked(@exposed.is_reached) { has_waiver(result) }
+  claim name_outsiders(result, @evidence.corpus)
+
+  // A document with outsiders on it is a disclosure itself, even if it wasn't the first.
+  document = @evidence.corpus.documents[index]
+  is_seen_outside = document.header.audience.has(:outsider)
+  waivers = @exposed.labels_in(document.words(), _ => true).map(label => {
+    first = @disclosures[label] else panic("only disclosed passages are exposed")
+    @waiver(label, if is_seen_outside { index } else { first })
+  })
+
+  Set.of(waivers).keys()
+}
+
+fn Trace.waiver(self, passage: Size, disclosed_in: Size) -> Concern {
+  disclosed = @evidence.corpus.documents[disclosed_in].header
+  :possible_waiver(Disclosure {
+    source: @id_of(@evidence.passages[passage].document),
+    disclosed_in: disclosed.id,
+    outsiders: disclosed.audience.outsiders(),
+  })
 }
 
 fn Trace.passages_in(self, document: Size) -> [Passage] {
