@@ -8,17 +8,18 @@
 // - one for each phrase that's sought for those last two, which leads to its words wherever they
 //   occur
 import graph { Graph }
-import ./case_file { Problem, Rules }
+import ./case_file { Problem }
 import ./corpus { Corpus }
 import ./disclosures { are_outside, first_disclosures }
 import ./evidence { Evidence }
 import ./lineage { Stretch }
 import ./passages { Passage }
+import ./phrases { PhraseBook }
 import ./pieces { Search }
 import ./quotations { Quotation }
 import ./reach { follows, is_closed }
 import ./wording { Wording }
-import ./words { Span, is_marked, runs_of }
+import ./words { Span, WordKey, is_marked, runs_of }
 
 pub type CopyGraph {
   pub readonly graph: Graph,
@@ -26,12 +27,14 @@ pub type CopyGraph {
   pub readonly disclosures: List<Size?>,  // for each passage, the document that first disclosed it
 }
 
-pub fn CopyGraph.of(evidence: Evidence, rules: Rules) -> CopyGraph {
-  // A search of the graph follows every link, and goes from a passage to all of its words.
+pub fn CopyGraph.of(evidence: Evidence) -> CopyGraph {
+  // A search of the graph follows every link, and goes from a passage to all its words and copies.
   claim if succeeds {
     every marks: [Bool] {
       if is_closed(marks, result.graph) {
-        evidence.carries(marks) and marks_passages(marks, evidence.passages, result.first_passage)
+        evidence.carries(marks) and every index, passage in evidence.passages {
+          if is_marked(marks, result.first_passage + index) { evidence.traces(passage, marks) }
+        }
       }
     }
   }
@@ -47,7 +50,7 @@ pub fn CopyGraph.of(evidence: Evidence, rules: Rules) -> CopyGraph {
       evidence.carries(inside)
         and evidence.corpus.is_kept_inside(inside)
         and every index, passage in evidence.passages {
-          result.disclosures[index] is not none or passage.words.is_all_marked(inside)
+          result.disclosures[index] is not none or evidence.traces(passage, inside)
         }
     }
   }
@@ -56,7 +59,14 @@ pub fn CopyGraph.of(evidence: Evidence, rules: Rules) -> CopyGraph {
   builder.add_exact_quotations(evidence.quotations)
   first_passage = builder.add_passages(evidence.passages)
   builder.add_reworded_quotations(evidence.quotations, evidence.wording)
-  builder.add_phrases(evidence.corpus, evidence.quotations, rules)
+  builder.add_phrases(evidence)
+  prove every marks: [Bool] {
+    if follows(marks, builder.edges) {
+      evidence.carries(marks) and every index, passage in evidence.passages {
+        if is_marked(marks, first_passage + index) { evidence.traces(passage, marks) }
+      }
+    }
+  }
 
   nodes = Span { start: first_passage, end: first_passage + evidence.passages.size }
   disclosures = first_disclosures(evidence.corpus, nodes, builder.node_count, edit builder.edges)
@@ -65,7 +75,7 @@ pub fn CopyGraph.of(evidence: Evidence, rules: Rules) -> CopyGraph {
 }
 
 // Whether all of a passage's words are marked if its node is.
-pub spec fn marks_passages(marks: [Bool], passages: [Passage], first_passage: Int) -> Bool {
+spec fn marks_passages(marks: [Bool], passages: [Passage], first_passage: Int) -> Bool {
   every index, passage in passages {
     if is_marked(marks, first_passage + index) { passage.words.is_all_marked(marks) }
   }
@@ -223,6 +233,12 @@ fn Builder.add_passages(edit self, passages: [Passage]) -> Size {
     }
   }
 
+  claim every index, passage in passages {
+    every words in [passage.words] + passage.tagged_pieces {
+      any stretch in @sought { stretch.origin == result + index and stretch.words == words }
+    }
+  }
+
   first = @add_nodes(passages.size)
   for index, passage in passages {
     @lead_to(first + index, passage.words)
@@ -242,6 +258,8 @@ fn Builder.add_reworded_quotations(edit self, quotations: [Quotation], wording: 
       }
     }
   }
+
+  claim every stretch in old @sought { @sought.has(stretch) }
 
   for quotation in quotations {
     if quotation.is_exact { continue }
@@ -270,22 +288,108 @@ fn without_boilerplate_ends(wording: [Wording], place: Span) -> Span? {
   Span { start: first, end: last + 1 }.shifted(place.start)
 }
 
-fn Builder.add_phrases(edit self, corpus: Corpus, quotations: [Quotation], rules: Rules) {
+fn Builder.add_phrases(edit self, evidence: Evidence) {
   claim every marks: [Bool] {
-    if follows(marks, @edges) { follows(marks, old @edges) }
+    if follows(marks, @edges) {
+      follows(marks, old @edges) and every stretch in @sought {
+        if is_marked(marks, stretch.origin) { evidence.has_copies(stretch.words, marks) }
+      }
+    }
   }
 
-  search = Search.of(corpus, @sought, @unsought, quotations, rules)
+  search = Search.of(evidence.corpus, @sought, @unsought, evidence.quotations, evidence.rules)
+  @add_search(search, evidence.corpus)
+}
+
+fn Builder.add_search(edit self, search: Search, corpus: Corpus) {
+  claim every marks: [Bool] {
+    if follows(marks, @edges) {
+      follows(marks, old @edges) and every origin: Size {
+        every words: Span {
+          if is_marked(marks, origin)
+              and words.end <= corpus.keys.size
+              and search.seeks(origin, corpus.keys[words.start..words.end]) {
+            corpus.are_repeats_marked(words, marks)
+          }
+        }
+      }
+    }
+  }
+
   first_phrase = @add_nodes(search.book.size())
-  for number, origins in search.origins_by_phrase {
+  @lead_to_phrases(search.origins_by_phrase, first_phrase)
+  spec halfway = @edges
+  for at, document in corpus.documents {
+    invariant every marks: [Bool] {
+      if follows(marks, @edges) {
+        follows(marks, halfway) and every done in corpus.documents[..at] {
+          marks_matches(marks, corpus.keys, done.title_words, search.book, first_phrase)
+            and marks_matches(marks, corpus.keys, done.body_words, search.book, first_phrase)
+        }
+      }
+    }
+
+    @lead_to_matches(corpus, document.title_words, search.book, first_phrase)
+    @lead_to_matches(corpus, document.body_words, search.book, first_phrase)
+  }
+}
+
+fn Builder.lead_to_phrases(edit self, origins_by_phrase: [List<Size>], first_phrase: Size) {
+  claim every marks: [Bool] {
+    if follows(marks, @edges) {
+      follows(marks, old @edges) and every number, origins in origins_by_phrase {
+        every origin in origins {
+          if is_marked(marks, origin) { is_marked(marks, first_phrase + number) }
+        }
+      }
+    }
+  }
+
+  for number, origins in origins_by_phrase {
     for origin in origins { @edges.push((origin, first_phrase + number)) }
   }
+}
 
-  for document in corpus.documents {
-    for part in [document.title_words, document.body_words] {
-      search.book.each_match(corpus.keys_in(part), (number, place) => {
-        @lead_to(first_phrase + number, place.shifted(part.start))
-      })
+// Whether each place in a title or a body is marked, if it has a phrase whose node is.
+spec fn marks_matches(
+  marks: [Bool],
+  keys: [WordKey],
+  part: Span,
+  book: PhraseBook,
+  first_phrase: Int,
+) -> Bool {
+  every place: Span {
+    if place.is_inside(part)
+        and book.number_at(keys, place) is some(number)
+        and is_marked(marks, first_phrase + number) {
+      place.is_all_marked(marks)
     }
+  }
+}
+
+fn Builder.lead_to_matches(
+  edit self,
+  corpus: Corpus,
+  part: Span,
+  book: PhraseBook,
+  first_phrase: Size,
+) {
+  claim every marks: [Bool] {
+    if follows(marks, @edges) {
+      follows(marks, old @edges) and marks_matches(marks, corpus.keys, part, book, first_phrase)
+    }
+  }
+
+  found = book.matches(corpus.keys, part)
+  for at, each in found {
+    invariant every marks: [Bool] {
+      if follows(marks, @edges) {
+        follows(marks, old @edges) and every done in found[..at] {
+          if is_marked(marks, first_phrase + done.number) { done.place.is_all_marked(marks) }
+        }
+      }
+    }
+
+    @lead_to(first_phrase + each.number, each.place)
   }
 }

@@ -157,6 +157,17 @@ pub spec fn Corpus.reads(self, words: Span, phrase: [WordKey]) -> Bool {
   words.end <= @keys.size and @keys[words.start..words.end] == phrase
 }
 
+// Whether each place in any title or body that repeats these words is marked.
+pub spec fn Corpus.are_repeats_marked(self, words: Span, marks: [Bool]) -> Bool {
+  words.end <= @keys.size and every document in @documents {
+    every place: Span {
+      if document.holds(place) and @reads(place, @keys[words.start..words.end]) {
+        place.is_all_marked(marks)
+      }
+    }
+  }
+}
+
 // Whether each place has the phrase, and wherever the document has it, that starts in one of them.
 pub spec fn Corpus.are_places(self, places: [Span], document: Document, phrase: [WordKey]) -> Bool {
   are_right = every place in places { document.holds(place) and @reads(place, phrase) }

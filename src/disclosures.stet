@@ -40,16 +40,13 @@ pub fn first_disclosures(
   // The edges are turned in place, since they take most of the memory. Graph.reversed makes no
   // claim about its edges, so the proof couldn't use that.
   turn_round(edit edges)
-  spec turned = edges
   graph = Graph.from_edges(node_count, edges)
   turn_round(edit edges)
   backward = graph else fail Problem.too_large
   leads_outside = reach_back(corpus, backward)
 
   spec inside = leads_outside.is_reached.map(is_reached => not is_reached)
-  prove follows(leads_outside.is_reached, turned)
   prove follows(inside, edges)
-  prove corpus.is_kept_inside(inside)
   List.filled_by(passages.size(), index => leads_outside.label_of(passages.start + index))
 }
 
@@ -70,8 +67,6 @@ fn reach_back(corpus: Corpus, backward: Graph) -> Reach {
   var leads_outside = Reach.new(backward)
   seen = seen_outside(corpus)
   for done, index in seen {
-    invariant is_closed(leads_outside.is_reached, backward)
-      and is_labelled_outside(leads_outside, corpus)
     invariant every earlier in 0..done {
       is_all_reached(corpus.documents[seen[earlier]], leads_outside)
     }

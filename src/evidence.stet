@@ -1,11 +1,14 @@
 // What a case file says in its own right, before any copy is followed.
-import ./case_file { CaseFile }
+import ./case_file { CaseFile, Rules }
 import ./corpus { Corpus, leave_nothing_out }
 import ./passages { Passage, find_passages, have_all_advice }
+import ./phrases { is_telltale }
 import ./quotations { Quotation, are_links, find_quotations }
 import ./wording { Wording, find_wording, is_fair }
+import ./words { Span }
 
 pub type Evidence {
+  pub readonly rules: read Rules,
   pub readonly corpus: Corpus,
   pub readonly quotations: List<Quotation>,
   pub readonly wording: List<Wording>,
@@ -16,6 +19,8 @@ pub type Evidence {
 
 // Fails with a Problem if the file has a mistake in it.
 pub fn Evidence.of(file: CaseFile) -> Evidence {
+  claim if succeeds { identical(result.rules, file.rules) }
+
   // The documents are the file's, and the people on each are judged as of its date.
   claim if succeeds {
     every document in result.corpus.documents { document.is_from(file) }
@@ -39,7 +44,7 @@ pub fn Evidence.of(file: CaseFile) -> Evidence {
   quotations = find_quotations(corpus, file.quotes)
   wording = find_wording(corpus, quotations, file.rules.boilerplate)
   passages = find_passages(corpus, wording, file.rules)
-  Evidence { corpus, quotations, wording, passages }
+  Evidence { rules: file.rules, corpus, quotations, wording, passages }
 }
 
 // Whether every link has carried these marks over to its copies.
@@ -47,12 +52,24 @@ pub spec fn Evidence.carries(self, marks: [Bool]) -> Bool {
   every quotation in @quotations { quotation.carries(marks) }
 }
 
+// Whether the marks have the passage, and each unlinked copy of it or of a tagged piece of it.
+pub spec fn Evidence.traces(self, passage: Passage, marks: [Bool]) -> Bool {
+  passage.words.is_all_marked(marks)
+    and every words in [passage.words] + passage.tagged_pieces { @has_copies(words, marks) }
+}
+
+pub spec fn Evidence.has_copies(self, words: Span, marks: [Bool]) -> Bool {
+  every run: Span {
+    if is_telltale(run, words, @corpus.keys, @rules) { @corpus.are_repeats_marked(run, marks) }
+  }
+}
+
 // Whether `exposed` has each passage that outsiders have had any of, with all its copies. Each of
 // the other passages is `inside` with all its copies, where no outsider has had a word.
 pub spec fn Evidence.has_every_leak(self, exposed: [Bool]) -> Bool {
   @carries(exposed) and any inside: [Bool] {
-    @carries(inside) and @corpus.is_kept_inside(inside) and every passage in @passages {
-      passage.words.is_all_marked(exposed) or passage.words.is_all_marked(inside)
-    }
+    @carries(inside)
+      and @corpus.is_kept_inside(inside)
+      and every passage in @passages { @traces(passage, exposed) or @traces(passage, inside) }
   }
 }

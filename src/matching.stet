@@ -36,10 +36,6 @@ pub fn find_all(text: [WordKey], phrase: [WordKey]) -> List<Span> {
       }
     }
 
-    invariant every end in floor + phrase.size..=at {
-      not ends_with(text, end, phrase, phrase.size)
-    }
-
     spec before = matched
     matched = extend_match(phrase, fallbacks, matched, key)
     proof stays_longest(text, at, phrase, before, matched, at - floor)

@@ -2,6 +2,15 @@
 import ./case_file { Rules }
 import ./words { Span, WordKey, no_word }
 
+// Whether a repeat of this run of some words is a copy of them.
+pub spec fn is_telltale(run: Span, words: Span, keys: [WordKey], rules: Rules) -> Bool {
+  run.is_inside(words)
+    and words.end <= keys.size
+    and words.size() >= rules.shortest_copy_words
+    and run.size() == min(words.size(), rules.copy_words)
+    and not keys[words.start..words.end].has(no_word)
+}
+
 // Returns the runs of a passage's words that count as a copy of it, wherever else they're found.
 pub fn telltale_phrases(passage: [WordKey], rules: Rules) -> List<[WordKey]> {
   if passage.size < rules.shortest_copy_words or passage.has(no_word) { return [] }
@@ -12,10 +21,19 @@ pub fn telltale_phrases(passage: [WordKey], rules: Rules) -> List<[WordKey]> {
 
 // Each phrase has a number, counting from 0 in the order that they were first added.
 pub type PhraseBook {
-  numbers: Map<List<WordKey>, Size>,
+  pub readonly numbers: Map<List<WordKey>, Size>,
   sizes_by_first_word: Map<WordKey, List<Size>>,
   pub readonly longest_size: Size = 0,
 }
+  claim every phrase, number in @numbers {
+    number < @numbers.size
+      and 1 <= phrase.size <= @longest_size
+      and @sizes_by_first_word.get(phrase[0]) is some(sizes)
+      and sizes.has(phrase.size)
+  }
+
+// A place in a text, and the number of the phrase that's there.
+pub data Match { number: Size, place: Span }
 
 pub fn PhraseBook.new() -> PhraseBook { PhraseBook { numbers: Map(), sizes_by_first_word: Map() } }
 
@@ -24,20 +42,55 @@ pub fn PhraseBook.size(self) -> Size { @numbers.size }
 // Returns the phrase's number.
 pub fn PhraseBook.add(edit self, phrase: [WordKey]) -> Size {
   require not phrase.is_empty()
+  claim @numbers.get(phrase) == result
+  claim every known, number in old @numbers { @numbers.get(known) == number }
 
   @longest_size = max(@longest_size, phrase.size)
   @sizes_by_first_word.get_or_insert(phrase[0], []).push_unique(phrase.size)
   @numbers.get_or_insert(phrase, @numbers.size)
 }
 
-// Calls `found` with the number and the place of every phrase in the text, even where they overlap.
-pub fn PhraseBook.each_match(self, text: [WordKey], found: fn(Size, Span)) {
-  for start, key in text {
-    for size in @sizes_by_first_word.get(key) else continue {
+// Returns the number of the phrase that's at this place in the text, if there's one.
+pub spec fn PhraseBook.number_at(self, text: [WordKey], place: Span) -> Size? {
+  if place.end <= text.size { @numbers.get(text[place.start..place.end]) } else { none }
+}
+
+// Returns every phrase in a part of the text, even where they overlap.
+pub fn PhraseBook.matches(self, text: [WordKey], part: Span) -> List<Match> {
+  claim every each in result {
+    each.place.is_inside(part) and @number_at(text, each.place) == each.number
+  }
+
+  claim every place: Span {
+    if place.is_inside(part) and @number_at(text, place) is not none {
+      any each in result { each.place == place }
+    }
+  }
+
+  var found = List<Match>()
+  for start in part.start..part.end {
+    invariant every place: Span {
+      if place.start < start and place.is_inside(part) and @number_at(text, place) is not none {
+        any each in found { each.place == place }
+      }
+    }
+
+    sizes = @sizes_by_first_word.get(text[start]) else continue
+    for done, size in sizes {
+      invariant every place: Span {
+        if (place.start < start or (place.start == start and sizes[..done].has(place.size())))
+            and place.is_inside(part)
+            and @number_at(text, place) is not none {
+          any each in found { each.place == place }
+        }
+      }
+
       end = start + size
-      if end <= text.size and @numbers.get(text[start..end]) is some(number) {
-        found(number, Span { start, end })
+      if end <= part.end and @numbers.get(text[start..end]) is some(number) {
+        found.push(Match { number, place: Span { start, end } })
       }
     }
   }
+
+  found
 }

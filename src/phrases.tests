@@ -14,10 +14,7 @@ test "phrases of different sizes are all found, even where they overlap" {
   var book = PhraseBook.new()
   expect book.add([1, 1]) == 0 and book.add([1, 2, 3]) == 1 and book.add([1, 1]) == 0
 
-  var matches = List<(Int, Int, Int)>()
-  book.each_match(
-    [1, 1, 1, 2, 3, 1, 2],
-    (number, place) => matches.push((number, place.start, place.end)),
-  )
-  expect matches == [(0, 0, 2), (0, 1, 3), (1, 2, 5)]
+  matches = book.matches([1, 1, 1, 2, 3, 1, 2], Span { start: 0, end: 7 })
+  expect matches.map(each => (each.number, each.place.start, each.place.end))
+    == [(0, 0, 2), (0, 1, 3), (1, 2, 5)]
 }

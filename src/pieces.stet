@@ -8,7 +8,7 @@
 import ./case_file { Rules }
 import ./corpus { Corpus }
 import ./lineage { Lineage, Stretch }
-import ./phrases { PhraseBook, telltale_phrases }
+import ./phrases { Match, PhraseBook, is_telltale, telltale_phrases }
 import ./quotations { Quotation }
 import ./words { Span, WordKey, merged, overlapping }
 
@@ -29,6 +29,28 @@ type OriginsByWords = Map<List<WordKey>, Set<Size>>
 // The stretches in each document that phrases may not find, and so have to be followed along links.
 type Followed = Map<Size, List<Stretch>>
 
+pub spec fn Search.seeks(self, origin: Size, phrase: [WordKey]) -> Bool {
+  @book.numbers.get(phrase) is some(number)
+    and number < @origins_by_phrase.size
+    and @origins_by_phrase[number].has(origin)
+}
+
+spec fn Search.seeks_all_of(self, before: Search) -> Bool {
+  every origin: Size {
+    every phrase: [WordKey] {
+      if before.seeks(origin, phrase) { @seeks(origin, phrase) }
+    }
+  }
+}
+
+pub spec fn Search.seeks_runs_of(self, stretch: Stretch, keys: [WordKey], rules: Rules) -> Bool {
+  every run: Span {
+    if is_telltale(run, stretch.words, keys, rules) {
+      @seeks(stretch.origin, keys[run.start..run.end])
+    }
+  }
+}
+
 // The words of `sought` are looked for everywhere. Those of `unsought` only are if a link quotes
 // them. The links to a document have to come before those from it, which have to be together.
 pub fn Search.of(
@@ -38,39 +60,62 @@ pub fn Search.of(
   quotations: [Quotation],
   take rules: read Rules,
 ) -> Search {
+  claim every stretch in sought { result.seeks_runs_of(stretch, corpus.keys, rules) }
+
   exact = quotations.filter(quotation => quotation.is_exact)
   var search = Search { corpus, rules, quoted_documents: Set.of(exact.map(each => each.source)) }
   var lineage = Lineage.of(corpus, sought + unsought, quotations)
   for stretch in unsought { search.follow(stretch) }
-  for stretch in sought {
-    phrases = telltale_phrases(corpus.keys_in(stretch.words), rules)
-    for phrase in phrases { search.seek(stretch.origin, phrase) }
-    if phrases.is_empty() { search.follow(stretch) }
-  }
+  for stretch in sought { search.seek_runs(stretch) }
 
   // A piece has copies of its own, and links may quote pieces of those. This ends, because a piece
   // that's sought is found whole from then on, and a scrap is only new once.
   loop {
-    var pass = Pass { followed: search.followed }
-    for links in exact.chunks_by(quotation => quotation.source) {
-      for quotation in links { search.go_along(quotation, edit lineage, edit pass) }
-
-      // A link may carry a scrap of every passage, so they're only kept while they're needed.
-      _ = pass.followed.swap_remove(links[0].source)
-    }
-
+    pass = search.go_down(exact, edit lineage)
     if pass.new_pieces.is_empty() and pass.new_scraps.is_empty() { return search }
-    for phrase, origins in pass.new_pieces {
-      for origin in origins { search.seek(origin, phrase) }
-    }
-
-    for words, origins in pass.new_scraps {
-      search.scraps.get_or_insert(words, Set()).add_all(origins)
-    }
+    search.learn(pass)
   }
 }
 
+fn Search.seek_runs(edit self, stretch: Stretch) {
+  claim @seeks_runs_of(stretch, @corpus.keys, @rules) and @seeks_all_of(old self)
+
+  phrases = telltale_phrases(@corpus.keys_in(stretch.words), @rules)
+  for at, phrase in phrases {
+    invariant @seeks_all_of(old self)
+      and every done in 0..at { @seeks(stretch.origin, phrases[done]) }
+
+    @seek(stretch.origin, phrase)
+  }
+
+  if phrases.is_empty() { @follow(stretch) }
+}
+
+fn Search.go_down(self, exact: [Quotation], edit lineage: Lineage) -> Pass {
+  var pass = Pass { followed: @followed }
+  for links in exact.chunks_by(quotation => quotation.source) {
+    for quotation in links { @go_along(quotation, edit lineage, edit pass) }
+
+    // A link may carry a scrap of every passage, so they're only kept while they're needed.
+    _ = pass.followed.swap_remove(links[0].source)
+  }
+
+  pass
+}
+
+fn Search.learn(edit self, pass: Pass) {
+  claim @seeks_all_of(old self)
+
+  for phrase, origins in pass.new_pieces {
+    for origin in origins { @seek(origin, phrase) }
+  }
+
+  for words, origins in pass.new_scraps { @scraps.get_or_insert(words, Set()).add_all(origins) }
+}
+
 fn Search.seek(edit self, origin: Size, phrase: [WordKey]) {
+  claim @seeks(origin, phrase) and @seeks_all_of(old self)
+
   number = @book.add(phrase)
   @origins_by_phrase.grow_to(@book.size(), [])
   edit origins = @origins_by_phrase[number]
@@ -201,9 +246,8 @@ fn Search.pieces_in(
     unfound.get_or_insert(stretch.origin, []).push(stretch.words.within(quoted))
   }
 
-  @book.each_match(@corpus.keys_in(context), (number, local) => {
-    place = local.shifted(context.start)
-    if place.end <= quoted.start or quoted.end <= place.start { return }
+  for Match { number, place } in @book.matches(@corpus.keys, context) {
+    if place.end <= quoted.start or quoted.end <= place.start { continue }
     if place.within(quoted) == place {
       inside.push((number, place))
     } else {
@@ -211,7 +255,7 @@ fn Search.pieces_in(
         unfound.get_or_insert(origin, []).push(place.within(quoted))
       })
     }
-  })
+  }
 
   if unfound.is_empty() { return [] }
 

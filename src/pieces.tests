@@ -247,9 +247,9 @@ fn origins_seeking(file: CaseFile, sought: [Stretch], phrase: Str) -> List<Size>
   search = Search.of(corpus, sought, [], quotations, file.rules)
   keys = corpus.phrase_of(phrase)
   var origins = List<Size>()
-  search.book.each_match(keys, (number, place) => {
+  for Match { number, place } in search.book.matches(keys, Span { start: 0, end: keys.size }) {
     if place.size() == keys.size { origins.extend(search.origins_by_phrase[number]) }
-  })
+  }
 
   origins
 }

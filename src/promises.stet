@@ -1,7 +1,7 @@
 // The rules that `screen` is proved to keep, with a proposal for each of the corpus's documents.
 //
-// They speak of copies through marks, one for each word. Marks that include a passage, and that
-// every link carries on, include all that any chain of links makes of that passage.
+// They speak of copies through marks, one for each word. Marks that trace a passage, and that every
+// link carries on, have all that any chain of links makes of that passage or of its copies.
 import ./corpus { Corpus, Document }
 import ./evidence { Evidence }
 import ./proposals { Concern, Proposal, keeps_back }
@@ -13,12 +13,12 @@ pub spec fn keep_promises(proposals: [Proposal], evidence: Evidence) -> Bool {
     and every proposal in proposals { name_outsiders(proposal.concerns, evidence.corpus) }
 }
 
-// Every word of a passage, and every word that links lead to from there, is covered, or else its
+// Every word of a passage and of its copies, with a link or without, is covered, or else its
 // document is withheld or sent for review.
 spec fn keep_copies_back(proposals: [Proposal], evidence: Evidence) -> Bool {
   proposals.size == evidence.corpus.documents.size and any marks: [Bool] {
     evidence.carries(marks)
-      and (every passage in evidence.passages { passage.words.is_all_marked(marks) })
+      and (every passage in evidence.passages { evidence.traces(passage, marks) })
       and every index, proposal in proposals {
         keeps_back_marked(proposal, evidence.corpus.documents[index], marks)
       }

@@ -1,5 +1,5 @@
 // The library's way in. Screen a case file, and then read the proposals.
-import ./case_file { CaseFile, Rules }
+import ./case_file { CaseFile }
 import ./corpus { Document, leave_nothing_out }
 import ./evidence { Evidence }
 import ./promises { flags_marked, keep_promises, keeps_back_marked, name_outsiders }
@@ -37,24 +37,22 @@ pub fn screen(file: CaseFile) -> Screening {
   }
 
   evidence = Evidence.of(file)
-  proposals = propose_all(evidence, file.rules)
+  proposals = propose_all(evidence)
   var documents = List<Screened>()
-  spec all = proposals
   for index, proposal in take proposals {
     documents.push(Screened { document: evidence.corpus.documents[index], proposal })
   }
 
-  prove identical(documents.map(each => each.proposal), all)
   Screening { documents }
 }
 
-fn propose_all(evidence: Evidence, rules: Rules) -> List<Proposal> {
+fn propose_all(evidence: Evidence) -> List<Proposal> {
   claim if succeeds { keep_promises(result, evidence) }
   claim if succeeds {
     every index, proposal in result { proposal.id == evidence.corpus.documents[index].header.id }
   }
 
-  trace = Trace.of(evidence, rules)
+  trace = Trace.of(evidence)
   var proposals = List<Proposal>()
   for index, document in evidence.corpus.documents {
     invariant proposals.size == index

@@ -1,5 +1,4 @@
 // Follows each passage to its copies, and says what that means for a document.
-import ./case_file { Rules }
 import ./copy_graph { CopyGraph }
 import ./covering { Mark }
 import ./disclosures { are_outside }
@@ -20,17 +19,17 @@ pub type Trace {
 }
   claim are_outside(@disclosures, @evidence.corpus)
 
-pub fn Trace.of(take evidence: read Evidence, rules: Rules) -> Trace {
+pub fn Trace.of(take evidence: read Evidence) -> Trace {
   claim if succeeds { identical(result.evidence, evidence) }
   claim if succeeds {
     evidence.carries(result.possible.is_reached) and every passage in evidence.passages {
-      passage.words.is_all_marked(result.possible.is_reached)
+      evidence.traces(passage, result.possible.is_reached)
     }
   }
 
   claim if succeeds { evidence.has_every_leak(result.exposed.is_reached) }
 
-  copies = CopyGraph.of(evidence, rules)
+  copies = CopyGraph.of(evidence)
   disclosures = copies.disclosures
   possible = reach_from(copies, disclosures.map(_ => true))
   exposed = reach_from(copies, disclosures.map(first => first is not none))
