@@ -55,8 +55,11 @@ pub fn CopyGraph.of(evidence: Evidence) -> CopyGraph {
     }
   }
 
+  claim if succeeds { result.keeps_to_links(evidence) }
+
   var builder = Builder { node_count: evidence.corpus.keys.size }
-  builder.add_exact_quotations(evidence.quotations)
+  builder.add_exact_quotations(evidence)
+  spec exact_edges = builder.edges
   first_passage = builder.add_passages(evidence.passages)
   builder.add_reworded_quotations(evidence.quotations, evidence.wording)
   builder.add_phrases(evidence)
@@ -68,6 +71,7 @@ pub fn CopyGraph.of(evidence: Evidence) -> CopyGraph {
     }
   }
 
+  prove adds_only_from(first_passage, builder.edges, exact_edges)
   nodes = Span { start: first_passage, end: first_passage + evidence.passages.size }
   disclosures = first_disclosures(evidence.corpus, nodes, builder.node_count, edit builder.edges)
   graph = Graph.from_edges(builder.node_count, builder.edges) else fail Problem.too_large
@@ -83,8 +87,58 @@ spec fn marks_passages(marks: [Bool], passages: [Passage], first_passage: Int) -
 
 pub fn CopyGraph.node_of_passage(self, index: Size) -> Size { @first_passage + index }
 
-// Returns whether an edge to this node keeps to words that are known to be the same, word for word.
-pub fn CopyGraph.is_exact(self, node: Int) -> Bool { node < @first_passage }
+// Whether the edges among the nodes before the first passage's only ever lead from a word, by way
+// of one other node, to a linked, exact copy of it.
+pub spec fn CopyGraph.keeps_to_links(self, evidence: Evidence) -> Bool {
+  word_count = evidence.corpus.keys.size
+  word_count <= @first_passage <= @graph.node_count and every from in 0..@first_passage {
+    every to in 0..@first_passage {
+      if @graph.has_edge(from, u32.wrap(to)) {
+        (from < word_count) != (to < word_count) and every next in 0..word_count {
+          if from < word_count and @graph.has_edge(to, u32.wrap(next)) {
+            is_copied(from, next, evidence.quotations)
+          }
+        }
+      }
+    }
+  }
+}
+
+pub spec fn is_copied(from: Int, to: Int, quotations: [Quotation]) -> Bool {
+  any quotation in quotations { quotation.copies_word(from, to) }
+}
+
+// The same, of a list of edges among `node_count` nodes.
+spec fn keep_to_links(
+  edges: [(Int, Int)],
+  word_count: Int,
+  node_count: Int,
+  quotations: [Quotation],
+) -> Bool {
+  every edge in edges {
+    edge.0 < node_count
+      and edge.1 < node_count
+      and (edge.0 < word_count) != (edge.1 < word_count)
+      and every next in edges {
+        if edge.0 < word_count and next.0 == edge.1 { is_copied(edge.0, next.1, quotations) }
+      }
+  }
+}
+
+// Whether each edge that's new has an end at the node `first`, or a later one.
+spec fn adds_only_from(first: Int, edges: [(Int, Int)], before: [(Int, Int)]) -> Bool {
+  every edge in edges { edge.0 >= first or edge.1 >= first or before.has(edge) }
+}
+
+// Whether the edge leads into or out of the quotation's own nodes, at the same word of each end.
+spec fn is_edge_of(edge: (Int, Int), quotation: Quotation, first: Int) -> Bool {
+  (any original in quotation.originals {
+    original.has(edge.0) and edge.1 - first == edge.0 - original.start
+  })
+    or any place in quotation.copies {
+      place.has(edge.1) and edge.0 - first == edge.1 - place.start
+    }
+}
 
 // `sought` and `unsought` are gathered for `Search.of`. Each method that adds edges claims what
 // marks that follow them must then be like.
@@ -102,6 +156,7 @@ fn Builder.add_nodes(edit self, count: Size) -> Size {
 }
 
 fn Builder.lead_to(edit self, node: Size, words: Span) {
+  claim adds_only_from(node, @edges, old @edges)
   claim every marks: [Bool] {
     if follows(marks, @edges) {
       follows(marks, old @edges) and if is_marked(marks, node) { words.is_all_marked(marks) }
@@ -112,6 +167,7 @@ fn Builder.lead_to(edit self, node: Size, words: Span) {
 }
 
 fn Builder.lead_from(edit self, words: Span, node: Size) {
+  claim adds_only_from(node, @edges, old @edges)
   claim every marks: [Bool] {
     if follows(marks, @edges) {
       follows(marks, old @edges) and is_gathered(marks, words, node)
@@ -129,6 +185,10 @@ spec fn is_gathered(marks: [Bool], words: Span, node: Int) -> Bool {
 
 // Adds an edge from each of `count` nodes in a row to the matching one of another row.
 fn Builder.pair_up(edit self, from: Size, to: Size, count: Size) {
+  claim every edge in @edges {
+    (old @edges).has(edge) or (from <= edge.0 < from + count and edge.1 - to == edge.0 - from)
+  }
+
   claim every marks: [Bool] {
     if follows(marks, @edges) {
       follows(marks, old @edges) and is_paired(marks, from, to, count)
@@ -146,6 +206,12 @@ spec fn is_paired(marks: [Bool], from: Int, to: Int, count: Int) -> Bool {
 
 fn Builder.add_exact(edit self, quotation: Quotation) {
   proved require quotation.is_exact
+  proved require every place in quotation.copies { place.size() == quotation.originals[0].size() }
+  claim @node_count == old @node_count + quotation.originals[0].size()
+  claim every edge in @edges {
+    (old @edges).has(edge) or is_edge_of(edge, quotation, old @node_count)
+  }
+
   claim every marks: [Bool] {
     if follows(marks, @edges) { follows(marks, old @edges) and quotation.carries(marks) }
   }
@@ -179,6 +245,7 @@ fn Builder.add_exact(edit self, quotation: Quotation) {
 // Returns the quotation's node.
 fn Builder.add_reworded(edit self, quotation: Quotation) -> Size {
   proved require not quotation.is_exact
+  claim @node_count >= old @node_count and adds_only_from(old @node_count, @edges, old @edges)
   claim every marks: [Bool] {
     if follows(marks, @edges) { follows(marks, old @edges) and quotation.carries(marks) }
   }
@@ -211,22 +278,29 @@ fn Builder.add_reworded(edit self, quotation: Quotation) -> Size {
   node
 }
 
-fn Builder.add_exact_quotations(edit self, quotations: [Quotation]) {
+fn Builder.add_exact_quotations(edit self, evidence: Evidence) {
+  proved require @edges.is_empty() and @node_count == evidence.corpus.keys.size
+  claim @node_count >= old @node_count
+    and keep_to_links(@edges, old @node_count, @node_count, evidence.quotations)
   claim every marks: [Bool] {
     if follows(marks, @edges) {
-      every quotation in quotations {
+      every quotation in evidence.quotations {
         if quotation.is_exact { quotation.carries(marks) }
       }
     }
   }
 
-  for quotation in quotations {
+  for quotation in evidence.quotations {
+    invariant @node_count >= old @node_count
+      and keep_to_links(@edges, old @node_count, @node_count, evidence.quotations)
+
     if quotation.is_exact { @add_exact(quotation) }
   }
 }
 
 // Returns the first passage's node.
 fn Builder.add_passages(edit self, passages: [Passage]) -> Size {
+  claim @node_count >= old @node_count and adds_only_from(old @node_count, @edges, old @edges)
   claim every marks: [Bool] {
     if follows(marks, @edges) {
       follows(marks, old @edges) and marks_passages(marks, passages, result)
@@ -251,6 +325,7 @@ fn Builder.add_passages(edit self, passages: [Passage]) -> Size {
 }
 
 fn Builder.add_reworded_quotations(edit self, quotations: [Quotation], wording: [Wording]) {
+  claim @node_count >= old @node_count and adds_only_from(old @node_count, @edges, old @edges)
   claim every marks: [Bool] {
     if follows(marks, @edges) {
       follows(marks, old @edges) and every quotation in quotations {
@@ -289,6 +364,7 @@ fn without_boilerplate_ends(wording: [Wording], place: Span) -> Span? {
 }
 
 fn Builder.add_phrases(edit self, evidence: Evidence) {
+  claim @node_count >= old @node_count and adds_only_from(old @node_count, @edges, old @edges)
   claim every marks: [Bool] {
     if follows(marks, @edges) {
       follows(marks, old @edges) and every stretch in @sought {
@@ -302,6 +378,7 @@ fn Builder.add_phrases(edit self, evidence: Evidence) {
 }
 
 fn Builder.add_search(edit self, search: Search, corpus: Corpus) {
+  claim @node_count >= old @node_count and adds_only_from(old @node_count, @edges, old @edges)
   claim every marks: [Bool] {
     if follows(marks, @edges) {
       follows(marks, old @edges) and every origin: Size {
@@ -335,6 +412,7 @@ fn Builder.add_search(edit self, search: Search, corpus: Corpus) {
 }
 
 fn Builder.lead_to_phrases(edit self, origins_by_phrase: [List<Size>], first_phrase: Size) {
+  claim adds_only_from(first_phrase, @edges, old @edges)
   claim every marks: [Bool] {
     if follows(marks, @edges) {
       follows(marks, old @edges) and every number, origins in origins_by_phrase {
@@ -374,6 +452,7 @@ fn Builder.lead_to_matches(
   book: PhraseBook,
   first_phrase: Size,
 ) {
+  claim adds_only_from(first_phrase, @edges, old @edges)
   claim every marks: [Bool] {
     if follows(marks, @edges) {
       follows(marks, old @edges) and marks_matches(marks, corpus.keys, part, book, first_phrase)

@@ -5,7 +5,7 @@ import ./passages { Passage, find_passages, have_all_advice }
 import ./phrases { is_telltale }
 import ./quotations { Quotation, are_links, find_quotations }
 import ./wording { Wording, find_wording, is_fair }
-import ./words { Span }
+import ./words { Span, is_marked }
 
 pub type Evidence {
   pub readonly rules: read Rules,
@@ -71,5 +71,15 @@ pub spec fn Evidence.has_every_leak(self, exposed: [Bool]) -> Bool {
     @carries(inside)
       and @corpus.is_kept_inside(inside)
       and every passage in @passages { @traces(passage, exposed) or @traces(passage, inside) }
+  }
+}
+
+// Whether the word is one of the passage's, or came from one by word-for-word links alone.
+pub spec fn Evidence.comes_from(self, word: Int, passage: Passage) -> Bool {
+  every marks: [Bool] {
+    if passage.words.is_all_marked(marks)
+        and every quotation in @quotations { not quotation.is_exact or quotation.carries(marks) } {
+      is_marked(marks, word)
+    }
   }
 }

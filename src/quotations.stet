@@ -32,6 +32,13 @@ pub spec fn Quotation.carries(self, marks: [Bool]) -> Bool {
   }
 }
 
+// Whether it's exact, and makes the word `to` of the word `from`.
+pub spec fn Quotation.copies_word(self, from: Int, to: Int) -> Bool {
+  @is_exact and any original in @originals {
+    original.has(from) and any place in @copies { to - place.start == from - original.start }
+  }
+}
+
 // Whether its ends are in its documents, and have the same words if it's exact.
 pub spec fn Quotation.is_sound(self, corpus: Corpus) -> Bool {
   @source < corpus.documents.size

@@ -14,6 +14,20 @@ pub spec fn is_closed(marks: [Bool], graph: Graph) -> Bool {
   }
 }
 
+// The same, of just the edges between nodes that aren't `taken`.
+pub spec fn is_closed_apart_from(marks: [Bool], graph: Graph, taken: [Bool]) -> Bool {
+  every from in 0..graph.node_count {
+    every to in 0..graph.node_count {
+      if is_marked(marks, from)
+          and not is_marked(taken, from)
+          and not is_marked(taken, to)
+          and graph.has_edge(from, u32.wrap(to)) {
+        is_marked(marks, to)
+      }
+    }
+  }
+}
+
 // The same, of a list of edges.
 pub spec fn follows(marks: [Bool], edges: [(Int, Int)]) -> Bool {
   every edge in edges {
@@ -26,6 +40,17 @@ pub fn Reach.new(graph: Graph) -> Reach {
 
   Reach {
     is_reached: List.filled(graph.node_count, false),
+    labels: List.filled(graph.node_count, u32(0)),
+  }
+}
+
+// Returns a search that keeps to the nodes before `limit`. The others count as reached already.
+pub fn Reach.before(graph: Graph, limit: Size) -> Reach {
+  claim result.is_reached.size == graph.node_count
+  claim every node, is_reached in result.is_reached { is_reached == (node >= limit) }
+
+  Reach {
+    is_reached: List.filled_by(graph.node_count, node => node >= limit),
     labels: List.filled(graph.node_count, u32(0)),
   }
 }
@@ -47,19 +72,27 @@ pub fn Reach.spread(edit self, graph: Graph, starts: [Int], label: Size) {
   claim every node in starts { @is_reached[node] }
   claim @adds_only(label, old self)
 
-  @spread_through(graph, starts, label, _ => true)
-}
+  // Nothing else is reached: any marks that have the starts, and aren't left by an edge between
+  // nodes that were free, have all that's new.
+  claim every marks: [Bool] {
+    if (every node in starts { is_marked(marks, node) })
+        and is_closed_apart_from(marks, graph, old @is_reached) {
+      every node, was_reached in old @is_reached {
+        was_reached or not @is_reached[node] or is_marked(marks, node)
+      }
+    }
+  }
 
-// Like `spread`, but only goes on to the nodes that pass `may_enter`.
-pub fn Reach.spread_through(
-  edit self,
-  graph: Graph,
-  starts: [Int],
-  label: Size,
-  may_enter: fn(Int) -> Bool,
-) {
   // allow(slow-guard): checking `starts` takes less time than the search from them.
-  for node in graph.mark_reached(edit @is_reached, starts, (_, next) => may_enter(next)) {
+  found = graph.mark_reached(edit @is_reached, starts, (_, _) => true)
+  for at, node in found {
+    invariant every marks: [Bool] {
+      if (every start in starts { is_marked(marks, start) })
+          and is_closed_apart_from(marks, graph, old @is_reached) {
+        every done in 0..at { is_marked(marks, found[done]) }
+      }
+    }
+
     @labels[node] = u32(label)
   }
 }
@@ -86,6 +119,13 @@ pub fn Reach.labels_in(self, nodes: Span, counts: fn(Size) -> Bool) -> List<Size
 pub fn Reach.spread_from(edit self, graph: Graph, starts: Span, label: Size) {
   claim if is_closed(old @is_reached, graph) { is_closed(@is_reached, graph) }
   claim starts.is_all_marked(@is_reached) and @adds_only(label, old self)
+  claim every marks: [Bool] {
+    if starts.is_all_marked(marks) and is_closed_apart_from(marks, graph, old @is_reached) {
+      every node, was_reached in old @is_reached {
+        was_reached or not @is_reached[node] or is_marked(marks, node)
+      }
+    }
+  }
 
   nodes = List.filled_by(starts.size(), at => starts.start + at)
   prove every node in starts.start..starts.end { nodes[node - starts.start] == node }

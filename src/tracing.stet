@@ -1,4 +1,5 @@
 // Follows each passage to its copies, and says what that means for a document.
+import ./certainty { find_certain, is_labelled_protected }
 import ./copy_graph { CopyGraph }
 import ./covering { Mark }
 import ./disclosures { are_outside }
@@ -17,6 +18,7 @@ pub type Trace {
   pub readonly exposed: Reach,   // the same, of just the passages that have been disclosed
   disclosures: List<Size?>,      // for each passage, the document that first disclosed it
 }
+  claim is_labelled_protected(@certain, @evidence)
   claim are_outside(@disclosures, @evidence.corpus)
 
 pub fn Trace.of(take evidence: read Evidence) -> Trace {
@@ -33,14 +35,7 @@ pub fn Trace.of(take evidence: read Evidence) -> Trace {
   disclosures = copies.disclosures
   possible = reach_from(copies, disclosures.map(_ => true))
   exposed = reach_from(copies, disclosures.map(first => first is not none))
-  var certain = Reach.new(copies.graph)
-  for index, passage in evidence.passages {
-    if passage.verdict is :protected(_) {
-      start = copies.node_of_passage(index)
-      certain.spread_through(copies.graph, [start], index, node => copies.is_exact(node))
-    }
-  }
-
+  certain = find_certain(evidence, copies)
   Trace { evidence, certain, possible, exposed, disclosures }
 }
 

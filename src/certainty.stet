@@ -1,0 +1,67 @@
+// Finds the words that are protected: those of protected passages, and exact quotations of them.
+import ./copy_graph { CopyGraph, is_copied }
+import ./evidence { Evidence }
+import ./passages { Passage }
+import ./reach { Reach, is_closed_apart_from }
+import ./words { is_marked }
+
+// Whether each word that's reached has the label of a protected passage, and came from it.
+pub spec fn is_labelled_protected(certain: Reach, evidence: Evidence) -> Bool {
+  every word in 0..evidence.corpus.keys.size {
+    if is_marked(certain.is_reached, word) {
+      label = certain.labels[word]
+      label < evidence.passages.size
+        and evidence.passages[label].verdict is :protected(_)
+        and evidence.comes_from(word, evidence.passages[label])
+    }
+  }
+}
+
+pub fn find_certain(evidence: Evidence, copies: CopyGraph) -> Reach {
+  proved require copies.keeps_to_links(evidence)
+  claim is_labelled_protected(result, evidence)
+
+  var certain = Reach.before(copies.graph, copies.first_passage)
+  for index, passage in evidence.passages {
+    invariant is_labelled_protected(certain, evidence)
+    invariant every node in copies.first_passage..copies.graph.node_count {
+      is_marked(certain.is_reached, node)
+    }
+
+    if passage.verdict is :protected(_) {
+      spec linked = linked_nodes(passage, evidence, copies)
+      proof no_edge_leaves(passage, evidence, copies, certain.is_reached)
+      prove passage.words.is_all_marked(linked)
+      certain.spread_from(copies.graph, passage.words, index)
+    }
+  }
+
+  certain
+}
+
+// Marks the words that came from the passage, and the nodes that links take them through.
+spec fn linked_nodes(passage: Passage, evidence: Evidence, copies: CopyGraph) -> [Bool] {
+  range_list(0, copies.graph.node_count).map(node => is_linked(node, passage, evidence, copies))
+}
+
+spec fn is_linked(node: Int, passage: Passage, evidence: Evidence, copies: CopyGraph) -> Bool {
+  word_count = evidence.corpus.keys.size
+  if node < word_count { return evidence.comes_from(node, passage) }
+  any word in 0..word_count {
+    evidence.comes_from(word, passage) and copies.graph.has_edge(word, u32.wrap(node))
+  }
+}
+
+proof fn no_edge_leaves(passage: Passage, evidence: Evidence, copies: CopyGraph, taken: [Bool]) {
+  require copies.keeps_to_links(evidence)
+  require every node in copies.first_passage..copies.graph.node_count { is_marked(taken, node) }
+  claim is_closed_apart_from(linked_nodes(passage, evidence, copies), copies.graph, taken)
+
+  prove every from in 0..evidence.corpus.keys.size {
+    every to in 0..evidence.corpus.keys.size {
+      if evidence.comes_from(from, passage) and is_copied(from, to, evidence.quotations) {
+        evidence.comes_from(to, passage)
+      }
+    }
+  }
+}
