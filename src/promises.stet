@@ -3,14 +3,18 @@
 // They speak of copies through marks, one for each word. Marks that trace a passage, and that every
 // link carries on, have all that any chain of links makes of that passage or of its copies.
 import ./corpus { Corpus, Document }
+import ./covering { is_untouched }
 import ./evidence { Evidence }
-import ./proposals { Concern, Proposal, keeps_back }
+import ./proposals { Basis, Concern, Proposal, keeps_back }
 import ./words { is_marked, split }
 
 pub spec fn keep_promises(proposals: [Proposal], evidence: Evidence) -> Bool {
   keep_copies_back(proposals, evidence)
     and flag_disclosures(proposals, evidence)
-    and every proposal in proposals { name_outsiders(proposal.concerns, evidence.corpus) }
+    and every index, proposal in proposals {
+      name_outsiders(proposal.concerns, evidence.corpus)
+        and is_grounded(proposal, evidence.corpus.documents[index], evidence)
+    }
 }
 
 // Every word of a passage and of its copies, with a link or without, is covered, or else its
@@ -70,5 +74,51 @@ pub spec fn name_outsiders(concerns: [Concern], corpus: Corpus) -> Bool {
           and document.header.audience.are_outsiders(waiver.outsiders)
       }
     }
+  }
+}
+
+// Each word that's redacted, and each word of a withheld body that isn't boilerplate, has one of
+// the proposal's grounds. Each of those grounds is some word's.
+pub spec fn is_grounded(proposal: Proposal, document: Document, evidence: Evidence) -> Bool {
+  is_title_fair = every at, word in split(document.title) {
+    is_untouched(word, proposal.in_title)
+      or has_basis(document.title_words.start + at, proposal.grounds, evidence)
+  }
+
+  is_body_fair = every at, word in document.split_body() {
+    is_untouched(word, proposal.in_body)
+      or has_basis(document.body_words.start + at, proposal.grounds, evidence)
+  }
+
+  is_all_protected = every word in document.body_words.start..document.body_words.end {
+    evidence.wording.get(word) == :boilerplate or has_basis(word, proposal.grounds, evidence)
+  }
+
+  are_all_used(proposal.grounds, document, evidence) and match proposal.action {
+    :produce => proposal.grounds.is_empty() and is_title_fair and is_body_fair
+    :redact => not proposal.grounds.is_empty() and is_title_fair and is_body_fair
+    :withhold => not proposal.grounds.is_empty() and is_all_protected
+    :review => true
+  }
+}
+
+pub spec fn has_basis(word: Int, grounds: [Basis], evidence: Evidence) -> Bool {
+  any basis in grounds { is_basis_of(basis, word, evidence) }
+}
+
+pub spec fn are_all_used(grounds: [Basis], document: Document, evidence: Evidence) -> Bool {
+  every basis in grounds {
+    any word in document.title_words.start..document.body_words.end {
+      is_basis_of(basis, word, evidence)
+    }
+  }
+}
+
+// Whether the word came from a passage that has this ground, in the document that the basis names.
+pub spec fn is_basis_of(basis: Basis, word: Int, evidence: Evidence) -> Bool {
+  any passage in evidence.passages {
+    passage.verdict == :protected(basis.ground)
+      and evidence.corpus.documents[passage.document].header.id == basis.source
+      and evidence.comes_from(word, passage)
   }
 }

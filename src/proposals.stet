@@ -50,17 +50,20 @@ pub Proposal is Json
 
 fn Findings.has(self, mark: Mark) -> Bool { @title.has(mark) or @body.has(mark) }
 
-fn Findings.action(self) -> Action {
-  spec marks = @title + @body
+pub spec fn Findings.call_for(self, action: Action) -> Bool {
+  marks = @title + @body
+  (action == :review) == (marks.has(:suspect) or not @concerns.is_empty()) and match action {
+    :produce => every mark in marks { not mark.is_sensitive() }
 
-  claim (result == :review) == (marks.has(:suspect) or not @concerns.is_empty())
-  claim if result == :produce {
-    every mark in marks { not mark.is_sensitive() }
+    // Nothing is kept back without protected text, and no ordinary word of a body is withheld.
+    :redact => marks.has(:protected)
+    :withhold => marks.has(:protected) and not @body.has(:ordinary)
+    :review => true
   }
+}
 
-  // Nothing is kept back without protected text, and no ordinary word of a body is withheld.
-  claim if result is :redact | :withhold { marks.has(:protected) }
-  claim if result == :withhold { not @body.has(:ordinary) }
+fn Findings.action(self) -> Action {
+  claim @call_for(result)
 
   if @has(:suspect) or not @concerns.is_empty() { return :review }
   if not @has(:protected) { return :produce }
@@ -75,7 +78,7 @@ pub spec fn keeps_back(action: Action, word: Span, spans: [Span]) -> Bool {
 pub fn propose(document: Document, findings: Findings) -> Proposal {
   claim result.id == document.header.id
   claim result.grounds == findings.grounds and result.concerns == findings.concerns
-  claim result.concerns.is_empty() or result.action == :review
+  claim findings.call_for(result.action)
 
   // Every sensitive word is covered, or else its document is withheld or sent for review.
   claim every at, word in split(document.title) {

@@ -2,8 +2,8 @@
 import ./case_file { CaseFile }
 import ./corpus { Document, leave_nothing_out }
 import ./evidence { Evidence }
-import ./promises { flags_marked, keep_promises, keeps_back_marked, name_outsiders }
-import ./proposals { Action, Proposal, propose }
+import ./promises { flags_marked, is_grounded, keep_promises, keeps_back_marked, name_outsiders }
+import ./proposals { Action, Proposal }
 import ./tracing { Trace }
 
 pub data Screened { document: Document, proposal: Proposal }
@@ -54,15 +54,16 @@ fn propose_all(evidence: Evidence) -> List<Proposal> {
 
   trace = Trace.of(evidence)
   var proposals = List<Proposal>()
-  for index, document in evidence.corpus.documents {
+  for index in 0..evidence.corpus.documents.size {
     invariant proposals.size == index
     invariant every done, proposal in proposals {
       keeps_back_marked(proposal, evidence.corpus.documents[done], trace.possible.is_reached)
         and flags_marked(proposal, evidence.corpus.documents[done], trace.exposed.is_reached)
         and name_outsiders(proposal.concerns, evidence.corpus)
+        and is_grounded(proposal, evidence.corpus.documents[done], evidence)
     }
 
-    proposals.push(propose(document, trace.findings(index)))
+    proposals.push(trace.proposal(index))
   }
 
   proposals

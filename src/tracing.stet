@@ -5,8 +5,13 @@ import ./covering { Mark }
 import ./disclosures { are_outside }
 import ./evidence { Evidence }
 import ./passages { Passage }
-import ./promises { has_waiver, name_outsiders }
-import ./proposals { Basis, Concern, Disclosure, Doubtful, Findings, PossibleCopy }
+import ./promises {
+  are_all_used, flags_marked, has_basis, has_waiver, is_basis_of, is_grounded, keeps_back_marked,
+  name_outsiders,
+}
+import ./proposals {
+  Basis, Concern, Disclosure, Doubtful, Findings, PossibleCopy, Proposal, propose,
+}
 import ./reach { Reach, is_closed }
 import ./words { Span, is_marked }
 
@@ -61,14 +66,28 @@ fn reach_from(copies: CopyGraph, is_chosen: [Bool]) -> Reach {
   reach
 }
 
-pub fn Trace.findings(self, index: Size) -> Findings {
-  claim @has_marked(@evidence.corpus.documents[index].title_words, result.title)
-  claim @has_marked(@evidence.corpus.documents[index].body_words, result.body)
+pub fn Trace.proposal(self, index: Size) -> Proposal {
+  spec document = @evidence.corpus.documents[index]
+
+  claim result.id == document.header.id
+  claim keeps_back_marked(result, document, @possible.is_reached)
+  claim flags_marked(result, document, @exposed.is_reached)
+  claim name_outsiders(result.concerns, @evidence.corpus)
+  claim is_grounded(result, document, @evidence)
+
+  propose(@evidence.corpus.documents[index], @findings(index))
+}
+
+fn Trace.findings(self, index: Size) -> Findings {
+  claim @has_marked(@evidence.corpus.documents[index].title_words, result.title, result.grounds)
+  claim @has_marked(@evidence.corpus.documents[index].body_words, result.body, result.grounds)
   claim if @evidence.corpus.documents[index].has_marked(@exposed.is_reached) {
     has_waiver(result.concerns)
   }
 
   claim name_outsiders(result.concerns, @evidence.corpus)
+  claim are_all_used(result.grounds, @evidence.corpus.documents[index], @evidence)
+  claim result.grounds.is_empty() or result.title.has(:protected) or result.body.has(:protected)
 
   document = @evidence.corpus.documents[index]
   Findings {
@@ -79,9 +98,13 @@ pub fn Trace.findings(self, index: Size) -> Findings {
   }
 }
 
-pub spec fn Trace.has_marked(self, words: Span, marks: [Mark]) -> Bool {
-  every at, mark in marks {
-    if is_marked(@possible.is_reached, words.start + at) { mark.is_sensitive() }
+// Whether each word that may be a copy is sensitive, and each other mark has its reason.
+spec fn Trace.has_marked(self, words: Span, marks: [Mark], grounds: [Basis]) -> Bool {
+  marks.size == words.size() and every at, mark in marks {
+    word = words.start + at
+    (not is_marked(@possible.is_reached, word) or mark.is_sensitive())
+      and (mark != :protected or has_basis(word, grounds, @evidence))
+      and (mark != :boilerplate or @evidence.wording.get(word) == :boilerplate)
   }
 }
 
@@ -96,14 +119,24 @@ fn Trace.mark(self, word: Size) -> Mark {
 }
 
 fn Trace.grounds(self, words: Span) -> List<Basis> {
-  var grounds = Set<Basis>()
-  for label in @certain.labels_in(words, _ => true) {
-    passage = @evidence.passages[label]
-    :protected(ground) = passage.verdict else panic("only protected passages are certain")
-    grounds.add(Basis { ground, source: @id_of(passage.document) })
+  proved require words.end <= @evidence.corpus.keys.size
+  claim every word in words.start..words.end {
+    if is_marked(@certain.is_reached, word) { has_basis(word, result, @evidence) }
   }
 
-  grounds.keys()
+  claim every basis in result {
+    any word in words.start..words.end {
+      is_marked(@certain.is_reached, word) and is_basis_of(basis, word, @evidence)
+    }
+  }
+
+  Set.of(@certain.labels_in(words, _ => true).map(label => @basis(label))).keys()
+}
+
+fn Trace.basis(self, label: Size) -> Basis {
+  passage = @evidence.passages[label]
+  :protected(ground) = passage.verdict else panic("only protected passages are certain")
+  Basis { ground, source: @id_of(passage.document) }
 }
 
 fn Trace.concerns(self, index: Size) -> List<Concern> {
