@@ -1,9 +1,10 @@
 // The log of grounds, which goes to the other side. It's written from entries that hold no text.
 import csv
+import ./case_file { CaseFile }
 import ./headers { Header }
 import ./proposals { Action, Basis }
 import ./roles { Participant }
-import ./screening { Screened, Screening }
+import ./screening { Screened, Screening, is_borne_out, screen }
 
 pub data Entry { header: Header, is_redacted: Bool, grounds: List<Basis> }
 
@@ -34,30 +35,39 @@ pub fn entries(screening: Screening) -> List<Entry> {
     }
   }
 
+  // The other side is given a ground for each, and every ground is borne out.
+  claim every entry in result {
+    not entry.grounds.is_empty()
+      and every basis in entry.grounds { is_borne_out(basis, screening.documents) }
+  }
+
   screening.documents.filter(each => is_logged(each.proposal.action)).map(each => entry_for(each))
 }
 
-pub fn to_csv(log: [Entry]) -> Text {
+pub fn to_csv(log: [Entry]) -> Text { write_rows(log.map(entry => row_for(entry))) }
+
+fn write_rows(rows: [List<Text>]) -> Text {
   var writer = csv.Writer.for_people(',')
   writer.write_row([
     "document", "attached to", "date", "from", "to", "cc", "bcc", "treatment", "grounds",
   ])
-  for entry in log {
-    audience = entry.header.audience
-    writer.write_row([
-      entry.header.id,
-      entry.header.attached_to else "",
-      "{entry.header.date}",
-      describe_people([audience.from]),
-      describe_people(audience.to),
-      describe_people(audience.cc),
-      describe_people(audience.bcc),
-      if entry.is_redacted { "redacted" } else { "withheld" },
-      entry.grounds.map(basis => describe_basis(basis, entry.header.id)).join("; "),
-    ])
-  }
-
+  for row in rows { writer.write_row(row) }
   writer.take_text()
+}
+
+fn row_for(entry: Entry) -> List<Text> {
+  audience = entry.header.audience
+  [
+    entry.header.id,
+    entry.header.attached_to else "",
+    "{entry.header.date}",
+    describe_people([audience.from]),
+    describe_people(audience.to),
+    describe_people(audience.cc),
+    describe_people(audience.bcc),
+    if entry.is_redacted { "redacted" } else { "withheld" },
+    entry.grounds.map(basis => describe_basis(basis, entry.header.id)).join("; "),
+  ]
 }
 
 fn describe_people(people: [Participant]) -> Text {
@@ -71,4 +81,58 @@ fn describe_basis(basis: Basis, document: Str) -> Text {
   }
 
   if basis.source == document { ground } else { "{ground} quoted from {basis.source}" }
+}
+
+// The log has no document's text, which takes two steps to show. First, the CSV depends on nothing
+// but the fields that are listed here, whatever else an entry may come to hold.
+pub proof fn only_particulars_are_written(log: [Entry], other: [Entry]) {
+  require log.size == other.size,
+    every at in 0..log.size { have_same_particulars(log[at], other[at]) }
+  claim to_csv(log) == to_csv(other)
+
+  prove every at in 0..log.size {
+    if row_for(log[at]) returns row and row_for(other[at]) returns other_row { row == other_row }
+  }
+}
+
+spec fn have_same_particulars(entry: Entry, other: Entry) -> Bool {
+  entry.header.id == other.header.id
+    and entry.header.attached_to == other.header.attached_to
+    and entry.header.date == other.header.date
+    and are_named_alike([entry.header.audience.from], [other.header.audience.from])
+    and are_named_alike(entry.header.audience.to, other.header.audience.to)
+    and are_named_alike(entry.header.audience.cc, other.header.audience.cc)
+    and are_named_alike(entry.header.audience.bcc, other.header.audience.bcc)
+    and entry.is_redacted == other.is_redacted
+    and entry.grounds.size == other.grounds.size
+    and every at, basis in entry.grounds {
+      basis.ground == other.grounds[at].ground and basis.source == other.grounds[at].source
+    }
+}
+
+spec fn are_named_alike(people: [Participant], others: [Participant]) -> Bool {
+  people.size == others.size and every at, person in people {
+    person.name == others[at].name and person.standing == others[at].standing
+  }
+}
+
+// Second, each text among those fields is what the case file gives as a document's id or a person's
+// name.
+pub proof fn particulars_are_ids_and_names(file: CaseFile) {
+  claim if screen(file) returns screening {
+    every entry in entries(screening) {
+      is_id(entry.header.id, file)
+        and (every basis in entry.grounds { is_id(basis.source, file) })
+        and any message in file.messages {
+          entry.header.describes(message, file)
+            and (entry.header.attached_to is none or entry.header.attached_to == message.id)
+        }
+    }
+  }
+}
+
+spec fn is_id(id: Text, file: CaseFile) -> Bool {
+  any message in file.messages {
+    message.id == id or any attachment in message.attachments { attachment.id == id }
+  }
 }

@@ -2,8 +2,11 @@
 import ./case_file { CaseFile }
 import ./corpus { Document, leave_nothing_out }
 import ./evidence { Evidence }
-import ./promises { flags_marked, is_grounded, keep_promises, keeps_back_marked, name_outsiders }
-import ./proposals { Action, Proposal }
+import ./promises {
+  are_all_used, flags_marked, is_grounded, keep_promises, keeps_back_marked, name_outsiders,
+}
+import ./proposals { Action, Basis, Proposal }
+import ./tagging { has_ground }
 import ./tracing { Trace }
 
 pub data Screened { document: Document, proposal: Proposal }
@@ -15,6 +18,21 @@ pub type Screening { pub readonly documents: List<Screened> }
       @documents[earlier].document.header.id != @documents[later].document.header.id
     }
   }
+
+  claim every each in @documents {
+    (each.proposal.action is :produce | :review or not each.proposal.grounds.is_empty())
+      and every basis in each.proposal.grounds { is_borne_out(basis, @documents) }
+  }
+
+// Whether the basis names a document that passed in confidence to or from counsel, and that a
+// reviewer tagged with its ground.
+pub spec fn is_borne_out(basis: Basis, documents: [Screened]) -> Bool {
+  any source in documents {
+    source.document.header.id == basis.source
+      and source.document.header.audience.is_confidential()
+      and any tag in source.document.tags { tag.purpose == basis.ground.purpose() }
+  }
+}
 
 // Fails with a Problem if the file has a mistake in it.
 pub fn screen(file: CaseFile) -> Screening {
@@ -38,12 +56,41 @@ pub fn screen(file: CaseFile) -> Screening {
 
   evidence = Evidence.of(file)
   proposals = propose_all(evidence)
+  spec all = proposals
   var documents = List<Screened>()
   for index, proposal in take proposals {
+    invariant documents.size == index and every at, each in documents {
+      identical(each.document, evidence.corpus.documents[at]) and identical(each.proposal, all[at])
+    }
+
     documents.push(Screened { document: evidence.corpus.documents[index], proposal })
   }
 
+  prove every each in documents {
+    every basis in each.proposal.grounds { is_borne_out(basis, documents) }
+  } by {
+    grounds_are_borne_out(each.proposal.grounds, each.document, evidence, documents)
+  }
+
   Screening { documents }
+}
+
+proof fn grounds_are_borne_out(
+  grounds: [Basis],
+  document: Document,
+  evidence: Evidence,
+  documents: [Screened],
+) {
+  require are_all_used(grounds, document, evidence),
+    documents.size == evidence.corpus.documents.size
+  require every at, each in documents { identical(each.document, evidence.corpus.documents[at]) }
+  claim every basis in grounds { is_borne_out(basis, documents) }
+
+  prove every passage in evidence.passages {
+    if passage.verdict is :protected(ground) {
+      has_ground(evidence.corpus, documents[passage.document].document, passage.words.start, ground)
+    }
+  }
 }
 
 fn propose_all(evidence: Evidence) -> List<Proposal> {
