@@ -1,5 +1,5 @@
 // Turns marks on words into the bytes to cover, and covers them.
-import ./words { Span, are_in_order }
+import ./words { Span, are_in_order, is_marked }
 
 pub type Mark =
   | ordinary
@@ -103,7 +103,7 @@ pub fn cover(text: Str, spans: [Span]) -> Text {
 }
 
 // The text as far as `end`, with a notice in place of each span.
-spec fn shown_up_to(text: [u8], spans: [Span], end: Int) -> [u8] {
+pub spec fn shown_up_to(text: [u8], spans: [Span], end: Int) -> [u8] {
   last = spans.last() else return bytes_between(text, 0, end)
   shown_up_to(text, spans[..spans.size - 1], last.start)
     + redaction_notice.bytes
@@ -118,6 +118,50 @@ spec fn bytes_between(text: [u8], start: Int, end: Int) -> [u8] {
 pub spec fn differ_only_in(text: [u8], other: [u8], spans: [Span]) -> Bool {
   text.size == other.size and every at in 0..text.size {
     text[at] == other[at] or any span in spans { span.start <= at < span.end }
+  }
+}
+
+// Whether `shown` says nothing of the text's marked words: with any other bytes in their places, it
+// would have come out just the same. `first` is the position of the first word's mark.
+pub spec fn hides_marked(
+  shown: [u8],
+  text: [u8],
+  words: [Span],
+  first: Int,
+  marks: [Bool],
+) -> Bool {
+  any spans: [Span] {
+    every other: [u8] {
+      is_alike = text.size == other.size and every byte in 0..text.size {
+        text[byte] == other[byte]
+          or any at, word in words { word.has(byte) and is_marked(marks, first + at) }
+      }
+
+      if is_alike { shown == shown_up_to(other, spans, other.size) }
+    }
+  }
+}
+
+pub proof fn covered_words_are_gone(
+  text: [u8],
+  spans: [Span],
+  words: [Span],
+  first: Int,
+  marks: [Bool],
+) {
+  require are_in_order(spans, text.size), spans.size <= 1 << 48
+  require every at, word in words {
+    if is_marked(marks, first + at) { is_covered(word, spans) }
+  }
+
+  claim hides_marked(shown_up_to(text, spans, text.size), text, words, first, marks)
+
+  prove every other: [u8] {
+    if differ_only_in(text, other, spans) {
+      shown_up_to(text, spans, text.size) == shown_up_to(other, spans, text.size)
+    }
+  } by {
+    shown_alike(text, other, spans, text.size)
   }
 }
 

@@ -64,6 +64,10 @@ pub spec fn Evidence.has_copies(self, words: Span, marks: [Bool]) -> Bool {
   }
 }
 
+pub spec fn Evidence.traces_all(self, marks: [Bool]) -> Bool {
+  @carries(marks) and every passage in @passages { @traces(passage, marks) }
+}
+
 // Whether `exposed` has each passage that outsiders have had any of, with all its copies. Each of
 // the other passages is `inside` with all its copies, where no outsider has had a word.
 pub spec fn Evidence.has_every_leak(self, exposed: [Bool]) -> Bool {

@@ -21,11 +21,9 @@ pub spec fn keep_promises(proposals: [Proposal], evidence: Evidence) -> Bool {
 // document is withheld or sent for review.
 spec fn keep_copies_back(proposals: [Proposal], evidence: Evidence) -> Bool {
   proposals.size == evidence.corpus.documents.size and any marks: [Bool] {
-    evidence.carries(marks)
-      and (every passage in evidence.passages { evidence.traces(passage, marks) })
-      and every index, proposal in proposals {
-        keeps_back_marked(proposal, evidence.corpus.documents[index], marks)
-      }
+    evidence.traces_all(marks) and every index, proposal in proposals {
+      keeps_back_marked(proposal, evidence.corpus.documents[index], marks)
+    }
   }
 }
 
