@@ -24,9 +24,6 @@ pub fn find_certain(evidence: Evidence, copies: CopyGraph) -> Reach {
   var certain = Reach.before(copies.graph, copies.first_passage)
   for index, passage in evidence.passages {
     invariant is_labelled_protected(certain, evidence)
-    invariant every node in copies.first_passage..copies.graph.node_count {
-      is_marked(certain.is_reached, node)
-    }
 
     if passage.verdict is :protected(_) {
       spec linked = linked_nodes(passage, evidence, copies)

@@ -87,6 +87,12 @@ pub type Corpus {
       and document.body_words.start < document.body_words.end <= @keys.size
   }
 
+  claim every later, document in @documents {
+    every earlier in 0..later {
+      @documents[earlier].body_words.end <= document.title_words.start
+    }
+  }
+
 // The documents stay in the file's order, with each message followed by its attachments.
 pub fn Corpus.of(file: CaseFile) -> Corpus {
   claim if succeeds {

@@ -11,6 +11,11 @@ pub spec fn is_telltale(run: Span, words: Span, keys: [WordKey], rules: Rules) -
     and not keys[words.start..words.end].has(no_word)
 }
 
+// Whether a piece of this size is sought whole.
+pub spec fn is_short_piece(words: Span, rules: Rules) -> Bool {
+  rules.shortest_copy_words <= words.size() < rules.copy_words
+}
+
 // Returns the runs of a passage's words that count as a copy of it, wherever else they're found.
 pub fn telltale_phrases(passage: [WordKey], rules: Rules) -> List<[WordKey]> {
   if passage.size < rules.shortest_copy_words or passage.has(no_word) { return [] }
@@ -55,26 +60,23 @@ pub spec fn PhraseBook.number_at(self, text: [WordKey], place: Span) -> Size? {
   if place.end <= text.size { @numbers.get(text[place.start..place.end]) } else { none }
 }
 
-// Returns every phrase in a part of the text, even where they overlap.
-pub fn PhraseBook.matches(self, text: [WordKey], part: Span) -> List<Match> {
-  claim every each in result {
+pub spec fn PhraseBook.are_matches(self, found: [Match], text: [WordKey], part: Span) -> Bool {
+  (every each in found {
     each.place.is_inside(part) and @number_at(text, each.place) == each.number
-  }
-
-  claim every place: Span {
-    if place.is_inside(part) and @number_at(text, place) is not none {
-      any each in result { each.place == place }
-    }
-  }
-
-  var found = List<Match>()
-  for start in part.start..part.end {
-    invariant every place: Span {
-      if place.start < start and place.is_inside(part) and @number_at(text, place) is not none {
+  })
+    and every place: Span {
+      if place.is_inside(part) and @number_at(text, place) is not none {
         any each in found { each.place == place }
       }
     }
+}
 
+// Returns every phrase in a part of the text, even where they overlap.
+pub fn PhraseBook.matches(self, text: [WordKey], part: Span) -> List<Match> {
+  claim @are_matches(result, text, part)
+
+  var found = List<Match>()
+  for start in part.start..part.end {
     sizes = @sizes_by_first_word.get(text[start]) else continue
     for done, size in sizes {
       invariant every place: Span {

@@ -5,18 +5,20 @@
 // by chance. They're a scrap, which is followed along links and isn't sought.
 //
 // Passages and rewordings are called origins here, and are known by their nodes in the graph.
+part proofs/pieces
+
 import ./case_file { Rules }
 import ./corpus { Corpus }
 import ./lineage { Lineage, Stretch }
-import ./phrases { Match, PhraseBook, is_telltale, telltale_phrases }
+import ./phrases { Match, PhraseBook, is_short_piece, is_telltale, telltale_phrases }
 import ./quotations { Quotation }
-import ./words { Span, WordKey, merged, overlapping }
+import ./words { Span, WordKey, are_runs_of, is_in_any, is_marked, merged, overlapping }
 
 const most_scrap_words = 3
 
 pub type Search {
-  corpus: read Corpus,
-  rules: read Rules,
+  pub readonly corpus: read Corpus,
+  pub readonly rules: read Rules,
   quoted_documents: Set<Size>,  // the sources of exact links
   pub readonly book: PhraseBook = PhraseBook.new(),
   pub readonly origins_by_phrase: List<List<Size>> = [],  // each in order
@@ -51,6 +53,51 @@ pub spec fn Search.seeks_runs_of(self, stretch: Stretch, keys: [WordKey], rules:
   }
 }
 
+// Whether one of the origin's phrases is at this place in the text.
+pub spec fn Search.finds(self, origin: Size, text: [WordKey], place: Span) -> Bool {
+  place.end <= text.size and @seeks(origin, text[place.start..place.end])
+}
+
+pub spec fn Search.finds_word(self, origin: Size, word: Int) -> Bool {
+  any document in @corpus.documents {
+    any place: Span {
+      place.has(word) and document.holds(place) and @finds(origin, @corpus.keys, place)
+    }
+  }
+}
+
+// Whether each of the words is in a phrase of the origin's that lies inside `bounds`.
+pub spec fn Search.covers(self, origin: Size, text: [WordKey], words: Span, bounds: Span) -> Bool {
+  every word in words.start..words.end { @covers_word(origin, text, word, bounds) }
+}
+
+pub spec fn Search.covers_word(
+  self,
+  origin: Size,
+  text: [WordKey],
+  word: Int,
+  bounds: Span,
+) -> Bool {
+  any place: Span {
+    place.has(word) and place.is_inside(bounds) and @finds(origin, text, place)
+  }
+}
+
+pub spec fn Search.finds_all_quoted(self, quotation: Quotation) -> Bool {
+  every original in quotation.originals { @finds_alone(original) }
+}
+
+// Whether a short stretch that's all found where it stands would be found by itself too.
+pub spec fn Search.finds_alone(self, words: Span) -> Bool {
+  if is_short_piece(words, @rules) {
+    every origin: Size {
+      if every word in words.start..words.end { @finds_word(origin, word) } {
+        @covers(origin, @corpus.keys, words, words)
+      }
+    }
+  }
+}
+
 // The words of `sought` are looked for everywhere. Those of `unsought` only are if a link quotes
 // them. The links to a document have to come before those from it, which have to be together.
 pub fn Search.of(
@@ -60,7 +107,12 @@ pub fn Search.of(
   quotations: [Quotation],
   take rules: read Rules,
 ) -> Search {
+  proved require every quotation in quotations { quotation.is_sound(corpus) }
+  claim identical(result.corpus, corpus) and identical(result.rules, rules)
   claim every stretch in sought { result.seeks_runs_of(stretch, corpus.keys, rules) }
+  claim every quotation in quotations {
+    if quotation.is_exact { result.finds_all_quoted(quotation) }
+  }
 
   exact = quotations.filter(quotation => quotation.is_exact)
   var search = Search { corpus, rules, quoted_documents: Set.of(exact.map(each => each.source)) }
@@ -92,12 +144,23 @@ fn Search.seek_runs(edit self, stretch: Stretch) {
 }
 
 fn Search.go_down(self, exact: [Quotation], edit lineage: Lineage) -> Pass {
+  proved require every quotation in exact { quotation.is_sound(@corpus) }
+  claim if result.new_pieces.is_empty() {
+    every quotation in exact { @finds_all_quoted(quotation) }
+  }
+
   var pass = Pass { followed: @followed }
-  for links in exact.chunks_by(quotation => quotation.source) {
-    for quotation in links { @go_along(quotation, edit lineage, edit pass) }
+  for at, quotation in exact {
+    invariant if pass.new_pieces.is_empty() {
+      @are_settled(pass.settled) and every done in 0..at { @finds_all_quoted(exact[done]) }
+    }
+
+    @go_along(quotation, edit lineage, edit pass)
 
     // A link may carry a scrap of every passage, so they're only kept while they're needed.
-    _ = pass.followed.swap_remove(links[0].source)
+    if exact.get(at + 1)?.source != quotation.source {
+      _ = pass.followed.swap_remove(quotation.source)
+    }
   }
 
   pass
@@ -123,16 +186,6 @@ fn Search.seek(edit self, origin: Size, phrase: [WordKey]) {
   if origins.get(at) != origin { origins.insert(at, origin) }
 }
 
-// Calls `found` with each origin of a phrase, or with just those that are `among` the ones given.
-fn Search.each_origin(self, number: Size, among: [Size]?, found: fn(Size)) {
-  origins = @origins_by_phrase[number]
-  for origin in among else origins {
-    if among is none or origins.get(origins.partition_point(each => each < origin)) == origin {
-      found(origin)
-    }
-  }
-}
-
 fn Search.follow(edit self, take stretch: Stretch) {
   @followed.get_or_insert(@corpus.document_at(stretch.words.start), []).push(stretch)
 }
@@ -152,45 +205,43 @@ type Pass {
 data Setting { context: List<WordKey>, quoted: Span, is_passed_on: Bool }
 
 fn Search.go_along(self, quotation: Quotation, edit lineage: Lineage, edit pass: Pass) {
+  proved require quotation.is_sound(@corpus)
+  claim if pass.new_pieces.is_empty() {
+    (old pass.new_pieces).is_empty()
+      and if @are_settled(old pass.settled) {
+        @are_settled(pass.settled) and @finds_all_quoted(quotation)
+      }
+  }
+
   is_passed_on = @quoted_documents.has(quotation.target)
   var carried = Set<(Size, Span)>()
   for at, followed in followed_in_originals(quotation, pass.followed) {
+    invariant if pass.new_pieces.is_empty() {
+      (old pass.new_pieces).is_empty()
+        and if @are_settled(old pass.settled) {
+          @are_settled(pass.settled)
+            and every done, original in quotation.originals { done >= at or @finds_alone(original) }
+        }
+    }
+
     original = quotation.originals[at]
     context = @context_of(quotation.source, original)
+    proof context_is_enough(self, quotation.source, original, context)
 
     // A link that cuts no phrase in two only quotes copies that would be found whole.
     if followed.is_empty() and context == original { continue }
     quoted = original.counted_from(context.start)
     setting = Setting { context: @corpus.keys_in(context), quoted, is_passed_on }
+    proof setting_is_enough(self, original, context, setting)
     var among: List<Size>? = none
     if followed.is_empty() and pass.settled.get(setting) is some(places) {
       if places.is_empty() { continue }
       among = lineage.origins_in(places.map(place => place.shifted(original.start)))
     }
 
-    var scraps = Set<Span>()
-    for piece in @pieces_in(original, context, followed, among) {
-      words = @corpus.keys_in(piece.words)
-      place = piece.words.counted_from(original.start)
-
-      // Like a piece, a scrap only counts as a copy from the pass after it's met. Sooner than that,
-      // it could join a piece that it's put beside, which would then never be sought by itself.
-      is_known_scrap = @scraps.get(words) is some(origins) and origins.has(piece.origin)
-      if is_passed_on and (is_known_scrap or not piece.is_to_be_sought) {
-        carried.add((piece.origin, place))
-      }
-
-      if not piece.is_to_be_sought { continue }
-      if piece.is_scrap_of(original, edit lineage) {
-        scraps.add(place)
-        if not is_known_scrap {
-          pass.new_scraps.get_or_insert(words, Set()).add(piece.origin)
-        }
-      } else {
-        pass.new_pieces.get_or_insert(words, Set()).add(piece.origin)
-      }
-    }
-
+    pieces = @pieces_in(original, context, followed, among)
+    if is_passed_on { @carry(pieces, original, edit carried) }
+    scraps = @sort_out(pieces, original, edit lineage, edit pass)
     if followed.is_empty() and carried.is_empty() and among is none {
       pass.settled[setting] = scraps
     }
@@ -204,8 +255,57 @@ fn Search.go_along(self, quotation: Quotation, edit lineage: Lineage, edit pass:
   }
 }
 
+// Adds the places in the quoted words of the pieces that no phrase will find.
+fn Search.carry(self, pieces: [Piece], quoted: Span, edit carried: Set<(Size, Span)>) {
+  for piece in pieces {
+    if not piece.is_to_be_sought or @is_known_scrap(piece) {
+      carried.add((piece.origin, piece.words.counted_from(quoted.start)))
+    }
+  }
+}
+
+// Like a piece, a scrap only counts as a copy from the pass after it's met. Sooner than that, it
+// could join a piece that it's put beside, which would then never be sought by itself.
+fn Search.is_known_scrap(self, piece: Piece) -> Bool {
+  @scraps.get(@corpus.keys_in(piece.words)) is some(origins) and origins.has(piece.origin)
+}
+
+// Notes the new pieces and scraps, and returns the places of all the scraps in the quoted words.
+fn Search.sort_out(
+  self,
+  pieces: [Piece],
+  quoted: Span,
+  edit lineage: Lineage,
+  edit pass: Pass,
+) -> Set<Span> {
+  claim identical(pass.settled, old pass.settled)
+
+  // All that a link quotes is never a scrap.
+  claim if pass.new_pieces.is_empty() {
+    (old pass.new_pieces).is_empty() and not has_whole(pieces, quoted)
+  }
+
+  var scraps = Set<Span>()
+  for piece in pieces {
+    if not piece.is_to_be_sought { continue }
+    words = @corpus.keys_in(piece.words)
+    if piece.is_scrap_of(quoted, edit lineage) {
+      scraps.add(piece.words.counted_from(quoted.start))
+      if not @is_known_scrap(piece) {
+        pass.new_scraps.get_or_insert(words, Set()).add(piece.origin)
+      }
+    } else {
+      pass.new_pieces.get_or_insert(words, Set()).add(piece.origin)
+    }
+  }
+
+  scraps
+}
+
 // Returns, for each of the quotation's originals, the followed stretches that overlap it.
 fn followed_in_originals(quotation: Quotation, followed: Followed) -> List<List<Stretch>> {
+  claim result.size == quotation.originals.size
+
   var lists = List.filled(quotation.originals.size, List<Stretch>())
   for stretch in followed.get(quotation.source) else return lists {
     met = overlapping(quotation.originals, stretch.words)
@@ -217,6 +317,8 @@ fn followed_in_originals(quotation: Quotation, followed: Followed) -> List<List<
 
 // Widens quoted words to take in any phrase that overlaps them.
 fn Search.context_of(self, source: Size, quoted: Span) -> Span {
+  claim @is_context(result, source, quoted)
+
   document = @corpus.documents[source]
   is_in_title = quoted.start < document.body_words.start
   part = if is_in_title { document.title_words } else { document.body_words }
@@ -240,45 +342,147 @@ fn Search.pieces_in(
   followed: [Stretch],
   among: [Size]?,
 ) -> List<Piece> {
-  // Only an origin with words that are followed, or a phrase that's cut, can have a new piece.
-  var unfound = Map<Size, List<Span>>(), inside = List<(Size, Span)>()
-  for stretch in followed {
-    unfound.get_or_insert(stretch.origin, []).push(stretch.words.within(quoted))
-  }
+  claim among is not none or has_whole(result, quoted) or @is_settled(@corpus.keys, quoted, context)
 
-  for Match { number, place } in @book.matches(@corpus.keys, context) {
-    if place.end <= quoted.start or quoted.end <= place.start { continue }
-    if place.within(quoted) == place {
-      inside.push((number, place))
-    } else {
-      @each_origin(number, among, origin => {
-        unfound.get_or_insert(origin, []).push(place.within(quoted))
-      })
-    }
-  }
-
-  if unfound.is_empty() { return [] }
-
-  var found = Map<Size, List<Span>>()
-  for (number, place) in inside {
-    @each_origin(number, among, origin => {
-      if unfound.has(origin) { found.get_or_insert(origin, []).push(place) }
-    })
-  }
-
+  matches = @book.matches(@corpus.keys, context)
+  unfound = @unfound_in(quoted, matches, followed, among)
   var pieces = List<Piece>()
-  for origin, places in unfound {
-    whole = merged(found.get(origin) else [])
-    for words in merged(places + whole) {
-      met = overlapping(whole, words)
-      if whole[met.start..met.end] == [words] { continue }
+  found: PlacesByOrigin = if unfound.is_empty() {
+    Map()
+  } else {
+    @found_in(quoted, matches, unfound, among)
+  }
 
-      // A long piece with a phrase in it can't go out whole, and it's costly to seek.
-      is_caught = words.size() >= @rules.copy_words and met.size() > 0
-      is_to_be_sought = words.size() >= @rules.shortest_copy_words and not is_caught
-      pieces.push(Piece { origin, words, is_to_be_sought })
+  for origin, places in unfound {
+    invariant has_whole(pieces, quoted) or every done: Size {
+      if unfound.has(done) and not _rest.has(done) {
+        @has_no_whole(quoted, places_of(unfound, done), places_of(found, done))
+      }
     }
+
+    @add_pieces(origin, places, found.get(origin) else [], proof_only(quoted), edit pieces)
+  }
+
+  proof if among is none and not has_whole(pieces, quoted) {
+    nothing_is_missed(self, quoted, context, matches, unfound, found)
   }
 
   pieces
+}
+
+type PlacesByOrigin = Map<Size, List<Span>>
+
+// Only an origin with words that are followed, or a phrase that's cut, can have a new piece.
+fn Search.unfound_in(
+  self,
+  quoted: Span,
+  matches: [Match],
+  followed: [Stretch],
+  among: [Size]?,
+) -> PlacesByOrigin {
+  claim are_inside(result, quoted)
+  claim among is not none or @has_cut_phrases(result, quoted, matches)
+
+  var unfound: PlacesByOrigin = Map()
+  for stretch in followed {
+    push_place(edit unfound, stretch.origin, stretch.words.within(quoted))
+  }
+
+  for at, each in matches {
+    invariant are_inside(unfound, quoted)
+      and (among is not none or @has_cut_phrases(unfound, quoted, matches[..at]))
+
+    if each.place.end <= quoted.start or quoted.end <= each.place.start { continue }
+    place = each.place.within(quoted)
+    if place != each.place {
+      @add_place(edit unfound, Match { ..each, place }, among, _ => true)
+    }
+  }
+
+  unfound
+}
+
+// Returns the phrases that lie inside the quoted words, for just the origins in `unfound`.
+fn Search.found_in(
+  self,
+  quoted: Span,
+  matches: [Match],
+  unfound: PlacesByOrigin,
+  among: [Size]?,
+) -> PlacesByOrigin {
+  claim @has_only_whole_phrases(result, quoted, matches)
+  claim among is not none or @has_whole_phrases(result, quoted, matches, unfound)
+
+  var found: PlacesByOrigin = Map()
+  for each in matches {
+    if each.place.start < quoted.start or quoted.end < each.place.end { continue }
+    @add_place(edit found, each, among, origin => unfound.has(origin))
+  }
+
+  found
+}
+
+// Gives the place to each origin of its phrase that's wanted, and is `among` any that are given.
+fn Search.add_place(
+  self,
+  edit places: PlacesByOrigin,
+  each: Match,
+  among: [Size]?,
+  is_wanted: fn(Size) -> Bool,
+) {
+  claim @adds_only(each, places, old places)
+  claim every origin: Size {
+    if among is none and @is_origin_of(origin, each) and is_wanted(origin) {
+      places_of(places, origin).has(each.place)
+    }
+  }
+
+  origins = @origins_by_phrase[each.number]
+  for at, origin in among else origins {
+    invariant among is not none or every done in origins[..at] {
+      if is_wanted(done) { places_of(places, done).has(each.place) }
+    }
+
+    is_its =
+      among is none or origins.get(origins.partition_point(other => other < origin)) == origin
+    if is_its and is_wanted(origin) { push_place(edit places, origin, each.place) }
+  }
+}
+
+fn push_place(edit places: PlacesByOrigin, origin: Size, place: Span) {
+  claim every each: Size {
+    places_of(places, each)
+      == places_of(old places, each) + if each == origin { [place] } else { [] }
+  }
+
+  places.get_or_insert(origin, []).push(place)
+}
+
+fn Search.add_pieces(
+  self,
+  origin: Size,
+  unfound: [Span],
+  found: [Span],
+  quoted: ProofOnly<Span>,
+  edit pieces: List<Piece>,
+) {
+  claim has_whole(pieces, quoted)
+    or (not has_whole(old pieces, quoted) and @has_no_whole(quoted, unfound, found))
+
+  whole = merged(found)
+  stretches = merged(unfound + whole)
+  proof one_run_if_filled(quoted, unfound, found, whole, stretches)
+  for at, words in stretches {
+    invariant has_whole(pieces, quoted)
+      or (not has_whole(old pieces, quoted)
+        and if stretches[..at].has(quoted) and is_short_piece(quoted, @rules) { whole.has(quoted) })
+
+    met = overlapping(whole, words)
+    if whole[met.start..met.end] == [words] { continue }
+
+    // A long piece with a phrase in it can't go out whole, and it's costly to seek.
+    is_caught = words.size() >= @rules.copy_words and met.size() > 0
+    is_to_be_sought = words.size() >= @rules.shortest_copy_words and not is_caught
+    pieces.push(Piece { origin, words, is_to_be_sought })
+  }
 }

@@ -85,12 +85,6 @@ proof fn grounds_are_borne_out(
     documents.size == evidence.corpus.documents.size
   require every at, each in documents { identical(each.document, evidence.corpus.documents[at]) }
   claim every basis in grounds { is_borne_out(basis, documents) }
-
-  prove every passage in evidence.passages {
-    if passage.verdict is :protected(ground) {
-      has_ground(evidence.corpus, documents[passage.document].document, passage.words.start, ground)
-    }
-  }
 }
 
 fn propose_all(evidence: Evidence) -> List<Proposal> {

@@ -49,11 +49,6 @@ fn reach_from(copies: CopyGraph, is_chosen: [Bool]) -> Reach {
 
   var reach = Reach.new(copies.graph)
   for index in 0..is_chosen.size {
-    invariant is_closed(reach.is_reached, copies.graph)
-    invariant every done in 0..index {
-      not is_chosen[done] or is_marked(reach.is_reached, copies.first_passage + done)
-    }
-
     if is_chosen[index] {
       reach.spread(copies.graph, [copies.node_of_passage(index)], index)
     }

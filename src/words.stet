@@ -44,10 +44,33 @@ pub fn overlapping(spans: [Span], other: Span) -> Span {
   }
 }
 
+pub spec fn is_in_any(at: Int, spans: [Span]) -> Bool {
+  any span in spans { span.has(at) }
+}
+
+// Whether the runs have gaps between them, and take in just what the spans do.
+pub spec fn are_runs_of(runs: [Span], spans: [Span]) -> Bool {
+  (every span in spans {
+    any run in runs { span.is_inside(run) }
+  })
+    and every later, run in runs {
+      (every earlier in 0..later { runs[earlier].end < run.start })
+        and (every at in run.start..run.end { is_in_any(at, spans) })
+        and (any span in spans { span.start == run.start })
+        and any span in spans { span.end == run.end }
+    }
+}
+
 // Returns each unbroken run of the positions that are in any of the spans, in order.
 pub fn merged(spans: [Span]) -> List<Span> {
+  claim are_runs_of(result, spans)
+
   var runs = List<Span>()
-  for span in spans.sorted_by(each => each.start) {
+  sorted = spans.sorted_by(each => each.start)
+  for at, span in sorted {
+    invariant are_runs_of(runs, sorted[..at])
+    invariant every run in runs { at == sorted.size or run.start <= sorted[at].start }
+
     if runs.last() is some(last) and span.start <= last.end {
       runs[runs.size - 1].end = max(last.end, span.end)
     } else {

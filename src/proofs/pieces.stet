@@ -1,0 +1,248 @@
+// Why the search misses no short piece that's all of what a link quotes, despite its shortcuts.
+part of pieces
+
+// Whether the words around a short stretch make no difference to finding all of it.
+spec fn Search.is_settled(self, text: [WordKey], words: Span, context: Span) -> Bool {
+  if is_short_piece(words, @rules) {
+    every origin: Size {
+      if @covers(origin, text, words, context) { @covers(origin, text, words, words) }
+    }
+  }
+}
+
+spec fn Search.is_settled_in(self, setting: Setting) -> Bool {
+  @is_settled(setting.context, setting.quoted, Span { start: 0, end: setting.context.size })
+}
+
+spec fn Search.are_settled(self, settled: Map<Setting, Set<Span>>) -> Bool {
+  every setting, _ in settled { @is_settled_in(setting) }
+}
+
+spec fn Search.is_context(self, context: Span, source: Size, quoted: Span) -> Bool {
+  source < @corpus.documents.size
+    and if @corpus.documents[source].holds(quoted) {
+      quoted.is_inside(context) and context.end <= @corpus.keys.size and every place: Span {
+        if @corpus.documents[source].holds(place)
+            and place.meets(quoted)
+            and place.size() <= @book.longest_size {
+          place.is_inside(context)
+        }
+      }
+    }
+}
+
+proof fn context_is_enough(search: Search, source: Size, quoted: Span, context: Span) {
+  require search.is_context(context, source, quoted), search.corpus.documents[source].holds(quoted)
+  claim if search.is_settled(search.corpus.keys, quoted, context) { search.finds_alone(quoted) }
+}
+
+proof fn setting_is_enough(search: Search, quoted: Span, context: Span, setting: Setting) {
+  require quoted.is_inside(context), context.end <= search.corpus.keys.size
+  require setting.context == search.corpus.keys[context.start..context.end]
+  require setting.quoted.start == quoted.start - context.start,
+    setting.quoted.end == quoted.end - context.start
+  claim search.is_settled_in(setting) == search.is_settled(search.corpus.keys, quoted, context)
+
+  keys = search.corpus.keys
+  all = Span { start: 0, end: setting.context.size }
+  prove every origin: Size {
+    search.covers(origin, keys, quoted, context)
+        == search.covers(origin, setting.context, setting.quoted, all)
+      and search.covers(origin, keys, quoted, quoted)
+        == search.covers(origin, setting.context, setting.quoted, setting.quoted)
+  } by {
+    covers_alike(search, origin, keys, quoted, context, setting.context, setting.quoted, all)
+    covers_alike(search, origin, setting.context, setting.quoted, all, keys, quoted, context)
+    covers_alike(
+      search, origin, keys, quoted, quoted, setting.context, setting.quoted, setting.quoted,
+    )
+    covers_alike(
+      search, origin, setting.context, setting.quoted, setting.quoted, keys, quoted, quoted,
+    )
+  }
+}
+
+// The same words are found in the same way, wherever they are.
+proof fn covers_alike(
+  search: Search,
+  origin: Size,
+  text: [WordKey],
+  words: Span,
+  bounds: Span,
+  other: [WordKey],
+  other_words: Span,
+  other_bounds: Span,
+) {
+  require bounds.end <= text.size, other_bounds.end <= other.size
+  require text[bounds.start..bounds.end] == other[other_bounds.start..other_bounds.end]
+  require words.start - bounds.start == other_words.start - other_bounds.start,
+    words.size() == other_words.size()
+  claim if search.covers(origin, text, words, bounds) {
+    search.covers(origin, other, other_words, other_bounds)
+  }
+
+  shift = other_bounds.start - bounds.start
+  prove every word in other_words.start..other_words.end {
+    if search.covers_word(origin, text, word - shift, bounds) {
+      search.covers_word(origin, other, word, other_bounds)
+    }
+  } by {
+    prove every place: Span {
+      if place.has(word - shift) and place.is_inside(bounds) and search.finds(origin, text, place) {
+        search.covers_word(origin, other, word, other_bounds)
+      }
+    } by {
+      moved = Span { start: place.start + shift, end: place.end + shift }
+      prove text[place.start..place.end] == other[moved.start..moved.end]
+      prove search.finds(origin, other, moved)
+    }
+  }
+}
+
+spec fn has_whole(pieces: [Piece], quoted: Span) -> Bool {
+  any piece in pieces { piece.words == quoted and piece.is_to_be_sought }
+}
+
+spec fn places_of(places: PlacesByOrigin, origin: Size) -> [Span] { places.get(origin) else [] }
+
+spec fn are_inside(places: PlacesByOrigin, quoted: Span) -> Bool {
+  every origin: Size {
+    every place in places_of(places, origin) { place.is_inside(quoted) }
+  }
+}
+
+spec fn Search.is_origin_of(self, origin: Size, each: Match) -> Bool {
+  each.number < @origins_by_phrase.size and @origins_by_phrase[each.number].has(origin)
+}
+
+spec fn Search.adds_only(
+  self,
+  each: Match,
+  places: PlacesByOrigin,
+  before: PlacesByOrigin,
+) -> Bool {
+  every origin: Size {
+    (every place in places_of(before, origin) { places_of(places, origin).has(place) })
+      and every place in places_of(places, origin) {
+        places_of(before, origin).has(place)
+          or (place == each.place and @is_origin_of(origin, each))
+      }
+  }
+}
+
+spec fn Search.has_cut_phrases(
+  self,
+  unfound: PlacesByOrigin,
+  quoted: Span,
+  matches: [Match],
+) -> Bool {
+  every each in matches {
+    every origin: Size {
+      if @is_origin_of(origin, each)
+          and each.place.meets(quoted)
+          and not each.place.is_inside(quoted) {
+        any place in places_of(unfound, origin) {
+          place.start == max(each.place.start, quoted.start)
+            and place.end == min(each.place.end, quoted.end)
+        }
+      }
+    }
+  }
+}
+
+spec fn Search.has_whole_phrases(
+  self,
+  found: PlacesByOrigin,
+  quoted: Span,
+  matches: [Match],
+  unfound: PlacesByOrigin,
+) -> Bool {
+  every each in matches {
+    every origin: Size {
+      if @is_origin_of(origin, each) and each.place.is_inside(quoted) and unfound.has(origin) {
+        places_of(found, origin).has(each.place)
+      }
+    }
+  }
+}
+
+spec fn Search.has_only_whole_phrases(
+  self,
+  found: PlacesByOrigin,
+  quoted: Span,
+  matches: [Match],
+) -> Bool {
+  every origin: Size {
+    every place in places_of(found, origin) {
+      place.is_inside(quoted)
+        and any each in matches { each.place == place and @is_origin_of(origin, each) }
+    }
+  }
+}
+
+// Whether the places are inside the quoted words, and have all of them.
+spec fn fill(quoted: Span, unfound: [Span], found: [Span]) -> Bool {
+  (every place in unfound + found { place.is_inside(quoted) })
+    and every word in quoted.start..quoted.end {
+      is_in_any(word, unfound) or is_in_any(word, found)
+    }
+}
+
+spec fn Search.has_no_whole(self, quoted: Span, unfound: [Span], found: [Span]) -> Bool {
+  if is_short_piece(quoted, @rules) and fill(quoted, unfound, found) {
+    every word in quoted.start..quoted.end { is_in_any(word, found) }
+  }
+}
+
+proof fn one_run_if_filled(
+  quoted: Span,
+  unfound: [Span],
+  found: [Span],
+  whole: [Span],
+  runs: [Span],
+) {
+  require are_runs_of(whole, found), are_runs_of(runs, unfound + whole)
+  claim if quoted.start < quoted.end and fill(quoted, unfound, found) { runs.has(quoted) }
+
+  if quoted.start < quoted.end and fill(quoted, unfound, found) {
+    prove every word in quoted.start..quoted.end { is_in_any(word, runs) }
+
+    prove every run in runs { not is_in_any(run.end, runs) }
+  }
+}
+
+proof fn nothing_is_missed(
+  search: Search,
+  quoted: Span,
+  context: Span,
+  matches: [Match],
+  unfound: PlacesByOrigin,
+  found: PlacesByOrigin,
+) {
+  require search.book.are_matches(matches, search.corpus.keys, context)
+  require are_inside(unfound, quoted), search.has_cut_phrases(unfound, quoted, matches)
+  require search.has_whole_phrases(found, quoted, matches, unfound),
+    search.has_only_whole_phrases(found, quoted, matches)
+  require every origin: Size {
+    if unfound.has(origin) {
+      search.has_no_whole(quoted, places_of(unfound, origin), places_of(found, origin))
+    }
+  }
+
+  claim search.is_settled(search.corpus.keys, quoted, context)
+
+  keys = search.corpus.keys
+  prove every origin: Size {
+    if is_short_piece(quoted, search.rules) and search.covers(origin, keys, quoted, context) {
+      search.covers(origin, keys, quoted, quoted)
+    }
+  } by {
+    prove every word in quoted.start..quoted.end {
+      any each in matches { each.place.has(word) and search.is_origin_of(origin, each) }
+    }
+
+    if unfound.has(origin) {
+      prove fill(quoted, places_of(unfound, origin), places_of(found, origin))
+    }
+  }
+}
