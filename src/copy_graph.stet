@@ -7,6 +7,8 @@
 // - one for each reworded quotation, between all of its original words and all of its new ones
 // - one for each phrase that's sought for those last two, which leads to its words wherever they
 //   occur
+part proofs/copy_graph
+
 import graph { Graph }
 import ./case_file { Problem }
 import ./corpus { Corpus }
@@ -14,12 +16,12 @@ import ./disclosures { are_outside, first_disclosures }
 import ./evidence { Evidence }
 import ./lineage { Stretch }
 import ./passages { Passage }
-import ./phrases { PhraseBook }
-import ./pieces { Search }
+import ./phrases { PhraseBook, is_short_piece }
+import ./pieces { Search, covers_alike }
 import ./quotations { Quotation }
 import ./reach { follows, is_closed }
 import ./wording { Wording }
-import ./words { Span, WordKey, is_marked, runs_of }
+import ./words { Span, WordKey, are_among, is_marked, runs_of }
 
 pub type CopyGraph {
   pub readonly graph: Graph,
@@ -78,13 +80,6 @@ pub fn CopyGraph.of(evidence: Evidence) -> CopyGraph {
   CopyGraph { graph, first_passage, disclosures }
 }
 
-// Whether all of a passage's words are marked if its node is.
-spec fn marks_passages(marks: [Bool], passages: [Passage], first_passage: Int) -> Bool {
-  every index, passage in passages {
-    if is_marked(marks, first_passage + index) { passage.words.is_all_marked(marks) }
-  }
-}
-
 pub fn CopyGraph.node_of_passage(self, index: Size) -> Size { @first_passage + index }
 
 // Whether the edges among the nodes before the first passage's only ever lead from a word, by way
@@ -106,38 +101,6 @@ pub spec fn CopyGraph.keeps_to_links(self, evidence: Evidence) -> Bool {
 
 pub spec fn is_copied(from: Int, to: Int, quotations: [Quotation]) -> Bool {
   any quotation in quotations { quotation.copies_word(from, to) }
-}
-
-// The same, of a list of edges among `node_count` nodes.
-spec fn keep_to_links(
-  edges: [(Int, Int)],
-  word_count: Int,
-  node_count: Int,
-  quotations: [Quotation],
-) -> Bool {
-  every edge in edges {
-    edge.0 < node_count
-      and edge.1 < node_count
-      and (edge.0 < word_count) != (edge.1 < word_count)
-      and every next in edges {
-        if edge.0 < word_count and next.0 == edge.1 { is_copied(edge.0, next.1, quotations) }
-      }
-  }
-}
-
-// Whether each edge that's new has an end at the node `first`, or a later one.
-spec fn adds_only_from(first: Int, edges: [(Int, Int)], before: [(Int, Int)]) -> Bool {
-  every edge in edges { edge.0 >= first or edge.1 >= first or before.has(edge) }
-}
-
-// Whether the edge leads into or out of the quotation's own nodes, at the same word of each end.
-spec fn is_edge_of(edge: (Int, Int), quotation: Quotation, first: Int) -> Bool {
-  (any original in quotation.originals {
-    original.has(edge.0) and edge.1 - first == edge.0 - original.start
-  })
-    or any place in quotation.copies {
-      place.has(edge.1) and edge.0 - first == edge.1 - place.start
-    }
 }
 
 // `sought` and `unsought` are gathered for `Search.of`. Each method that adds edges claims what
@@ -177,12 +140,6 @@ fn Builder.lead_from(edit self, words: Span, node: Size) {
   for word in words.start..words.end { @edges.push((word, node)) }
 }
 
-spec fn is_gathered(marks: [Bool], words: Span, node: Int) -> Bool {
-  every word in words.start..words.end {
-    if is_marked(marks, word) { is_marked(marks, node) }
-  }
-}
-
 // Adds an edge from each of `count` nodes in a row to the matching one of another row.
 fn Builder.pair_up(edit self, from: Size, to: Size, count: Size) {
   claim every edge in @edges {
@@ -196,12 +153,6 @@ fn Builder.pair_up(edit self, from: Size, to: Size, count: Size) {
   }
 
   for offset in 0..count { @edges.push((from + offset, to + offset)) }
-}
-
-spec fn is_paired(marks: [Bool], from: Int, to: Int, count: Int) -> Bool {
-  every offset in 0..count {
-    if is_marked(marks, from + offset) { is_marked(marks, to + offset) }
-  }
 }
 
 fn Builder.add_exact(edit self, quotation: Quotation) {
@@ -300,6 +251,7 @@ fn Builder.add_exact_quotations(edit self, evidence: Evidence) {
 
 // Returns the first passage's node.
 fn Builder.add_passages(edit self, passages: [Passage]) -> Size {
+  claim result == old @node_count
   claim @node_count >= old @node_count and adds_only_from(old @node_count, @edges, old @edges)
   claim every marks: [Bool] {
     if follows(marks, @edges) {
@@ -367,14 +319,23 @@ fn Builder.add_phrases(edit self, evidence: Evidence) {
   claim @node_count >= old @node_count and adds_only_from(old @node_count, @edges, old @edges)
   claim every marks: [Bool] {
     if follows(marks, @edges) {
-      follows(marks, old @edges) and every stretch in @sought {
-        if is_marked(marks, stretch.origin) { evidence.has_copies(stretch.words, marks) }
+      follows(marks, old @edges) and every origin: Size {
+        if is_marked(marks, origin) { has_found(marks, origin, @sought, evidence) }
       }
     }
   }
 
   search = Search.of(evidence.corpus, @sought, @unsought, evidence.quotations, evidence.rules)
   @add_search(search, evidence.corpus)
+  prove every marks: [Bool] {
+    every origin: Size {
+      if follows(marks, @edges) and is_marked(marks, origin) {
+        has_found(marks, origin, @sought, evidence)
+      }
+    }
+  } by {
+    all_is_found(marks, origin, @sought, search, evidence)
+  }
 }
 
 fn Builder.add_search(edit self, search: Search, corpus: Corpus) {
@@ -425,23 +386,6 @@ fn Builder.lead_to_phrases(edit self, origins_by_phrase: [List<Size>], first_phr
 
   for number, origins in origins_by_phrase {
     for origin in origins { @edges.push((origin, first_phrase + number)) }
-  }
-}
-
-// Whether each place in a title or a body is marked, if it has a phrase whose node is.
-spec fn marks_matches(
-  marks: [Bool],
-  keys: [WordKey],
-  part: Span,
-  book: PhraseBook,
-  first_phrase: Int,
-) -> Bool {
-  every place: Span {
-    if place.is_inside(part)
-        and book.number_at(keys, place) is some(number)
-        and is_marked(marks, first_phrase + number) {
-      place.is_all_marked(marks)
-    }
   }
 }
 

@@ -2,10 +2,10 @@
 import ./case_file { CaseFile, Rules }
 import ./corpus { Corpus, leave_nothing_out }
 import ./passages { Passage, find_passages, have_all_advice }
-import ./phrases { is_telltale }
+import ./phrases { is_short_piece, is_telltale }
 import ./quotations { Quotation, are_links, find_quotations }
 import ./wording { Wording, find_wording, is_fair }
-import ./words { Span, is_marked }
+import ./words { Span, are_among, is_marked }
 
 pub type Evidence {
   pub readonly rules: read Rules,
@@ -52,12 +52,28 @@ pub spec fn Evidence.carries(self, marks: [Bool]) -> Bool {
   every quotation in @quotations { quotation.carries(marks) }
 }
 
-// Whether the marks have the passage, and each unlinked copy of it or of a tagged piece of it.
+// Whether the marks have the passage, and all that's to be `found` of it with no link: each copy of
+// it, of a tagged piece of it, or of a linked piece of any of those.
 pub spec fn Evidence.traces(self, passage: Passage, marks: [Bool]) -> Bool {
-  passage.words.is_all_marked(marks)
-    and every words in [passage.words] + passage.tagged_pieces { @has_copies(words, marks) }
+  passage.words.is_all_marked(marks) and any found: [Bool] {
+    are_among(found, marks)
+      and @has_linked_pieces(found)
+      and every words in [passage.words] + passage.tagged_pieces { @has_copies(words, found) }
+  }
 }
 
+// Whether the marks have every repeat of each short piece that's all marked where a link quotes it.
+pub spec fn Evidence.has_linked_pieces(self, marks: [Bool]) -> Bool {
+  every quotation in @quotations {
+    every original in quotation.originals {
+      if quotation.is_exact and is_short_piece(original, @rules) and original.is_all_marked(marks) {
+        @corpus.are_repeats_marked(original, marks)
+      }
+    }
+  }
+}
+
+// Whether the marks have every repeat of `copy_words` of these words in a row, or of all of them.
 pub spec fn Evidence.has_copies(self, words: Span, marks: [Bool]) -> Bool {
   every run: Span {
     if is_telltale(run, words, @corpus.keys, @rules) { @corpus.are_repeats_marked(run, marks) }

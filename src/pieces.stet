@@ -12,7 +12,7 @@ import ./corpus { Corpus }
 import ./lineage { Lineage, Stretch }
 import ./phrases { Match, PhraseBook, is_short_piece, is_telltale, telltale_phrases }
 import ./quotations { Quotation }
-import ./words { Span, WordKey, are_runs_of, is_in_any, is_marked, merged, overlapping }
+import ./words { Span, WordKey, are_runs_of, is_in_any, merged, overlapping }
 
 const most_scrap_words = 3
 
@@ -35,14 +35,6 @@ pub spec fn Search.seeks(self, origin: Size, phrase: [WordKey]) -> Bool {
   @book.numbers.get(phrase) is some(number)
     and number < @origins_by_phrase.size
     and @origins_by_phrase[number].has(origin)
-}
-
-spec fn Search.seeks_all_of(self, before: Search) -> Bool {
-  every origin: Size {
-    every phrase: [WordKey] {
-      if before.seeks(origin, phrase) { @seeks(origin, phrase) }
-    }
-  }
 }
 
 pub spec fn Search.seeks_runs_of(self, stretch: Stretch, keys: [WordKey], rules: Rules) -> Bool {
@@ -240,7 +232,7 @@ fn Search.go_along(self, quotation: Quotation, edit lineage: Lineage, edit pass:
     }
 
     pieces = @pieces_in(original, context, followed, among)
-    if is_passed_on { @carry(pieces, original, edit carried) }
+    if is_passed_on { carry(pieces, original, edit carried) }
     scraps = @sort_out(pieces, original, edit lineage, edit pass)
     if followed.is_empty() and carried.is_empty() and among is none {
       pass.settled[setting] = scraps
@@ -256,18 +248,15 @@ fn Search.go_along(self, quotation: Quotation, edit lineage: Lineage, edit pass:
 }
 
 // Adds the places in the quoted words of the pieces that no phrase will find.
-fn Search.carry(self, pieces: [Piece], quoted: Span, edit carried: Set<(Size, Span)>) {
+//
+// Like a piece, a scrap only counts as a copy from the pass after it's met. Sooner than that, it
+// could join a piece that it's put beside, which would then never be sought by itself.
+fn carry(pieces: [Piece], quoted: Span, edit carried: Set<(Size, Span)>) {
   for piece in pieces {
-    if not piece.is_to_be_sought or @is_known_scrap(piece) {
+    if not piece.is_to_be_sought or piece.is_known_scrap {
       carried.add((piece.origin, piece.words.counted_from(quoted.start)))
     }
   }
-}
-
-// Like a piece, a scrap only counts as a copy from the pass after it's met. Sooner than that, it
-// could join a piece that it's put beside, which would then never be sought by itself.
-fn Search.is_known_scrap(self, piece: Piece) -> Bool {
-  @scraps.get(@corpus.keys_in(piece.words)) is some(origins) and origins.has(piece.origin)
 }
 
 // Notes the new pieces and scraps, and returns the places of all the scraps in the quoted words.
@@ -291,7 +280,7 @@ fn Search.sort_out(
     words = @corpus.keys_in(piece.words)
     if piece.is_scrap_of(quoted, edit lineage) {
       scraps.add(piece.words.counted_from(quoted.start))
-      if not @is_known_scrap(piece) {
+      if not piece.is_known_scrap {
         pass.new_scraps.get_or_insert(words, Set()).add(piece.origin)
       }
     } else {
@@ -327,7 +316,7 @@ fn Search.context_of(self, source: Size, quoted: Span) -> Span {
 }
 
 // `is_to_be_sought` leaves out whether it's a scrap, which depends on where its words came from.
-data Piece { origin: Size, words: Span, is_to_be_sought: Bool }
+data Piece { origin: Size, words: Span, is_to_be_sought: Bool, is_known_scrap: Bool }
 
 fn Piece.is_scrap_of(self, quoted: Span, edit lineage: Lineage) -> Bool {
   @words.size() <= most_scrap_words and @words != quoted and not lineage.is_from(@words, @origin)
@@ -483,6 +472,7 @@ fn Search.add_pieces(
     // A long piece with a phrase in it can't go out whole, and it's costly to seek.
     is_caught = words.size() >= @rules.copy_words and met.size() > 0
     is_to_be_sought = words.size() >= @rules.shortest_copy_words and not is_caught
-    pieces.push(Piece { origin, words, is_to_be_sought })
+    is_known_scrap = @scraps.get(@corpus.keys_in(words)) is some(origins) and origins.has(origin)
+    pieces.push(Piece { origin, words, is_to_be_sought, is_known_scrap })
   }
 }

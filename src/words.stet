@@ -84,6 +84,10 @@ pub fn merged(spans: [Span]) -> List<Span> {
 // Whether there's a mark at this position, and it's set.
 pub spec fn is_marked(marks: [Bool], at: Int) -> Bool { 0 <= at < marks.size and marks[at] }
 
+pub spec fn are_among(marks: [Bool], others: [Bool]) -> Bool {
+  every at in 0..marks.size { not marks[at] or is_marked(others, at) }
+}
+
 pub spec fn Span.is_all_marked(self, marks: [Bool]) -> Bool {
   every at in @start..@end { is_marked(marks, at) }
 }

@@ -1,6 +1,14 @@
 // Why the search misses no short piece that's all of what a link quotes, despite its shortcuts.
 part of pieces
 
+spec fn Search.seeks_all_of(self, before: Search) -> Bool {
+  every origin: Size {
+    every phrase: [WordKey] {
+      if before.seeks(origin, phrase) { @seeks(origin, phrase) }
+    }
+  }
+}
+
 // Whether the words around a short stretch make no difference to finding all of it.
 spec fn Search.is_settled(self, text: [WordKey], words: Span, context: Span) -> Bool {
   if is_short_piece(words, @rules) {
@@ -63,7 +71,7 @@ proof fn setting_is_enough(search: Search, quoted: Span, context: Span, setting:
 }
 
 // The same words are found in the same way, wherever they are.
-proof fn covers_alike(
+pub proof fn covers_alike(
   search: Search,
   origin: Size,
   text: [WordKey],
