@@ -2,7 +2,8 @@
 import csv
 import json
 import server/scenarios { CommandResult, run_command }
-import ./samples { case_of, mail, with_tag }
+import ./case_file { Quote }
+import ./samples { case_of, mail, on, quote, quoting, with_tag }
 
 fn small_case() -> Text {
   json.encode(case_of([
@@ -63,6 +64,48 @@ test "a mistake in the case file, or a file that's missing, prints only a messag
     expect run_command("screen -", input: "[]").exit_code == 1
     expect run_command("screen x")
       == CommandResult { exit_code: 2, stderr: "privilege: \"x\": no such file or folder\n" }
+  })
+}
+
+test "a refusal says where the mistake is, and quotes no document's text" with scenarios {
+  with_tool(() => {
+    advice = mail("m1", "lee", "ann", "Do not sign.", :legal_advice)
+    reply = on("2025-03-02", mail("m2", "ann", "bob", "> Do not sign."))
+
+    // A log line puts quotes round an id that begins it.
+    (file, message) = each(
+      (
+        case_of([with_tag(advice, :legal_advice, "Do sign")]),
+        "\"m1\" doesn't have the passage of its tag 2",
+      ),
+      (case_of([advice], [quote("m0", "m1")]), "quote 1 names m0, which isn't there"),
+      (
+        case_of([advice, reply], [quoting("m1", "m2", "Do sign")]),
+        "\"m1\" doesn't have the words of quote 1",
+      ),
+      (
+        case_of([advice, reply], [Quote { ..quote("m1", "m2"), reworded: "Do sign" }]),
+        "\"m2\" doesn't have the words of quote 1",
+      ),
+      (
+        case_of([advice, reply], [quote("m2", "m1")]),
+        "the target of quote 1 is older than its source",
+      ),
+      (case_of([advice], [quote("m1", "m1")]), "the quotes lead from m1 back to itself"),
+      (
+        case_of([mail("m1", "le", "ann", "Do not sign.")]),
+        "\"m1\" names le, who isn't among the people",
+      ),
+    )
+    expect run_command(each("screen -", "log -", "produce -"), input: json.encode(file))
+      == CommandResult { exit_code: 1, stderr: "privilege: {message}\n" }
+  })
+}
+
+test "a wrong command prints nothing on standard output" with scenarios {
+  with_tool(() => {
+    result = run_command(each("", "publish case", "log"))
+    expect result.exit_code == 2 and result.stdout.is_empty()
   })
 }
 

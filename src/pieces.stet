@@ -121,6 +121,7 @@ pub fn Search.of(
   }
 }
 
+// A stretch that's too short to seek is followed along links instead.
 fn Search.seek_runs(edit self, stretch: Stretch) {
   claim @seeks_runs_of(stretch, @corpus.keys, @rules) and @seeks_all_of(old self)
 
@@ -447,6 +448,7 @@ fn push_place(edit places: PlacesByOrigin, origin: Size, place: Span) {
   places.get_or_insert(origin, []).push(place)
 }
 
+// Adds one origin's pieces of the quoted words, given the places that are a copy of it.
 fn Search.add_pieces(
   self,
   origin: Size,

@@ -57,6 +57,19 @@ test "pieces that are too short to seek make one that isn't, if a link quotes th
   expect action_on(file, "a b c") == :produce
 }
 
+test "a piece that's too short to seek is followed along every link that quotes it" {
+  links: List<Quote> = [
+    quoting("m1", "m2", "a b c"),
+    quoting("m2", "m3", "x"),
+    quoting("m1", "m4", "a b c"),
+    quoting("m1", "m4", "j k l"),
+    quote("m4", "m5"),
+  ]
+  var file = thread(["a b c x", "x", "a b c j k l", "a b c j k l"], each(links, links.reversed()))
+  file.rules.shortest_copy_words = 4
+  expect action_on(file, "a b c j k l") == :review
+}
+
 test "a passage that's too short to seek can be part of a piece too" {
   var file = thread(["no no no", "no no no"], [quote("m1", "m2"), quote("m2", "m3")])
   file.messages[0].body = "No."

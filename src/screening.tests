@@ -194,6 +194,16 @@ test "a second copy beside a linked one isn't overlooked" {
   expect actions(file) == [:withhold, :review]
 }
 
+test "words that are a copy of two passages are put down to the first in the file" {
+  file = case_of([
+    mail("m1", "lee", "bob", "Settle now.", :unsure),
+    mail("m2", "lee", "ann", "Settle now.", :legal_advice),
+    mail("m3", "ann", "bob", "So we settle now?"),
+  ])
+  expect actions(file) == [:review, :withhold, :review]
+  expect concerns(file, 2) == [copy_of("m1")]
+}
+
 test "links and pasting are followed in any mix" {
   file = case_of(
     [

@@ -29,7 +29,6 @@ pub type Trace {
 pub fn Trace.of(take evidence: read Evidence) -> Trace {
   claim if succeeds { identical(result.evidence, evidence) }
   claim if succeeds { evidence.traces_all(result.possible.is_reached) }
-
   claim if succeeds { evidence.has_every_leak(result.exposed.is_reached) }
 
   copies = CopyGraph.of(evidence)

@@ -25,3 +25,13 @@ code=0
 "$PROGRAM" screen missing.json 2> errors || code=$?
 test "$code" = 2
 grep -qF 'no such file or folder' errors
+
+# A log or a production that's cut short mustn't look complete.
+if [ -w /dev/full ]; then
+  for command in screen log produce; do
+    code=0
+    "$PROGRAM" "$command" "$sample" > /dev/full 2> errors || code=$?
+    test "$code" = 3
+    grep -qF 'the output is incomplete' errors
+  done
+fi
