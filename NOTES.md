@@ -2,6 +2,7 @@
 
 ## Open questions
 - **Should a scrap become a piece if a later link quotes just those words, or quotes them beside more of the passage?** It does, unless the new stretch is a scrap too. Each link is judged by itself, which errs toward review.
+- **Should a concern name every passage that its words may be a copy of?** It names only the first in the file. So a lawyer who rules by hand that this one isn't protected may not learn that the same words are also a copy of one that is, until the team corrects the tag and screens again.
 
 ## Rules that must always hold
 1. A person's role is judged as of the message date.
@@ -20,7 +21,7 @@
 - A lawyer's ruling is applied by hand, in the log too. The team can correct tags, links and roles and screen again.
 - A tag on a whole message covers its body, and its subject only if the body says nothing. A revealing subject needs its own tag, and so does an attachment's name.
 - Of two roles on one day, an outsider's wins. Otherwise counsel comes before client, and client before confidant.
-- Text is compared by its words, ignoring case, punctuation, line breaks, ligatures and invisible characters. An emoji is a word, and so is each character of a script that has no spaces, such as Chinese.
+- Text is compared by its words, ignoring case, punctuation, line breaks, ligatures and invisible characters. An emoji is a word, and so is each character of a script that has no spaces, such as Chinese. A Japanese voicing mark belongs to the character before it.
 - A tag's or a link's `passage` means each place where those words occur in the title or the body. Of places that overlap, it means the first.
 - A tag on a passage comes before a tag on the whole document. If a document's only tags are on passages, the rest counts as business if one of them is legal, and otherwise as untagged.
 - Untagged text is in doubt if counsel is on the message, and is otherwise ordinary.
@@ -35,7 +36,8 @@
 - If a link's words aren't in its target and it doesn't say how they were reworded, the target's whole body is taken as the rewording.
 - An attachment has its message's date and people, but is judged by its own tags. One with no text is withheld if it's protected, and is otherwise sent for review.
 - An outsider who sent a copy has had it, just as one who received it has. That holds even if their message is older than the advice.
-- A `possible_waiver` names the earliest disclosure, or the document itself if it has outsiders on it.
+- A word that's a copy of several passages is put down to the first in the file: the first that protects it, for a ground, and the first that's disclosed, for a waiver.
+- A `possible_waiver` names its passage's earliest disclosure, or the document itself if it has outsiders on it.
 - A redaction also covers the punctuation that touches it.
 - The log has no subjects or file names, since they may repeat the body. It does name people who were blind-copied. Its rows, like all output, are in the case file's order.
 - A case file is refused whole for an unknown field, person, role or document, a repeated id, a role that ends before it starts, a passage that isn't there, a link from a message to an older document, or links that go in a circle. A link that's the wrong way round within one day can't be detected.

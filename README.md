@@ -66,13 +66,27 @@ The search has these limits:
 - **Four words or more that match by chance still go for review,** if a link cuts them from a copy.
 
 ## What's proved and what's tested
-Proved, for every call that returns:
-- **Roles.** A message's header has everyone on it, with their standing on its date. Nobody counts as counsel, client or confidant by a role that had ended or hadn't begun. Reading the roles from the file, and giving attachments that header, are only tested.
-- **Grounds.** Given what the tags say of a word, it's judged protected exactly when the rule above holds and the reviewers agree. A document is only withheld or redacted if some word of it is marked protected. Matching tags to words, and setting that mark, are only tested.
-- **Linked copies.** Every word of a protected or doubtful passage, and every word that a chain of links leads to from there, lies inside a redaction, or its document is withheld or under review. Splitting text into words, finding those passages and the ends of each link, and cutting the redactions out of the text are only tested.
-- **The log.** Each withheld or redacted document has exactly one entry, and no other has any. An entry holds only the document's header, treatment and grounds. That no text of the document gets into those, or into the CSV, is only tested.
-- **The production** has only documents to produce or redact.
+These are proved of `screen` and what's made from its result, for every call that returns. src/promises.stet and src/evidence.stet state most of them.
+- **Documents and roles.** Every message and attachment is screened. Each has its message's date and everyone on it, with the standing that the file's roles give them that day.
+- **Tags and links.** No link is dropped, and the words of each tag and link are found wherever their documents have them. A word that's tagged as advice, or a request for it, is in a protected or doubtful passage. That leaves out what `advice_without_counsel` lets go, and for a tag on a whole document, its title, quotations and boilerplate.
+- **Copies.** Every word of a passage, and of each of these copies, lies inside a redaction, or its document is withheld or under review:
+  - an unlinked copy of the passage, or of a tagged piece of it
+  - a repeat of a linked piece with fewer than `copy_words` words, where the link quotes nothing but the passage or such copies
+  - all that a chain of links, word for word or reworded, leads to from any of those
+- **Disclosures.** If an outsider has had any word of a passage or of those copies, every document with any of them is under review with a `possible_waiver`. That names a document that had outsiders on it, and names just those people.
+- **Grounds.** A withheld or redacted document has a ground. Each redacted word, and each word of a withheld body that isn't boilerplate, has one of its grounds: it is, or came by word-for-word links from, a word that's tagged with that ground in the document named. That document passed to or from counsel with no outsider on it.
+- **The production** has only documents to produce or redact, and nothing is left in it of a passage or those copies. With any other bytes in their places, the same redactions would give the same text.
+- **The log.** Each withheld or redacted document has exactly one entry, and no other has any. The CSV is made only from the file's ids, names and dates, people's standings, the treatment and the grounds. So it has no document's text, unless the team put that in an id or a name.
 
-Finding pieces and copies that nobody linked, telling scraps from pieces, and flagging disclosures are only tested. The tests compare 2,000 random cases with a separate plain model. They check that planted advice, and tagged or linked pieces of it, never come out, and that a planted scrap changes nothing. test/large.py runs each command on 28,000 documents.
+The proofs stop short of these, which are only tested:
+- splitting text into words, and telling which words are the same
+- which words are in doubt, apart from those tagged as legal, where a passage ends, and that disputed words are never protected
+- a piece that a link quotes along with other words, a long piece that's spliced from two copies, and unlinked copies of a rewording
+- telling scraps from pieces, and following scraps along links
+- that nothing goes for review without need, since a program that reviewed everything would keep the rules above
+- which passage and which disclosure a concern names, and each concern but `possible_waiver`
+- which files are refused, reading the JSON, the CSV's layout, and what the command prints
+
+The tests compare over 2,000 random cases with a separate plain model: each action, ground, concern and covered text, and for 500 of them the log and the production. The cases have attachments, punctuation, blank bodies, cc, overlapping roles and every one of the case's rules. Other tests check that planted advice, and tagged or linked pieces of it, never come out, and that a planted scrap changes nothing. test/large.py runs each command on 28,000 documents.
 
 The whole case is held in memory. One of 150,000 documents and 156 MB took about 14 seconds and 4.4 GB. Where thousands of links cut through wording that thousands of passages share, such as a footer that isn't listed, the cost can grow with the product of the two. With 4,000 of each, it was about 8 seconds and up to 1 GB.
