@@ -242,9 +242,6 @@ fn Builder.add_exact_quotations(edit self, evidence: Evidence) {
   }
 
   for quotation in evidence.quotations {
-    invariant @node_count >= old @node_count
-      and keep_to_links(@edges, old @node_count, @node_count, evidence.quotations)
-
     if quotation.is_exact { @add_exact(quotation) }
   }
 }

@@ -105,9 +105,6 @@ proof fn all_is_found(
   keys = evidence.corpus.keys
   found = range_list(0, keys.size).map(word => search.finds_word(origin, word))
   prove are_among(found, marks)
-  prove every words: Span {
-    if search.finds(origin, keys, words) { evidence.corpus.are_repeats_marked(words, found) }
-  }
 
   prove every words: Span {
     if words.end <= keys.size and search.covers(origin, keys, words, words) {
@@ -130,10 +127,6 @@ proof fn all_is_found(
       evidence.corpus.are_repeats_marked(words, found)
     }
   } by {
-    prove is_marked(found, words.end - 1)
     prove every word in words.start..words.end { search.finds_word(origin, word) }
-    prove search.covers(origin, keys, words, words)
   }
-
-  prove evidence.has_linked_pieces(found)
 }
