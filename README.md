@@ -68,19 +68,19 @@ The search has these limits:
 ## What's proved and what's tested
 These are proved of `screen` and what's made from its result, for every call that returns. src/promises.stet and src/evidence.stet state most of them.
 - **Documents and roles.** Every message and attachment is screened. Each has its message's date and everyone on it, with the standing that the file's roles give them that day.
-- **Tags and links.** No link is dropped, and the words of each tag and link are found wherever their documents have them. A word that's tagged as advice, or a request for it, is in a protected or doubtful passage. That leaves out what `advice_without_counsel` lets go, and for a tag on a whole document, its title, quotations and boilerplate.
+- **Tags and links.** No link is dropped, and the words of each tag and link are found wherever their documents have them. A word that's tagged as advice, or a request for it, is in a protected or doubtful passage. That leaves out what `advice_without_counsel` lets go, and for a tag on a whole document, its title, quotations, boilerplate and the words that have tags of their own.
 - **Copies.** Every word of a passage, and of each of these copies, lies inside a redaction, or its document is withheld or under review:
-  - an unlinked copy of the passage, or of a tagged piece of it
-  - a repeat of a linked piece with fewer than `copy_words` words, where the link quotes nothing but the passage or such copies
+  - an unlinked copy of the passage, or of a tagged piece of it, unless the rules call it too short to seek
+  - a repeat of a linked piece that's sought whole, where the link quotes fewer than `copy_words` words, and nothing but the passage or such copies
   - all that a chain of links, word for word or reworded, leads to from any of those
 - **Disclosures.** If an outsider has had any word of a passage or of those copies, every document with any of them is under review with a `possible_waiver`. That names a document that had outsiders on it, and names just those people.
-- **Grounds.** A withheld or redacted document has a ground. Each redacted word, and each word of a withheld body that isn't boilerplate, has one of its grounds: it is, or came by word-for-word links from, a word that's tagged with that ground in the document named. That document passed to or from counsel with no outsider on it.
+- **Grounds.** A withheld or redacted document has a ground. Each redacted word, and each word of a withheld body that isn't boilerplate, has one of its grounds: it is, or came by word-for-word links from, a word of the document named. A tag on that word, or on that whole document, gives the ground, and the document passed to or from counsel with no outsider on it. Given what the tags say of a word, it's judged protected exactly when that holds and the reviewers agree.
 - **The production** has only documents to produce or redact, and nothing is left in it of a passage or those copies. With any other bytes in their places, the same redactions would give the same text.
 - **The log.** Each withheld or redacted document has exactly one entry, and no other has any. The CSV is made only from the file's ids, names and dates, people's standings, the treatment and the grounds. So it has no document's text, unless the team put that in an id or a name.
 
 The proofs stop short of these, which are only tested:
 - splitting text into words, and telling which words are the same
-- which words are in doubt, apart from those tagged as legal, where a passage ends, and that disputed words are never protected
+- gathering the tags that aren't legal, which words are in doubt for those or for want of a tag, and where a passage ends
 - a piece that a link quotes along with other words, a long piece that's spliced from two copies, and unlinked copies of a rewording
 - telling scraps from pieces, and following scraps along links
 - that nothing goes for review without need, since a program that reviewed everything would keep the rules above
