@@ -177,6 +177,23 @@ test "Japanese advice is still a copy when its voicing marks are separate charac
   expect actions(pasted("サインはダメです", body)) == [:withhold, :review]
 }
 
+test "advice is still a copy when it's spelled with other characters that read the same" {
+  (advice, body) = each(
+    ("ห้ามท\u{e33}สัญญา", "ห้ามท\u{e4d}\u{e32}สัญญา"),
+    ("อย\u{e39}\u{e48}ต่อ", "อย\u{e48}\u{e39}ต่อ"),
+    ("\u{edc}\u{eb5}\u{ec9}ສິນ", "\u{eab}\u{e99}\u{eb5}\u{ec9}ສິນ"),
+    ("\u{1026}\u{1038}စား", "\u{1025}\u{102e}\u{1038}စား"),
+    ("和解すべきです", "＞和解す\n＞べきです"),
+    ("(株)山田と和解", "㈱山田と和解"),
+    ("サーバー2を消すな", "サーバー\n2を消すな"),
+    ("Sözleşmeyi imzalamayın.", "SÖZLEŞMEYİ İMZALAMAYIN."),
+    ("Don't sign it.", "Don´t sign it."),
+    ("● Settle now\n● Admit nothing", "- Settle now\n- Admit nothing"),
+  )
+  expect actions(pasted(advice, body)) == [:withhold, :review]
+  expect actions(pasted(body, advice)) == [:withhold, :review]
+}
+
 test "copies are found in subjects, file names and attachments, and in earlier mail" {
   file = case_of([
     mail("m1", "lee", "ann", "Settle now.", :legal_advice),
