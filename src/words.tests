@@ -1,3 +1,5 @@
+import random
+
 fn words_in(text: Str) -> List<Text> { split(text).map(span => copy text[span.start..span.end]) }
 
 fn read_alike(first: Str, second: Str) -> Bool {
@@ -26,6 +28,50 @@ test "a Japanese voicing mark belongs to the character before it" {
   expect read_alike("パリ2", each("ハ\u{309a}リ2", "ﾊﾟﾘ2"))
   expect not read_alike("ダメ", "タメ")
   expect words_in("\u{3099} て\u{3099}a") == ["\u{3099}", "て\u{3099}", "a"]
+}
+
+// Later planes have only more Chinese, invisible characters and private ones.
+fn every_character() -> List<Text> {
+  List.filled_by(0x30000, code => Char.of(u32(code))).filter_map(c => c.map(known => "{known}"))
+}
+
+test "every character reads the same composed or decomposed, whatever is beside it" {
+  for c in every_character() {
+    for text in [c, "a{c}a", "ก{c}ก", "ก\u{e48}{c}", "\u{1000}{c}\u{1037}"] {
+      if text != unicode.nfd(text) {
+        expect read_alike(text, unicode.nfd(text)) and read_alike(text, unicode.nfc(text))
+      }
+    }
+  }
+}
+
+test "every character reads the same in either case" {
+  for c in every_character() {
+    expect read_alike(c, unicode.upper(c)) and read_alike(c, unicode.lower(c))
+  }
+}
+
+// This leaves out one that stands for several words, such as ½, and ´, which is typed for '.
+test "every character reads the same as the plain ones that it stands for" {
+  for c in every_character() {
+    plain = unicode.nfkc(c)
+    if split(plain).size <= 1 and unicode.nfc(c) != "´" { expect read_alike(c, plain) }
+  }
+}
+
+test "Thai and Lao read the same in every normal form, wherever a line is broken" (seed: u64) {
+  var rng = random.new(seed)
+  first = each(0xe01, 0xe81)
+  text = List
+    .filled_by(200, _ => "{Char.of(u32(first + rng.below(0x5d))) else panic("it's a character")}")
+    .join("")
+  expect read_alike(text, each(unicode.nfc(text), unicode.nfkc(text), unicode.nfkd(text)))
+  expect read_alike(unicode.nfkd(text), unicode.nfkd(text).char_list().map(c => "{c}").join("\n"))
+}
+
+test "a symbol that serves as punctuation is no word" {
+  sign = each("＞", "＄", "´", "ʼ", "−", "│", "─", "●", "■", "▪", "◦")
+  expect words_in("{sign} Don{sign}t") == ["Don", "t"]
 }
 
 test "words are in order, and never cut a character" (text: Text) {
