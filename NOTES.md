@@ -21,7 +21,8 @@
 - A lawyer's ruling is applied by hand, in the log too. The team can correct tags, links and roles and screen again.
 - A tag on a whole message covers its body, and its subject only if the body says nothing. A revealing subject needs its own tag, and so does an attachment's name.
 - Of two roles on one day, an outsider's wins. Otherwise counsel comes before client, and client before confidant.
-- Text is compared by its words, ignoring case, punctuation, line breaks, ligatures and invisible characters. An emoji is a word, and so is each character of a script that has no spaces, such as Chinese. A Japanese voicing mark belongs to the character before it.
+- Text is compared by its words, ignoring case, punctuation, line breaks, ligatures, invisible characters and which of Unicode's spellings a character has. Common bullets, the lines of a table and full-width signs such as ＞ are punctuation.
+- An emoji or another symbol, such as £, is a word. So is each character of a script that has no spaces, such as Chinese or Thai. A mark, such as a Thai vowel above or a Japanese voicing mark, belongs to the character before it.
 - A tag's or a link's `passage` means each place where those words occur in the title or the body. Of places that overlap, it means the first.
 - A tag on a passage comes before a tag on the whole document. If a document's only tags are on passages, the rest counts as business if one of them is legal, and otherwise as untagged.
 - Untagged text is in doubt if counsel is on the message, and is otherwise ordinary.

@@ -130,65 +130,98 @@ pub fn runs_of<T: Equal>(items: [T]) -> List<Span> {
 }
 
 // What a character does to the word that it's in or beside.
-type CharKind = separates | joins | stands_alone | voices | invisible
+type CharKind = separates | joins | stands_alone | mark | invisible
 
 fn kind_of(c: Char) -> CharKind {
   if c is 'a'..='z' | 'A'..='Z' | '0'..='9' { return :joins }
-  if Int(c) < 0x80 { return :separates }
+  if Int(c) < 0x80 or serves_as_punctuation(c) { return :separates }
   if unicode.is_default_ignorable(c) { return :invisible }
-  if is_voicing_mark(c) { return :voices }
+
+  category = unicode.category(c).label[0]
+  if category == 'M' or is_letter_like_mark(c) { return :mark }
   if is_in_unspaced_script(c) { return :stands_alone }
 
-  match unicode.category(c).label[0] {
-    'L' | 'M' | 'N' => :joins
+  match category {
+    'L' | 'N' => :joins
+    'S' if is_form_of_punctuation(c) => :separates
     'S' => :stands_alone  // An emoji can be a whole answer.
     else => :separates
   }
 }
 
-// These scripts put no spaces between words, so each character counts as one.
-fn is_in_unspaced_script(c: Char) -> Bool {
-  unicode.script(c) is :han | :hiragana | :katakana | :thai | :lao | :khmer | :myanmar
+// Unicode calls these symbols or letters. They're what people and mail programs put for an
+// apostrophe or a hyphen, then the lines of tables and quotations, and then bullets.
+fn serves_as_punctuation(c: Char) -> Bool {
+  Int(c) is 0xb4 | 0x2bc | 0x1ffd | 0x2212 | 0x2500..=0x257f | 0x25a0 | 0x25aa | 0x25cf | 0x25e6
 }
 
-// Japanese で may be one character, or て and one of these, as in a Mac's file names.
-fn is_voicing_mark(c: Char) -> Bool { Int(c) is 0x3099 | 0x309a | 0xff9e | 0xff9f }
+// Whether it's another form of a symbol that's no word, as ＞ is of >: full-width, small, raised,
+// lowered or otherwise.
+fn is_form_of_punctuation(symbol: Char) -> Bool {
+  Int(symbol) is 0xff04..=0xff5e | 0xfe62..=0xfe69 | 0x207a..=0x207c | 0x208a..=0x208c
+    or Int(symbol) is 0x1fef | 0x2a74..=0x2a76 | 0xfb29 | 0xffe8 | 0xffed
+}
+
+// These scripts put no spaces between words, so each character counts as one. The sign for a long
+// vowel in Japanese, ー, is listed under none of them.
+fn is_in_unspaced_script(c: Char) -> Bool {
+  unicode.script(c) is :han | :hiragana | :katakana | :thai | :lao | :khmer | :myanmar
+    or Int(c) is 0x30fc | 0xff70
+}
+
+// The vowel "am" of Thai and Lao begins with a mark, and half-width kana have voicing marks of
+// their own. Unicode calls these letters.
+fn is_letter_like_mark(c: Char) -> Bool { Int(c) is 0xe33 | 0xeb3 | 0xff9e | 0xff9f }
+
+// Whether it makes one character with the one before, even if a line is broken between them. Apart
+// from marks, these are the two halves of "am", and of Lao's "hn" and "hm".
+fn completes(before: Char, c: Char) -> Bool {
+  (Int(before), Int(c)) is (0xe4d, 0xe32) | (0xecd, 0xeb2) | (0xeab, 0xe99) | (0xeab, 0xea1)
+    or (is_in_unspaced_script(c) and kind_of(c) == :mark)
+}
 
 // Returns the bytes that each word takes up, in order.
 pub fn split(text: Str) -> List<Span> {
   claim are_in_order(result, text.size)
 
-  var spans = List<Span>(), is_in_word = false
+  var spans = List<Span>(), is_in_word = false, before: Char = ' '
   for (start, c) in unicode.char_indices(text) {
     end = start + c.utf8_size()
-    match kind_of(c) {
-      :invisible => {}
-      :separates => is_in_word = false
-      :stands_alone => {
-        spans.push(Span { start, end })
-        is_in_word = false
-      }
-      :voices if spans.last()?.end == start => spans[spans.size - 1].end = end
-      :joins | :voices => {
-        if is_in_word { spans[spans.size - 1].end = end } else { spans.push(Span { start, end }) }
-        is_in_word = true
-      }
+    kind = kind_of(c)
+    if kind == :separates { is_in_word = false }
+    if kind is :separates | :invisible { continue }
+
+    goes_on = match kind {
+      :joins => is_in_word
+      :mark if is_in_word or spans.last()?.end == start => true
+      else => completes(before, c)
     }
+
+    if goes_on and not spans.is_empty() {
+      spans[spans.size - 1].end = end
+    } else {
+      spans.push(Span { start, end })
+    }
+
+    if kind != :mark { is_in_word = kind == :joins }
+    before = c
   }
 
   spans
 }
 
-// Returns the word without its case, its invisible characters and its ligatures.
+// Returns the word without its case, its invisible characters and its ligatures, or the punctuation
+// that's in a character such as ㈱.
 fn plain_spelling(word: Str) -> Text {
   if word.is_ascii() { return word.lower_ascii() }
 
   var visible = ""
-  for c in word.chars {
-    if not unicode.is_default_ignorable(c) { visible.push_char(c) }
+  for c in unicode.nfkd(word).chars {
+    if kind_of(c) is not :invisible | :separates { visible.push_char(c) }
   }
 
-  unicode.fold_full(unicode.nfkc(visible))
+  // In Turkish, I is the capital of ı, and İ of i.
+  unicode.fold_full(unicode.nfkd(visible)).replace("ı", "i").replace("i\u{307}", "i")
 }
 
 // Two words are the same if they have the same key.

@@ -51,11 +51,14 @@ test "every character reads the same in either case" {
   }
 }
 
-// This leaves out one that stands for several words, such as ½, and ´, which is typed for '.
+// This leaves out one that stands for several words, such as ½.
 test "every character reads the same as the plain ones that it stands for" {
+  // NFKC turns these signs into a mark on a space, though they're punctuation.
+  signs = "´\u{1ffd}‗‾﹉﹊﹋﹌"
+  expect split(signs).is_empty()
   for c in every_character() {
     plain = unicode.nfkc(c)
-    if split(plain).size <= 1 and unicode.nfc(c) != "´" { expect read_alike(c, plain) }
+    if split(plain).size <= 1 and not signs.contains(c) { expect read_alike(c, plain) }
   }
 }
 
