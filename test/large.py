@@ -8,6 +8,7 @@ import io
 import json
 import os
 import random
+import resource
 import subprocess
 import sys
 
@@ -100,22 +101,35 @@ def person(id, role):
     return {"id": id, "name": id, "roles": [{"role": role, "from": "2020-01-01"}]}
 
 
+def write_case(boilerplate):
+    with open("case.json", "w") as file:
+        json.dump({
+            "rules": {"roles": {"solicitor": "counsel", "manager": "client", "supplier": "outsider"},
+                      "boilerplate": boilerplate},
+            "people": [person("lee", "solicitor"), person("ann", "manager"),
+                       person("bob", "manager"), person("sam", "supplier")],
+            "messages": messages,
+            "quotes": quotes,
+        }, file)
+
+
+def screen_with(boilerplate):
+    """Returns the proposals, and the processor time that they took."""
+    write_case(boilerplate)
+    before = resource.getrusage(resource.RUSAGE_CHILDREN)
+    output = run("screen")
+    after = resource.getrusage(resource.RUSAGE_CHILDREN)
+    return output, after.ru_utime + after.ru_stime - before.ru_utime - before.ru_stime
+
+
 for number in range(THREADS):
     add_thread(number)
     add_pieces(number)
     add_scraps(number)
 add_awkward_documents()
-with open("case.json", "w") as file:
-    json.dump({
-        "rules": {"roles": {"solicitor": "counsel", "manager": "client", "supplier": "outsider"},
-                  "boilerplate": [FOOTER]},
-        "people": [person("lee", "solicitor"), person("ann", "manager"), person("bob", "manager"),
-                   person("sam", "supplier")],
-        "messages": messages,
-        "quotes": quotes,
-    }, file)
 
-proposals = [json.loads(line) for line in run("screen").splitlines()]
+output, seconds = screen_with([FOOTER])
+proposals = [json.loads(line) for line in output.splitlines()]
 assert {proposal["id"]: proposal["action"] for proposal in proposals} == expected
 
 log = run("log")
@@ -125,3 +139,9 @@ assert "SECRET" not in log
 production = run("produce")
 assert [json.loads(line)["id"] for line in production.splitlines()] == ids_with("produce", "redact")
 assert "SECRET" not in production
+
+# A large client has a signature for each of its staff, and to list them all should cost little.
+signatures = [f"Lee Chen, {prose(rng.randrange(4, 40))}" for _ in range(5000)]
+same_output, more_seconds = screen_with(signatures + [FOOTER])
+assert same_output == output
+assert more_seconds < 3 * seconds + 1, f"{more_seconds:.1f} s, up from {seconds:.1f} s"
