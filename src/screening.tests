@@ -367,6 +367,32 @@ test "a linked piece of a passage that's in doubt is sought too" {
   expect covered_body(file, 2) == "Will do.\n> Bob, hold the budget.\n> [REDACTED]"
 }
 
+// Returns a case in which m2 forwards all of Lee's m1, with a link and a tag on its last sentence.
+fn tagged_forward(purpose: Purpose, others: [Message]) -> CaseFile {
+  first: List<Message> = [
+    mail("m1", "lee", "ann", "{opinion} {figure}", :legal_advice),
+    with_tag(mail("m2", "ann", "bob", "FYI\n> {opinion} {figure}"), purpose, figure),
+  ]
+  case_of(first + others, [quote("m1", "m2")])
+}
+
+test "a sentence that's tagged in a linked copy is a piece of the advice" {
+  var file = tagged_forward(:legal_advice, [
+    mail("m3", "ann", "sam", "Lee says: {figure}"),
+    mail("m4", "ann", "bob", "Noted.\n> {opinion}"),
+  ])
+  file.quotes.push(quoting("m1", "m4", opinion))
+  file.rules.advice_without_counsel = each(:produce, :review)
+  expect actions(file) == [:review, :review, :review, :review]
+  expect concerns(file, each(0, 1, 3)) == [waiver("m1", "m3", "sam")]
+  expect concerns(file, 2) == [copy_of("m1"), waiver("m1", "m3", "sam")]
+}
+
+test "a sentence that's tagged as business in a linked copy isn't a piece" {
+  file = tagged_forward(:business, [mail("m3", "ann", "sam", "We {figure}")])
+  expect actions(file) == [:withhold, :redact, :produce]
+}
+
 test "a piece may come along several links, and leaves out the ordinary words that they quote" {
   advice = "Settle for anything under $40,000 if he drops the claim for repairs."
   file = case_of(
