@@ -417,6 +417,20 @@ fn Model.tagged_pieces(self, passage: Place) -> List<Place> {
     .map(place => place.filter(at => passage.has(at)))
 }
 
+// Returns the places, in any document, that a tag says are or may be legal.
+fn Model.picked_out(self) -> List<Place> {
+  var places = List<Place>()
+  for at, document in @documents {
+    for tag in document.tags {
+      if tag.passage is some(text) and (is_legal(tag.purpose) or tag.purpose == :unsure) {
+        places += @places_in(at, split_words(text))
+      }
+    }
+  }
+
+  places
+}
+
 fn Model.reworded(self, places: [Place]) -> List<Int> {
   own_runs = places.flat_map(place => @runs_where(place, at => @is_own(at)))
   trimmed = places.flat_map(place => {
@@ -432,11 +446,14 @@ fn Model.runs_where(self, place: Place, counts: fn(Int) -> Bool) -> List<Place> 
 }
 
 // Returns the unlinked copies of a passage or a rewording. They're found by the phrases of
-// `sought`, and by each piece that a link quotes from its words or from a copy of them. A scrap is
-// only followed along links, from the round after it's met, which is when a piece is found too.
+// `sought`, by what's tagged in a linked copy, and by each piece that a link quotes from its words
+// or from a copy of them. A scrap is only followed along links, from the round after it's met,
+// which is when a piece is found too.
 fn Model.pasted(self, words: [Int], sought: [Place]) -> List<Int> {
   linked = @follow(copy words, true)
-  var phrases = Set.of(sought.flat_map(place => @phrases_of(place))), scraps = Set<List<Text>>()
+  tagged = @picked_out().flat_map(place => @runs_where(place, at => linked.has(at)))
+  var phrases = Set.of((sought + tagged).flat_map(place => @phrases_of(place)))
+  var scraps = Set<List<Text>>()
   loop {
     places = phrases.keys().flat_map(phrase => @places(phrase))
     known_size = phrases.size + scraps.size

@@ -143,6 +143,36 @@ test "a linked piece of advice never goes out, however it came to be quoted" (se
   for planted in trail.pieces { expect_caught(edit rng, file, planted) }
 }
 
+test "a piece of advice never goes out, in whichever linked copy it was tagged" (seed: u64) {
+  var rng = random.new(seed)
+  var words = advice_words(edit rng)
+  var file = case_with(edit rng, words)
+  if rng.below(2) == 0 { file.rules.advice_without_counsel = :produce }
+  for number in 0..1 + rng.below(3) {
+    id = "m{number}"
+    var link = Quote { source: file.messages[number].id, target: id }
+    if rng.below(5) == 0 {
+      words = advice_words(edit rng).map(word => "{id}{word}")
+      link.reworded = words.join(" ")
+    } else {
+      words = part_of(edit rng, words)
+      link.passage = words.join(" ")
+    }
+
+    file.quotes.push(link)
+    from: Str = if rng.below(3) == 0 { "lee" } else { "ann" }
+    file.messages.push(mail(id, from, "bob", "before{id} {words.join(" ")} after{id}"))
+  }
+
+  // The tag may take in an ordinary word too.
+  edit last = file.messages[file.messages.size - 1]
+  piece = part_of(edit rng, words)
+  is_wider = piece[0] == words[0] and rng.below(2) == 0
+  tagged = (if is_wider { "before{last.id} " } else { "" }) + piece.join(" ")
+  last = with_tag(last, if rng.below(3) == 0 { :unsure } else { :legal_advice }, tagged)
+  expect_caught(edit rng, file, piece)
+}
+
 // Whether these words have a run of the advice in them, or one of its pieces.
 fn Trail.seeks(self, words: [Text]) -> Bool {
   words.size >= @file.rules.copy_words
