@@ -28,8 +28,9 @@
 - Untagged text is in doubt if counsel is on the message, and is otherwise ordinary.
 - A tag on a whole document doesn't cover boilerplate, or a linked exact quotation, which is judged where it was first written. It does cover the quotation if the body has nothing else, or if the quoted words occur in it twice.
 - A passage ends where its ground, or the reason for doubting it, changes. Copies are sought, and disclosures flagged, passage by passage.
+- A tag in a linked copy makes a piece even if `advice_without_counsel` is `produce`.
 - Words that are a copy of several passages give a piece to each. So where a link cuts through wording that two passages share, the part that it quotes is a piece of both, unless it's a scrap. It may be a piece of one and a scrap of the other.
-- The words that a rewording quotes from other mail are part of it, for pieces. If a link picks them out, they're sought as a piece of the advice.
+- The words that a rewording quotes from other mail are part of it, for pieces. If a link or a tag picks them out, they're sought as a piece of the advice.
 - Two copies side by side are one stretch, if they're copies of the same passage, or of the same rewording. A link that quotes the end of one and the start of the next makes one piece of them.
 - A scrap that a link leads to is a copy there, so it can be part of such a stretch.
 - Boilerplate at either end of a rewording is no part of a piece.

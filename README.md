@@ -48,7 +48,7 @@ Any of these concerns sends a document for review instead:
 
 ## Copies that nobody linked
 Every title and body is searched for `copy_words` words in a row from a protected or doubtful passage, or all of a shorter one. It's also searched for each *piece* of the passage, which is either of these:
-- the words of it that a tag's `passage` names
+- the words of it that a tag's `passage` names, in its own document or in a copy that word-for-word links lead to. In a copy, a `business` or `personal` tag doesn't count.
 - an unbroken stretch of it, or of a copy of it, that a word-for-word link quotes, however many links it has come along. Ordinary words that the link also quotes are left out, and so is a scrap.
 
 A piece with fewer than `copy_words` words is sought whole, and part of it isn't a copy. A copy of a piece is a copy of its passage: that passage's document is the `source`, links from the copy are followed, and if an outsider had it, the whole passage and all its copies are flagged. An unlinked copy goes for review, and is never redacted on that alone.
@@ -70,7 +70,7 @@ These are proved of `screen` and what's made from its result, for every call tha
 - **Documents and roles.** Every message and attachment is screened. Each has its message's date and everyone on it, with the standing that the file's roles give them that day.
 - **Tags and links.** No link is dropped, and the words of each tag and link are found wherever their documents have them. A word that's tagged as advice, or a request for it, is in a protected or doubtful passage. That leaves out what `advice_without_counsel` lets go, and for a tag on a whole document, its title, quotations, boilerplate and the words that have tags of their own.
 - **Copies.** Every word of a passage, and of each of these copies, lies inside a redaction, or its document is withheld or under review:
-  - an unlinked copy of the passage, or of a tagged piece of it, unless the rules call it too short to seek
+  - an unlinked copy of the passage, or of a piece that's tagged in the passage's own document, unless the rules call it too short to seek
   - a repeat of a linked piece that's sought whole, where the link quotes fewer than `copy_words` words, and nothing but the passage or such copies
   - all that a chain of links, word for word or reworded, leads to from any of those
 - **Disclosures.** If an outsider has had any word of a passage or of those copies, every document with any of them is under review with a `possible_waiver`. That names a document that had outsiders on it, and names just those people.
@@ -81,7 +81,7 @@ These are proved of `screen` and what's made from its result, for every call tha
 The proofs stop short of these, which are only tested:
 - splitting text into words, and telling which words are the same
 - gathering the tags that aren't legal, which words are in doubt for those or for want of a tag, and where a passage ends
-- a piece that a link quotes along with other words, a long piece that's spliced from two copies, and unlinked copies of a rewording
+- a piece that's tagged in a linked copy, a piece that a link quotes along with other words, a long piece that's spliced from two copies, and unlinked copies of a rewording
 - telling scraps from pieces, and following scraps along links
 - that nothing goes for review without need, since a program that reviewed everything would keep the rules above
 - which passage and which disclosure a concern names, and each concern but `possible_waiver`

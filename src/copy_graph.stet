@@ -14,7 +14,7 @@ import ./case_file { Problem }
 import ./corpus { Corpus }
 import ./disclosures { are_outside, first_disclosures }
 import ./evidence { Evidence }
-import ./lineage { Stretch }
+import ./lineage { Lineage, Stretch }
 import ./passages { Passage }
 import ./phrases { PhraseBook, is_short_piece }
 import ./pieces { Search, covers_alike }
@@ -64,6 +64,7 @@ pub fn CopyGraph.of(evidence: Evidence) -> CopyGraph {
   spec exact_edges = builder.edges
   first_passage = builder.add_passages(evidence.passages)
   builder.add_reworded_quotations(evidence.quotations, evidence.wording)
+  builder.sought += tagged_in_copies(evidence, builder.sought + builder.unsought)
   builder.add_phrases(evidence)
   prove every marks: [Bool] {
     if follows(marks, builder.edges) {
@@ -310,6 +311,24 @@ fn without_boilerplate_ends(wording: [Wording], place: Span) -> Span? {
   first = try words.find_where(word => word != :boilerplate)
   last = try words.find_last_where(word => word != :boilerplate)
   Span { start: first, end: last + 1 }.shifted(place.start)
+}
+
+// A tag in a linked copy names a piece of whatever its words came from, even if the case's rules
+// make nothing of that tag in its own document. `own` has the words of each passage and rewording.
+fn tagged_in_copies(evidence: Evidence, own: [Stretch]) -> List<Stretch> {
+  var lineage = Lineage.of(evidence.corpus, own, evidence.quotations), pieces = List<Stretch>()
+  for target in Set.of(evidence.quotations.map(quotation => quotation.target)) {
+    document = evidence.corpus.documents[target]
+    for tag in document.tags {
+      if tag.purpose is :business | :personal { continue }
+      passage = tag.passage else continue
+      for place in evidence.corpus.find_passage(document, passage) {
+        pieces.append(lineage.stretches_in(place))
+      }
+    }
+  }
+
+  pieces
 }
 
 fn Builder.add_phrases(edit self, evidence: Evidence) {

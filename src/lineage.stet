@@ -2,7 +2,7 @@
 // called origins here, and are known by their nodes in the graph.
 import ./corpus { Corpus }
 import ./quotations { Quotation }
-import ./words { Span, overlapping }
+import ./words { Span, merged, overlapping }
 
 // Some words that are an origin's, or a copy of them.
 pub data Stretch { origin: Size, words: Span }
@@ -57,6 +57,24 @@ pub fn Lineage.origins_in(edit self, places: [Span]) -> List<Size> {
   }
 
   origins.into_list()
+}
+
+// Returns each unbroken run of these words that's from one origin.
+pub fn Lineage.stretches_in(edit self, place: Span) -> List<Stretch> {
+  var words_by_origin = Map<Size, List<Span>>()
+  for word in place.start..place.end {
+    @trace(word)
+    for origin in @traced[word] {
+      words_by_origin.get_or_insert(origin, []).push(Span { start: word, end: word + 1 })
+    }
+  }
+
+  var stretches = List<Stretch>()
+  for origin, spans in words_by_origin {
+    stretches.append(merged(spans).map(words => Stretch { origin, words }))
+  }
+
+  stretches
 }
 
 // A chain of links may be too long for recursion. It never goes in a circle.
