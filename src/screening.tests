@@ -254,6 +254,35 @@ test "advice in a subject is withheld when the body is only a footer" {
   expect actions(file) == [:withhold]
 }
 
+const safe = "In my view you are safe as regards the lease but not the loan"
+
+test "advice is still a copy when a word in its sentence is listed as boilerplate" {
+  var file = case_of([
+    mail("m1", "lee", "ann", "I have read it all. {safe}, which is due.\nRegards", :legal_advice),
+    mail("m2", "ann", "sam", "Lee says: {safe}."),
+    mail("m3", "lee", "sam", "My invoice is attached.\nRegards"),
+  ])
+  file.rules.boilerplate = ["Regards"]
+  expect actions(file) == [:review, :review, :produce]
+  expect concerns(file, 1) == [copy_of("m1"), waiver("m1", "m2", "sam")]
+}
+
+test "a listed name is covered in a sentence of advice, and not in the signature" {
+  advice = each("Sue Acme Ltd at once.", "You should sue Acme Ltd.", "Acme Ltd is liable.")
+  var file = pasted("{advice}\nLee Chen\nAcme Ltd", "FYI\n> {advice}\n> Lee Chen\n> Acme Ltd")
+  file.quotes.push(quote("m1", "m2"))
+  file.rules.boilerplate = ["Lee Chen", "Acme Ltd"]
+  expect actions(file) == [:withhold, :redact]
+  expect covered_body(file, 1) == "FYI\n> [REDACTED]\n> Lee Chen\n> Acme Ltd"
+}
+
+test "short advice is still sought when its signature has lost its line break" {
+  var file = pasted("Settle now Sent from my phone", "So we settle now?")
+  file.messages.push(mail("m3", "lee", "sam", "Noon is fine Sent from my phone"))
+  file.rules.boilerplate = ["Sent from my phone"]
+  expect actions(file) == [:withhold, :review, :produce]
+}
+
 test "a forward to an outsider sends the advice and every copy for review" {
   file = case_of(
     [
