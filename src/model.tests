@@ -307,6 +307,26 @@ fn Model.is_own(self, at: Int) -> Bool {
     and not @links.any(link => link.is_exact and link.copies.size == 1 and link.copies[0].has(at))
 }
 
+// Returns the few listed words around this one on its line, if only spaces part them from one of
+// the author's own.
+fn Model.run_on_around(self, at: Int) -> Place? {
+  if not @is_boilerplate(at) { return none }
+
+  document = @words[at].document
+  body = @body(document)
+  text = @documents[document].body
+  run = try @runs(body, each => (@is_boilerplate(each), text[..@words[each].start].count("\n")))
+    .first_where(each => each.has(at))
+  is_joined = [run[0] - 1, run[run.size - 1] + 1].any(other => {
+    if not body.has(other) or not @is_own(other) { return false }
+    later = if other < at { other + 1 } else { other }
+    gap = text[@words[later - 1].end..@words[later].start]
+    gap.bytes.all(byte => byte is ' ' | '\t')
+  })
+
+  if is_joined and run.size < @file.rules.copy_words { run } else { none }
+}
+
 fn Model.person(self, id: Str) -> Person {
   @file.people.first_where(each => each.id == id) else panic("no person")
 }
@@ -349,16 +369,37 @@ fn Model.purposes(self, at: Int) -> List<Purpose>? {
     not @words[at].is_in_body
   }
 
+  if is_in_scope { @whole_purposes(document) } else { none }
+}
+
+fn Model.whole_purposes(self, document: Int) -> List<Purpose>? {
+  tags = @documents[document].tags
   overall = tags.filter(tag => tag.passage is none).map(tag => tag.purpose)
   is_picked_over = overall.is_empty() and tags.any(tag => is_legal(tag.purpose))
-  if is_in_scope and not is_picked_over { overall } else { none }
+  if is_picked_over { none } else { overall }
 }
 
 fn is_legal(purpose: Purpose) -> Bool { purpose is :legal_advice | :advice_request }
 
-// A passage ends where this changes.
+// A passage ends where this changes. Listed words that run on have the status of the whole
+// document's tags, if a word beside them has it and no other tag names them.
 fn Model.status(self, at: Int) -> Verdict {
-  purposes = @purposes(at) else return :open
+  run = @run_on_around(at) else return @status_apart(at)
+  if @purposes(at) is not none { return @status_apart(at) }
+
+  whole = @judged(at, @whole_purposes(@words[at].document))
+  is_joined = run.all(each => @purposes(each) is none)
+    and [run[0] - 1, run[run.size - 1] + 1].any(other => {
+      @body(@words[at].document).has(other) and @status_apart(other) == whole
+    })
+
+  if is_joined { whole } else { :open }
+}
+
+fn Model.status_apart(self, at: Int) -> Verdict { @judged(at, @purposes(at)) }
+
+fn Model.judged(self, at: Int, said: List<Purpose>?) -> Verdict {
+  purposes = said else return :open
   mail = @documents[@words[at].document].mail
   standings = everyone_on(mail).map(id => @standing(id, mail))
   if purposes.has(:unsure) { return :doubtful(:reviewer_unsure) }
@@ -382,7 +423,8 @@ fn Model.status(self, at: Int) -> Verdict {
 fn Model.follow(self, passage: Place, is_exact_only: Bool) -> Set<Int> {
   var found = Set.of(passage), known_size = 0
   if not is_exact_only {
-    found.extend(@pasted(passage, [passage] + @tagged_pieces(passage)))
+    parts = @runs_where(passage, at => @status_apart(at) != :open)
+    found.extend(@pasted(passage, [passage] + @tagged_pieces(passage) + parts))
   }
 
   while found.size > known_size {
@@ -433,12 +475,15 @@ fn Model.picked_out(self) -> List<Place> {
 
 fn Model.reworded(self, places: [Place]) -> List<Int> {
   own_runs = places.flat_map(place => @runs_where(place, at => @is_own(at)))
+  sentences = places
+    .flat_map(place => @runs_where(place, at => @is_own(at) or @run_on_around(at) is not none))
+    .filter(run => run.any(at => @is_own(at)))
   trimmed = places.flat_map(place => {
     said = place.filter(at => not @is_boilerplate(at))
     place.filter(at => said.any(each => each <= at) and said.any(each => each >= at))
   })
 
-  places.join([]) + @pasted(trimmed, own_runs)
+  places.join([]) + @pasted(trimmed, own_runs + sentences)
 }
 
 fn Model.runs_where(self, place: Place, counts: fn(Int) -> Bool) -> List<Place> {

@@ -86,6 +86,35 @@ test "a tagged piece of advice never goes out, and a lawyer is told if it has" (
   for piece in pieces { expect_caught(edit rng, file, piece) }
 }
 
+test "to list a few words of a sentence as boilerplate never lets a copy of it go out" (seed: u64) {
+  var rng = random.new(seed)
+  advice = advice_words(edit rng)
+  text = advice.join(" ")
+  var file = case_of([mail("advice", "lee", "ann", text, :legal_advice)])
+  file.rules.copy_words = 2 + rng.below(9)
+  file.rules.shortest_copy_words = 1 + rng.below(4)
+  listed = part_of(edit rng, advice)
+  size = min(listed.size, file.rules.copy_words - 1)
+  if size == advice.size or advice.size < file.rules.shortest_copy_words { return }
+
+  file.rules.boilerplate = [listed[..size].join(" ")]
+  var copied = copy advice
+
+  // The sentence may be a rewording of the advice.
+  if rng.below(3) == 0 {
+    file.messages[0].body = "secret opinion"
+    file.messages.push(mail("m1", "ann", "bob", "Hi.\n{text}"))
+    file.quotes.push(Quote { source: "advice", target: "m1", reworded: text })
+  }
+
+  if advice.size > file.rules.copy_words {
+    start = rng.below(advice.size - file.rules.copy_words + 1)
+    copied = copy advice[start..start + file.rules.copy_words]
+  }
+
+  expect_caught(edit rng, file, copied)
+}
+
 // A case in which some advice is passed from each message to the next.
 type Trail {
   file: CaseFile,
