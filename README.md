@@ -25,7 +25,7 @@ examples/lease.json is a small one, and src/case_file.stet defines every field.
 | Part | What it holds |
 |-|-|
 | `rules.roles` | What each role counts as: `counsel`, `client`, `confidant` (such as a paralegal) or `outsider` |
-| `rules.boilerplate` | Signatures and footers. List them, or every email with a lawyer's footer will look like a copy of advice |
+| `rules.boilerplate` | Signatures and footers. List them, or every email with a lawyer's footer will look like a copy of advice. List each whole, since a word such as "Regards" turns up in sentences too |
 | `rules.copy_words` | How many words in a row make a copy. The default is 8 |
 | `rules.shortest_copy_words` | A passage or a piece that's shorter than this is only followed along links. The default is 1, so advice that's just "Yes" sends every "yes" for review |
 | `rules.advice_without_counsel` | `review`, the default, or `produce`, for text that's tagged as legal with no counsel on the message |
@@ -80,6 +80,7 @@ These are proved of `screen` and what's made from its result, for every call tha
 
 The proofs stop short of these, which are only tested:
 - splitting text into words, and telling which words are the same
+- finding all the boilerplate, and telling where a few listed words are part of a sentence
 - gathering the tags that aren't legal, which words are in doubt for those or for want of a tag, and where a passage ends
 - a piece that's tagged in a linked copy, a piece that a link quotes along with other words, a long piece that's spliced from two copies, and unlinked copies of a rewording
 - telling scraps from pieces, and following scraps along links

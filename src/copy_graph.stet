@@ -20,8 +20,8 @@ import ./phrases { PhraseBook, is_short_piece }
 import ./pieces { Search, covers_alike }
 import ./quotations { Quotation }
 import ./reach { follows, is_closed }
-import ./wording { Wording }
-import ./words { Span, WordKey, are_among, is_marked, runs_of }
+import ./wording { Wording, find_run_on }
+import ./words { Span, WordKey, are_among, is_marked, merged, overlapping, runs_of }
 
 pub type CopyGraph {
   pub readonly graph: Graph,
@@ -63,7 +63,7 @@ pub fn CopyGraph.of(evidence: Evidence) -> CopyGraph {
   builder.add_exact_quotations(evidence)
   spec exact_edges = builder.edges
   first_passage = builder.add_passages(evidence.passages)
-  builder.add_reworded_quotations(evidence.quotations, evidence.wording)
+  builder.add_reworded_quotations(evidence)
   builder.sought += tagged_in_copies(evidence, builder.sought + builder.unsought)
   builder.add_phrases(evidence)
   prove every marks: [Bool] {
@@ -258,7 +258,7 @@ fn Builder.add_passages(edit self, passages: [Passage]) -> Size {
   }
 
   claim every index, passage in passages {
-    every words in [passage.words] + passage.tagged_pieces {
+    every words in [passage.words] + passage.pieces {
       any stretch in @sought { stretch.origin == result + index and stretch.words == words }
     }
   }
@@ -266,7 +266,7 @@ fn Builder.add_passages(edit self, passages: [Passage]) -> Size {
   first = @add_nodes(passages.size)
   for index, passage in passages {
     @lead_to(first + index, passage.words)
-    for words in [passage.words] + passage.tagged_pieces {
+    for words in [passage.words] + passage.pieces {
       @sought.push(Stretch { origin: first + index, words })
     }
   }
@@ -274,11 +274,11 @@ fn Builder.add_passages(edit self, passages: [Passage]) -> Size {
   first
 }
 
-fn Builder.add_reworded_quotations(edit self, quotations: [Quotation], wording: [Wording]) {
+fn Builder.add_reworded_quotations(edit self, evidence: Evidence) {
   claim @node_count >= old @node_count and adds_only_from(old @node_count, @edges, old @edges)
   claim every marks: [Bool] {
     if follows(marks, @edges) {
-      follows(marks, old @edges) and every quotation in quotations {
+      follows(marks, old @edges) and every quotation in evidence.quotations {
         if not quotation.is_exact { quotation.carries(marks) }
       }
     }
@@ -286,24 +286,32 @@ fn Builder.add_reworded_quotations(edit self, quotations: [Quotation], wording: 
 
   claim every stretch in old @sought { @sought.has(stretch) }
 
-  for quotation in quotations {
+  for quotation in evidence.quotations {
     if quotation.is_exact { continue }
     node = @add_reworded(quotation)
 
     // A rewording is new text, which can be pasted on in its turn.
-    own_runs = quotation.copies.flat_map(place => own_runs_in(wording, place))
+    target = evidence.corpus.documents[quotation.target]
+    run_on = find_run_on(target, evidence.wording, evidence.rules.copy_words)
+    own_runs = quotation.copies.flat_map(place => own_runs_in(evidence.wording, run_on, place))
     @sought.append(own_runs.map(words => Stretch { origin: node, words }))
 
     // What it takes in from elsewhere only counts as a piece of it once a link quotes that.
-    places = quotation.copies.filter_map(place => without_boilerplate_ends(wording, place))
+    places = quotation.copies.filter_map(place => without_boilerplate_ends(evidence.wording, place))
     @unsought.append(places.map(words => Stretch { origin: node, words }))
   }
 }
 
-fn own_runs_in(wording: [Wording], place: Span) -> List<Span> {
-  runs_of(wording[place.start..place.end])
+// Returns the runs of own words, and each again with the boilerplate that runs on, if there's any.
+fn own_runs_in(wording: [Wording], run_on: [Span], place: Span) -> List<Span> {
+  own = runs_of(wording[place.start..place.end])
     .map(run => run.shifted(place.start))
     .filter(run => wording[run.start] == :own)
+  met = overlapping(run_on, place)
+  if met.size() == 0 { return own }
+
+  joined = merged(own + run_on[met.start..met.end].map(words => words.within(place)))
+  own + joined.filter(run => wording[run.start..run.end].has(:own))
 }
 
 fn without_boilerplate_ends(wording: [Wording], place: Span) -> Span? {

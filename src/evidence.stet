@@ -58,7 +58,7 @@ pub spec fn Evidence.traces(self, passage: Passage, marks: [Bool]) -> Bool {
   passage.words.is_all_marked(marks) and any found: [Bool] {
     are_among(found, marks)
       and @has_linked_pieces(found)
-      and every words in [passage.words] + passage.tagged_pieces { @has_copies(words, found) }
+      and every words in [passage.words] + passage.pieces { @has_copies(words, found) }
   }
 }
 

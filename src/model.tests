@@ -483,7 +483,7 @@ fn Model.reworded(self, places: [Place]) -> List<Int> {
     place.filter(at => said.any(each => each <= at) and said.any(each => each >= at))
   })
 
-  places.join([]) + @pasted(trimmed, own_runs + sentences)
+  places.join([]) + @pasted(trimmed + sentences.join([]), own_runs + sentences)
 }
 
 fn Model.runs_where(self, place: Place, counts: fn(Int) -> Bool) -> List<Place> {

@@ -3,12 +3,12 @@ import ./case_file { Problem, Purpose, Rules, Tag }
 import ./corpus { Corpus, Document }
 import ./tagging { has_ground, is_called_legal, names }
 import ./verdicts { Ground, Purposes, Setting, Verdict }
-import ./wording { Wording }
+import ./wording { Wording, find_run_on }
 import ./words { Span, overlapping, runs_of }
 
-// A run of words in one document, whose verdict isn't :open. `tagged_pieces` has the part of it
-// that each tag on a passage names.
-pub data Passage { document: Size, words: Span, verdict: Verdict, tagged_pieces: List<Span> = [] }
+// A run of words in one document, whose verdict isn't :open. `pieces` has the part of it that each
+// tag on a passage names, and the parts on each side of any boilerplate that it takes in.
+pub data Passage { document: Size, words: Span, verdict: Verdict, pieces: List<Span> = [] }
 
 // One of the places that a tag on a passage names.
 data TaggedPlace { purpose: Purpose, words: Span }
@@ -32,7 +32,7 @@ pub spec fn Passage.is_sound(self, corpus: Corpus) -> Bool {
 }
 
 spec fn Passage.has_piece(self, place: Span) -> Bool {
-  any piece in @tagged_pieces {
+  any piece in @pieces {
     piece.start == max(place.start, @words.start) and piece.end == min(place.end, @words.end)
   }
 }
@@ -84,19 +84,25 @@ fn passages_of(corpus: Corpus, wording: [Wording], index: Size, rules: Rules) ->
 
   document = corpus.documents[index]
   tagged = tagged_places(corpus, document)
-  verdicts = judge_words(corpus, wording, document, tagged, rules)
+  run_on = find_run_on(document, wording, rules.copy_words)
+  verdicts = judge_words(corpus, wording, document, tagged, run_on, rules)
+  var pieces = tagged.map(place => place.words)
+
+  // What runs on may be a signature after all, so the words beside it are sought without it too.
+  if not run_on.is_empty() {
+    apart = judge_words(corpus, wording, document, tagged, [], rules)
+    pieces += runs_of(apart)
+      .filter(run => apart[run.start] != :open)
+      .map(run => run.shifted(document.title_words.start))
+  }
+
   title_size = document.title_words.size()
-  in_title = cut_up(index, document.title_words.start, verdicts[..title_size], tagged)
-  in_title + cut_up(index, document.body_words.start, verdicts[title_size..], tagged)
+  in_title = cut_up(index, document.title_words.start, verdicts[..title_size], pieces)
+  in_title + cut_up(index, document.body_words.start, verdicts[title_size..], pieces)
 }
 
 // Returns the passages in a title or a body, whose first word is `first`.
-fn cut_up(
-  document: Size,
-  first: Size,
-  verdicts: [Verdict],
-  tagged: [TaggedPlace],
-) -> List<Passage> {
+fn cut_up(document: Size, first: Size, verdicts: [Verdict], pieces: [Span]) -> List<Passage> {
   claim every at, verdict in verdicts {
     verdict == :open or any passage in result { passage.words.has(first + at) }
   }
@@ -109,7 +115,7 @@ fn cut_up(
       })
   }
 
-  claim have_pieces(result, tagged)
+  claim have_pieces(result, pieces)
 
   var passages = List<Passage>()
   runs = runs_of(verdicts)
@@ -131,7 +137,7 @@ fn cut_up(
     }
   }
 
-  add_tagged_pieces(edit passages, tagged)
+  add_pieces(edit passages, pieces)
   passages
 }
 
@@ -143,30 +149,28 @@ spec fn differ_only_in_pieces(passages: [Passage], others: [Passage]) -> Bool {
   }
 }
 
-spec fn have_pieces(passages: [Passage], tagged: [TaggedPlace]) -> Bool {
+spec fn have_pieces(passages: [Passage], pieces: [Span]) -> Bool {
   every passage in passages {
-    every place in tagged {
-      if place.words.meets(passage.words) { passage.has_piece(place.words) }
+    every place in pieces {
+      if place.meets(passage.words) { passage.has_piece(place) }
     }
   }
 }
 
-fn add_tagged_pieces(edit passages: [Passage], tagged: [TaggedPlace]) {
+fn add_pieces(edit passages: [Passage], pieces: [Span]) {
   proved require every later, passage in passages {
     every earlier in 0..later { passages[earlier].words.end <= passage.words.start }
   }
 
-  claim differ_only_in_pieces(passages, old passages) and have_pieces(passages, tagged)
+  claim differ_only_in_pieces(passages, old passages) and have_pieces(passages, pieces)
 
   spans = passages.map(passage => passage.words)
-  for done, place in tagged {
+  for done, place in pieces {
     invariant differ_only_in_pieces(passages, old passages)
-      and have_pieces(passages, tagged[..done])
+      and have_pieces(passages, pieces[..done])
 
-    met = overlapping(spans, place.words)
-    for at in met.start..met.end {
-      passages[at].tagged_pieces.push(place.words.within(spans[at]))
-    }
+    met = overlapping(spans, place)
+    for at in met.start..met.end { passages[at].pieces.push(place.within(spans[at])) }
   }
 }
 
@@ -177,6 +181,7 @@ fn judge_words(
   wording: [Wording],
   document: Document,
   tagged: [TaggedPlace],
+  run_on: [Span],
   rules: Rules,
 ) -> List<Verdict> {
   proved require are_places_of(tagged, corpus, document, document.tags)
@@ -201,10 +206,39 @@ fn judge_words(
   is_in_scope = overall_scope(corpus, wording, document)
   specific = passage_purposes(document, tagged)
 
-  List.filled_by(specific.size, at => {
+  apart = List.filled_by(specific.size, at => {
     if not specific[at].is_empty() { return setting.judge(specific[at]) }
     if is_in_scope[at] { overall } else { :open }
   })
+
+  if run_on.is_empty() { return apart }
+
+  is_taken_in = taken_in(document, run_on, specific, apart.map(verdict => verdict == overall))
+  List.filled_by(apart.size, at => match apart[at] {
+    :open if is_taken_in[at] => overall
+    else => apart[at]
+  })
+}
+
+// Returns, for each of the document's words, whether it's boilerplate that no tag names, and that
+// runs on beside a word with the overall verdict. Alone, it would be sought in every email.
+fn taken_in(
+  document: Document,
+  run_on: [Span],
+  specific: [Purposes],
+  has_overall: [Bool],
+) -> List<Bool> {
+  var is_taken_in = List.filled(specific.size, false)
+  for place in run_on {
+    Span { start, end } = document.local(place)
+    follows = place.start > document.body_words.start and has_overall[start - 1]
+    leads = place.end < document.body_words.end and has_overall[end]
+    if (follows or leads) and specific[start..end].all(said => said.is_empty()) {
+      for at in start..end { is_taken_in[at] = true }
+    }
+  }
+
+  is_taken_in
 }
 
 fn overall_purposes(document: Document) -> Purposes {

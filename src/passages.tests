@@ -41,7 +41,7 @@ test "a tag that spans several passages names a piece of each, and none of the w
   file = case_of([with_tag(with_tag(message, :unsure, "a b c"), :unsure, "e f g")])
   corpus = Corpus.of(file)
   pieces = find_passages(corpus, find_wording(corpus, [], []), file.rules)
-    .map(passage => passage.tagged_pieces.map(piece => (Int(piece.start), Int(piece.end))))
+    .map(passage => passage.pieces.map(piece => (Int(piece.start), Int(piece.end))))
   expect pieces == [[(1, 3), (0, 3)], [(4, 6), (4, 7)]]
 }
 

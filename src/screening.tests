@@ -276,6 +276,17 @@ test "a listed name is covered in a sentence of advice, and not in the signature
   expect covered_body(file, 1) == "FYI\n> [REDACTED]\n> Lee Chen\n> Acme Ltd"
 }
 
+test "listed words run on over any kind of space or none, and not over a line break" {
+  (advice, listed, covered) = each(
+    ("Sue\u{a0}Acme", "Acme", "[REDACTED]"),
+    ("山田を訴えよ", "山田", "[REDACTED]"),
+    ("Sue\r\nAcme", "Acme", "[REDACTED]\r\nAcme"),
+  )
+  var file = pasted(advice, "Hi")
+  file.rules.boilerplate = [listed]
+  expect covered_body(file, 0) == covered
+}
+
 test "short advice is still sought when its signature has lost its line break" {
   var file = pasted("Settle now Sent from my phone", "So we settle now?")
   file.messages.push(mail("m3", "lee", "sam", "Noon is fine Sent from my phone"))

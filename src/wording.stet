@@ -1,8 +1,8 @@
 // Tells a document's own words from those that it only repeats.
-import ./corpus { Corpus }
+import ./corpus { Corpus, Document }
 import ./phrases { PhraseBook }
 import ./quotations { Quotation }
-import ./words { Span }
+import ./words { Span, runs_of }
 
 pub type Wording = own | quoted | boilerplate
 
@@ -89,4 +89,40 @@ fn book_of(corpus: Corpus, texts: [Text]) -> PhraseBook {
   }
 
   book
+}
+
+// Returns each place in the body where fewer than `copy_words` listed words run on from the
+// author's own, or into them. That may be a signature that has lost its line break, but it may be
+// part of a sentence, as "Regards" is of "as regards the lease".
+pub fn find_run_on(document: Document, wording: [Wording], copy_words: Int) -> List<Span> {
+  body = wording[document.body_words.start..document.body_words.end]
+  if not body.has(:boilerplate) { return [] }
+
+  words = document.split_body()
+  var places = List<Span>(), start = 0, follows_own = false
+  for end in 1..=body.size {
+    gap = gap_after(end - 1, document.body, words)
+    if not gap.has('\n') and body[end] == body[start] { continue }
+
+    leads_to_own = is_spacing(gap) and body[end] == :own
+    if body[start] == :boilerplate and end - start < copy_words and (follows_own or leads_to_own) {
+      places.push(Span { start, end }.shifted(document.body_words.start))
+    }
+
+    follows_own = is_spacing(gap) and body[start] == :own
+    start = end
+  }
+
+  places
+}
+
+// The end of the text counts as the end of a line.
+fn gap_after(at: Size, text: Str, words: [Span]) -> Str {
+  next = words.get(at + 1) else return "\n"
+  text[words[at].end..next.start]
+}
+
+// There may be no gap at all, as in Chinese.
+fn is_spacing(gap: Str) -> Bool {
+  gap.char_list().all(c => c.is_space() and c is not '\n' | '\r')
 }
