@@ -19,18 +19,25 @@ test "punctuation that touches a covered word is covered, but not the next word"
   expect covering("«José»—“no”—ok", [1]) == "«José[REDACTED]ok"
 }
 
-test "just the ordinary words are left" (words: List<(Text, Bool)>) {
+test "a document's own notices are left as they are" {
+  expect covering("[[REDACTED]REDACTED] Settle.", [2]) == "[[REDACTED]REDACTED] [REDACTED]"
+}
+
+test "just the ordinary words are left, with a notice for each run of others" (
+  words: List<(Text, Bool)>,
+) {
   // Each numbered word is followed by any text, whose own words share its mark.
   var text = "", marks = List<Mark>(), expected = List<Text>()
   for at, (rest, is_protected) in words {
-    piece = "w{at} {rest.replace(redaction_notice, "")} "
+    piece = "w{at} {rest} "
     text.add(piece)
+    if is_protected and marks.last() != :protected { expected.push("REDACTED") }
     for span in split(piece) {
       marks.push(if is_protected { :protected } else { :ordinary })
       if not is_protected { expected.push(piece[span.start..span.end]) }
     }
   }
 
-  left = cover(text, spans_to_cover(text, split(text), marks)).replace(redaction_notice, " ")
+  left = cover(text, spans_to_cover(text, split(text), marks))
   expect split(left).map(span => copy left[span.start..span.end]) == expected
 }
