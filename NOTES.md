@@ -1,8 +1,17 @@
 # Notes
 
 ## Open questions
+These can let advice out with no warning:
+- **Should the words that a reworded link names be a piece?** They aren't, since a piece needs a word-for-word link. If a link says that "pay up to 40k" rewords "Settle for anything under $40,000", from longer advice, an unlinked repeat of that sentence is produced. Rule 7 can be read to forbid that. To seek them would only add reviews.
+- **Should a copy be caught where it straddles two passages?** It isn't. Seven words of advice and the first seven of the request after it are produced, and so are seven on each side of a linked quotation. To catch it, a run of words would have to count for both passages.
+- **Should a link be followed back to its source?** It isn't, which matters only for what can't be searched for. A scan that's tagged as advice is withheld with no waiver, though its link comes from a scan that an outsider had. That one is reviewed only as `unreadable`. So it is with words that are too short to seek, whose source is produced. To follow links back would also flag a lawyer's scan that merely quotes an outsider's.
+- **Should a tag in an unlinked copy make a piece?** It doesn't. The tagged words are sought as a passage of their own, unless `advice_without_counsel` is `produce` and no counsel is on the message. Then the copy goes for review, but a repeat of just those words is produced.
+- **Should words be the same without their accents, or when they're broken at the end of a line?** They aren't, so a short copy is missed in Greek capitals, or with "settle-" and "ment" on two lines of a PDF. To ignore accents would also join different words.
+
+These affect only what a lawyer is asked or told:
+- **Should a concern name every passage that its words may be a copy of?** It names only the first in the file. So a lawyer who rules by hand that this one isn't protected may not learn that the same words are also a copy of one that is, until the team corrects the tag and screens again. An untagged paste of advice that comes later in the file is called only `untagged`. To name a protected passage first would mend that.
+- **Should the words beside boilerplate that runs on still be sought by themselves?** They are, in case it's a signature. So with "Regards" listed, advice that begins "As regards the lease" makes every "as" a possible copy. Otherwise short advice would be missed where its signature has lost its line break.
 - **Should a scrap become a piece if a later link quotes just those words, or quotes them beside more of the passage?** It does, unless the new stretch is a scrap too. Each link is judged by itself, which errs toward review.
-- **Should a concern name every passage that its words may be a copy of?** It names only the first in the file. So a lawyer who rules by hand that this one isn't protected may not learn that the same words are also a copy of one that is, until the team corrects the tag and screens again.
 
 ## Rules that must always hold
 1. A person's role is judged as of the message date.

@@ -63,12 +63,15 @@ A scrap isn't sought, unless the same words are a piece for another reason. It's
 The search has these limits:
 - **A short fragment that nobody tagged or linked isn't caught,** and a paraphrase needs a link.
 - **A scrap that's repeated with no link isn't caught.**
+- **Each passage is sought by itself,** so a copy that has only a few words from each of two isn't caught.
+- **A word that's spelled differently is another word.** That includes one that has lost its accents or is hyphenated at the end of a line, and ½ for 1/2.
+- **A link is only followed from its source to its target.**
 - **Four words or more that match by chance still go for review,** if a link cuts them from a copy.
 
 ## What's proved and what's tested
 These are proved of `screen` and what's made from its result, for every call that returns. src/promises.stet and src/evidence.stet state most of them.
 - **Documents and roles.** Every message and attachment is screened. Each has its message's date and everyone on it, with the standing that the file's roles give them that day.
-- **Tags and links.** No link is dropped, and the words of each tag and link are found wherever their documents have them. A word that's tagged as advice, or a request for it, is in a protected or doubtful passage. That leaves out what `advice_without_counsel` lets go, and for a tag on a whole document, its title, quotations, boilerplate and the words that have tags of their own.
+- **Tags and links.** No link is dropped, and the words of each tag and link are found wherever their documents have them. A word that's tagged as advice, or a request for it, is in a protected or doubtful passage. That leaves out what `advice_without_counsel` lets go. For a tag on a whole document, it leaves out the title, quotations, words that have tags of their own, and words that the boilerplate lists, even in a sentence.
 - **Copies.** Every word of a passage, and of each of these copies, lies inside a redaction, or its document is withheld or under review:
   - an unlinked copy of the passage, or of a piece that's tagged in the passage's own document, unless the rules call it too short to seek
   - a repeat of a linked piece that's sought whole, where the link quotes fewer than `copy_words` words, and nothing but the passage or such copies
@@ -86,8 +89,9 @@ The proofs stop short of these, which are only tested:
 - telling scraps from pieces, and following scraps along links
 - that nothing goes for review without need, since a program that reviewed everything would keep the rules above
 - which passage and which disclosure a concern names, and each concern but `possible_waiver`
+- that every cleared document is in the production, and every entry in the CSV
 - which files are refused, reading the JSON, the CSV's layout, and what the command prints
 
-The tests compare over 2,000 random cases with a separate plain model: each action, ground, concern and covered text, and for 500 of them the log and the production. The cases have attachments, punctuation, blank bodies, cc, overlapping roles and every one of the case's rules. Other tests check that planted advice, and tagged or linked pieces of it, never come out, and that a planted scrap changes nothing. test/large.py runs each command on 28,000 documents.
+The tests compare over 2,000 random cases with a separate plain model: each action, ground, concern and covered text, and for 500 of them the log and the production. The cases have attachments, punctuation, blank bodies, cc, overlapping roles and every one of the case's rules. Other tests check that planted advice, and tagged or linked pieces of it, never come out, and that a planted scrap changes nothing. Each character is compared with its other spellings and its other case. test/large.py runs each command on 28,000 documents, and screens them with 5,000 signatures listed.
 
-The whole case is held in memory. One of 150,000 documents and 156 MB took about 14 seconds and 4.4 GB. Where thousands of links cut through wording that thousands of passages share, such as a footer that isn't listed, the cost can grow with the product of the two. With 4,000 of each, it was about 8 seconds and up to 1 GB.
+The whole case is held in memory. One of 150,000 documents and 156 MB took about 14 seconds and 4.4 GB. Where thousands of links cut through wording that thousands of passages share, such as a footer that isn't listed, the cost can grow with the product of the two. With 4,000 of each, it was about 8 seconds and up to 1 GB, and twice as many took four times as long.
