@@ -64,8 +64,6 @@ fn listed_places(corpus: Corpus, texts: [Text]) -> List<Span> {
     invariant every place in places { book.number_at(corpus.keys, place) is not none }
 
     for each in book.matches(corpus.keys, part) {
-      invariant every place in places { book.number_at(corpus.keys, place) is not none }
-
       if each.place.start < last_ends[each.number] { continue }
       last_ends[each.number] = each.place.end
       places.push(each.place)

@@ -126,7 +126,5 @@ proof fn all_is_found(
         and words.is_all_marked(found) {
       evidence.corpus.are_repeats_marked(words, found)
     }
-  } by {
-    prove every word in words.start..words.end { search.finds_word(origin, word) }
   }
 }
