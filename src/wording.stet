@@ -2,7 +2,7 @@
 import ./corpus { Corpus, Document }
 import ./phrases { PhraseBook }
 import ./quotations { Quotation }
-import ./words { Span, runs_of }
+import ./words { Span }
 
 pub type Wording = own | quoted | boilerplate
 
