@@ -6,12 +6,10 @@ These can let advice out with no warning:
 - **Should a copy be caught where it straddles two passages?** It isn't. Seven words of advice and the first seven of the request after it are produced, and so are seven on each side of a linked quotation. To catch it, a run of words would have to count for both passages.
 - **Should a link be followed back to its source?** It isn't, which matters only for what can't be searched for. A scan that's tagged as advice is withheld with no waiver, though its link comes from a scan that an outsider had. That one is reviewed only as `unreadable`. So it is with words that are too short to seek, whose source is produced. To follow links back would also flag a lawyer's scan that merely quotes an outsider's.
 - **Should a tag in an unlinked copy make a piece?** It doesn't. The tagged words are sought as a passage of their own, unless `advice_without_counsel` is `produce` and no counsel is on the message. Then the copy goes for review, but a repeat of just those words is produced.
-- **Should words be the same without their accents, or when they're broken at the end of a line?** They aren't, so a short copy is missed in Greek capitals, or with "settle-" and "ment" on two lines of a PDF. To ignore accents would also join different words.
 
 These affect only what a lawyer is asked or told:
 - **Should a concern name every passage that its words may be a copy of?** It names only the first in the file. So a lawyer who rules by hand that this one isn't protected may not learn that the same words are also a copy of one that is, until the team corrects the tag and screens again. An untagged paste of advice that comes later in the file is called only `untagged`. To name a protected passage first would mend that.
 - **Should the words beside boilerplate that runs on still be sought by themselves?** They are, in case it's a signature. So with "Regards" listed, advice that begins "As regards the lease" makes every "as" a possible copy. Otherwise short advice would be missed where its signature has lost its line break.
-- **Should a scrap become a piece if a later link quotes just those words, or quotes them beside more of the passage?** It does, unless the new stretch is a scrap too. Each link is judged by itself, which errs toward review.
 
 ## Rules that must always hold
 1. A person's role is judged as of the message date.
@@ -31,6 +29,7 @@ These affect only what a lawyer is asked or told:
 - A tag on a whole message covers its body, and its subject only if the body says nothing. A revealing subject needs its own tag, and so does an attachment's name.
 - Of two roles on one day, an outsider's wins. Otherwise counsel comes before client, and client before confidant.
 - Text is compared by its words, ignoring case, punctuation, line breaks, ligatures, invisible characters and which of Unicode's spellings a character has. Common bullets, the lines of a table and full-width signs such as ＞ are punctuation.
+- A word that has lost its accents, or is hyphenated at the end of a line, is a different word.
 - An emoji or another symbol, such as £, is a word. So is each character of a script that has no spaces, such as Chinese or Thai. A mark, such as a Thai vowel above or a Japanese voicing mark, belongs to the character before it.
 - A tag's or a link's `passage` means each place where those words occur in the title or the body. Of places that overlap, it means the first.
 - A tag on a passage comes before a tag on the whole document. If a document's only tags are on passages, the rest counts as business if one of them is legal, and otherwise as untagged.
@@ -43,6 +42,8 @@ These affect only what a lawyer is asked or told:
 - The words that a rewording quotes from other mail are part of it, for pieces. If a link or a tag picks them out, they're sought as a piece of the advice.
 - Two copies side by side are one stretch, if they're copies of the same passage, or of the same rewording. A link that quotes the end of one and the start of the next makes one piece of them.
 - A scrap that a link leads to is a copy there, so it can be part of such a stretch.
+- Each link is judged by itself, so a later link can make a piece of a scrap.
+- A link that takes in boilerplate that runs on makes one piece, and not one of each side.
 - Boilerplate at either end of a rewording is no part of a piece, unless it runs on.
 - A linked piece of `copy_words` words or more is caught by the passage's own runs of words, or by a shorter piece in it. If it has neither, as when it's spliced from two copies, it's sought whole.
 - If a link's words aren't in its target and it doesn't say how they were reworded, the target's whole body is taken as the rewording.
@@ -52,4 +53,5 @@ These affect only what a lawyer is asked or told:
 - A `possible_waiver` names its passage's earliest disclosure, or the document itself if it has outsiders on it.
 - A redaction also covers the punctuation that touches it.
 - The log has no subjects or file names, since they may repeat the body. It does name people who were blind-copied. Its rows, like all output, are in the case file's order.
+- The log is UTF-8 with no byte-order mark. A cell that a spreadsheet could take for a formula, such as "-1a@x", gets a leading apostrophe.
 - A case file is refused whole for an unknown field, person, role or document, a repeated id, a role that ends before it starts, a passage that isn't there, a link from a message to an older document, or links that go in a circle. A link that's the wrong way round within one day can't be detected.

@@ -135,6 +135,13 @@ test "words that a rewording quotes from other mail are a piece if a link picks 
   expect action_on(file, "So pay up.") == :review
 }
 
+test "a link that takes in boilerplate that runs on makes one piece" {
+  var file = thread(["d e f g h"], [quoting("m1", "m2", "d e f g h")])
+  file.rules.boilerplate = ["f"]
+  expect action_on(file, "d e f g h") == :review
+  expect action_on(file, each("d e", "g h")) == :produce
+}
+
 test "each passage that shares some wording has its own pieces" {
   file = case_of(
     [

@@ -69,3 +69,9 @@ test "a name can't run as a spreadsheet's formula" {
   file.people[0].name = "=cmd()"
   expect rows(file)[0].contains(",'=cmd() (counsel),")
 }
+
+test "the log has no byte-order mark, and an id that begins with a minus gets an apostrophe" {
+  file = case_of([mail("-1a@x", "lee", "ann", "Settle.", :legal_advice)])
+  expect to_csv(entries(screen(file))).starts_with("document,")
+  expect rows(file)[0].starts_with("'-1a@x,")
+}

@@ -194,6 +194,11 @@ test "advice is still a copy when it's spelled with other characters that read t
   expect actions(pasted(body, advice)) == [:withhold, :review]
 }
 
+test "a word without its accents, or hyphenated at the end of a line, is a different word" {
+  body = each("Refuse the cafe settlement.", "Refuse the café settle-\nment.")
+  expect actions(pasted("Refuse the café settlement.", body)) == [:withhold, :produce]
+}
+
 test "copies are found in subjects, file names and attachments, and in earlier mail" {
   file = case_of([
     mail("m1", "lee", "ann", "Settle now.", :legal_advice),
