@@ -350,6 +350,18 @@ test "a scan is followed to an outsider by its link" {
   expect concerns(file, 1) == [waiver("a1", "a2", "sam")]
 }
 
+test "a link from a scan doesn't make copies of the scans that it doesn't name" {
+  file = case_of(
+    [
+      attaching(mail("m1", "lee", "ann", "Hi"), "a1", "", :legal_advice),
+      attaching(mail("m2", "ann", "bob", "Hi"), "a2", "", :business),
+      attaching(mail("m3", "ann", "sam", "Hi"), "a3", "", :business),
+    ],
+    [quote("a1", "a2")],
+  )
+  expect actions(file)[1] == :withhold and concerns(file, 5) == [:unreadable]
+}
+
 const figure = "Settle for anything under $40,000."
 const opinion = "I have read the lease. The break clause is weak and we would lose in court."
 
@@ -410,6 +422,21 @@ test "a linked piece of a passage that's in doubt is sought too" {
   expect actions(file) == [:review, :review, :review]
   expect concerns(file, 2) == [copy_of("m1")]
   expect covered_body(file, 2) == "Will do.\n> Bob, hold the budget.\n> [REDACTED]"
+}
+
+test "a sentence that a link says was reworded is sought where there's no link" {
+  file = case_of(
+    [
+      mail("m1", "lee", "ann", "{opinion} {figure}", :legal_advice),
+      mail("m2", "ann", "bob", "Lee says pay up to 40k."),
+      mail("m3", "ann", "sam", "Lee says: {figure}"),
+    ],
+    [Quote { ..quoting("m1", "m2", figure), reworded: each("pay up to 40k", none) }],
+  )
+  expect actions(file) == [:review, :review, :review]
+  expect concerns(file, 0) == [waiver("m1", "m3", "sam")]
+  expect concerns(file, each(1, 2)) == [copy_of("m1"), waiver("m1", "m3", "sam")]
+  expect covered_body(file, 2) == "Lee says: [REDACTED]"
 }
 
 // Returns a case in which m2 forwards all of Lee's m1, with a link and a tag on its last sentence.
@@ -498,6 +525,15 @@ test "a piece of one passage that begins with a scrap of another discloses only 
   expect concerns(file, each(0, 1, 2)) == [waiver("m1", "m4", "sam")]
   expect concerns(file, 3) == [copy_of("m1"), waiver("m1", "m4", "sam")]
   expect covered_body(file, 3) == "Lee says: [REDACTED]"
+}
+
+test "a reworded link makes no piece of a scrap" {
+  var file = cautioned_thread("The rent is paid.")
+  file.messages[2].body = "Lee doubts our way out."
+  file.quotes[0].reworded = "doubts our way out"
+  expect actions(file) == [:withhold, :withhold, :review, :produce]
+  expect concerns(file, 2) == [copy_of("m1")]
+  expect covered_body(file, 2) == "Lee [REDACTED]"
 }
 
 test "a scrap may be at the end of what a link quotes" {
