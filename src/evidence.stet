@@ -62,11 +62,11 @@ pub spec fn Evidence.traces(self, passage: Passage, marks: [Bool]) -> Bool {
   }
 }
 
-// Whether the marks have every repeat of each short piece that's all marked where a link quotes it.
+// Whether the marks have every repeat of each short piece that's all marked where a link names it.
 pub spec fn Evidence.has_linked_pieces(self, marks: [Bool]) -> Bool {
   every quotation in @quotations {
     every original in quotation.originals {
-      if quotation.is_exact and is_short_piece(original, @rules) and original.is_all_marked(marks) {
+      if is_short_piece(original, @rules) and original.is_all_marked(marks) {
         @corpus.are_repeats_marked(original, marks)
       }
     }

@@ -443,8 +443,10 @@ fn Model.follow(self, passage: Place, is_exact_only: Bool) -> Set<Int> {
   found
 }
 
-// Returns the words that an exact link makes of some words of one of its originals.
+// Returns the words that the link makes of some words of one of its originals, if it's exact.
 fn Link.carry(self, original: Place, words: [Int]) -> List<Int> {
+  if not @is_exact { return [] }
+
   @copies.flat_map(place => words.map(at => place[at - original[0]]))
 }
 
@@ -491,8 +493,8 @@ fn Model.runs_where(self, place: Place, counts: fn(Int) -> Bool) -> List<Place> 
 }
 
 // Returns the unlinked copies of a passage or a rewording. They're found by the phrases of
-// `sought`, by what's tagged in a linked copy, and by each piece that a link quotes from its words
-// or from a copy of them. A scrap is only followed along links, from the round after it's met,
+// `sought`, by what's tagged in a linked copy, and by each piece that any link names in its words
+// or in a copy of them. A scrap is only followed along links, from the round after it's met,
 // which is when a piece is found too.
 fn Model.pasted(self, words: [Int], sought: [Place]) -> List<Int> {
   linked = @follow(copy words, true)
@@ -504,7 +506,7 @@ fn Model.pasted(self, words: [Int], sought: [Place]) -> List<Int> {
     known_size = phrases.size + scraps.size
     known_scraps = copy scraps
     var found = Set.of(words + places.join([]))
-    for link in @links.filter(each => each.is_exact) {
+    for link in @links {
       for original in link.originals {
         for piece in @runs_where(original, at => found.has(at)) {
           is_caught = piece.size >= @file.rules.copy_words

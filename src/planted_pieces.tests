@@ -125,10 +125,10 @@ type Trail {
   scraps: List<List<Text>> = [],
 }
 
-fn Trail.drawn(edit rng: Rng) -> Trail {
+fn Trail.drawn(edit rng: Rng, most: Int = 6) -> Trail {
   advice = advice_words(edit rng)
   var trail = Trail { file: case_with(edit rng, advice), advice }
-  while not trail.advice.is_empty() and trail.file.messages.size <= 5 { trail.pass_on(edit rng) }
+  while not trail.advice.is_empty() and trail.file.messages.size < most { trail.pass_on(edit rng) }
   trail
 }
 
@@ -170,6 +170,31 @@ test "a linked piece of advice never goes out, however it came to be quoted" (se
   expect screen(file).proposals()[file.messages.size - 1].action == :produce
   rng.shuffle(edit file.quotes)
   for planted in trail.pieces { expect_caught(edit rng, file, planted) }
+}
+
+// Returns some words of the last message, and the advice in them, unless that's a scrap.
+fn Trail.pick_out(self, edit rng: Rng) -> (Text, List<Text>) {
+  last = @file.messages[@file.messages.size - 1]
+  words = part_of(edit rng, last.body.words().map(word => copy word))
+  advice = words.filter(word => word.contains("secret"))
+  is_scrap = advice.size <= 3 and advice != words and not @is_linked
+  (words.join(" "), if is_scrap { [] } else { advice })
+}
+
+test "advice that a reworded link names never goes out, in whichever copy it's named" {
+  for seed in 0..1000 {
+    var rng = random.new(u64(seed))
+    trail = Trail.drawn(edit rng, 1 + seed % 4)
+    (passage, piece) = trail.pick_out(edit rng)
+    var file = copy trail.file
+    source = file.messages[file.messages.size - 1].id
+    reworded: Text? = if rng.below(2) == 0 { "secret gist" } else { none }
+    file.quotes.push(Quote { source, target: "gist", passage, reworded })
+    file.messages.push(mail("gist", "ann", "bob", "secret gist"))
+    if piece.is_empty() { continue }
+    rng.shuffle(edit file.quotes)
+    expect_caught(edit rng, file, piece)
+  }
 }
 
 test "a piece of advice never goes out, in whichever linked copy it was tagged" (seed: u64) {

@@ -228,7 +228,8 @@ test "the log and the production are the plain model's" {
 }
 
 // Returns a case in which letters of advice begin alike, and other mail is put together from parts
-// of them, and of each other. It ends with a few words of each message, to show what's sought.
+// of them, and of each other, or rewords them. It ends with a few words of each message, to show
+// what's sought.
 fn patchwork_case(seed: u64) -> CaseFile {
   var rng = random.new(seed), file = case_of([])
   file.rules.copy_words = 3 + rng.below(3)
@@ -248,6 +249,13 @@ fn patchwork_case(seed: u64) -> CaseFile {
     }
 
     file.messages.push(message)
+  }
+
+  for _ in 0..rng.below(3) {
+    source = pick(edit rng, file.messages[..6])
+    id = "m{file.messages.size}"
+    file.quotes.push(quoting(source.id, id, part_of(edit rng, source.body)))
+    file.messages.push(mail(id, "ann", "bob", "in other words {id}"))
   }
 
   parts = file.messages.map(message => part_of(edit rng, part_of(edit rng, message.body)))
