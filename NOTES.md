@@ -2,7 +2,6 @@
 
 ## Open questions
 These can let advice out with no warning:
-- **Should the words that a reworded link names be a piece?** They aren't, since a piece needs a word-for-word link. If a link says that "pay up to 40k" rewords "Settle for anything under $40,000", from longer advice, an unlinked repeat of that sentence is produced. Rule 7 can be read to forbid that. To seek them would only add reviews.
 - **Should a copy be caught where it straddles two passages?** It isn't. Seven words of advice and the first seven of the request after it are produced, and so are seven on each side of a linked quotation. To catch it, a run of words would have to count for both passages.
 - **Should a link be followed back to its source?** It isn't, which matters only for what can't be searched for. A scan that's tagged as advice is withheld with no waiver, though its link comes from a scan that an outsider had. That one is reviewed only as `unreadable`. So it is with words that are too short to seek, whose source is produced. To follow links back would also flag a lawyer's scan that merely quotes an outsider's.
 - **Should a tag in an unlinked copy make a piece?** It doesn't. The tagged words are sought as a passage of their own, unless `advice_without_counsel` is `produce` and no counsel is on the message. Then the copy goes for review, but a repeat of just those words is produced.

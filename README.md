@@ -49,7 +49,7 @@ Any of these concerns sends a document for review instead:
 ## Copies that nobody linked
 Every title and body is searched for `copy_words` words in a row from a protected or doubtful passage, or all of a shorter one. It's also searched for each *piece* of the passage, which is either of these:
 - the words of it that a tag's `passage` names, in its own document or in a copy that word-for-word links lead to. In a copy, a `business` or `personal` tag doesn't count.
-- an unbroken stretch of it, or of a copy of it, that a word-for-word link quotes, however many links it has come along. Ordinary words that the link also quotes are left out, and so is a scrap.
+- an unbroken stretch of it, or of a copy of it, that a link names in its source, however many links it has come along. The link may be word for word or reworded. Ordinary words that it also names are left out, and so is a scrap.
 
 A piece with fewer than `copy_words` words is sought whole, and part of it isn't a copy. A copy of a piece is a copy of its passage: that passage's document is the `source`, links from the copy are followed, and if an outsider had it, the whole passage and all its copies are flagged. An unlinked copy goes for review, and is never redacted on that alone.
 
@@ -74,7 +74,7 @@ These are proved of `screen` and what's made from its result, for every call tha
 - **Tags and links.** No link is dropped, and the words of each tag and link are found wherever their documents have them. A word that's tagged as advice, or a request for it, is in a protected or doubtful passage. That leaves out what `advice_without_counsel` lets go. For a tag on a whole document, it leaves out the title, quotations, words that have tags of their own, and words that the boilerplate lists, even in a sentence.
 - **Copies.** Every word of a passage, and of each of these copies, lies inside a redaction, or its document is withheld or under review:
   - an unlinked copy of the passage, or of a piece that's tagged in the passage's own document, unless the rules call it too short to seek
-  - a repeat of a linked piece that's sought whole, where the link quotes fewer than `copy_words` words, and nothing but the passage or such copies
+  - a repeat of a linked piece that's sought whole, where the link, reworded or not, names fewer than `copy_words` words, and nothing but the passage or such copies
   - all that a chain of links, word for word or reworded, leads to from any of those
 - **Disclosures.** If an outsider has had any word of a passage or of those copies, every document with any of them is under review with a `possible_waiver`. That names a document that had outsiders on it, and names just those people.
 - **Grounds.** A withheld or redacted document has a ground. Each redacted word, and each word of a withheld body that isn't boilerplate, has one of its grounds: it is, or came by word-for-word links from, a word of the document named. A tag on that word, or on that whole document, gives the ground, and the document passed to or from counsel with no outsider on it. Given what the tags say of a word, it's judged protected exactly when that holds and the reviewers agree.

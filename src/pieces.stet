@@ -1,5 +1,5 @@
 // Decides which phrases to seek as copies of each passage and rewording. Besides its own phrases,
-// those are the pieces that links quote from it, or from a copy of it.
+// those are the pieces that links name in it, or in a copy of it, whether or not they're reworded.
 //
 // A few words that a link cuts from an unlinked copy, as it quotes other words, are likely to match
 // by chance. They're a scrap, which is followed along links and isn't sought.
@@ -12,14 +12,14 @@ import ./corpus { Corpus }
 import ./lineage { Lineage, Stretch }
 import ./phrases { Match, PhraseBook, is_short_piece, is_telltale, telltale_phrases }
 import ./quotations { Quotation }
-import ./words { Span, WordKey, are_runs_of, is_in_any, merged, overlapping }
+import ./words { Span, WordKey, are_runs_of, is_in_any, merged, no_word, overlapping }
 
 const most_scrap_words = 3
 
 pub type Search {
   pub readonly corpus: read Corpus,
   pub readonly rules: read Rules,
-  quoted_documents: Set<Size>,  // the sources of exact links
+  quoted_documents: Set<Size>,  // the sources of links
   pub readonly book: PhraseBook = PhraseBook.new(),
   pub readonly origins_by_phrase: List<List<Size>> = [],  // each in order
   followed: Followed = Map(),
@@ -102,12 +102,10 @@ pub fn Search.of(
   proved require every quotation in quotations { quotation.is_sound(corpus) }
   claim identical(result.corpus, corpus) and identical(result.rules, rules)
   claim every stretch in sought { result.seeks_runs_of(stretch, corpus.keys, rules) }
-  claim every quotation in quotations {
-    if quotation.is_exact { result.finds_all_quoted(quotation) }
-  }
+  claim every quotation in quotations { result.finds_all_quoted(quotation) }
 
-  exact = quotations.filter(quotation => quotation.is_exact)
-  var search = Search { corpus, rules, quoted_documents: Set.of(exact.map(each => each.source)) }
+  quoted_documents = Set.of(quotations.map(each => each.source))
+  var search = Search { corpus, rules, quoted_documents }
   var lineage = Lineage.of(corpus, sought + unsought, quotations)
   for stretch in unsought { search.follow(stretch) }
   for stretch in sought { search.seek_runs(stretch) }
@@ -115,7 +113,7 @@ pub fn Search.of(
   // A piece has copies of its own, and links may quote pieces of those. This ends, because a piece
   // that's sought is found whole from then on, and a scrap is only new once.
   loop {
-    pass = search.go_down(exact, edit lineage)
+    pass = search.go_down(quotations, edit lineage)
     if pass.new_pieces.is_empty() and pass.new_scraps.is_empty() { return search }
     search.learn(pass)
   }
@@ -136,22 +134,22 @@ fn Search.seek_runs(edit self, stretch: Stretch) {
   if phrases.is_empty() { @follow(stretch) }
 }
 
-fn Search.go_down(self, exact: [Quotation], edit lineage: Lineage) -> Pass {
-  proved require every quotation in exact { quotation.is_sound(@corpus) }
+fn Search.go_down(self, quotations: [Quotation], edit lineage: Lineage) -> Pass {
+  proved require every quotation in quotations { quotation.is_sound(@corpus) }
   claim if result.new_pieces.is_empty() {
-    every quotation in exact { @finds_all_quoted(quotation) }
+    every quotation in quotations { @finds_all_quoted(quotation) }
   }
 
   var pass = Pass { followed: @followed }
-  for at, quotation in exact {
+  for at, quotation in quotations {
     invariant if pass.new_pieces.is_empty() {
-      @are_settled(pass.settled) and every done in 0..at { @finds_all_quoted(exact[done]) }
+      @are_settled(pass.settled) and every done in 0..at { @finds_all_quoted(quotations[done]) }
     }
 
     @go_along(quotation, edit lineage, edit pass)
 
     // A link may carry a scrap of every passage, so they're only kept while they're needed.
-    if exact.get(at + 1)?.source != quotation.source {
+    if quotations.get(at + 1)?.source != quotation.source {
       _ = pass.followed.swap_remove(quotation.source)
     }
   }
@@ -180,6 +178,9 @@ fn Search.seek(edit self, origin: Size, phrase: [WordKey]) {
 }
 
 fn Search.follow(edit self, take stretch: Stretch) {
+  // A placeholder gives no piece, which would be found in every scan.
+  if @corpus.keys_in(stretch.words).has(no_word) { return }
+
   @followed.get_or_insert(@corpus.document_at(stretch.words.start), []).push(stretch)
 }
 
@@ -194,7 +195,7 @@ type Pass {
   settled: Map<Setting, Set<Span>> = Map(),
 }
 
-// Quoted words in their context, and whether a link quotes the target in its turn.
+// Quoted words in their context, and whether they're copied to a link's source.
 data Setting { context: List<WordKey>, quoted: Span, is_passed_on: Bool }
 
 fn Search.go_along(self, quotation: Quotation, edit lineage: Lineage, edit pass: Pass) {
@@ -206,7 +207,7 @@ fn Search.go_along(self, quotation: Quotation, edit lineage: Lineage, edit pass:
       }
   }
 
-  is_passed_on = @quoted_documents.has(quotation.target)
+  is_passed_on = quotation.is_exact and @quoted_documents.has(quotation.target)
   var carried = Set<(Size, Span)>()
   for at, followed in followed_in_originals(quotation, pass.followed) {
     invariant if pass.new_pieces.is_empty() {

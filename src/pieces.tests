@@ -103,7 +103,7 @@ test "a long piece that's spliced from two copies is sought whole" {
   expect action_on(file, "i j k l a b c d") == :produce
 }
 
-test "a word-for-word link from a rewording makes a piece, and a reworded link doesn't" {
+test "a word-for-word link from a rewording makes a piece, and so does a reworded link" {
   file = thread(
     ["Lee says to hold off", "hold off"],
     [
@@ -112,7 +112,7 @@ test "a word-for-word link from a rewording makes a piece, and a reworded link d
     ],
   )
   expect action_on(file, "We hold off.") == :review
-  expect action_on(file, "b c d") == :produce
+  expect action_on(file, "b c d") == :review
 }
 
 test "to forward a rewording doesn't make advice of its footer, or of the mail that it quotes" {

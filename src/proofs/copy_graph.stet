@@ -90,10 +90,7 @@ proof fn all_is_found(
     search.seeks_runs_of(stretch, evidence.corpus.keys, evidence.rules)
   }
 
-  require every quotation in evidence.quotations {
-    if quotation.is_exact { search.finds_all_quoted(quotation) }
-  }
-
+  require every quotation in evidence.quotations { search.finds_all_quoted(quotation) }
   require every words: Span {
     if search.finds(origin, evidence.corpus.keys, words) {
       evidence.corpus.are_repeats_marked(words, marks)
