@@ -465,6 +465,35 @@ test "a sentence that's tagged as business in a linked copy isn't a piece" {
   expect actions(file) == [:withhold, :redact, :produce]
 }
 
+// Returns a case in which m2 has all of Lee's m1 with no link, and a tag on this passage. Bob then
+// writes m3 to Sam.
+fn tagged_paste(purpose: Purpose, passage: Str, body: Str) -> CaseFile {
+  var file = pasted("{opinion} {figure}", "See this.\n{opinion} {figure}")
+  file.messages[1].tags = [Tag { purpose, passage }]
+  file.messages.push(mail("m3", "bob", "sam", body))
+  file.rules.advice_without_counsel = :produce
+  file
+}
+
+test "a sentence that's tagged in an unlinked copy is a piece of the advice" {
+  var file = tagged_paste(each(:legal_advice, :advice_request, :unsure), figure, "Lee: {figure}")
+  file.rules.advice_without_counsel = each(:produce, :review)
+  expect actions(file) == [:review, :review, :review]
+  expect concerns(file, 0) == [waiver("m1", "m3", "sam")]
+  expect concerns(file, 2) == [copy_of("m1"), waiver("m1", "m3", "sam")]
+  expect covered_body(file, 2) == "Lee: [REDACTED]"
+}
+
+test "a tag in an unlinked copy makes no piece of a scrap, or if it's business or personal" {
+  (purpose, passage) = each(
+    (Purpose.legal_advice, "See this. I have"),
+    (Purpose.business, "The break clause is weak"),
+    (Purpose.personal, "The break clause is weak"),
+  )
+  file = tagged_paste(purpose, passage, "I have heard that the break clause is weak.")
+  expect actions(file) == [:withhold, :review, :produce]
+}
+
 test "a piece may come along several links, and leaves out the ordinary words that they quote" {
   advice = "Settle for anything under $40,000 if he drops the claim for repairs."
   file = case_of(
