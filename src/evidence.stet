@@ -4,6 +4,7 @@ import ./corpus { Corpus, leave_nothing_out }
 import ./passages { Passage, find_passages, have_all_advice }
 import ./phrases { is_short_piece, is_telltale }
 import ./quotations { Quotation, are_links, find_quotations }
+import ./tagging { names }
 import ./wording { Wording, find_wording, is_fair }
 import ./words { Span, are_among, is_marked }
 
@@ -53,24 +54,33 @@ pub spec fn Evidence.carries(self, marks: [Bool]) -> Bool {
 }
 
 // Whether the marks have the passage, and all that's to be `found` of it with no link: each copy of
-// it, of a tagged piece of it, or of a linked piece of any of those.
+// it, of a tagged piece of it, or of a piece that a link or a tag picks out of any of those.
 pub spec fn Evidence.traces(self, passage: Passage, marks: [Bool]) -> Bool {
   passage.words.is_all_marked(marks) and any found: [Bool] {
     are_among(found, marks)
-      and @has_linked_pieces(found)
+      and @has_picked_pieces(found)
       and every words in [passage.words] + passage.pieces { @has_copies(words, found) }
   }
 }
 
-// Whether the marks have every repeat of each short piece that's all marked where a link names it.
-pub spec fn Evidence.has_linked_pieces(self, marks: [Bool]) -> Bool {
-  every quotation in @quotations {
-    every original in quotation.originals {
-      if is_short_piece(original, @rules) and original.is_all_marked(marks) {
-        @corpus.are_repeats_marked(original, marks)
-      }
+// Whether the marks have every repeat of each short piece that's all marked where it's picked out.
+pub spec fn Evidence.has_picked_pieces(self, marks: [Bool]) -> Bool {
+  every words: Span {
+    if @picks_out(words) and is_short_piece(words, @rules) and words.is_all_marked(marks) {
+      @corpus.are_repeats_marked(words, marks)
     }
   }
+}
+
+// Whether a link names these words in its source, or a tag does that isn't business or personal.
+pub spec fn Evidence.picks_out(self, words: Span) -> Bool {
+  (any quotation in @quotations { quotation.originals.has(words) })
+    or any document in @corpus.documents {
+      any tag in document.tags {
+        tag.purpose is :legal_advice | :advice_request | :unsure
+          and names(@corpus, document, tag, words)
+      }
+    }
 }
 
 // Whether the marks have every repeat of `copy_words` of these words in a row, or of all of them.

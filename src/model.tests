@@ -493,20 +493,23 @@ fn Model.runs_where(self, place: Place, counts: fn(Int) -> Bool) -> List<Place> 
 }
 
 // Returns the unlinked copies of a passage or a rewording. They're found by the phrases of
-// `sought`, by what's tagged in a linked copy, and by each piece that any link names in its words
-// or in a copy of them. A scrap is only followed along links, from the round after it's met,
+// `sought`, by what's tagged in a linked copy, and by each piece that a link or a tag names in its
+// words or in a copy of them. A scrap is only followed along links, from the round after it's met,
 // which is when a piece is found too.
 fn Model.pasted(self, words: [Int], sought: [Place]) -> List<Int> {
   linked = @follow(copy words, true)
   tagged = @picked_out().flat_map(place => @runs_where(place, at => linked.has(at)))
   var phrases = Set.of((sought + tagged).flat_map(place => @phrases_of(place)))
   var scraps = Set<List<Text>>()
+
+  // A tag makes the pieces that a link would, if it led nowhere.
+  tags: List<Link> = [Link { originals: @picked_out(), copies: [], is_exact: false }]
   loop {
     places = phrases.keys().flat_map(phrase => @places(phrase))
     known_size = phrases.size + scraps.size
     known_scraps = copy scraps
     var found = Set.of(words + places.join([]))
-    for link in @links {
+    for link in @links + tags {
       for original in link.originals {
         for piece in @runs_where(original, at => found.has(at)) {
           is_caught = piece.size >= @file.rules.copy_words

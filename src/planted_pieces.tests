@@ -197,6 +197,21 @@ test "advice that a reworded link names never goes out, in whichever copy it's n
   }
 }
 
+test "advice that a tag names never goes out, in whichever copy it's named" {
+  for seed in 0..1000 {
+    var rng = random.new(u64(seed))
+    trail = Trail.drawn(edit rng, 2 + seed % 4)
+    (passage, piece) = trail.pick_out(edit rng)
+    if piece.is_empty() { continue }
+    var file = copy trail.file
+    if rng.below(3) > 0 { file.rules.advice_without_counsel = :produce }
+    edit last = file.messages[file.messages.size - 1]
+    last = with_tag(last, if rng.below(3) == 0 { :unsure } else { :legal_advice }, passage)
+    rng.shuffle(edit file.quotes)
+    expect_caught(edit rng, file, piece)
+  }
+}
+
 test "a piece of advice never goes out, in whichever linked copy it was tagged" (seed: u64) {
   var rng = random.new(seed)
   var words = advice_words(edit rng)

@@ -8,7 +8,7 @@ import ./model { Outcome, log_rows, outcomes }
 import ./privilege_log { entries, to_csv }
 import ./production { Cleared, cleared_documents }
 import ./proposals { Action }
-import ./samples { case_of, day, mail, on, quote, quoting }
+import ./samples { case_of, day, mail, on, quote, quoting, with_tag }
 import ./screening { screen }
 import ./verdicts { Doubt }
 
@@ -228,8 +228,8 @@ test "the log and the production are the plain model's" {
 }
 
 // Returns a case in which letters of advice begin alike, and other mail is put together from parts
-// of them, and of each other, or rewords them. It ends with a few words of each message, to show
-// what's sought.
+// of them, and of each other, or rewords them. Some parts are tagged. It ends with a few words of
+// each message, to show what's sought.
 fn patchwork_case(seed: u64) -> CaseFile {
   var rng = random.new(seed), file = case_of([])
   file.rules.copy_words = 3 + rng.below(3)
@@ -249,6 +249,12 @@ fn patchwork_case(seed: u64) -> CaseFile {
     }
 
     file.messages.push(message)
+  }
+
+  if rng.below(2) == 0 { file.rules.advice_without_counsel = :produce }
+  for _ in 0..rng.below(3) {
+    edit message = file.messages[rng.below(6)]
+    message = with_tag(message, pick(edit rng, purposes), part_of(edit rng, message.body))
   }
 
   for _ in 0..rng.below(3) {

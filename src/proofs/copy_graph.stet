@@ -69,10 +69,11 @@ spec fn marks_matches(
   }
 }
 
-// Whether the marks have the copies of the origin's stretches, and of the pieces that links quote.
+// Whether the marks have the copies of the origin's stretches, and of the pieces that are picked
+// out.
 spec fn has_found(marks: [Bool], origin: Size, sought: [Stretch], evidence: Evidence) -> Bool {
   any found: [Bool] {
-    are_among(found, marks) and evidence.has_linked_pieces(found) and every stretch in sought {
+    are_among(found, marks) and evidence.has_picked_pieces(found) and every stretch in sought {
       stretch.origin != origin or evidence.has_copies(stretch.words, found)
     }
   }
