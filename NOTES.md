@@ -4,7 +4,6 @@
 These can let advice out with no warning:
 - **Should a copy be caught where it straddles two passages?** It isn't. Seven words of advice and the first seven of the request after it are produced, and so are seven on each side of a linked quotation. To catch it, a run of words would have to count for both passages.
 - **Should a link be followed back to its source?** It isn't, which matters only for what can't be searched for. A scan that's tagged as advice is withheld with no waiver, though its link comes from a scan that an outsider had. That one is reviewed only as `unreadable`. So it is with words that are too short to seek, whose source is produced. To follow links back would also flag a lawyer's scan that merely quotes an outsider's.
-- **Should a tag in an unlinked copy make a piece?** It doesn't. The tagged words are sought as a passage of their own, unless `advice_without_counsel` is `produce` and no counsel is on the message. Then the copy goes for review, but a repeat of just those words is produced.
 
 These affect only what a lawyer is asked or told:
 - **Should a concern name every passage that its words may be a copy of?** It names only the first in the file. So a lawyer who rules by hand that this one isn't protected may not learn that the same words are also a copy of one that is, until the team corrects the tag and screens again. An untagged paste of advice that comes later in the file is called only `untagged`. To name a protected passage first would mend that.
@@ -36,7 +35,7 @@ These affect only what a lawyer is asked or told:
 - A tag on a whole document doesn't cover boilerplate, or a linked exact quotation, which is judged where it was first written. It does cover the quotation if the body has nothing else, or if the quoted words occur in it twice.
 - Boilerplate *runs on* if fewer than `copy_words` listed words on one line have only spaces between them and a word of the author's own. It may be part of a sentence, so it's covered by the whole document's tag after all, or is part of a rewording. It may be a signature, so the words on each side of it are sought by themselves too.
 - A passage ends where its ground, or the reason for doubting it, changes. Copies are sought, and disclosures flagged, passage by passage.
-- A tag in a linked copy makes a piece even if `advice_without_counsel` is `produce`.
+- A tag in a copy, linked or not, makes a piece even if `advice_without_counsel` is `produce`.
 - Words that are a copy of several passages give a piece to each. So where a link cuts through wording that two passages share, the part that it quotes is a piece of both, unless it's a scrap. It may be a piece of one and a scrap of the other.
 - The words that a rewording quotes from other mail are part of it, for pieces. If a link or a tag picks them out, they're sought as a piece of the advice.
 - Two copies side by side are one stretch, if they're copies of the same passage, or of the same rewording. A link that quotes the end of one and the start of the next makes one piece of them.

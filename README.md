@@ -47,15 +47,16 @@ Any of these concerns sends a document for review instead:
 | `unreadable` | It's an attachment with no text to search |
 
 ## Copies that nobody linked
-Every title and body is searched for `copy_words` words in a row from a protected or doubtful passage, or all of a shorter one. It's also searched for each *piece* of the passage, which is either of these:
+Every title and body is searched for `copy_words` words in a row from a protected or doubtful passage, or all of a shorter one. It's also searched for each *piece* of the passage, which is any of these:
 - the words of it that a tag's `passage` names, in its own document or in a copy that word-for-word links lead to. In a copy, a `business` or `personal` tag doesn't count.
 - an unbroken stretch of it, or of a copy of it, that a link names in its source, however many links it has come along. The link may be word for word or reworded. Ordinary words that it also names are left out, and so is a scrap.
+- a stretch that a tag's `passage` names in any copy, just as if a link named those words, unless the tag is `business` or `personal`.
 
 A piece with fewer than `copy_words` words is sought whole, and part of it isn't a copy. A copy of a piece is a copy of its passage: that passage's document is the `source`, links from the copy are followed, and if an outsider had it, the whole passage and all its copies are flagged. An unlinked copy goes for review, and is never redacted on that alone.
 
-A link may cut a few words from wording that other mail happens to share with a passage. Such a stretch is a *scrap* if all of these hold, where a rewording counts as a passage:
+A link or a tag may cut a few words from wording that other mail happens to share with a passage. Such a stretch is a *scrap* if all of these hold, where a rewording counts as a passage:
 - It has one, two or three words.
-- The link quotes other words too.
+- The link or the tag names other words too.
 - None of its words is the passage's own, or came from the passage by word-for-word links alone.
 
 A scrap isn't sought, unless the same words are a piece for another reason. It's still followed along links, so a document that they lead to is covered or reviewed, and an outsider on it is flagged.
@@ -66,7 +67,7 @@ The search has these limits:
 - **Each passage is sought by itself,** so a copy that has only a few words from each of two isn't caught.
 - **A word that's spelled differently is another word.** That includes one that has lost its accents or is hyphenated at the end of a line, and ½ for 1/2.
 - **A link is only followed from its source to its target.**
-- **Four words or more that match by chance still go for review,** if a link cuts them from a copy.
+- **Four words or more that match by chance still go for review,** if a link or a tag cuts them from a copy.
 
 ## What's proved and what's tested
 These are proved of `screen` and what's made from its result, for every call that returns. src/promises.stet and src/evidence.stet state most of them.
@@ -74,7 +75,7 @@ These are proved of `screen` and what's made from its result, for every call tha
 - **Tags and links.** No link is dropped, and the words of each tag and link are found wherever their documents have them. A word that's tagged as advice, or a request for it, is in a protected or doubtful passage. That leaves out what `advice_without_counsel` lets go. For a tag on a whole document, it leaves out the title, quotations, words that have tags of their own, and words that the boilerplate lists, even in a sentence.
 - **Copies.** Every word of a passage, and of each of these copies, lies inside a redaction, or its document is withheld or under review:
   - an unlinked copy of the passage, or of a piece that's tagged in the passage's own document, unless the rules call it too short to seek
-  - a repeat of a linked piece that's sought whole, where the link, reworded or not, names fewer than `copy_words` words, and nothing but the passage or such copies
+  - a repeat of a piece that's sought whole, where a link of either kind, or a tag that isn't `business` or `personal`, names fewer than `copy_words` words, and nothing but the passage or such copies
   - all that a chain of links, word for word or reworded, leads to from any of those
 - **Disclosures.** If an outsider has had any word of a passage or of those copies, every document with any of them is under review with a `possible_waiver`. That names a document that had outsiders on it, and names just those people.
 - **Grounds.** A withheld or redacted document has a ground. Each redacted word, and each word of a withheld body that isn't boilerplate, has one of its grounds: it is, or came by word-for-word links from, a word of the document named. A tag on that word, or on that whole document, gives the ground, and the document passed to or from counsel with no outsider on it. Given what the tags say of a word, it's judged protected exactly when that holds and the reviewers agree.
@@ -85,7 +86,7 @@ The proofs stop short of these, which are only tested:
 - splitting text into words, and telling which words are the same
 - finding all the boilerplate, and telling where a few listed words are part of a sentence
 - gathering the tags that aren't legal, which words are in doubt for those or for want of a tag, and where a passage ends
-- a piece that's tagged in a linked copy, a piece that a link quotes along with other words, a long piece that's spliced from two copies, and unlinked copies of a rewording
+- a piece of a copy that only links lead to, a piece that a link or a tag names along with other words, a long piece that's spliced from two copies, and unlinked copies of a rewording
 - telling scraps from pieces, and following scraps along links
 - that nothing goes for review without need, since a program that reviewed everything would keep the rules above
 - which passage and which disclosure a concern names, and each concern but `possible_waiver`

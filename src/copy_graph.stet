@@ -14,6 +14,7 @@ import ./case_file { Problem }
 import ./corpus { Corpus }
 import ./disclosures { are_outside, first_disclosures }
 import ./evidence { Evidence }
+import ./excerpts { find_excerpts, have_place, tagged_excerpts }
 import ./lineage { Lineage, Stretch }
 import ./passages { Passage }
 import ./phrases { PhraseBook, is_short_piece }
@@ -326,13 +327,8 @@ fn without_boilerplate_ends(wording: [Wording], place: Span) -> Span? {
 fn tagged_in_copies(evidence: Evidence, own: [Stretch]) -> List<Stretch> {
   var lineage = Lineage.of(evidence.corpus, own, evidence.quotations), pieces = List<Stretch>()
   for target in Set.of(evidence.quotations.map(quotation => quotation.target)) {
-    document = evidence.corpus.documents[target]
-    for tag in document.tags {
-      if tag.purpose is :business | :personal { continue }
-      passage = tag.passage else continue
-      for place in evidence.corpus.find_passage(document, passage) {
-        pieces.append(lineage.stretches_in(place))
-      }
+    for excerpt in tagged_excerpts(evidence.corpus, target) {
+      for place in excerpt.originals { pieces.append(lineage.stretches_in(place)) }
     }
   }
 
@@ -349,7 +345,9 @@ fn Builder.add_phrases(edit self, evidence: Evidence) {
     }
   }
 
-  search = Search.of(evidence.corpus, @sought, @unsought, evidence.quotations, evidence.rules)
+  excerpts = find_excerpts(evidence)
+  search =
+    Search.of(evidence.corpus, @sought, @unsought, evidence.quotations, excerpts, evidence.rules)
   @add_search(search, evidence.corpus)
   prove every marks: [Bool] {
     every origin: Size {

@@ -1,5 +1,6 @@
 // Decides which phrases to seek as copies of each passage and rewording. Besides its own phrases,
-// those are the pieces that links name in it, or in a copy of it, whether or not they're reworded.
+// those are the pieces that links and tags name in it, or in a copy of it. Either is said to quote
+// those words here, though only a word-for-word link carries them to another document.
 //
 // A few words that a link cuts from an unlinked copy, as it quotes other words, are likely to match
 // by chance. They're a scrap, which is followed along links and isn't sought.
@@ -9,6 +10,7 @@ part proofs/pieces
 
 import ./case_file { Rules }
 import ./corpus { Corpus }
+import ./excerpts { Excerpt }
 import ./lineage { Lineage, Stretch }
 import ./phrases { Match, PhraseBook, is_short_piece, is_telltale, telltale_phrases }
 import ./quotations { Quotation }
@@ -19,7 +21,7 @@ const most_scrap_words = 3
 pub type Search {
   pub readonly corpus: read Corpus,
   pub readonly rules: read Rules,
-  quoted_documents: Set<Size>,  // the sources of links
+  quoted_documents: Set<Size>,  // the sources of excerpts
   pub readonly book: PhraseBook = PhraseBook.new(),
   pub readonly origins_by_phrase: List<List<Size>> = [],  // each in order
   followed: Followed = Map(),
@@ -75,8 +77,8 @@ pub spec fn Search.covers_word(
   }
 }
 
-pub spec fn Search.finds_all_quoted(self, quotation: Quotation) -> Bool {
-  every original in quotation.originals { @finds_alone(original) }
+pub spec fn Search.finds_all_quoted(self, excerpt: Excerpt) -> Bool {
+  every original in excerpt.originals { @finds_alone(original) }
 }
 
 // Whether a short stretch that's all found where it stands would be found by itself too.
@@ -90,21 +92,22 @@ pub spec fn Search.finds_alone(self, words: Span) -> Bool {
   }
 }
 
-// The words of `sought` are looked for everywhere. Those of `unsought` only are if a link quotes
-// them. The links to a document have to come before those from it, which have to be together.
+// The words of `sought` are looked for everywhere. Those of `unsought` only are if an excerpt has
+// them. The excerpts have to be in the order that `find_excerpts` gives.
 pub fn Search.of(
   take corpus: read Corpus,
   sought: [Stretch],
   unsought: [Stretch],
   quotations: [Quotation],
+  excerpts: [Excerpt],
   take rules: read Rules,
 ) -> Search {
-  proved require every quotation in quotations { quotation.is_sound(corpus) }
+  proved require every excerpt in excerpts { excerpt.is_sound(corpus) }
   claim identical(result.corpus, corpus) and identical(result.rules, rules)
   claim every stretch in sought { result.seeks_runs_of(stretch, corpus.keys, rules) }
-  claim every quotation in quotations { result.finds_all_quoted(quotation) }
+  claim every excerpt in excerpts { result.finds_all_quoted(excerpt) }
 
-  quoted_documents = Set.of(quotations.map(each => each.source))
+  quoted_documents = Set.of(excerpts.map(each => each.source))
   var search = Search { corpus, rules, quoted_documents }
   var lineage = Lineage.of(corpus, sought + unsought, quotations)
   for stretch in unsought { search.follow(stretch) }
@@ -113,7 +116,7 @@ pub fn Search.of(
   // A piece has copies of its own, and links may quote pieces of those. This ends, because a piece
   // that's sought is found whole from then on, and a scrap is only new once.
   loop {
-    pass = search.go_down(quotations, edit lineage)
+    pass = search.go_down(excerpts, edit lineage)
     if pass.new_pieces.is_empty() and pass.new_scraps.is_empty() { return search }
     search.learn(pass)
   }
@@ -134,23 +137,23 @@ fn Search.seek_runs(edit self, stretch: Stretch) {
   if phrases.is_empty() { @follow(stretch) }
 }
 
-fn Search.go_down(self, quotations: [Quotation], edit lineage: Lineage) -> Pass {
-  proved require every quotation in quotations { quotation.is_sound(@corpus) }
+fn Search.go_down(self, excerpts: [Excerpt], edit lineage: Lineage) -> Pass {
+  proved require every excerpt in excerpts { excerpt.is_sound(@corpus) }
   claim if result.new_pieces.is_empty() {
-    every quotation in quotations { @finds_all_quoted(quotation) }
+    every excerpt in excerpts { @finds_all_quoted(excerpt) }
   }
 
   var pass = Pass { followed: @followed }
-  for at, quotation in quotations {
+  for at, excerpt in excerpts {
     invariant if pass.new_pieces.is_empty() {
-      @are_settled(pass.settled) and every done in 0..at { @finds_all_quoted(quotations[done]) }
+      @are_settled(pass.settled) and every done in 0..at { @finds_all_quoted(excerpts[done]) }
     }
 
-    @go_along(quotation, edit lineage, edit pass)
+    @go_along(excerpt, edit lineage, edit pass)
 
     // A link may carry a scrap of every passage, so they're only kept while they're needed.
-    if quotations.get(at + 1)?.source != quotation.source {
-      _ = pass.followed.swap_remove(quotation.source)
+    if excerpts.get(at + 1)?.source != excerpt.source {
+      _ = pass.followed.swap_remove(excerpt.source)
     }
   }
 
@@ -195,32 +198,32 @@ type Pass {
   settled: Map<Setting, Set<Span>> = Map(),
 }
 
-// Quoted words in their context, and whether they're copied to a link's source.
+// Quoted words in their context, and whether they're copied to an excerpt's source.
 data Setting { context: List<WordKey>, quoted: Span, is_passed_on: Bool }
 
-fn Search.go_along(self, quotation: Quotation, edit lineage: Lineage, edit pass: Pass) {
-  proved require quotation.is_sound(@corpus)
+fn Search.go_along(self, excerpt: Excerpt, edit lineage: Lineage, edit pass: Pass) {
+  proved require excerpt.is_sound(@corpus)
   claim if pass.new_pieces.is_empty() {
     (old pass.new_pieces).is_empty()
       and if @are_settled(old pass.settled) {
-        @are_settled(pass.settled) and @finds_all_quoted(quotation)
+        @are_settled(pass.settled) and @finds_all_quoted(excerpt)
       }
   }
 
-  is_passed_on = quotation.is_exact and @quoted_documents.has(quotation.target)
+  is_passed_on = excerpt.target is some(target) and @quoted_documents.has(target)
   var carried = Set<(Size, Span)>()
-  for at, followed in followed_in_originals(quotation, pass.followed) {
+  for at, followed in followed_in_originals(excerpt, pass.followed) {
     invariant if pass.new_pieces.is_empty() {
       (old pass.new_pieces).is_empty()
         and if @are_settled(old pass.settled) {
           @are_settled(pass.settled)
-            and every done, original in quotation.originals { done >= at or @finds_alone(original) }
+            and every done, original in excerpt.originals { done >= at or @finds_alone(original) }
         }
     }
 
-    original = quotation.originals[at]
-    context = @context_of(quotation.source, original)
-    proof context_is_enough(self, quotation.source, original, context)
+    original = excerpt.originals[at]
+    context = @context_of(excerpt.source, original)
+    proof context_is_enough(self, excerpt.source, original, context)
 
     // A link that cuts no phrase in two only quotes copies that would be found whole.
     if followed.is_empty() and context == original { continue }
@@ -241,9 +244,10 @@ fn Search.go_along(self, quotation: Quotation, edit lineage: Lineage, edit pass:
     }
   }
 
+  target = excerpt.target else return
   for (origin, words) in carried {
-    edit in_target = pass.followed.get_or_insert(quotation.target, [])
-    for place in quotation.copies {
+    edit in_target = pass.followed.get_or_insert(target, [])
+    for place in excerpt.copies {
       in_target.push(Stretch { origin, words: words.shifted(place.start) })
     }
   }
@@ -293,13 +297,13 @@ fn Search.sort_out(
   scraps
 }
 
-// Returns, for each of the quotation's originals, the followed stretches that overlap it.
-fn followed_in_originals(quotation: Quotation, followed: Followed) -> List<List<Stretch>> {
-  claim result.size == quotation.originals.size
+// Returns, for each of the excerpt's originals, the followed stretches that overlap it.
+fn followed_in_originals(excerpt: Excerpt, followed: Followed) -> List<List<Stretch>> {
+  claim result.size == excerpt.originals.size
 
-  var lists = List.filled(quotation.originals.size, List<Stretch>())
-  for stretch in followed.get(quotation.source) else return lists {
-    met = overlapping(quotation.originals, stretch.words)
+  var lists = List.filled(excerpt.originals.size, List<Stretch>())
+  for stretch in followed.get(excerpt.source) else return lists {
+    met = overlapping(excerpt.originals, stretch.words)
     for at in met.start..met.end { lists[at].push(stretch) }
   }
 

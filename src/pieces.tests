@@ -1,6 +1,7 @@
 import ./case_file { CaseFile, Message, Quote }
+import ./evidence { Evidence }
+import ./excerpts { find_excerpts }
 import ./proposals { Action }
-import ./quotations { find_quotations }
 import ./samples { case_of, mail, quote, quoting, with_tag }
 import ./screening { screen }
 
@@ -262,9 +263,9 @@ test "words that a rewording quotes from other mail are its own, and so aren't a
 
 // Returns the origins that a phrase is sought for, since a proposal would only name the first.
 fn origins_seeking(file: CaseFile, sought: [Stretch], phrase: Str) -> List<Size> {
-  corpus = Corpus.of(file)
-  quotations = find_quotations(corpus, file.quotes)
-  search = Search.of(corpus, sought, [], quotations, file.rules)
+  evidence = Evidence.of(file)
+  corpus = evidence.corpus
+  search = Search.of(corpus, sought, [], evidence.quotations, find_excerpts(evidence), file.rules)
   keys = corpus.phrase_of(phrase)
   var origins = List<Size>()
   for Match { number, place } in search.book.matches(keys, Span { start: 0, end: keys.size }) {

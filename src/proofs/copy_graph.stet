@@ -91,7 +91,10 @@ proof fn all_is_found(
     search.seeks_runs_of(stretch, evidence.corpus.keys, evidence.rules)
   }
 
-  require every quotation in evidence.quotations { search.finds_all_quoted(quotation) }
+  require every words: Span {
+    if evidence.picks_out(words) { search.finds_alone(words) }
+  }
+
   require every words: Span {
     if search.finds(origin, evidence.corpus.keys, words) {
       evidence.corpus.are_repeats_marked(words, marks)
