@@ -644,3 +644,43 @@ test "four words of an unlinked copy aren't a scrap, and nor is all that a link 
   expect concerns(file, each(1, 2, 3)) == [copy_of("m1")]
   expect covered_body(file, 3) == "{covered} [REDACTED]"
 }
+
+const forecast = "I have read the lease and we would lose in court."
+const question = "Tell me when you served the notice on the landlord."
+
+// Returns a case in which Lee's m1 gives advice and then makes a request, and Ann then writes this.
+fn advice_and_request(to: Str, body: Str) -> CaseFile {
+  advice =
+    with_tag(mail("m1", "lee", "ann", "{forecast} {question}", none), :legal_advice, forecast)
+  case_of([with_tag(advice, :advice_request, question), mail("m2", "ann", to, body)])
+}
+
+test "a copy that straddles two passages is caught" {
+  file =
+    advice_and_request("sam", "He says we would lose in court. Tell me when you served the notice")
+  expect actions(file) == [:review, :review]
+  expect concerns(file, 0) == [waiver("m1", "m2", "sam")]
+  expect concerns(file, 1) == [copy_of("m1"), waiver("m1", "m2", "sam")]
+  expect covered_body(file, 1) == "He says [REDACTED]"
+}
+
+// Returns a case in which Lee's m2 quotes Ann's request m1, with a link, and then answers it.
+fn answered_request(others: [Message]) -> CaseFile {
+  request = "Can we end the lease before the rent doubles in May?"
+  answer = "No, your notice was late and the court will not forgive that."
+  first: List<Message> = [
+    mail("m1", "ann", "lee", request, :advice_request),
+    mail("m2", "lee", "ann", "> {request}\n{answer}", :legal_advice),
+  ]
+  case_of(first + others, [quote("m1", "m2")])
+}
+
+test "eight words that straddle a quotation and its answer are a copy of both, and seven aren't" {
+  file = answered_request([
+    mail("m3", "ann", "bob", "FYI: the rent doubles in May? No, your notice was late."),
+    mail("m4", "bob", "ann", "So it doubles in May? No, your notice was fine."),
+  ])
+  expect actions(file) == [:withhold, :withhold, :review, :produce]
+  expect concerns(file, 2) == [copy_of("m1"), copy_of("m2")]
+  expect covered_body(file, 2) == "FYI: [REDACTED]"
+}
