@@ -27,12 +27,17 @@ type Place = List<Int>
 
 data Link { originals: List<Place>, copies: List<Place>, is_exact: Bool }
 
+// Some words that are sought as part of a stretch, and the places that repeat them.
+data Window { words: Place, repeats: List<Place> }
+
 type Model {
   file: CaseFile,
   documents: List<Document> = [],
   words: List<Word> = [],
   links: List<Link> = [],
   boilerplate: Set<Int> = Set(),
+  passages: List<Place> = [],
+  windows: List<Window> = [],
 }
 
 // `certain` has its words and their linked, exact copies, if it's protected. `possible` has its
@@ -48,11 +53,7 @@ data Passage {
 
 pub fn outcomes(file: CaseFile) -> List<Outcome> {
   model = Model.of(file)
-  passages = model
-    .runs(model.positions(), at => model.status(at))
-    .filter(words => model.status(words[0]) != :open)
-    .map(words => model.passage(words))
-
+  passages = model.passages.map(words => model.passage(words))
   List.filled_by(model.documents.size, document => model.outcome(document, passages))
 }
 
@@ -234,7 +235,30 @@ fn Model.of(file: CaseFile) -> Model {
     }
   }
 
+  model.passages = model
+    .runs(model.positions(), at => model.status(at))
+    .filter(words => model.status(words[0]) != :open)
+  model.windows = model.windows_of_stretches()
   model
+}
+
+// Each stretch of words that are in passages, or came from them by exact links, is sought as one
+// passage would be.
+fn Model.windows_of_stretches(self) -> List<Window> {
+  linked = @follow(@passages.join([]), true)
+  var windows = List<Window>()
+  for stretch in @runs_where(@positions(), at => linked.has(at)) {
+    for start, phrase in @phrases_of(stretch) {
+      windows.push(Window { words: stretch[start..start + phrase.size], repeats: @places(phrase) })
+    }
+  }
+
+  windows
+}
+
+// Returns the words that repeat those of the window's that are `linked`.
+fn Window.copies_of(self, linked: Set<Int>) -> List<Int> {
+  @repeats.flat_map(place => place.filter(at => linked.has(@words[at - place[0]])))
 }
 
 fn Model.add(edit self, document: Document) {
@@ -424,7 +448,7 @@ fn Model.follow(self, passage: Place, is_exact_only: Bool) -> Set<Int> {
   var found = Set.of(passage), known_size = 0
   if not is_exact_only {
     parts = @runs_where(passage, at => @status_apart(at) != :open)
-    found.extend(@pasted(passage, [passage] + @tagged_pieces(passage) + parts))
+    found.extend(@pasted(passage, [passage] + @tagged_pieces(passage) + parts, @windows))
   }
 
   while found.size > known_size {
@@ -495,11 +519,16 @@ fn Model.runs_where(self, place: Place, counts: fn(Int) -> Bool) -> List<Place> 
 // Returns the unlinked copies of a passage or a rewording. They're found by the phrases of
 // `sought`, by what's tagged in a linked copy, and by each piece that a link or a tag names in its
 // words or in a copy of them. A scrap is only followed along links, from the round after it's met,
-// which is when a piece is found too.
-fn Model.pasted(self, words: [Int], sought: [Place]) -> List<Int> {
+// which is when a piece is found too. A passage also has its share of the `windows`.
+fn Model.pasted(self, words: [Int], sought: [Place], windows: [Window] = []) -> List<Int> {
   linked = @follow(copy words, true)
   tagged = @picked_out().flat_map(place => @runs_where(place, at => linked.has(at)))
   var phrases = Set.of((sought + tagged).flat_map(place => @phrases_of(place)))
+  for window in windows {
+    if window.words.all(at => linked.has(at)) { phrases.add(@texts(window.words)) }
+  }
+
+  repeated = windows.flat_map(window => window.copies_of(linked))
   var scraps = Set<List<Text>>()
 
   // A tag makes the pieces that a link would, if it led nowhere.
@@ -508,7 +537,7 @@ fn Model.pasted(self, words: [Int], sought: [Place]) -> List<Int> {
     places = phrases.keys().flat_map(phrase => @places(phrase))
     known_size = phrases.size + scraps.size
     known_scraps = copy scraps
-    var found = Set.of(words + places.join([]))
+    var found = Set.of(words + repeated + places.join([]))
     for link in @links + tags {
       for original in link.originals {
         for piece in @runs_where(original, at => found.has(at)) {
@@ -530,7 +559,7 @@ fn Model.pasted(self, words: [Int], sought: [Place]) -> List<Int> {
       }
     }
 
-    if phrases.size + scraps.size == known_size { return places.join([]) }
+    if phrases.size + scraps.size == known_size { return repeated + places.join([]) }
   }
 }
 

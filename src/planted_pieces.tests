@@ -4,7 +4,7 @@ import random { Rng }
 import ./case_file { Attachment, CaseFile, Message, Purpose, Quote }
 import ./production { cleared_documents }
 import ./proposals { Concern, Disclosure, PossibleCopy }
-import ./samples { case_of, mail, with_tag }
+import ./samples { case_of, mail, quote, quoting, with_tag }
 import ./screening { screen }
 
 // Each word of the advice is different, and no ordinary word is like them.
@@ -289,4 +289,58 @@ test "a scrap that links lead to never goes out, and a lawyer is told if it has"
   }
 
   expect count >= 20
+}
+
+// Returns a case that ends with a message of nothing but passages, some its own and some quoted
+// along links, and that message's words. Each word begins with the id of its passage's document.
+fn joined_passages(edit rng: Rng) -> (CaseFile, List<Text>) {
+  var file = case_of([]), joined = mail("joined", "lee", "ann", "", none), all = List<Text>()
+  file.rules.copy_words = 1 + rng.below(10)
+  file.rules.shortest_copy_words = 1 + rng.below(4)
+  for number in 0..2 + rng.below(3) {
+    id: Text = if rng.below(2) == 0 { "joined" } else { "m{number}" }
+    var words = List.filled_by(1 + rng.below(12), at => "{id}secret{number}x{at}")
+    purposes: List<Purpose> = [:legal_advice, :advice_request, :unsure]
+    purpose = purposes[rng.below(3)]
+    if id == "joined" {
+      joined = with_tag(joined, purpose, words.join(" "))
+    } else {
+      file.messages.push(mail(id, "lee", "ann", words.join(" "), purpose))
+      file.messages.push(mail("via{id}", "ann", "bob", "FYI {words.join(" ")}"))
+      words = part_of(edit rng, words)
+      file.quotes += [quote(id, "via{id}"), quoting("via{id}", "joined", words.join(" "))]
+    }
+
+    all += words
+  }
+
+  file.messages.push(Message { ..joined, body: all.join(" ") })
+  (file, all)
+}
+
+test "a run of words is caught however many passages it straddles, as a copy of just those" {
+  for seed in 0..1000 {
+    var rng = random.new(u64(seed))
+    (file, words) = joined_passages(edit rng)
+    if words.size < file.rules.shortest_copy_words { continue }
+
+    size = min(words.size, file.rules.copy_words)
+    start = rng.below(words.size - size + 1)
+    copied = words[start..start + size]
+    (message, id) = carrier(edit rng, "sam", copied)
+    proposals = screen(CaseFile { ..file, messages: file.messages + [message] }).proposals()
+    sources = Set.of(copied.map(word => copy word.cut_text("secret").0))
+    var expected = Set<Concern>()
+    for source in sources {
+      expected.add(:possible_copy(PossibleCopy { source }))
+      expected.add(:possible_waiver(Disclosure { source, disclosed_in: id, outsiders: ["sam"] }))
+    }
+
+    planted = proposals.first_where(each => each.id == id) else panic("it was planted")
+    expect planted.action == :review and planted.grounds.is_empty()
+    expect Set.of(planted.concerns) == expected
+    for proposal in proposals {
+      if sources.has(proposal.id) { expect proposal.action == :review }
+    }
+  }
 }

@@ -241,6 +241,10 @@ fn patchwork_case(seed: u64) -> CaseFile {
 
   for number in 0..4 {
     var message = mail("m{number}", "ann", "bob", "")
+    if rng.below(5) == 0 {
+      message = mail(message.id, "ann", "lee", "", :advice_request)
+    }
+
     for _ in 0..2 {
       source = pick(edit rng, file.messages)
       passage = if rng.below(4) == 0 { copy source.body } else { part_of(edit rng, source.body) }
