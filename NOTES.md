@@ -2,7 +2,6 @@
 
 ## Open questions
 These can let advice out with no warning:
-- **Should a copy be caught where it straddles two passages?** It isn't. Seven words of advice and the first seven of the request after it are produced, and so are seven on each side of a linked quotation. To catch it, a run of words would have to count for both passages.
 - **Should a link be followed back to its source?** It isn't, which matters only for what can't be searched for. A scan that's tagged as advice is withheld with no waiver, though its link comes from a scan that an outsider had. That one is reviewed only as `unreadable`. So it is with words that are too short to seek, whose source is produced. To follow links back would also flag a lawyer's scan that merely quotes an outsider's.
 
 These affect only what a lawyer is asked or told:
@@ -20,6 +19,7 @@ These affect only what a lawyer is asked or told:
 8. If an outsider has had such a piece, a lawyer is told before the advice or any copy of it is cleared or withheld.
 9. No document goes for review, or is reported as a disclosure, merely because it repeats a scrap with no link.
 10. Advice that a link quotes from the passage itself, or from a linked copy, is a piece and never a scrap, whatever else the link quotes.
+11. No run of `copy_words` words of advice is handed over because it straddles passages.
 
 ## Other rules
 - Only a lawyer says that a disclosure ended protection. The library sends the advice and all its copies for review.
@@ -34,16 +34,17 @@ These affect only what a lawyer is asked or told:
 - Untagged text is in doubt if counsel is on the message, and is otherwise ordinary.
 - A tag on a whole document doesn't cover boilerplate, or a linked exact quotation, which is judged where it was first written. It does cover the quotation if the body has nothing else, or if the quoted words occur in it twice.
 - Boilerplate *runs on* if fewer than `copy_words` listed words on one line have only spaces between them and a word of the author's own. It may be part of a sentence, so it's covered by the whole document's tag after all, or is part of a rewording. It may be a signature, so the words on each side of it are sought by themselves too.
-- A passage ends where its ground, or the reason for doubting it, changes. Copies are sought, and disclosures flagged, passage by passage.
+- A passage ends where its ground, or the reason for doubting it, changes. Disclosures are flagged passage by passage.
 - A tag in a copy, linked or not, makes a piece even if `advice_without_counsel` is `produce`.
 - Words that are a copy of several passages give a piece to each. So where a link cuts through wording that two passages share, the part that it quotes is a piece of both, unless it's a scrap. It may be a piece of one and a scrap of the other.
 - The words that a rewording quotes from other mail are part of it, for pieces. If a link or a tag picks them out, they're sought as a piece of the advice.
 - Two copies side by side are one stretch, if they're copies of the same passage, or of the same rewording. A link that quotes the end of one and the start of the next makes one piece of them.
+- A word that's found by a stretch is a copy like any other, so a link or a tag that names it makes a piece of its passage, or a scrap.
 - A scrap that a link leads to is a copy there, so it can be part of such a stretch.
 - Each link is judged by itself, so a later link can make a piece of a scrap.
 - A link that takes in boilerplate that runs on makes one piece, and not one of each side.
 - Boilerplate at either end of a rewording is no part of a piece, unless it runs on.
-- A linked piece of `copy_words` words or more is caught by the passage's own runs of words, or by a shorter piece in it. If it has neither, as when it's spliced from two copies, it's sought whole.
+- A linked piece of `copy_words` words or more is caught by a run of the passage's words or of a stretch of them, or by a shorter piece in it. If it has none, as when it's spliced from two unlinked copies, it's sought whole.
 - If a link's words aren't in its target and it doesn't say how they were reworded, the target's whole body is taken as the rewording.
 - An attachment has its message's date and people, but is judged by its own tags. One with no text is withheld if it's protected, and is otherwise sent for review.
 - An outsider who sent a copy has had it, just as one who received it has. That holds even if their message is older than the advice.

@@ -54,6 +54,8 @@ Every title and body is searched for `copy_words` words in a row from a protecte
 
 A piece with fewer than `copy_words` words is sought whole, and part of it isn't a copy. A copy of a piece is a copy of its passage: that passage's document is the `source`, links from the copy are followed, and if an outsider had it, the whole passage and all its copies are flagged. An unlinked copy goes for review, and is never redacted on that alone.
 
+Passages that meet are sought together too. Each unbroken stretch of a title or a body whose words are all in passages, or came from passages by word-for-word links alone, is sought as one passage would be. Each word that's found is an unlinked copy of just the passages that its original is in or came from. Rewordings aren't passages here.
+
 A link or a tag may cut a few words from wording that other mail happens to share with a passage. Such a stretch is a *scrap* if all of these hold, where a rewording counts as a passage:
 - It has one, two or three words.
 - The link or the tag names other words too.
@@ -64,7 +66,7 @@ A scrap isn't sought, unless the same words are a piece for another reason. It's
 The search has these limits:
 - **A short fragment that nobody tagged or linked isn't caught,** and a paraphrase needs a link.
 - **A scrap that's repeated with no link isn't caught.**
-- **Each passage is sought by itself,** so a copy that has only a few words from each of two isn't caught.
+- **A stretch ends at any other word,** such as an ordinary one or a rewording's, so a copy that has only a few words from each side of that isn't caught.
 - **A word that's spelled differently is another word.** That includes one that has lost its accents or is hyphenated at the end of a line, and ½ for 1/2.
 - **A link is only followed from its source to its target.**
 - **Four words or more that match by chance still go for review,** if a link or a tag cuts them from a copy.
@@ -87,6 +89,7 @@ The proofs stop short of these, which are only tested:
 - finding all the boilerplate, and telling where a few listed words are part of a sentence
 - gathering the tags that aren't legal, which words are in doubt for those or for want of a tag, and where a passage ends
 - a piece of a copy that only links lead to, a piece that a link or a tag names along with other words, a long piece that's spliced from two copies, and unlinked copies of a rewording
+- copies that straddle passages, or that repeat a stretch of linked copies
 - telling scraps from pieces, and following scraps along links
 - that nothing goes for review without need, since a program that reviewed everything would keep the rules above
 - which passage and which disclosure a concern names, and each concern but `possible_waiver`

@@ -5,8 +5,10 @@
 // - one for each word of each exact quotation, between its originals and its copies
 // - one for each passage
 // - one for each reworded quotation, between all of its original words and all of its new ones
-// - one for each phrase that's sought for those last two, which leads to its words wherever they
-//   occur
+// - one for each share of a phrase that straddles passages, which leads to those words of the
+//   phrase
+// - one for each phrase that's sought for a passage or a rewording, which leads to its words
+//   wherever they occur
 part proofs/copy_graph
 
 import graph { Graph }
@@ -14,13 +16,14 @@ import ./case_file { Problem }
 import ./corpus { Corpus }
 import ./disclosures { are_outside, first_disclosures }
 import ./evidence { Evidence }
-import ./excerpts { find_excerpts, have_place, tagged_excerpts }
+import ./excerpts { tagged_excerpts }
 import ./lineage { Lineage, Stretch }
 import ./passages { Passage }
 import ./phrases { PhraseBook, is_short_piece }
 import ./pieces { Search, covers_alike }
 import ./quotations { Quotation }
 import ./reach { follows, is_closed }
+import ./straddles { Share, Straddles }
 import ./wording { Wording, find_run_on }
 import ./words { Span, WordKey, are_among, is_marked, merged, overlapping, runs_of }
 
@@ -66,7 +69,9 @@ pub fn CopyGraph.of(evidence: Evidence) -> CopyGraph {
   first_passage = builder.add_passages(evidence.passages)
   builder.add_reworded_quotations(evidence)
   builder.sought += tagged_in_copies(evidence, builder.sought + builder.unsought)
-  builder.add_phrases(evidence)
+  straddles = Straddles.of(evidence, first_passage)
+  builder.add_shares(straddles.shares)
+  builder.add_phrases(evidence, straddles)
   prove every marks: [Bool] {
     if follows(marks, builder.edges) {
       evidence.carries(marks) and every index, passage in evidence.passages {
@@ -335,7 +340,20 @@ fn tagged_in_copies(evidence: Evidence, own: [Stretch]) -> List<Stretch> {
   pieces
 }
 
-fn Builder.add_phrases(edit self, evidence: Evidence) {
+fn Builder.add_shares(edit self, shares: [Share]) {
+  claim @node_count >= old @node_count and adds_only_from(old @node_count, @edges, old @edges)
+  claim every marks: [Bool] {
+    if follows(marks, @edges) { follows(marks, old @edges) }
+  }
+
+  for share in shares {
+    node = @add_nodes(1)
+    for origin in share.origins { @edges.push((origin, node)) }
+    for place in share.places { @lead_to(node, place) }
+  }
+}
+
+fn Builder.add_phrases(edit self, evidence: Evidence, straddles: Straddles) {
   claim @node_count >= old @node_count and adds_only_from(old @node_count, @edges, old @edges)
   claim every marks: [Bool] {
     if follows(marks, @edges) {
@@ -345,9 +363,7 @@ fn Builder.add_phrases(edit self, evidence: Evidence) {
     }
   }
 
-  excerpts = find_excerpts(evidence)
-  search =
-    Search.of(evidence.corpus, @sought, @unsought, evidence.quotations, excerpts, evidence.rules)
+  search = Search.of(evidence, @sought, @unsought, straddles)
   @add_search(search, evidence.corpus)
   prove every marks: [Bool] {
     every origin: Size {

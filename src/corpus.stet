@@ -55,6 +55,11 @@ spec fn has_documents(documents: [Document], message: Message, attachment_count:
 
 pub fn Document.words(self) -> Span { Span { start: @title_words.start, end: @body_words.end } }
 
+// Returns all the words of whichever has these.
+pub fn Document.title_or_body(self, words: Span) -> Span {
+  if words.start < @body_words.start { @title_words } else { @body_words }
+}
+
 pub spec fn Document.has_marked(self, marks: [Bool]) -> Bool {
   any word in @title_words.start..@body_words.end { is_marked(marks, word) }
 }

@@ -16,11 +16,16 @@ pub spec fn is_short_piece(words: Span, rules: Rules) -> Bool {
   rules.shortest_copy_words <= words.size() < rules.copy_words
 }
 
+// Returns how many words in a row are a copy of a passage, unless it's too short to seek.
+pub fn telltale_size(word_count: Size, rules: Rules) -> Size? {
+  if word_count < rules.shortest_copy_words { none } else { min(word_count, rules.copy_words) }
+}
+
 // Returns the runs of a passage's words that count as a copy of it, wherever else they're found.
 pub fn telltale_phrases(passage: [WordKey], rules: Rules) -> List<[WordKey]> {
-  if passage.size < rules.shortest_copy_words or passage.has(no_word) { return [] }
+  if passage.has(no_word) { return [] }
 
-  size = min(passage.size, rules.copy_words)
+  size = telltale_size(passage.size, rules) else return []
   List.filled_by(passage.size - size + 1, start => passage[start..start + size])
 }
 

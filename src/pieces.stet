@@ -10,10 +10,11 @@ part proofs/pieces
 
 import ./case_file { Rules }
 import ./corpus { Corpus }
-import ./excerpts { Excerpt }
+import ./evidence { Evidence }
+import ./excerpts { Excerpt, find_excerpts }
 import ./lineage { Lineage, Stretch }
 import ./phrases { Match, PhraseBook, is_short_piece, is_telltale, telltale_phrases }
-import ./quotations { Quotation }
+import ./straddles { Straddles }
 import ./words { Span, WordKey, are_runs_of, is_in_any, merged, no_word, overlapping }
 
 const most_scrap_words = 3
@@ -25,7 +26,9 @@ pub type Search {
   pub readonly book: PhraseBook = PhraseBook.new(),
   pub readonly origins_by_phrase: List<List<Size>> = [],  // each in order
   followed: Followed = Map(),
-  scraps: OriginsByWords = Map(),  // those that were met in earlier passes
+  straddles: read Straddles,
+  shared: Map<Size, List<(Span, Size)>> = Map(),  // by document, the places and numbers of shares
+  scraps: OriginsByWords = Map(),                 // those that were met in earlier passes
 }
 
 type OriginsByWords = Map<List<WordKey>, Set<Size>>
@@ -92,26 +95,39 @@ pub spec fn Search.finds_alone(self, words: Span) -> Bool {
   }
 }
 
-// The words of `sought` are looked for everywhere. Those of `unsought` only are if an excerpt has
-// them. The excerpts have to be in the order that `find_excerpts` gives.
+// The words of `sought` are looked for everywhere. Those of `unsought` only are if a link or a tag
+// names them.
 pub fn Search.of(
-  take corpus: read Corpus,
+  take evidence: read Evidence,
   sought: [Stretch],
   unsought: [Stretch],
-  quotations: [Quotation],
-  excerpts: [Excerpt],
-  take rules: read Rules,
+  take straddles: read Straddles,
 ) -> Search {
-  proved require every excerpt in excerpts { excerpt.is_sound(corpus) }
-  claim identical(result.corpus, corpus) and identical(result.rules, rules)
-  claim every stretch in sought { result.seeks_runs_of(stretch, corpus.keys, rules) }
-  claim every excerpt in excerpts { result.finds_all_quoted(excerpt) }
+  claim identical(result.corpus, evidence.corpus) and identical(result.rules, evidence.rules)
+  claim every stretch in sought {
+    result.seeks_runs_of(stretch, evidence.corpus.keys, evidence.rules)
+  }
 
-  quoted_documents = Set.of(excerpts.map(each => each.source))
-  var search = Search { corpus, rules, quoted_documents }
-  var lineage = Lineage.of(corpus, sought + unsought, quotations)
+  claim every words: Span {
+    if evidence.picks_out(words) { result.finds_alone(words) }
+  }
+
+  excerpts = find_excerpts(evidence)
+  var search = Search {
+    corpus: evidence.corpus,
+    rules: evidence.rules,
+    quoted_documents: Set.of(excerpts.map(each => each.source)),
+    straddles,
+  }
+
+  var lineage = Lineage.of(evidence.corpus, sought + unsought, evidence.quotations)
   for stretch in unsought { search.follow(stretch) }
+  for each in straddles.phrases {
+    search.seek(each.origin, evidence.corpus.keys_in(each.words))
+  }
+
   for stretch in sought { search.seek_runs(stretch) }
+  for number in 0..straddles.shares.size { search.follow_share(number) }
 
   // A piece has copies of its own, and links may quote pieces of those. This ends, because a piece
   // that's sought is found whole from then on, and a scrap is only new once.
@@ -187,6 +203,30 @@ fn Search.follow(edit self, take stretch: Stretch) {
   @followed.get_or_insert(@corpus.document_at(stretch.words.start), []).push(stretch)
 }
 
+// A share's places are followed too, apart from those where a phrase of all its origins says as
+// much. Otherwise each link from a standard letter would be looked at for every letter.
+fn Search.follow_share(edit self, number: Size) {
+  share = @straddles.shares[number]
+  var is_of_all = Map<Size, Bool>()  // by phrase
+  for place in share.places {
+    document = @corpus.document_at(place.start)
+    if not @quoted_documents.has(document) { continue }
+    is_found = @book.matches(@corpus.keys, @context_of(document, place)).any(each => {
+      each.place.start <= place.start
+        and place.end <= each.place.end
+        and is_of_all.get_or_insert_by(each.number, () => {
+          share.origins.all(origin => has_sorted(@origins_by_phrase[each.number], origin))
+        })
+    })
+
+    if not is_found { @shared.get_or_insert(document, []).push((place, number)) }
+  }
+}
+
+fn has_sorted(origins: [Size], origin: Size) -> Bool {
+  origins.get(origins.partition_point(other => other < origin)) == origin
+}
+
 // What has been learned so far, in going down the links once.
 type Pass {
   followed: Followed,
@@ -212,7 +252,7 @@ fn Search.go_along(self, excerpt: Excerpt, edit lineage: Lineage, edit pass: Pas
 
   is_passed_on = excerpt.target is some(target) and @quoted_documents.has(target)
   var carried = Set<(Size, Span)>()
-  for at, followed in followed_in_originals(excerpt, pass.followed) {
+  for at, followed in @followed_in_originals(excerpt, pass.followed) {
     invariant if pass.new_pieces.is_empty() {
       (old pass.new_pieces).is_empty()
         and if @are_settled(old pass.settled) {
@@ -298,13 +338,20 @@ fn Search.sort_out(
 }
 
 // Returns, for each of the excerpt's originals, the followed stretches that overlap it.
-fn followed_in_originals(excerpt: Excerpt, followed: Followed) -> List<List<Stretch>> {
+fn Search.followed_in_originals(self, excerpt: Excerpt, followed: Followed) -> List<List<Stretch>> {
   claim result.size == excerpt.originals.size
 
   var lists = List.filled(excerpt.originals.size, List<Stretch>())
-  for stretch in followed.get(excerpt.source) else return lists {
+  for stretch in followed.get(excerpt.source) else [] {
     met = overlapping(excerpt.originals, stretch.words)
     for at in met.start..met.end { lists[at].push(stretch) }
+  }
+
+  for (words, number) in @shared.get(excerpt.source) else [] {
+    met = overlapping(excerpt.originals, words)
+    for at in met.start..met.end {
+      lists[at].append(@straddles.shares[number].origins.map(origin => Stretch { origin, words }))
+    }
   }
 
   lists
@@ -314,9 +361,7 @@ fn followed_in_originals(excerpt: Excerpt, followed: Followed) -> List<List<Stre
 fn Search.context_of(self, source: Size, quoted: Span) -> Span {
   claim @is_context(result, source, quoted)
 
-  document = @corpus.documents[source]
-  is_in_title = quoted.start < document.body_words.start
-  part = if is_in_title { document.title_words } else { document.body_words }
+  part = @corpus.documents[source].title_or_body(quoted)
   margin = @book.longest_size
   Span { start: max(quoted.start - margin, part.start), end: min(quoted.end + margin, part.end) }
 }
@@ -438,8 +483,7 @@ fn Search.add_place(
       if is_wanted(done) { places_of(places, done).has(each.place) }
     }
 
-    is_its =
-      among is none or origins.get(origins.partition_point(other => other < origin)) == origin
+    is_its = among is none or has_sorted(origins, origin)
     if is_its and is_wanted(origin) { push_place(edit places, origin, each.place) }
   }
 }

@@ -1,6 +1,4 @@
 import ./case_file { CaseFile, Message, Quote }
-import ./evidence { Evidence }
-import ./excerpts { find_excerpts }
 import ./proposals { Action }
 import ./samples { case_of, mail, quote, quoting, with_tag }
 import ./screening { screen }
@@ -12,6 +10,15 @@ fn thread(bodies: [Str], links: [Quote]) -> CaseFile {
   var file = case_of([mail("m1", "lee", "ann", advice, :legal_advice)], links)
   for at, body in bodies { file.messages.push(mail("m{at + 2}", "ann", "bob", body)) }
   file
+}
+
+// Returns the case with m1 as a rewording of some advice, whose linked copies make no stretches.
+fn as_rewording(file: CaseFile) -> CaseFile {
+  var changed = copy file
+  changed.messages[0] = mail("m1", "ann", "bob", file.messages[0].body)
+  changed.messages.push(mail("m0", "lee", "ann", "Settle.", :legal_advice))
+  changed.quotes.push(quote("m0", "m1"))
+  changed
 }
 
 // Returns what's proposed for one more message with this body, and no link.
@@ -52,8 +59,10 @@ test "pieces that are too short to seek make one that isn't, if a link quotes th
     [quoting("m1", "m2", "a b c"), quoting("m1", "m2", "j k l")],
   )
   file.rules.shortest_copy_words = 4
-  expect action_on(file, "a b c j k l") == :produce
+  expect action_on(file, "a b c j k l") == :review  // It's a stretch of m2.
+  expect action_on(as_rewording(file), "a b c j k l") == :produce
   file.quotes.push(quote("m2", "m3"))
+  if each(false, true) { file = as_rewording(file) }
   expect action_on(file, "a b c j k l") == :review
   expect action_on(file, "a b c") == :produce
 }
@@ -68,14 +77,14 @@ test "a piece that's too short to seek is followed along every link that quotes 
   ]
   var file = thread(["a b c x", "x", "a b c j k l", "a b c j k l"], each(links, links.reversed()))
   file.rules.shortest_copy_words = 4
-  expect action_on(file, "a b c j k l") == :review
+  expect action_on(each(file, as_rewording(file)), "a b c j k l") == :review
 }
 
 test "a passage that's too short to seek can be part of a piece too" {
   var file = thread(["no no no", "no no no"], [quote("m1", "m2"), quote("m2", "m3")])
   file.messages[0].body = "No."
   file.rules.shortest_copy_words = 3
-  expect action_on(file, "no no no") == :review
+  expect action_on(each(file, as_rewording(file)), "no no no") == :review
 }
 
 test "of several links that quote the same words, each is followed" {
@@ -85,7 +94,7 @@ test "of several links that quote the same words, each is followed" {
   file.quotes += [quoting("m1", linked, "a b c"), quoting("m1", linked, "j k l")]
   file.quotes += [quoting(linked, "m4", "a b c j k l"), quoting(unlinked, "m4", "a b c j k l")]
   file.rules.shortest_copy_words = 4
-  expect action_on(file, "a b c j k l") == :review
+  expect action_on(each(file, as_rewording(file)), "a b c j k l") == :review
 }
 
 test "the same words are a shorter piece where fewer of them are a copy" {
@@ -264,9 +273,9 @@ test "words that a rewording quotes from other mail are its own, and so aren't a
 // Returns the origins that a phrase is sought for, since a proposal would only name the first.
 fn origins_seeking(file: CaseFile, sought: [Stretch], phrase: Str) -> List<Size> {
   evidence = Evidence.of(file)
-  corpus = evidence.corpus
-  search = Search.of(corpus, sought, [], evidence.quotations, find_excerpts(evidence), file.rules)
-  keys = corpus.phrase_of(phrase)
+  straddles = Straddles {}
+  search = Search.of(evidence, sought, [], straddles)
+  keys = evidence.corpus.phrase_of(phrase)
   var origins = List<Size>()
   for Match { number, place } in search.book.matches(keys, Span { start: 0, end: keys.size }) {
     if place.size() == keys.size { origins.extend(search.origins_by_phrase[number]) }

@@ -684,3 +684,43 @@ test "eight words that straddle a quotation and its answer are a copy of both, a
   expect concerns(file, 2) == [copy_of("m1"), copy_of("m2")]
   expect covered_body(file, 2) == "FYI: [REDACTED]"
 }
+
+test "an outsider who has had a straddling copy has had just the passages that its words are in" {
+  file = answered_request([
+    mail("m3", "ann", "sam", "Before the rent doubles in May? No, your offer is low."),
+    mail("m4", "lee", "bob", "No, your notice was late and the court will hear it.", :legal_advice),
+  ])
+  expect actions(file) == [:review, :review, :review, :review]
+  expect concerns(file, 2)
+    == [copy_of("m1"), copy_of("m2"), waiver("m1", "m3", "sam"), waiver("m2", "m3", "sam")]
+}
+
+test "a link from a straddling copy is followed, and makes a piece of one of its passages" {
+  var file = advice_and_request("bob", "He says we would lose in court. Tell me when")
+  file.messages += [
+    mail("m3", "bob", "ann", "> says we would lose in court"),
+    mail("m4", "bob", "ann", "So we would lose in court?"),
+  ]
+  expect actions(file) == [:withhold, :review, :produce, :produce]
+  file.quotes.push(quoting("m2", "m3", "says we would lose in court"))
+  expect actions(file) == [:withhold, :review, :review, :review]
+}
+
+test "a stretch doesn't go on from a title to its body, or into a rewording" {
+  var file = advice_and_request("bob", "Lee says to hold off. {question}")
+  file.messages[0] =
+    with_tag(Message { ..file.messages[0], subject: "Bad news" }, :unsure, "Bad news")
+  file.messages.push(
+    mail(
+      "m3",
+      "ann",
+      "sam",
+      each("News: I have read the lease and we", "Hold off. Tell me when you served the"),
+    )
+  )
+  file.quotes = [
+    Quote { ..quoting("m1", "m2", forecast), reworded: "Lee says to hold off" },
+    quoting("m1", "m2", question),
+  ]
+  expect actions(file)[2] == :produce
+}
