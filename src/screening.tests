@@ -350,6 +350,42 @@ test "a scan is followed to an outsider by its link" {
   expect concerns(file, 1) == [waiver("a1", "a2", "sam")]
 }
 
+// Returns a case in which Sam's a1 is linked to Ann's a2, which is a request to Lee.
+fn passed_to_counsel(from_sam: Str, to_lee: Str) -> CaseFile {
+  case_of(
+    [
+      attaching(mail("m1", "sam", "ann", "Signed copy attached."), "a1", from_sam, :business),
+      on(
+        "2025-03-02",
+        attaching(mail("m2", "ann", "lee", "Here it is."), "a2", to_lee, :advice_request),
+      ),
+    ],
+    [quote("a1", "a2")],
+  )
+}
+
+test "a link between two scans is followed back to an outsider" {
+  file = passed_to_counsel("", "")
+  expect actions(file) == [:produce, :review, :produce, :review]
+  expect concerns(file, 1) == [copy_of("a2"), waiver("a2", "a1", "sam"), :unreadable]
+  expect concerns(file, 3) == [waiver("a2", "a1", "sam")]
+  expect screen(file).proposals()[1].grounds.is_empty()
+}
+
+test "a link isn't followed back if either end has text, or is a message" {
+  var file = passed_to_counsel("", "")
+  match each(0..3) {
+    0 => file = passed_to_counsel("Lease", "")
+    1 => file = passed_to_counsel("", "Lease")
+    else => {
+      file.messages[0].body = ""
+      file.quotes = [quote("m1", "a2")]
+    }
+  }
+
+  expect actions(file)[3] == :withhold
+}
+
 test "a link from a scan doesn't make copies of the scans that it doesn't name" {
   file = case_of(
     [
