@@ -163,6 +163,11 @@ pub fn Corpus.is_blank(self, document: Document) -> Bool {
   @keys[document.body_words.start] == no_word
 }
 
+// Returns whether it's an attachment with no text.
+pub fn Corpus.is_scan(self, document: Document) -> Bool {
+  document.header.attached_to is not none and @is_blank(document)
+}
+
 // Whether these words are the phrase's.
 pub spec fn Corpus.reads(self, words: Span, phrase: [WordKey]) -> Bool {
   words.end <= @keys.size and @keys[words.start..words.end] == phrase

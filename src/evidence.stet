@@ -48,9 +48,16 @@ pub fn Evidence.of(file: CaseFile) -> Evidence {
   Evidence { rules: file.rules, corpus, quotations, wording, passages }
 }
 
-// Whether every link has carried these marks over to its copies.
+// Whether every link has carried these marks over to its copies, and back if it's between scans.
 pub spec fn Evidence.carries(self, marks: [Bool]) -> Bool {
-  every quotation in @quotations { quotation.carries(marks) }
+  every quotation in @quotations {
+    quotation.carries(marks) and if @joins_scans(quotation) { quotation.carries_back(marks) }
+  }
+}
+
+pub fn Evidence.joins_scans(self, quotation: Quotation) -> Bool {
+  @corpus.is_scan(@corpus.documents[quotation.source])
+    and @corpus.is_scan(@corpus.documents[quotation.target])
 }
 
 // Whether the marks have the passage, and all that's to be `found` of it with no link: each copy of

@@ -25,7 +25,7 @@ data Word { document: Int, is_in_body: Bool, text: Text, start: Int, end: Int }
 // A place is the positions of some words in a row.
 type Place = List<Int>
 
-data Link { originals: List<Place>, copies: List<Place>, is_exact: Bool }
+data Link { originals: List<Place>, copies: List<Place>, is_exact: Bool, joins_scans: Bool = false }
 
 // Some words that are sought as part of a stretch, and the places that repeat them.
 data Window { words: Place, repeats: List<Place> }
@@ -126,8 +126,7 @@ fn Model.outcome(self, document: Int, passages: [Passage]) -> Outcome {
     if leaked is some(passage) { concerns.add(@waiver(document, passage)) }
   }
 
-  is_scan = @id_of(document) != @documents[document].mail.id and @texts(@body(document)) == [""]
-  if is_scan and not certain.has(@body(document)[0]) { concerns.add(:unreadable) }
+  if @is_scan(document) and not certain.has(@body(document)[0]) { concerns.add(:unreadable) }
 
   action: Action = if not concerns.is_empty() {
     :review
@@ -279,11 +278,16 @@ fn Model.link(self, quote: Quote) -> Link {
   }
 
   copies = @places_in(target, reworded)
+  joins_scans = @is_scan(source) and @is_scan(target)
   if copies.is_empty() {
-    return Link { originals, copies: [@body(target)], is_exact: false }
+    return Link { originals, copies: [@body(target)], is_exact: false, joins_scans }
   }
 
-  Link { originals, copies, is_exact: passage == reworded }
+  Link { originals, copies, is_exact: passage == reworded, joins_scans }
+}
+
+fn Model.is_scan(self, document: Int) -> Bool {
+  @id_of(document) != @documents[document].mail.id and @texts(@body(document)) == [""]
 }
 
 fn Model.positions(self) -> Place { List.filled_by(@words.size, at => Int(at)) }
@@ -461,6 +465,8 @@ fn Model.follow(self, passage: Place, is_exact_only: Bool) -> Set<Int> {
       } else if not is_exact_only and link.originals.join([]).any(at => found.has(at)) {
         found.extend(@reworded(link.copies))
       }
+
+      if link.joins_scans and not is_exact_only { found.extend(link.carry_back(found)) }
     }
   }
 
@@ -472,6 +478,14 @@ fn Link.carry(self, original: Place, words: [Int]) -> List<Int> {
   if not @is_exact { return [] }
 
   @copies.flat_map(place => words.map(at => place[at - original[0]]))
+}
+
+// Returns the originals of those of the link's copies that have been found.
+fn Link.carry_back(self, found: Set<Int>) -> List<Int> {
+  @originals.flat_map(original => original.filter(at => {
+    made = if @is_exact { @carry(original, [at]) } else { @copies.join([]) }
+    made.any(each => found.has(each))
+  }))
 }
 
 fn Model.tagged_pieces(self, passage: Place) -> List<Place> {

@@ -32,6 +32,23 @@ pub spec fn Quotation.carries(self, marks: [Bool]) -> Bool {
   }
 }
 
+// The same, from the copies back to the original words.
+pub spec fn Quotation.carries_back(self, marks: [Bool]) -> Bool {
+  every original in @originals {
+    every place in @copies {
+      every offset in 0..place.end - place.start {
+        if is_marked(marks, place.start + offset) {
+          if @is_exact {
+            is_marked(marks, original.start + offset)
+          } else {
+            original.is_all_marked(marks)
+          }
+        }
+      }
+    }
+  }
+}
+
 // Whether it's exact, and makes the word `to` of the word `from`.
 pub spec fn Quotation.copies_word(self, from: Int, to: Int) -> Bool {
   @is_exact and any original in @originals {

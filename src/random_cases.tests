@@ -280,9 +280,42 @@ test "screening agrees with the plain model, where links cut through copies" {
   }
 }
 
+// Returns a case of attachments that are linked to each other, most of which have no text.
+fn scans_case(seed: u64) -> CaseFile {
+  var rng = random.new(seed), file = case_of([]), drafts = List<Attachment>()
+  for number in 0..2 + rng.below(4) {
+    var draft = Attachment { id: "a{number}", name: some_words(edit rng, 3) }
+    draft.tags.push(Tag { purpose: pick(edit rng, purposes) })
+    if rng.below(6) == 0 { draft.text = some_words(edit rng, 3) }
+    for _ in 0..min(number, 1 + rng.below(2)) {
+      take_from(edit rng, pick(edit rng, drafts), edit draft, edit file.quotes)
+    }
+
+    drafts.push(draft)
+    message = mail("m{number}", pick(edit rng, ["ann", "lee", "lee", "sam"]), "bob", "Hi")
+    file.messages.push(Message { ..message, attachments: [draft] })
+  }
+
+  // A link may name part of a file's name, which both of them have.
+  if rng.below(3) == 0 {
+    passage = part_of(edit rng, drafts[0].name)
+    file.messages[1].attachments[0].name += " {passage}"
+    file.quotes.insert(0, quoting("a0", "a1", passage))
+  }
+
+  file
+}
+
+test "screening agrees with the plain model, where links join scans" {
+  for seed in 0..500 {
+    file = scans_case(u64(seed))
+    expect real_outcomes(file) == outcomes(file)
+  }
+}
+
 // `stet test --for` tries new seeds here.
 test "screening agrees with the plain model, for any seed" (seed: u64) {
-  for file in [random_case(seed), patchwork_case(seed)] {
+  for file in [random_case(seed), patchwork_case(seed), scans_case(seed)] {
     expect real_outcomes(file) == outcomes(file)
   }
 }

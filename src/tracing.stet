@@ -132,8 +132,10 @@ fn Trace.basis(self, label: Size) -> Basis {
 fn Trace.concerns(self, index: Size) -> List<Concern> {
   document = @evidence.corpus.documents[index]
   var concerns = @suspicions(index) + @waivers(index)
-  is_unreadable = document.header.attached_to is not none and @evidence.corpus.is_blank(document)
-  if is_unreadable and @mark(document.body_words.start) != :protected { concerns.push(:unreadable) }
+  if @evidence.corpus.is_scan(document) and @mark(document.body_words.start) != :protected {
+    concerns.push(:unreadable)
+  }
+
   concerns
 }
 
