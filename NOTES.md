@@ -2,7 +2,6 @@
 
 ## Open questions
 These can let advice out with no warning:
-- **Should a link be followed back to its source?** It isn't, which matters only for what can't be searched for. A scan that's tagged as advice is withheld with no waiver, though its link comes from a scan that an outsider had. That one is reviewed only as `unreadable`. So it is with words that are too short to seek, whose source is produced. To follow links back would also flag a lawyer's scan that merely quotes an outsider's.
 
 These affect only what a lawyer is asked or told:
 - **Should a concern name every passage that its words may be a copy of?** It names only the first in the file. So a lawyer who rules by hand that this one isn't protected may not learn that the same words are also a copy of one that is, until the team corrects the tag and screens again. An untagged paste of advice that comes later in the file is called only `untagged`. To name a protected passage first would mend that.
@@ -47,6 +46,7 @@ These affect only what a lawyer is asked or told:
 - A linked piece of `copy_words` words or more is caught by a run of the passage's words or of a stretch of them, or by a shorter piece in it. If it has none, as when it's spliced from two unlinked copies, it's sought whole.
 - If a link's words aren't in its target and it doesn't say how they were reworded, the target's whole body is taken as the rewording.
 - An attachment has its message's date and people, but is judged by its own tags. One with no text is withheld if it's protected, and is otherwise sent for review.
+- A link between two attachments with no text is followed back from the words at one end to those at the other, even if they're in a file's name. That makes a possible copy, and never a ground.
 - An outsider who sent a copy has had it, just as one who received it has. That holds even if their message is older than the advice.
 - A word that's a copy of several passages is put down to the first in the file: the first that protects it, for a ground, and the first that's disclosed, for a waiver.
 - A `possible_waiver` names its passage's earliest disclosure, or the document itself if it has outsiders on it.

@@ -68,7 +68,7 @@ The search has these limits:
 - **A scrap that's repeated with no link isn't caught.**
 - **A stretch ends at any other word,** such as an ordinary one or a rewording's, so a copy that has only a few words from each side of that isn't caught.
 - **A word that's spelled differently is another word.** That includes one that has lost its accents or is hyphenated at the end of a line, and ½ for 1/2.
-- **A link is only followed from its source to its target.**
+- **A link is only followed from its source to its target,** unless it's between two attachments that both have no text. Then each is a possible copy of the other.
 - **Four words or more that match by chance still go for review,** if a link or a tag cuts them from a copy.
 
 ## What's proved and what's tested
@@ -78,7 +78,7 @@ These are proved of `screen` and what's made from its result, for every call tha
 - **Copies.** Every word of a passage, and of each of these copies, lies inside a redaction, or its document is withheld or under review:
   - an unlinked copy of the passage, or of a piece that's tagged in the passage's own document, unless the rules call it too short to seek
   - a repeat of a piece that's sought whole, where a link of either kind, or a tag that isn't `business` or `personal`, names fewer than `copy_words` words, and nothing but the passage or such copies
-  - all that a chain of links, word for word or reworded, leads to from any of those
+  - all that a chain of links, word for word or reworded, leads to from any of those, going either way between two attachments with no text
 - **Disclosures.** If an outsider has had any word of a passage or of those copies, every document with any of them is under review with a `possible_waiver`. That names a document that had outsiders on it, and names just those people.
 - **Grounds.** A withheld or redacted document has a ground. Each redacted word, and each word of a withheld body that isn't boilerplate, has one of its grounds: it is, or came by word-for-word links from, a word of the document named. A tag on that word, or on that whole document, gives the ground, and the document passed to or from counsel with no outsider on it. Given what the tags say of a word, it's judged protected exactly when that holds and the reviewers agree.
 - **The production** has only documents to produce or redact, and nothing is left in it of a passage or those copies. With any other bytes in their places, the same redactions would give the same text.

@@ -5,6 +5,7 @@
 // - one for each word of each exact quotation, between its originals and its copies
 // - one for each passage
 // - one for each reworded quotation, between all of its original words and all of its new ones
+// - the same again for each quotation between two scans, which lead back along it
 // - one for each share of a phrase that straddles passages, which leads to those words of the
 //   phrase
 // - one for each phrase that's sought for a passage or a rewording, which leads to its words
@@ -68,6 +69,7 @@ pub fn CopyGraph.of(evidence: Evidence) -> CopyGraph {
   spec exact_edges = builder.edges
   first_passage = builder.add_passages(evidence.passages)
   builder.add_reworded_quotations(evidence)
+  builder.add_links_back(evidence)
   builder.sought += tagged_in_copies(evidence, builder.sought + builder.unsought)
   straddles = Straddles.of(evidence, first_passage)
   builder.add_shares(straddles.shares)
@@ -305,6 +307,25 @@ fn Builder.add_reworded_quotations(edit self, evidence: Evidence) {
     // What it takes in from elsewhere only counts as a piece of it once a link quotes that.
     places = quotation.copies.filter_map(place => without_boilerplate_ends(evidence.wording, place))
     @unsought.append(places.map(words => Stretch { origin: node, words }))
+  }
+}
+
+// No search can tell that two scans are alike, so each may be a copy of the other. These nodes come
+// after the passages', and so protect nothing.
+fn Builder.add_links_back(edit self, evidence: Evidence) {
+  claim @node_count >= old @node_count and adds_only_from(old @node_count, @edges, old @edges)
+  claim every marks: [Bool] {
+    if follows(marks, @edges) {
+      follows(marks, old @edges) and every quotation in evidence.quotations {
+        if evidence.joins_scans(quotation) { quotation.carries_back(marks) }
+      }
+    }
+  }
+
+  for quotation in evidence.quotations {
+    if not evidence.joins_scans(quotation) { continue }
+    back = quotation.reversed()
+    if back.is_exact { @add_exact(back) } else { _ = @add_reworded(back) }
   }
 }
 

@@ -49,6 +49,10 @@ pub spec fn Quotation.carries_back(self, marks: [Bool]) -> Bool {
   }
 }
 
+pub fn Quotation.reversed(self) -> Quotation {
+  Quotation { ..self, source: @target, target: @source, originals: @copies, copies: @originals }
+}
+
 // Whether it's exact, and makes the word `to` of the word `from`.
 pub spec fn Quotation.copies_word(self, from: Int, to: Int) -> Bool {
   @is_exact and any original in @originals {
