@@ -299,6 +299,35 @@ test "short advice is still sought when its signature has lost its line break" {
   expect actions(file) == [:withhold, :review, :produce]
 }
 
+const as_regards = "As regards the lease, you would lose in court."
+
+test "a word beside boilerplate that runs on isn't sought, unless it's all of the advice" {
+  var file = case_of([
+    mail("m1", "lee", "ann", "{as_regards}\n\nRegards\nLee Chen", :legal_advice),
+    mail("m2", "sam", "ann", "Pay as soon as you can."),
+    mail("m3", "lee", "ann", "Settle now Regards Lee Chen", :legal_advice),
+    mail("m4", "ann", "bob", "We settle now."),
+    mail("m5", "ann", "bob", "On the lease, you would lose in court."),
+  ])
+  file.rules.boilerplate = ["Regards", "Lee Chen"]
+  expect actions(file) == [:withhold, :produce, :withhold, :review, :review]
+  expect concerns(file, 3) == [copy_of("m3")] and concerns(file, 4) == [copy_of("m1")]
+  expect covered_body(file, 3) == "We [REDACTED]" and covered_body(file, 4) == "On [REDACTED]"
+}
+
+test "a word beside boilerplate that runs on is still sought if it's tagged or linked" {
+  var file = pasted(as_regards, "> As")
+  file.messages.push(mail("m3", "ann", "bob", "Pay as soon as you can."))
+  file.rules.boilerplate = ["Regards"]
+  if each(true, false) {
+    file.messages[0] = with_tag(file.messages[0], :legal_advice, "As")
+  } else {
+    file.quotes.push(quoting("m1", "m2", "As"))
+  }
+
+  expect concerns(file, 2) == [copy_of("m1")]
+}
+
 test "a forward to an outsider sends the advice and every copy for review" {
   file = case_of(
     [
