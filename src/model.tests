@@ -452,6 +452,7 @@ fn Model.follow(self, passage: Place, is_exact_only: Bool) -> Set<Int> {
   var found = Set.of(passage), known_size = 0
   if not is_exact_only {
     parts = @runs_where(passage, at => @status_apart(at) != :open)
+      .filter(side => @is_sought_alone(side, passage))
     found.extend(@pasted(passage, [passage] + @tagged_pieces(passage) + parts, @windows))
   }
 
@@ -518,12 +519,20 @@ fn Model.reworded(self, places: [Place]) -> List<Int> {
   sentences = places
     .flat_map(place => @runs_where(place, at => @is_own(at) or @run_on_around(at) is not none))
     .filter(run => run.any(at => @is_own(at)))
+  sides = own_runs.filter(side => {
+    sentences.any(run => run.has(side[0]) and @is_sought_alone(side, run))
+  })
+
   trimmed = places.flat_map(place => {
     said = place.filter(at => not @is_boilerplate(at))
     place.filter(at => said.any(each => each <= at) and said.any(each => each >= at))
   })
 
-  places.join([]) + @pasted(trimmed + sentences.join([]), own_runs + sentences)
+  places.join([]) + @pasted(trimmed + sentences.join([]), sides + sentences)
+}
+
+fn Model.is_sought_alone(self, side: Place, whole: Place) -> Bool {
+  side.size is not 1 | 2 | 3 or whole.all(at => side.has(at) or @is_boilerplate(at))
 }
 
 fn Model.runs_where(self, place: Place, counts: fn(Int) -> Bool) -> List<Place> {

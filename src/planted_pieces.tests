@@ -75,6 +75,14 @@ fn expect_caught(edit rng: Rng, file: CaseFile, piece: [Text]) {
   }
 }
 
+fn expect_no_change(edit rng: Rng, file: CaseFile, words: [Text]) {
+  (message, _) = carrier(edit rng, "sam", words)
+  proposals = screen(CaseFile { ..file, messages: file.messages + [message] }).proposals()
+  size = file.messages.size
+  expect proposals[..size] == screen(file).proposals()
+  expect proposals[size..].all(proposal => proposal.action == :produce)
+}
+
 test "a tagged piece of advice never goes out, and a lawyer is told if it has" (seed: u64) {
   var rng = random.new(seed)
   advice = advice_words(edit rng)
@@ -113,6 +121,41 @@ test "to list a few words of a sentence as boilerplate never lets a copy of it g
   }
 
   expect_caught(edit rng, file, copied)
+}
+
+test "a side of listed words is sought just if it's four words or more, or there's no other side" {
+  for seed in 0..500 {
+    var rng = random.new(u64(seed))
+    var sides = List.filled_by(2 + rng.below(2), side => {
+      List.filled_by(rng.below(6), at => "secret{side}x{at}")
+    })
+
+    text = sides.map(side => side.join(" ")).join(" regards ")
+    sides.retain(side => not side.is_empty())
+    var file = case_of([mail("advice", "lee", "ann", text, :legal_advice)])
+    file.rules.boilerplate = ["Regards"]
+    match rng.below(3) {
+      // A subject that's advice too is a passage of its own, and adds no words to a side.
+      0 => {
+        subject = "secret heading in full"
+        file.messages[0] = with_tag(Message { ..file.messages[0], subject }, :legal_advice, subject)
+      }
+      1 => {
+        file.messages[0].body = "secret opinion"
+        file.messages.push(mail("m1", "ann", "bob", "Hi.\n{text}"))
+        file.quotes.push(Quote { source: "advice", target: "m1", reworded: text })
+      }
+      else => {}
+    }
+
+    for side in sides {
+      if side.size > 3 or sides.size == 1 {
+        expect_caught(edit rng, file, side)
+      } else {
+        expect_no_change(edit rng, file, side)
+      }
+    }
+  }
 }
 
 // A case in which some advice is passed from each message to the next.
@@ -256,12 +299,7 @@ test "to repeat a scrap with no link changes nothing" {
     for scrap in trail.scraps {
       if trail.seeks(scrap) { continue }
 
-      (message, _) = carrier(edit rng, "sam", scrap)
-      planted = CaseFile { ..trail.file, messages: trail.file.messages + [message] }
-      proposals = screen(planted).proposals()
-      size = trail.file.messages.size
-      expect proposals[..size] == screen(trail.file).proposals()
-      expect proposals[size..].all(proposal => proposal.action == :produce)
+      expect_no_change(edit rng, trail.file, scrap)
       count += 1
     }
   }
