@@ -5,7 +5,6 @@ These can let advice out with no warning:
 
 These affect only what a lawyer is asked or told:
 - **Should a concern name every passage that its words may be a copy of?** It names only the first in the file. So a lawyer who rules by hand that this one isn't protected may not learn that the same words are also a copy of one that is, until the team corrects the tag and screens again. An untagged paste of advice that comes later in the file is called only `untagged`. To name a protected passage first would mend that.
-- **Should the words beside boilerplate that runs on still be sought by themselves?** They are, in case it's a signature. So with "Regards" listed, advice that begins "As regards the lease" makes every "as" a possible copy. Otherwise short advice would be missed where its signature has lost its line break.
 
 ## Rules that must always hold
 1. A person's role is judged as of the message date.
@@ -32,7 +31,7 @@ These affect only what a lawyer is asked or told:
 - A tag on a passage comes before a tag on the whole document. If a document's only tags are on passages, the rest counts as business if one of them is legal, and otherwise as untagged.
 - Untagged text is in doubt if counsel is on the message, and is otherwise ordinary.
 - A tag on a whole document doesn't cover boilerplate, or a linked exact quotation, which is judged where it was first written. It does cover the quotation if the body has nothing else, or if the quoted words occur in it twice.
-- Boilerplate *runs on* if fewer than `copy_words` listed words on one line have only spaces between them and a word of the author's own. It may be part of a sentence, so it's covered by the whole document's tag after all, or is part of a rewording. It may be a signature, so the words on each side of it are sought by themselves too.
+- Boilerplate *runs on* if fewer than `copy_words` listed words on one line have only spaces between them and a word of the author's own. It may be part of a sentence, so it's covered by the whole document's tag after all, or is part of a rewording. It may be a signature, so the words on each side of it are sought by themselves too. A side of one, two or three words only is if it's all of its passage, or of its run of a rewording, apart from boilerplate.
 - A passage ends where its ground, or the reason for doubting it, changes. Disclosures are flagged passage by passage.
 - A tag in a copy, linked or not, makes a piece even if `advice_without_counsel` is `produce`.
 - Words that are a copy of several passages give a piece to each. So where a link cuts through wording that two passages share, the part that it quotes is a piece of both, unless it's a scrap. It may be a piece of one and a scrap of the other.

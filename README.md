@@ -67,6 +67,7 @@ The search has these limits:
 - **A short fragment that nobody tagged or linked isn't caught,** and a paraphrase needs a link.
 - **A scrap that's repeated with no link isn't caught.**
 - **A stretch ends at any other word,** such as an ordinary one or a rewording's, so a copy that has only a few words from each side of that isn't caught.
+- **One, two or three words beside listed boilerplate aren't caught by themselves,** where it runs on in their sentence, as "Regards" does in "As regards the lease". They are if they're all of the passage, or of that run of a rewording, apart from boilerplate, or are a piece for another reason.
 - **A word that's spelled differently is another word.** That includes one that has lost its accents or is hyphenated at the end of a line, and ½ for 1/2.
 - **A link is only followed from its source to its target,** unless it's between two attachments that both have no text. Then each is a possible copy of the other.
 - **Four words or more that match by chance still go for review,** if a link or a tag cuts them from a copy.
@@ -86,7 +87,7 @@ These are proved of `screen` and what's made from its result, for every call tha
 
 The proofs stop short of these, which are only tested:
 - splitting text into words, and telling which words are the same
-- finding all the boilerplate, and telling where a few listed words are part of a sentence
+- finding all the boilerplate, telling where a few listed words are part of a sentence, and which sides of them are sought
 - gathering the tags that aren't legal, which words are in doubt for those or for want of a tag, and where a passage ends
 - a piece of a copy that only links lead to, a piece that a link or a tag names along with other words, a long piece that's spliced from two copies, and unlinked copies of a rewording
 - copies that straddle passages, or that repeat a stretch of linked copies

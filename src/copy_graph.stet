@@ -25,7 +25,7 @@ import ./pieces { Search, covers_alike }
 import ./quotations { Quotation }
 import ./reach { follows, is_closed }
 import ./straddles { Share, Straddles }
-import ./wording { Wording, find_run_on }
+import ./wording { Wording, find_run_on, is_sought_alone }
 import ./words { Span, WordKey, are_among, is_marked, merged, overlapping, runs_of }
 
 pub type CopyGraph {
@@ -329,7 +329,8 @@ fn Builder.add_links_back(edit self, evidence: Evidence) {
   }
 }
 
-// Returns the runs of own words, and each again with the boilerplate that runs on, if there's any.
+// Returns the runs of own words with any boilerplate that runs on, and the sides to seek without
+// it.
 fn own_runs_in(wording: [Wording], run_on: [Span], place: Span) -> List<Span> {
   own = runs_of(wording[place.start..place.end])
     .map(run => run.shifted(place.start))
@@ -338,7 +339,9 @@ fn own_runs_in(wording: [Wording], run_on: [Span], place: Span) -> List<Span> {
   if met.size() == 0 { return own }
 
   joined = merged(own + run_on[met.start..met.end].map(words => words.within(place)))
-  own + joined.filter(run => wording[run.start..run.end].has(:own))
+  sides =
+    own.filter(side => is_sought_alone(side, joined[overlapping(joined, side).start], wording))
+  sides + joined.filter(run => wording[run.start..run.end].has(:own))
 }
 
 fn without_boilerplate_ends(wording: [Wording], place: Span) -> Span? {

@@ -3,11 +3,12 @@ import ./case_file { Problem, Purpose, Rules, Tag }
 import ./corpus { Corpus, Document }
 import ./tagging { has_ground, is_called_legal, names }
 import ./verdicts { Ground, Purposes, Setting, Verdict }
-import ./wording { Wording, find_run_on }
+import ./wording { Wording, find_run_on, is_sought_alone }
 import ./words { Span, overlapping, runs_of }
 
 // A run of words in one document, whose verdict isn't :open. `pieces` has the part of it that each
-// tag on a passage names, and the parts on each side of any boilerplate that it takes in.
+// tag on a passage names, and the sides of any boilerplate that it takes in, if they're sought
+// alone.
 pub data Passage { document: Size, words: Span, verdict: Verdict, pieces: List<Span> = [] }
 
 // One of the places that a tag on a passage names.
@@ -87,18 +88,32 @@ fn passages_of(corpus: Corpus, wording: [Wording], index: Size, rules: Rules) ->
   run_on = find_run_on(document, wording, rules.copy_words)
   verdicts = judge_words(corpus, wording, document, tagged, run_on, rules)
   var pieces = tagged.map(place => place.words)
+  title_size = document.title_words.size()
 
   // What runs on may be a signature after all, so the words beside it are sought without it too.
   if not run_on.is_empty() {
     apart = judge_words(corpus, wording, document, tagged, [], rules)
-    pieces += runs_of(apart)
-      .filter(run => apart[run.start] != :open)
-      .map(run => run.shifted(document.title_words.start))
+    pieces += sides_in(
+      document.body_words.start,
+      verdicts[title_size..],
+      apart[title_size..],
+      wording,
+    )
   }
 
-  title_size = document.title_words.size()
   in_title = cut_up(index, document.title_words.start, verdicts[..title_size], pieces)
   in_title + cut_up(index, document.body_words.start, verdicts[title_size..], pieces)
+}
+
+// Returns the sides to seek in a body, whose first word is `first`. `apart` has the verdicts that
+// its words would have if no boilerplate ran on.
+fn sides_in(first: Size, verdicts: [Verdict], apart: [Verdict], wording: [Wording]) -> List<Span> {
+  runs_of(verdicts).flat_map(whole => {
+    runs_of(apart[whole.start..whole.end])
+      .filter(side => apart[whole.start + side.start] != :open)
+      .map(side => side.shifted(first + whole.start))
+      .filter(side => is_sought_alone(side, whole.shifted(first), wording))
+  })
 }
 
 // Returns the passages in a title or a body, whose first word is `first`.

@@ -114,6 +114,17 @@ pub fn find_run_on(document: Document, wording: [Wording], copy_words: Int) -> L
   places
 }
 
+const most_chance_words = 3
+
+// Returns whether the words on one side of boilerplate that runs on are sought by themselves, as
+// well as in the whole passage or run. A few would match by chance, unless they're all that it
+// says.
+pub fn is_sought_alone(side: Span, whole: Span, wording: [Wording]) -> Bool {
+  side.size() > most_chance_words
+    or (wording[whole.start..side.start].all(word => word == :boilerplate)
+      and wording[side.end..whole.end].all(word => word == :boilerplate))
+}
+
 // The end of the text counts as the end of a line.
 fn gap_after(at: Size, text: Str, words: [Span]) -> Str {
   next = words.get(at + 1) else return "\n"
