@@ -226,6 +226,28 @@ test "words that are a copy of two passages are put down to the first in the fil
   expect concerns(file, 2) == [copy_of("m1")]
 }
 
+test "a copy names the advice, though an untagged paste of it comes first in the file" {
+  file = case_of([
+    mail("m1", "lee", "bob", long_advice, none),
+    mail("m2", "lee", "ann", long_advice, :legal_advice),
+    mail("m3", "ann", "bob", long_advice),
+  ])
+  expect actions(file) == [:review, :withhold, :review]
+  expect concerns(file, 0) == [:doubtful(Doubtful { reason: :untagged }), copy_of("m2")]
+  expect concerns(file, 2) == [copy_of("m2")]
+}
+
+test "a document's doubts come first, even one that only a repeat in its subject raises" {
+  forward = with_tag(mail("m2", "lee", "bob", "Do not sign the lease.", none), :business, "Do not")
+  var file = case_of(
+    [mail("m1", "lee", "ann", "Do not sign the lease.", :legal_advice), forward],
+    [quote("m1", "m2")],
+  )
+  file.messages.push(mail("m3", "lee", "ann", "Settle.", :legal_advice))
+  file.messages[1].subject = "Settle, or sign the lease?"
+  expect concerns(file, 1) == [:doubtful(Doubtful { reason: :untagged }), copy_of("m3")]
+}
+
 test "links and pasting are followed in any mix" {
   file = case_of(
     [
