@@ -106,16 +106,18 @@ fn Model.passage(self, words: Place) -> Passage {
   }
 }
 
-// A word that's a copy of several passages is put down to the first of them.
+// A word that's a copy of several passages is put down to the first of them. As a possible copy,
+// it's put down to one that's in doubt only if none is protected.
 fn Model.outcome(self, document: Int, passages: [Passage]) -> Outcome {
   all = @positions().filter(at => @words[at].document == document)
   var grounds = Set<Basis>(), concerns = Set<Concern>(), certain = Set<Int>()
+  suspected = passages.filter(each => each.status is :protected(_)) + copy passages
   for at in all {
     if passages.first_where(each => each.certain.has(at)) is some(passage) {
       :protected(ground) = passage.status else panic("it's protected")
       grounds.add(Basis { ground, source: @id_of(passage.document) })
       certain.add(at)
-    } else if passages.first_where(each => each.possible.has(at)) is some(passage) {
+    } else if suspected.first_where(each => each.possible.has(at)) is some(passage) {
       concerns.add(@suspicion(document, passage))
       if passages.first_where(each => each.words.has(at)) is some(own) {
         concerns.add(@suspicion(document, own))

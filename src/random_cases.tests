@@ -7,7 +7,7 @@ import ./covering { cover }
 import ./model { Outcome, log_rows, outcomes }
 import ./privilege_log { entries, to_csv }
 import ./production { Cleared, cleared_documents }
-import ./proposals { Action }
+import ./proposals { Action, PossibleCopy }
 import ./samples { case_of, day, mail, on, quote, quoting, with_tag }
 import ./screening { screen }
 import ./verdicts { Doubt }
@@ -324,6 +324,35 @@ test "a review always has a reason, and a cover a ground" (seed: u64) {
   for proposal in screen(random_case(seed)).proposals() {
     expect (proposal.action == :review) == not proposal.concerns.is_empty()
     if proposal.action is :withhold | :redact { expect not proposal.grounds.is_empty() }
+  }
+}
+
+test "a document's own doubts come before its other concerns" (seed: u64) {
+  for proposal in screen(random_case(seed)).proposals() {
+    doubts = proposal.concerns.filter(concern => concern is :doubtful(_))
+    expect proposal.concerns[..doubts.size] == doubts
+  }
+}
+
+test "each unlinked copy of advice names it, whatever its tags and its place in the file" {
+  for seed in 0..500 {
+    var file = random_case(u64(seed)), rng = random.new(u64(seed) + 1)
+    secret = "secret advice, never to be shown"
+    for number in 0..3 {
+      purpose: Purpose? = if rng.below(2) == 0 {
+        none
+      } else {
+        pick(edit rng, [:unsure, :business])
+      }
+
+      file.messages.push(mail("paste{number}", pick(edit rng, people), "ann", secret, purpose))
+    }
+
+    file.messages.push(mail("advice", "lee", "ann", secret, :legal_advice))
+    rng.shuffle(edit file.messages)
+    for proposal in screen(file).proposals().filter(each => each.id.starts_with("paste")) {
+      expect proposal.concerns.has(:possible_copy(PossibleCopy { source: "advice" }))
+    }
   }
 }
 
