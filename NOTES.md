@@ -4,7 +4,6 @@
 These can let advice out with no warning:
 
 These affect only what a lawyer is asked or told:
-- **Should a concern name every passage that its words may be a copy of?** It names only the first in the file. So a lawyer who rules by hand that this one isn't protected may not learn that the same words are also a copy of one that is, until the team corrects the tag and screens again. An untagged paste of advice that comes later in the file is called only `untagged`. To name a protected passage first would mend that.
 
 ## Rules that must always hold
 1. A person's role is judged as of the message date.
@@ -47,7 +46,8 @@ These affect only what a lawyer is asked or told:
 - An attachment has its message's date and people, but is judged by its own tags. One with no text is withheld if it's protected, and is otherwise sent for review.
 - A link between two attachments with no text is followed back from the words at one end to those at the other, even if they're in a file's name. That makes a possible copy, and never a ground.
 - An outsider who sent a copy has had it, just as one who received it has. That holds even if their message is older than the advice.
-- A word that's a copy of several passages is put down to the first in the file: the first that protects it, for a ground, and the first that's disclosed, for a waiver.
+- A word that's a copy of several passages is put down to the first in the file: the first that protects it, for a ground, and the first that's disclosed, for a waiver. A `possible_copy` names the first that's protected, and only failing that the first that's in doubt.
+- A document's own `doubtful` concerns come before its others.
 - A `possible_waiver` names its passage's earliest disclosure, or the document itself if it has outsiders on it.
 - A redaction also covers the punctuation that touches it.
 - The log has no subjects or file names, since they may repeat the body. It does name people who were blind-copied. Its rows, like all output, are in the case file's order.

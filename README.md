@@ -42,7 +42,7 @@ Any of these concerns sends a document for review instead:
 | Concern | Meaning |
 |-|-|
 | `doubtful` | Its own text may be protected. The reason is `untagged`, `reviewer_unsure`, `reviewers_disagree`, `no_counsel`, `counsel_only_copied` or `outsider_present` |
-| `possible_copy` | It has an unlinked or reworded copy of protected text, or any copy of doubtful text |
+| `possible_copy` | It has an unlinked or reworded copy of protected text, or any copy of doubtful text. For each word, it names a protected passage if there's one |
 | `possible_waiver` | It has a protected or doubtful passage, or a copy of one, that outsiders have had some of |
 | `unreadable` | It's an attachment with no text to search |
 

@@ -216,14 +216,22 @@ test "a second copy beside a linked one isn't overlooked" {
   expect actions(file) == [:withhold, :review]
 }
 
-test "words that are a copy of two passages are put down to the first in the file" {
-  file = case_of([
+test "a copy of two passages is put down to the first that's protected, or else to the first" {
+  var file = case_of([
     mail("m1", "lee", "bob", "Settle now.", :unsure),
     mail("m2", "lee", "ann", "Settle now.", :legal_advice),
     mail("m3", "ann", "bob", "So we settle now?"),
   ])
   expect actions(file) == [:review, :withhold, :review]
-  expect concerns(file, 2) == [copy_of("m1")]
+  expect concerns(file, 2) == [copy_of("m2")]
+
+  // A waiver still names the first.
+  file.messages[2].to = ["sam"]
+  expect concerns(file, 2) == [copy_of("m2"), waiver("m1", "m3", "sam")]
+
+  tags = file.messages[each(0, 1)].tags
+  for edit message in file.messages[..2] { message.tags = tags }
+  expect concerns(file, 2) == [copy_of("m1"), waiver("m1", "m3", "sam")]
 }
 
 test "a copy names the advice, though an untagged paste of it comes first in the file" {

@@ -33,27 +33,29 @@ pub fn Trace.of(take evidence: read Evidence) -> Trace {
 
   copies = CopyGraph.of(evidence)
   disclosures = copies.disclosures
-  possible = reach_from(copies, disclosures.map(_ => true))
-  exposed = reach_from(copies, disclosures.map(first => first is not none))
+
+  // A copy of several passages is put down to a protected one if it can be.
+  var possible = Reach.new(copies.graph), exposed = Reach.new(copies.graph)
+  spread_from(copies, evidence.passages.map(each => each.verdict is :protected(_)), edit possible)
+  spread_from(copies, evidence.passages.map(_ => true), edit possible)
+  spread_from(copies, disclosures.map(first => first is not none), edit exposed)
   certain = find_certain(evidence, copies)
   Trace { evidence, certain, possible, exposed, disclosures }
 }
 
-// Returns all that the chosen passages lead to.
-fn reach_from(copies: CopyGraph, is_chosen: [Bool]) -> Reach {
-  claim is_closed(result.is_reached, copies.graph)
+// Adds all that the chosen passages lead to. What's been reached already keeps its label.
+fn spread_from(copies: CopyGraph, is_chosen: [Bool], edit reach: Reach) {
+  proved require is_closed(reach.is_reached, copies.graph)
+  claim is_closed(reach.is_reached, copies.graph)
   claim every index in 0..is_chosen.size {
-    not is_chosen[index] or is_marked(result.is_reached, copies.first_passage + index)
+    not is_chosen[index] or is_marked(reach.is_reached, copies.first_passage + index)
   }
 
-  var reach = Reach.new(copies.graph)
   for index in 0..is_chosen.size {
     if is_chosen[index] {
       reach.spread(copies.graph, [copies.node_of_passage(index)], index)
     }
   }
-
-  reach
 }
 
 pub fn Trace.proposal(self, index: Size) -> Proposal {
@@ -160,7 +162,7 @@ fn Trace.suspicions(self, index: Size) -> List<Concern> {
     })
   }
 
-  concerns.keys()
+  concerns.keys().sorted_by(concern => concern is not :doubtful(_))
 }
 
 fn Trace.waivers(self, index: Size) -> List<Concern> {
