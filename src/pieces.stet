@@ -24,12 +24,13 @@ pub type Search {
   pub readonly rules: read Rules,
   quoted_documents: Set<Size>,  // the sources of excerpts
   pub readonly book: PhraseBook = PhraseBook.new(),
-  pub readonly origins_by_phrase: List<List<Size>> = [],  // each in order
+  pub readonly origins_by_phrase: List<List<Size>> = [],
   followed: Followed = Map(),
   straddles: read Straddles,
   shared: Map<Size, List<(Span, Size)>> = Map(),  // by document, the places and numbers of shares
   scraps: OriginsByWords = Map(),                 // those that were met in earlier passes
 }
+  claim every origins in @origins_by_phrase { origins.is_sorted() }
 
 type OriginsByWords = Map<List<WordKey>, Set<Size>>
 
@@ -224,6 +225,9 @@ fn Search.follow_share(edit self, number: Size) {
 }
 
 fn has_sorted(origins: [Size], origin: Size) -> Bool {
+  proved require origins.is_sorted()
+  claim result == origins.has(origin)
+
   origins.get(origins.partition_point(other => other < origin)) == origin
 }
 
@@ -387,12 +391,7 @@ fn Search.pieces_in(
   matches = @book.matches(@corpus.keys, context)
   unfound = @unfound_in(quoted, matches, followed, among)
   var pieces = List<Piece>()
-  found: PlacesByOrigin = if unfound.is_empty() {
-    Map()
-  } else {
-    @found_in(quoted, matches, unfound, among)
-  }
-
+  found = @found_in(quoted, matches, unfound)
   for origin, places in unfound {
     invariant has_whole(pieces, quoted) or every done: Size {
       if unfound.has(done) and not _rest.has(done) {
@@ -448,15 +447,21 @@ fn Search.found_in(
   quoted: Span,
   matches: [Match],
   unfound: PlacesByOrigin,
-  among: [Size]?,
 ) -> PlacesByOrigin {
   claim @has_only_whole_phrases(result, quoted, matches)
-  claim among is not none or @has_whole_phrases(result, quoted, matches, unfound)
+  claim @has_whole_phrases(result, quoted, matches, unfound)
 
   var found: PlacesByOrigin = Map()
+  wanted = unfound.keys()
   for each in matches {
     if each.place.start < quoted.start or quoted.end < each.place.end { continue }
-    @add_place(edit found, each, among, origin => unfound.has(origin))
+
+    // Either may be thousands long, as for a standard letter, so this goes through the shorter.
+    if wanted.size < @origins_by_phrase[each.number].size {
+      @add_place(edit found, each, wanted, _ => true)
+    } else {
+      @add_place(edit found, each, none, origin => unfound.has(origin))
+    }
   }
 
   found
@@ -472,15 +477,15 @@ fn Search.add_place(
 ) {
   claim @adds_only(each, places, old places)
   claim every origin: Size {
-    if among is none and @is_origin_of(origin, each) and is_wanted(origin) {
+    if (among else [origin]).has(origin) and @is_origin_of(origin, each) and is_wanted(origin) {
       places_of(places, origin).has(each.place)
     }
   }
 
   origins = @origins_by_phrase[each.number]
   for at, origin in among else origins {
-    invariant among is not none or every done in origins[..at] {
-      if is_wanted(done) { places_of(places, done).has(each.place) }
+    invariant every done in (among else origins)[..at] {
+      if origins.has(done) and is_wanted(done) { places_of(places, done).has(each.place) }
     }
 
     is_its = among is none or has_sorted(origins, origin)
