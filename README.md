@@ -97,6 +97,6 @@ The proofs stop short of these, which are only tested:
 - that every cleared document is in the production, and every entry in the CSV
 - which files are refused, reading the JSON, the CSV's layout, and what the command prints
 
-The tests compare over 2,000 random cases with a separate plain model: each action, ground, concern and covered text, and for 500 of them the log and the production. The cases have attachments, punctuation, blank bodies, cc, overlapping roles and every one of the case's rules. Other tests check that planted advice, and tagged or linked pieces of it, never come out, and that a planted scrap changes nothing. Each character is compared with its other spellings and its other case. test/large.py runs each command on 28,000 documents, and screens them with 5,000 signatures listed.
+The tests compare over 2,000 random cases with a separate plain model: each action, ground, concern and covered text, and for 500 of them the log and the production. The cases have attachments, punctuation, blank bodies, cc, overlapping roles and every one of the case's rules. Other tests check that planted advice, and tagged or linked pieces of it, never come out, and that a planted scrap changes nothing. Each character is compared with its other spellings and its other case. test/large.py runs each command on 34,000 documents, and screens them with 5,000 signatures listed.
 
 The whole case is held in memory. One of 150,000 documents and 156 MB took about 14 seconds and 4.4 GB. Where thousands of links cut through wording that thousands of passages share, such as a footer that isn't listed, the cost can grow with the product of the two. With 4,000 of each, it was about 8 seconds and up to 1 GB, and twice as many took four times as long.

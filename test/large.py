@@ -1,7 +1,7 @@
 #!/usr/bin/env python3
 """Runs each command of the built program, $PROGRAM, on a large case whose answers are known.
 
-An argument sets the number of threads, each of which has thirteen documents.
+An argument sets the number of threads, each of which has sixteen documents.
 """
 import csv
 import io
@@ -74,6 +74,19 @@ def add_scraps(number):
     send(f"chance{number}", "ann", "sam", f"{opening} {prose(10)}", "business", "produce")
 
 
+def add_straddles(number):
+    # Letters in which the same advice meets the same request, and a copy of the end of each.
+    advice = "In my view this SECRET notice cannot bind you at all."
+    request = "Tell me SECRET when it came and who signed for it."
+    letter = f"{prose(20)} {advice} {request} {prose(20)}"
+    send(f"opinion{number}", "lee", "ann", letter, "legal_advice", "withhold")
+    messages[-1]["tags"].append({"purpose": "advice_request", "passage": request})
+    send(f"passed{number}", "ann", "bob", f"{prose(5)}\n> {letter}", "business", "redact",
+         quoting=f"opinion{number}")
+    send(f"across{number}", "bob", "ann", f"{prose(5)} bind you at all. Tell me SECRET when",
+         "business", "review")
+
+
 def add_awkward_documents():
     # A chain of forwards, each quoting the one before, that's as long as the case has threads.
     send("chain0", "lee", "ann", "SECRET chain", "legal_advice", "withhold")
@@ -126,6 +139,7 @@ for number in range(THREADS):
     add_thread(number)
     add_pieces(number)
     add_scraps(number)
+    add_straddles(number)
 add_awkward_documents()
 
 output, seconds = screen_with([FOOTER])
