@@ -49,7 +49,8 @@ fn carrier(edit rng: Rng, to: Str, words: [Text]) -> (Message, Text) {
   (message, if place < 2 { "carrier" } else { "file" })
 }
 
-fn expect_caught(edit rng: Rng, file: CaseFile, piece: [Text]) {
+// `source` is the document that the copy has to be put down to.
+fn expect_caught(edit rng: Rng, file: CaseFile, piece: [Text], source: Str = "advice") {
   if piece.size < file.rules.shortest_copy_words { return }
 
   is_leaked = rng.below(2) == 0
@@ -65,7 +66,7 @@ fn expect_caught(edit rng: Rng, file: CaseFile, piece: [Text]) {
   for screened in screening.documents {
     proposal = screened.proposal
     if proposal.id == id {
-      expect proposal.concerns.has(:possible_copy(PossibleCopy { source: "advice" }))
+      expect proposal.concerns.has(:possible_copy(PossibleCopy { source }))
       expect proposal.action == :review and proposal.grounds.is_empty()
     }
 
@@ -281,8 +282,19 @@ test "a piece of advice never goes out, in whichever linked copy it was tagged" 
   piece = part_of(edit rng, words)
   is_wider = piece[0] == words[0] and rng.below(2) == 0
   tagged = (if is_wider { "before{last.id} " } else { "" }) + piece.join(" ")
-  last = with_tag(last, if rng.below(3) == 0 { :unsure } else { :legal_advice }, tagged)
-  expect_caught(edit rng, file, piece)
+  purpose: Purpose = if rng.below(3) == 0 { :unsure } else { :legal_advice }
+  last = with_tag(last, purpose, tagged)
+  (id, is_protected) = (copy last.id, last.from == "lee" and purpose == :legal_advice)
+
+  // If the tagged words are protected and the advice is in doubt, a copy of both names the former.
+  // A wider tag's passage is caught by its runs, or by what a link names in a copy of its stretch.
+  is_in_doubt = file.messages[0].tags.any(tag => tag.purpose == :unsure)
+  is_stretch_copied =
+    file.quotes.all(link => link.reworded is none) and words.size >= file.rules.copy_words
+  is_of_both =
+    not is_wider or piece.size >= file.rules.copy_words or (is_stretch_copied and piece.size > 3)
+  source: Str = if is_protected and is_in_doubt and is_of_both { id } else { "advice" }
+  expect_caught(edit rng, file, piece, source)
 }
 
 // Whether these words have a run of the advice in them, or one of its pieces.
