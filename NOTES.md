@@ -1,9 +1,13 @@
 # Notes
 
 ## Open questions
-These can let advice out with no warning:
+This can let advice out with no warning:
+- **Should words that a reworded link names across two passages be sought together?** They aren't. Each passage gets its own piece, so if `shortest_copy_words` is 4, three words of each make two pieces that are too short to seek. A word-for-word link has no such gap, since its copy is a stretch.
 
 These affect only what a lawyer is asked or told:
+- **Should one word at the end of a straddling run be enough?** It is. "Ann Roy <ann.roy@acme.com> wrote:" is seven words, so where it's part of Lee's advice and leads into her quoted request "Hi Lee", the same heading before any other "Hi" is a copy of both. If an outsider has that, both are flagged. To list the heading as boilerplate avoids it.
+- **Should boilerplate run on in quoted words too?** It only runs on from the author's own. So if a forward that's tagged as advice has nothing but a linked "As regards the lease…", with "Regards" listed, "As" is a whole passage there, and every "as" is a possible copy.
+- **May the team link two scans in both directions?** That's still refused as a circle. One link is enough, and is followed both ways.
 
 ## Rules that must always hold
 1. A person's role is judged as of the message date.
@@ -12,11 +16,12 @@ These affect only what a lawyer is asked or told:
 4. Nothing is withheld or redacted without a ground: advice, or a request for it, that passed in confidence to or from counsel.
 5. The log lists each withheld document exactly once.
 6. The log contains none of a document's body text.
-7. A piece of advice that the team tagged or linked is never handed over whole in any document, unless the case's rules call it too short to seek.
+7. A piece of advice that the team tagged or linked is never handed over whole in any document, unless the case's rules call it too short to seek. That holds for a link of either kind, and for a tag in any copy. A scrap isn't a piece.
 8. If an outsider has had such a piece, a lawyer is told before the advice or any copy of it is cleared or withheld.
 9. No document goes for review, or is reported as a disclosure, merely because it repeats a scrap with no link.
 10. Advice that a link quotes from the passage itself, or from a linked copy, is a piece and never a scrap, whatever else the link quotes.
 11. No run of `copy_words` words of advice is handed over because it straddles passages.
+12. Nothing is redacted or withheld on an unlinked copy alone, or on a link that's followed back.
 
 ## Other rules
 - Only a lawyer says that a disclosure ended protection. The library sends the advice and all its copies for review.
@@ -47,7 +52,7 @@ These affect only what a lawyer is asked or told:
 - A link between two attachments with no text is followed back from the words at one end to those at the other, even if they're in a file's name. That makes a possible copy, and never a ground.
 - An outsider who sent a copy has had it, just as one who received it has. That holds even if their message is older than the advice.
 - A word that's a copy of several passages is put down to the first in the file: the first that protects it, for a ground, and the first that's disclosed, for a waiver. A `possible_copy` names the first that's protected, and only failing that the first that's in doubt.
-- A document's own `doubtful` concerns come before its others.
+- A document's own `doubtful` concerns come before its others. Words that are protected as a quotation raise none.
 - A `possible_waiver` names its passage's earliest disclosure, or the document itself if it has outsiders on it.
 - A redaction also covers the punctuation that touches it.
 - The log has no subjects or file names, since they may repeat the body. It does name people who were blind-copied. Its rows, like all output, are in the case file's order.

@@ -86,7 +86,7 @@ These are proved of `screen` and what's made from its result, for every call tha
 - **The log.** Each withheld or redacted document has exactly one entry, and no other has any. The CSV is made only from the file's ids, names and dates, people's standings, the treatment and the grounds. So it has no document's text, unless the team put that in an id or a name.
 
 The proofs stop short of these, which are only tested:
-- splitting text into words, and telling which words are the same
+- splitting text into words, telling which words are the same, and telling which attachments have no text
 - finding all the boilerplate, telling where a few listed words are part of a sentence, and which sides of them are sought
 - gathering the tags that aren't legal, which words are in doubt for those or for want of a tag, and where a passage ends
 - a piece of a copy that only links lead to, a piece that a link or a tag names along with other words, a long piece that's spliced from two copies, and unlinked copies of a rewording
@@ -97,6 +97,6 @@ The proofs stop short of these, which are only tested:
 - that every cleared document is in the production, and every entry in the CSV
 - which files are refused, reading the JSON, the CSV's layout, and what the command prints
 
-The tests compare over 2,000 random cases with a separate plain model: each action, ground, concern and covered text, and for 500 of them the log and the production. The cases have attachments, punctuation, blank bodies, cc, overlapping roles and every one of the case's rules. Other tests check that planted advice, and tagged or linked pieces of it, never come out, and that a planted scrap changes nothing. Each character is compared with its other spellings and its other case. test/large.py runs each command on 34,000 documents, and screens them with 5,000 signatures listed.
+The tests compare over 2,000 random cases with a separate plain model: each action, ground, concern and covered text, and for 500 of them the log and the production. The cases have attachments, punctuation, blank bodies, cc, overlapping roles and every one of the case's rules. Other tests check that planted advice, tagged or linked pieces of it and runs that straddle passages never come out, and that a planted scrap, or a short side of boilerplate, changes nothing. Each character is compared with its other spellings and its other case. test/large.py runs each command on 34,000 documents, and screens them with 5,000 signatures listed.
 
-The whole case is held in memory. One of 150,000 documents and 156 MB took about 14 seconds and 4.4 GB. Where thousands of links cut through wording that thousands of passages share, such as a footer that isn't listed, the cost can grow with the product of the two. With 4,000 of each, it was about 8 seconds and up to 1 GB, and twice as many took four times as long.
+The whole case is held in memory. One of 150,000 documents and 156 MB took about 14 seconds and 4.4 GB. Where thousands of links or tags cut through wording that thousands of passages share, such as a footer that isn't listed, the cost can grow with the product of the two. With 4,000 of each, it was about 8 seconds and up to 1 GB, and twice as many took four times as long. So it is where links quote a place at which such wording meets another passage. A chain of forwards that are each a passage of their own costs the square of its length: 4,000 took 1.4 seconds and 0.5 GB.
