@@ -2,7 +2,7 @@
 
 ## Open questions
 This can let advice out with no warning:
-- **Should words that a reworded link names across two passages be sought together?** They aren't. Each passage gets its own piece, so if `shortest_copy_words` is 4, three words of each make two pieces that are too short to seek. A word-for-word link has no such gap, since its copy is a stretch.
+- **Should words that a reworded link names across two passages be sought together?** They aren't. Each passage gets its own piece, so if `shortest_copy_words` is 4, three words of each make two pieces that are too short to seek. A word-for-word link has no such gap, since its copy is sought as one stretch of passages.
 
 These affect only what a lawyer is asked or told:
 - **Should one word at the end of a straddling run be enough?** It is. "Ann Roy <ann.roy@acme.com> wrote:" is seven words, so where it's part of Lee's advice and leads into her quoted request "Hi Lee", the same heading before any other "Hi" is a copy of both. If an outsider has that, both are flagged. To list the heading as boilerplate avoids it.
@@ -41,7 +41,7 @@ These affect only what a lawyer is asked or told:
 - Words that are a copy of several passages give a piece to each. So where a link cuts through wording that two passages share, the part that it quotes is a piece of both, unless it's a scrap. It may be a piece of one and a scrap of the other.
 - The words that a rewording quotes from other mail are part of it, for pieces. If a link or a tag picks them out, they're sought as a piece of the advice.
 - Two copies side by side are one stretch, if they're copies of the same passage, or of the same rewording. A link that quotes the end of one and the start of the next makes one piece of them.
-- A word that's found by a stretch is a copy like any other, so a link or a tag that names it makes a piece of its passage, or a scrap.
+- A word that's found by seeking a stretch of passages is a copy like any other, so a link or a tag that names it makes a piece of its passage, or a scrap.
 - A scrap that a link leads to is a copy there, so it can be part of such a stretch.
 - Each link is judged by itself, so a later link can make a piece of a scrap.
 - A link that takes in boilerplate that runs on makes one piece, and not one of each side.

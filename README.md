@@ -66,7 +66,7 @@ A scrap isn't sought, unless the same words are a piece for another reason. It's
 The search has these limits:
 - **A short fragment that nobody tagged or linked isn't caught,** and a paraphrase needs a link.
 - **A scrap that's repeated with no link isn't caught.**
-- **A stretch ends at any other word,** such as an ordinary one or a rewording's, so a copy that has only a few words from each side of that isn't caught.
+- **A stretch of passages ends at any other word,** such as an ordinary one or a rewording's, so a copy that has only a few words from each side of that isn't caught.
 - **One, two or three words beside listed boilerplate aren't caught by themselves,** where it runs on in their sentence, as "Regards" does in "As regards the lease". They are if they're all of the passage, or of that run of a rewording, apart from boilerplate, or are a piece for another reason.
 - **A word that's spelled differently is another word.** That includes one that has lost its accents or is hyphenated at the end of a line, and ½ for 1/2.
 - **A link is only followed from its source to its target,** unless it's between two attachments that both have no text. Then each is a possible copy of the other.
