@@ -8,6 +8,7 @@ pub data CaseFile {
   people: List<Person>,
   messages: List<Message>,
   quotes: List<Quote> = [],
+  rulings: List<Ruling> = [],
 }
 
 pub data Rules {
@@ -65,10 +66,36 @@ pub data Quote {
   reworded: Text? = none,  // How it reads in the target, if that's different.
 }
 
+// A lawyer's decision. `by` is a person's id, and `passage` means the same places as a tag's.
+pub data Ruling {
+  finding: Finding,
+  by: Text,
+  date: Date,
+  document: Text? = none,
+  passage: Text? = none,
+  source: Text? = none,
+}
+
+pub type Finding =
+  | legal_advice    // `document` is protected, or just `passage` in it.
+  | advice_request  // The same, with this ground.
+  | not_privileged  // It isn't protected, or is no longer.
+  | copy            // What may be a copy of `source` in `document` is one.
+  | coincidence     // `passage` matches by chance, in `document` or else in all of them.
+  | no_waiver       // No protection ended when the outsiders on `document` had it.
+
 pub CaseFile is Json
 
 // An unknown field is refused, because a misspelled `bcc` would hide an outsider.
-pub fn parse(source: [u8]) -> CaseFile { json.decode_strict<CaseFile>(source) }
+pub fn parse(source: [u8]) -> CaseFile {
+  json.decode_strict<CaseFile>(source) catch e {
+    if ruling_at(e.path) is some(index) { fail Problem.unreadable_ruling(index + 1, e) }
+    fail e
+  }
+}
+
+// Returns the position of the ruling that a path such as rulings[2].finding leads into.
+fn ruling_at(path: Str) -> Int? { (try path.strip_prefix("rulings[")).cut(']').0.to_int() }
 
 // A mistake in a case file. No message quotes a document's text.
 pub type Problem =
@@ -82,6 +109,13 @@ pub type Problem =
   | quote_not_found(quote_number: Int, document: Text)
   | quote_before_its_source(quote_number: Int)
   | quotes_itself(document: Text)
+  | unreadable_ruling(ruling_number: Int, cause: json.Error)
+  | ruling_lacks_field(ruling_number: Int, field: Text)
+  | ruling_has_extra_field(ruling_number: Int, field: Text)
+  | unknown_ruled_document(ruling_number: Int, field: Text)
+  | ruling_not_found(ruling_number: Int, document: Text)
+  | unknown_lawyer(ruling_number: Int)
+  | ruling_not_by_counsel(ruling_number: Int, person: Text)
   | too_large
 
 pub Problem is Shown {
@@ -97,6 +131,13 @@ pub Problem is Shown {
       :quote_not_found(number, document) => "{document} doesn't have the words of quote {number}"
       :quote_before_its_source(number) => "the target of quote {number} is older than its source"
       :quotes_itself(document) => "the quotes lead from {document} back to itself"
+      :unreadable_ruling(number, cause) => "ruling {number} can't be read: {cause}"
+      :ruling_lacks_field(number, field) => "ruling {number} needs a {field}"
+      :ruling_has_extra_field(number, field) => "the finding of ruling {number} takes no {field}"
+      :unknown_ruled_document(number, field) => "the {field} of ruling {number} isn't there"
+      :ruling_not_found(number, document) => "the passage of ruling {number} isn't in {document}"
+      :unknown_lawyer(number) => "ruling {number} is by someone who isn't among the people"
+      :ruling_not_by_counsel(number, by) => "ruling {number} is by {by}, who isn't counsel that day"
       :too_large => "the case has over a billion words and connections between them"
     }
   }

@@ -1,9 +1,11 @@
 // What a case file says in its own right, before any copy is followed.
 import ./case_file { CaseFile, Rules }
 import ./corpus { Corpus, leave_nothing_out }
+import ./headers { is_counsel }
 import ./passages { Passage, find_passages, have_all_advice }
 import ./phrases { is_short_piece, is_telltale }
 import ./quotations { Quotation, are_links, find_quotations }
+import ./rulings { check_rulings }
 import ./tagging { names }
 import ./wording { Wording, find_wording, is_fair }
 import ./words { Span, are_among, is_marked }
@@ -29,6 +31,9 @@ pub fn Evidence.of(file: CaseFile) -> Evidence {
 
   claim if succeeds { leave_nothing_out(result.corpus.documents, file.messages) }
   claim if succeeds { are_links(result.quotations, file.quotes, result.corpus) }
+  claim if succeeds {
+    every ruling in file.rulings { is_counsel(ruling.by, ruling.date, file) }
+  }
 
   // What's tagged as advice is in a passage, unless a whole document's tag doesn't speak of it.
   claim if succeeds {
@@ -42,6 +47,7 @@ pub fn Evidence.of(file: CaseFile) -> Evidence {
   }
 
   corpus = Corpus.of(file)
+  check_rulings(file, corpus)
   quotations = find_quotations(corpus, file.quotes)
   wording = find_wording(corpus, quotations, file.rules.boilerplate)
   passages = find_passages(corpus, wording, file.rules)

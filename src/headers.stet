@@ -28,6 +28,12 @@ spec fn is_judged(participant: Participant, id: Text, day: Date, file: CaseFile)
   }
 }
 
+pub spec fn is_counsel(id: Text, day: Date, file: CaseFile) -> Bool {
+  any person in file.people {
+    person.id == id and standing_of(person, day, file.rules) == :counsel
+  }
+}
+
 spec fn standing_of(person: Person, day: Date, rules: Rules) -> Standing {
   if has_role(person, :outsider, day, rules) { return :outsider }
   if has_role(person, :counsel, day, rules) { return :counsel }
@@ -100,6 +106,15 @@ pub fn Directory.header_of(self, message: Message) -> Header {
   }
 
   Header { id: message.id, date: message.date, audience }
+}
+
+// Returns none if nobody has this id.
+pub fn Directory.standing(self, id: Str, day: Date) -> Standing? {
+  claim every file: CaseFile {
+    if @is_of(file) and result == :counsel { is_counsel(id, day, file) }
+  }
+
+  standing_on((try @careers.get(id)).terms, day)
 }
 
 // An unknown id isn't taken for an outsider, because it may be a misspelling of the only lawyer.

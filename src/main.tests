@@ -102,6 +102,31 @@ test "a refusal says where the mistake is, and quotes no document's text" with s
   })
 }
 
+test "a refused ruling is named by its number, and no text is quoted" with scenarios {
+  with_tool(() => {
+    good = `{"finding":"not_privileged","by":"lee","date":"2026-01-05","document":"m1"}`
+    (right, wrong, message) = each(
+      (`"m1"`, `"Do not sign."`, "the document of ruling 2 isn't there"),
+      (`"not_privileged"`, `"copy","source":"m0"`, "the source of ruling 2 isn't there"),
+      (`"m1"`, `"m1","passage":"Admit nothing"`, "the passage of ruling 2 isn't in m1"),
+      (`"not_privileged"`, `"copy"`, "ruling 2 needs a source"),
+      (`"m1"`, `"m1","source":"m2"`, "the finding of ruling 2 takes no source"),
+      (`"lee"`, `"le"`, "ruling 2 is by someone who isn't among the people"),
+      (`2026-01-05`, `2019-12-31`, "ruling 2 is by lee, who isn't counsel that day"),
+      (`"by":"lee",`, "", `ruling 2 can't be read: "rulings[1].by": is needed`),
+      (
+        "not_privileged",
+        "Do not sign.",
+        `ruling 2 can't be read: "rulings[1].finding": must be legal_advice, advice_request, not_privileged, copy, coincidence or no_waiver`,
+      ),
+    )
+    rulings = "\"rulings\":[{good},{good.replace(right, wrong)}]"
+    input = small_case().replace(`"rulings":[]`, rulings)
+    expect run_command(each("screen -", "log -", "produce -"), input: input)
+      == CommandResult { exit_code: 1, stderr: "privilege: {message}\n" }
+  })
+}
+
 test "a wrong command prints nothing on standard output" with scenarios {
   with_tool(() => {
     result = run_command(each("", "publish case", "log"))

@@ -1,6 +1,6 @@
 // A small cast, and short ways to write their mail, for the other tests.
 import time { Date }
-import ./case_file { CaseFile, Message, Person, Purpose, Quote, Role, Rules, Tag }
+import ./case_file { CaseFile, Finding, Message, Person, Purpose, Quote, Role, Rules, Ruling, Tag }
 
 pub fn day(text: Str) -> Date { Date.parse(text) else panic("a test's date is valid") }
 
@@ -53,4 +53,16 @@ pub fn quote(source: Str, target: Str) -> Quote { Quote { source, target } }
 
 pub fn quoting(source: Str, target: Str, passage: Str) -> Quote {
   Quote { source, target, passage }
+}
+
+pub fn ruling(finding: Finding, document: Str) -> Ruling {
+  Ruling { finding, by: "lee", date: day("2026-01-05"), document }
+}
+
+pub fn ruling_on(finding: Finding, document: Str, passage: Str) -> Ruling {
+  Ruling { ..ruling(finding, document), passage }
+}
+
+pub fn ruled(file: CaseFile, rulings: [Ruling]) -> CaseFile {
+  CaseFile { ..file, rulings: file.rulings + rulings }
 }

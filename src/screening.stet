@@ -2,6 +2,7 @@
 import ./case_file { CaseFile }
 import ./corpus { Document, leave_nothing_out }
 import ./evidence { Evidence }
+import ./headers { is_counsel }
 import ./promises {
   are_all_used, flags_marked, is_grounded, keep_promises, keeps_back_marked, name_outsiders,
 }
@@ -47,6 +48,10 @@ pub fn screen(file: CaseFile) -> Screening {
 
   claim if succeeds {
     leave_nothing_out(result.documents.map(each => each.document), file.messages)
+  }
+
+  claim if succeeds {
+    every ruling in file.rulings { is_counsel(ruling.by, ruling.date, file) }
   }
 
   claim if succeeds and Evidence.of(file) returns evidence {
