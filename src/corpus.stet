@@ -1,6 +1,6 @@
 // A case's documents, with all their words in one row. From here on, a word is known by its
 // position in that row.
-import ./case_file { Attachment, CaseFile, Message, Problem, Tag }
+import ./case_file { Attachment, CaseFile, Message, Problem, Ruling, Tag }
 import ./headers { Directory, Header }
 import ./matching { ends_with, find_all }
 import ./words { Span, Vocabulary, WordKey, is_marked, no_word, split }
@@ -11,6 +11,7 @@ pub data Document {
   title: Str,
   body: Str,
   tags: [Tag],
+  rulings: List<Ruling>,  // those whose `document` it is, in the file's order
   title_words: Span,
   body_words: Span,
 }
@@ -31,9 +32,14 @@ spec fn Document.is_attachment(self, attachment: Attachment, message: Message) -
     and @tags == attachment.tags
 }
 
-// Whether this is one of the file's messages or attachments, with that message's date and people.
+spec fn rulings_on(id: Text, rulings: [Ruling]) -> [Ruling] {
+  rulings.filter(ruling => ruling.document == id)
+}
+
+// Whether this is one of the file's messages or attachments, with that message's date and people,
+// and its own rulings.
 pub spec fn Document.is_from(self, file: CaseFile) -> Bool {
-  any message in file.messages {
+  @rulings == rulings_on(@header.id, file.rulings) and any message in file.messages {
     @header.describes(message, file)
       and (@is_message(message)
         or any attachment in message.attachments { @is_attachment(attachment, message) })
@@ -54,6 +60,14 @@ spec fn has_documents(documents: [Document], message: Message, attachment_count:
 }
 
 pub fn Document.words(self) -> Span { Span { start: @title_words.start, end: @body_words.end } }
+
+// Returns whether outsiders had it, and no lawyer has ruled that this ended no protection.
+pub fn Document.is_disclosure(self) -> Bool {
+  claim result
+    == (@header.audience.has(:outsider) and every each in @rulings { each.finding != :no_waiver })
+
+  @header.audience.has(:outsider) and not @rulings.any(ruling => ruling.finding == :no_waiver)
+}
 
 // Returns all the words of whichever has these.
 pub fn Document.title_or_body(self, words: Span) -> Span {
@@ -107,24 +121,45 @@ pub fn Corpus.of(file: CaseFile) -> Corpus {
   claim if succeeds { leave_nothing_out(result.documents, file.messages) }
 
   directory = Directory.of(file)
+  rulings = by_document(file.rulings)
   var corpus = Corpus {}
   for at, message in file.messages {
     header = directory.header_of(message)
-    corpus.add(header, message.subject, message.body, message.tags)
+    corpus.add(header, message.subject, message.body, message.tags, rulings)
     for number, attachment in message.attachments {
       invariant every document in corpus.documents { document.is_from(file) }
       invariant leave_nothing_out(corpus.documents, file.messages[..at])
       invariant has_documents(corpus.documents, message, number)
 
       attached = Header { ..header, id: attachment.id, attached_to: message.id }
-      corpus.add(attached, attachment.name, attachment.text, attachment.tags)
+      corpus.add(attached, attachment.name, attachment.text, attachment.tags, rulings)
     }
   }
 
   corpus
 }
 
-fn Corpus.add(edit self, take header: Header, take title: Str, take body: Str, take tags: [Tag]) {
+type RulingsById = Map<Text, List<Ruling>>
+
+fn by_document(rulings: [Ruling]) -> RulingsById {
+  claim every id: Text { (result.get(id) else []) == rulings_on(id, rulings) }
+
+  var grouped: RulingsById = Map()
+  for ruling in rulings {
+    if ruling.document is some(id) { grouped.get_or_insert(id, []).push(ruling) }
+  }
+
+  grouped
+}
+
+fn Corpus.add(
+  edit self,
+  take header: Header,
+  take title: Str,
+  take body: Str,
+  take tags: [Tag],
+  all_rulings: RulingsById,
+) {
   if @positions.has(header.id) { fail Problem.repeated_document(header.id) }
 
   title_words = @append(@vocabulary.keys_of(title))
@@ -133,7 +168,8 @@ fn Corpus.add(edit self, take header: Header, take title: Str, take body: Str, t
   body_keys = @vocabulary.keys_of(body)
   body_words = @append(if body_keys.is_empty() { [no_word] } else { body_keys })
   @positions[header.id] = @documents.size
-  @documents.push(Document { header, title, body, tags, title_words, body_words })
+  rulings: List<Ruling> = all_rulings.get(header.id) else []
+  @documents.push(Document { header, title, body, tags, rulings, title_words, body_words })
 }
 
 fn Corpus.append(edit self, keys: [WordKey]) -> Span {
@@ -151,10 +187,10 @@ pub fn Corpus.document_at(self, word: Size) -> Size {
 
 pub fn Corpus.keys_in(self, span: Span) -> [WordKey] { @keys[span.start..span.end] }
 
-// Whether no document with an outsider on it has a word that's marked.
+// Whether no document that's a disclosure has a word that's marked.
 pub spec fn Corpus.is_kept_inside(self, marks: [Bool]) -> Bool {
   every document in @documents {
-    if document.has_marked(marks) { not document.header.audience.has(:outsider) }
+    if document.has_marked(marks) { not document.is_disclosure() }
   }
 }
 

@@ -1,22 +1,22 @@
-// Finds the passages that outsiders have had, in whole or in part.
+// Finds the passages that outsiders have had, in whole or in part. What they had in a document
+// that's ruled no waiver doesn't count.
 import graph { Graph }
 import ./case_file { Problem }
 import ./corpus { Corpus, Document }
 import ./reach { Reach, follows, is_closed }
 import ./words { Span, is_marked }
 
-spec fn has_outsider(corpus: Corpus, index: Int) -> Bool {
-  0 <= index < corpus.documents.size and corpus.documents[index].header.audience.has(:outsider)
+spec fn is_disclosure(corpus: Corpus, index: Int) -> Bool {
+  0 <= index < corpus.documents.size and corpus.documents[index].is_disclosure()
 }
 
 pub spec fn are_outside(disclosures: [Size?], corpus: Corpus) -> Bool {
   every first in disclosures {
-    if first is some(index) { has_outsider(corpus, index) }
+    if first is some(index) { is_disclosure(corpus, index) }
   }
 }
 
-// Returns, for the node of each passage, the earliest document with an outsider on it that the
-// edges lead to.
+// Returns, for the node of each passage, the earliest disclosure that the edges lead to.
 pub fn first_disclosures(
   corpus: Corpus,
   passages: Span,
@@ -56,12 +56,12 @@ fn turn_round(edit edges: [(Int, Int)]) {
   for edit edge in edges { edge = (edge.1, edge.0) }
 }
 
-// Labels each node with the earliest document that it leads to, of those with an outsider on them.
-// One search back from those does the work of a search forward from each passage.
+// Labels each node with the earliest disclosure that it leads to. One search back from those does
+// the work of a search forward from each passage.
 fn reach_back(corpus: Corpus, backward: Graph) -> Reach {
   claim is_closed(result.is_reached, backward) and is_labelled_outside(result, corpus)
   claim every index in 0..corpus.documents.size {
-    if has_outsider(corpus, index) { is_all_reached(corpus.documents[index], result) }
+    if is_disclosure(corpus, index) { is_all_reached(corpus.documents[index], result) }
   }
 
   var leads_outside = Reach.new(backward)
@@ -79,7 +79,7 @@ fn reach_back(corpus: Corpus, backward: Graph) -> Reach {
 
 spec fn is_labelled_outside(reach: Reach, corpus: Corpus) -> Bool {
   every node, label in reach.labels {
-    if is_marked(reach.is_reached, node) { has_outsider(corpus, label) }
+    if is_marked(reach.is_reached, node) { is_disclosure(corpus, label) }
   }
 }
 
@@ -89,16 +89,16 @@ spec fn is_all_reached(document: Document, reach: Reach) -> Bool {
   }
 }
 
-// Returns the documents that have an outsider on them, earliest first.
+// Returns the documents that are disclosures, earliest first.
 fn seen_outside(corpus: Corpus) -> List<Size> {
-  claim every index in result { has_outsider(corpus, index) }
+  claim every index in result { is_disclosure(corpus, index) }
   claim every index in 0..corpus.documents.size {
-    if has_outsider(corpus, index) { result.has(index) }
+    if is_disclosure(corpus, index) { result.has(index) }
   }
 
   var seen = List<Size>()
   for index, document in corpus.documents {
-    if document.header.audience.has(:outsider) { seen.push(index) }
+    if document.is_disclosure() { seen.push(index) }
   }
 
   seen.sorted_by(index => corpus.documents[index].header.date)

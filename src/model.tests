@@ -1,7 +1,7 @@
 // A slow, plain screening to compare the real one with. It calls none of the real code. The only
 // letters that it knows are ASCII's and é. The links to a document have to be listed before those
 // from it.
-import ./case_file { CaseFile, Message, Person, Purpose, Quote, Tag }
+import ./case_file { CaseFile, Message, Person, Purpose, Quote, Ruling, Tag }
 import ./proposals { Action, Basis, Concern, Disclosure, Doubtful, PossibleCopy }
 import ./roles { Standing }
 import ./verdicts { Verdict }
@@ -101,7 +101,7 @@ fn Model.passage(self, words: Place) -> Passage {
     possible,
     disclosed_in: possible
       .map(at => @words[at].document)
-      .filter(document => not @outsiders(document).is_empty())
+      .filter(document => @is_disclosure(document))
       .min_by(document => (@documents[document].mail.date, document)),
   }
 }
@@ -186,7 +186,7 @@ fn Model.suspicion(self, document: Int, passage: Passage) -> Concern {
 
 fn Model.waiver(self, document: Int, passage: Passage) -> Concern {
   earliest = passage.disclosed_in else panic("it was disclosed")
-  named = if @outsiders(document).is_empty() { earliest } else { document }
+  named = if @is_disclosure(document) { document } else { earliest }
   :possible_waiver(Disclosure {
     source: @id_of(passage.document),
     disclosed_in: @id_of(named),
@@ -376,6 +376,15 @@ fn everyone_on(mail: Message) -> List<Text> { [mail.from] + mail.to + mail.cc + 
 fn Model.outsiders(self, document: Int) -> List<Text> {
   mail = @documents[document].mail
   Set.of(everyone_on(mail).filter(id => @standing(id, mail) == :outsider)).keys()
+}
+
+fn Model.rulings_on(self, document: Int) -> List<Ruling> {
+  @file.rulings.filter(ruling => ruling.document == @id_of(document))
+}
+
+fn Model.is_disclosure(self, document: Int) -> Bool {
+  not @outsiders(document).is_empty()
+    and @rulings_on(document).all(ruling => ruling.finding != :no_waiver)
 }
 
 // Returns what the tags say of this word, or none if it's judged elsewhere, or not at all.

@@ -45,7 +45,8 @@ pub spec fn keeps_back_marked(proposal: Proposal, document: Document, marks: [Bo
 }
 
 // If outsiders have had any of a passage or of a copy, every document that has any of them is sent
-// for review as a possible waiver.
+// for review as a possible waiver. What they had in a document that's ruled no waiver doesn't
+// count.
 spec fn flag_disclosures(proposals: [Proposal], evidence: Evidence) -> Bool {
   proposals.size == evidence.corpus.documents.size and any exposed: [Bool] {
     evidence.has_every_leak(exposed) and every index, proposal in proposals {
@@ -62,13 +63,14 @@ pub spec fn has_waiver(concerns: [Concern]) -> Bool {
   any concern in concerns { concern is :possible_waiver(_) }
 }
 
-// Each possible waiver names a document that had outsiders on it, and names just those people.
+// Each possible waiver names a document that had outsiders on it and isn't ruled no waiver, and
+// names just those people.
 pub spec fn name_outsiders(concerns: [Concern], corpus: Corpus) -> Bool {
   every concern in concerns {
     if concern is :possible_waiver(waiver) {
       any document in corpus.documents {
         document.header.id == waiver.disclosed_in
-          and document.header.audience.has(:outsider)
+          and document.is_disclosure()
           and document.header.audience.are_outsiders(waiver.outsiders)
       }
     }

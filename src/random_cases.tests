@@ -2,13 +2,15 @@
 import csv
 import random { Rng }
 import time { Date }
-import ./case_file { Attachment, CaseFile, Message, Purpose, Quote, Role, Tag }
+import ./case_file {
+  Attachment, CaseFile, Finding, Message, Person, Purpose, Quote, Role, Ruling, Tag,
+}
 import ./covering { cover }
 import ./model { Outcome, log_rows, outcomes }
 import ./privilege_log { entries, to_csv }
 import ./production { Cleared, cleared_documents }
 import ./proposals { Action, PossibleCopy }
-import ./samples { case_of, day, mail, on, quote, quoting, with_tag }
+import ./samples { case_of, day, mail, on, quote, quoting, ruling, with_tag }
 import ./screening { screen }
 import ./verdicts { Doubt }
 
@@ -311,6 +313,55 @@ test "screening agrees with the plain model, where links join scans" {
     file = scans_case(u64(seed))
     expect real_outcomes(file) == outcomes(file)
   }
+}
+
+// Returns the id and the text of each message and attachment.
+fn drafts_of(file: CaseFile) -> Drafts {
+  file.messages.flat_map(message => {
+    [Attachment { id: message.id, name: message.subject, text: message.body }] + message.attachments
+  })
+}
+
+fn random_ruling(edit rng: Rng, file: CaseFile, finding: Finding) -> Ruling {
+  draft = pick(edit rng, drafts_of(file))
+  date = day(pick(edit rng, ["2026-01-05", "2026-01-06"]))
+  Ruling { ..ruling(finding, draft.id), by: "kim", date }
+}
+
+// Returns a case of each kind, with a few rulings that have these findings.
+fn ruled_cases(seed: u64, findings: [Finding]) -> List<CaseFile> {
+  var rng = random.new(seed +% 1)
+
+  // Lee won't do, since she may have been given an outsider's role.
+  kim = Person {
+    id: "kim",
+    name: "Kim",
+    roles: [Role { role: "solicitor", from: day("2026-01-01") }],
+  }
+
+  [random_case(seed), patchwork_case(seed), scans_case(seed)].map(file => {
+    count = 1 + rng.below(6)
+    rulings = List.filled_by(count, _ => random_ruling(edit rng, file, pick(edit rng, findings)))
+    CaseFile { ..file, people: file.people + [kim], rulings }
+  })
+}
+
+// Expects agreement with the model, and that the rulings change the answer in `at_least` cases.
+fn expect_like_model(findings: [Finding], at_least: Int) {
+  var changed = 0
+  for seed in 0..200 {
+    for file in ruled_cases(u64(seed), findings) {
+      actual = real_outcomes(file)
+      expect actual == outcomes(file)
+      if actual != real_outcomes(CaseFile { ..file, rulings: [] }) { changed += 1 }
+    }
+  }
+
+  expect changed >= at_least
+}
+
+test "screening agrees with the plain model, with rulings of no waiver" {
+  expect_like_model([:no_waiver], 50)
 }
 
 // `stet test --for` tries new seeds here.

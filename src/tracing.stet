@@ -169,9 +169,9 @@ fn Trace.waivers(self, index: Size) -> List<Concern> {
   claim if @evidence.corpus.documents[index].has_marked(@exposed.is_reached) { has_waiver(result) }
   claim name_outsiders(result, @evidence.corpus)
 
-  // A document with outsiders on it is a disclosure itself, even if it wasn't the first.
+  // A document that's a disclosure names itself, even if it wasn't the first.
   document = @evidence.corpus.documents[index]
-  is_seen_outside = document.header.audience.has(:outsider)
+  is_seen_outside = document.is_disclosure()
   waivers = @exposed.labels_in(document.words(), _ => true).map(label => {
     first = @disclosures[label] else panic("only disclosed passages are exposed")
     @waiver(label, if is_seen_outside { index } else { first })
