@@ -25,7 +25,7 @@ In 3, 7, 8 and 11, as in 2, a match that's ruled a coincidence isn't a copy. In 
 ## Other rules
 - Only a lawyer says that a disclosure ended protection. The library sends the advice and all its copies for review.
 - `legal_advice` and `advice_request` protect words, and `not_privileged` takes them out of their document's passages. With no `passage`, they're about the passages that its tags give it, and all that a tag on the whole of it would cover, with any boilerplate that runs on.
-- Where those rulings meet on a word, one with a `passage` wins, then the later date, and then the later in the list. Other words are judged as if there were no rulings.
+- Where those rulings meet on a word, one with a `passage` wins, then the later date, and then the later in the list. Other words are judged as if there were no rulings, except that boilerplate that runs on is never left as a passage by itself.
 - A ruling's `passage` makes pieces as a legal tag's does, except at a place where `not_privileged` has won every word. A `not_privileged` ruling makes none, and a tag on the words that it releases still makes pieces of other passages.
 - `copy` protects the words that a `possible_copy` would put down to a protected passage of its `source`, if there were no `copy` rulings, and all that word-for-word links lead to from them. They're put down to passages as linked quotations are.
 - `coincidence` rulings add up, so a match is ignored even if it takes two of them to name all its words. An ignored match gives no piece. Words that are a passage's own, or that a link brings from a copy, still do.

@@ -35,7 +35,8 @@ pub fn Evidence.of(file: CaseFile) -> Evidence {
     every ruling in file.rulings { is_counsel(ruling.by, ruling.date, file) }
   }
 
-  // What's tagged as advice is in a passage, unless a whole document's tag doesn't speak of it.
+  // What's tagged or ruled as advice is in a passage, apart from what a whole document's tag or
+  // ruling doesn't speak of.
   claim if succeeds {
     is_fair(result.wording, result.corpus, result.quotations, file.rules.boilerplate)
   }
@@ -91,7 +92,7 @@ pub spec fn Evidence.picks_out(self, words: Span) -> Bool {
     or any document in @corpus.documents {
       any tag in document.tags {
         tag.purpose is :legal_advice | :advice_request | :unsure
-          and names(@corpus, document, tag, words)
+          and names(@corpus, document, tag.passage, words)
       }
     }
 }

@@ -55,7 +55,7 @@ pub fn tagged_excerpts(corpus: Corpus, source: Size) -> List<Excerpt> {
   claim every excerpt in result { excerpt.is_sound(corpus) }
   claim every tag in corpus.documents[source].tags {
     every words: Span {
-      if names(corpus, corpus.documents[source], tag, words) {
+      if names(corpus, corpus.documents[source], tag.passage, words) {
         tag.purpose is :business | :personal or have_place(result, words)
       }
     }

@@ -128,7 +128,11 @@ fn Model.outcome(self, document: Int, passages: [Passage]) -> Outcome {
     if leaked is some(passage) { concerns.add(@waiver(document, passage)) }
   }
 
-  if @is_scan(document) and not certain.has(@body(document)[0]) { concerns.add(:unreadable) }
+  is_read =
+    @rulings_on(document).any(each => each.finding == :not_privileged and each.passage is none)
+  if @is_scan(document) and not certain.has(@body(document)[0]) and not is_read {
+    concerns.add(:unreadable)
+  }
 
   action: Action = if not concerns.is_empty() {
     :review
@@ -218,7 +222,7 @@ fn words_in(text: Str, document: Int, is_in_body: Bool) -> List<Word> {
   words
 }
 
-fn split_words(text: Str) -> List<Text> { words_in(text, 0, false).map(word => word.text) }
+pub fn split_words(text: Str) -> List<Text> { words_in(text, 0, false).map(word => word.text) }
 
 fn Model.of(file: CaseFile) -> Model {
   var model = Model { file }
@@ -238,7 +242,7 @@ fn Model.of(file: CaseFile) -> Model {
 
   model.passages = model
     .runs(model.positions(), at => model.status(at))
-    .filter(words => model.status(words[0]) != :open)
+    .filter(words => words.any(at => model.status_apart(at) != :open))
   model.windows = model.windows_of_stretches()
   model
 }
@@ -398,7 +402,13 @@ fn Model.purposes(self, at: Int) -> List<Purpose>? {
 
   if not specific.is_empty() { return specific.map(tag => tag.purpose) }
 
-  is_in_scope = if @texts(@body(document)) == [""] {
+  if @is_in_scope(at) { @whole_purposes(document) } else { none }
+}
+
+// Returns whether a tag on the whole document speaks of this word.
+fn Model.is_in_scope(self, at: Int) -> Bool {
+  document = @words[at].document
+  if @texts(@body(document)) == [""] {
     true
   } else if @body(document).any(each => @is_own(each)) {
     @words[at].is_in_body and @is_own(at)
@@ -407,8 +417,6 @@ fn Model.purposes(self, at: Int) -> List<Purpose>? {
   } else {
     not @words[at].is_in_body
   }
-
-  if is_in_scope { @whole_purposes(document) } else { none }
 }
 
 fn Model.whole_purposes(self, document: Int) -> List<Purpose>? {
@@ -420,22 +428,53 @@ fn Model.whole_purposes(self, document: Int) -> List<Purpose>? {
 
 fn is_legal(purpose: Purpose) -> Bool { purpose is :legal_advice | :advice_request }
 
-// A passage ends where this changes. Listed words that run on have the status of the whole
-// document's tags, if a word beside them has it and no other tag names them.
+// A passage ends where this changes.
 fn Model.status(self, at: Int) -> Verdict {
-  run = @run_on_around(at) else return @status_apart(at)
-  if @purposes(at) is not none { return @status_apart(at) }
+  @ruled(at, @tagged(at), @is_in_scope(at) or @run_on_around(at) is not none)
+}
+
+// Returns the status that a word would have if no boilerplate ran on.
+fn Model.status_apart(self, at: Int) -> Verdict { @ruled(at, @tagged_apart(at), @is_in_scope(at)) }
+
+fn Model.ruled(self, at: Int, tagged: Verdict, is_in_scope: Bool) -> Verdict {
+  document = @words[at].document
+  judging = @rulings_on(document).filter(each => {
+    each.finding is :legal_advice | :advice_request | :not_privileged
+  })
+
+  var met = judging.filter(each => @ruled_places(each, document).any(place => place.has(at)))
+  if met.is_empty() and (is_in_scope or tagged != :open) {
+    met = judging.filter(each => each.passage is none)
+  }
+
+  last = met.last_where(each => met.all(other => other.date <= each.date)) else return tagged
+  match last.finding {
+    :legal_advice => :protected(:legal_advice)
+    :advice_request => :protected(:advice_request)
+    else => :open
+  }
+}
+
+fn Model.ruled_places(self, ruling: Ruling, document: Int) -> List<Place> {
+  @places_in(document, split_words(ruling.passage else return []))
+}
+
+// Listed words that run on have the status of the whole document's tags, if a word beside them has
+// it and no other tag names them.
+fn Model.tagged(self, at: Int) -> Verdict {
+  run = @run_on_around(at) else return @tagged_apart(at)
+  if @purposes(at) is not none { return @tagged_apart(at) }
 
   whole = @judged(at, @whole_purposes(@words[at].document))
   is_joined = run.all(each => @purposes(each) is none)
     and [run[0] - 1, run[run.size - 1] + 1].any(other => {
-      @body(@words[at].document).has(other) and @status_apart(other) == whole
+      @body(@words[at].document).has(other) and @tagged_apart(other) == whole
     })
 
   if is_joined { whole } else { :open }
 }
 
-fn Model.status_apart(self, at: Int) -> Verdict { @judged(at, @purposes(at)) }
+fn Model.tagged_apart(self, at: Int) -> Verdict { @judged(at, @purposes(at)) }
 
 fn Model.judged(self, at: Int, said: List<Purpose>?) -> Verdict {
   purposes = said else return :open

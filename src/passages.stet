@@ -1,7 +1,8 @@
 // Finds the passages that are protected, or may be, in their own right. Copies come later.
 import ./case_file { Problem, Purpose, Rules, Tag }
 import ./corpus { Corpus, Document }
-import ./tagging { has_ground, is_called_legal, names }
+import ./precedence { find_prevailing, is_ruled, prevails, verdict_of }
+import ./tagging { has_tagged_ground, is_called_legal, names, names_word }
 import ./verdicts { Ground, Purposes, Setting, Verdict }
 import ./wording { Wording, find_run_on, is_sought_alone }
 import ./words { Span, overlapping, runs_of }
@@ -14,22 +15,30 @@ pub data Passage { document: Size, words: Span, verdict: Verdict, pieces: List<S
 // One of the places that a tag on a passage names.
 data TaggedPlace { purpose: Purpose, words: Span }
 
-// Whether it's in its document, every word of it has its ground, and it has every tagged piece.
+// Whether it's in its document, its verdict is right for every word, and it has every tagged piece.
 pub spec fn Passage.is_sound(self, corpus: Corpus) -> Bool {
   if @document >= corpus.documents.size { return false }
 
   document = corpus.documents[@document]
-  is_grounded = if @verdict is :protected(ground) {
-    every word in @words.start..@words.end { has_ground(corpus, document, word, ground) }
+  is_grounded = every word in @words.start..@words.end {
+    is_justified(@verdict, corpus, document, word)
   }
 
   has_pieces = every tag in document.tags {
     every place: Span {
-      if names(corpus, document, tag, place) and place.meets(@words) { @has_piece(place) }
+      if names(corpus, document, tag.passage, place) and place.meets(@words) { @has_piece(place) }
     }
   }
 
   document.holds(@words) and is_grounded and has_pieces
+}
+
+// Whether the verdict is that of the ruling that prevails on the word. If there's no such ruling,
+// a tag has to give any ground.
+spec fn is_justified(verdict: Verdict, corpus: Corpus, document: Document, word: Int) -> Bool {
+  is_ruled(verdict, corpus, document, word)
+    or (prevails(none, corpus, document, word)
+      and if verdict is :protected(ground) { has_tagged_ground(corpus, document, word, ground) })
 }
 
 spec fn Passage.has_piece(self, place: Span) -> Bool {
@@ -38,8 +47,28 @@ spec fn Passage.has_piece(self, place: Span) -> Bool {
   }
 }
 
-// Whether each of the document's words that's called legal is in a passage. The case's rules may
-// let them go if no counsel is on the message.
+// Whether the word has to be in a passage: it's called legal and isn't ruled otherwise, or a ruling
+// that protects it names it, or finds it among the author's own in the body. The case's rules may
+// let tags go if no counsel is on the message.
+spec fn is_advice(
+  corpus: Corpus,
+  wording: [Wording],
+  document: Document,
+  word: Int,
+  rules: Rules,
+) -> Bool {
+  is_tagged = (rules.advice_without_counsel == :review or document.header.audience.has(:counsel))
+    and is_called_legal(corpus, wording, document, word)
+    and not is_ruled(:open, corpus, document, word)
+  is_own = document.body_words.has(word) and wording.get(word) == :own
+
+  is_tagged or any at, ruling in document.rulings {
+    ruling.finding is :legal_advice | :advice_request
+      and prevails(at, corpus, document, word)
+      and (ruling.passage is not none or is_own)
+  }
+}
+
 pub spec fn have_all_advice(
   passages: [Passage],
   corpus: Corpus,
@@ -47,11 +76,9 @@ pub spec fn have_all_advice(
   document: Document,
   rules: Rules,
 ) -> Bool {
-  if rules.advice_without_counsel == :review or document.header.audience.has(:counsel) {
-    every word in document.title_words.start..document.body_words.end {
-      if is_called_legal(corpus, wording, document, word) {
-        any passage in passages { passage.words.has(word) }
-      }
+  every word in document.title_words.start..document.body_words.end {
+    if is_advice(corpus, wording, document, word, rules) {
+      any passage in passages { passage.words.has(word) }
     }
   }
 }
@@ -91,6 +118,7 @@ fn passages_of(corpus: Corpus, wording: [Wording], index: Size, rules: Rules) ->
   title_size = document.title_words.size()
 
   // What runs on may be a signature after all, so the words beside it are sought without it too.
+  var apart = verdicts
   if not run_on.is_empty() {
     apart = judge_words(corpus, wording, document, tagged, [], rules)
     pieces += sides_in(
@@ -102,7 +130,13 @@ fn passages_of(corpus: Corpus, wording: [Wording], index: Size, rules: Rules) ->
   }
 
   in_title = cut_up(index, document.title_words.start, verdicts[..title_size], pieces)
-  in_title + cut_up(index, document.body_words.start, verdicts[title_size..], pieces)
+  in_body = cut_up(index, document.body_words.start, verdicts[title_size..], pieces)
+
+  // Rulings on the words beside it may leave what runs on alone, to be sought in every email.
+  in_title + in_body.filter(passage => {
+    local = document.local(passage.words)
+    apart[local.start..local.end].any(verdict => verdict != :open)
+  })
 }
 
 // Returns the sides to seek in a body, whose first word is `first`. `apart` has the verdicts that
@@ -189,8 +223,7 @@ fn add_pieces(edit passages: [Passage], pieces: [Span]) {
   }
 }
 
-// Returns a verdict for each of the document's words. Tags on a passage come before those on the
-// whole document.
+// Returns a verdict for each of the document's words. Rulings come before tags.
 fn judge_words(
   corpus: Corpus,
   wording: [Wording],
@@ -203,8 +236,46 @@ fn judge_words(
   proved require document.title_words.end == document.body_words.start
   claim result.size == document.body_words.end - document.title_words.start
   claim every at, verdict in result {
+    word = document.title_words.start + at
+    if verdict == :open {
+      not is_advice(corpus, wording, document, word, rules)
+    } else {
+      is_justified(verdict, corpus, document, word)
+    }
+  }
+
+  by_tags = judge_by_tags(corpus, wording, document, tagged, run_on, rules)
+  if document.rulings.is_empty() { return by_tags }
+
+  var is_in_scope = overall_scope(corpus, wording, document)
+  for place in run_on {
+    local = document.local(place)
+    for at in local.start..local.end { is_in_scope[at] = true }
+  }
+
+  winners = find_prevailing(corpus, document)
+  List.filled_by(by_tags.size, at => {
+    ruling = document.rulings[winners[at] else return by_tags[at]]
+    if ruling.passage is none and not is_in_scope[at] and by_tags[at] == :open { return :open }
+    verdict_of(ruling.finding) else panic("only a ruling that judges words prevails")
+  })
+}
+
+// Tags on a passage come before those on the whole document.
+fn judge_by_tags(
+  corpus: Corpus,
+  wording: [Wording],
+  document: Document,
+  tagged: [TaggedPlace],
+  run_on: [Span],
+  rules: Rules,
+) -> List<Verdict> {
+  proved require are_places_of(tagged, corpus, document, document.tags)
+  proved require document.title_words.end == document.body_words.start
+  claim result.size == document.body_words.end - document.title_words.start
+  claim every at, verdict in result {
     if verdict is :protected(ground) {
-      has_ground(corpus, document, document.title_words.start + at, ground)
+      has_tagged_ground(corpus, document, document.title_words.start + at, ground)
     }
   }
 
@@ -323,12 +394,12 @@ spec fn are_places_of(
 ) -> Bool {
   (every each in tagged {
     any tag in tags {
-      tag.purpose == each.purpose and names(corpus, document, tag, each.words)
+      tag.purpose == each.purpose and names(corpus, document, tag.passage, each.words)
     }
   })
     and every tag in tags {
       every place: Span {
-        if names(corpus, document, tag, place) {
+        if names(corpus, document, tag.passage, place) {
           any each in tagged { each.purpose == tag.purpose and each.words == place }
         }
       }

@@ -6,7 +6,7 @@ import ./case_file {
   Attachment, CaseFile, Finding, Message, Person, Purpose, Quote, Role, Ruling, Tag,
 }
 import ./covering { cover }
-import ./model { Outcome, log_rows, outcomes }
+import ./model { Outcome, log_rows, outcomes, split_words }
 import ./privilege_log { entries, to_csv }
 import ./production { Cleared, cleared_documents }
 import ./proposals { Action, PossibleCopy }
@@ -322,10 +322,18 @@ fn drafts_of(file: CaseFile) -> Drafts {
   })
 }
 
+// Like `passage_of`, for a text that may have been punctuated.
+fn words_of(edit rng: Rng, draft: Attachment) -> Text? {
+  name = split_words(draft.name).join(" ")
+  passage_of(edit rng, Attachment { ..draft, name, text: split_words(draft.text).join(" ") })
+}
+
 fn random_ruling(edit rng: Rng, file: CaseFile, finding: Finding) -> Ruling {
   draft = pick(edit rng, drafts_of(file))
   date = day(pick(edit rng, ["2026-01-05", "2026-01-06"]))
-  Ruling { ..ruling(finding, draft.id), by: "kim", date }
+  whole = Ruling { ..ruling(finding, draft.id), by: "kim", date }
+  if finding == :no_waiver or rng.below(2) == 0 { return whole }
+  Ruling { ..whole, passage: words_of(edit rng, draft) }
 }
 
 // Returns a case of each kind, with a few rulings that have these findings.
@@ -362,6 +370,10 @@ fn expect_like_model(findings: [Finding], at_least: Int) {
 
 test "screening agrees with the plain model, with rulings of no waiver" {
   expect_like_model([:no_waiver], 50)
+}
+
+test "screening agrees with the plain model, with rulings that protect or release words" {
+  expect_like_model([:legal_advice, :advice_request, :not_privileged], 400)
 }
 
 // `stet test --for` tries new seeds here.

@@ -1,7 +1,8 @@
 // What each kind of ruling settles, and what it leaves open.
-import ./case_file { Attachment, CaseFile, Message, Tag }
-import ./proposals { Action, Concern, Disclosure, Doubtful, PossibleCopy }
-import ./samples { case_of, mail, on, quote, ruled, ruling }
+import ./case_file { Attachment, CaseFile, Finding, Message, Ruling, Tag }
+import ./covering { cover }
+import ./proposals { Action, Basis, Concern, Disclosure, Doubtful, PossibleCopy }
+import ./samples { case_of, day, mail, on, quote, quoting, ruled, ruling, ruling_on, with_tag }
 import ./screening { screen }
 
 const weak = "The break clause is weak and we would lose in court."
@@ -11,6 +12,10 @@ fn actions(file: CaseFile) -> List<Action> { screen(file).proposals().map(each =
 
 fn concerns(file: CaseFile) -> List<List<Concern>> {
   screen(file).proposals().map(each => each.concerns)
+}
+
+fn covered_bodies(file: CaseFile) -> List<Text> {
+  screen(file).documents.map(each => cover(each.document.body, each.proposal.in_body))
 }
 
 fn copy_of(source: Str) -> Concern { :possible_copy(PossibleCopy { source }) }
@@ -47,4 +52,90 @@ test "a message and its attachment are two disclosures" {
   open = waiver("m1", left, "sam")
   expect concerns(ruled(file, [ruling(:no_waiver, excused)]))
     == [[open], [copy_of("m1"), open], [copy_of("m1"), open]]
+}
+
+test "a ruling protects words whatever the tags say, and whoever was on the message" {
+  file = case_of(
+    [
+      mail("m1", each("lee", "bob"), "ann", "{weak} Settle now.", each(none, :business, :unsure)),
+      mail("m2", "ann", "bob", "Hold the budget.\n> Settle now."),
+    ],
+    [quoting("m1", "m2", "Settle now.")],
+  )
+  settled = ruled(file, [ruling(:advice_request, "m1")])
+  expect actions(settled) == [:withhold, :redact]
+  expect screen(settled).proposals()[1].grounds == [Basis { ground: :advice_request, source: "m1" }]
+}
+
+test "an outsider's having words that are ruled advice is still a possible waiver" {
+  file = ruled(case_of([mail("m1", "lee", "sam", weak)]), [ruling(:legal_advice, "m1")])
+  expect concerns(file) == [[waiver("m1", "m1", "sam")]]
+  expect actions(ruled(file, [ruling(:no_waiver, "m1")])) == [:withhold]
+}
+
+test "words that no ruling names are judged as before" {
+  file = case_of([mail("m1", "ann", "lee", "Noon is fine. Can we sue the agent?", none)])
+  expect concerns(ruled(file, [ruling_on(:advice_request, "m1", "Can we sue the agent?")]))
+    == [[:doubtful(Doubtful { reason: :untagged })]]
+}
+
+test "a ruling on a whole document is about its passages, and what a tag on it would cover" {
+  body = "As regards lunch, yes. Sue.\n> Sales are up.\nLee Chen"
+  var message = Message { ..mail("m2", "lee", "ann", body), subject: "Re: Refuse it" }
+  message = with_tag(with_tag(message, :unsure, "Refuse it"), :personal, "yes")
+  var file = case_of([mail("m1", "ann", "lee", "Sales are up."), message], [quote("m1", "m2")])
+  file.rules.boilerplate = ["Regards", "Lee Chen"]
+  protected = screen(ruled(file, [ruling(:legal_advice, "m2")])).proposals()[1]
+  expect protected.action == :redact
+  expect cover(message.subject, protected.in_title) == "Re: [REDACTED]"
+  expect cover(body, protected.in_body) == "[REDACTED]\n> Sales are up.\nLee Chen"
+  expect actions(ruled(file, [ruling(:not_privileged, "m2")])) == [:produce, :produce]
+}
+
+test "to release one passage releases its copies, but no copy of another" {
+  file = case_of([
+    mail("m1", "lee", "ann", weak, :legal_advice),
+    mail("m2", "lee", "ann", wait, :legal_advice),
+    mail("m3", "ann", "sam", "FYI: {weak}"),
+    mail("m4", "ann", "bob", "{weak} Also: {wait}"),
+    mail("m5", "ann", "lee", "Lee wrote: {wait}", none),
+  ])
+  released = ruled(file, [ruling(:not_privileged, "m1"), ruling(:not_privileged, "m5")])
+  expect actions(released) == [:produce, :withhold, :produce, :review, :review]
+  expect concerns(released)[3..] == [[copy_of("m2")], [copy_of("m2")]]
+  expect covered_bodies(released)[3..] == ["{weak} Also: [REDACTED]", "Lee wrote: [REDACTED]"]
+}
+
+fn later(take earlier: Ruling) -> Ruling { Ruling { ..earlier, date: day("2026-02-01") } }
+
+test "a ruling with a passage wins, then the later date, and then the later in the list" {
+  file = case_of([mail("m1", "lee", "ann", "Noon is fine. Settle.", none)])
+  (advice, release) = (ruling(:legal_advice, "m1"), ruling(:not_privileged, "m1"))
+  noon = ruling_on(:not_privileged, "m1", "Noon is fine")
+  expect covered_bodies(ruled(file, [noon, later(advice)])) == ["Noon is fine. [REDACTED]"]
+  expect actions(ruled(file, [later(release), advice])) == [:produce]
+  expect actions(ruled(file, [release, advice])) == [:withhold]
+  expect actions(ruled(file, [advice, release])) == [:produce]
+  expect covered_bodies(ruled(file, [later(noon), ruling_on(:legal_advice, "m1", "fine. Settle")]))
+    == ["Noon is fine. [REDACTED]"]
+}
+
+test "only a ruling on the whole of a scan settles that it's unreadable" {
+  scan = Attachment { id: "a1", name: "plan.pdf", tags: [Tag { purpose: :business }] }
+  file = case_of([Message { ..mail("m1", "ann", "bob", "A file."), attachments: [scan] }])
+  expect actions(ruled(file, [ruling(:not_privileged, "a1")])) == [:produce, :produce]
+  expect actions(ruled(file, [ruling(:legal_advice, "a1")])) == [:produce, :withhold]
+  finding: Finding = each(:not_privileged, :legal_advice)
+  expect concerns(ruled(file, [ruling_on(finding, "a1", "plan")])) == [[], [:unreadable]]
+}
+
+test "a ruling on a sentence doesn't leave the boilerplate that runs on from it to be sought" {
+  var file = case_of([
+    mail("m1", "lee", "ann", "See you at noon Regards", none),
+    mail("m2", "ann", "sam", "Thank you.\nRegards"),
+  ])
+  file.rules.boilerplate = ["Regards"]
+  (finding, action): (Finding, Action) =
+    each((:not_privileged, :produce), (:legal_advice, :withhold))
+  expect actions(ruled(file, [ruling_on(finding, "m1", "See you at noon")])) == [action, :produce]
 }

@@ -3,11 +3,11 @@ import ./case_file { CaseFile }
 import ./corpus { Document, leave_nothing_out }
 import ./evidence { Evidence }
 import ./headers { is_counsel }
+import ./precedence { verdict_of }
 import ./promises {
   are_all_used, flags_marked, is_grounded, keep_promises, keeps_back_marked, name_outsiders,
 }
 import ./proposals { Action, Basis, Proposal }
-import ./tagging { has_ground }
 import ./tracing { Trace }
 
 pub data Screened { document: Document, proposal: Proposal }
@@ -25,13 +25,17 @@ pub type Screening { pub readonly documents: List<Screened> }
       and every basis in each.proposal.grounds { is_borne_out(basis, @documents) }
   }
 
-// Whether the basis names a document that passed in confidence to or from counsel, and that a
-// reviewer tagged with its ground.
+// Whether the basis names a document that a ruling gives its ground, or one that passed in
+// confidence to or from counsel, and that a reviewer tagged with it.
 pub spec fn is_borne_out(basis: Basis, documents: [Screened]) -> Bool {
   any source in documents {
-    source.document.header.id == basis.source
-      and source.document.header.audience.is_confidential()
+    is_tagged = source.document.header.audience.is_confidential()
       and any tag in source.document.tags { tag.purpose == basis.ground.purpose() }
+    is_ruled = any ruling in source.document.rulings {
+      verdict_of(ruling.finding) == :protected(basis.ground)
+    }
+
+    source.document.header.id == basis.source and (is_tagged or is_ruled)
   }
 }
 

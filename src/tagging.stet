@@ -1,19 +1,18 @@
 // What the reviewers' tags say of a document's words, for claims to use.
-import ./case_file { Tag }
 import ./corpus { Corpus, Document }
 import ./verdicts { Ground }
 import ./wording { Wording }
 import ./words { Span }
 
-// Whether the tag is on a passage, and this is one of the places that have it.
-pub spec fn names(corpus: Corpus, document: Document, tag: Tag, place: Span) -> Bool {
-  tag.passage is some(text)
+// Whether a tag or a ruling is on a passage, and this is one of the places that have it.
+pub spec fn names(corpus: Corpus, document: Document, passage: Text?, place: Span) -> Bool {
+  passage is some(text)
     and corpus.find_passage(document, text) returns _
     and corpus.find_passage(document, text).has(place)
 }
 
-spec fn names_word(corpus: Corpus, document: Document, tag: Tag, word: Int) -> Bool {
-  tag.passage is some(text)
+pub spec fn names_word(corpus: Corpus, document: Document, passage: Text?, word: Int) -> Bool {
+  passage is some(text)
     and corpus.find_passage(document, text) returns _
     and any place in corpus.find_passage(document, text) { place.has(word) }
 }
@@ -29,18 +28,24 @@ pub spec fn is_called_legal(
   is_left_to_whole = document.body_words.has(word)
     and 0 <= word < wording.size
     and wording[word] == :own
-    and every tag in document.tags { not names_word(corpus, document, tag, word) }
+    and every tag in document.tags { not names_word(corpus, document, tag.passage, word) }
 
   any tag in document.tags {
     tag.purpose is :legal_advice | :advice_request
-      and (names_word(corpus, document, tag, word) or (tag.passage is none and is_left_to_whole))
+      and (names_word(corpus, document, tag.passage, word)
+        or (tag.passage is none and is_left_to_whole))
   }
 }
 
 // Whether the word passed in confidence to or from counsel, under a tag that gives this ground.
-pub spec fn has_ground(corpus: Corpus, document: Document, word: Int, ground: Ground) -> Bool {
+pub spec fn has_tagged_ground(
+  corpus: Corpus,
+  document: Document,
+  word: Int,
+  ground: Ground,
+) -> Bool {
   document.header.audience.is_confidential() and any tag in document.tags {
     tag.purpose == ground.purpose()
-      and (tag.passage is none or names_word(corpus, document, tag, word))
+      and (tag.passage is none or names_word(corpus, document, tag.passage, word))
   }
 }

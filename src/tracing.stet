@@ -134,9 +134,9 @@ fn Trace.basis(self, label: Size) -> Basis {
 fn Trace.concerns(self, index: Size) -> List<Concern> {
   document = @evidence.corpus.documents[index]
   var concerns = @suspicions(index) + @waivers(index)
-  if @evidence.corpus.is_scan(document) and @mark(document.body_words.start) != :protected {
-    concerns.push(:unreadable)
-  }
+  is_settled = @mark(document.body_words.start) == :protected
+    or document.rulings.any(ruling => ruling.finding == :not_privileged and ruling.passage is none)
+  if @evidence.corpus.is_scan(document) and not is_settled { concerns.push(:unreadable) }
 
   concerns
 }

@@ -1,0 +1,97 @@
+// Says which ruling decides whether a word is protected, where several meet on it.
+import ./case_file { Finding, Ruling }
+import ./corpus { Corpus, Document }
+import ./tagging { names_word }
+import ./verdicts { Verdict }
+import ./words { Span }
+
+// The other findings judge no words.
+pub table verdict_of(finding: Finding) -> Verdict? {
+  :legal_advice                       => :protected(:legal_advice)
+  :advice_request                     => :protected(:advice_request)
+  :not_privileged                     => :open
+  :copy or :coincidence or :no_waiver => none
+}
+
+// Whether the ruling judges this word by its passage, or else the whole document.
+spec fn is_about(corpus: Corpus, document: Document, ruling: Ruling, word: Int) -> Bool {
+  ruling.finding is :legal_advice | :advice_request | :not_privileged
+    and (ruling.passage is none or names_word(corpus, document, ruling.passage, word))
+}
+
+// One with a passage beats one without. Then the later date wins, and then the later in the list.
+spec fn beats(rulings: [Ruling], at: Int, other: Int) -> Bool {
+  0 <= at < rulings.size
+    and 0 <= other < rulings.size
+    and if (rulings[at].passage is none) != (rulings[other].passage is none) {
+      rulings[other].passage is none
+    } else if rulings[at].date != rulings[other].date {
+      rulings[at].date > rulings[other].date
+    } else {
+      at > other
+    }
+}
+
+// Whether `winner` is the position of the ruling that prevails on the word, among the document's
+// first `count`, or else is none and so are they.
+spec fn prevails_among(
+  count: Int,
+  winner: Size?,
+  corpus: Corpus,
+  document: Document,
+  word: Int,
+) -> Bool {
+  (if winner is some(at) {
+    at < count
+      and at < document.rulings.size
+      and is_about(corpus, document, document.rulings[at], word)
+  })
+    and every other, ruling in document.rulings {
+      if other < count and is_about(corpus, document, ruling, word) {
+        winner is some(at) and (at == other or beats(document.rulings, at, other))
+      }
+    }
+}
+
+pub spec fn prevails(winner: Size?, corpus: Corpus, document: Document, word: Int) -> Bool {
+  prevails_among(document.rulings.size, winner, corpus, document, word)
+}
+
+// Whether the ruling that prevails on the word gives this verdict.
+pub spec fn is_ruled(verdict: Verdict, corpus: Corpus, document: Document, word: Int) -> Bool {
+  any at, ruling in document.rulings {
+    prevails(at, corpus, document, word) and verdict_of(ruling.finding) == verdict
+  }
+}
+
+// Returns, for each of the document's words, the position of the ruling that prevails on it. One
+// with no passage stands for all of them here, though it may leave some as they were.
+pub fn find_prevailing(corpus: Corpus, document: Document) -> List<Size?> {
+  claim result.size == document.body_words.end - document.title_words.start
+  claim every at, winner in result {
+    prevails(winner, corpus, document, document.title_words.start + at)
+  }
+
+  var winners = List<Size?>.filled(document.words().size(), none)
+  for index, ruling in document.rulings {
+    if verdict_of(ruling.finding) is none { continue }
+    places: List<Span> = match ruling.passage {
+      some(text) => corpus.find_passage(document, text)
+      none => [document.words()]
+    }
+
+    for place in places {
+      local = document.local(place)
+      for at in local.start..local.end {
+        if winners[at] is some(held) and outranks(document.rulings[held], ruling) { continue }
+        winners[at] = index
+      }
+    }
+  }
+
+  winners
+}
+
+fn outranks(ruling: Ruling, other: Ruling) -> Bool {
+  (ruling.passage is not none, ruling.date) > (other.passage is not none, other.date)
+}
