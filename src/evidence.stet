@@ -4,6 +4,7 @@ import ./corpus { Corpus, leave_nothing_out }
 import ./headers { is_counsel }
 import ./passages { Passage, find_passages, have_all_advice }
 import ./phrases { is_short_piece, is_telltale }
+import ./precedence { is_ruled_piece }
 import ./quotations { Quotation, are_links, find_quotations }
 import ./rulings { check_rulings }
 import ./tagging { names }
@@ -86,11 +87,12 @@ pub spec fn Evidence.has_picked_pieces(self, marks: [Bool]) -> Bool {
   }
 }
 
-// Whether a link names these words in its source, or a tag does that isn't business or personal.
+// Whether a link names these words in its source, or a tag does that isn't business or personal,
+// or a ruling that protects them.
 pub spec fn Evidence.picks_out(self, words: Span) -> Bool {
   (any quotation in @quotations { quotation.originals.has(words) })
     or any document in @corpus.documents {
-      any tag in document.tags {
+      is_ruled_piece(@corpus, document, words) or any tag in document.tags {
         tag.purpose is :legal_advice | :advice_request | :unsure
           and names(@corpus, document, tag.passage, words)
       }

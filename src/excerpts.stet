@@ -1,6 +1,8 @@
-// Gathers the words that the team picked out, by links and by tags. Pieces are made of these.
+// Gathers the words that the team picked out, by links and by tags. Pieces are made of these. A
+// ruling that protects a passage counts as a tag, here and in the search for pieces.
 import ./corpus { Corpus }
 import ./evidence { Evidence }
+import ./precedence { find_ruled_pieces, is_ruled_piece }
 import ./tagging { names }
 import ./words { Span }
 
@@ -61,8 +63,12 @@ pub fn tagged_excerpts(corpus: Corpus, source: Size) -> List<Excerpt> {
     }
   }
 
+  claim every words: Span {
+    if is_ruled_piece(corpus, corpus.documents[source], words) { have_place(result, words) }
+  }
+
   document = corpus.documents[source]
-  var excerpts = List<Excerpt>()
+  var excerpts = find_ruled_pieces(corpus, document).map(originals => Excerpt { source, originals })
   for tag in document.tags {
     if tag.purpose is :business | :personal { continue }
     passage = tag.passage else continue

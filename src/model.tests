@@ -541,19 +541,28 @@ fn Link.carry_back(self, found: Set<Int>) -> List<Int> {
 
 fn Model.tagged_pieces(self, passage: Place) -> List<Place> {
   document = @words[passage[0]].document
-  @documents[document].tags
-    .flat_map(tag => if tag.passage is some(text) {
-      @places_in(document, split_words(text))
-    } else {
-      []
-    })
-    .map(place => place.filter(at => passage.has(at)))
+  tagged = @documents[document].tags.flat_map(tag => if tag.passage is some(text) {
+    @places_in(document, split_words(text))
+  } else {
+    []
+  })
+
+  (tagged + @ruled_pieces(document)).map(place => place.filter(at => passage.has(at)))
 }
 
-// Returns the places, in any document, that a tag says are or may be legal.
+// Returns the places that rulings protect by a passage, unless they've lost all their words.
+fn Model.ruled_pieces(self, document: Int) -> List<Place> {
+  @rulings_on(document)
+    .filter(ruling => ruling.finding is :legal_advice | :advice_request)
+    .flat_map(ruling => @ruled_places(ruling, document))
+    .filter(place => place.any(at => @status(at) != :open))
+}
+
+// Returns the places, in any document, that a tag or a ruling says are or may be legal.
 fn Model.picked_out(self) -> List<Place> {
   var places = List<Place>()
   for at, document in @documents {
+    places += @ruled_pieces(at)
     for tag in document.tags {
       if tag.passage is some(text) and (is_legal(tag.purpose) or tag.purpose == :unsure) {
         places += @places_in(at, split_words(text))

@@ -1,21 +1,23 @@
 // Finds the passages that are protected, or may be, in their own right. Copies come later.
 import ./case_file { Problem, Purpose, Rules, Tag }
 import ./corpus { Corpus, Document }
-import ./precedence { find_prevailing, is_ruled, prevails, verdict_of }
+import ./precedence {
+  find_prevailing, find_ruled_pieces, is_ruled, is_ruled_piece, prevails, verdict_of,
+}
 import ./tagging { has_tagged_ground, is_called_legal, names, names_word }
 import ./verdicts { Ground, Purposes, Setting, Verdict }
 import ./wording { Wording, find_run_on, is_sought_alone }
 import ./words { Span, overlapping, runs_of }
 
 // A run of words in one document, whose verdict isn't :open. `pieces` has the part of it that each
-// tag on a passage names, and the sides of any boilerplate that it takes in, if they're sought
-// alone.
+// tag or protecting ruling on a passage names, and the sides of any boilerplate that it takes in,
+// if they're sought alone.
 pub data Passage { document: Size, words: Span, verdict: Verdict, pieces: List<Span> = [] }
 
 // One of the places that a tag on a passage names.
 data TaggedPlace { purpose: Purpose, words: Span }
 
-// Whether it's in its document, its verdict is right for every word, and it has every tagged piece.
+// Whether it's in its document, its verdict is right for every word, and it has every piece.
 pub spec fn Passage.is_sound(self, corpus: Corpus) -> Bool {
   if @document >= corpus.documents.size { return false }
 
@@ -30,7 +32,11 @@ pub spec fn Passage.is_sound(self, corpus: Corpus) -> Bool {
     }
   }
 
-  document.holds(@words) and is_grounded and has_pieces
+  has_ruled_pieces = every place: Span {
+    if is_ruled_piece(corpus, document, place) and place.meets(@words) { @has_piece(place) }
+  }
+
+  document.holds(@words) and is_grounded and has_pieces and has_ruled_pieces
 }
 
 // Whether the verdict is that of the ruling that prevails on the word. If there's no such ruling,
@@ -114,7 +120,7 @@ fn passages_of(corpus: Corpus, wording: [Wording], index: Size, rules: Rules) ->
   tagged = tagged_places(corpus, document)
   run_on = find_run_on(document, wording, rules.copy_words)
   verdicts = judge_words(corpus, wording, document, tagged, run_on, rules)
-  var pieces = tagged.map(place => place.words)
+  var pieces = tagged.map(place => place.words) + find_ruled_pieces(corpus, document).join([])
   title_size = document.title_words.size()
 
   // What runs on may be a signature after all, so the words beside it are sought without it too.

@@ -4,7 +4,7 @@ import random { Rng }
 import ./case_file { Attachment, CaseFile, Message, Purpose, Quote }
 import ./production { cleared_documents }
 import ./proposals { Concern, Disclosure, PossibleCopy }
-import ./samples { case_of, mail, quote, quoting, with_tag }
+import ./samples { case_of, mail, quote, quoting, ruling, ruling_on, with_tag }
 import ./screening { screen }
 
 // Each word of the advice is different, and no ordinary word is like them.
@@ -93,6 +93,19 @@ test "a tagged piece of advice never goes out, and a lawyer is told if it has" (
   purpose = message.tags[message.tags.size - 1].purpose
   for piece in pieces { message = with_tag(message, purpose, piece.join(" ")) }
   for piece in pieces { expect_caught(edit rng, file, piece) }
+}
+
+test "a piece that a ruling names never goes out, in the advice or in a paste of it" (seed: u64) {
+  var rng = random.new(seed)
+  advice = advice_words(edit rng)
+  var file = case_with(edit rng, advice)
+  file.rulings.push(ruling(:legal_advice, "advice"))
+  file.messages[0] = mail("advice", "lee", "ann", advice.join(" "), none)
+  file.messages.push(mail("paste", "ann", "bob", advice.join(" ")))
+  piece = part_of(edit rng, advice)
+  document = if rng.below(2) == 0 { "advice" } else { "paste" }
+  file.rulings.push(ruling_on(:legal_advice, document, piece.join(" ")))
+  expect_caught(edit rng, file, piece)
 }
 
 test "to list a few words of a sentence as boilerplate never lets a copy of it go out" (seed: u64) {

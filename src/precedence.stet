@@ -1,7 +1,7 @@
 // Says which ruling decides whether a word is protected, where several meet on it.
 import ./case_file { Finding, Ruling }
 import ./corpus { Corpus, Document }
-import ./tagging { names_word }
+import ./tagging { names, names_word }
 import ./verdicts { Verdict }
 import ./words { Span }
 
@@ -94,4 +94,43 @@ pub fn find_prevailing(corpus: Corpus, document: Document) -> List<Size?> {
 
 fn outranks(ruling: Ruling, other: Ruling) -> Bool {
   (ruling.passage is not none, ruling.date) > (other.passage is not none, other.date)
+}
+
+// Whether a ruling that protects words names this place, and some word of it is still protected.
+pub spec fn is_ruled_piece(corpus: Corpus, document: Document, place: Span) -> Bool {
+  (any ruling in document.rulings {
+    ruling.finding is :legal_advice | :advice_request
+      and names(corpus, document, ruling.passage, place)
+  }) and any word in place.start..place.end { not is_ruled(:open, corpus, document, word) }
+}
+
+// Returns, for each ruling that protects a passage, its places that haven't been wholly overruled.
+pub fn find_ruled_pieces(corpus: Corpus, document: Document) -> List<List<Span>> {
+  claim every places in result {
+    every place in places { document.holds(place) }
+  }
+
+  claim every place: Span {
+    if is_ruled_piece(corpus, document, place) {
+      any places in result { places.has(place) }
+    }
+  }
+
+  if document.rulings.is_empty() { return [] }
+
+  is_released = find_prevailing(corpus, document).map(winner => {
+    winner is some(at) and document.rulings[at].finding == :not_privileged
+  })
+
+  var pieces = List<List<Span>>()
+  for ruling in document.rulings {
+    if ruling.finding is not :legal_advice | :advice_request { continue }
+    passage = ruling.passage else continue
+    pieces.push(corpus.find_passage(document, passage).filter(place => {
+      local = document.local(place)
+      is_released[local.start..local.end].has(false)
+    }))
+  }
+
+  pieces
 }

@@ -139,3 +139,16 @@ test "a ruling on a sentence doesn't leave the boilerplate that runs on from it 
     each((:not_privileged, :produce), (:legal_advice, :withhold))
   expect actions(ruled(file, [ruling_on(finding, "m1", "See you at noon")])) == [action, :produce]
 }
+
+test "a ruling that's wholly overruled makes no piece, and nor does one that releases words" {
+  file = case_of([
+    mail("m1", "lee", "ann", weak, :legal_advice),
+    mail("m2", "ann", "bob", weak),
+    mail("m3", "ann", "bob", "Is there a break clause?"),
+  ])
+  advice = ruling_on(:legal_advice, "m2", "break clause")
+  release = ruling_on(:not_privileged, "m2", "break clause")
+  expect concerns(ruled(file, [release, advice]))[2] == [copy_of("m1")]
+  expect screen(ruled(file, each([advice, release], [release, release]))).proposals()
+    == screen(file).proposals()
+}
