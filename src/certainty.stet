@@ -1,4 +1,5 @@
-// Finds the words that are protected: those of protected passages, and exact quotations of them.
+// Finds the words that are protected: those of protected passages, the copies of them that a lawyer
+// has confirmed, and exact quotations of either.
 import ./copy_graph { CopyGraph, is_copied }
 import ./evidence { Evidence }
 import ./passages { Passage }
@@ -17,8 +18,50 @@ pub spec fn is_labelled_protected(certain: Reach, evidence: Evidence) -> Bool {
   }
 }
 
-pub fn find_certain(evidence: Evidence, copies: CopyGraph) -> Reach {
+// For the position of a passage, the words that are confirmed as a copy of it.
+type Confirmed = Map<Size, List<Int>>
+
+spec fn are_ruled(confirmed: Confirmed, evidence: Evidence) -> Bool {
+  every index, words in confirmed {
+    index < evidence.passages.size
+      and every word in words { evidence.may_confirm(word, evidence.passages[index]) }
+  }
+}
+
+// `possible` labels each word with the passage that a possible copy would name.
+pub fn find_certain(evidence: Evidence, copies: CopyGraph, possible: Reach) -> Reach {
   proved require copies.keeps_to_links(evidence)
+  claim is_labelled_protected(result, evidence)
+
+  linked = follow_links(evidence, copies, Map())
+  confirmed = find_confirmed(evidence, linked, possible)
+
+  // This starts again, since a word that came from several passages is put down to the first.
+  if confirmed.is_empty() { linked } else { follow_links(evidence, copies, confirmed) }
+}
+
+fn find_confirmed(evidence: Evidence, linked: Reach, possible: Reach) -> Confirmed {
+  claim are_ruled(result, evidence)
+
+  var confirmed: Confirmed = Map()
+  for document in evidence.corpus.documents {
+    sources =
+      Set.of(document.rulings.filter(each => each.finding == :copy).map(each => each.source))
+    if sources.is_empty() { continue }
+    for word in document.title_words.start..document.body_words.end {
+      if linked.is_reached[word] { continue }
+      label = possible.label_of(word) else continue
+      source = evidence.corpus.documents[evidence.passages[label].document]
+      if sources.has(source.header.id) { confirmed.get_or_insert(label, []).push(word) }
+    }
+  }
+
+  confirmed
+}
+
+// What's confirmed as a copy of a doubtful passage is left to wait for a ruling on that.
+fn follow_links(evidence: Evidence, copies: CopyGraph, confirmed: Confirmed) -> Reach {
+  proved require copies.keeps_to_links(evidence) and are_ruled(confirmed, evidence)
   claim is_labelled_protected(result, evidence)
 
   var certain = Reach.before(copies.graph, copies.first_passage)
@@ -30,6 +73,7 @@ pub fn find_certain(evidence: Evidence, copies: CopyGraph) -> Reach {
       proof no_edge_leaves(passage, evidence, copies, certain.is_reached)
       prove passage.words.is_all_marked(linked)
       certain.spread_from(copies.graph, passage.words, index)
+      if confirmed.get(index) is some(words) { certain.spread(copies.graph, words, index) }
     }
   }
 

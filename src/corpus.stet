@@ -69,6 +69,11 @@ pub fn Document.is_disclosure(self) -> Bool {
   @header.audience.has(:outsider) and not @rulings.any(ruling => ruling.finding == :no_waiver)
 }
 
+// Whether a lawyer has ruled that it has a copy of something in the document with this id.
+pub spec fn Document.is_ruled_copy_of(self, source: Text) -> Bool {
+  any ruling in @rulings { ruling.finding == :copy and ruling.source == source }
+}
+
 // Returns all the words of whichever has these.
 pub fn Document.title_or_body(self, words: Span) -> Span {
   if words.start < @body_words.start { @title_words } else { @body_words }

@@ -120,10 +120,22 @@ pub spec fn Evidence.has_every_leak(self, exposed: [Bool]) -> Bool {
   }
 }
 
-// Whether the word is one of the passage's, or came from one by word-for-word links alone.
+// Whether the word is in a document that's ruled to have a copy of the passage's.
+pub spec fn Evidence.may_confirm(self, word: Int, passage: Passage) -> Bool {
+  passage.document < @corpus.documents.size and any document in @corpus.documents {
+    document.title_words.start <= word < document.body_words.end
+      and document.is_ruled_copy_of(@corpus.documents[passage.document].header.id)
+  }
+}
+
+// Whether the word is one of the passage's, or one that a ruling may confirm as a copy of it, or
+// came from either by word-for-word links alone.
 pub spec fn Evidence.comes_from(self, word: Int, passage: Passage) -> Bool {
   every marks: [Bool] {
     if passage.words.is_all_marked(marks)
+        and (every start in 0..@corpus.keys.size {
+          not @may_confirm(start, passage) or is_marked(marks, start)
+        })
         and every quotation in @quotations { not quotation.is_exact or quotation.carries(marks) } {
       is_marked(marks, word)
     }

@@ -40,8 +40,8 @@ type Model {
   windows: List<Window> = [],
 }
 
-// `certain` has its words and their linked, exact copies, if it's protected. `possible` has its
-// words and all its copies.
+// `certain` has its words, those that are ruled a copy of it and their linked, exact copies, if
+// it's protected. `possible` has its words and all its copies.
 data Passage {
   document: Int,
   words: Place,
@@ -53,7 +53,7 @@ data Passage {
 
 pub fn outcomes(file: CaseFile) -> List<Outcome> {
   model = Model.of(file)
-  passages = model.passages.map(words => model.passage(words))
+  passages = model.with_confirmed(model.passages.map(words => model.passage(words)))
   List.filled_by(model.documents.size, document => model.outcome(document, passages))
 }
 
@@ -104,6 +104,24 @@ fn Model.passage(self, words: Place) -> Passage {
       .filter(document => @is_disclosure(document))
       .min_by(document => (@documents[document].mail.date, document)),
   }
+}
+
+// Adds the words for which a possible copy would name a protected passage, where a ruling confirms
+// that concern.
+fn Model.with_confirmed(self, passages: [Passage]) -> List<Passage> {
+  var confirmed = copy passages
+  for at in @positions() {
+    if passages.any(each => each.certain.has(at)) { continue }
+    named = passages.find_where(each => each.status is :protected(_) and each.possible.has(at))
+      else continue
+    source = @id_of(passages[named].document)
+    if @rulings_on(@words[at].document)
+        .any(each => each.finding == :copy and each.source == source) {
+      confirmed[named].certain.add_all(@follow([at], true))
+    }
+  }
+
+  confirmed
 }
 
 // A word that's a copy of several passages is put down to the first of them. As a possible copy,

@@ -332,6 +332,13 @@ fn random_ruling(edit rng: Rng, file: CaseFile, finding: Finding) -> Ruling {
   draft = pick(edit rng, drafts_of(file))
   date = day(pick(edit rng, ["2026-01-05", "2026-01-06"]))
   whole = Ruling { ..ruling(finding, draft.id), by: "kim", date }
+  if finding == :copy {
+    concerns = screen(file).proposals().filter(each => each.id == draft.id)[0].concerns
+    named =
+      concerns.filter_map(each => if each is :possible_copy(found) { found.source } else { none })
+    return Ruling { ..whole, source: pick(edit rng, named + [pick(edit rng, drafts_of(file)).id]) }
+  }
+
   if finding == :no_waiver or rng.below(2) == 0 { return whole }
   Ruling { ..whole, passage: words_of(edit rng, draft) }
 }
@@ -374,6 +381,10 @@ test "screening agrees with the plain model, with rulings of no waiver" {
 
 test "screening agrees with the plain model, with rulings that protect or release words" {
   expect_like_model([:legal_advice, :advice_request, :not_privileged], 400)
+}
+
+test "screening agrees with the plain model, with rulings that confirm copies" {
+  expect_like_model([:copy], 150)
 }
 
 // `stet test --for` tries new seeds here.

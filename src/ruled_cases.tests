@@ -1,5 +1,5 @@
 // What each kind of ruling settles, and what it leaves open.
-import ./case_file { Attachment, CaseFile, Finding, Message, Ruling, Tag }
+import ./case_file { Attachment, CaseFile, Finding, Message, Quote, Ruling, Tag }
 import ./covering { cover }
 import ./proposals { Action, Basis, Concern, Disclosure, Doubtful, PossibleCopy }
 import ./samples { case_of, day, mail, on, quote, quoting, ruled, ruling, ruling_on, with_tag }
@@ -151,4 +151,52 @@ test "a ruling that's wholly overruled makes no piece, and nor does one that rel
   expect concerns(ruled(file, [release, advice]))[2] == [copy_of("m1")]
   expect screen(ruled(file, each([advice, release], [release, release]))).proposals()
     == screen(file).proposals()
+}
+
+fn confirming(document: Str, source: Str) -> Ruling { Ruling { ..ruling(:copy, document), source } }
+
+test "a confirmed copy is protected, and so is what word-for-word links lead to from it" {
+  file = case_of(
+    [
+      mail("m1", "lee", "ann", weak, :legal_advice),
+      mail("m2", "ann", "bob", "Hold the budget. {weak}"),
+      mail("m3", "bob", "ann", weak),
+      mail("m4", "ann", "bob", "Lee says we cannot win."),
+      mail("m5", "bob", "ann", "It looks bad."),
+      mail("m6", "bob", "ann", weak),
+    ],
+    [
+      quoting("m2", "m3", weak),
+      Quote { ..quote("m1", "m4"), reworded: "we cannot win" },
+      quote("m2", "m5"),
+    ],
+  )
+  confirmed = ruled(file, [confirming("m2", "m1"), confirming("m4", "m1")])
+  expect actions(confirmed) == [:withhold, :redact, :withhold, :redact, :review, :review]
+  expect concerns(confirmed)[4..] == [[copy_of("m1")], [copy_of("m1")]]
+  for proposal in screen(confirmed).proposals()[..4] {
+    expect proposal.grounds == [Basis { ground: :legal_advice, source: "m1" }]
+  }
+}
+
+test "a ruling confirms only the copy that a concern names, and leaves a waiver open" {
+  file = case_of([
+    mail("m1", "lee", "ann", weak, :legal_advice),
+    mail("m2", "lee", "bob", weak, :advice_request),
+    mail("m3", "lee", "ann", wait, :legal_advice),
+    mail("m4", "ann", "sam", "{weak} Also: {wait}"),
+  ])
+  expect screen(ruled(file, [confirming("m4", "m2")])).proposals() == screen(file).proposals()
+  expect concerns(ruled(file, [confirming("m4", "m1")]))[3]
+    == [copy_of("m3"), waiver("m1", "m4", "sam"), waiver("m3", "m4", "sam")]
+}
+
+test "a copy of doubtful text waits for a ruling on that text" {
+  file = ruled(
+    case_of([mail("m1", "lee", "ann", wait, :unsure), mail("m2", "ann", "bob", "Note: {wait}")]),
+    [confirming("m2", "m1")],
+  )
+  expect concerns(file)[1] == [copy_of("m1")]
+  expect actions(ruled(file, [ruling(:legal_advice, "m1")])) == [:withhold, :redact]
+  expect actions(ruled(file, [ruling(:not_privileged, "m1")])) == [:produce, :produce]
 }

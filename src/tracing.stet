@@ -18,7 +18,7 @@ import ./words { Span, is_marked }
 // Each Reach labels a word with the position of a passage.
 pub type Trace {
   pub readonly evidence: read Evidence,
-  certain: Reach,                // the protected passages, and exact quotations of them
+  certain: Reach,                // protected passages, confirmed copies, and exact quotations
   pub readonly possible: Reach,  // every passage, and all that may be a copy of one
   pub readonly exposed: Reach,   // the same, of just the passages that have been disclosed
   disclosures: List<Size?>,      // for each passage, the document that first disclosed it
@@ -39,7 +39,7 @@ pub fn Trace.of(take evidence: read Evidence) -> Trace {
   spread_from(copies, evidence.passages.map(each => each.verdict is :protected(_)), edit possible)
   spread_from(copies, evidence.passages.map(_ => true), edit possible)
   spread_from(copies, disclosures.map(first => first is not none), edit exposed)
-  certain = find_certain(evidence, copies)
+  certain = find_certain(evidence, copies, possible)
   Trace { evidence, certain, possible, exposed, disclosures }
 }
 
