@@ -9,12 +9,12 @@
 // - one for each share of a phrase that straddles passages, which leads to those words of the
 //   phrase
 // - one for each phrase that's sought for a passage or a rewording, which leads to its words
-//   wherever they occur
+//   wherever they occur, unless they're ruled a coincidence there
 part proofs/copy_graph
 
 import graph { Graph }
 import ./case_file { Problem }
-import ./corpus { Corpus }
+import ./coincidences { is_ignored }
 import ./disclosures { are_outside, first_disclosures }
 import ./evidence { Evidence }
 import ./excerpts { tagged_excerpts }
@@ -388,7 +388,7 @@ fn Builder.add_phrases(edit self, evidence: Evidence, straddles: Straddles) {
   }
 
   search = Search.of(evidence, @sought, @unsought, straddles)
-  @add_search(search, evidence.corpus)
+  @add_search(search, evidence)
   prove every marks: [Bool] {
     every origin: Size {
       if follows(marks, @edges) and is_marked(marks, origin) {
@@ -400,16 +400,16 @@ fn Builder.add_phrases(edit self, evidence: Evidence, straddles: Straddles) {
   }
 }
 
-fn Builder.add_search(edit self, search: Search, corpus: Corpus) {
+fn Builder.add_search(edit self, search: Search, evidence: Evidence) {
   claim @node_count >= old @node_count and adds_only_from(old @node_count, @edges, old @edges)
   claim every marks: [Bool] {
     if follows(marks, @edges) {
       follows(marks, old @edges) and every origin: Size {
         every words: Span {
           if is_marked(marks, origin)
-              and words.end <= corpus.keys.size
-              and search.seeks(origin, corpus.keys[words.start..words.end]) {
-            corpus.are_repeats_marked(words, marks)
+              and words.end <= evidence.corpus.keys.size
+              and search.seeks(origin, evidence.corpus.keys[words.start..words.end]) {
+            evidence.corpus.are_repeats_marked(words, marks, evidence.is_chance)
           }
         }
       }
@@ -419,18 +419,18 @@ fn Builder.add_search(edit self, search: Search, corpus: Corpus) {
   first_phrase = @add_nodes(search.book.size())
   @lead_to_phrases(search.origins_by_phrase, first_phrase)
   spec halfway = @edges
-  for at, document in corpus.documents {
+  for at, document in evidence.corpus.documents {
     invariant every marks: [Bool] {
       if follows(marks, @edges) {
-        follows(marks, halfway) and every done in corpus.documents[..at] {
-          marks_matches(marks, corpus.keys, done.title_words, search.book, first_phrase)
-            and marks_matches(marks, corpus.keys, done.body_words, search.book, first_phrase)
+        follows(marks, halfway) and every done in evidence.corpus.documents[..at] {
+          marks_matches(marks, evidence, done.title_words, search.book, first_phrase)
+            and marks_matches(marks, evidence, done.body_words, search.book, first_phrase)
         }
       }
     }
 
-    @lead_to_matches(corpus, document.title_words, search.book, first_phrase)
-    @lead_to_matches(corpus, document.body_words, search.book, first_phrase)
+    @lead_to_matches(evidence, document.title_words, search.book, first_phrase)
+    @lead_to_matches(evidence, document.body_words, search.book, first_phrase)
   }
 }
 
@@ -453,7 +453,7 @@ fn Builder.lead_to_phrases(edit self, origins_by_phrase: [List<Size>], first_phr
 
 fn Builder.lead_to_matches(
   edit self,
-  corpus: Corpus,
+  evidence: Evidence,
   part: Span,
   book: PhraseBook,
   first_phrase: Size,
@@ -461,20 +461,24 @@ fn Builder.lead_to_matches(
   claim adds_only_from(first_phrase, @edges, old @edges)
   claim every marks: [Bool] {
     if follows(marks, @edges) {
-      follows(marks, old @edges) and marks_matches(marks, corpus.keys, part, book, first_phrase)
+      follows(marks, old @edges) and marks_matches(marks, evidence, part, book, first_phrase)
     }
   }
 
-  found = book.matches(corpus.keys, part)
+  found = book.matches(evidence.corpus.keys, part)
   for at, each in found {
     invariant every marks: [Bool] {
       if follows(marks, @edges) {
         follows(marks, old @edges) and every done in found[..at] {
-          if is_marked(marks, first_phrase + done.number) { done.place.is_all_marked(marks) }
+          if is_marked(marks, first_phrase + done.number) {
+            done.place.is_all_marked(marks) or done.place.is_all_marked(evidence.is_chance)
+          }
         }
       }
     }
 
-    @lead_to(first_phrase + each.number, each.place)
+    if not is_ignored(each.place, evidence.is_chance) {
+      @lead_to(first_phrase + each.number, each.place)
+    }
   }
 }

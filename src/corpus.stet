@@ -214,12 +214,13 @@ pub spec fn Corpus.reads(self, words: Span, phrase: [WordKey]) -> Bool {
   words.end <= @keys.size and @keys[words.start..words.end] == phrase
 }
 
-// Whether each place in any title or body that repeats these words is marked.
-pub spec fn Corpus.are_repeats_marked(self, words: Span, marks: [Bool]) -> Bool {
+// Whether each place in any title or body that repeats these words is marked, unless all of that
+// place is ruled to match by chance.
+pub spec fn Corpus.are_repeats_marked(self, words: Span, marks: [Bool], is_chance: [Bool]) -> Bool {
   words.end <= @keys.size and every document in @documents {
     every place: Span {
       if document.holds(place) and @reads(place, @keys[words.start..words.end]) {
-        place.is_all_marked(marks)
+        place.is_all_marked(marks) or place.is_all_marked(is_chance)
       }
     }
   }

@@ -1,5 +1,6 @@
 // What a case file says in its own right, before any copy is followed.
 import ./case_file { CaseFile, Rules }
+import ./coincidences { are_ruled_chance, find_coincidences }
 import ./corpus { Corpus, leave_nothing_out }
 import ./headers { is_counsel }
 import ./passages { Passage, find_passages, have_all_advice }
@@ -17,6 +18,7 @@ pub type Evidence {
   pub readonly quotations: List<Quotation>,
   pub readonly wording: List<Wording>,
   pub readonly passages: List<Passage>,
+  pub readonly is_chance: List<Bool>,  // for each word, whether a coincidence ruling names it
 }
   claim every quotation in @quotations { quotation.is_sound(@corpus) }
   claim every passage in @passages { passage.is_sound(@corpus) }
@@ -48,12 +50,17 @@ pub fn Evidence.of(file: CaseFile) -> Evidence {
     }
   }
 
+  claim if succeeds {
+    are_ruled_chance(result.is_chance, result.corpus, file.rulings)
+  }
+
   corpus = Corpus.of(file)
   check_rulings(file, corpus)
   quotations = find_quotations(corpus, file.quotes)
   wording = find_wording(corpus, quotations, file.rules.boilerplate)
   passages = find_passages(corpus, wording, file.rules)
-  Evidence { rules: file.rules, corpus, quotations, wording, passages }
+  is_chance = find_coincidences(corpus, file.rulings)
+  Evidence { rules: file.rules, corpus, quotations, wording, passages, is_chance }
 }
 
 // Whether every link has carried these marks over to its copies, and back if it's between scans.
@@ -82,7 +89,7 @@ pub spec fn Evidence.traces(self, passage: Passage, marks: [Bool]) -> Bool {
 pub spec fn Evidence.has_picked_pieces(self, marks: [Bool]) -> Bool {
   every words: Span {
     if @picks_out(words) and is_short_piece(words, @rules) and words.is_all_marked(marks) {
-      @corpus.are_repeats_marked(words, marks)
+      @corpus.are_repeats_marked(words, marks, @is_chance)
     }
   }
 }
@@ -102,7 +109,9 @@ pub spec fn Evidence.picks_out(self, words: Span) -> Bool {
 // Whether the marks have every repeat of `copy_words` of these words in a row, or of all of them.
 pub spec fn Evidence.has_copies(self, words: Span, marks: [Bool]) -> Bool {
   every run: Span {
-    if is_telltale(run, words, @corpus.keys, @rules) { @corpus.are_repeats_marked(run, marks) }
+    if is_telltale(run, words, @corpus.keys, @rules) {
+      @corpus.are_repeats_marked(run, marks, @is_chance)
+    }
   }
 }
 

@@ -1,7 +1,8 @@
 // The rules that `screen` is proved to keep, with a proposal for each of the corpus's documents.
 //
 // They speak of copies through marks, one for each word. Marks that trace a passage, and that every
-// link carries on, have all that any chain of links makes of that passage or of its copies.
+// link carries on, have all that any chain of links makes of that passage or of its copies. An
+// unlinked match isn't a copy if coincidence rulings name all its words.
 import ./corpus { Corpus, Document }
 import ./covering { is_untouched }
 import ./evidence { Evidence }

@@ -200,3 +200,50 @@ test "a copy of doubtful text waits for a ruling on that text" {
   expect actions(ruled(file, [ruling(:legal_advice, "m1")])) == [:withhold, :redact]
   expect actions(ruled(file, [ruling(:not_privileged, "m1")])) == [:produce, :produce]
 }
+
+const stock = "Please let me know if you have any questions."
+
+fn everywhere(passage: Str) -> Ruling {
+  Ruling { ..ruling_on(:coincidence, "", passage), document: none }
+}
+
+test "a match is ignored only if all its words are ruled a coincidence, and a link never is" {
+  file = case_of(
+    [
+      mail("m1", "lee", "ann", "{weak} {stock}", :legal_advice),
+      mail("m2", "sam", "ann", "Invoice attached. {stock}"),
+      mail("m3", "ann", "bob", "in court. Please let me know if you"),
+      mail("m4", "ann", "bob", "See this.\n> {stock}"),
+    ],
+    [quoting("m1", "m4", stock)],
+  )
+  settled = ruled(
+    file,
+    each(
+      [everywhere(stock)],
+      [
+        everywhere("Please let me know"),
+        ruling_on(:coincidence, "m2", "if you have any questions"),
+      ],
+    ),
+  )
+  expect actions(settled) == [:withhold, :produce, :review, :redact]
+  expect covered_bodies(settled)[2..] == ["[REDACTED]", "See this.\n> [REDACTED]"]
+}
+
+test "a coincidence in one document says nothing of another" {
+  file = case_of([
+    mail("m1", "lee", "ann", "Yes.", :legal_advice),
+    mail("m2", "sam", "ann", "Yes, Friday suits me."),
+    mail("m3", "ann", "bob", "Lee said yes."),
+  ])
+  expect concerns(ruled(file, [ruling_on(:coincidence, "m2", "Yes")])) == [[], [], [copy_of("m1")]]
+}
+
+test "a run that straddles passages is ignored whole, or not at all" {
+  advice = with_tag(mail("m1", "lee", "ann", "{weak} {wait}", :legal_advice), :advice_request, wait)
+  run = "would lose in court. Do not file the"
+  file = case_of([advice, mail("m2", "ann", "bob", run)])
+  expect actions(ruled(file, [everywhere(run)])) == [:withhold, :produce]
+  expect covered_bodies(ruled(file, [everywhere("would lose in court")]))[1] == "[REDACTED]"
+}

@@ -2,7 +2,7 @@
 //
 // Each unbroken stretch of words that are in passages, or came from them by word-for-word links, is
 // sought as one passage would be. A word that's found is a copy of just its original's passages.
-import ./corpus { Corpus }
+import ./coincidences { is_ignored }
 import ./evidence { Evidence }
 import ./lineage { Stretch }
 import ./phrases { PhraseBook, telltale_size }
@@ -51,7 +51,7 @@ pub fn Straddles.of(evidence: Evidence, first_passage: Size) -> Straddles {
     }
   }
 
-  Straddles { phrases, shares: find_shares(evidence.corpus, book, origins) }
+  Straddles { phrases, shares: find_shares(evidence, book, origins) }
 }
 
 // Returns the runs in each title and body, going by all of its words.
@@ -87,11 +87,16 @@ fn find_runs(evidence: Evidence) -> Map<Span, Set<Run>> {
   runs
 }
 
-fn find_shares(corpus: Corpus, book: PhraseBook, origins: OriginsByPart) -> List<Share> {
+fn find_shares(evidence: Evidence, book: PhraseBook, origins: OriginsByPart) -> List<Share> {
+  corpus = evidence.corpus
   var starts = List.filled(book.size(), List<Size>())
   for document in corpus.documents {
     for text in [document.title_words, document.body_words] {
-      for each in book.matches(corpus.keys, text) { starts[each.number].push(each.place.start) }
+      for each in book.matches(corpus.keys, text) {
+        if not is_ignored(each.place, evidence.is_chance) {
+          starts[each.number].push(each.place.start)
+        }
+      }
     }
   }
 

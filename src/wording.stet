@@ -14,7 +14,7 @@ spec fn is_quoted(word: Int, quotations: [Quotation]) -> Bool {
 }
 
 // Whether the place has one of the texts.
-spec fn is_listed(place: Span, corpus: Corpus, texts: [Text]) -> Bool {
+pub spec fn is_listed(place: Span, corpus: Corpus, texts: [Text]) -> Bool {
   any text in texts {
     corpus.phrase_of(text) returns _ and corpus.reads(place, corpus.phrase_of(text))
   }
@@ -55,7 +55,7 @@ pub fn find_wording(corpus: Corpus, quotations: [Quotation], boilerplate: [Text]
 
 // Returns the places that have any of the texts, from one pass over the corpus. As with a tag's
 // words, a place is left out if it overlaps an earlier one of the same text.
-fn listed_places(corpus: Corpus, texts: [Text]) -> List<Span> {
+pub fn listed_places(corpus: Corpus, texts: [Text]) -> List<Span> {
   claim every place in result { is_listed(place, corpus, texts) }
 
   book = book_of(corpus, texts)

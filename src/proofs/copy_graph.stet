@@ -52,19 +52,20 @@ spec fn is_paired(marks: [Bool], from: Int, to: Int, count: Int) -> Bool {
   }
 }
 
-// Whether each place in a title or a body is marked, if it has a phrase whose node is.
+// Whether each place in a title or a body is marked, if it has a phrase whose node is, and isn't
+// ruled a coincidence.
 spec fn marks_matches(
   marks: [Bool],
-  keys: [WordKey],
+  evidence: Evidence,
   part: Span,
   book: PhraseBook,
   first_phrase: Int,
 ) -> Bool {
   every place: Span {
     if place.is_inside(part)
-        and book.number_at(keys, place) is some(number)
+        and book.number_at(evidence.corpus.keys, place) is some(number)
         and is_marked(marks, first_phrase + number) {
-      place.is_all_marked(marks)
+      place.is_all_marked(marks) or place.is_all_marked(evidence.is_chance)
     }
   }
 }
@@ -97,7 +98,7 @@ proof fn all_is_found(
 
   require every words: Span {
     if search.finds(origin, evidence.corpus.keys, words) {
-      evidence.corpus.are_repeats_marked(words, marks)
+      evidence.corpus.are_repeats_marked(words, marks, evidence.is_chance)
     }
   }
 
@@ -109,7 +110,7 @@ proof fn all_is_found(
 
   prove every words: Span {
     if words.end <= keys.size and search.covers(origin, keys, words, words) {
-      evidence.corpus.are_repeats_marked(words, found)
+      evidence.corpus.are_repeats_marked(words, found, evidence.is_chance)
     }
   } by {
     prove every place: Span {
@@ -125,7 +126,7 @@ proof fn all_is_found(
     if search.finds_alone(words)
         and is_short_piece(words, evidence.rules)
         and words.is_all_marked(found) {
-      evidence.corpus.are_repeats_marked(words, found)
+      evidence.corpus.are_repeats_marked(words, found, evidence.is_chance)
     }
   }
 }
