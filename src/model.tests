@@ -36,6 +36,7 @@ type Model {
   words: List<Word> = [],
   links: List<Link> = [],
   boilerplate: Set<Int> = Set(),
+  coincidences: Set<Int> = Set(),
   passages: List<Place> = [],
   windows: List<Window> = [],
 }
@@ -258,6 +259,14 @@ fn Model.of(file: CaseFile) -> Model {
     }
   }
 
+  for ruling in file.rulings.filter(each => each.finding == :coincidence) {
+    for at, document in copy model.documents {
+      if (ruling.document else document.id) == document.id {
+        model.coincidences.extend(model.ruled_places(ruling, at).join([]))
+      }
+    }
+  }
+
   model.passages = model
     .runs(model.positions(), at => model.status(at))
     .filter(words => words.any(at => model.status_apart(at) != :open))
@@ -272,7 +281,10 @@ fn Model.windows_of_stretches(self) -> List<Window> {
   var windows = List<Window>()
   for stretch in @runs_where(@positions(), at => linked.has(at)) {
     for start, phrase in @phrases_of(stretch) {
-      windows.push(Window { words: stretch[start..start + phrase.size], repeats: @places(phrase) })
+      windows.push(Window {
+        words: stretch[start..start + phrase.size],
+        repeats: @counted(@places(phrase)),
+      })
     }
   }
 
@@ -338,6 +350,11 @@ fn Model.places(self, phrase: [Text]) -> List<Place> {
   }
 
   places
+}
+
+// Leaves out the unlinked matches whose words are all ruled a coincidence.
+fn Model.counted(self, places: [Place]) -> List<Place> {
+  places.filter(place => place.any(at => not @coincidences.has(at)))
 }
 
 // A tag or a link means each of these places, which don't overlap.
@@ -637,12 +654,14 @@ fn Model.pasted(self, words: [Int], sought: [Place], windows: [Window] = []) -> 
     places = phrases.keys().flat_map(phrase => @places(phrase))
     known_size = phrases.size + scraps.size
     known_scraps = copy scraps
-    var found = Set.of(words + repeated + places.join([]))
+    var found = Set.of(words + tagged.join([]) + repeated + @counted(places).join([]))
     for link in @links + tags {
       for original in link.originals {
         for piece in @runs_where(original, at => found.has(at)) {
-          is_caught = piece.size >= @file.rules.copy_words
-            and places.any(place => place.all(at => piece.has(at)))
+          // What's sought already is a copy in the target, even if it's ruled a coincidence there.
+          inside = places.filter(place => place.all(at => piece.has(at)))
+          found.extend(link.carry(original, inside.join([])))
+          is_caught = piece.size >= @file.rules.copy_words and not inside.is_empty()
           is_scrap = piece.size is 1 | 2 | 3
             and original.any(at => not piece.has(at))
             and not piece.any(at => linked.has(at))
@@ -659,7 +678,7 @@ fn Model.pasted(self, words: [Int], sought: [Place], windows: [Window] = []) -> 
       }
     }
 
-    if phrases.size + scraps.size == known_size { return repeated + places.join([]) }
+    if phrases.size + scraps.size == known_size { return repeated + @counted(places).join([]) }
   }
 }
 

@@ -5,23 +5,29 @@
 // A few words that a link cuts from an unlinked copy, as it quotes other words, are likely to match
 // by chance. They're a scrap, which is followed along links and isn't sought.
 //
+// A match that's ruled a coincidence is no copy, and gives no piece. An origin's own words, and
+// those that links bring from a copy, are still a copy there, so they're followed.
+//
 // Passages and rewordings are called origins here, and are known by their nodes in the graph.
 part proofs/pieces
 
 import ./case_file { Rules }
+import ./coincidences { is_ignored }
 import ./corpus { Corpus }
 import ./evidence { Evidence }
 import ./excerpts { Excerpt, find_excerpts }
 import ./lineage { Lineage, Stretch }
 import ./phrases { Match, PhraseBook, is_short_piece, is_telltale, telltale_phrases }
 import ./straddles { Straddles }
-import ./words { Span, WordKey, are_runs_of, is_in_any, merged, no_word, overlapping }
+import ./words { Span, WordKey, are_runs_of, is_in_any, merged, no_word, overlapping, runs_of }
 
 const most_scrap_words = 3
 
 pub type Search {
   pub readonly corpus: read Corpus,
   pub readonly rules: read Rules,
+  pub readonly is_chance: [Bool],
+  pub readonly has_coincidences: Bool,
   quoted_documents: Set<Size>,  // the sources of excerpts
   pub readonly book: PhraseBook = PhraseBook.new(),
   pub readonly origins_by_phrase: List<List<Size>> = [],
@@ -104,6 +110,7 @@ pub fn Search.of(
   unsought: [Stretch],
   take straddles: read Straddles,
 ) -> Search {
+  from evidence, straddles
   claim identical(result.corpus, evidence.corpus) and identical(result.rules, evidence.rules)
   claim every stretch in sought {
     result.seeks_runs_of(stretch, evidence.corpus.keys, evidence.rules)
@@ -117,6 +124,8 @@ pub fn Search.of(
   var search = Search {
     corpus: evidence.corpus,
     rules: evidence.rules,
+    is_chance: evidence.is_chance,
+    has_coincidences: evidence.is_chance.has(true),
     quoted_documents: Set.of(excerpts.map(each => each.source)),
     straddles,
   }
@@ -139,7 +148,8 @@ pub fn Search.of(
   }
 }
 
-// A stretch that's too short to seek is followed along links instead.
+// A stretch that's too short to seek is followed along links instead, and so are words that its
+// phrases may not find for being ruled a coincidence.
 fn Search.seek_runs(edit self, stretch: Stretch) {
   claim @seeks_runs_of(stretch, @corpus.keys, @rules) and @seeks_all_of(old self)
 
@@ -151,7 +161,13 @@ fn Search.seek_runs(edit self, stretch: Stretch) {
     @seek(stretch.origin, phrase)
   }
 
-  if phrases.is_empty() { @follow(stretch) }
+  if phrases.is_empty() { return @follow(stretch) }
+
+  is_chance = @is_chance[stretch.words.start..stretch.words.end]
+  if not is_chance.has(true) { return }
+  for run in runs_of(is_chance).filter(run => is_chance[run.start]) {
+    @follow(Stretch { ..stretch, words: run.shifted(stretch.words.start) })
+  }
 }
 
 fn Search.go_down(self, excerpts: [Excerpt], edit lineage: Lineage) -> Pass {
@@ -215,6 +231,7 @@ fn Search.follow_share(edit self, number: Size) {
     is_found = @book.matches(@corpus.keys, @context_of(document, place)).any(each => {
       each.place.start <= place.start
         and place.end <= each.place.end
+        and not is_ignored(each.place, @is_chance)
         and is_of_all.get_or_insert_by(each.number, () => {
           share.origins.all(origin => has_sorted(@origins_by_phrase[each.number], origin))
         })
@@ -234,6 +251,9 @@ fn has_sorted(origins: [Size], origin: Size) -> Bool {
 // What has been learned so far, in going down the links once.
 type Pass {
   followed: Followed,
+  // By document, the matches that count though they're ruled a coincidence, as a link has brought
+  // them from where they do count. Each may have thousands of origins, so they aren't `followed`.
+  brought: Map<Size, Set<Span>> = Map(),
   new_pieces: OriginsByWords = Map(),
   new_scraps: OriginsByWords = Map(),
   // The settings that carry nothing, each with the places of its scraps in the quoted words. Those
@@ -243,7 +263,7 @@ type Pass {
 }
 
 // Quoted words in their context, and whether they're copied to an excerpt's source.
-data Setting { context: List<WordKey>, quoted: Span, is_passed_on: Bool }
+data Setting { context: List<WordKey>, is_chance: List<Bool>, quoted: Span, is_passed_on: Bool }
 
 fn Search.go_along(self, excerpt: Excerpt, edit lineage: Lineage, edit pass: Pass) {
   proved require excerpt.is_sound(@corpus)
@@ -255,6 +275,7 @@ fn Search.go_along(self, excerpt: Excerpt, edit lineage: Lineage, edit pass: Pas
   }
 
   is_passed_on = excerpt.target is some(target) and @quoted_documents.has(target)
+  brought = pass.brought.get(excerpt.source) else Set()
   var carried = Set<(Size, Span)>()
   for at, followed in @followed_in_originals(excerpt, pass.followed) {
     invariant if pass.new_pieces.is_empty() {
@@ -270,31 +291,57 @@ fn Search.go_along(self, excerpt: Excerpt, edit lineage: Lineage, edit pass: Pas
     proof context_is_enough(self, excerpt.source, original, context)
 
     // A link that cuts no phrase in two only quotes copies that would be found whole.
-    if followed.is_empty() and context == original { continue }
+    if followed.is_empty() and context == original and not @has_coincidences { continue }
     quoted = original.counted_from(context.start)
-    setting = Setting { context: @corpus.keys_in(context), quoted, is_passed_on }
+    is_chance = copy @is_chance[context.start..context.end]
+    setting = Setting { context: @corpus.keys_in(context), is_chance, quoted, is_passed_on }
     proof setting_is_enough(self, original, context, setting)
     var among: List<Size>? = none
-    if followed.is_empty() and pass.settled.get(setting) is some(places) {
+    is_plain = followed.is_empty() and brought.is_empty()
+    if is_plain and pass.settled.get(setting) is some(places) {
       if places.is_empty() { continue }
       among = lineage.origins_in(places.map(place => place.shifted(original.start)))
     }
 
-    pieces = @pieces_in(original, context, followed, among)
+    pieces = @pieces_in(original, context, followed, brought, among)
     if is_passed_on { carry(pieces, original, edit carried) }
     scraps = @sort_out(pieces, original, edit lineage, edit pass)
-    if followed.is_empty() and carried.is_empty() and among is none {
-      pass.settled[setting] = scraps
-    }
+    if is_plain and carried.is_empty() and among is none { pass.settled[setting] = scraps }
   }
 
   target = excerpt.target else return
+  if is_passed_on {
+    for place in @matches_brought_by(excerpt, brought) {
+      pass.brought.get_or_insert(target, Set()).add(place)
+    }
+  }
+
   for (origin, words) in carried {
     edit in_target = pass.followed.get_or_insert(target, [])
     for place in excerpt.copies {
       in_target.push(Stretch { origin, words: words.shifted(place.start) })
     }
   }
+}
+
+// Returns the matches in the copies that would be ignored there, though they count in an original.
+fn Search.matches_brought_by(self, excerpt: Excerpt, brought: Set<Span>) -> List<Span> {
+  if not excerpt.copies.any(place => @is_chance[place.start..place.end].has(true)) { return [] }
+
+  var counted = Set<Span>()
+  for original in excerpt.originals {
+    for each in @book.matches(@corpus.keys, original) {
+      if @counts(each.place, brought) { counted.add(each.place.counted_from(original.start)) }
+    }
+  }
+
+  excerpt.copies
+    .flat_map(place => counted.map(words => words.shifted(place.start)))
+    .filter(place => is_ignored(place, @is_chance))
+}
+
+fn Search.counts(self, place: Span, brought: Set<Span>) -> Bool {
+  not is_ignored(place, @is_chance) or brought.has(place)
 }
 
 // Adds the places in the quoted words of the pieces that no phrase will find.
@@ -384,14 +431,17 @@ fn Search.pieces_in(
   quoted: Span,
   context: Span,
   followed: [Stretch],
+  brought: Set<Span>,
   among: [Size]?,
 ) -> List<Piece> {
   claim among is not none or has_whole(result, quoted) or @is_settled(@corpus.keys, quoted, context)
 
-  matches = @book.matches(@corpus.keys, context)
+  all = @book.matches(@corpus.keys, context)
+  matches = all.filter(each => @counts(each.place, brought))
   unfound = @unfound_in(quoted, matches, followed, among)
   var pieces = List<Piece>()
   found = @found_in(quoted, matches, unfound)
+  ignored = @found_in(quoted, all.filter(each => not @counts(each.place, brought)), unfound)
   for origin, places in unfound {
     invariant has_whole(pieces, quoted) or every done: Size {
       if unfound.has(done) and not _rest.has(done) {
@@ -399,7 +449,14 @@ fn Search.pieces_in(
       }
     }
 
-    @add_pieces(origin, places, found.get(origin) else [], proof_only(quoted), edit pieces)
+    @add_pieces(
+      origin,
+      places,
+      found.get(origin) else [],
+      ignored.get(origin) else [],
+      proof_only(quoted),
+      edit pieces,
+    )
   }
 
   proof if among is none and not has_whole(pieces, quoted) {
@@ -411,7 +468,8 @@ fn Search.pieces_in(
 
 type PlacesByOrigin = Map<Size, List<Span>>
 
-// Only an origin with words that are followed, or a phrase that's cut, can have a new piece.
+// Only an origin with words that are followed, or a phrase that's cut, can have a new piece. So can
+// one whose short phrases meet, if a ruling could set some of them aside elsewhere.
 fn Search.unfound_in(
   self,
   quoted: Span,
@@ -427,18 +485,32 @@ fn Search.unfound_in(
     push_place(edit unfound, stretch.origin, stretch.words.within(quoted))
   }
 
+  is_joined = @find_joined(quoted, matches)
   for at, each in matches {
     invariant are_inside(unfound, quoted)
       and (among is not none or @has_cut_phrases(unfound, quoted, matches[..at]))
 
     if each.place.end <= quoted.start or quoted.end <= each.place.start { continue }
     place = each.place.within(quoted)
-    if place != each.place {
+    if place != each.place or is_joined[at] {
       @add_place(edit unfound, Match { ..each, place }, among, _ => true)
     }
   }
 
   unfound
+}
+
+// Returns, for each match, whether it's short and meets another that is, inside the quoted words.
+// That only matters if there are coincidences.
+fn Search.find_joined(self, quoted: Span, matches: [Match]) -> List<Bool> {
+  if not @has_coincidences { return List.filled(matches.size, false) }
+
+  short = matches.map(each => each.place).filter(place => {
+    quoted.start <= place.start and place.end <= quoted.end and place.size() < @rules.copy_words
+  })
+
+  joined = Set.of(short).difference(Set.of(merged(short)))
+  matches.map(each => joined.has(each.place))
 }
 
 // Returns the phrases that lie inside the quoted words, for just the origins in `unfound`.
@@ -502,20 +574,29 @@ fn push_place(edit places: PlacesByOrigin, origin: Size, place: Span) {
   places.get_or_insert(origin, []).push(place)
 }
 
-// Adds one origin's pieces of the quoted words, given the places that are a copy of it.
+// Adds one origin's pieces of the quoted words, given the places that are a copy of it, and those
+// of its phrases that are `ignored`.
 fn Search.add_pieces(
   self,
   origin: Size,
   unfound: [Span],
   found: [Span],
+  ignored: [Span],
   quoted: ProofOnly<Span>,
   edit pieces: List<Piece>,
 ) {
   claim has_whole(pieces, quoted)
     or (not has_whole(old pieces, quoted) and @has_no_whole(quoted, unfound, found))
 
-  whole = merged(found)
-  stretches = merged(unfound + whole)
+  stretches = merged(unfound + found)
+
+  // In words that are a copy anyway, these show what's sought already, but have to be carried.
+  vouched = ignored.filter(place => is_inside_one(place, stretches))
+  for words in merged(vouched) {
+    pieces.push(Piece { origin, words, is_to_be_sought: false, is_known_scrap: false })
+  }
+
+  whole = merged(found + vouched)
   proof one_run_if_filled(quoted, unfound, found, whole, stretches)
   for at, words in stretches {
     invariant has_whole(pieces, quoted)
@@ -523,7 +604,7 @@ fn Search.add_pieces(
         and if stretches[..at].has(quoted) and is_short_piece(quoted, @rules) { whole.has(quoted) })
 
     met = overlapping(whole, words)
-    if whole[met.start..met.end] == [words] { continue }
+    if whole[met.start..met.end] == [words] and not @needs_own_phrase(origin, words) { continue }
 
     // A long piece with a phrase in it can't go out whole, and it's costly to seek.
     is_caught = words.size() >= @rules.copy_words and met.size() > 0
@@ -531,4 +612,19 @@ fn Search.add_pieces(
     is_known_scrap = @scraps.get(@corpus.keys_in(words)) is some(origins) and origins.has(origin)
     pieces.push(Piece { origin, words, is_to_be_sought, is_known_scrap })
   }
+}
+
+// The runs have to be in order, and apart.
+fn is_inside_one(place: Span, runs: [Span]) -> Bool {
+  met = overlapping(runs, place)
+  runs[met.start..met.end].any(run => run.start <= place.start and place.end <= run.end)
+}
+
+// Shorter phrases that make up a short piece find all of it, unless a ruling sets one of them
+// aside.
+fn Search.needs_own_phrase(self, origin: Size, words: Span) -> Bool {
+  if not @has_coincidences or words.size() >= @rules.copy_words { return false }
+
+  number = @book.numbers.get(@corpus.keys_in(words)) else return true
+  not has_sorted(@origins_by_phrase[number], origin)
 }

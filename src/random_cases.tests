@@ -339,6 +339,12 @@ fn random_ruling(edit rng: Rng, file: CaseFile, finding: Finding) -> Ruling {
     return Ruling { ..whole, source: pick(edit rng, named + [pick(edit rng, drafts_of(file)).id]) }
   }
 
+  if finding == :coincidence {
+    passage = words_of(edit rng, draft)
+      else return Ruling { ..whole, document: none, passage: "w1" }
+    return Ruling { ..whole, document: pick(edit rng, [whole.document, none]), passage }
+  }
+
   if finding == :no_waiver or rng.below(2) == 0 { return whole }
   Ruling { ..whole, passage: words_of(edit rng, draft) }
 }
@@ -387,9 +393,23 @@ test "screening agrees with the plain model, with rulings that confirm copies" {
   expect_like_model([:copy], 150)
 }
 
+test "screening agrees with the plain model, with rulings of coincidence" {
+  expect_like_model([:coincidence], 100)
+}
+
+test "screening agrees with the plain model, with rulings of every kind" {
+  expect_like_model(Finding.all, 300)
+}
+
 // `stet test --for` tries new seeds here.
 test "screening agrees with the plain model, for any seed" (seed: u64) {
   for file in [random_case(seed), patchwork_case(seed), scans_case(seed)] {
+    expect real_outcomes(file) == outcomes(file)
+  }
+}
+
+test "screening agrees with the plain model, for any seed, with rulings" (seed: u64) {
+  for file in ruled_cases(seed, Finding.all) + ruled_cases(seed, [:coincidence]) {
     expect real_outcomes(file) == outcomes(file)
   }
 }

@@ -247,3 +247,51 @@ test "a run that straddles passages is ignored whole, or not at all" {
   expect actions(ruled(file, [everywhere(run)])) == [:withhold, :produce]
   expect covered_bodies(ruled(file, [everywhere("would lose in court")]))[1] == "[REDACTED]"
 }
+
+test "a link from a match that's ignored gives no piece" {
+  file = case_of(
+    [
+      mail("m1", "lee", "ann", "{weak} {stock}", :legal_advice),
+      mail("m2", "sam", "ann", "Invoice attached. {stock}"),
+      mail("m3", "ann", "sam", "None.\n> if you have any questions"),
+    ],
+    [quoting("m2", "m3", "if you have any questions")],
+  )
+  expect actions(file) == [:review, :review, :review]
+  expect actions(ruled(file, [everywhere(stock)])) == [:withhold, :produce, :produce]
+}
+
+test "a link still makes a piece of words that are ruled a coincidence, if they're a copy anyway" {
+  chain = [quote("m1", "m2"), quote("m2", "m3"), quoting("m3", "m4", "have any questions")]
+  pasted = chain[1..]
+  (links, rulings): ([Quote], List<Ruling>) = each(
+    (chain[..], [everywhere(stock)]),
+    (pasted, [ruling_on(:coincidence, "m1", stock), ruling_on(:coincidence, "m3", stock)]),
+  )
+  file = case_of(
+    [
+      mail("m1", "lee", "ann", stock, :legal_advice),
+      mail("m2", "ann", "bob", stock),
+      mail("m3", "bob", "ann", stock),
+      mail("m4", "ann", "bob", "have any questions"),
+      mail("m5", "ann", "bob", "Do we have any questions?"),
+    ],
+    links,
+  )
+  expect concerns(ruled(file, rulings))[4] == [copy_of("m1")]
+}
+
+test "a piece counts in full, though a shorter piece in it is ruled a coincidence" {
+  advice = mail("m1", "lee", "ann", "Do not sign the lease, as {weak}", :legal_advice)
+  file = case_of(
+    [
+      with_tag(with_tag(advice, :legal_advice, "Do not sign"), :legal_advice, "the lease"),
+      mail("m2", "ann", "bob", "She said do not sign the lease."),
+      mail("m3", "bob", "ann", "> She said do not sign the lease."),
+      mail("m4", "ann", "bob", "Do not sign the lease today."),
+    ],
+    [each(quoting("m1", "m3", "Do not sign the lease"), quote("m2", "m3"))],
+  )
+  expect covered_bodies(ruled(file, [ruling_on(:coincidence, "m4", "the lease")]))[3]
+    == "[REDACTED] today."
+}
