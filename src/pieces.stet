@@ -256,11 +256,17 @@ type Pass {
   brought: Map<Size, Set<Span>> = Map(),
   new_pieces: OriginsByWords = Map(),
   new_scraps: OriginsByWords = Map(),
-  // The settings that carry nothing, each with the places of its scraps in the quoted words. Those
-  // are all that it has left to give, as pieces of an origin that they're linked from next time.
-  // Without this, each link from a standard letter would be looked at for every letter.
-  settled: Map<Setting, Set<Span>> = Map(),
+  // The settings that carry nothing of an origin that isn't followed. Without this, each link from
+  // a standard letter would be looked at for every letter.
+  settled: Map<Setting, Leftovers> = Map(),
 }
+
+// All that a setting has left to give. The places of its scraps in the quoted words may be pieces
+// of an origin that they're linked from next time. The origins that were followed may not be then.
+data Leftovers { scraps: Set<Span>, followed: Set<Size> }
+
+// With more stretches than this to follow, it's no quicker to pick out their origins.
+const few_followed = 8
 
 // Quoted words in their context, and whether they're copied to an excerpt's source.
 data Setting { context: List<WordKey>, is_chance: List<Bool>, quoted: Span, is_passed_on: Bool }
@@ -297,16 +303,21 @@ fn Search.go_along(self, excerpt: Excerpt, edit lineage: Lineage, edit pass: Pas
     setting = Setting { context: @corpus.keys_in(context), is_chance, quoted, is_passed_on }
     proof setting_is_enough(self, original, context, setting)
     var among: List<Size>? = none
-    is_plain = followed.is_empty() and brought.is_empty()
-    if is_plain and pass.settled.get(setting) is some(places) {
-      if places.is_empty() { continue }
-      among = lineage.origins_in(places.map(place => place.shifted(original.start)))
+    is_plain = followed.size <= few_followed and brought.is_empty()
+    if is_plain and pass.settled.get(setting) is some(left) {
+      linked = lineage.origins_in(left.scraps.map(place => place.shifted(original.start)))
+      wanted = Set.of(linked).union(left.followed).union(origins_of(followed))
+      if wanted.is_empty() { continue }
+      among = wanted.keys()
     }
 
     pieces = @pieces_in(original, context, followed, brought, among)
     if is_passed_on { carry(pieces, original, edit carried) }
     scraps = @sort_out(pieces, original, edit lineage, edit pass)
-    if is_plain and carried.is_empty() and among is none { pass.settled[setting] = scraps }
+    if is_plain and among is none {
+      left = Leftovers { scraps, followed: origins_of(followed) }
+      if carried.all(each => left.followed.has(each.0)) { pass.settled[setting] = left }
+    }
   }
 
   target = excerpt.target else return
@@ -323,6 +334,8 @@ fn Search.go_along(self, excerpt: Excerpt, edit lineage: Lineage, edit pass: Pas
     }
   }
 }
+
+fn origins_of(stretches: [Stretch]) -> Set<Size> { Set.of(stretches.map(each => each.origin)) }
 
 // Returns the matches in the copies that would be ignored there, though they count in an original.
 fn Search.matches_brought_by(self, excerpt: Excerpt, brought: Set<Span>) -> List<Span> {

@@ -295,3 +295,49 @@ test "a piece counts in full, though a shorter piece in it is ruled a coincidenc
   expect covered_bodies(ruled(file, [ruling_on(:coincidence, "m4", "the lease")]))[3]
     == "[REDACTED] today."
 }
+
+test "links that quote the same words from advice and from a paste of it each give their piece" {
+  quoted = "know if you have any questions"
+  links: List<Quote> = [quoting("m1", "m3", quoted), quoting("m2", "m3", quoted)]
+  var file = case_of(
+    [
+      mail("m1", "lee", "ann", "{weak} {stock}", :legal_advice),
+      mail("m2", "ann", "bob", "{weak} {stock}"),
+      mail("m3", "ann", "bob", quoted),
+      mail("m4", "ann", "bob", "I {quoted}, and know if you have none."),
+    ],
+    each(links, links.reversed()),
+  )
+  if each(false, true) { file.messages.swap(0, 1) }
+  expect covered_bodies(ruled(file, [everywhere(stock)]))[3] == "I [REDACTED] and [REDACTED] none."
+}
+
+test "a link from a match that's ignored doesn't stand in for one from the same words that count" {
+  quoted = "have any questions"
+  counted = each("m2", "m3")
+  links: List<Quote> = [quoting(counted, "m5", quoted), quoting("m4", "m5", quoted)]
+  var file =
+    case_of([mail("m1", "lee", "ann", stock, :legal_advice)], each(links, links.reversed()))
+  for id in each(["m2", "m3", "m4"], ["m4", "m3", "m2"]) {
+    file.messages.push(mail(id, "ann", "bob", stock))
+  }
+
+  file.messages += [mail("m5", "ann", "bob", quoted), mail("m6", "ann", "bob", quoted)]
+  file.quotes.push(quote("m2", "m3"))
+  rulings = [ruling_on(:coincidence, "m3", stock), ruling_on(:coincidence, "m4", stock)]
+  expect concerns(ruled(file, rulings))[5] == [copy_of("m1")]
+}
+
+test "a straddling run that counts gives pieces, though the run beside it is ignored" {
+  ending = "is weak and we would lose in court."
+  file = case_of(
+    [
+      with_tag(mail("m1", "lee", "ann", "{weak} {wait}", :legal_advice), :advice_request, wait),
+      mail("m2", "ann", "bob", "{ending} Do"),
+      mail("m3", "ann", "bob", "we would lose"),
+      mail("m4", "ann", "bob", "So we would lose."),
+    ],
+    [quoting("m2", "m3", "we would lose")],
+  )
+  expect concerns(ruled(file, [everywhere(ending)]))[3] == [copy_of("m1")]
+}

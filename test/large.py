@@ -101,6 +101,36 @@ def add_awkward_documents():
     send("cells", "ann", "bob", "0 " * 20, "business", "withhold", quoting="sheet", passage="0 " * 5)
 
 
+def settle_all():
+    """Returns rulings of every kind that leave nothing for review, and updates what's expected."""
+    rulings = []
+    bodies = {message["id"]: message["body"] for message in messages}
+
+    def rule(finding, outcomes, **fields):
+        rulings.append({"finding": finding, "by": "lee", "date": "2026-01-05", **fields})
+        expected.update(outcomes)
+
+    # The links from the standard letters quote these words, and cut through others that they share.
+    rule("coincidence", {}, passage="SECRET figure")
+    rule("copy", {"sheets": "withhold"}, document="sheets", source="sheet")
+    for n in range(THREADS):
+        rule("no_waiver", {f"advice{n}": "withhold", f"forward{n}": "redact", f"again{n}": "redact"},
+             document=f"again{n}")
+        rule("copy", {f"pasted{n}": "redact"}, document=f"pasted{n}", source=f"advice{n}")
+        rule("copy", {f"loose{n}": "produce" if n % 2 else "redact"}, document=f"loose{n}",
+             source=f"letter{n}")
+        rule("coincidence", {f"across{n}": "produce"}, document=f"across{n}",
+             passage="bind you at all. Tell me SECRET when")
+        rule("coincidence", {}, passage=bodies[f"sales{n}"][:100].rsplit(" ", 1)[0])
+        rule("advice_request", {}, document=f"advice{n}")
+        rule("legal_advice", {f"invoice{n}": "redact"}, document=f"invoice{n}",
+             passage=" ".join(bodies[f"invoice{n}"].split()[:10]))
+        rule("no_waiver", {}, document=f"invoice{n}")
+        rule("not_privileged", {f"{id}{n}": "produce" for id in ["warning", "cutting", "reply"]},
+             document=f"warning{n}")
+    return rulings
+
+
 def run(command):
     return subprocess.run([os.environ["PROGRAM"], command, "case.json"], check=True,
                           capture_output=True, text=True).stdout
@@ -114,7 +144,7 @@ def person(id, role):
     return {"id": id, "name": id, "roles": [{"role": role, "from": "2020-01-01"}]}
 
 
-def write_case(boilerplate):
+def write_case(boilerplate, rulings):
     with open("case.json", "w") as file:
         json.dump({
             "rules": {"roles": {"solicitor": "counsel", "manager": "client", "supplier": "outsider"},
@@ -123,12 +153,13 @@ def write_case(boilerplate):
                        person("bob", "manager"), person("sam", "supplier")],
             "messages": messages,
             "quotes": quotes,
+            "rulings": rulings,
         }, file)
 
 
-def screen_with(boilerplate):
+def screen_with(boilerplate, rulings=()):
     """Returns the proposals, and the processor time that they took."""
-    write_case(boilerplate)
+    write_case(boilerplate, rulings)
     before = resource.getrusage(resource.RUSAGE_CHILDREN)
     output = run("screen")
     after = resource.getrusage(resource.RUSAGE_CHILDREN)
@@ -159,3 +190,11 @@ signatures = [f"Lee Chen, {prose(rng.randrange(4, 40))}" for _ in range(5000)]
 same_output, more_seconds = screen_with(signatures + [FOOTER])
 assert same_output == output
 assert more_seconds < 3 * seconds + 1, f"{more_seconds:.1f} s, up from {seconds:.1f} s"
+
+# Thousands of rulings should finish the case, and cost little too.
+output, more_seconds = screen_with([FOOTER], settle_all())
+assert {each["id"]: each["action"] for each in map(json.loads, output.splitlines())} == expected
+assert more_seconds < 3 * seconds + 1, f"{more_seconds:.1f} s, up from {seconds:.1f} s"
+assert not ids_with("review")
+assert [row["document"] for row in csv.DictReader(io.StringIO(run("log")))] == ids_with("withhold", "redact")
+assert [json.loads(line)["id"] for line in run("produce").splitlines()] == ids_with("produce", "redact")

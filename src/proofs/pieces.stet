@@ -22,7 +22,7 @@ spec fn Search.is_settled_in(self, setting: Setting) -> Bool {
   @is_settled(setting.context, setting.quoted, Span { start: 0, end: setting.context.size })
 }
 
-spec fn Search.are_settled(self, settled: Map<Setting, Set<Span>>) -> Bool {
+spec fn Search.are_settled(self, settled: Map<Setting, Leftovers>) -> Bool {
   every setting, _ in settled { @is_settled_in(setting) }
 }
 
