@@ -9,7 +9,7 @@ import ./covering { cover }
 import ./model { Outcome, log_rows, outcomes, split_words }
 import ./privilege_log { entries, to_csv }
 import ./production { Cleared, cleared_documents }
-import ./proposals { Action, PossibleCopy }
+import ./proposals { Action, Concern, Disclosure, PossibleCopy }
 import ./samples { case_of, day, mail, on, quote, quoting, ruling, with_tag }
 import ./screening { screen }
 import ./verdicts { Doubt }
@@ -328,10 +328,14 @@ fn words_of(edit rng: Rng, draft: Attachment) -> Text? {
   passage_of(edit rng, Attachment { ..draft, name, text: split_words(draft.text).join(" ") })
 }
 
+fn by_kim(finding: Finding, document: Str) -> Ruling {
+  Ruling { ..ruling(finding, document), by: "kim" }
+}
+
 fn random_ruling(edit rng: Rng, file: CaseFile, finding: Finding) -> Ruling {
   draft = pick(edit rng, drafts_of(file))
   date = day(pick(edit rng, ["2026-01-05", "2026-01-06"]))
-  whole = Ruling { ..ruling(finding, draft.id), by: "kim", date }
+  whole = Ruling { ..by_kim(finding, draft.id), date }
   if finding == :copy {
     concerns = screen(file).proposals().filter(each => each.id == draft.id)[0].concerns
     named =
@@ -470,5 +474,68 @@ test "advice never goes out, wherever it's put, with a link or without" (seed: u
     + [to_csv(entries(screening))]
   for text in handed_over {
     expect not ["secret", "never", "shown"].any(word => text.lower_ascii().contains(word))
+  }
+}
+
+test "no ruling on other mail lets advice out, or hides a disclosure of it" (seed: u64) {
+  var file = copy ruled_cases(seed, Finding.all)[0], rng = random.new(seed +% 2)
+  secret = "secret advice, never to be shown"
+  for edit message in file.messages {
+    if rng.below(2) == 0 { message.body += "\n> {secret}" }
+    if rng.below(3) == 0 { file.quotes.push(quote("advice", message.id)) }
+  }
+
+  file.messages.push(on("2025-01-01", mail("advice", "lee", "ann", secret, :legal_advice)))
+  for cleared in cleared_documents(screen(file)) { expect not cleared.body.contains("secret") }
+
+  file.messages += [mail("excused", "ann", "sam", secret), mail("leak", "ann", "sam", secret)]
+  file.rulings.push(by_kim(:no_waiver, "excused"))
+  for screened in screen(file).documents.filter(each => each.document.body.contains("secret")) {
+    expect screened.proposal.concerns.any(concern => concern is :possible_waiver(_))
+    expect not screened.proposal.concerns.any(concern => {
+      concern is :possible_waiver(Disclosure { disclosed_in: "excused", .. })
+    })
+  }
+}
+
+test "a ruling that finds nothing to settle changes nothing" (seed: u64) {
+  for given in ruled_cases(seed, Finding.all) {
+    var file = copy given
+    file.messages.push(mail("idle", "sam", "sam", "Nothing else has this wording"))
+    expected = screen(file).proposals()
+    file.rulings += [
+      by_kim(:not_privileged, "idle"),
+      by_kim(:no_waiver, "idle"),
+      Ruling { ..by_kim(:copy, "idle"), source: file.messages[0].id },
+      Ruling { ..by_kim(:coincidence, "idle"), document: none, passage: "has this wording" },
+    ]
+    expect screen(file).proposals() == expected
+  }
+}
+
+// Returns the rulings that README.md gives for a concern, in favor of keeping the text back.
+fn answers(concern: Concern, document: Str) -> List<Ruling> {
+  match concern {
+    :doubtful(_) | :unreadable => [by_kim(:legal_advice, document)]
+    :possible_waiver(waiver) => [by_kim(:no_waiver, waiver.disclosed_in)]
+    :possible_copy(found) => [
+      by_kim(:legal_advice, found.source),
+      Ruling { ..by_kim(:copy, document), source: found.source },
+    ]
+  }
+}
+
+test "to answer each concern in turn finishes any case" (seed: u64) {
+  for given in ruled_cases(seed, [:coincidence]) {
+    var file = copy given
+    loop {
+      more = screen(file).proposals().flat_map(proposal => {
+        proposal.concerns.flat_map(concern => answers(concern, proposal.id))
+      })
+
+      if more.is_empty() { break }
+      expect more.any(answer => not file.rulings.has(answer))
+      file.rulings += more
+    }
   }
 }
