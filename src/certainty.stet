@@ -23,8 +23,9 @@ type Confirmed = Map<Size, List<Int>>
 
 spec fn are_ruled(confirmed: Confirmed, evidence: Evidence) -> Bool {
   every index, words in confirmed {
-    index < evidence.passages.size
-      and every word in words { evidence.may_confirm(word, evidence.passages[index]) }
+    index < evidence.passages.size and every word in words {
+      0 <= word < evidence.corpus.keys.size and evidence.may_confirm(word, evidence.passages[index])
+    }
   }
 }
 
@@ -73,7 +74,12 @@ fn follow_links(evidence: Evidence, copies: CopyGraph, confirmed: Confirmed) -> 
       proof no_edge_leaves(passage, evidence, copies, certain.is_reached)
       prove passage.words.is_all_marked(linked)
       certain.spread_from(copies.graph, passage.words, index)
-      if confirmed.get(index) is some(words) { certain.spread(copies.graph, words, index) }
+      if confirmed.get(index) is some(words) {
+        prove is_labelled_protected(certain, evidence)
+        proof no_edge_leaves(passage, evidence, copies, certain.is_reached)
+        prove every word in words { is_marked(linked, word) }
+        certain.spread(copies.graph, words, index)
+      }
     }
   }
 

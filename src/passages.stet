@@ -120,7 +120,7 @@ fn passages_of(corpus: Corpus, wording: [Wording], index: Size, rules: Rules) ->
   tagged = tagged_places(corpus, document)
   run_on = find_run_on(document, wording, rules.copy_words)
   verdicts = judge_words(corpus, wording, document, tagged, run_on, rules)
-  var pieces = tagged.map(place => place.words) + find_ruled_pieces(corpus, document).join([])
+  var pieces = named_pieces(corpus, document, tagged)
   title_size = document.title_words.size()
 
   // What runs on may be a signature after all, so the words beside it are sought without it too.
@@ -137,12 +137,34 @@ fn passages_of(corpus: Corpus, wording: [Wording], index: Size, rules: Rules) ->
 
   in_title = cut_up(index, document.title_words.start, verdicts[..title_size], pieces)
   in_body = cut_up(index, document.body_words.start, verdicts[title_size..], pieces)
+  prove every passage in in_title { passage.is_sound(corpus) }
+  prove every passage in in_body { passage.is_sound(corpus) }
 
   // Rulings on the words beside it may leave what runs on alone, to be sought in every email.
   in_title + in_body.filter(passage => {
     local = document.local(passage.words)
     apart[local.start..local.end].any(verdict => verdict != :open)
   })
+}
+
+// Returns the places that tags name, and those that rulings protect.
+fn named_pieces(corpus: Corpus, document: Document, tagged: [TaggedPlace]) -> List<Span> {
+  claim every place in tagged { result.has(place.words) }
+  claim every place: Span {
+    if is_ruled_piece(corpus, document, place) { result.has(place) }
+  }
+
+  var pieces = tagged.map(place => place.words)
+  ruled = find_ruled_pieces(corpus, document)
+  for at, places in ruled {
+    invariant every done in ruled[..at] {
+      every place in done { pieces.has(place) }
+    }
+
+    pieces += places
+  }
+
+  pieces
 }
 
 // Returns the sides to seek in a body, whose first word is `first`. `apart` has the verdicts that

@@ -19,7 +19,9 @@ import ./excerpts { Excerpt, find_excerpts }
 import ./lineage { Lineage, Stretch }
 import ./phrases { Match, PhraseBook, is_short_piece, is_telltale, telltale_phrases }
 import ./straddles { Straddles }
-import ./words { Span, WordKey, are_runs_of, is_in_any, merged, no_word, overlapping, runs_of }
+import ./words {
+  Span, WordKey, are_runs_of, is_in_any, is_marked, merged, no_word, overlapping, runs_of,
+}
 
 const most_scrap_words = 3
 
@@ -37,6 +39,7 @@ pub type Search {
   scraps: OriginsByWords = Map(),                 // those that were met in earlier passes
 }
   claim every origins in @origins_by_phrase { origins.is_sorted() }
+  claim @has_coincidences == @is_chance.has(true)
 
 type OriginsByWords = Map<List<WordKey>, Set<Size>>
 
@@ -65,26 +68,53 @@ pub spec fn Search.finds(self, origin: Size, text: [WordKey], place: Span) -> Bo
 pub spec fn Search.finds_word(self, origin: Size, word: Int) -> Bool {
   any document in @corpus.documents {
     any place: Span {
-      place.has(word) and document.holds(place) and @finds(origin, @corpus.keys, place)
+      place.has(word)
+        and document.holds(place)
+        and @finds(origin, @corpus.keys, place)
+        and not place.is_all_marked(@is_chance)
     }
   }
 }
 
-// Whether each of the words is in a phrase of the origin's that lies inside `bounds`.
-pub spec fn Search.covers(self, origin: Size, text: [WordKey], words: Span, bounds: Span) -> Bool {
-  every word in words.start..words.end { @covers_word(origin, text, word, bounds) }
+// Whether each of the words is in a phrase of the origin's that lies inside `bounds`, and isn't
+// ruled a coincidence.
+pub spec fn Search.covers(
+  self,
+  origin: Size,
+  text: [WordKey],
+  is_chance: [Bool],
+  words: Span,
+  bounds: Span,
+) -> Bool {
+  every word in words.start..words.end { @covers_word(origin, text, is_chance, word, bounds) }
 }
 
 pub spec fn Search.covers_word(
   self,
   origin: Size,
   text: [WordKey],
+  is_chance: [Bool],
   word: Int,
   bounds: Span,
 ) -> Bool {
   any place: Span {
-    place.has(word) and place.is_inside(bounds) and @finds(origin, text, place)
+    place.has(word)
+      and place.is_inside(bounds)
+      and @finds(origin, text, place)
+      and not place.is_all_marked(is_chance)
   }
+}
+
+// Whether the words are one of the origin's phrases. Several will do if none can be set aside.
+pub spec fn Search.finds_whole(
+  self,
+  origin: Size,
+  text: [WordKey],
+  is_chance: [Bool],
+  words: Span,
+) -> Bool {
+  @finds(origin, text, words)
+    or (not @has_coincidences and @covers(origin, text, is_chance, words, words))
 }
 
 pub spec fn Search.finds_all_quoted(self, excerpt: Excerpt) -> Bool {
@@ -96,7 +126,7 @@ pub spec fn Search.finds_alone(self, words: Span) -> Bool {
   if is_short_piece(words, @rules) {
     every origin: Size {
       if every word in words.start..words.end { @finds_word(origin, word) } {
-        @covers(origin, @corpus.keys, words, words)
+        @finds_whole(origin, @corpus.keys, @is_chance, words)
       }
     }
   }
@@ -112,6 +142,7 @@ pub fn Search.of(
 ) -> Search {
   from evidence, straddles
   claim identical(result.corpus, evidence.corpus) and identical(result.rules, evidence.rules)
+  claim result.is_chance == evidence.is_chance
   claim every stretch in sought {
     result.seeks_runs_of(stretch, evidence.corpus.keys, evidence.rules)
   }
@@ -136,7 +167,14 @@ pub fn Search.of(
     search.seek(each.origin, evidence.corpus.keys_in(each.words))
   }
 
-  for stretch in sought { search.seek_runs(stretch) }
+  for at, stretch in sought {
+    invariant every done in sought[..at] {
+      search.seeks_runs_of(done, evidence.corpus.keys, evidence.rules)
+    }
+
+    search.seek_runs(stretch)
+  }
+
   for number in 0..straddles.shares.size { search.follow_share(number) }
 
   // A piece has copies of its own, and links may quote pieces of those. This ends, because a piece
@@ -447,7 +485,9 @@ fn Search.pieces_in(
   brought: Set<Span>,
   among: [Size]?,
 ) -> List<Piece> {
-  claim among is not none or has_whole(result, quoted) or @is_settled(@corpus.keys, quoted, context)
+  claim among is not none
+    or has_whole(result, quoted)
+    or @is_settled(@corpus.keys, @is_chance, quoted, context)
 
   all = @book.matches(@corpus.keys, context)
   matches = all.filter(each => @counts(each.place, brought))
@@ -455,10 +495,15 @@ fn Search.pieces_in(
   var pieces = List<Piece>()
   found = @found_in(quoted, matches, unfound)
   ignored = @found_in(quoted, all.filter(each => not @counts(each.place, brought)), unfound)
+  prove @has_coincidences or every origin: Size { places_of(ignored, origin).is_empty() } by {
+    prove @has_coincidences or every each in all { not is_marked(@is_chance, each.place.start) }
+    prove @has_coincidences or every each in all { not each.place.is_all_marked(@is_chance) }
+  }
+
   for origin, places in unfound {
     invariant has_whole(pieces, quoted) or every done: Size {
       if unfound.has(done) and not _rest.has(done) {
-        @has_no_whole(quoted, places_of(unfound, done), places_of(found, done))
+        @has_no_whole(done, quoted, places_of(unfound, done), places_of(found, done))
       }
     }
 
@@ -492,6 +537,7 @@ fn Search.unfound_in(
 ) -> PlacesByOrigin {
   claim are_inside(result, quoted)
   claim among is not none or @has_cut_phrases(result, quoted, matches)
+  claim among is not none or @has_joined_phrases(result, quoted, matches)
 
   var unfound: PlacesByOrigin = Map()
   for stretch in followed {
@@ -502,6 +548,15 @@ fn Search.unfound_in(
   for at, each in matches {
     invariant are_inside(unfound, quoted)
       and (among is not none or @has_cut_phrases(unfound, quoted, matches[..at]))
+    invariant among is not none or every done in 0..at {
+      every origin: Size {
+        if is_joined[done]
+            and @is_origin_of(origin, matches[done])
+            and matches[done].place.meets(quoted) {
+          not places_of(unfound, origin).is_empty()
+        }
+      }
+    }
 
     if each.place.end <= quoted.start or quoted.end <= each.place.start { continue }
     place = each.place.within(quoted)
@@ -516,13 +571,20 @@ fn Search.unfound_in(
 // Returns, for each match, whether it's short and meets another that is, inside the quoted words.
 // That only matters if there are coincidences.
 fn Search.find_joined(self, quoted: Span, matches: [Match]) -> List<Bool> {
+  claim result.size == matches.size
+  claim every at, each in matches {
+    if @is_part_of_piece(each, quoted, matches) { result[at] }
+  }
+
   if not @has_coincidences { return List.filled(matches.size, false) }
 
   short = matches.map(each => each.place).filter(place => {
     quoted.start <= place.start and place.end <= quoted.end and place.size() < @rules.copy_words
   })
 
-  joined = Set.of(short).difference(Set.of(merged(short)))
+  runs = merged(short)
+  proof one_run_if_filled(quoted, short, [], runs)
+  joined = Set.of(short).difference(Set.of(runs))
   matches.map(each => joined.has(each.place))
 }
 
@@ -598,8 +660,9 @@ fn Search.add_pieces(
   quoted: ProofOnly<Span>,
   edit pieces: List<Piece>,
 ) {
+  proved require @has_coincidences or ignored.is_empty()
   claim has_whole(pieces, quoted)
-    or (not has_whole(old pieces, quoted) and @has_no_whole(quoted, unfound, found))
+    or (not has_whole(old pieces, quoted) and @has_no_whole(origin, quoted, unfound, found))
 
   stretches = merged(unfound + found)
 
@@ -610,11 +673,13 @@ fn Search.add_pieces(
   }
 
   whole = merged(found + vouched)
-  proof one_run_if_filled(quoted, unfound, found, whole, stretches)
+  proof one_run_if_filled(quoted, unfound, found, stretches)
   for at, words in stretches {
     invariant has_whole(pieces, quoted)
       or (not has_whole(old pieces, quoted)
-        and if stretches[..at].has(quoted) and is_short_piece(quoted, @rules) { whole.has(quoted) })
+        and if stretches[..at].has(quoted) and is_short_piece(quoted, @rules) {
+          whole.has(quoted) and (not @has_coincidences or @finds(origin, @corpus.keys, quoted))
+        })
 
     met = overlapping(whole, words)
     if whole[met.start..met.end] == [words] and not @needs_own_phrase(origin, words) { continue }
@@ -636,6 +701,11 @@ fn is_inside_one(place: Span, runs: [Span]) -> Bool {
 // Shorter phrases that make up a short piece find all of it, unless a ruling sets one of them
 // aside.
 fn Search.needs_own_phrase(self, origin: Size, words: Span) -> Bool {
+  claim result
+    or not @has_coincidences
+    or words.size() >= @rules.copy_words
+    or @finds(origin, @corpus.keys, words)
+
   if not @has_coincidences or words.size() >= @rules.copy_words { return false }
 
   number = @book.numbers.get(@corpus.keys_in(words)) else return true

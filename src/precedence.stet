@@ -3,7 +3,7 @@ import ./case_file { Finding, Ruling }
 import ./corpus { Corpus, Document }
 import ./tagging { names, names_word }
 import ./verdicts { Verdict }
-import ./words { Span }
+import ./words { Span, is_in_any }
 
 // The other findings judge no words.
 pub table verdict_of(finding: Finding) -> Verdict? {
@@ -74,26 +74,46 @@ pub fn find_prevailing(corpus: Corpus, document: Document) -> List<Size?> {
 
   var winners = List<Size?>.filled(document.words().size(), none)
   for index, ruling in document.rulings {
+    invariant every at, winner in winners {
+      prevails_among(index, winner, corpus, document, document.title_words.start + at)
+    }
+
     if verdict_of(ruling.finding) is none { continue }
     places: List<Span> = match ruling.passage {
       some(text) => corpus.find_passage(document, text)
       none => [document.words()]
     }
 
-    for place in places {
-      local = document.local(place)
-      for at in local.start..local.end {
-        if winners[at] is some(held) and outranks(document.rulings[held], ruling) { continue }
-        winners[at] = index
-      }
-    }
+    contest(edit winners, document, places, index)
   }
 
   winners
 }
 
-fn outranks(ruling: Ruling, other: Ruling) -> Bool {
-  (ruling.passage is not none, ruling.date) > (other.passage is not none, other.date)
+// Gives the places to the ruling at `index`, apart from the words of one that outranks it.
+fn contest(edit winners: [Size?], document: Document, places: [Span], index: Size) {
+  proved require index < document.rulings.size
+  proved require every winner in winners { (winner else index) <= index }
+  claim every at, before in old winners {
+    is_named = is_in_any(document.title_words.start + at, places)
+    is_held = before is some(held) and outranks(document.rulings, held, index)
+    winners[at] == if is_named and not is_held { index } else { before }
+  }
+
+  for place in places {
+    local = document.local(place)
+    for at in local.start..local.end {
+      invariant every winner in winners { (winner else index) <= index }
+
+      if winners[at] is some(held) and outranks(document.rulings, held, index) { continue }
+      winners[at] = index
+    }
+  }
+}
+
+fn outranks(rulings: [Ruling], at: Size, other: Size) -> Bool {
+  (rulings[at].passage is not none, rulings[at].date)
+    > (rulings[other].passage is not none, rulings[other].date)
 }
 
 // Whether a ruling that protects words names this place, and some word of it is still protected.
@@ -118,12 +138,19 @@ pub fn find_ruled_pieces(corpus: Corpus, document: Document) -> List<List<Span>>
 
   if document.rulings.is_empty() { return [] }
 
-  is_released = find_prevailing(corpus, document).map(winner => {
-    winner is some(at) and document.rulings[at].finding == :not_privileged
-  })
-
+  is_released = find_released(corpus, document)
   var pieces = List<List<Span>>()
-  for ruling in document.rulings {
+  for at, ruling in document.rulings {
+    invariant every done in document.rulings[..at] {
+      every place: Span {
+        if done.finding is :legal_advice | :advice_request
+            and names(corpus, document, done.passage, place)
+            and any word in place.start..place.end { not is_ruled(:open, corpus, document, word) } {
+          any places in pieces { places.has(place) }
+        }
+      }
+    }
+
     if ruling.finding is not :legal_advice | :advice_request { continue }
     passage = ruling.passage else continue
     pieces.push(corpus.find_passage(document, passage).filter(place => {
@@ -133,4 +160,15 @@ pub fn find_ruled_pieces(corpus: Corpus, document: Document) -> List<List<Span>>
   }
 
   pieces
+}
+
+fn find_released(corpus: Corpus, document: Document) -> List<Bool> {
+  claim result.size == document.body_words.end - document.title_words.start
+  claim every at, is_released in result {
+    not is_released or is_ruled(:open, corpus, document, document.title_words.start + at)
+  }
+
+  find_prevailing(corpus, document).map(winner => {
+    winner is some(at) and document.rulings[at].finding == :not_privileged
+  })
 }

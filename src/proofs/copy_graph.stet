@@ -88,6 +88,7 @@ proof fn all_is_found(
   evidence: Evidence,
 ) {
   require identical(search.corpus, evidence.corpus), identical(search.rules, evidence.rules)
+  require search.is_chance == evidence.is_chance
   require every stretch in sought {
     search.seeks_runs_of(stretch, evidence.corpus.keys, evidence.rules)
   }
@@ -105,20 +106,23 @@ proof fn all_is_found(
   claim has_found(marks, origin, sought, evidence)
 
   keys = evidence.corpus.keys
+  is_chance = evidence.is_chance
   found = range_list(0, keys.size).map(word => search.finds_word(origin, word))
   prove are_among(found, marks)
 
   prove every words: Span {
-    if words.end <= keys.size and search.covers(origin, keys, words, words) {
+    if words.end <= keys.size and search.finds_whole(origin, keys, is_chance, words) {
       evidence.corpus.are_repeats_marked(words, found, evidence.is_chance)
     }
   } by {
     prove every place: Span {
       if evidence.corpus.reads(place, keys[words.start..words.end]) {
-        search.covers(origin, keys, place, place)
+        search.finds_whole(origin, keys, is_chance, place)
       }
     } by {
-      covers_alike(search, origin, keys, words, words, keys, place, place)
+      if not search.has_coincidences {
+        covers_alike(search, origin, keys, is_chance, words, words, keys, is_chance, place, place)
+      }
     }
   }
 

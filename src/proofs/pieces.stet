@@ -10,16 +10,27 @@ spec fn Search.seeks_all_of(self, before: Search) -> Bool {
 }
 
 // Whether the words around a short stretch make no difference to finding all of it.
-spec fn Search.is_settled(self, text: [WordKey], words: Span, context: Span) -> Bool {
+spec fn Search.is_settled(
+  self,
+  text: [WordKey],
+  is_chance: [Bool],
+  words: Span,
+  context: Span,
+) -> Bool {
   if is_short_piece(words, @rules) {
     every origin: Size {
-      if @covers(origin, text, words, context) { @covers(origin, text, words, words) }
+      if @covers(origin, text, is_chance, words, context) {
+        @finds_whole(origin, text, is_chance, words)
+      }
     }
   }
 }
 
 spec fn Search.is_settled_in(self, setting: Setting) -> Bool {
-  @is_settled(setting.context, setting.quoted, Span { start: 0, end: setting.context.size })
+  @is_settled(setting.context, setting.is_chance, setting.quoted, Span {
+    start: 0,
+    end: setting.context.size,
+  })
 }
 
 spec fn Search.are_settled(self, settled: Map<Setting, Leftovers>) -> Bool {
@@ -41,32 +52,36 @@ spec fn Search.is_context(self, context: Span, source: Size, quoted: Span) -> Bo
 
 proof fn context_is_enough(search: Search, source: Size, quoted: Span, context: Span) {
   require search.is_context(context, source, quoted), search.corpus.documents[source].holds(quoted)
-  claim if search.is_settled(search.corpus.keys, quoted, context) { search.finds_alone(quoted) }
+  claim if search.is_settled(search.corpus.keys, search.is_chance, quoted, context) {
+    search.finds_alone(quoted)
+  }
 }
 
 proof fn setting_is_enough(search: Search, quoted: Span, context: Span, setting: Setting) {
   require quoted.is_inside(context), context.end <= search.corpus.keys.size
   require setting.context == search.corpus.keys[context.start..context.end]
+  require context.end <= search.is_chance.size,
+    setting.is_chance == search.is_chance[context.start..context.end]
   require setting.quoted.start == quoted.start - context.start,
     setting.quoted.end == quoted.end - context.start
-  claim search.is_settled_in(setting) == search.is_settled(search.corpus.keys, quoted, context)
+  claim search.is_settled_in(setting)
+    == search.is_settled(search.corpus.keys, search.is_chance, quoted, context)
 
   keys = search.corpus.keys
-  all = Span { start: 0, end: setting.context.size }
+  is_chance = search.is_chance
+  Setting { context: text, is_chance: is_named, quoted: words, .. } = setting
+  all = Span { start: 0, end: text.size }
+  prove keys[quoted.start..quoted.end] == text[words.start..words.end]
   prove every origin: Size {
-    search.covers(origin, keys, quoted, context)
-        == search.covers(origin, setting.context, setting.quoted, all)
-      and search.covers(origin, keys, quoted, quoted)
-        == search.covers(origin, setting.context, setting.quoted, setting.quoted)
+    search.covers(origin, keys, is_chance, quoted, context)
+        == search.covers(origin, text, is_named, words, all)
+      and search.covers(origin, keys, is_chance, quoted, quoted)
+        == search.covers(origin, text, is_named, words, words)
   } by {
-    covers_alike(search, origin, keys, quoted, context, setting.context, setting.quoted, all)
-    covers_alike(search, origin, setting.context, setting.quoted, all, keys, quoted, context)
-    covers_alike(
-      search, origin, keys, quoted, quoted, setting.context, setting.quoted, setting.quoted,
-    )
-    covers_alike(
-      search, origin, setting.context, setting.quoted, setting.quoted, keys, quoted, quoted,
-    )
+    covers_alike(search, origin, keys, is_chance, quoted, context, text, is_named, words, all)
+    covers_alike(search, origin, text, is_named, words, all, keys, is_chance, quoted, context)
+    covers_alike(search, origin, keys, is_chance, quoted, quoted, text, is_named, words, words)
+    covers_alike(search, origin, text, is_named, words, words, keys, is_chance, quoted, quoted)
   }
 }
 
@@ -75,9 +90,11 @@ pub proof fn covers_alike(
   search: Search,
   origin: Size,
   text: [WordKey],
+  is_chance: [Bool],
   words: Span,
   bounds: Span,
   other: [WordKey],
+  is_other_chance: [Bool],
   other_words: Span,
   other_bounds: Span,
 ) {
@@ -85,24 +102,32 @@ pub proof fn covers_alike(
   require text[bounds.start..bounds.end] == other[other_bounds.start..other_bounds.end]
   require words.start - bounds.start == other_words.start - other_bounds.start,
     words.size() == other_words.size()
-  claim if search.covers(origin, text, words, bounds) {
-    search.covers(origin, other, other_words, other_bounds)
+  require every at in bounds.start..bounds.end {
+    is_marked(is_chance, at) == is_marked(is_other_chance, at + other_bounds.start - bounds.start)
+  }
+
+  claim if search.covers(origin, text, is_chance, words, bounds) {
+    search.covers(origin, other, is_other_chance, other_words, other_bounds)
   }
 
   shift = other_bounds.start - bounds.start
   prove every word in other_words.start..other_words.end {
-    if search.covers_word(origin, text, word - shift, bounds) {
-      search.covers_word(origin, other, word, other_bounds)
+    if search.covers_word(origin, text, is_chance, word - shift, bounds) {
+      search.covers_word(origin, other, is_other_chance, word, other_bounds)
     }
   } by {
     prove every place: Span {
-      if place.has(word - shift) and place.is_inside(bounds) and search.finds(origin, text, place) {
-        search.covers_word(origin, other, word, other_bounds)
+      if place.has(word - shift)
+          and place.is_inside(bounds)
+          and search.finds(origin, text, place)
+          and not place.is_all_marked(is_chance) {
+        search.covers_word(origin, other, is_other_chance, word, other_bounds)
       }
     } by {
       moved = Span { start: place.start + shift, end: place.end + shift }
       prove text[place.start..place.end] == other[moved.start..moved.end]
       prove search.finds(origin, other, moved)
+      prove not moved.is_all_marked(is_other_chance)
     }
   }
 }
@@ -158,6 +183,48 @@ spec fn Search.has_cut_phrases(
   }
 }
 
+// Whether the match is just a part of some short quoted words that matches fill, in a case that has
+// coincidences.
+spec fn Search.is_part_of_piece(self, each: Match, quoted: Span, matches: [Match]) -> Bool {
+  @has_coincidences
+    and is_short_piece(quoted, @rules)
+    and each.place.is_inside(quoted)
+    and each.place.meets(quoted)
+    and each.place != quoted
+    and every word in quoted.start..quoted.end {
+      any other in matches { other.place.has(word) and other.place.is_inside(quoted) }
+    }
+}
+
+spec fn Search.has_joined_phrases(
+  self,
+  unfound: PlacesByOrigin,
+  quoted: Span,
+  matches: [Match],
+) -> Bool {
+  every each in matches {
+    every origin: Size {
+      if @is_origin_of(origin, each) and @is_part_of_piece(each, quoted, matches) {
+        unfound.has(origin)
+      }
+    }
+  }
+}
+
+// Whether these are matches in the context, and leave out none that isn't ruled a coincidence.
+spec fn Search.are_counted(self, matches: [Match], context: Span) -> Bool {
+  (every each in matches {
+    each.place.is_inside(context) and @book.number_at(@corpus.keys, each.place) == each.number
+  })
+    and every place: Span {
+      if place.is_inside(context)
+          and @book.number_at(@corpus.keys, place) is not none
+          and not place.is_all_marked(@is_chance) {
+        any each in matches { each.place == place }
+      }
+    }
+}
+
 spec fn Search.has_whole_phrases(
   self,
   found: PlacesByOrigin,
@@ -196,20 +263,24 @@ spec fn fill(quoted: Span, unfound: [Span], found: [Span]) -> Bool {
     }
 }
 
-spec fn Search.has_no_whole(self, quoted: Span, unfound: [Span], found: [Span]) -> Bool {
-  if is_short_piece(quoted, @rules) and fill(quoted, unfound, found) {
-    every word in quoted.start..quoted.end { is_in_any(word, found) }
-  }
-}
-
-proof fn one_run_if_filled(
+spec fn Search.has_no_whole(
+  self,
+  origin: Size,
   quoted: Span,
   unfound: [Span],
   found: [Span],
-  whole: [Span],
-  runs: [Span],
-) {
-  require are_runs_of(whole, found), are_runs_of(runs, unfound + whole)
+) -> Bool {
+  if is_short_piece(quoted, @rules) and fill(quoted, unfound, found) {
+    if @has_coincidences {
+      @finds(origin, @corpus.keys, quoted)
+    } else {
+      every word in quoted.start..quoted.end { is_in_any(word, found) }
+    }
+  }
+}
+
+proof fn one_run_if_filled(quoted: Span, unfound: [Span], found: [Span], runs: [Span]) {
+  require are_runs_of(runs, unfound + found)
   claim if quoted.start < quoted.end and fill(quoted, unfound, found) { runs.has(quoted) }
 
   if quoted.start < quoted.end and fill(quoted, unfound, found) {
@@ -227,22 +298,23 @@ proof fn nothing_is_missed(
   unfound: PlacesByOrigin,
   found: PlacesByOrigin,
 ) {
-  require search.book.are_matches(matches, search.corpus.keys, context)
+  require search.are_counted(matches, context), search.has_joined_phrases(unfound, quoted, matches)
   require are_inside(unfound, quoted), search.has_cut_phrases(unfound, quoted, matches)
   require search.has_whole_phrases(found, quoted, matches, unfound),
     search.has_only_whole_phrases(found, quoted, matches)
   require every origin: Size {
     if unfound.has(origin) {
-      search.has_no_whole(quoted, places_of(unfound, origin), places_of(found, origin))
+      search.has_no_whole(origin, quoted, places_of(unfound, origin), places_of(found, origin))
     }
   }
 
-  claim search.is_settled(search.corpus.keys, quoted, context)
+  claim search.is_settled(search.corpus.keys, search.is_chance, quoted, context)
 
   keys = search.corpus.keys
   prove every origin: Size {
-    if is_short_piece(quoted, search.rules) and search.covers(origin, keys, quoted, context) {
-      search.covers(origin, keys, quoted, quoted)
+    if is_short_piece(quoted, search.rules)
+        and search.covers(origin, keys, search.is_chance, quoted, context) {
+      search.finds_whole(origin, keys, search.is_chance, quoted)
     }
   } by {
     prove every word in quoted.start..quoted.end {
