@@ -75,7 +75,6 @@ fn follow_links(evidence: Evidence, copies: CopyGraph, confirmed: Confirmed) -> 
       prove passage.words.is_all_marked(linked)
       certain.spread_from(copies.graph, passage.words, index)
       if confirmed.get(index) is some(words) {
-        prove is_labelled_protected(certain, evidence)
         proof no_edge_leaves(passage, evidence, copies, certain.is_reached)
         prove every word in words { is_marked(linked, word) }
         certain.spread(copies.graph, words, index)

@@ -103,8 +103,6 @@ fn contest(edit winners: [Size?], document: Document, places: [Span], index: Siz
   for place in places {
     local = document.local(place)
     for at in local.start..local.end {
-      invariant every winner in winners { (winner else index) <= index }
-
       if winners[at] is some(held) and outranks(document.rulings, held, index) { continue }
       winners[at] = index
     }

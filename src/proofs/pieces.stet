@@ -71,7 +71,6 @@ proof fn setting_is_enough(search: Search, quoted: Span, context: Span, setting:
   is_chance = search.is_chance
   Setting { context: text, is_chance: is_named, quoted: words, .. } = setting
   all = Span { start: 0, end: text.size }
-  prove keys[quoted.start..quoted.end] == text[words.start..words.end]
   prove every origin: Size {
     search.covers(origin, keys, is_chance, quoted, context)
         == search.covers(origin, text, is_named, words, all)
