@@ -664,15 +664,18 @@ fn Search.add_pieces(
   claim has_whole(pieces, quoted)
     or (not has_whole(old pieces, quoted) and @has_no_whole(origin, quoted, unfound, found))
 
+  var whole = merged(found)
   stretches = merged(unfound + found)
 
   // In words that are a copy anyway, these show what's sought already, but have to be carried.
-  vouched = ignored.filter(place => is_inside_one(place, stretches))
-  for words in merged(vouched) {
-    pieces.push(Piece { origin, words, is_to_be_sought: false, is_known_scrap: false })
+  if not ignored.is_empty() {
+    vouched = ignored.filter(place => is_inside_one(place, stretches))
+    whole = merged(found + vouched)
+    for words in merged(vouched) {
+      pieces.push(Piece { origin, words, is_to_be_sought: false, is_known_scrap: false })
+    }
   }
 
-  whole = merged(found + vouched)
   proof one_run_if_filled(quoted, unfound, found, stretches)
   for at, words in stretches {
     invariant has_whole(pieces, quoted)

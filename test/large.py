@@ -126,8 +126,11 @@ def settle_all():
         rule("legal_advice", {f"invoice{n}": "redact"}, document=f"invoice{n}",
              passage=" ".join(bodies[f"invoice{n}"].split()[:10]))
         rule("no_waiver", {}, document=f"invoice{n}")
-        rule("not_privileged", {f"{id}{n}": "produce" for id in ["warning", "cutting", "reply"]},
-             document=f"warning{n}")
+
+    # Only a few are released, since the time that it saves would hide what rulings cost.
+    for n in range(0, THREADS, 20):
+        released = {f"{id}{n}": "produce" for id in ["advice", "forward", "again", "pasted"]}
+        rule("not_privileged", released, document=f"advice{n}")
     return rulings
 
 
