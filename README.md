@@ -1,6 +1,6 @@
 # Legal privilege screening
 
-A library, with a small command, that proposes which of a client's emails may be withheld as confidential legal advice. It judges people by their roles on each message's date, follows advice into later messages, and flags advice that outsiders have had. For each message and attachment it proposes `produce`, `redact`, `withhold` or `review`, and it builds a log of the grounds.
+A library, with a small command, that proposes which of a client's emails may be withheld as confidential legal advice. It judges people by their roles on each message's date, follows advice into later messages, and flags advice that outsiders have had. For each message and attachment it proposes `produce`, `redact`, `withhold` or `review`, and it builds a log of the grounds. Lawyers' rulings go back into the case file, until nothing is left for review.
 
 ## The command
     stet build
@@ -33,18 +33,39 @@ examples/lease.json is a small one, and src/case_file.stet defines every field.
 | `messages` | `id`, `date`, `from`, `to`, `cc`, `bcc`, `subject`, `body`, `tags` and `attachments`, each with `id`, `name`, extracted `text` and `tags` |
 | a tag | A `purpose`: `legal_advice`, `advice_request`, `business`, `personal` or `unsure`. With a `passage`, it's about just those words |
 | `quotes` | `target` quotes `source`. `passage` is the part that's quoted, if it isn't the whole body, and `reworded` is how it reads in the target, if that's different |
+| `rulings` | Lawyers' decisions, each with a `finding`, `by`, a `date` and the fields that are listed [below](#rulings) |
 
 ## The proposals
-Text is protected if it's tagged as advice or a request for it, and passed to or from counsel with no outsider on the message. A linked, word-for-word quotation of it is protected too. A document with protected text is withheld if the rest of its body is only boilerplate, and otherwise redacted. `in_title` and `in_body` give the places, as UTF-8 byte offsets.
+Text is protected if it's tagged as advice or a request for it, and passed to or from counsel with no outsider on the message, or if a lawyer has ruled it so. A linked, word-for-word quotation of it is protected too. A document with protected text is withheld if the rest of its body is only boilerplate, and otherwise redacted. `in_title` and `in_body` give the places, as UTF-8 byte offsets.
 
 Any of these concerns sends a document for review instead:
 
-| Concern | Meaning |
-|-|-|
-| `doubtful` | Its own text may be protected. The reason is `untagged`, `reviewer_unsure`, `reviewers_disagree`, `no_counsel`, `counsel_only_copied` or `outsider_present` |
-| `possible_copy` | It has an unlinked or reworded copy of protected text, or any copy of doubtful text. For each word, it names a protected passage if there's one |
-| `possible_waiver` | It has a protected or doubtful passage, or a copy of one, that outsiders have had some of |
-| `unreadable` | It's an attachment with no text to search |
+| Concern | Meaning | The ruling that answers it |
+|-|-|-|
+| `doubtful` | Its own text may be protected. The reason is `untagged`, `reviewer_unsure`, `reviewers_disagree`, `no_counsel`, `counsel_only_copied` or `outsider_present` | `legal_advice`, `advice_request` or `not_privileged`, on this document |
+| `possible_copy` | It has an unlinked or reworded copy of protected text, or any copy of doubtful text. For each word, it names a protected passage if there's one | `copy` if it is one, or `coincidence` if it's an unlinked match by chance. If the text in `source` is in doubt, or isn't privileged, rule on that |
+| `possible_waiver` | It has a protected or doubtful passage, or a copy of one, that outsiders have had some of | `no_waiver` on `disclosed_in`, or if protection was lost, `not_privileged` on `source` |
+| `unreadable` | It's an attachment with no text to search | `not_privileged`, `legal_advice` or `advice_request`, on this document with no `passage` |
+
+## Rulings
+These finish examples/lease.json, where Ann repeated Lee's advice to Dan after he had left:
+```
+"rulings": [
+  {"finding": "copy", "by": "lee", "date": "2026-01-05", "document": "m5", "source": "m4"},
+  {"finding": "no_waiver", "by": "lee", "date": "2026-01-05", "document": "m5"}
+]
+```
+`by` is the id of someone who is counsel on the ruling's `date`. A `passage` means the same places as a tag's. A ruling that finds nothing to settle changes nothing, and one with a mistake in it is refused by its number, counting from 1.
+
+| Finding | Fields | What it does |
+|-|-|-|
+| `legal_advice`, `advice_request` | `document`, perhaps `passage` | Protects the words with that ground, whatever the tags say and whoever was on the message. They're sought and followed as if tagged. An outsider's having them is still a possible waiver |
+| `not_privileged` | `document`, perhaps `passage` | Takes the words out of that document's passages. They and their copies are released, except where they're a copy of another passage. Use it to record a waiver too |
+| `copy` | `document`, `source` | Protects the words that a `possible_copy` puts down to a protected passage of `source`, and all that word-for-word links lead to from them. Nothing more is sought |
+| `coincidence` | `passage`, perhaps `document` | Ignores an unlinked match if such rulings name all its words where it's found. With no `document`, it names them everywhere, which suits a stock phrase. The words stay in their passages, and links are still followed |
+| `no_waiver` | `document` | Stops it counting as a disclosure. Its other concerns, its attachments and other disclosures stay open, and the log still shows its outsiders |
+
+With no `passage`, the first three are about the document's protected and doubtful passages, and all that a tag on the whole of it would cover. Where they meet on a word, one with a `passage` wins, then the later date, and then the later in the list.
 
 ## Copies that nobody linked
 Every title and body is searched for `copy_words` words in a row from a protected or doubtful passage, or all of a shorter one. It's also searched for each *piece* of the passage, which is any of these:
@@ -52,7 +73,9 @@ Every title and body is searched for `copy_words` words in a row from a protecte
 - an unbroken stretch of it, or of a copy of it, that a link names in its source, however many links it has come along. The link may be word for word or reworded. Ordinary words that it also names are left out, and so is a scrap.
 - a stretch that a tag's `passage` names in any copy, just as if a link named those words, unless the tag is `business` or `personal`.
 
-A piece with fewer than `copy_words` words is sought whole, and part of it isn't a copy. A copy of a piece is a copy of its passage: that passage's document is the `source`, links from the copy are followed, and if an outsider had it, the whole passage and all its copies are flagged. An unlinked copy goes for review, and is never redacted on that alone.
+A `legal_advice` or `advice_request` ruling counts as a tag here. A match that's ruled a coincidence isn't a copy.
+
+A piece with fewer than `copy_words` words is sought whole, and part of it isn't a copy. A copy of a piece is a copy of its passage: that passage's document is the `source`, links from the copy are followed, and if an outsider had it, the whole passage and all its copies are flagged. An unlinked copy goes for review, and is never redacted until a `copy` ruling confirms it.
 
 Passages that meet are sought together too. Each unbroken stretch of a title or a body whose words are all in passages, or came from passages by word-for-word links alone, is sought as one passage would be. Each word that's found is an unlinked copy of just the passages that its original is in or came from. Rewordings aren't passages here.
 
@@ -65,6 +88,7 @@ A scrap isn't sought, unless the same words are a piece for another reason. It's
 
 The search has these limits:
 - **A short fragment that nobody tagged or linked isn't caught,** and a paraphrase needs a link.
+- **Words that a reworded link names across two passages aren't sought together.** Each passage gets its own piece, so if `shortest_copy_words` is 4, three words of each are too short to seek, and a repeat of all six goes out with no warning.
 - **A scrap that's repeated with no link isn't caught.**
 - **A stretch of passages ends at any other word,** such as an ordinary one or a rewording's, so a copy that has only a few words from each side of that isn't caught.
 - **One, two or three words beside listed boilerplate aren't caught by themselves,** where it runs on in their sentence, as "Regards" does in "As regards the lease". They are if they're all of the passage, or of that run of a rewording, apart from boilerplate, or are a piece for another reason.
@@ -74,14 +98,15 @@ The search has these limits:
 
 ## What's proved and what's tested
 These are proved of `screen` and what's made from its result, for every call that returns. src/promises.stet and src/evidence.stet state most of them.
-- **Documents and roles.** Every message and attachment is screened. Each has its message's date and everyone on it, with the standing that the file's roles give them that day.
-- **Tags and links.** No link is dropped, and the words of each tag and link are found wherever their documents have them. A word that's tagged as advice, or a request for it, is in a protected or doubtful passage. That leaves out what `advice_without_counsel` lets go. For a tag on a whole document, it leaves out the title, quotations, words that have tags of their own, and words that the boilerplate lists, even in a sentence.
-- **Copies.** Every word of a passage, and of each of these copies, lies inside a redaction, or its document is withheld or under review:
-  - an unlinked copy of the passage, or of a piece that's tagged in the passage's own document, unless the rules call it too short to seek
-  - a repeat of a piece that's sought whole, where a link of either kind, or a tag that isn't `business` or `personal`, names fewer than `copy_words` words, and nothing but the passage or such copies
+- **Documents and roles.** Every message and attachment is screened. Each has its message's date and everyone on it, with the standing that the file's roles give them that day. It has just the rulings that name it, and every ruling is by someone who was counsel on its date.
+- **Tags and links.** No link is dropped, and the words of each tag and link are found wherever their documents have them. A word that's tagged as advice, or a request for it, is in a protected or doubtful passage. That leaves out what `advice_without_counsel` lets go, and words on which `not_privileged` prevails. For a tag on a whole document, it leaves out the title, quotations, words that have tags of their own, and words that the boilerplate lists, even in a sentence.
+- **Rulings on words.** The one that prevails on a word is found by its `passage`, its date and its place in the list. If that's `not_privileged`, the word is in no protected or doubtful passage. Otherwise any passage that has the word is protected with that ground, and there is one if the ruling has a `passage`, or the word is the author's own in the body.
+- **Copies.** Every word of a passage, and of each of these copies, lies inside a redaction, or its document is withheld or under review. A match is only left out if `coincidence` rulings name all its words there.
+  - an unlinked copy of the passage, or of a piece that a tag or a protecting ruling names in the passage's own document, unless the rules call it too short to seek
+  - a repeat of a piece that's sought whole, where a link of either kind, a protecting ruling, or a tag that isn't `business` or `personal`, names fewer than `copy_words` words, and nothing but the passage or such copies, in matches that aren't ignored
   - all that a chain of links, word for word or reworded, leads to from any of those, going either way between two attachments with no text
-- **Disclosures.** If an outsider has had any word of a passage or of those copies, every document with any of them is under review with a `possible_waiver`. That names a document that had outsiders on it, and names just those people.
-- **Grounds.** A withheld or redacted document has a ground. Each redacted word, and each word of a withheld body that isn't boilerplate, has one of its grounds: it is, or came by word-for-word links from, a word of the document named. A tag on that word, or on that whole document, gives the ground, and the document passed to or from counsel with no outsider on it. Given what the tags say of a word, it's judged protected exactly when that holds and the reviewers agree.
+- **Disclosures.** If an outsider has had any word of a passage or of those copies, in a document that isn't ruled `no_waiver`, every document with any of them is under review with a `possible_waiver`. That names a document that had outsiders on it and has no such ruling, and names just those people.
+- **Grounds.** A withheld or redacted document has a ground. Each redacted word, and each word of a withheld body that isn't boilerplate, has one of its grounds: it is, or came by word-for-word links from, a word of the document named, or of one that a `copy` ruling says has a copy of that. The ruling that prevails on the passage's words gives the ground. If there's none, a tag on them or on that whole document does, and the document passed to or from counsel with no outsider on it. Given what the tags say of a word with no ruling, it's judged protected exactly when that holds and the reviewers agree.
 - **The production** has only documents to produce or redact, and nothing is left in it of a passage or those copies. With any other bytes in their places, the same redactions would give the same text.
 - **The log.** Each withheld or redacted document has exactly one entry, and no other has any. The CSV is made only from the file's ids, names and dates, people's standings, the treatment and the grounds. So it has no document's text, unless the team put that in an id or a name.
 
@@ -92,11 +117,15 @@ The proofs stop short of these, which are only tested:
 - a piece of a copy that only links lead to, a piece that a link or a tag names along with other words, a long piece that's spliced from two copies, and unlinked copies of a rewording
 - copies that straddle passages, or that repeat a stretch of linked copies
 - telling scraps from pieces, and following scraps along links
+- which words of a document a `copy` ruling protects, and which words besides the author's own a ruling on a whole document protects
+- a piece that's picked out of words where they're ruled a coincidence, and that a match that's ruled one is ignored
 - that nothing goes for review without need, since a program that reviewed everything would keep the rules above
 - which passage and which disclosure a concern names, and each concern but `possible_waiver`
 - that every cleared document is in the production, and every entry in the CSV
 - which files are refused, reading the JSON, the CSV's layout, and what the command prints
 
-The tests compare over 2,000 random cases with a separate plain model: each action, ground, concern and covered text, and for 500 of them the log and the production. The cases have attachments, punctuation, blank bodies, cc, overlapping roles and every one of the case's rules. Other tests check that planted advice, tagged or linked pieces of it and runs that straddle passages never come out, and that a planted scrap, or a short side of boilerplate, changes nothing. Each character is compared with its other spellings and its other case. test/large.py runs each command on 34,000 documents, and screens them with 5,000 signatures listed.
+The tests compare over 2,000 random cases with a separate plain model: each action, ground, concern and covered text, and for 500 of them the log and the production. The cases have attachments, punctuation, blank bodies, cc, overlapping roles and every one of the case's rules. Another 3,000 have rulings. Other tests check that planted advice, tagged or linked pieces of it and runs that straddle passages never come out, and that a planted scrap, or a short side of boilerplate, changes nothing. They check that no ruling on other mail lets advice out or hides a disclosure, and that to answer each concern finishes a case. Each character is compared with its other spellings and its other case. test/large.py runs each command on 34,000 documents, screens them with 5,000 signatures listed, and finishes the case with 16,000 rulings.
 
 The whole case is held in memory. One of 150,000 documents and 156 MB took about 14 seconds and 4.4 GB. Where thousands of links or tags cut through wording that thousands of passages share, such as a footer that isn't listed, the cost can grow with the product of the two. With 4,000 of each, it was about 8 seconds and up to 1 GB, and twice as many took four times as long. So it is where links quote a place at which such wording meets another passage. A chain of forwards that are each a passage of their own costs the square of its length: 4,000 took 1.4 seconds and 0.5 GB.
+
+Rulings add little: the large test's case, at 150,000 documents, took the same time with 72,000 of them as with none. But the same product applies where thousands of rulings' passages cut through shared wording, as tags' do, or where a `coincidence` names shared wording that meets another passage in thousands of linked letters. With 4,000 letters, those added 4 and 10 seconds.
