@@ -1,9 +1,9 @@
 # Notes
 
 ## Open questions
-- **Does a ruling on a whole document take in words that a reviewer tagged `business` or `personal` by `passage`?** It does, since it holds whatever the tags say. So `legal_advice` on the whole of a message withholds its tagged aside about lunch too, unless `not_privileged` names that.
-- **Should a run that straddles two passages still be sought once one of them is released?** It isn't. Released words are ordinary, so what the run has of the other passage is a short fragment that nobody tagged, and may go out.
-- **Should a ruling be able to dismiss a reworded link?** None can, since `coincidence` only answers unlinked matches. If the target isn't a rewording after all, the team has to take the link out.
+- **What should the log give for a subject that has protected text or body text in it?** To give every subject as it's written would break rules 2, 6, 7 and 11, so they win. Just those words become `[REDACTED]`, and the rest of the subject is given. That hides the whole name of a scan that's tagged as advice, since the tag protects its name.
+- **How much does a subject have to share with a body to be body text?** Four words in a row, as below. So "Break clause" is given, but so is "Do not sign" over "Do not sign until May", unless it's tagged. And a harmless subject of four words is covered if a reply's body quotes it in a heading, unless that reply is produced in full.
+- **Should a redacted document's subject be covered in the log where the production shows it?** It is, if it has body text, since rule 6 makes no exception. A reader who compares the two can tell that some body has those words.
 
 ## Rules that must always hold
 1. A person's role is judged as of the message date.
@@ -23,13 +23,17 @@
 
 In 3, 7, 8 and 11, as in 2, a match that's ruled a coincidence isn't a copy. In 8, a document that's ruled no waiver doesn't count.
 
+In 6, a subject or a file name has body text where it repeats four words in a row from the body of any document that's withheld, redacted or under review. It also does where it repeats all of its own document's body, or all of an unbroken stretch of protected text there, however short. No ruling of coincidence, and none of the case's rules, makes an exception.
+
 ## Other rules
 - Only a lawyer says that a disclosure ended protection. The library sends the advice and all its copies for review.
 - `legal_advice` and `advice_request` protect words, and `not_privileged` takes them out of their document's passages. With no `passage`, they're about the passages that its tags give it, and all that a tag on the whole of it would cover, with any boilerplate that runs on.
+- A ruling on a whole document takes in words that a reviewer tagged `business` or `personal` by `passage`. So `legal_advice` on the whole of a message withholds its tagged aside about lunch too, unless `not_privileged` names that.
 - Where those rulings meet on a word, one with a `passage` wins, then the later date, and then the later in the list. Other words are judged as if there were no rulings, except that boilerplate that runs on is never left as a passage by itself.
 - A ruling's `passage` makes pieces as a legal tag's does, except at a place where `not_privileged` has won every word. A `not_privileged` ruling makes none, and a tag on the words that it releases still makes pieces of other passages.
 - `copy` protects the words that a `possible_copy` would put down to a protected passage of its `source`, if there were no `copy` rulings, and all that word-for-word links lead to from them. They're put down to passages as linked quotations are.
 - `coincidence` rulings add up, so a match is ignored even if it takes two of them to name all its words. An ignored match gives no piece. Words that are a passage's own, or that a link brings from a copy, still do.
+- No ruling dismisses a reworded link, since `coincidence` only answers unlinked matches. If the target isn't a rewording after all, the team has to take the link out.
 - `no_waiver` is about one document, and not its attachments or its message. A waiver that's still open names the earliest disclosure that's left.
 - A tag on a whole message covers its body, and its subject only if the body says nothing. A revealing subject needs its own tag, and so does an attachment's name.
 - Of two roles on one day, an outsider's wins. Otherwise counsel comes before client, and client before confidant.
@@ -52,6 +56,7 @@ In 3, 7, 8 and 11, as in 2, a match that's ruled a coincidence isn't a copy. In 
 - Each link is judged by itself, so a later link can make a piece of a scrap.
 - Words that a reworded link names across two passages give each its own piece, and aren't sought together.
 - One word at the end of a straddling run is enough. So a heading of seven words that's part of some advice and leads into a quoted "Hi Lee" makes that heading before any "Hi" a copy of both.
+- A run that straddles two passages is no longer sought once one of them is released. Released words are ordinary, so what the run has of the other passage is a short fragment that nobody tagged, and may go out.
 - A link that takes in boilerplate that runs on makes one piece, and not one of each side.
 - Boilerplate at either end of a rewording is no part of a piece, unless it runs on.
 - A linked piece of `copy_words` words or more is caught by a run of the passage's words or of a stretch of them, or by a shorter piece in it. If it has none, as when it's spliced from two unlinked copies, it's sought whole.
@@ -64,7 +69,8 @@ In 3, 7, 8 and 11, as in 2, a match that's ruled a coincidence isn't a copy. In 
 - A document's own `doubtful` concerns come before its others. Words that are protected as a quotation raise none.
 - A `possible_waiver` names its passage's earliest disclosure, or the document itself if that's a disclosure.
 - A redaction also covers the punctuation that touches it.
-- The log has no subjects or file names, since they may repeat the body. It does name people who were blind-copied. Its rows, like all output, are in the case file's order.
+- The log's last column, `subject`, has a message's subject or an attachment's file name as it's written, and is empty if there's none. Protected text and body text in it are covered as a redaction would be, which changes no proposal and nothing in the production.
+- The log names people who were blind-copied. Its rows, like all output, are in the case file's order.
 - The log is UTF-8 with no byte-order mark. A cell that a spreadsheet could take for a formula, such as "-1a@x", gets a leading apostrophe.
 - A case file is refused whole for an unknown field, person, role or document, a repeated id, a role that ends before it starts, a passage that isn't there, a link from a message to an older document, or links that go in a circle. A link that's the wrong way round within one day can't be detected.
 - It's also refused for a ruling with an unknown finding, person or document, a field that's missing or that its finding doesn't take, a `passage` that its document lacks, or a `by` who isn't counsel that day. The message counts rulings from 1.
