@@ -49,6 +49,8 @@ pub fn with_tag(message: Message, purpose: Purpose, passage: Str) -> Message {
 
 pub fn on(date: Str, message: Message) -> Message { Message { ..message, date: day(date) } }
 
+pub fn titled(subject: Str, message: Message) -> Message { Message { ..message, subject } }
+
 pub fn quote(source: Str, target: Str) -> Quote { Quote { source, target } }
 
 pub fn quoting(source: Str, target: Str, passage: Str) -> Quote {

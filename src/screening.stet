@@ -9,11 +9,15 @@ import ./promises {
 }
 import ./proposals { Action, Basis, Proposal }
 import ./tracing { Trace }
+import ./words { WordKey }
 
 pub data Screened { document: Document, proposal: Proposal }
 
 // It has every document in the file's order, with each message followed by its attachments.
-pub type Screening { pub readonly documents: List<Screened> }
+pub type Screening {
+  pub readonly documents: List<Screened>,
+  pub readonly keys: List<WordKey>,  // the row of words that the documents' spans are in
+}
   claim every later in 0..@documents.size {
     every earlier in 0..later {
       @documents[earlier].document.header.id != @documents[later].document.header.id
@@ -81,7 +85,7 @@ pub fn screen(file: CaseFile) -> Screening {
     grounds_are_borne_out(each.proposal.grounds, each.document, evidence, documents)
   }
 
-  Screening { documents }
+  Screening { documents, keys: evidence.corpus.keys }
 }
 
 proof fn grounds_are_borne_out(

@@ -114,7 +114,7 @@ pub fn find_run_on(document: Document, wording: [Wording], copy_words: Int) -> L
   places
 }
 
-const most_chance_words = 3
+pub const most_chance_words = 3
 
 // Returns whether the words on one side of boilerplate that runs on are sought by themselves, as
 // well as in the whole passage or run. A few would match by chance, unless they're all that it

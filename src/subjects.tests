@@ -1,0 +1,115 @@
+import ./case_file { Attachment, CaseFile, Message, Purpose, Ruling, Tag }
+import ./samples { case_of, mail, quote, ruled, ruling, ruling_on, titled, with_tag }
+import ./screening { screen }
+
+const advice = "The break clause is weak and we would lose in court."
+
+fn letter(subject: Str, body: Str = advice) -> Message {
+  titled(subject, mail("m1", "lee", "ann", body, :legal_advice))
+}
+
+// Returns the subjects of the documents that are withheld or redacted.
+fn subjects(file: CaseFile) -> List<Text> {
+  screening = screen(file)
+  shared_runs = find_shared_runs(screening)
+  screening.documents
+    .filter(each => each.proposal.action is :withhold | :redact)
+    .map(each => subject_of(each, screening.keys, shared_runs))
+}
+
+test "a subject that shares up to three words in a row with the body is given as it's written" {
+  subject =
+    each("", " ?! ", "RE:  Café, “Unit 7”", "The break clause", "Break clause: lose in court")
+  expect subjects(case_of([letter(subject)])) == [subject]
+}
+
+test "four words in a row from the body are covered, however they're written" {
+  (subject, given) = each(
+    ("Re: we would lose in court", "Re: [REDACTED]"),
+    ("THE BREAK-CLAUSE IS... (Unit 7)", "[REDACTED] (Unit 7)"),
+    ("break clause is weak, so would lose in court!", "[REDACTED] so [REDACTED]"),
+  )
+  expect subjects(case_of([letter(subject)])) == [given]
+}
+
+test "a tag or a ruling on a subject covers the words that it protects" {
+  message = letter("Unit 7: pay up")
+  file = each(
+    case_of([with_tag(message, :legal_advice, "pay up")]),
+    ruled(case_of([message]), [ruling_on(:legal_advice, "m1", "pay up")]),
+  )
+  expect subjects(file) == ["Unit 7: [REDACTED]"]
+}
+
+test "a subject or a scan's name that's all there is to protect is covered" {
+  scan = Attachment { id: "a1", name: "Pay up.pdf", tags: [Tag { purpose: :legal_advice }] }
+  expect subjects(case_of([Message { ..letter("Admit nothing", ""), attachments: [scan] }]))
+    == ["[REDACTED]", "[REDACTED]"]
+}
+
+test "a linked or confirmed copy of advice in a subject is covered" {
+  messages = [letter("Unit 7", "Settle."), titled("Fw: settle", mail("m2", "ann", "bob", "See."))]
+  file = each(
+    case_of(messages, [quote("m1", "m2")]),
+    ruled(case_of(messages), [Ruling { ..ruling(:copy, "m2"), source: "m1" }]),
+  )
+  expect subjects(file) == ["Unit 7", "Fw: [REDACTED]"]
+}
+
+test "body text is covered even where the screening doesn't call it a copy" {
+  (subject, body) = each(
+    (advice, advice),
+    ("Pay up", "Pay up."),
+    ("Pay up", "Pay up.\nLee Chen, Chen and Partners"),
+  )
+  var file = case_of([letter("Re: {subject}", body)])
+  file.rules.boilerplate = ["Lee Chen, Chen and Partners"]
+  if each(true, false) {
+    file.rules.shortest_copy_words = 20
+  } else {
+    file.rulings = [ruling_on(:coincidence, "m1", subject)]
+  }
+
+  expect subjects(file) == ["Re: [REDACTED]"]
+}
+
+test "a redacted document's ordinary body text is covered too" {
+  body = each("Hold the budget today.", "Hold it.")
+  message = titled("{body} Unit 7, pay up", mail("m1", "lee", "ann", body))
+  expect subjects(case_of([with_tag(message, :legal_advice, "pay up")]))
+    == ["[REDACTED] Unit 7, [REDACTED]"]
+}
+
+test "another document's body text is covered, unless that's produced in full" {
+  (purpose, given) = each(
+    (Purpose.legal_advice, "Re: [REDACTED]"),
+    (Purpose.unsure, "Re: [REDACTED]"),
+    (Purpose.business, "Re: your notice was late"),
+  )
+  other = mail("m2", "lee", "ann", "I fear that your notice was late.", purpose)
+  expect subjects(case_of([letter("Re: your notice was late"), other]))[0] == given
+}
+
+test "a file name that repeats its message's body is covered" {
+  memo = Attachment {
+    id: "a1",
+    name: "we_would_lose_in_court v2.pdf",
+    text: "Pay up.",
+    tags: [Tag { purpose: :legal_advice }],
+  }
+
+  expect subjects(case_of([Message { ..letter("Unit 7"), attachments: [memo] }]))
+    == ["Unit 7", "[REDACTED] v2.pdf"]
+}
+
+test "another document's short body isn't sought if the case's rules call it too short" {
+  var file = case_of([letter("Invoice no 7"), mail("m2", "lee", "ann", "No.", :legal_advice)])
+  file.rules.shortest_copy_words = 2
+  expect subjects(file) == ["Invoice no 7", ""]
+}
+
+test "a run doesn't reach from a body into the title before it, or the one after" {
+  second = titled("Unit 7 pay the", mail("m2", "lee", "ann", "Call me at noon.", :legal_advice))
+  third = titled("in court unit 7 pay the call me", mail("m3", "lee", "ann", "Go.", :legal_advice))
+  expect subjects(case_of([letter(""), second, third])) == ["", second.subject, third.subject]
+}
