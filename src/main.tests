@@ -36,9 +36,9 @@ test "log prints the log, and says how many documents it leaves out" with scenar
   with_tool(() => {
     result = run_command("log case")
     expect csv.rows(result.stdout, ',').map(cells => cells.join(",")) == [
-      "document,attached to,date,from,to,cc,bcc,treatment,grounds",
-      "m1,,2025-03-01,Lee Chen (counsel),Ann Roy (client),,,withheld,Confidential legal advice",
-      "m2,,2025-03-01,Lee Chen (counsel),Ann Roy (client),,,redacted,Confidential legal advice",
+      "document,attached to,date,from,to,cc,bcc,treatment,grounds,subject",
+      "m1,,2025-03-01,Lee Chen (counsel),Ann Roy (client),,,withheld,Confidential legal advice,",
+      "m2,,2025-03-01,Lee Chen (counsel),Ann Roy (client),,,redacted,Confidential legal advice,",
     ]
     expect result.stderr == "privilege: documents left out until a lawyer reviews them: 1\n"
     expect result.exit_code == 0

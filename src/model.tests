@@ -58,11 +58,12 @@ pub fn outcomes(file: CaseFile) -> List<Outcome> {
   List.filled_by(model.documents.size, document => model.outcome(document, passages))
 }
 
-// Returns the rows of the log, below its heading. No title or body goes into them.
+// Returns the rows of the log, below its heading.
 pub fn log_rows(file: CaseFile) -> List<List<Text>> {
   model = Model.of(file)
   var rows = List<List<Text>>()
-  for document, outcome in outcomes(file) {
+  all = outcomes(file)
+  for document, outcome in all {
     if outcome.action is :produce | :review { continue }
     mail = model.documents[document].mail
     rows.push([
@@ -75,10 +76,28 @@ pub fn log_rows(file: CaseFile) -> List<List<Text>> {
       model.named(mail.bcc, mail),
       if outcome.action == :redact { "redacted" } else { "withheld" },
       outcome.grounds.map(basis => described(basis, outcome.id)).join("; "),
+      model.subject(document, all),
     ])
   }
 
   rows
+}
+
+// Covers the title's protected words, each four in a row that a body has which isn't produced in
+// full, and each repeat of the document's own body or of a stretch of its protected words.
+fn Model.subject(self, document: Int, all: [Outcome]) -> Text {
+  title = @positions().filter(at => @words[at].document == document and not @words[at].is_in_body)
+  passages = @with_confirmed(@passages.map(words => @passage(words)))
+  protected = Set.of(passages.flat_map(each => each.certain.keys()))
+  var texts = [@body(document)] + @runs_where(@body(document), at => protected.has(at))
+  for other, outcome in all {
+    body = @body(other)
+    if outcome.action == :produce { continue }
+    for end in 4..=body.size { texts.push(copy body[end - 4..end]) }
+  }
+
+  repeats = texts.flat_map(text => @places(@texts(text))).join([])
+  @covered(@documents[document].title, title, protected.keys() + repeats)
 }
 
 fn Model.named(self, ids: [Text], mail: Message) -> Text {

@@ -118,12 +118,12 @@ test "rulings of each kind complete the log" {
     ruling(:advice_request, "m5"),
   ]
   expect to_csv(entries(screen(ruled(file, rulings)))).lines() == [
-    `document,attached to,date,from,to,cc,bcc,treatment,grounds`,
-    `m1,,2025-03-04,Lee Chen (counsel),Ann Roy (client),,,withheld,Confidential legal advice`,
-    `m2,,2025-03-04,Ann Roy (client),Bob Day (client),,,redacted,Confidential legal advice quoted from m1`,
-    `m3,,2025-03-05,Bob Day (client),Sam Vale (outsider),,,withheld,Confidential legal advice quoted from m1`,
-    `m4,,2025-03-06,Ann Roy (client),Bob Day (client),,,redacted,Confidential legal advice quoted from m1`,
-    `m5,,2025-03-07,Ann Roy (client),Lee Chen (counsel),,,withheld,Confidential request for legal advice`,
+    `document,attached to,date,from,to,cc,bcc,treatment,grounds,subject`,
+    `m1,,2025-03-04,Lee Chen (counsel),Ann Roy (client),,,withheld,Confidential legal advice,`,
+    `m2,,2025-03-04,Ann Roy (client),Bob Day (client),,,redacted,Confidential legal advice quoted from m1,`,
+    `m3,,2025-03-05,Bob Day (client),Sam Vale (outsider),,,withheld,Confidential legal advice quoted from m1,`,
+    `m4,,2025-03-06,Ann Roy (client),Bob Day (client),,,redacted,Confidential legal advice quoted from m1,`,
+    `m5,,2025-03-07,Ann Roy (client),Lee Chen (counsel),,,withheld,Confidential request for legal advice,`,
   ]
 }
 

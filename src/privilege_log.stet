@@ -1,21 +1,26 @@
-// The log of grounds, which goes to the other side. It's written from entries that hold no text.
+// The log of grounds, which goes to the other side. It's written from entries that hold no body
+// text.
 import csv
 import ./case_file { CaseFile }
 import ./headers { Header }
 import ./proposals { Action, Basis }
 import ./roles { Participant }
 import ./screening { Screened, Screening, is_borne_out, screen }
+import ./subjects { find_shared_runs, subject_of }
 
-pub data Entry { header: Header, is_redacted: Bool, grounds: List<Basis> }
+// `subject` is a message's subject or an attachment's file name, with any protected text or body
+// text covered.
+pub data Entry { header: Header, is_redacted: Bool, grounds: List<Basis>, subject: Text }
 
 // A document that's under review isn't logged, since no ground has been settled for it.
 fn is_logged(action: Action) -> Bool { action is :withhold | :redact }
 
-fn entry_for(screened: Screened) -> Entry {
+fn entry_for(screened: Screened, take subject: Text) -> Entry {
   Entry {
     header: screened.document.header,
     is_redacted: screened.proposal.action == :redact,
     grounds: screened.proposal.grounds,
+    subject,
   }
 }
 
@@ -26,7 +31,7 @@ pub fn entries(screening: Screening) -> List<Entry> {
       == if screened.proposal.action is :withhold | :redact { 1 } else { 0 }
   }
 
-  // An entry holds a document's header, treatment and grounds, and nothing else.
+  // An entry holds a document's header, treatment and grounds.
   claim every entry in result {
     any screened in screening.documents {
       entry.header == screened.document.header
@@ -41,7 +46,10 @@ pub fn entries(screening: Screening) -> List<Entry> {
       and every basis in entry.grounds { is_borne_out(basis, screening.documents) }
   }
 
-  screening.documents.filter(each => is_logged(each.proposal.action)).map(each => entry_for(each))
+  shared_runs = find_shared_runs(screening)
+  screening.documents
+    .filter(each => is_logged(each.proposal.action))
+    .map(each => entry_for(each, subject_of(each, screening.keys, shared_runs)))
 }
 
 pub fn to_csv(log: [Entry]) -> Text { write_rows(log.map(entry => row_for(entry))) }
@@ -49,7 +57,7 @@ pub fn to_csv(log: [Entry]) -> Text { write_rows(log.map(entry => row_for(entry)
 fn write_rows(rows: [List<Text>]) -> Text {
   var writer = csv.Writer.for_people(',')
   writer.write_row([
-    "document", "attached to", "date", "from", "to", "cc", "bcc", "treatment", "grounds",
+    "document", "attached to", "date", "from", "to", "cc", "bcc", "treatment", "grounds", "subject",
   ])
   for row in rows { writer.write_row(row) }
   writer.take_text()
@@ -67,6 +75,7 @@ fn row_for(entry: Entry) -> List<Text> {
     describe_people(audience.bcc),
     if entry.is_redacted { "redacted" } else { "withheld" },
     entry.grounds.map(basis => describe_basis(basis, entry.header.id)).join("; "),
+    entry.subject,
   ]
 }
 
@@ -83,8 +92,9 @@ fn describe_basis(basis: Basis, document: Str) -> Text {
   if basis.source == document { ground } else { "{ground} quoted from {basis.source}" }
 }
 
-// The log has no document's text, which takes two steps to show. First, the CSV depends on nothing
-// but the fields that are listed here, whatever else an entry may come to hold.
+// Apart from its subjects, the log has no document's text, which takes two steps to show. First,
+// the CSV depends on nothing but the fields that are listed here, whatever else an entry may come
+// to hold.
 pub proof fn only_particulars_are_written(log: [Entry], other: [Entry]) {
   require log.size == other.size,
     every at in 0..log.size { have_same_particulars(log[at], other[at]) }
@@ -104,6 +114,7 @@ spec fn have_same_particulars(entry: Entry, other: Entry) -> Bool {
     and are_named_alike(entry.header.audience.cc, other.header.audience.cc)
     and are_named_alike(entry.header.audience.bcc, other.header.audience.bcc)
     and entry.is_redacted == other.is_redacted
+    and entry.subject == other.subject
     and entry.grounds.size == other.grounds.size
     and every at, basis in entry.grounds {
       basis.ground == other.grounds[at].ground and basis.source == other.grounds[at].source
@@ -116,8 +127,8 @@ spec fn are_named_alike(people: [Participant], others: [Participant]) -> Bool {
   }
 }
 
-// Second, each text among those fields is what the case file gives as a document's id or a person's
-// name.
+// Second, each text among those fields, but the subject, is what the case file gives as a
+// document's id or a person's name.
 pub proof fn particulars_are_ids_and_names(file: CaseFile) {
   claim if screen(file) returns screening {
     every entry in entries(screening) {

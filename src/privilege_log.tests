@@ -1,6 +1,7 @@
 import ./case_file { Attachment, CaseFile, Message, Tag }
 import ./samples { case_of, mail, on, quote, with_tag }
 import ./screening { screen }
+import ./words { split }
 
 // Returns the rows below the heading, with their cells unquoted.
 fn rows(file: CaseFile) -> List<Text> {
@@ -19,8 +20,8 @@ test "withheld and redacted documents are logged, with people as they stood that
     [quote("m1", "m2")],
   )
   expect rows(file) == [
-    "m1,,2025-03-01,Gil Moss (client),Lee Chen (counsel),Ann Roy (client); Pat Diaz (confidant),,withheld,Confidential request for legal advice",
-    "m2,,2025-07-01,Gil Moss (counsel),Ann Roy (client),,,redacted,Confidential request for legal advice quoted from m1",
+    "m1,,2025-03-01,Gil Moss (client),Lee Chen (counsel),Ann Roy (client); Pat Diaz (confidant),,withheld,Confidential request for legal advice,",
+    "m2,,2025-07-01,Gil Moss (counsel),Ann Roy (client),,,redacted,Confidential request for legal advice quoted from m1,",
   ]
 }
 
@@ -32,12 +33,12 @@ test "a document with several passages has one row, and an attachment has its ow
     "Why",
   )
   expect rows(case_of([Message { ..advice, attachments: [memo] }])) == [
-    "m1,,2025-03-01,Lee Chen (counsel),Ann Roy (client),,,withheld,Confidential legal advice; Confidential request for legal advice",
-    "a1,m1,2025-03-01,Lee Chen (counsel),Ann Roy (client),,,withheld,Confidential legal advice",
+    "m1,,2025-03-01,Lee Chen (counsel),Ann Roy (client),,,withheld,Confidential legal advice; Confidential request for legal advice,",
+    "a1,m1,2025-03-01,Lee Chen (counsel),Ann Roy (client),,,withheld,Confidential legal advice,memo",
   ]
 }
 
-test "the log is the same whatever a withheld message and its attachment say" (
+test "the log's words are the same whatever a withheld message and its attachment say" (
   subject: Text,
   body: Text,
   name: Text,
@@ -58,10 +59,17 @@ test "the log is the same whatever a withheld message and its attachment say" (
     attachments: [memo],
   }
 
-  expect rows(case_of([with_tag(message, :legal_advice, message.subject)])) == [
+  file = case_of([with_tag(message, :legal_advice, message.subject)])
+  logged = csv.rows(to_csv(entries(screen(file))), ',')[1..]
+  expect logged.map(cells => cells[..9].join(",")) == [
     "m1,,2025-03-01,Lee Chen (counsel),Ann Roy (client),,,withheld,Confidential legal advice",
     "a1,m1,2025-03-01,Lee Chen (counsel),Ann Roy (client),,,withheld,Confidential legal advice",
   ]
+
+  // As in the production, punctuation is left if it touches no word.
+  for cells in logged {
+    expect cells.size == 10 and cells[9].starts_with("[REDACTED]") and split(cells[9]).size == 1
+  }
 }
 
 test "a name can't run as a spreadsheet's formula" {

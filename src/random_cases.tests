@@ -11,7 +11,7 @@ import ./privilege_log { entries, to_csv }
 import ./production { Cleared, cleared_documents }
 import ./proposals { Action, Concern, Disclosure, PossibleCopy }
 import ./samples { case_of, day, mail, on, quote, quoting, ruling, with_tag }
-import ./screening { screen }
+import ./screening { Screening, screen }
 import ./verdicts { Doubt }
 
 const people: List<Text> = ["lee", "lee", "lee", "ann", "ann", "bob", "pat", "gil", "gil", "dan"]
@@ -217,11 +217,17 @@ test "screening agrees with the plain model, on cases that call for every action
   expect Doubt.all.all(doubt => doubts[doubt] >= 20) and scans >= 20
 }
 
+// Returns the rows below the heading, without the apostrophes that keep cells from being formulas.
+fn rows_of_log(screening: Screening) -> List<List<Text>> {
+  csv.rows(to_csv(entries(screening)), ',')[1..]
+    .map(cells => cells.map(cell => csv.unescape_formula(cell)))
+}
+
 test "the log and the production are the plain model's" {
   for seed in 0..500 {
     file = random_case(u64(seed))
     screening = screen(file)
-    expect csv.rows(to_csv(entries(screening)), ',')[1..] == log_rows(file)
+    expect rows_of_log(screening) == log_rows(file)
     expect cleared_documents(screening)
       == outcomes(file)
         .filter(each => each.action is :produce | :redact)
