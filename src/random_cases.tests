@@ -504,6 +504,64 @@ test "no ruling on other mail lets advice out, or hides a disclosure of it" (see
   }
 }
 
+// Returns a finished case, in which subjects and file names are taken from bodies, with words of
+// their own around them. The screening overlooks many such repeats, and rulings settle the others.
+fn echoing_case(seed: u64) -> CaseFile {
+  var file = copy ruled_cases(seed, Finding.all)[0], rng = random.new(seed +% 3)
+  file.rules.copy_words = pick(edit rng, [3, 8, 8])
+  file.rules.shortest_copy_words = pick(edit rng, [1, 4, 20])
+  bodies =
+    drafts_of(file).map(draft => split_words(draft.text).join(" ")).filter(text => text != "")
+  for edit message in file.messages {
+    add_echo(edit rng, edit message.subject, bodies)
+    for edit each in message.attachments { add_echo(edit rng, edit each.name, bodies) }
+  }
+
+  finished(file)
+}
+
+fn add_echo(edit rng: Rng, edit title: Text, bodies: [Text]) {
+  if bodies.is_empty() { return }
+
+  body = pick(edit rng, bodies)
+  var echo = if rng.below(2) == 0 { copy body } else { part_of(edit rng, body) }
+  punctuate(edit rng, edit echo)
+  title = "Re: {title} {echo} v2"
+}
+
+test "the log is the plain model's, where subjects repeat bodies" {
+  var covered = 0, whole = 0
+  for seed in 0..300 {
+    file = echoing_case(u64(seed))
+    rows = rows_of_log(screen(file))
+    expect rows == log_rows(file)
+    for cells in rows {
+      if cells[9].contains("[REDACTED]") { covered += 1 } else { whole += 1 }
+    }
+  }
+
+  expect covered >= 200 and whole >= 100
+}
+
+test "no subject in the log has its own body, or four words in a row of any logged one" (
+  seed: u64,
+) {
+  file = echoing_case(seed)
+  rows = rows_of_log(screen(file))
+  for draft in drafts_of(file) {
+    own = rows.first_where(cells => cells[0] == draft.id) else continue
+    body = split_words(draft.text)
+    expect body.is_empty() or not repeats(own[9], body)
+    for end in 4..=body.size {
+      expect not rows.any(cells => repeats(cells[9], body[end - 4..end]))
+    }
+  }
+}
+
+fn repeats(text: Str, words: [Text]) -> Bool {
+  " {split_words(text).join(" ")} ".contains(" {words.join(" ")} ")
+}
+
 test "a ruling that finds nothing to settle changes nothing" (seed: u64) {
   for given in ruled_cases(seed, Finding.all) {
     var file = copy given
@@ -531,17 +589,22 @@ fn answers(concern: Concern, document: Str) -> List<Ruling> {
   }
 }
 
-test "to answer each concern in turn finishes any case" (seed: u64) {
-  for given in ruled_cases(seed, [:coincidence]) {
-    var file = copy given
-    loop {
-      more = screen(file).proposals().flat_map(proposal => {
-        proposal.concerns.flat_map(concern => answers(concern, proposal.id))
-      })
+// Answers each concern until none is left, and expects every round to have a new answer.
+fn finished(given: CaseFile) -> CaseFile {
+  var file = copy given
+  loop {
+    more = screen(file).proposals().flat_map(proposal => {
+      proposal.concerns.flat_map(concern => answers(concern, proposal.id))
+    })
 
-      if more.is_empty() { break }
-      expect more.any(answer => not file.rulings.has(answer))
-      file.rulings += more
-    }
+    if more.is_empty() { return file }
+    expect more.any(answer => not file.rulings.has(answer))
+    file.rulings += more
+  }
+}
+
+test "to answer each concern in turn finishes any case" (seed: u64) {
+  for file in ruled_cases(seed, [:coincidence]) {
+    expect screen(finished(file)).count(:review) == 0
   }
 }

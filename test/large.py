@@ -100,6 +100,10 @@ def add_awkward_documents():
     send("sheets", "ann", "bob", zeros + zeros + "SECRET", "business", "review", quoting="sheet")
     send("cells", "ann", "bob", "0 " * 20, "business", "withhold", quoting="sheet", passage="0 " * 5)
 
+    # A subject that repeats its body, in runs that are each too short to be a copy.
+    send("echo", "lee", "ann", "ECHO a b c d e f g h", "legal_advice", "withhold")
+    messages[-1]["subject"] = "Re: " + "ECHO a b c " * (THREADS * 25)
+
 
 def settle_all():
     """Returns rulings of every kind that leave nothing for review, and updates what's expected."""
@@ -183,6 +187,8 @@ assert {proposal["id"]: proposal["action"] for proposal in proposals} == expecte
 log = run("log")
 assert [row["document"] for row in csv.DictReader(io.StringIO(log))] == ids_with("withhold", "redact")
 assert "SECRET" not in log
+subjects = {message["id"]: message["subject"] for message in messages} | {"echo": "Re: [REDACTED] "}
+assert all(row["subject"] == subjects[row["document"]] for row in csv.DictReader(io.StringIO(log)))
 
 production = run("produce")
 assert [json.loads(line)["id"] for line in production.splitlines()] == ids_with("produce", "redact")
