@@ -36,6 +36,8 @@ pub fn spans_to_cover(text: Str, words: [Span], marks: [Mark]) -> List<Span> {
     every at in 0..words.size { marks[at].is_sensitive() or is_untouched(words[at], result) }
   }
 
+  claim result.is_empty() or any mark in marks { mark.is_sensitive() }
+
   var spans = List<Span>()
   for at, mark in marks {
     invariant if are_in_order(words, text.size) and at > 0 and marks[at - 1].is_sensitive() {

@@ -2,11 +2,16 @@
 // text.
 import csv
 import ./case_file { CaseFile }
+import ./corpus { Document }
+import ./covering { hides_marked }
+import ./evidence { Evidence }
 import ./headers { Header }
+import ./promises { keeps_back_marked }
 import ./proposals { Action, Basis }
 import ./roles { Participant }
 import ./screening { Screened, Screening, is_borne_out, screen }
-import ./subjects { find_shared_runs, subject_of }
+import ./subjects { find_shared_runs, is_fit_subject, subject_of }
+import ./words { split }
 
 // `subject` is a message's subject or an attachment's file name, with any protected text or body
 // text covered.
@@ -31,12 +36,13 @@ pub fn entries(screening: Screening) -> List<Entry> {
       == if screened.proposal.action is :withhold | :redact { 1 } else { 0 }
   }
 
-  // An entry holds a document's header, treatment and grounds.
+  // An entry holds a document's header, treatment and grounds, and what may be given of its title.
   claim every entry in result {
     any screened in screening.documents {
       entry.header == screened.document.header
         and entry.grounds == screened.proposal.grounds
         and screened.proposal.action == if entry.is_redacted { :redact } else { :withhold }
+        and is_fit_subject(entry.subject, screened, screening)
     }
   }
 
@@ -46,10 +52,20 @@ pub fn entries(screening: Screening) -> List<Entry> {
       and every basis in entry.grounds { is_borne_out(basis, screening.documents) }
   }
 
+  claim every marks: [Bool] {
+    if every each in screening.documents {
+      keeps_back_marked(each.proposal, each.document, marks)
+    } {
+      every entry in result {
+        any each in screening.documents { entry.hides(each.document, marks) }
+      }
+    }
+  }
+
   shared_runs = find_shared_runs(screening)
   screening.documents
     .filter(each => is_logged(each.proposal.action))
-    .map(each => entry_for(each, subject_of(each, screening.keys, shared_runs)))
+    .map(each => entry_for(each, subject_of(each, screening, shared_runs)))
 }
 
 pub fn to_csv(log: [Entry]) -> Text { write_rows(log.map(entry => row_for(entry))) }
@@ -146,4 +162,28 @@ spec fn is_id(id: Text, file: CaseFile) -> Bool {
   any message in file.messages {
     message.id == id or any attachment in message.attachments { attachment.id == id }
   }
+}
+
+// From the case file to the log's subjects: nothing is left of any passage or any copy.
+pub proof fn no_copy_is_logged(file: CaseFile) {
+  claim if screen(file) returns screening
+      and Evidence.of(file) returns evidence
+      and entries(screening) returns log {
+    any marks: [Bool] {
+      evidence.traces_all(marks) and every entry in log {
+        any document in evidence.corpus.documents { entry.hides(document, marks) }
+      }
+    }
+  }
+}
+
+spec fn Entry.hides(self, document: Document, marks: [Bool]) -> Bool {
+  @header.id == document.header.id
+    and hides_marked(
+      @subject.bytes,
+      document.title.bytes,
+      split(document.title),
+      document.title_words.start,
+      marks,
+    )
 }

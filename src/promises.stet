@@ -4,7 +4,7 @@
 // link carries on, have all that any chain of links makes of that passage or of its copies. An
 // unlinked match isn't a copy if coincidence rulings name all its words.
 import ./corpus { Corpus, Document }
-import ./covering { is_untouched }
+import ./covering { is_covered, is_untouched }
 import ./evidence { Evidence }
 import ./proposals { Basis, Concern, Proposal, keeps_back }
 import ./words { is_marked, split }
@@ -28,12 +28,11 @@ spec fn keep_copies_back(proposals: [Proposal], evidence: Evidence) -> Bool {
   }
 }
 
-// Whether the proposal keeps back each of the document's words that's marked.
+// Whether the proposal keeps back each of the document's words that's marked. Those of a title are
+// always covered, since the log gives the title of a document that's withheld.
 pub spec fn keeps_back_marked(proposal: Proposal, document: Document, marks: [Bool]) -> Bool {
   is_title_kept = every at, word in split(document.title) {
-    if is_marked(marks, document.title_words.start + at) {
-      keeps_back(proposal.action, word, proposal.in_title)
-    }
+    if is_marked(marks, document.title_words.start + at) { is_covered(word, proposal.in_title) }
   }
 
   is_body_kept = every at, word in document.split_body() {

@@ -64,6 +64,7 @@ pub fn screen(file: CaseFile) -> Screening {
 
   claim if succeeds and Evidence.of(file) returns evidence {
     identical(result.documents.map(each => each.document), evidence.corpus.documents)
+      and result.keys == evidence.corpus.keys
       and keep_promises(result.documents.map(each => each.proposal), evidence)
   }
 

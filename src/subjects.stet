@@ -1,69 +1,277 @@
 // What the log may give of a subject or a file name. The other side reads it, so protected text and
 // body text are covered.
-import ./covering { Mark, cover, spans_to_cover }
+import ./covering { Mark, cover, covered_words_are_gone, hides_marked, is_covered, spans_to_cover }
 import ./screening { Screened, Screening }
 import ./wording { most_chance_words }
-import ./words { Span, WordKey, overlapping, split }
+import ./words { Span, WordKey, are_in_order, is_marked, overlapping, split }
 
 // This many words in a row from a body are its text. Fewer may only name the same topic.
 const run_size = most_chance_words + 1
 
 type Phrases = Set<List<WordKey>>
 
-// Returns the runs of words that are both in a title and in a body that isn't produced in full.
-pub fn find_shared_runs(screening: Screening) -> Phrases {
-  // Titles are far shorter than bodies, so it's their runs that are held in memory.
-  var in_titles: Phrases = Set(), shared: Phrases = Set()
-  for each in screening.documents {
-    title = each.document.title_words
-    for end in title.start + run_size..=title.end {
-      in_titles.add(screening.keys[end - run_size..end])
+// Whether the subject says nothing of the title's protected words or its body text, and is the
+// title as it's written if that has neither.
+pub spec fn is_fit_subject(subject: Text, screened: Screened, screening: Screening) -> Bool {
+  document = screened.document
+  words = split(document.title)
+  first = document.title_words.start
+  hides = every marks: [Bool] {
+    is_sensitive = every at, word in words {
+      if is_marked(marks, first + at) {
+        is_covered(word, screened.proposal.in_title)
+          or is_body_text(first + at, screened, screening)
+      }
+    }
+
+    if is_sensitive {
+      hides_marked(subject.bytes, document.title.bytes, words, first, marks)
     }
   }
 
-  for each in screening.documents {
-    if each.proposal.action == :produce { continue }
-    body = each.document.body_words
-    for end in body.start + run_size..=body.end {
-      run = screening.keys[end - run_size..end]
-      if in_titles.has(run) { shared.add(run) }
+  is_harmless = screened.proposal.in_title.is_empty()
+    and every at in 0..words.size { not is_body_text(first + at, screened, screening) }
+
+  hides and if is_harmless { subject.bytes == document.title.bytes }
+}
+
+spec fn is_body_text(word: Int, screened: Screened, screening: Screening) -> Bool {
+  any place: Span {
+    place.has(word)
+      and place.is_inside(screened.document.title_words)
+      and place.end <= screening.keys.size
+      and (is_body_run(screening.keys[place.start..place.end], screening)
+        or is_short_text(screening.keys[place.start..place.end], screened, screening.keys))
+  }
+}
+
+// Whether the phrase is four words in a row of a body that isn't produced in full.
+spec fn is_body_run(phrase: [WordKey], screening: Screening) -> Bool {
+  phrase.size == 4 and any each in screening.documents {
+    each.proposal.action != :produce and has_run(each.document.body_words, phrase, screening.keys)
+  }
+}
+
+spec fn has_run(part: Span, phrase: [WordKey], keys: [WordKey]) -> Bool {
+  any end in part.start + 4..=part.end { end <= keys.size and keys[end - 4..end] == phrase }
+}
+
+// Whether the phrase is shorter, and is all of this body or of a stretch that's protected in it.
+spec fn is_short_text(phrase: [WordKey], screened: Screened, keys: [WordKey]) -> Bool {
+  body = screened.document.body_words
+  0 < phrase.size < 4
+    and (reads(keys, body.start, body.end, phrase) or any span in screened.proposal.in_body {
+      any stretch: Span {
+        are_words_under(stretch, span, split(screened.document.body))
+          and reads(keys, body.start + stretch.start, body.start + stretch.end, phrase)
+      }
+    })
+}
+
+spec fn are_words_under(stretch: Span, span: Span, words: [Span]) -> Bool {
+  stretch.end <= words.size and every at, word in words { stretch.has(at) == word.meets(span) }
+}
+
+spec fn reads(keys: [WordKey], start: Int, end: Int, phrase: [WordKey]) -> Bool {
+  0 <= start <= end <= keys.size and keys[start..end] == phrase
+}
+
+spec fn are_shared_runs(runs: Phrases, screening: Screening) -> Bool {
+  every phrase: List<WordKey> {
+    runs.has(phrase)
+      == (is_body_run(phrase, screening) and any each in screening.documents {
+        has_run(each.document.title_words, phrase, screening.keys)
+      })
+  }
+}
+
+// Returns the runs of words that are both in a title and in a body that isn't produced in full.
+pub fn find_shared_runs(screening: Screening) -> Phrases {
+  claim are_shared_runs(result, screening)
+
+  // Titles are far shorter than bodies, so it's their runs that are held in memory.
+  var in_titles: Phrases = Set(), shared: Phrases = Set()
+  for done, each in screening.documents {
+    invariant every phrase: List<WordKey> {
+      in_titles.has(phrase) == any earlier in screening.documents[..done] {
+        has_run(earlier.document.title_words, phrase, screening.keys)
+      }
+    }
+
+    add_runs(edit in_titles, each.document.title_words, screening.keys)
+  }
+
+  for done, each in screening.documents {
+    invariant every phrase: List<WordKey> {
+      shared.has(phrase)
+        == (in_titles.has(phrase) and any earlier in screening.documents[..done] {
+          earlier.proposal.action != :produce
+            and has_run(earlier.document.body_words, phrase, screening.keys)
+        })
+    }
+
+    if each.proposal.action != :produce {
+      add_runs_among(edit shared, each.document.body_words, screening.keys, in_titles)
     }
   }
 
   shared
 }
 
-pub fn subject_of(screened: Screened, keys: [WordKey], shared_runs: Phrases) -> Text {
-  document = screened.document
-  words = split(document.title)
-  var marks = List<Mark>.filled(words.size, :ordinary)
-  for span in screened.proposal.in_title {
-    protected = overlapping(words, span)
-    for at in protected.start..protected.end { marks[at] = :protected }
+fn add_runs(edit runs: Phrases, part: Span, keys: [WordKey]) {
+  claim every phrase: List<WordKey> {
+    runs.has(phrase) == ((old runs).has(phrase) or has_run(part, phrase, keys))
   }
 
-  title = keys[document.title_words.start..document.title_words.end]
-  short = short_texts(screened, keys)
-  for start in 0..title.size {
-    for end in start + 1..=min(start + run_size, title.size) {
-      if shared_runs.has(title[start..end]) or short.has(title[start..end]) {
-        for at in start..end { marks[at] = :protected }
-      }
+  for end in part.start + run_size..part.end + 1 { runs.add(keys[end - run_size..end]) }
+}
+
+fn add_runs_among(edit runs: Phrases, part: Span, keys: [WordKey], wanted: Phrases) {
+  claim every phrase: List<WordKey> {
+    runs.has(phrase)
+      == ((old runs).has(phrase) or (wanted.has(phrase) and has_run(part, phrase, keys)))
+  }
+
+  for end in part.start + run_size..part.end + 1 {
+    invariant every phrase: List<WordKey> {
+      runs.has(phrase)
+        == ((old runs).has(phrase)
+          or (wanted.has(phrase) and any done in part.start + 4..end {
+            done <= keys.size and keys[done - 4..done] == phrase
+          }))
+    }
+
+    if wanted.has(keys[end - run_size..end]) { runs.add(keys[end - run_size..end]) }
+  }
+}
+
+pub fn subject_of(screened: Screened, screening: Screening, shared_runs: Phrases) -> Text {
+  proved require are_shared_runs(shared_runs, screening)
+  proved require any each in screening.documents { identical(each, screened) }
+  claim is_fit_subject(result, screened, screening)
+
+  title = screened.document.title
+  words = split(title)
+  is_protected = find_covered(words, screened.proposal.in_title)
+  is_repeated = find_body_text(screened, screening, shared_runs)
+  marks = List<Mark>.filled_by(words.size, at => {
+    if is_protected[at] or is_repeated[at] { :protected } else { :ordinary }
+  })
+
+  spans = spans_to_cover(title, words, marks)
+  subject = cover(title, spans)
+  prove if every mark in marks { mark == :ordinary } { spans.is_empty() }
+  spec first = screened.document.title_words.start
+  prove every hidden: [Bool] {
+    if every at, word in words { not is_marked(hidden, first + at) or is_covered(word, spans) } {
+      hides_marked(subject.bytes, title.bytes, words, first, hidden)
+    }
+  } by {
+    if every at, word in words { not is_marked(hidden, first + at) or is_covered(word, spans) } {
+      covered_words_are_gone(title.bytes, spans, words, first, hidden)
     }
   }
 
-  cover(document.title, spans_to_cover(document.title, words, marks))
+  subject
+}
+
+// Returns, for each word, whether any of the spans has some of it.
+fn find_covered(words: [Span], spans: [Span]) -> List<Bool> {
+  proved require are_in_order(words, Int.max_value())
+  claim result.size == words.size
+  claim every at, word in words {
+    result[at] == any span in spans { word.meets(span) }
+  }
+
+  var is_met = List.filled(words.size, false)
+  for span in spans {
+    met = overlapping(words, span)
+    for at in met.start..met.end { is_met[at] = true }
+  }
+
+  is_met
+}
+
+// Returns, for each word of the title, whether it's body text.
+fn find_body_text(screened: Screened, screening: Screening, shared_runs: Phrases) -> List<Bool> {
+  proved require are_shared_runs(shared_runs, screening)
+  proved require any each in screening.documents { identical(each, screened) }
+  claim result.size == screened.document.title_words.size()
+  claim every at, is_repeated in result {
+    is_repeated == is_body_text(screened.document.title_words.start + at, screened, screening)
+  }
+
+  short = short_texts(screened, screening.keys)
+  title = screened.document.title_words
+  List.filled_by(title.size(), at => {
+    is_in_phrase(title.start + at, title, screening.keys, shared_runs)
+      or is_in_phrase(title.start + at, title, screening.keys, short)
+  })
+}
+
+// Returns whether the title has one of the phrases, of up to `run_size` words, around this word.
+fn is_in_phrase(word: Size, title: Span, keys: [WordKey], phrases: Phrases) -> Bool {
+  claim result == any place: Span {
+    place.has(word)
+      and place.is_inside(title)
+      and place.end <= keys.size
+      and place.size() <= 4
+      and phrases.has(keys[place.start..place.end])
+  }
+
+  for start in max(title.start, word + 1 - run_size)..word + 1 {
+    for end in word + 1..min(start + run_size, title.end) + 1 {
+      invariant every place: Span {
+        if (place.start < start or (place.start == start and place.end < end))
+            and place.has(word)
+            and place.is_inside(title)
+            and place.end <= keys.size
+            and place.size() <= 4 {
+          not phrases.has(keys[place.start..place.end])
+        }
+      }
+
+      around = Span { start, end }
+      if phrases.has(keys[around.start..around.end]) { return true }
+    }
+  }
+
+  false
 }
 
 // Returns the body, and each stretch of protected text in it, if it's too short to have a run.
 fn short_texts(screened: Screened, keys: [WordKey]) -> Phrases {
+  claim every phrase: List<WordKey> { result.has(phrase) == is_short_text(phrase, screened, keys) }
+
   body = screened.document.body_words
   words = split(screened.document.body)
-  stretches = screened.proposal.in_body.map(span => overlapping(words, span).shifted(body.start))
+  stretches = screened.proposal.in_body.map(span => words_under(span, words).shifted(body.start))
   var short: Phrases = Set()
-  for text in [body] + stretches {
-    if text.size() < run_size { short.add(keys[text.start..text.end]) }
+  texts = [body] + stretches
+  for done, text in texts {
+    invariant every phrase: List<WordKey> {
+      short.has(phrase)
+        == (0 < phrase.size < 4
+          and any each in texts[..done] { reads(keys, each.start, each.end, phrase) })
+    }
+
+    if 0 < text.size() < run_size { short.add(keys[text.start..text.end]) }
   }
 
   short
+}
+
+fn words_under(span: Span, words: [Span]) -> Span {
+  proved require are_in_order(words, Int.max_value())
+  claim are_words_under(result, span, words)
+  claim every stretch: Span {
+    if stretch.start < stretch.end and are_words_under(stretch, span, words) { stretch == result }
+  } by {
+    if stretch.start < stretch.end and are_words_under(stretch, span, words) {
+      prove words[stretch.start].meets(span) and words[stretch.end - 1].meets(span)
+      prove words[result.start].meets(span) and words[result.end - 1].meets(span)
+    }
+  }
+
+  overlapping(words, span)
 }

@@ -14,7 +14,7 @@ fn subjects(file: CaseFile) -> List<Text> {
   shared_runs = find_shared_runs(screening)
   screening.documents
     .filter(each => each.proposal.action is :withhold | :redact)
-    .map(each => subject_of(each, screening.keys, shared_runs))
+    .map(each => subject_of(each, screening, shared_runs))
 }
 
 test "a subject that shares up to three words in a row with the body is given as it's written" {

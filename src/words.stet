@@ -183,6 +183,7 @@ fn completes(before: Char, c: Char) -> Bool {
 // Returns the bytes that each word takes up, in order.
 pub fn split(text: Str) -> List<Span> {
   claim are_in_order(result, text.size)
+  claim every word in result { word.start < word.end }
 
   var spans = List<Span>(), is_in_word = false, before: Char = ' '
   for (start, c) in unicode.char_indices(text) {
