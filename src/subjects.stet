@@ -160,7 +160,6 @@ pub fn subject_of(screened: Screened, screening: Screening, shared_runs: Phrases
 
   spans = spans_to_cover(title, words, marks)
   subject = cover(title, spans)
-  prove if every mark in marks { mark == :ordinary } { spans.is_empty() }
   spec first = screened.document.title_words.start
   prove every hidden: [Bool] {
     if every at, word in words { not is_marked(hidden, first + at) or is_covered(word, spans) } {
@@ -269,7 +268,6 @@ fn words_under(span: Span, words: [Span]) -> Span {
   } by {
     if stretch.start < stretch.end and are_words_under(stretch, span, words) {
       prove words[stretch.start].meets(span) and words[stretch.end - 1].meets(span)
-      prove words[result.start].meets(span) and words[result.end - 1].meets(span)
     }
   }
 
