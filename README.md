@@ -47,6 +47,15 @@ Any of these concerns sends a document for review instead:
 | `possible_waiver` | It has a protected or doubtful passage, or a copy of one, that outsiders have had some of | `no_waiver` on `disclosed_in`, or if protection was lost, `not_privileged` on `source` |
 | `unreadable` | It's an attachment with no text to search | `not_privileged`, `legal_advice` or `advice_request`, on this document with no `passage` |
 
+## The log
+It has a row for each withheld or redacted document, with the columns `document`, `attached to`, `date`, `from`, `to`, `cc`, `bcc`, `treatment`, `grounds` and `subject`. The last is a message's subject or an attachment's file name, and in the library it's `Entry.subject`.
+
+The other side reads the log, so these words of a subject become `[REDACTED]`, as in `Re: [REDACTED]`. The rest is given as it's written.
+- Protected words, which are those in the proposal's `in_title`. A tag on the whole of a scan, or of a message with a blank body, protects its title.
+- Body text. That's four words in a row from the body of any document that's withheld, redacted or under review. It's also all of the document's own body, or of an unbroken stretch of protected text there, however short. This holds whatever the case's rules and `coincidence` rulings say.
+
+**Read the subjects before the log goes out.** One that gives advice away in other words, or in up to three words of a longer passage, is given as it's written. To cover it, tag it with a `passage`.
+
 ## Rulings
 These finish examples/lease.json, where Ann repeated Lee's advice to Dan after he had left:
 ```
@@ -64,6 +73,8 @@ These finish examples/lease.json, where Ann repeated Lee's advice to Dan after h
 | `copy` | `document`, `source` | Protects the words that a `possible_copy` puts down to a protected passage of `source`, and all that word-for-word links lead to from them. Nothing more is sought |
 | `coincidence` | `passage`, perhaps `document` | Ignores an unlinked match if such rulings name all its words where it's found. With no `document`, it names them everywhere, which suits a stock phrase. The words stay in their passages, and links are still followed |
 | `no_waiver` | `document` | Stops it counting as a disclosure. Its other concerns, its attachments and other disclosures stay open, and the log still shows its outsiders |
+
+No ruling dismisses a reworded link. If one is wrong, it has to be taken out of the case file.
 
 With no `passage`, the first three are about the document's protected and doubtful passages, and all that a tag on the whole of it would cover. Where they meet on a word, one with a `passage` wins, then the later date, and then the later in the list.
 
@@ -91,6 +102,7 @@ The search has these limits:
 - **Words that a reworded link names across two passages aren't sought together.** Each passage gets its own piece, so if `shortest_copy_words` is 4, three words of each are too short to seek, and a repeat of all six goes out with no warning.
 - **A scrap that's repeated with no link isn't caught.**
 - **A stretch of passages ends at any other word,** such as an ordinary one or a rewording's, so a copy that has only a few words from each side of that isn't caught.
+- **A run that straddles two passages isn't sought once one of them is released.** What it has of the other is then a short fragment that nobody tagged, and may go out.
 - **One, two or three words beside listed boilerplate aren't caught by themselves,** where it runs on in their sentence, as "Regards" does in "As regards the lease". They are if they're all of the passage, or of that run of a rewording, apart from boilerplate, or are a piece for another reason.
 - **A word that's spelled differently is another word.** That includes one that has lost its accents or is hyphenated at the end of a line, and ½ for 1/2.
 - **A link is only followed from its source to its target,** unless it's between two attachments that both have no text. Then each is a possible copy of the other.
@@ -108,7 +120,8 @@ These are proved of `screen` and what's made from its result, for every call tha
 - **Disclosures.** If an outsider has had any word of a passage or of those copies, in a document that isn't ruled `no_waiver`, every document with any of them is under review with a `possible_waiver`. That names a document that had outsiders on it and has no such ruling, and names just those people.
 - **Grounds.** A withheld or redacted document has a ground. Each redacted word, and each word of a withheld body that isn't boilerplate, has one of its grounds: it is, or came by word-for-word links from, a word of the document named, or of one that a `copy` ruling says has a copy of that. The ruling that prevails on the passage's words gives the ground. If there's none, a tag on them or on that whole document does, and the document passed to or from counsel with no outsider on it. Given what the tags say of a word with no ruling, it's judged protected exactly when that holds and the reviewers agree.
 - **The production** has only documents to produce or redact, and nothing is left in it of a passage or those copies. With any other bytes in their places, the same redactions would give the same text.
-- **The log.** Each withheld or redacted document has exactly one entry, and no other has any. The CSV is made only from the file's ids, names and dates, people's standings, the treatment and the grounds. So it has no document's text, unless the team put that in an id or a name.
+- **The log.** Each withheld or redacted document has exactly one entry, and no other has any. The CSV is made only from the file's ids, names and dates, people's standings, the treatment, the grounds and the entries' subjects. So outside its last column it has no document's text, unless the team put that in an id or a name.
+- **The log's subjects.** Nothing is left in an entry's subject of a passage or those copies, or of body text as it's [defined above](#the-log). With any other bytes in their places, the same redactions would give the same subject. If the title has no body text and nothing in `in_title`, the subject is exactly that title.
 
 The proofs stop short of these, which are only tested:
 - splitting text into words, telling which words are the same, and telling which attachments have no text
@@ -121,11 +134,12 @@ The proofs stop short of these, which are only tested:
 - a piece that's picked out of words where they're ruled a coincidence, and that a match that's ruled one is ignored
 - that nothing goes for review without need, since a program that reviewed everything would keep the rules above
 - which passage and which disclosure a concern names, and each concern but `possible_waiver`
+- that the rest of a subject is given, where some of it is covered
 - that every cleared document is in the production, and every entry in the CSV
 - which files are refused, reading the JSON, the CSV's layout, and what the command prints
 
-The tests compare over 2,000 random cases with a separate plain model: each action, ground, concern and covered text, and for 500 of them the log and the production. The cases have attachments, punctuation, blank bodies, cc, overlapping roles and every one of the case's rules. Another 3,000 have rulings. Other tests check that planted advice, tagged or linked pieces of it and runs that straddle passages never come out, and that a planted scrap, or a short side of boilerplate, changes nothing. They check that no ruling on other mail lets advice out or hides a disclosure, and that to answer each concern finishes a case. Each character is compared with its other spellings and its other case. test/large.py runs each command on 34,000 documents, screens them with 5,000 signatures listed, and finishes the case with 16,000 rulings.
+The tests compare over 2,000 random cases with a separate plain model: each action, ground, concern and covered text, and for 500 of them the log and the production. The cases have attachments, punctuation, blank bodies, cc, overlapping roles and every one of the case's rules. Another 3,000 have rulings, and 300 more compare the log where subjects repeat bodies. Other tests check that planted advice, tagged or linked pieces of it and runs that straddle passages never come out, and that a planted scrap, or a short side of boilerplate, changes nothing. They check that no ruling on other mail lets advice out or hides a disclosure, and that to answer each concern finishes a case. Each character is compared with its other spellings and its other case. test/large.py runs each command on 34,000 documents, screens them with 5,000 signatures listed, and finishes the case with 16,000 rulings.
 
-The whole case is held in memory. One of 150,000 documents and 156 MB took about 14 seconds and 4.4 GB. Where thousands of links or tags cut through wording that thousands of passages share, such as a footer that isn't listed, the cost can grow with the product of the two. With 4,000 of each, it was about 8 seconds and up to 1 GB, and twice as many took four times as long. So it is where links quote a place at which such wording meets another passage. A chain of forwards that are each a passage of their own costs the square of its length: 4,000 took 1.4 seconds and 0.5 GB.
+The whole case is held in memory. One of 150,000 documents and 156 MB took about 14 seconds and 4.4 GB. The log takes about a tenth longer than the proposals. Where thousands of links or tags cut through wording that thousands of passages share, such as a footer that isn't listed, the cost can grow with the product of the two. With 4,000 of each, it was about 8 seconds and up to 1 GB, and twice as many took four times as long. So it is where links quote a place at which such wording meets another passage. A chain of forwards that are each a passage of their own costs the square of its length: 4,000 took 1.4 seconds and 0.5 GB.
 
 Rulings add little: the large test's case, at 150,000 documents, took the same time with 72,000 of them as with none. But the same product applies where thousands of rulings' passages cut through shared wording, as tags' do, or where a `coincidence` names shared wording that meets another passage in thousands of linked letters. With 4,000 letters, those added 4 and 10 seconds.
