@@ -54,7 +54,7 @@ The other side reads the log, so these words of a subject become `[REDACTED]`, a
 - Protected words, which are those in the proposal's `in_title`. A tag on the whole of a scan, or of a message with a blank body, protects its title.
 - Body text. That's four words in a row from the body of any document that's withheld, redacted or under review. It's also all of the document's own body, or of an unbroken stretch of protected text there, however short. This holds whatever the case's rules and `coincidence` rulings say.
 
-**Read the subjects before the log goes out.** One that gives advice away in other words, or in up to three words of a longer passage, is given as it's written. To cover it, tag it with a `passage`.
+**Read the subjects before the log goes out.** One that gives advice away in other words, or in up to three words of a longer passage, is given as it's written. To cover it, name it in the `passage` of a `legal_advice` tag or ruling.
 
 ## Rulings
 These finish examples/lease.json, where Ann repeated Lee's advice to Dan after he had left:
