@@ -109,24 +109,37 @@ The search has these limits:
 - **Four words or more that match by chance still go for review,** if a link or a tag cuts them from a copy.
 
 ## What's proved and what's tested
-These are proved of `screen` and what's made from its result, for every call that returns. src/promises.stet and src/evidence.stet state most of them.
+These are proved of `screen` and what's made from its result, for every case file that it accepts. src/promises.stet and src/evidence.stet state most of them.
+
+A *passage* is a run of words that's protected or in doubt, by its own document's tags, people and rulings. The proofs cover these *traced copies* of it:
+- an unlinked copy of the passage, or of a piece that a tag or a protecting ruling names in the passage's own document
+- a repeat of a piece with fewer than `copy_words` words, if a link or a tag names just that piece, in the passage or in one of these unlinked copies. A protecting ruling counts as a tag, and a `business` or `personal` tag doesn't count
+- all that a chain of links, word for word or reworded, leads to from the passage or those copies. Between two attachments with no text, that's in either direction
+
+An unlinked match isn't a traced copy if it's of something shorter than `shortest_copy_words`, or if `coincidence` rulings name all its words. **So such a match can go out, even if it's all of the advice.** And a link with no `passage` starts from its source's body alone, so it may not carry advice that's in a subject or a file name.
+
+What's proved:
 - **Documents and roles.** Every message and attachment is screened. Each has its message's date and everyone on it, with the standing that the file's roles give them that day. It has just the rulings that name it, and every ruling is by someone who was counsel on its date.
-- **Tags and links.** No link is dropped, and the words of each tag and link are found wherever their documents have them. A word that's tagged as advice, or a request for it, is in a protected or doubtful passage. That leaves out what `advice_without_counsel` lets go, and words on which `not_privileged` prevails. For a tag on a whole document, it leaves out the title, quotations, words that have tags of their own, and words that the boilerplate lists, even in a sentence.
-- **Rulings on words.** The one that prevails on a word is found by its `passage`, its date and its place in the list. If that's `not_privileged`, the word is in no protected or doubtful passage. Otherwise any passage that has the word is protected with that ground, and there is one if the ruling has a `passage`, or the word is the author's own in the body.
-- **Copies.** Every word of a passage, and of each of these copies, lies inside a redaction, or its document is withheld or under review. A match is only left out if `coincidence` rulings name all its words there.
-  - an unlinked copy of the passage, or of a piece that a tag or a protecting ruling names in the passage's own document, unless the rules call it too short to seek
-  - a repeat of a piece that's sought whole, where a link of either kind, a protecting ruling, or a tag that isn't `business` or `personal`, names fewer than `copy_words` words, and nothing but the passage or such copies, in matches that aren't ignored
-  - all that a chain of links, word for word or reworded, leads to from any of those, going either way between two attachments with no text
-- **Disclosures.** If an outsider has had any word of a passage or of those copies, in a document that isn't ruled `no_waiver`, every document with any of them is under review with a `possible_waiver`. That names a document that had outsiders on it and has no such ruling, and names just those people.
-- **Grounds.** A withheld or redacted document has a ground. Each redacted word, and each word of a withheld body that isn't boilerplate, has one of its grounds: it is, or came by word-for-word links from, a word of the document named, or of one that a `copy` ruling says has a copy of that. The ruling that prevails on the passage's words gives the ground. If there's none, a tag on them or on that whole document does, and the document passed to or from counsel with no outsider on it. Given what the tags say of a word with no ruling, it's judged protected exactly when that holds and the reviewers agree.
-- **The production** has only documents to produce or redact, and nothing is left in it of a passage or those copies. With any other bytes in their places, the same redactions would give the same text.
-- **The log.** Each withheld or redacted document has exactly one entry, and no other has any. The CSV is made only from the file's ids, names and dates, people's standings, the treatment, the grounds and the entries' subjects. So outside its last column it has no document's text, unless the team put that in an id or a name.
-- **The log's subjects.** Nothing is left in an entry's subject of a passage or those copies, or of body text as it's [defined above](#the-log). With any other bytes in their places, the same redactions would give the same subject. If the title has no body text and nothing in `in_title`, the subject is exactly that title.
+- **Links.** No link is dropped, and its words are found wherever its two documents have them.
+- **Tags.** A word that's tagged as advice, or a request for it, is in a passage, unless `advice_without_counsel` or a `not_privileged` ruling lets it go. For a tag on a whole document, that's proved only of the body, apart from linked quotations, listed boilerplate and words with tags of their own.
+- **Rulings on words.** Where rulings meet on a word, the one that wins is as [described above](#rulings). If that's `not_privileged`, the word is in no passage. If it's `legal_advice` or `advice_request`, the word is protected with that ground. For a ruling that protects a whole document, that's proved only of the author's own words in the body.
+- **Copies.** Every word of a passage or a traced copy is redacted, or its document is withheld or under review.
+- **Disclosures.** If an outsider has had any word of a passage or a traced copy, every document with the passage or a traced copy is under review with a `possible_waiver`. A document that's ruled `no_waiver` doesn't count as a disclosure. Each `possible_waiver` names a document that does count, and just the outsiders on it.
+- **Grounds.** A withheld or redacted document has a ground. So does each redacted word, and each word of a withheld body that isn't boilerplate.
+  - The word is in the document that its ground names, or in one that a `copy` ruling ties to that, or it came from either by word-for-word links.
+  - The ground is that of the ruling that wins on the passage's words. If there's none, a tag gives it, and the tagged document passed to or from counsel with no outsider on it.
+- **The production** has only documents to produce or redact, and nothing is left in it of a passage or a traced copy.
+- **The log.** Each withheld or redacted document has exactly one entry, and no other has any. Apart from subjects, the CSV is made only from ids, names, dates, people's standings, the treatment and the grounds. So its other columns have no document's text, unless the team put that in an id or a name.
+- **The log's subjects.** A subject or a file name is given exactly, if it has nothing in `in_title` and no body text as it's [defined above](#the-log). Otherwise nothing is left in it of:
+  - a passage or a traced copy
+  - four words in a row from any body that's withheld, redacted or under review
+  - all of its own document's shorter body, or all of a shorter stretch in its proposal's `in_body`. Another document's short body isn't looked for, and nor is a short passage that's only part of a stretch
 
 The proofs stop short of these, which are only tested:
 - splitting text into words, telling which words are the same, and telling which attachments have no text
 - finding all the boilerplate, telling where a few listed words are part of a sentence, and which sides of them are sought
-- gathering the tags that aren't legal, which words are in doubt for those or for want of a tag, and where a passage ends
+- that a tag on the whole of a scan, or of a message with a blank body, protects its title, and so keeps that out of the log
+- that words are in doubt where reviewers disagree, are unsure or gave no tag, and where a passage ends
 - a piece of a copy that only links lead to, a piece that a link or a tag names along with other words, a long piece that's spliced from two copies, and unlinked copies of a rewording
 - copies that straddle passages, or that repeat a stretch of linked copies
 - telling scraps from pieces, and following scraps along links
@@ -134,6 +147,7 @@ The proofs stop short of these, which are only tested:
 - a piece that's picked out of words where they're ruled a coincidence, and that a match that's ruled one is ignored
 - that nothing goes for review without need, since a program that reviewed everything would keep the rules above
 - which passage and which disclosure a concern names, and each concern but `possible_waiver`
+- that a withheld document's `in_body` has all the protected text of its body, and that its `in_title` has only protected words. The log's subjects rely on both
 - that the rest of a subject is given, where some of it is covered
 - that every cleared document is in the production, and every entry in the CSV
 - which files are refused, reading the JSON, the CSV's layout, and what the command prints
