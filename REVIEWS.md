@@ -45,7 +45,7 @@ Add x, from Bob to Ann, tagged `business`: "Lunch at noon". Run `screen` with no
 - Ordinary threads do it too. I made 16,000 threads of six, each reply linked to the one before, with signatures listed, and with a quarter of the replies as short as "Thanks", "Thanks Ann" or "Yes thanks". Those 96,000 documents took 20 s, and 333 s with that ruling.
 
 ### For the owner to decide
-I tried each of these gaps, and each could hurt a user. README.md or NOTES.md names or allows them. In the first six, advice goes out with no warning, and no waiver is flagged if it was sent to Sam.
+I tried each of these gaps, and each could hurt a user. README.md or NOTES.md names or allows them. In the first five, advice goes out with no warning, and no waiver is flagged if it was sent to Sam.
 - **A short fragment.** Lee's advice ends "so settle for under $40,000". "Lee says settle for under $40,000" is produced. So is a repeat of a scrap, such as "under $40,000".
 - **Another spelling.** For "Settle for anything under $40,000", the copies with "$40000", or with "any-" and "thing" on two lines, are produced whole.
 - **Runs across passages.** "you must not sign, and the tenant will surely lose" is produced if the "and" between two tagged passages is ordinary. So is a run into a passage that's released, and, with `shortest_copy_words` at 4, six words that a reworded link names across two passages.
