@@ -39,7 +39,7 @@ pub fn Evidence.of(file: CaseFile) -> Evidence {
   }
 
   // What's tagged or ruled as advice is in a passage, apart from what a whole document's tag or
-  // ruling doesn't speak of.
+  // ruling doesn't speak of. So is a body that counsel had, and that no reviewer has judged.
   claim if succeeds {
     is_fair(result.wording, result.corpus, result.quotations, file.rules.boilerplate)
   }

@@ -4,7 +4,7 @@ import ./corpus { Corpus, Document }
 import ./precedence {
   find_prevailing, find_ruled_pieces, is_ruled, is_ruled_piece, prevails, verdict_of,
 }
-import ./tagging { has_tagged_ground, is_called_legal, names, names_word }
+import ./tagging { has_tagged_ground, is_called_legal, is_unreviewed, names, names_word }
 import ./verdicts { Ground, Purposes, Setting, Verdict }
 import ./wording { Wording, find_run_on, is_sought_alone }
 import ./words { Span, overlapping, runs_of }
@@ -53,9 +53,23 @@ spec fn Passage.has_piece(self, place: Span) -> Bool {
   }
 }
 
-// Whether the word has to be in a passage: it's called legal and isn't ruled otherwise, or a ruling
-// that protects it names it, or finds it among the author's own in the body. The case's rules may
-// let tags go if no counsel is on the message.
+// Whether the word's tags leave it protected or in doubt: it's called legal, or counsel is on the
+// message and nobody has judged it. The case's rules may let tags go if no counsel is on it.
+spec fn is_kept_by_tags(
+  corpus: Corpus,
+  wording: [Wording],
+  document: Document,
+  word: Int,
+  rules: Rules,
+) -> Bool {
+  has_counsel = document.header.audience.has(:counsel)
+  (has_counsel and is_unreviewed(corpus, wording, document, word))
+    or ((has_counsel or rules.advice_without_counsel == :review)
+      and is_called_legal(corpus, wording, document, word))
+}
+
+// Whether the word has to be in a passage: its tags keep it and it isn't ruled otherwise, or a
+// ruling that protects it names it, or finds it among the author's own in the body.
 spec fn is_advice(
   corpus: Corpus,
   wording: [Wording],
@@ -63,8 +77,7 @@ spec fn is_advice(
   word: Int,
   rules: Rules,
 ) -> Bool {
-  is_tagged = (rules.advice_without_counsel == :review or document.header.audience.has(:counsel))
-    and is_called_legal(corpus, wording, document, word)
+  is_tagged = is_kept_by_tags(corpus, wording, document, word, rules)
     and not is_ruled(:open, corpus, document, word)
   is_own = document.body_words.has(word) and wording.get(word) == :own
 
@@ -307,11 +320,9 @@ fn judge_by_tags(
     }
   }
 
-  claim if rules.advice_without_counsel == :review or document.header.audience.has(:counsel) {
-    every at, verdict in result {
-      if is_called_legal(corpus, wording, document, document.title_words.start + at) {
-        verdict != :open
-      }
+  claim every at, verdict in result {
+    if is_kept_by_tags(corpus, wording, document, document.title_words.start + at, rules) {
+      verdict != :open
     }
   }
 

@@ -13,6 +13,7 @@ import ./proposals { Action, Concern, Disclosure, PossibleCopy }
 import ./samples { case_of, day, mail, on, quote, quoting, ruling, with_tag }
 import ./screening { Screening, screen }
 import ./verdicts { Doubt }
+import ./words { split }
 
 const people: List<Text> = ["lee", "lee", "lee", "ann", "ann", "bob", "pat", "gil", "gil", "dan"]
 
@@ -607,4 +608,43 @@ test "to answer each concern in turn finishes any case" (seed: u64) {
   for file in ruled_cases(seed, [:coincidence]) {
     expect screen(finished(file)).count(:review) == 0
   }
+}
+
+// Returns, for each word of each body, whether it's kept from the other side.
+fn kept_back_words(file: CaseFile) -> List<Bool> {
+  screen(file).documents.flat_map(each => {
+    split(each.document.body).map(word => {
+      each.proposal.in_body.any(span => span.start <= word.start and word.end <= span.end)
+    })
+  })
+}
+
+// Tags a new word of the title, which the body may be given too.
+fn tag_title(edit rng: Rng, edit title: Text, edit body: Text, edit tags: List<Tag>, id: Str) {
+  title += " about{id}"
+  if rng.below(3) == 0 { body += " about{id}" }
+  tags = tags.filter(tag => tag.passage is not none or rng.below(2) == 0)
+  tags.push(Tag { purpose: pick(edit rng, [:legal_advice, :advice_request]), passage: "about{id}" })
+}
+
+test "to tag a subject or a file name as legal releases no word of any body" (seed: u64) {
+  var tagged = CaseFile { ..random_case(seed), quotes: [] }, rng = random.new(seed +% 1)
+  tagged.rules.advice_without_counsel = :review
+  tagged.rules.copy_words = 20
+  tagged.rules.shortest_copy_words = 20
+  for edit message in tagged.messages {
+    tag_title(edit rng, edit message.subject, edit message.body, edit message.tags, message.id)
+    for edit each in message.attachments {
+      tag_title(edit rng, edit each.name, edit each.text, edit each.tags, each.id)
+    }
+  }
+
+  var untagged = copy tagged
+  for edit message in untagged.messages {
+    _ = message.tags.pop()
+    for edit each in message.attachments { _ = each.tags.pop() }
+  }
+
+  is_kept = kept_back_words(tagged)
+  for at, was_kept in kept_back_words(untagged) { expect is_kept[at] or not was_kept }
 }

@@ -2,7 +2,7 @@
 import ./corpus { Corpus, Document }
 import ./verdicts { Ground }
 import ./wording { Wording }
-import ./words { Span }
+import ./words { Span, no_word }
 
 // Whether a tag or a ruling is on a passage, and this is one of the places that have it.
 pub spec fn names(corpus: Corpus, document: Document, passage: Text?, place: Span) -> Bool {
@@ -35,6 +35,26 @@ pub spec fn is_called_legal(
       and (names_word(corpus, document, tag.passage, word)
         or (tag.passage is none and is_left_to_whole))
   }
+}
+
+// Whether it's the author's own word in the body, and no reviewer has judged it. To pick out advice
+// in the body judges the rest of that, but a tag that's found in the title says nothing of it.
+pub spec fn is_unreviewed(
+  corpus: Corpus,
+  wording: [Wording],
+  document: Document,
+  word: Int,
+) -> Bool {
+  document.body_words.has(word)
+    and wording.get(word) == :own
+    and corpus.keys.get(document.body_words.end - 1) != no_word
+    and every tag in document.tags {
+      tag.passage is not none
+        and not names_word(corpus, document, tag.passage, word)
+        and (tag.purpose is :business | :personal | :unsure or any place: Span {
+          names(corpus, document, tag.passage, place) and place.is_inside(document.title_words)
+        })
+    }
 }
 
 // Whether the word passed in confidence to or from counsel, under a tag that gives this ground.
