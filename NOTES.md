@@ -20,6 +20,7 @@
 12. Nothing is redacted or withheld on an unlinked copy alone, or on a link that's followed back, until counsel confirms the copy.
 13. Clearing one passage never clears a copy of another, and a ruling on one disclosure never hides another.
 14. A ruling is by someone who is counsel on its date. One that finds nothing to settle changes nothing.
+15. No body is released merely because its subject or file name was tagged.
 
 In 3, 7, 8 and 11, as in 2, a match that's ruled a coincidence isn't a copy. In 8, a document that's ruled no waiver doesn't count.
 
@@ -41,7 +42,7 @@ In 6, a subject or a file name has body text where it repeats four words in a ro
 - A word that has lost its accents, or is hyphenated at the end of a line, is a different word.
 - An emoji or another symbol, such as £, is a word. So is each character of a script that has no spaces, such as Chinese or Thai. A mark, such as a Thai vowel above or a Japanese voicing mark, belongs to the character before it.
 - A tag's or a link's `passage` means each place where those words occur in the title or the body. Of places that overlap, it means the first.
-- A tag on a passage comes before a tag on the whole document. If a document's only tags are on passages, the rest counts as business if one of them is legal, and otherwise as untagged.
+- A tag on a passage comes before a tag on the whole document. If a document's only tags are on passages, the rest of its body counts as business if a legal one is found in the body alone, and otherwise as untagged. One that's found in the subject or the file name doesn't count, even if the body has its words too. If the body says nothing, any legal one makes business of the rest of the title.
 - Untagged text is in doubt if counsel is on the message, and is otherwise ordinary.
 - A tag on a whole document doesn't cover boilerplate, or a linked exact quotation, which is judged where it was first written. It does cover the quotation if the body has nothing else, or if the quoted words occur in it twice.
 - Boilerplate *runs on* if fewer than `copy_words` listed words on one line have only spaces between them and a word of the author's own. It may be part of a sentence, so it's covered by the whole document's tag after all, or is part of a rewording. It may be a signature, so the words on each side of it are sought by themselves too. A side of one, two or three words only is if it's all of its passage, or of its run of a rewording, apart from boilerplate.

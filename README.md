@@ -122,6 +122,7 @@ What's proved:
 - **Documents and roles.** Every message and attachment is screened. Each has its message's date and everyone on it, with the standing that the file's roles give them that day. It has just the rulings that name it, and every ruling is by someone who was counsel on its date.
 - **Links.** No link is dropped, and its words are found wherever its two documents have them.
 - **Tags.** A word that's tagged as advice, or a request for it, is in a passage, unless `advice_without_counsel` or a `not_privileged` ruling lets it go. For a tag on a whole document, that's proved only of the body, apart from linked quotations, listed boilerplate and words with tags of their own.
+- **Untagged bodies.** If counsel is on the message and no tag is on the whole document, the author's own words in the body are in a passage, apart from those that a tag names or a ruling releases. That holds unless a legal tag is found in the body alone, so to tag a subject or a file name isn't enough to release them.
 - **Rulings on words.** Where rulings meet on a word, the one that wins is as [described above](#rulings). If that's `not_privileged`, the word is in no passage. If it's `legal_advice` or `advice_request`, the word is protected with that ground. For a ruling that protects a whole document, that's proved only of the author's own words in the body.
 - **Copies.** Every word of a passage or a traced copy is redacted, or its document is withheld or under review.
 - **Disclosures.** If an outsider has had any word of a passage or a traced copy, every document with the passage or a traced copy is under review with a `possible_waiver`. A document that's ruled `no_waiver` doesn't count as a disclosure. Each `possible_waiver` names a document that does count, and just the outsiders on it.
@@ -139,7 +140,7 @@ The proofs stop short of these, which are only tested:
 - splitting text into words, telling which words are the same, and telling which attachments have no text
 - finding all the boilerplate, telling where a few listed words are part of a sentence, and which sides of them are sought
 - that a tag on the whole of a scan, or of a message with a blank body, protects its title, and so keeps that out of the log
-- that words are in doubt where reviewers disagree, are unsure or gave no tag, and where a passage ends
+- that words are in doubt where reviewers disagree or are unsure, that an untagged title or quotation is if the body has nothing else, and where a passage ends
 - a piece of a copy that only links lead to, a piece that a link or a tag names along with other words, a long piece that's spliced from two copies, and unlinked copies of a rewording
 - copies that straddle passages, or that repeat a stretch of linked copies
 - telling scraps from pieces, and following scraps along links

@@ -476,7 +476,12 @@ fn Model.is_in_scope(self, at: Int) -> Bool {
 fn Model.whole_purposes(self, document: Int) -> List<Purpose>? {
   tags = @documents[document].tags
   overall = tags.filter(tag => tag.passage is none).map(tag => tag.purpose)
-  is_picked_over = overall.is_empty() and tags.any(tag => is_legal(tag.purpose))
+  says_nothing = @body(document).all(at => @words[at].text == "" or @is_boilerplate(at))
+  is_picked_over = overall.is_empty() and tags.any(tag => {
+    found = @places_in(document, split_words(tag.passage else "")).join([])
+    is_legal(tag.purpose) and (says_nothing or found.all(at => @words[at].is_in_body))
+  })
+
   if is_picked_over { none } else { overall }
 }
 

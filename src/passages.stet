@@ -327,7 +327,7 @@ fn judge_by_tags(
   }
 
   setting = Setting.of(document.header.audience, rules.advice_without_counsel)
-  overall = setting.judge(overall_purposes(document))
+  overall = setting.judge(overall_purposes(corpus, wording, document))
   is_in_scope = overall_scope(corpus, wording, document)
   specific = passage_purposes(document, tagged)
 
@@ -366,20 +366,48 @@ fn taken_in(
   is_taken_in
 }
 
-fn overall_purposes(document: Document) -> Purposes {
+fn overall_purposes(corpus: Corpus, wording: [Wording], document: Document) -> Purposes {
   claim every ground: Ground {
     result.gives(ground)
       == any tag in document.tags { tag.passage is none and tag.purpose == ground.purpose() }
   }
 
-  var overall = Purposes {}, of_passages = Purposes {}
-  for tag in document.tags {
-    if tag.passage is none { overall.add(tag.purpose) } else { of_passages.add(tag.purpose) }
+  claim every word: Int {
+    if is_unreviewed(corpus, wording, document, word) { result == Purposes {} }
   }
 
-  // To pick out the advice says that the rest isn't. To pick out some business says no such thing.
-  if overall.is_empty() and of_passages.is_legal() { overall.add(:business) }
+  var overall = Purposes {}
+  for tag in document.tags {
+    if tag.passage is none { overall.add(tag.purpose) }
+  }
+
+  if overall.is_empty() and is_picked_over(corpus, wording, document) { overall.add(:business) }
   overall
+}
+
+// To pick out the advice says that the rest isn't. To pick out some business says no such thing,
+// and a tag that's found in the title doesn't show that anyone has read the body.
+fn is_picked_over(corpus: Corpus, wording: [Wording], document: Document) -> Bool {
+  claim every word: Int {
+    if is_unreviewed(corpus, wording, document, word) { not result }
+  }
+
+  is_all_in_title = says_nothing(corpus, wording, document)
+  for tag in document.tags {
+    if tag.purpose is not :legal_advice | :advice_request { continue }
+    places = corpus.find_passage(document, tag.passage else continue)
+    if is_all_in_title or places.all(place => place.start >= document.body_words.start) {
+      return true
+    }
+  }
+
+  false
+}
+
+// Returns whether the body is blank, or is only boilerplate.
+fn says_nothing(corpus: Corpus, wording: [Wording], document: Document) -> Bool {
+  body = wording[document.body_words.start..document.body_words.end]
+  corpus.is_blank(document) or body.all(word => word == :boilerplate)
 }
 
 // Returns, for each of the document's words, whether a tag on the whole document speaks of it.
@@ -397,8 +425,8 @@ fn overall_scope(corpus: Corpus, wording: [Wording], document: Document) -> List
 
   // A tag always speaks of something: failing those words, the quoted ones, or else the title.
   spoken_of: Wording = if body.has(:own) { :own } else { :quoted }
-  says_nothing = corpus.is_blank(document) or not body.has(spoken_of)
-  List.filled(document.title_words.size(), says_nothing) + body.map(word => word == spoken_of)
+  in_title = List.filled(document.title_words.size(), says_nothing(corpus, wording, document))
+  in_title + body.map(word => word == spoken_of)
 }
 
 // Whether `said` is what the tags that name this word say of it.

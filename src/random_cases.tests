@@ -610,12 +610,14 @@ test "to answer each concern in turn finishes any case" (seed: u64) {
   }
 }
 
-// Returns, for each word of each body, whether it's kept from the other side.
+// Returns, for each word of each body, whether it's kept from the other side. Listed words are left
+// out, since they're only in doubt where they run on from words that are.
 fn kept_back_words(file: CaseFile) -> List<Bool> {
   screen(file).documents.flat_map(each => {
-    split(each.document.body).map(word => {
-      each.proposal.in_body.any(span => span.start <= word.start and word.end <= span.end)
-    })
+    body = each.document.body
+    split(body)
+      .filter(word => body[word.start..word.end].lower_ascii() is not "footer" | "kind" | "regards")
+      .map(word => each.proposal.in_body.any(span => span.start <= word.start < span.end))
   })
 }
 

@@ -2,7 +2,7 @@
 import ./corpus { Corpus, Document }
 import ./verdicts { Ground }
 import ./wording { Wording }
-import ./words { Span, no_word }
+import ./words { Span }
 
 // Whether a tag or a ruling is on a passage, and this is one of the places that have it.
 pub spec fn names(corpus: Corpus, document: Document, passage: Text?, place: Span) -> Bool {
@@ -47,12 +47,12 @@ pub spec fn is_unreviewed(
 ) -> Bool {
   document.body_words.has(word)
     and wording.get(word) == :own
-    and corpus.keys.get(document.body_words.end - 1) != no_word
+    and not corpus.is_blank(document)
     and every tag in document.tags {
       tag.passage is not none
         and not names_word(corpus, document, tag.passage, word)
         and (tag.purpose is :business | :personal | :unsure or any place: Span {
-          names(corpus, document, tag.passage, place) and place.is_inside(document.title_words)
+          names(corpus, document, tag.passage, place) and place.start < document.body_words.start
         })
     }
 }
