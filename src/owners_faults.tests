@@ -1,11 +1,19 @@
 // The owner's own cases for faults that they reported, with the exact output that each has to give.
 import json
-import ./case_file { Attachment, CaseFile, Message, Tag }
-import ./samples { case_of, mail, titled, with_tag }
+import ./case_file { Attachment, CaseFile, Message, Purpose, Quote, Tag }
+import ./privilege_log { entries, to_csv }
+import ./production { cleared_documents }
+import ./samples { case_of, mail, on, quote, titled, with_tag }
 import ./screening { screen }
 
 fn proposals(file: CaseFile) -> List<Text> {
   screen(file).proposals().map(each => json.encode(each))
+}
+
+// Returns the rows below the heading.
+fn log_rows(given: CaseFile) -> List<Text> {
+  file = CaseFile { ..given, messages: given.messages.map(message => on("2025-03-04", message)) }
+  to_csv(entries(screen(file))).lines()[1..].map(row => copy row)
 }
 
 fn with_tagged_subject(id: Str, subject: Str, body: Str) -> Message {
@@ -36,5 +44,67 @@ test "a tag on a subject or a file name leaves the body in doubt" {
     `{"id":"m4","action":"redact","grounds":[{"ground":"legal_advice","source":"m4"}],"concerns":[],"in_title":[{"start":4,"end":19}],"in_body":[]}`,
     `{"id":"m5","action":"produce","grounds":[],"concerns":[],"in_title":[],"in_body":[]}`,
     `{"id":"a1","action":"review","grounds":[{"ground":"legal_advice","source":"a1"}],"concerns":[{"kind":"doubtful","reason":"untagged"}],"in_title":[{"start":0,"end":12}],"in_body":[{"start":0,"end":37}]}`,
+  ]
+}
+
+const stamp = "Scanned with CamScanner"
+
+fn scan(id: Str, name: Str, purpose: Purpose, text: Str = stamp) -> Attachment {
+  Attachment { id, name, text, tags: [Tag { purpose }] }
+}
+
+fn sending(id: Str, from: Str, to: Str, body: Str, attachments: [Attachment]) -> Message {
+  Message { ..mail(id, from, to, body), attachments: copy attachments }
+}
+
+// Adds advice that's in a subject, above a signature, and a linked rewording that an outsider had.
+fn stamped_case(messages: [Message], link: Quote) -> CaseFile {
+  reworded: List<Message> = [
+    titled("Settle now, we would lose", mail("m4", "lee", "ann", "Lee Chen", :legal_advice)),
+    mail("m5", "ann", "sam", "Our lawyer thinks we will not win."),
+  ]
+  links = [link, Quote { ..quote("m4", "m5"), reworded: "we will not win" }]
+  var file = case_of(copy messages + reworded, links)
+  file.rules.boilerplate = [stamp, "Lee Chen"]
+  file
+}
+
+test "a linked copy of a text that's only boilerplate isn't produced, and nor is a stamped scan" {
+  bills = [
+    scan("a3", "gas.pdf", :business),
+    scan("a4", "water.pdf", :business, "Amount due: 90\n{stamp}"),
+  ]
+  messages = [
+    sending("m1", "lee", "ann", "See attached.", [scan("a1", "opinion.pdf", :legal_advice)]),
+    sending("m2", "ann", "sam", "FYI", [scan("a2", "doc1.pdf", :business)]),
+    sending("m3", "ann", "bob", "Two bills.", bills),
+    titled("Lunch at noon", mail("m6", "lee", "ann", "Lee Chen")),
+  ]
+  screening = screen(stamped_case(messages, quote("a1", "a2")))
+  expect cleared_documents(screening).map(each => json.encode(each)) == [
+    `{"id":"m1","title":"","body":"See attached."}`,
+    `{"id":"m2","title":"","body":"FYI"}`,
+    `{"id":"m3","title":"","body":"Two bills."}`,
+    `{"id":"a4","title":"water.pdf","body":"Amount due: 90\nScanned with CamScanner"}`,
+    `{"id":"m6","title":"Lunch at noon","body":"Lee Chen"}`,
+  ]
+
+  waived =
+    screening.proposals().filter(each => each.concerns.any(one => one is :possible_waiver(_)))
+  expect waived.map(each => each.id) == ["a1", "a2", "m4", "m5"]
+  expect screening.proposals().filter(each => each.id == "a3")[0].concerns == [:unreadable]
+}
+
+test "a link between stamped scans is followed back, and one that isn't linked is withheld" {
+  opinions = [
+    scan("a1", "opinion.pdf", :legal_advice),
+    scan("a2", "second note.pdf", :legal_advice),
+  ]
+  messages = [
+    sending("m1", "lee", "ann", "See attached.", opinions),
+    sending("m2", "ann", "sam", "FYI", [scan("a3", "doc1.pdf", :business)]),
+  ]
+  expect log_rows(stamped_case(messages, quote("a3", "a1"))) == [
+    `"a2","m1","2025-03-04","Lee Chen (counsel)","Ann Roy (client)","","","withheld","Confidential legal advice","[REDACTED]"`,
   ]
 }
