@@ -650,3 +650,38 @@ test "to tag a subject or a file name as legal releases no word of any body" (se
   is_kept = kept_back_words(tagged)
   for at, was_kept in kept_back_words(untagged) { expect is_kept[at] or not was_kept }
 }
+
+const stamps: List<Text> = ["Scanned with CamScanner", "Page intentionally blank"]
+
+// Gives listed boilerplate to most of the blank texts of attachments and of linked messages.
+fn stamped(seed: u64, given: CaseFile) -> CaseFile {
+  var file = copy given, rng = random.new(seed +% 4)
+  file.rules.boilerplate += stamps
+  for edit message in file.messages {
+    if given.quotes.any(link => link.source == message.id and link.passage is none) {
+      add_stamp(edit rng, edit message.body)
+    }
+
+    for edit each in message.attachments { add_stamp(edit rng, edit each.text) }
+  }
+
+  file
+}
+
+fn add_stamp(edit rng: Rng, edit text: Text) {
+  if not split_words(text).is_empty() { return }
+  for _ in 0..rng.below(4) { text += "\n{pick(edit rng, stamps)}" }
+}
+
+test "a stamp on a blank text lets nothing out, and hides no concern" (seed: u64) {
+  for given in [random_case(seed), scans_case(seed)] {
+    blank = CaseFile { ..given, quotes: given.quotes.filter(link => link.passage is none) }
+    expected = screen(blank).proposals()
+    for at, proposal in screen(stamped(seed, blank)).proposals() {
+      expect (proposal.action == :produce) == (expected[at].action == :produce)
+      expect proposal.action != :redact or expected[at].action == :redact
+      expect proposal.grounds == expected[at].grounds and proposal.in_title == expected[at].in_title
+      expect expected[at].concerns.all(concern => proposal.concerns.has(concern))
+    }
+  }
+}
