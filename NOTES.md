@@ -63,6 +63,8 @@ In 6, a subject or a file name has body text where it repeats four words in a ro
 - A linked piece of `copy_words` words or more is caught by a run of the passage's words or of a stretch of them, or by a shorter piece in it. If it has none, as when it's spliced from two unlinked copies, it's sought whole.
 - If a link's words aren't in its target and it doesn't say how they were reworded, the target's whole body is taken as the rewording.
 - An attachment has its message's date and people, but is judged by its own tags. One with no text is withheld if it's protected, and is otherwise sent for review.
+- A body or a text that's only listed boilerplate counts as blank for links with no `passage` and for `unreadable`, and for nothing else. So a message that's only a signature, with no subject, is produced whatever its tag, unless such a link starts from it. A link that has a `passage` isn't followed back from or to a stamped scan.
+- Such a body's words are still searched and can still be tagged. If they're advice or a copy of it, a link with no `passage` carries them too, as rules 2 and 3 need. Otherwise they aren't in `in_body`, even if the document is withheld or under review.
 - A link between two attachments with no text is followed back from the words at one end to those at the other, even if they're in a file's name. That makes a possible copy, and never a ground.
 - Two scans can't be linked in both directions, which is refused as a circle. One link is enough.
 - An outsider who sent a copy has had it, just as one who received it has. That holds even if their message is older than the advice.

@@ -25,7 +25,7 @@ examples/lease.json is a small one, and src/case_file.stet defines every field.
 | Part | What it holds |
 |-|-|
 | `rules.roles` | What each role counts as: `counsel`, `client`, `confidant` (such as a paralegal) or `outsider` |
-| `rules.boilerplate` | Signatures and footers. List them, or every email with a lawyer's footer will look like a copy of advice. List each whole, since a word such as "Regards" turns up in sentences too |
+| `rules.boilerplate` | Signatures and footers. List them, or every email with a lawyer's footer will look like a copy of advice. List each whole, since a word such as "Regards" turns up in sentences too. A body or a text that's only boilerplate, such as a scanner's stamp, counts as blank for links with no `passage` and for `unreadable` |
 | `rules.copy_words` | How many words in a row make a copy. The default is 8 |
 | `rules.shortest_copy_words` | A passage or a piece that's shorter than this is only followed along links. The default is 1, so advice that's just "Yes" sends every "yes" for review |
 | `rules.advice_without_counsel` | `review`, the default, or `produce`, for text that's tagged as legal with no counsel on the message |
@@ -45,13 +45,13 @@ Any of these concerns sends a document for review instead:
 | `doubtful` | Its own text may be protected. The reason is `untagged`, `reviewer_unsure`, `reviewers_disagree`, `no_counsel`, `counsel_only_copied` or `outsider_present` | `legal_advice`, `advice_request` or `not_privileged`, on this document |
 | `possible_copy` | It has an unlinked or reworded copy of protected text, or any copy of doubtful text. For each word, it names a protected passage if there's one | `copy` if it is one, or `coincidence` if it's an unlinked match by chance. If the text in `source` is in doubt, or isn't privileged, rule on that |
 | `possible_waiver` | It has a protected or doubtful passage, or a copy of one, that outsiders have had some of | `no_waiver` on `disclosed_in`, or if protection was lost, `not_privileged` on `source` |
-| `unreadable` | It's an attachment with no text to search | `not_privileged`, `legal_advice` or `advice_request`, on this document with no `passage` |
+| `unreadable` | It's an attachment with no text to search, or none but listed boilerplate | `not_privileged`, `legal_advice` or `advice_request`, on this document with no `passage` |
 
 ## The log
 It has a row for each withheld or redacted document, with the columns `document`, `attached to`, `date`, `from`, `to`, `cc`, `bcc`, `treatment`, `grounds` and `subject`. The last is a message's subject or an attachment's file name, and in the library it's `Entry.subject`.
 
 The other side reads the log, so these words of a subject become `[REDACTED]`, as in `Re: [REDACTED]`. The rest is given as it's written.
-- Protected words, which are those in the proposal's `in_title`. A tag on the whole of a scan, or of a message with a blank body, protects its title.
+- Protected words, which are those in the proposal's `in_title`. A tag on a whole document protects its title if its body is blank or only boilerplate.
 - Body text. That's four words in a row from the body of any document that's withheld, redacted or under review. It's also all of the document's own body, or of an unbroken stretch of protected text there, however short. This holds whatever the case's rules and `coincidence` rulings say.
 
 **Read the subjects before the log goes out.** One that gives advice away in other words, or in up to three words of a longer passage, is given as it's written. To cover it, name it in the `passage` of a `legal_advice` tag or ruling.
@@ -105,7 +105,7 @@ The search has these limits:
 - **A run that straddles two passages isn't sought once one of them is released.** What it has of the other is then a short fragment that nobody tagged, and may go out.
 - **One, two or three words beside listed boilerplate aren't caught by themselves,** where it runs on in their sentence, as "Regards" does in "As regards the lease". They are if they're all of the passage, or of that run of a rewording, apart from boilerplate, or are a piece for another reason.
 - **A word that's spelled differently is another word.** That includes one that has lost its accents or is hyphenated at the end of a line, and ½ for 1/2.
-- **A link is only followed from its source to its target,** unless it's between two attachments that both have no text. Then each is a possible copy of the other.
+- **A link is only followed from its source to its target,** unless it's between two attachments that both have no text. Then each is a possible copy of the other. For a link with no `passage`, boilerplate isn't text.
 - **Four words or more that match by chance still go for review,** if a link or a tag cuts them from a copy.
 
 ## What's proved and what's tested
@@ -116,7 +116,7 @@ A *passage* is a run of words that's protected or in doubt, by its own document'
 - a repeat of a piece with fewer than `copy_words` words, if a link or a tag names just that piece, in the passage or in one of these unlinked copies. A protecting ruling counts as a tag, and a `business` or `personal` tag doesn't count
 - all that a chain of links, word for word or reworded, leads to from the passage or those copies. Between two attachments with no text, that's in either direction
 
-An unlinked match isn't a traced copy if it's of something shorter than `shortest_copy_words`, or if `coincidence` rulings name all its words. **So such a match can go out, even if it's all of the advice.** And a link with no `passage` starts from its source's body alone, so it may not carry advice that's in a subject or a file name.
+An unlinked match isn't a traced copy if it's of something shorter than `shortest_copy_words`, or if `coincidence` rulings name all its words. **So such a match can go out, even if it's all of the advice.** And a link with no `passage` starts from its source's body alone. It carries advice that's in a subject or a file name only if that body is blank or only boilerplate, and a tag or a ruling is on the whole document.
 
 What's proved:
 - **Documents and roles.** Every message and attachment is screened. Each has its message's date and everyone on it, with the standing that the file's roles give them that day. It has just the rulings that name it, and every ruling is by someone who was counsel on its date.
@@ -137,9 +137,10 @@ What's proved:
   - all of its own document's shorter body, or all of a shorter stretch in its proposal's `in_body`. Another document's short body isn't looked for, and nor is a short passage that's only part of a stretch
 
 The proofs stop short of these, which are only tested:
-- splitting text into words, telling which words are the same, and telling which attachments have no text
+- splitting text into words, telling which words are the same, and telling which bodies are blank or only boilerplate
 - finding all the boilerplate, telling where a few listed words are part of a sentence, and which sides of them are sought
 - that a tag on the whole of a scan, or of a message with a blank body, protects its title, and so keeps that out of the log
+- that a tag or a ruling on a whole document whose text is only boilerplate is carried by its links, and that the document and its copies are then never merely redacted
 - that words are in doubt where reviewers disagree or are unsure, that an untagged title or quotation is if the body has nothing else, and where a passage ends
 - a piece of a copy that only links lead to, a piece that a link or a tag names along with other words, a long piece that's spliced from two copies, and unlinked copies of a rewording
 - copies that straddle passages, or that repeat a stretch of linked copies

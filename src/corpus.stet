@@ -3,9 +3,14 @@
 import ./case_file { Attachment, CaseFile, Message, Problem, Ruling, Tag }
 import ./headers { Directory, Header }
 import ./matching { ends_with, find_all }
-import ./words { Span, Vocabulary, WordKey, is_marked, no_word, split }
+import ./phrases { PhraseBook }
+import ./words { Span, Vocabulary, WordKey, is_marked, merged, no_word, split }
 
 // A message or an attachment. Its title is its subject or its file name.
+//
+// A body with no words, such as a scan, gets a placeholder, so that it can be tagged and quoted. So
+// does one that's only listed boilerplate, after those words, if it's an attachment's or a link
+// with no passage starts from it.
 pub data Document {
   header: Header,
   title: Str,
@@ -14,6 +19,7 @@ pub data Document {
   rulings: List<Ruling>,  // those whose `document` it is, in the file's order
   title_words: Span,
   body_words: Span,
+  written_words: Span,  // the body's, without a placeholder that follows boilerplate
 }
 
 spec fn Document.is_message(self, message: Message) -> Bool {
@@ -88,7 +94,13 @@ pub spec fn Document.holds(self, words: Span) -> Bool {
   words.start < words.end and (words.is_inside(@title_words) or words.is_inside(@body_words))
 }
 
-// Returns the bytes of each word of the body. A placeholder takes up all of it.
+// Returns whether its body has a placeholder as well as words.
+pub fn Document.is_only_boilerplate(self) -> Bool { @written_words.end < @body_words.end }
+
+// Returns the body's last word, which is its placeholder if it's blank.
+pub fn Document.placeholder(self) -> Span { Span { ..@body_words, start: @body_words.end - 1 } }
+
+// Returns the bytes of each of its written words. A placeholder with no others takes up all of it.
 pub fn Document.split_body(self) -> List<Span> {
   spans = split(@body)
   if spans.is_empty() { [Span { start: 0, end: @body.size }] } else { spans }
@@ -109,6 +121,8 @@ pub type Corpus {
   claim every document in @documents {
     document.title_words.end == document.body_words.start
       and document.body_words.start < document.body_words.end <= @keys.size
+      and document.body_words.start == document.written_words.start < document.written_words.end
+      and document.written_words.end <= document.body_words.end <= document.written_words.end + 1
   }
 
   claim every later, document in @documents {
@@ -128,16 +142,17 @@ pub fn Corpus.of(file: CaseFile) -> Corpus {
   directory = Directory.of(file)
   rulings = by_document(file.rulings)
   var corpus = Corpus {}
+  blanks = Blanks.of(file, edit corpus.vocabulary)
   for at, message in file.messages {
     header = directory.header_of(message)
-    corpus.add(header, message.subject, message.body, message.tags, rulings)
+    corpus.add(header, message.subject, message.body, message.tags, rulings, blanks)
     for number, attachment in message.attachments {
       invariant every document in corpus.documents { document.is_from(file) }
       invariant leave_nothing_out(corpus.documents, file.messages[..at])
       invariant has_documents(corpus.documents, message, number)
 
       attached = Header { ..header, id: attachment.id, attached_to: message.id }
-      corpus.add(attached, attachment.name, attachment.text, attachment.tags, rulings)
+      corpus.add(attached, attachment.name, attachment.text, attachment.tags, rulings, blanks)
     }
   }
 
@@ -157,6 +172,26 @@ fn by_document(rulings: [Ruling]) -> RulingsById {
   grouped
 }
 
+// Tells which bodies count as blank though they have words.
+type Blanks { boilerplate: PhraseBook, quoted_whole: Set<Text> }
+
+fn Blanks.of(file: CaseFile, edit vocabulary: Vocabulary) -> Blanks {
+  var boilerplate = PhraseBook.new()
+  for text in file.rules.boilerplate {
+    phrase = vocabulary.keys_of(text)
+    if not phrase.is_empty() { _ = boilerplate.add(phrase) }
+  }
+
+  whole = file.quotes.filter(quote => quote.passage is none)
+  Blanks { boilerplate, quoted_whole: Set.of(whole.map(quote => quote.source)) }
+}
+
+fn Blanks.has(self, header: Header, body: [WordKey]) -> Bool {
+  all = Span { start: 0, end: body.size }
+  (header.attached_to is not none or @quoted_whole.has(header.id))
+    and merged(@boilerplate.places_in(body, all)) == [all]
+}
+
 fn Corpus.add(
   edit self,
   take header: Header,
@@ -164,17 +199,27 @@ fn Corpus.add(
   take body: Str,
   take tags: [Tag],
   all_rulings: RulingsById,
+  blanks: Blanks,
 ) {
   if @positions.has(header.id) { fail Problem.repeated_document(header.id) }
 
   title_words = @append(@vocabulary.keys_of(title))
-
-  // A body with no words, such as a scan, gets a placeholder, so that it can be tagged and quoted.
   body_keys = @vocabulary.keys_of(body)
-  body_words = @append(if body_keys.is_empty() { [no_word] } else { body_keys })
+  written_words = @append(if body_keys.is_empty() { [no_word] } else { body_keys })
+  if blanks.has(header, body_keys) { @keys.push(no_word) }
+  body_words = Span { ..written_words, end: @keys.size }
   @positions[header.id] = @documents.size
   rulings: List<Ruling> = all_rulings.get(header.id) else []
-  @documents.push(Document { header, title, body, tags, rulings, title_words, body_words })
+  @documents.push(Document {
+    header,
+    title,
+    body,
+    tags,
+    rulings,
+    title_words,
+    body_words,
+    written_words,
+  })
 }
 
 fn Corpus.append(edit self, keys: [WordKey]) -> Span {
@@ -199,12 +244,12 @@ pub spec fn Corpus.is_kept_inside(self, marks: [Bool]) -> Bool {
   }
 }
 
-// Returns whether the document's body has no words.
+// Returns whether the document's body has a placeholder.
 pub fn Corpus.is_blank(self, document: Document) -> Bool {
-  @keys[document.body_words.start] == no_word
+  @keys[document.body_words.end - 1] == no_word
 }
 
-// Returns whether it's an attachment with no text.
+// Returns whether it's an attachment with no text, or none but boilerplate.
 pub fn Corpus.is_scan(self, document: Document) -> Bool {
   document.header.attached_to is not none and @is_blank(document)
 }
@@ -245,7 +290,8 @@ pub fn Corpus.find_passage(self, document: Document, passage: Str) -> List<Span>
   @find_phrase(document, @phrase_of(passage))
 }
 
-// Returns the words to search for. There are none if the text has a word that no document does.
+// Returns the words to search for. There are none if the text has a word that's nowhere in the
+// case.
 pub fn Corpus.phrase_of(self, text: Str) -> List<WordKey> {
   @vocabulary.known_keys_of(text) else []
 }

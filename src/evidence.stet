@@ -70,9 +70,14 @@ pub spec fn Evidence.carries(self, marks: [Bool]) -> Bool {
   }
 }
 
+// Attachments that are only boilerplate count just for a quotation from a placeholder.
 pub fn Evidence.joins_scans(self, quotation: Quotation) -> Bool {
-  @corpus.is_scan(@corpus.documents[quotation.source])
-    and @corpus.is_scan(@corpus.documents[quotation.target])
+  quoted = @corpus.documents[quotation.source]
+  quoting = @corpus.documents[quotation.target]
+  has_words = quoted.is_only_boilerplate() or quoting.is_only_boilerplate()
+  @corpus.is_scan(quoted)
+    and @corpus.is_scan(quoting)
+    and (not has_words or quotation.originals[0] == quoted.placeholder())
 }
 
 // Whether the marks have the passage, and all that's to be `found` of it with no link: each copy of

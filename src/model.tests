@@ -19,7 +19,8 @@ pub data Outcome {
 // `mail` is the message that it is, or that it's attached to.
 data Document { id: Text, title: Text, body: Text, tags: List<Tag>, mail: Message }
 
-// `start` and `end` count bytes. A body with no words has one with no text, which matches nothing.
+// `start` and `end` count bytes. A body that counts as blank ends in a word with no text, which
+// matches nothing.
 data Word { document: Int, is_in_body: Bool, text: Text, start: Int, end: Int }
 
 // A place is the positions of some words in a row.
@@ -89,7 +90,7 @@ fn Model.subject(self, document: Int, all: [Outcome]) -> Text {
   title = @positions().filter(at => @words[at].document == document and not @words[at].is_in_body)
   passages = @with_confirmed(@passages.map(words => @passage(words)))
   protected = Set.of(passages.flat_map(each => each.certain.keys()))
-  var texts = [@body(document)] + @runs_where(@body(document), at => protected.has(at))
+  var texts = [@written(document)] + @runs_where(@written(document), at => protected.has(at))
   for other, outcome in all {
     body = @body(other)
     if outcome.action == :produce { continue }
@@ -168,7 +169,7 @@ fn Model.outcome(self, document: Int, passages: [Passage]) -> Outcome {
 
   is_read =
     @rulings_on(document).any(each => each.finding == :not_privileged and each.passage is none)
-  if @is_scan(document) and not certain.has(@body(document)[0]) and not is_read {
+  if @is_scan(document) and not @body(document).any(at => certain.has(at)) and not is_read {
     concerns.add(:unreadable)
   }
 
@@ -184,7 +185,7 @@ fn Model.outcome(self, document: Int, passages: [Passage]) -> Outcome {
 
   hidden = all.filter(at => passages.any(each => each.possible.has(at)))
   title = @covered(@documents[document].title, all.filter(at => not @words[at].is_in_body), hidden)
-  body = @covered(@documents[document].body, @body(document), hidden)
+  body = @covered(@documents[document].body, @written(document), hidden)
   Outcome { id: @id_of(document), action, grounds, concerns, title, body }
 }
 
@@ -271,13 +272,7 @@ fn Model.of(file: CaseFile) -> Model {
     }
   }
 
-  model.links = file.quotes.map(quote => model.link(quote))
-  for text in file.rules.boilerplate {
-    for document in 0..model.documents.size {
-      model.boilerplate.extend(model.places_in(document, split_words(text)).join([]))
-    }
-  }
-
+  model.links = file.quotes.flat_map(quote => model.links_of(quote))
   for ruling in file.rulings.filter(each => each.finding == :coincidence) {
     for at, document in copy model.documents {
       if (ruling.document else document.id) == document.id {
@@ -316,33 +311,52 @@ fn Window.copies_of(self, linked: Set<Int>) -> List<Int> {
 }
 
 fn Model.add(edit self, document: Document) {
-  @words += words_in(document.title, @documents.size, false)
-  @words += words_in(document.body, @documents.size, true)
+  index = @documents.size
+  @words += words_in(document.title, index, false)
+  @words += words_in(document.body, index, true)
   @documents.push(document)
-}
-
-fn Model.link(self, quote: Quote) -> Link {
-  source = @documents.find_where(each => each.id == quote.source) else panic("no source")
-  target = @documents.find_where(each => each.id == quote.target) else panic("no target")
-  passage = split_words(quote.passage else @documents[source].body)
-  reworded = if quote.reworded is some(text) { split_words(text) } else { passage }
-  originals: List<Place> = if quote.passage is none {
-    [@body(source)]
-  } else {
-    @places_in(source, passage)
+  for text in copy @file.rules.boilerplate {
+    @boilerplate.extend(@places_in(index, split_words(text)).join([]))
   }
 
+  // Boilerplate alone counts as blank, for links with no passage and for being unreadable.
+  is_linked = @file.quotes.any(quote => quote.source == document.id and quote.passage is none)
+  if (is_linked or document.id != document.mail.id)
+      and @body(index).all(at => @is_boilerplate(at)) {
+    @boilerplate.add(@words.size)
+    @words.push(Word { document: index, is_in_body: true, text: "", start: 0, end: 0 })
+  }
+}
+
+fn Model.links_of(self, quote: Quote) -> List<Link> {
+  source = @documents.find_where(each => each.id == quote.source) else panic("no source")
+  target = @documents.find_where(each => each.id == quote.target) else panic("no target")
+  if quote.passage is some(text) {
+    return [@link(@places_in(source, split_words(text)), quote, target)]
+  }
+
+  @runs(@body(source), _ => true).map(words => @link([words], quote, target))
+}
+
+fn Model.link(self, take originals: List<Place>, quote: Quote, target: Int) -> Link {
+  source = @words[originals[0][0]].document
+  passage = @texts(originals[0])
+  reworded = if quote.reworded is some(text) { split_words(text) } else { passage }
   copies = @places_in(target, reworded)
-  joins_scans = @is_scan(source) and @is_scan(target)
+  joins_scans = [source, target].all(each => {
+    @is_scan(each) and (passage == [""] or @body(each).size == 1)
+  })
+
   if copies.is_empty() {
-    return Link { originals, copies: [@body(target)], is_exact: false, joins_scans }
+    whole = @body(target).filter(at => not joins_scans or @words[at].text == "")
+    return Link { originals, copies: [whole], is_exact: false, joins_scans }
   }
 
   Link { originals, copies, is_exact: passage == reworded, joins_scans }
 }
 
 fn Model.is_scan(self, document: Int) -> Bool {
-  @id_of(document) != @documents[document].mail.id and @texts(@body(document)) == [""]
+  @id_of(document) != @documents[document].mail.id and @texts(@body(document)).has("")
 }
 
 fn Model.positions(self) -> Place { List.filled_by(@words.size, at => Int(at)) }
@@ -353,9 +367,14 @@ fn Model.body(self, document: Int) -> Place {
   @positions().filter(at => @words[at].document == document and @words[at].is_in_body)
 }
 
-// Cuts a place at the end of each title and body, and wherever `key` changes.
+fn Model.written(self, document: Int) -> Place { @runs(@body(document), _ => true)[0] }
+
+// Cuts a place at the end of each title and body, before a word with no text, and wherever `key`
+// changes.
 fn Model.runs<K: Equal + Owned>(self, place: Place, key: fn(Int) -> K) -> List<Place> {
-  place.chunks_by(at => (@words[at].document, @words[at].is_in_body, key(at))).map(run => copy run)
+  place
+    .chunks_by(at => (@words[at].document, @words[at].is_in_body, @words[at].text == "", key(at)))
+    .map(run => copy run)
 }
 
 fn Model.places(self, phrase: [Text]) -> List<Place> {
@@ -469,7 +488,7 @@ fn Model.is_in_scope(self, at: Int) -> Bool {
   } else if @body(document).any(each => not @is_boilerplate(each)) {
     @words[at].is_in_body and not @is_boilerplate(at)
   } else {
-    not @words[at].is_in_body
+    not @words[at].is_in_body or @words[at].text == ""
   }
 }
 

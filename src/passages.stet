@@ -149,12 +149,17 @@ fn passages_of(corpus: Corpus, wording: [Wording], index: Size, rules: Rules) ->
   }
 
   in_title = cut_up(index, document.title_words.start, verdicts[..title_size], pieces)
-  in_body = cut_up(index, document.body_words.start, verdicts[title_size..], pieces)
+  written = document.local(document.written_words)
+  in_text = cut_up(index, document.body_words.start, verdicts[title_size..written.end], pieces)
+
+  // A placeholder is a passage by itself, since no passage that has one is sought.
+  in_placeholder = cut_up(index, document.written_words.end, verdicts[written.end..], pieces)
   prove every passage in in_title { passage.is_sound(corpus) }
-  prove every passage in in_body { passage.is_sound(corpus) }
+  prove every passage in in_text { passage.is_sound(corpus) }
+  prove every passage in in_placeholder { passage.is_sound(corpus) }
 
   // Rulings on the words beside it may leave what runs on alone, to be sought in every email.
-  in_title + in_body.filter(passage => {
+  in_title + (in_text + in_placeholder).filter(passage => {
     local = document.local(passage.words)
     apart[local.start..local.end].any(verdict => verdict != :open)
   })
@@ -423,10 +428,13 @@ fn overall_scope(corpus: Corpus, wording: [Wording], document: Document) -> List
 
   body = wording[document.body_words.start..document.body_words.end]
 
-  // A tag always speaks of something: failing those words, the quoted ones, or else the title.
+  // A tag always speaks of something: failing those words, the quoted ones, or else the title
+  // and any placeholder.
   spoken_of: Wording = if body.has(:own) { :own } else { :quoted }
   in_title = List.filled(document.title_words.size(), says_nothing(corpus, wording, document))
-  in_title + body.map(word => word == spoken_of)
+  var is_in_scope = in_title + body.map(word => word == spoken_of)
+  if corpus.is_blank(document) { is_in_scope[is_in_scope.size - 1] = true }
+  is_in_scope
 }
 
 // Whether `said` is what the tags that name this word say of it.

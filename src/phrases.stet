@@ -101,3 +101,18 @@ pub fn PhraseBook.matches(self, text: [WordKey], part: Span) -> List<Match> {
 
   found
 }
+
+// Returns the places in a part of the text that have any of the phrases. As with a tag's words, a
+// place is left out if it overlaps an earlier one of the same phrase.
+pub fn PhraseBook.places_in(self, text: [WordKey], part: Span) -> List<Span> {
+  claim every place in result { @number_at(text, place) is not none }
+
+  var places = List<Span>(), last_ends = Map<Size, Size>()
+  for each in @matches(text, part) {
+    if each.place.start < (last_ends.get(each.number) else 0) { continue }
+    last_ends[each.number] = each.place.end
+    places.push(each.place)
+  }
+
+  places
+}

@@ -41,7 +41,9 @@ pub spec fn keeps_back_marked(proposal: Proposal, document: Document, marks: [Bo
     }
   }
 
-  is_title_kept and is_body_kept
+  // This covers a placeholder that follows boilerplate, which takes up no bytes.
+  is_held = proposal.action != :produce or not document.has_marked(marks)
+  is_title_kept and is_body_kept and is_held
 }
 
 // If outsiders have had any of a passage or of a copy, every document that has any of them is sent

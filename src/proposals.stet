@@ -98,12 +98,13 @@ pub fn propose(document: Document, findings: Findings) -> Proposal {
     findings.body[at].is_sensitive() or is_untouched(word, result.in_body)
   }
 
+  written = findings.body[..document.written_words.size()]
   Proposal {
     id: document.header.id,
     action: findings.action(),
     grounds: findings.grounds,
     concerns: findings.concerns,
     in_title: spans_to_cover(document.title, split(document.title), findings.title),
-    in_body: spans_to_cover(document.body, document.split_body(), findings.body),
+    in_body: spans_to_cover(document.body, document.split_body(), written),
   }
 }

@@ -1,7 +1,7 @@
 // Finds the words at both ends of each quotation link.
 import graph { Graph }
 import ./case_file { Problem, Quote }
-import ./corpus { Corpus }
+import ./corpus { Corpus, Document }
 import ./words { Span, is_marked }
 
 // `originals` and `copies` are each place where the passage occurs in the source and the target.
@@ -77,9 +77,35 @@ pub spec fn Quotation.is_sound(self, corpus: Corpus) -> Bool {
     }
 }
 
-// Whether this is what the link says. If its words aren't in the target, all of that body is taken
-// for a rewording.
-spec fn Quotation.is_of(self, quote: Quote, corpus: Corpus) -> Bool {
+// Where a link with no passage starts. From a body that's only boilerplate, it gives a quotation of
+// each. That body counts as blank, but a tag or a link may have made advice of its words too.
+type Start = written_words | placeholder
+
+fn Start.words_of(self, document: Document) -> Span {
+  match self {
+    :written_words => document.written_words
+    :placeholder => document.placeholder()
+  }
+}
+
+fn has_second_start(quote: Quote, corpus: Corpus) -> Bool {
+  quote.passage is none
+    and corpus.position_of(quote.source) is some(source)
+    and corpus.documents[source].is_only_boilerplate()
+}
+
+// Returns what's taken for a rewording if a link's words aren't in its target. That's all of the
+// body, except that a copy of one scan's placeholder is just the other's.
+fn unnamed_copy(corpus: Corpus, quoted: Document, original: Span, quoting: Document) -> Span {
+  if corpus.is_scan(quoted) and corpus.is_scan(quoting) and original == quoted.placeholder() {
+    quoting.placeholder()
+  } else {
+    quoting.body_words
+  }
+}
+
+// Whether this is what the link says.
+spec fn Quotation.is_of(self, quote: Quote, start: Start, corpus: Corpus) -> Bool {
   if not @is_sound(corpus) { return false }
 
   quoted = corpus.documents[@source]
@@ -87,7 +113,7 @@ spec fn Quotation.is_of(self, quote: Quote, corpus: Corpus) -> Bool {
   has_originals = match quote.passage {
     some(passage) => corpus.phrase_of(passage) returns _
       and corpus.are_places(@originals, quoted, corpus.phrase_of(passage))
-    none => @originals == [quoted.body_words]
+    none => @originals == [start.words_of(quoted)]
   }
 
   phrase = corpus.keys[@originals[0].start..@originals[0].end]
@@ -95,7 +121,8 @@ spec fn Quotation.is_of(self, quote: Quote, corpus: Corpus) -> Bool {
     some(reworded) => corpus.phrase_of(reworded) returns _
       and corpus.are_places(@copies, quoting, corpus.phrase_of(reworded))
     none if @is_exact => corpus.are_places(@copies, quoting, phrase)
-    none => @copies == [quoting.body_words] and corpus.are_places([], quoting, phrase)
+    none => @copies == [unnamed_copy(corpus, quoted, @originals[0], quoting)]
+      and corpus.are_places([], quoting, phrase)
   }
 
   quoted.header.id == quote.source
@@ -104,13 +131,19 @@ spec fn Quotation.is_of(self, quote: Quote, corpus: Corpus) -> Bool {
     and has_copies
 }
 
-// Whether there's a quotation for each link, and for nothing else.
+// Whether there's a quotation for each start of each link, and for nothing else.
 pub spec fn are_links(quotations: [Quotation], quotes: [Quote], corpus: Corpus) -> Bool {
   (every quote in quotes {
-    any quotation in quotations { quotation.is_of(quote, corpus) }
+    (any quotation in quotations { quotation.is_of(quote, :written_words, corpus) })
+      and if has_second_start(quote, corpus) {
+        any quotation in quotations { quotation.is_of(quote, :placeholder, corpus) }
+      }
   })
     and every quotation in quotations {
-      any quote in quotes { quotation.is_of(quote, corpus) }
+      any quote in quotes {
+        quotation.is_of(quote, :written_words, corpus)
+          or (has_second_start(quote, corpus) and quotation.is_of(quote, :placeholder, corpus))
+      }
     }
 }
 
@@ -118,12 +151,21 @@ pub spec fn are_links(quotations: [Quotation], quotes: [Quote], corpus: Corpus) 
 pub fn find_quotations(corpus: Corpus, quotes: [Quote]) -> List<Quotation> {
   claim if succeeds { are_links(result, quotes, corpus) }
 
-  quotations = List.filled_by(quotes.size, at => find_quotation(corpus, quotes[at], at + 1))
+  var quotations = List<Quotation>()
+  for at, quote in quotes {
+    invariant are_links(quotations, quotes[..at], corpus)
+
+    quotations.push(find_quotation(corpus, quote, :written_words, at + 1))
+    if has_second_start(quote, corpus) {
+      quotations.push(find_quotation(corpus, quote, :placeholder, at + 1))
+    }
+  }
+
   sources_first(corpus, quotations)
 }
 
-fn find_quotation(corpus: Corpus, quote: Quote, number: Int) -> Quotation {
-  claim if succeeds { result.is_of(quote, corpus) }
+fn find_quotation(corpus: Corpus, quote: Quote, start: Start, number: Int) -> Quotation {
+  claim if succeeds { result.is_of(quote, start, corpus) }
 
   source = corpus.position_of(quote.source) else fail Problem.unknown_document(number, quote.source)
   target = corpus.position_of(quote.target) else fail Problem.unknown_document(number, quote.target)
@@ -138,7 +180,7 @@ fn find_quotation(corpus: Corpus, quote: Quote, number: Int) -> Quotation {
 
   originals: List<Span> = match quote.passage {
     some(passage) => corpus.find_passage(quoted, passage)
-    none => [quoted.body_words]
+    none => [start.words_of(quoted)]
   }
 
   original = originals.first() else fail Problem.quote_not_found(number, quote.source)
@@ -161,7 +203,8 @@ fn find_quotation(corpus: Corpus, quote: Quote, number: Int) -> Quotation {
   if quote.reworded is not none { fail Problem.quote_not_found(number, quote.target) }
 
   // The words were changed and the link doesn't say to what, so they could be anywhere in the body.
-  Quotation { source, target, originals, copies: [quoting.body_words], is_exact: false }
+  rewording = unnamed_copy(corpus, quoted, original, quoting)
+  Quotation { source, target, originals, copies: [rewording], is_exact: false }
 }
 
 // Fails if the quotations go in a circle. Nobody would have written their words, and so nothing

@@ -685,3 +685,26 @@ test "a stamp on a blank text lets nothing out, and hides no concern" (seed: u64
     }
   }
 }
+
+test "screening agrees with the plain model, where texts are only boilerplate" {
+  for seed in 0..300 {
+    var rng = random.new(u64(seed)), file = stamped(u64(seed), scans_case(u64(seed)))
+
+    // Tags, links and rulings may name the words of a stamp.
+    for edit message in file.messages {
+      edit scan = message.attachments[0]
+      if rng.below(3) == 0 {
+        scan.tags.push(Tag { purpose: pick(edit rng, purposes), passage: words_of(edit rng, scan) })
+      }
+    }
+
+    if rng.below(3) == 0 {
+      passage = words_of(edit rng, file.messages[0].attachments[0])
+      file.quotes.insert(0, Quote { ..quote("a0", "a1"), passage })
+    }
+
+    for each in [file, stamped(u64(seed), ruled_cases(u64(seed), Finding.all)[2 * rng.below(2)])] {
+      expect real_outcomes(each) == outcomes(each)
+    }
+  }
+}

@@ -1,4 +1,4 @@
-import ./case_file { Attachment, Message, Purpose, Quote, Tag }
+import ./case_file { Attachment, Message, Purpose, Quote, Rules, Tag }
 import ./covering { cover }
 import ./proposals { Action, Basis, Concern, Disclosure, Doubtful, PossibleCopy }
 import ./samples { case_of, mail, on, quote, quoting, with_tag }
@@ -455,6 +455,36 @@ test "a link from a scan doesn't make copies of the scans that it doesn't name" 
     [quote("a1", "a2")],
   )
   expect actions(file)[1] == :withhold and concerns(file, 5) == [:unreadable]
+}
+
+fn listing(stamp: Str, given: CaseFile) -> CaseFile {
+  CaseFile { ..given, rules: Rules { ..given.rules, boilerplate: [stamp] } }
+}
+
+test "a stamped scan that's advice is withheld, though it has no name or a copy is under review" {
+  var opinion_scan = attaching(mail("m1", "lee", "ann", "Hi"), "a1", "Scanned", :legal_advice)
+  opinion_scan.attachments[0].name = each("", "opinion.pdf")
+  passed_on = attaching(mail("m2", "ann", "bob", "Hi"), "a2", each("", "Scanned"), :business)
+  link = each(quote("a1", "a2"), quote("a2", "a1"))
+  file = listing("Scanned", case_of([opinion_scan, passed_on], [link]))
+  expect actions(file) == [:produce, :withhold, :produce, :review]
+  expect covered_body(file, 1) == "Scanned" and concerns(file, 3) == [copy_of("a1"), :unreadable]
+}
+
+test "a message that's only a signature is produced, unless a link starts from it" {
+  messages = [mail("m1", "lee", "ann", "Lee Chen", none), mail("m2", "ann", "bob", "Lee Chen")]
+  expect actions(listing("Lee Chen", case_of(messages))) == [:produce, :produce]
+  expect actions(listing("Lee Chen", case_of(messages, [quote("m1", "m2")]))) == [:review, :review]
+}
+
+test "a link still carries listed words that are tagged as advice, though they're all of the body" {
+  messages = [
+    with_tag(mail("m1", "lee", "ann", "Approved", none), :legal_advice, "Approved"),
+    mail("m2", "ann", "bob", "Go ahead.\n> Approved"),
+  ]
+  var file = listing("Approved", case_of(messages, [quote("m1", "m2")]))
+  file.rules.shortest_copy_words = 2
+  expect actions(file) == [:withhold, :redact]
 }
 
 const figure = "Settle for anything under $40,000."

@@ -6,7 +6,7 @@ import ./coincidences { is_ignored }
 import ./evidence { Evidence }
 import ./lineage { Stretch }
 import ./phrases { PhraseBook, telltale_size }
-import ./words { Span, merged, overlapping }
+import ./words { Span, merged, no_word, overlapping }
 
 // The same part of each place that has some phrase, and the origins that it's a copy of.
 pub data Share { origins: List<Size>, places: List<Span> }
@@ -59,6 +59,7 @@ fn find_runs(evidence: Evidence) -> Map<Span, Set<Run>> {
   documents = evidence.corpus.documents
   var runs = Map<Span, Set<Run>>()
   for at, passage in evidence.passages {
+    if evidence.corpus.keys[passage.words.start] == no_word { continue }
     text = documents[passage.document].title_or_body(passage.words)
     runs.get_or_insert(text, Set()).add(Run { passage: at, words: passage.words })
   }

@@ -58,7 +58,7 @@ spec fn has_run(part: Span, phrase: [WordKey], keys: [WordKey]) -> Bool {
 
 // Whether the phrase is shorter, and is all of this body or of a stretch that's protected in it.
 spec fn is_short_text(phrase: [WordKey], screened: Screened, keys: [WordKey]) -> Bool {
-  body = screened.document.body_words
+  body = screened.document.written_words
   0 < phrase.size < 4
     and (reads(keys, body.start, body.end, phrase) or any span in screened.proposal.in_body {
       any stretch: Span {
@@ -242,7 +242,7 @@ fn is_in_phrase(word: Size, title: Span, keys: [WordKey], phrases: Phrases) -> B
 fn short_texts(screened: Screened, keys: [WordKey]) -> Phrases {
   claim every phrase: List<WordKey> { result.has(phrase) == is_short_text(phrase, screened, keys) }
 
-  body = screened.document.body_words
+  body = screened.document.written_words
   words = split(screened.document.body)
   stretches = screened.proposal.in_body.map(span => words_under(span, words).shifted(body.start))
   var short: Phrases = Set()

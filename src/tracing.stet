@@ -1,6 +1,7 @@
 // Follows each passage to its copies, and says what that means for a document.
 import ./certainty { find_certain, is_labelled_protected }
 import ./copy_graph { CopyGraph }
+import ./corpus { Document }
 import ./covering { Mark }
 import ./disclosures { are_outside }
 import ./evidence { Evidence }
@@ -134,11 +135,16 @@ fn Trace.basis(self, label: Size) -> Basis {
 fn Trace.concerns(self, index: Size) -> List<Concern> {
   document = @evidence.corpus.documents[index]
   var concerns = @suspicions(index) + @waivers(index)
-  is_settled = @mark(document.body_words.start) == :protected
-    or document.rulings.any(ruling => ruling.finding == :not_privileged and ruling.passage is none)
-  if @evidence.corpus.is_scan(document) and not is_settled { concerns.push(:unreadable) }
+  if @is_unreadable(document) { concerns.push(:unreadable) }
 
   concerns
+}
+
+// A scan is settled if it's withheld anyway, or if a lawyer has released all of it.
+fn Trace.is_unreadable(self, document: Document) -> Bool {
+  @evidence.corpus.is_scan(document)
+    and not @marks(document.body_words).has(:protected)
+    and not document.rulings.any(each => each.finding == :not_privileged and each.passage is none)
 }
 
 fn Trace.suspicions(self, index: Size) -> List<Concern> {

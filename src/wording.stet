@@ -20,6 +20,12 @@ pub spec fn is_listed(place: Span, corpus: Corpus, texts: [Text]) -> Bool {
   }
 }
 
+spec fn is_placeholder_after_boilerplate(word: Int, corpus: Corpus) -> Bool {
+  any document in corpus.documents {
+    document.is_only_boilerplate() and word == document.body_words.end - 1
+  }
+}
+
 // Whether each word counts as its author's own, unless it's quoted or the rules list it.
 pub spec fn is_fair(
   wording: [Wording],
@@ -30,6 +36,7 @@ pub spec fn is_fair(
   wording.size == corpus.keys.size and every word, kind in wording {
     (kind != :quoted or is_quoted(word, quotations))
       and (kind != :boilerplate
+        or is_placeholder_after_boilerplate(word, corpus)
         or any place: Span { place.has(word) and is_listed(place, corpus, boilerplate) })
   }
 }
@@ -50,24 +57,24 @@ pub fn find_wording(corpus: Corpus, quotations: [Quotation], boilerplate: [Text]
     for word in place.start..place.end { wording[word] = :boilerplate }
   }
 
+  // A placeholder after boilerplate is no more worth producing than that is.
+  for document in corpus.documents {
+    if document.is_only_boilerplate() { wording[document.body_words.end - 1] = :boilerplate }
+  }
+
   wording
 }
 
-// Returns the places that have any of the texts, from one pass over the corpus. As with a tag's
-// words, a place is left out if it overlaps an earlier one of the same text.
+// Returns the places that have any of the texts, from one pass over the corpus.
 pub fn listed_places(corpus: Corpus, texts: [Text]) -> List<Span> {
   claim every place in result { is_listed(place, corpus, texts) }
 
   book = book_of(corpus, texts)
-  var places = List<Span>(), last_ends = List.filled(book.size(), 0)
+  var places = List<Span>()
   for part in corpus.documents.flat_map(document => [document.title_words, document.body_words]) {
     invariant every place in places { book.number_at(corpus.keys, place) is not none }
 
-    for each in book.matches(corpus.keys, part) {
-      if each.place.start < last_ends[each.number] { continue }
-      last_ends[each.number] = each.place.end
-      places.push(each.place)
-    }
+    places += book.places_in(corpus.keys, part)
   }
 
   places
