@@ -1,9 +1,9 @@
 // The owner's own cases for faults that they reported, with the exact output that each has to give.
 import json
-import ./case_file { Attachment, CaseFile, Message, Purpose, Quote, Tag }
+import ./case_file { Attachment, CaseFile, Message, Purpose, Quote, Ruling, Tag }
 import ./privilege_log { entries, to_csv }
 import ./production { cleared_documents }
-import ./samples { case_of, mail, on, quote, titled, with_tag }
+import ./samples { case_of, mail, on, quote, ruling_on, titled, with_tag }
 import ./screening { screen }
 
 fn proposals(file: CaseFile) -> List<Text> {
@@ -106,5 +106,39 @@ test "a link between stamped scans is followed back, and one that isn't linked i
   ]
   expect log_rows(stamped_case(messages, quote("a3", "a1"))) == [
     `"a2","m1","2025-03-04","Lee Chen (counsel)","Ann Roy (client)","","","withheld","Confidential legal advice","[REDACTED]"`,
+  ]
+}
+
+test "the log covers advice that's only a subject, in the subject of a reply too" {
+  file = case_of([
+    titled("Settle now, we would lose in court (EOM)", mail("m1", "lee", "ann", "", :legal_advice)),
+    titled("Re: Settle now, we would lose in court", request("m2", "Why ever not, may I ask?")),
+    titled("Days in court", request("m3", "How long might a trial take?")),
+  ])
+  expect log_rows(file) == [
+    `"m1","","2025-03-04","Lee Chen (counsel)","Ann Roy (client)","","","withheld","Confidential legal advice","[REDACTED]"`,
+    `m2,,2025-03-04,Ann Roy (client),Lee Chen (counsel),,,withheld,Confidential request for legal advice,Re: [REDACTED]`,
+    `m3,,2025-03-04,Ann Roy (client),Lee Chen (counsel),,,withheld,Confidential request for legal advice,Days in court`,
+  ]
+}
+
+fn request(id: Str, body: Str) -> Message { mail(id, "ann", "lee", body, :advice_request) }
+
+test "the log covers a short body or passage, whatever the rules and rulings say" {
+  answer = "Turn it down.\n> Shall we take their offer?"
+  messages = [
+    titled("Lease", mail("m1", "lee", "ann", "Do not sign.", :legal_advice)),
+    titled("Re: Do not sign", request("m2", "Why ever not, may I ask?")),
+    titled("Offer", request("m3", "Shall we take their offer?")),
+    titled("Turn it down", mail("m4", "lee", "ann", answer, :legal_advice)),
+  ]
+  var file = case_of(messages, [quote("m3", "m4")])
+  file.rules.shortest_copy_words = 4
+  file.rulings = [Ruling { ..ruling_on(:coincidence, "m1", "do not sign"), document: none }]
+  expect log_rows(file) == [
+    `m1,,2025-03-04,Lee Chen (counsel),Ann Roy (client),,,withheld,Confidential legal advice,Lease`,
+    `m2,,2025-03-04,Ann Roy (client),Lee Chen (counsel),,,withheld,Confidential request for legal advice,Re: [REDACTED]`,
+    `m3,,2025-03-04,Ann Roy (client),Lee Chen (counsel),,,withheld,Confidential request for legal advice,Offer`,
+    `"m4","","2025-03-04","Lee Chen (counsel)","Ann Roy (client)","","","withheld","Confidential legal advice; Confidential request for legal advice quoted from m3","[REDACTED]"`,
   ]
 }
