@@ -59,6 +59,12 @@ pub fn outcomes(file: CaseFile) -> List<Outcome> {
   List.filled_by(model.documents.size, document => model.outcome(document, passages))
 }
 
+// Returns the words of each passage, whether it's protected or in doubt.
+pub fn passage_texts(file: CaseFile) -> List<List<Text>> {
+  model = Model.of(file)
+  model.passages.map(words => model.texts(words))
+}
+
 // Returns the rows of the log, below its heading.
 pub fn log_rows(file: CaseFile) -> List<List<Text>> {
   model = Model.of(file)

@@ -6,7 +6,7 @@ import ./case_file {
   Attachment, CaseFile, Finding, Message, Person, Purpose, Quote, Role, Ruling, Tag,
 }
 import ./covering { cover }
-import ./model { Outcome, log_rows, outcomes, split_words }
+import ./model { Outcome, log_rows, outcomes, passage_texts, split_words }
 import ./privilege_log { entries, to_csv }
 import ./production { Cleared, cleared_documents }
 import ./proposals { Action, Concern, Disclosure, PossibleCopy }
@@ -556,6 +556,52 @@ test "no subject in the log has its own body, or four words in a row of any logg
     for end in 4..=body.size {
       expect not rows.any(cells => repeats(cells[9], body[end - 4..end]))
     }
+  }
+}
+
+// Returns a case in which short requests have subjects that are taken from any title or body. They
+// needn't be copies, as the rules may call them too short to seek, or a ruling a coincidence.
+fn replying_case(seed: u64) -> CaseFile {
+  var file = copy ruled_cases(seed, Finding.all)[0], rng = random.new(seed +% 5)
+  file.rules.copy_words = 8
+  file.rules.shortest_copy_words = pick(edit rng, [1, 4, 20])
+  for edit message in file.messages {
+    if rng.below(2) == 0 { message.subject += " {some_words(edit rng, 6)}" }
+  }
+
+  texts = drafts_of(file)
+    .flat_map(draft => [draft.name, draft.text])
+    .map(text => split_words(text).join(" "))
+    .filter(text => text != "")
+  for number in 0..4 {
+    var reply = on("2026-01-05", mail("r{number}", "ann", "kim", "Why r{number}?", :advice_request))
+    add_echo(edit rng, edit reply.subject, texts)
+    if reply.subject != "" and rng.below(2) == 0 {
+      file.rulings.push(Ruling { ..by_kim(:coincidence, reply.id), passage: reply.subject })
+    }
+
+    file.messages.push(reply)
+  }
+
+  file
+}
+
+test "no subject in the log has four words of a passage, or all of one or of a withheld body" (
+  seed: u64,
+) {
+  file = replying_case(seed)
+  screening = screen(file)
+  rows = rows_of_log(screening)
+  var barred = screening.documents
+    .filter(each => each.proposal.action == :withhold)
+    .map(each => split_words(each.document.body))
+  for passage in passage_texts(file) {
+    barred.push(passage)
+    for end in 4..=passage.size { barred.push(copy passage[end - 4..end]) }
+  }
+
+  for words in barred.filter(each => each.join("") != "") {
+    expect not rows.any(cells => repeats(cells[9], words))
   }
 }
 

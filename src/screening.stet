@@ -9,14 +9,15 @@ import ./promises {
 }
 import ./proposals { Action, Basis, Proposal }
 import ./tracing { Trace }
-import ./words { WordKey }
+import ./words { Span, WordKey }
 
 pub data Screened { document: Document, proposal: Proposal }
 
 // It has every document in the file's order, with each message followed by its attachments.
 pub type Screening {
   pub readonly documents: List<Screened>,
-  pub readonly keys: List<WordKey>,  // the row of words that the documents' spans are in
+  pub readonly keys: List<WordKey>,   // the row of words that the documents' spans are in
+  pub readonly passages: List<Span>,  // the words of each, whether it's protected or in doubt
 }
   claim every later in 0..@documents.size {
     every earlier in 0..later {
@@ -65,6 +66,7 @@ pub fn screen(file: CaseFile) -> Screening {
   claim if succeeds and Evidence.of(file) returns evidence {
     identical(result.documents.map(each => each.document), evidence.corpus.documents)
       and result.keys == evidence.corpus.keys
+      and result.passages == evidence.passages.map(passage => passage.words)
       and keep_promises(result.documents.map(each => each.proposal), evidence)
   }
 
@@ -86,7 +88,8 @@ pub fn screen(file: CaseFile) -> Screening {
     grounds_are_borne_out(each.proposal.grounds, each.document, evidence, documents)
   }
 
-  Screening { documents, keys: evidence.corpus.keys }
+  passages = evidence.passages.map(passage => passage.words)
+  Screening { documents, keys: evidence.corpus.keys, passages }
 }
 
 proof fn grounds_are_borne_out(

@@ -10,8 +10,8 @@ const run_size = most_chance_words + 1
 
 type Phrases = Set<List<WordKey>>
 
-// Whether the subject says nothing of the title's protected words or its body text, and is the
-// title as it's written if that has neither.
+// Whether the subject says nothing of the title's protected words, or of the words that repeat a
+// passage or a body, and is the title as it's written if that has neither.
 pub spec fn is_fit_subject(subject: Text, screened: Screened, screening: Screening) -> Bool {
   document = screened.document
   words = split(document.title)
@@ -19,8 +19,7 @@ pub spec fn is_fit_subject(subject: Text, screened: Screened, screening: Screeni
   hides = every marks: [Bool] {
     is_sensitive = every at, word in words {
       if is_marked(marks, first + at) {
-        is_covered(word, screened.proposal.in_title)
-          or is_body_text(first + at, screened, screening)
+        is_covered(word, screened.proposal.in_title) or is_repeat(first + at, screened, screening)
       }
     }
 
@@ -30,9 +29,36 @@ pub spec fn is_fit_subject(subject: Text, screened: Screened, screening: Screeni
   }
 
   is_harmless = screened.proposal.in_title.is_empty()
-    and every at in 0..words.size { not is_body_text(first + at, screened, screening) }
+    and every at in 0..words.size { not is_repeat(first + at, screened, screening) }
 
   hides and if is_harmless { subject.bytes == document.title.bytes }
+}
+
+spec fn is_repeat(word: Int, screened: Screened, screening: Screening) -> Bool {
+  is_body_text(word, screened, screening) or any place: Span {
+    place.has(word)
+      and place.is_inside(screened.document.title_words)
+      and place.end <= screening.keys.size
+      and (is_passage_run(screening.keys[place.start..place.end], screening)
+        or is_short_whole(screening.keys[place.start..place.end], screening))
+  }
+}
+
+// Whether the phrase is four words in a row of any passage.
+spec fn is_passage_run(phrase: [WordKey], screening: Screening) -> Bool {
+  any passage in screening.passages { has_run(passage, phrase, screening.keys) }
+}
+
+// Whether the phrase is shorter, and is all of any passage or of any withheld body.
+spec fn is_short_whole(phrase: [WordKey], screening: Screening) -> Bool {
+  0 < phrase.size < 4
+    and ((any passage in screening.passages {
+      reads(screening.keys, passage.start, passage.end, phrase)
+    })
+      or any each in screening.documents {
+        body = each.document.written_words
+        each.proposal.action == :withhold and reads(screening.keys, body.start, body.end, phrase)
+      })
 }
 
 spec fn is_body_text(word: Int, screened: Screened, screening: Screening) -> Bool {
