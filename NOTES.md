@@ -1,9 +1,7 @@
 # Notes
 
 ## Open questions
-- **What should the log give for a subject that has protected text or body text in it?** To give every subject as it's written would break rules 2, 6, 7 and 11, so they win. Just those words become `[REDACTED]`, and the rest of the subject is given. That hides the whole name of a scan that's tagged as advice, since the tag protects its name.
-- **How much does a subject have to share with a body to be body text?** Four words in a row, as below. So "Break clause" is given, but so is "Do not sign" over "Do not sign until May", unless it's tagged. And a harmless subject of four words is covered if a reply's body quotes it in a heading, unless that reply is produced in full.
-- **Should a redacted document's subject be covered in the log where the production shows it?** It is, if it has body text, since rule 6 makes no exception. A reader who compares the two can tell that some body has those words.
+None.
 
 ## Rules that must always hold
 1. A person's role is judged as of the message date.
@@ -21,10 +19,13 @@
 13. Clearing one passage never clears a copy of another, and a ruling on one disclosure never hides another.
 14. A ruling is by someone who is counsel on its date. One that finds nothing to settle changes nothing.
 15. No body is released merely because its subject or file name was tagged.
+16. No subject in the log has four words in a row of any passage, or all of a shorter one.
 
 In 3, 7, 8 and 11, as in 2, a match that's ruled a coincidence isn't a copy. In 8, a document that's ruled no waiver doesn't count.
 
-In 6, a subject or a file name has body text where it repeats four words in a row from the body of any document that's withheld, redacted or under review. It also does where it repeats all of its own document's body, or all of an unbroken stretch of protected text there, however short. No ruling of coincidence, and none of the case's rules, makes an exception.
+In 6, a subject or a file name has body text where it repeats four words in a row from the body of any document that's withheld, redacted or under review. It also does where it repeats all of any withheld document's body, all of its own document's body, or all of an unbroken stretch of protected text there, however short.
+
+In 16, a passage may be protected or in doubt, and in any document's body, subject or name. No ruling of coincidence, and none of the case's rules, makes an exception to 6 or 16.
 
 ## Other rules
 - Only a lawyer says that a disclosure ended protection. The library sends the advice and all its copies for review.
@@ -72,7 +73,10 @@ In 6, a subject or a file name has body text where it repeats four words in a ro
 - A document's own `doubtful` concerns come before its others. Words that are protected as a quotation raise none.
 - A `possible_waiver` names its passage's earliest disclosure, or the document itself if that's a disclosure.
 - A redaction also covers the punctuation that touches it.
-- The log's last column, `subject`, has a message's subject or an attachment's file name as it's written, and is empty if there's none. Protected text and body text in it are covered as a redaction would be, which changes no proposal and nothing in the production.
+- The log's last column, `subject`, has a message's subject or an attachment's file name as it's written, and is empty if there's none. Just the words that are protected, or that rules 6 and 16 bar, become `[REDACTED]`, which changes no proposal and nothing in the production. That hides the whole name of a scan that's tagged as advice, since the tag protects its name.
+- A subject that shares up to three words in a row with a longer body or passage is given. So "Do not sign" is given over "Do not sign until May", unless it's tagged. A harmless subject of four words is covered if a reply's body quotes it in a heading, unless that reply is produced in full.
+- A redacted document's subject is covered in the log even where the production shows it. A reader who compares the two can tell that some body or passage has those words.
+- A withheld body that's only a listed signature is body text too, so the log covers that name in every subject.
 - The log names people who were blind-copied. Its rows, like all output, are in the case file's order.
 - The log is UTF-8 with no byte-order mark. A cell that a spreadsheet could take for a formula, such as "-1a@x", gets a leading apostrophe.
 - A case file is refused whole for an unknown field, person, role or document, a repeated id, a role that ends before it starts, a passage that isn't there, a link from a message to an older document, or links that go in a circle. A link that's the wrong way round within one day can't be detected.

@@ -52,7 +52,12 @@ It has a row for each withheld or redacted document, with the columns `document`
 
 The other side reads the log, so these words of a subject become `[REDACTED]`, as in `Re: [REDACTED]`. The rest is given as it's written.
 - Protected words, which are those in the proposal's `in_title`. A tag on a whole document protects its title if its body is blank or only boilerplate.
-- Body text. That's four words in a row from the body of any document that's withheld, redacted or under review. It's also all of the document's own body, or of an unbroken stretch of protected text there, however short. This holds whatever the case's rules and `coincidence` rulings say.
+- Body text. That's four words in a row from the body of any document that's withheld, redacted or under review. It's also all of any withheld document's body, of the document's own body, or of an unbroken stretch of protected text there, however short.
+- Four words in a row from any passage, or all of a shorter one. It may be protected or in doubt, and in any document's body, subject or name.
+
+The last two hold whatever the case's rules and `coincidence` rulings say. That has two limits:
+- **The log may cover a harmless subject.** If some advice is just "No", "Invoice no 7" becomes `Invoice [REDACTED] 7`. A thread's subject is covered too, once a withheld reply quotes four words of it in a heading. No `coincidence` brings it back.
+- **The production may show an untagged subject that the log covers,** on a redacted document or on an ordinary reply. To keep it out of both, tag it.
 
 **Read the subjects before the log goes out.** One that gives advice away in other words, or in up to three words of a longer passage, is given as it's written. To cover it, name it in the `passage` of a `legal_advice` tag or ruling.
 
@@ -131,10 +136,11 @@ What's proved:
   - The ground is that of the ruling that wins on the passage's words. If there's none, a tag gives it, and the tagged document passed to or from counsel with no outsider on it.
 - **The production** has only documents to produce or redact, and nothing is left in it of a passage or a traced copy.
 - **The log.** Each withheld or redacted document has exactly one entry, and no other has any. Apart from subjects, the CSV is made only from ids, names, dates, people's standings, the treatment and the grounds. So its other columns have no document's text, unless the team put that in an id or a name.
-- **The log's subjects.** A subject or a file name is given exactly, if it has nothing in `in_title` and no body text as it's [defined above](#the-log). Otherwise nothing is left in it of:
+- **The log's subjects.** A subject or a file name is given exactly, if it has nothing in `in_title` and repeats no body or passage in the ways [listed above](#the-log). Otherwise nothing is left in it of:
   - a passage or a traced copy
-  - four words in a row from any body that's withheld, redacted or under review
-  - all of its own document's shorter body, or all of a shorter stretch in its proposal's `in_body`. Another document's short body isn't looked for, and nor is a short passage that's only part of a stretch
+  - four words in a row from any passage, or from any body that's withheld, redacted or under review
+  - all of any shorter passage, or of any shorter body that's withheld
+  - all of its own document's shorter body, or all of a shorter stretch in its proposal's `in_body`
 
 The proofs stop short of these, which are only tested:
 - splitting text into words, telling which words are the same, and telling which bodies are blank or only boilerplate

@@ -90,21 +90,27 @@ pub fn log_rows(file: CaseFile) -> List<List<Text>> {
   rows
 }
 
-// Covers the title's protected words, each four in a row that a body has which isn't produced in
-// full, and each repeat of the document's own body or of a stretch of its protected words.
+// Covers the title's protected words, and each four in a row from a passage, or from a body that
+// isn't produced in full. It also covers each repeat of a passage, of a withheld body, of the
+// document's own body or of a stretch of its protected words.
 fn Model.subject(self, document: Int, all: [Outcome]) -> Text {
   title = @positions().filter(at => @words[at].document == document and not @words[at].is_in_body)
   passages = @with_confirmed(@passages.map(words => @passage(words)))
   protected = Set.of(passages.flat_map(each => each.certain.keys()))
   var texts = [@written(document)] + @runs_where(@written(document), at => protected.has(at))
   for other, outcome in all {
-    body = @body(other)
-    if outcome.action == :produce { continue }
-    for end in 4..=body.size { texts.push(copy body[end - 4..end]) }
+    if outcome.action != :produce { texts += fours_in(@body(other)) }
+    if outcome.action == :withhold { texts.push(@written(other)) }
   }
+
+  texts += @passages + @passages.flat_map(words => fours_in(words))
 
   repeats = texts.flat_map(text => @places(@texts(text))).join([])
   @covered(@documents[document].title, title, protected.keys() + repeats)
+}
+
+fn fours_in(place: Place) -> List<Place> {
+  List.filled_by(max(place.size - 3, 0), start => copy place[start..start + 4])
 }
 
 fn Model.named(self, ids: [Text], mail: Message) -> Text {

@@ -10,11 +10,11 @@ import ./promises { keeps_back_marked }
 import ./proposals { Action, Basis }
 import ./roles { Participant }
 import ./screening { Screened, Screening, is_borne_out, screen }
-import ./subjects { find_shared_runs, is_fit_subject, subject_of }
+import ./subjects { find_barred, is_fit_subject, subject_of }
 import ./words { split }
 
-// `subject` is a message's subject or an attachment's file name, with any protected text or body
-// text covered.
+// `subject` is a message's subject or an attachment's file name, with any protected text covered,
+// and any that it repeats of a passage or a body.
 pub data Entry { header: Header, is_redacted: Bool, grounds: List<Basis>, subject: Text }
 
 // A document that's under review isn't logged, since no ground has been settled for it.
@@ -62,10 +62,10 @@ pub fn entries(screening: Screening) -> List<Entry> {
     }
   }
 
-  shared_runs = find_shared_runs(screening)
+  barred = find_barred(screening)
   screening.documents
     .filter(each => is_logged(each.proposal.action))
-    .map(each => entry_for(each, subject_of(each, screening, shared_runs)))
+    .map(each => entry_for(each, subject_of(each, screening, barred)))
 }
 
 pub fn to_csv(log: [Entry]) -> Text { write_rows(log.map(entry => row_for(entry))) }

@@ -1,11 +1,12 @@
-// What the log may give of a subject or a file name. The other side reads it, so protected text and
-// body text are covered.
+// What the log may give of a subject or a file name. The other side reads it, so protected text is
+// covered, and so is what it repeats of a passage or a body.
 import ./covering { Mark, cover, covered_words_are_gone, hides_marked, is_covered, spans_to_cover }
 import ./screening { Screened, Screening }
 import ./wording { most_chance_words }
 import ./words { Span, WordKey, are_in_order, is_marked, overlapping, split }
 
-// This many words in a row from a body are its text. Fewer may only name the same topic.
+// This many words in a row from a passage or a body are its text. Fewer may only name the same
+// topic.
 const run_size = most_chance_words + 1
 
 type Phrases = Set<List<WordKey>>
@@ -35,47 +36,35 @@ pub spec fn is_fit_subject(subject: Text, screened: Screened, screening: Screeni
 }
 
 spec fn is_repeat(word: Int, screened: Screened, screening: Screening) -> Bool {
-  is_body_text(word, screened, screening) or any place: Span {
-    place.has(word)
-      and place.is_inside(screened.document.title_words)
-      and place.end <= screening.keys.size
-      and (is_passage_run(screening.keys[place.start..place.end], screening)
-        or is_short_whole(screening.keys[place.start..place.end], screening))
-  }
-}
-
-// Whether the phrase is four words in a row of any passage.
-spec fn is_passage_run(phrase: [WordKey], screening: Screening) -> Bool {
-  any passage in screening.passages { has_run(passage, phrase, screening.keys) }
-}
-
-// Whether the phrase is shorter, and is all of any passage or of any withheld body.
-spec fn is_short_whole(phrase: [WordKey], screening: Screening) -> Bool {
-  0 < phrase.size < 4
-    and ((any passage in screening.passages {
-      reads(screening.keys, passage.start, passage.end, phrase)
-    })
-      or any each in screening.documents {
-        body = each.document.written_words
-        each.proposal.action == :withhold and reads(screening.keys, body.start, body.end, phrase)
-      })
-}
-
-spec fn is_body_text(word: Int, screened: Screened, screening: Screening) -> Bool {
   any place: Span {
     place.has(word)
       and place.is_inside(screened.document.title_words)
       and place.end <= screening.keys.size
-      and (is_body_run(screening.keys[place.start..place.end], screening)
+      and (is_barred(screening.keys[place.start..place.end], screening)
         or is_short_text(screening.keys[place.start..place.end], screened, screening.keys))
   }
 }
 
-// Whether the phrase is four words in a row of a body that isn't produced in full.
-spec fn is_body_run(phrase: [WordKey], screening: Screening) -> Bool {
-  phrase.size == 4 and any each in screening.documents {
-    each.proposal.action != :produce and has_run(each.document.body_words, phrase, screening.keys)
-  }
+// Whether no row's subject may have the phrase.
+spec fn is_barred(phrase: [WordKey], screening: Screening) -> Bool {
+  (any each in screening.documents { is_from_body(phrase, each, screening.keys) })
+    or any passage in screening.passages { is_from_passage(phrase, passage, screening.keys) }
+}
+
+// Whether it's four words in a row of a body that isn't produced in full, or all of a shorter one
+// that's withheld.
+spec fn is_from_body(phrase: [WordKey], screened: Screened, keys: [WordKey]) -> Bool {
+  body = screened.document.written_words
+  (screened.proposal.action != :produce and has_run(body, phrase, keys))
+    or (screened.proposal.action == :withhold and is_all_of_short(body, phrase, keys))
+}
+
+spec fn is_from_passage(phrase: [WordKey], passage: Span, keys: [WordKey]) -> Bool {
+  has_run(passage, phrase, keys) or is_all_of_short(passage, phrase, keys)
+}
+
+spec fn is_all_of_short(text: Span, phrase: [WordKey], keys: [WordKey]) -> Bool {
+  0 < phrase.size < 4 and reads(keys, text.start, text.end, phrase)
 }
 
 spec fn has_run(part: Span, phrase: [WordKey], keys: [WordKey]) -> Bool {
@@ -102,21 +91,22 @@ spec fn reads(keys: [WordKey], start: Int, end: Int, phrase: [WordKey]) -> Bool 
   0 <= start <= end <= keys.size and keys[start..end] == phrase
 }
 
-spec fn are_shared_runs(runs: Phrases, screening: Screening) -> Bool {
+spec fn are_barred(barred: Phrases, screening: Screening) -> Bool {
   every phrase: List<WordKey> {
-    runs.has(phrase)
-      == (is_body_run(phrase, screening) and any each in screening.documents {
-        has_run(each.document.title_words, phrase, screening.keys)
-      })
+    barred.has(phrase)
+      == (is_barred(phrase, screening)
+        and (phrase.size < 4 or any each in screening.documents {
+          has_run(each.document.title_words, phrase, screening.keys)
+        }))
   }
 }
 
-// Returns the runs of words that are both in a title and in a body that isn't produced in full.
-pub fn find_shared_runs(screening: Screening) -> Phrases {
-  claim are_shared_runs(result, screening)
+// Returns the phrases that no row's subject may have, apart from runs that are in no title.
+pub fn find_barred(screening: Screening) -> Phrases {
+  claim are_barred(result, screening)
 
   // Titles are far shorter than bodies, so it's their runs that are held in memory.
-  var in_titles: Phrases = Set(), shared: Phrases = Set()
+  var in_titles: Phrases = Set(), barred: Phrases = Set()
   for done, each in screening.documents {
     invariant every phrase: List<WordKey> {
       in_titles.has(phrase) == any earlier in screening.documents[..done] {
@@ -129,19 +119,45 @@ pub fn find_shared_runs(screening: Screening) -> Phrases {
 
   for done, each in screening.documents {
     invariant every phrase: List<WordKey> {
-      shared.has(phrase)
-        == (in_titles.has(phrase) and any earlier in screening.documents[..done] {
-          earlier.proposal.action != :produce
-            and has_run(earlier.document.body_words, phrase, screening.keys)
-        })
+      barred.has(phrase)
+        == ((phrase.size < 4 or in_titles.has(phrase))
+          and any earlier in screening.documents[..done] {
+            is_from_body(phrase, earlier, screening.keys)
+          })
     }
 
+    body = each.document.written_words
     if each.proposal.action != :produce {
-      add_runs_among(edit shared, each.document.body_words, screening.keys, in_titles)
+      add_runs_among(edit barred, body, screening.keys, in_titles)
     }
+
+    if each.proposal.action == :withhold { add_if_short(edit barred, body, screening.keys) }
   }
 
-  shared
+  spec from_bodies = barred
+  for done, passage in screening.passages {
+    invariant every phrase: List<WordKey> {
+      barred.has(phrase)
+        == (from_bodies.has(phrase)
+          or ((phrase.size < 4 or in_titles.has(phrase))
+            and any earlier in screening.passages[..done] {
+              is_from_passage(phrase, earlier, screening.keys)
+            }))
+    }
+
+    add_runs_among(edit barred, passage, screening.keys, in_titles)
+    add_if_short(edit barred, passage, screening.keys)
+  }
+
+  barred
+}
+
+fn add_if_short(edit phrases: Phrases, text: Span, keys: [WordKey]) {
+  claim every phrase: List<WordKey> {
+    phrases.has(phrase) == ((old phrases).has(phrase) or is_all_of_short(text, phrase, keys))
+  }
+
+  if 0 < text.size() < run_size { phrases.add(keys[text.start..text.end]) }
 }
 
 fn add_runs(edit runs: Phrases, part: Span, keys: [WordKey]) {
@@ -171,15 +187,15 @@ fn add_runs_among(edit runs: Phrases, part: Span, keys: [WordKey], wanted: Phras
   }
 }
 
-pub fn subject_of(screened: Screened, screening: Screening, shared_runs: Phrases) -> Text {
-  proved require are_shared_runs(shared_runs, screening)
+pub fn subject_of(screened: Screened, screening: Screening, barred: Phrases) -> Text {
+  proved require are_barred(barred, screening)
   proved require any each in screening.documents { identical(each, screened) }
   claim is_fit_subject(result, screened, screening)
 
   title = screened.document.title
   words = split(title)
   is_protected = find_covered(words, screened.proposal.in_title)
-  is_repeated = find_body_text(screened, screening, shared_runs)
+  is_repeated = find_repeats(screened, screening, barred)
   marks = List<Mark>.filled_by(words.size, at => {
     if is_protected[at] or is_repeated[at] { :protected } else { :ordinary }
   })
@@ -217,19 +233,19 @@ fn find_covered(words: [Span], spans: [Span]) -> List<Bool> {
   is_met
 }
 
-// Returns, for each word of the title, whether it's body text.
-fn find_body_text(screened: Screened, screening: Screening, shared_runs: Phrases) -> List<Bool> {
-  proved require are_shared_runs(shared_runs, screening)
+// Returns, for each word of the title, whether it repeats a passage or a body.
+fn find_repeats(screened: Screened, screening: Screening, barred: Phrases) -> List<Bool> {
+  proved require are_barred(barred, screening)
   proved require any each in screening.documents { identical(each, screened) }
   claim result.size == screened.document.title_words.size()
   claim every at, is_repeated in result {
-    is_repeated == is_body_text(screened.document.title_words.start + at, screened, screening)
+    is_repeated == is_repeat(screened.document.title_words.start + at, screened, screening)
   }
 
   short = short_texts(screened, screening.keys)
   title = screened.document.title_words
   List.filled_by(title.size(), at => {
-    is_in_phrase(title.start + at, title, screening.keys, shared_runs)
+    is_in_phrase(title.start + at, title, screening.keys, barred)
       or is_in_phrase(title.start + at, title, screening.keys, short)
   })
 }
@@ -280,7 +296,7 @@ fn short_texts(screened: Screened, keys: [WordKey]) -> Phrases {
           and any each in texts[..done] { reads(keys, each.start, each.end, phrase) })
     }
 
-    if 0 < text.size() < run_size { short.add(keys[text.start..text.end]) }
+    add_if_short(edit short, text, keys)
   }
 
   short

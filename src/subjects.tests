@@ -11,10 +11,10 @@ fn letter(subject: Str, body: Str = advice) -> Message {
 // Returns the subjects of the documents that are withheld or redacted.
 fn subjects(file: CaseFile) -> List<Text> {
   screening = screen(file)
-  shared_runs = find_shared_runs(screening)
+  barred = find_barred(screening)
   screening.documents
     .filter(each => each.proposal.action is :withhold | :redact)
-    .map(each => subject_of(each, screening, shared_runs))
+    .map(each => subject_of(each, screening, barred))
 }
 
 test "a subject that shares up to three words in a row with the body is given as it's written" {
@@ -102,10 +102,27 @@ test "a file name that repeats its message's body is covered" {
     == ["Unit 7", "[REDACTED] v2.pdf"]
 }
 
-test "another document's short body isn't sought if the case's rules call it too short" {
+test "another document's short body is covered though the case's rules call it too short" {
   var file = case_of([letter("Invoice no 7"), mail("m2", "lee", "ann", "No.", :legal_advice)])
   file.rules.shortest_copy_words = 2
-  expect subjects(file) == ["Invoice no 7", ""]
+  expect subjects(file) == ["Invoice [REDACTED] 7", ""]
+}
+
+test "a passage that's in doubt is covered, even if it's only a subject" {
+  subject = each("Pay up", "Pay up or be sued")
+  var file = case_of([letter("Re: {subject}"), titled(subject, mail("m2", "lee", "ann", "", none))])
+  file.rules.shortest_copy_words = 20
+  expect subjects(file) == ["Re: [REDACTED]"]
+}
+
+test "a withheld body is covered even if it's only a signature, and a redacted short one isn't" {
+  note = titled("Admit nothing", mail("m2", "lee", "ann", "Lee Chen", :legal_advice))
+  aside = with_tag(mail("m3", "lee", "ann", "Lunch? Settle."), :legal_advice, "Settle")
+  var file = case_of([letter("From Lee Chen: lunch, settle"), note, aside], [quote("m2", "m4")])
+  file.messages.push(mail("m4", "ann", "bob", "FYI"))
+  file.rules.boilerplate = ["Lee Chen"]
+  file.rules.shortest_copy_words = 20
+  expect subjects(file)[0] == "From [REDACTED] lunch, [REDACTED]"
 }
 
 test "a run doesn't reach from a body into the title before it, or the one after" {
