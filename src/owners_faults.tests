@@ -142,3 +142,25 @@ test "the log covers a short body or passage, whatever the rules and rulings say
     `"m4","","2025-03-04","Lee Chen (counsel)","Ann Roy (client)","","","withheld","Confidential legal advice; Confidential request for legal advice quoted from m3","[REDACTED]"`,
   ]
 }
+
+test "a list is still a copy with other bullets, and an emoji is still a word" {
+  points =
+    "Our advice:\n○ Do not sign\n○ Withhold the rent\n○ Settle under $40,000\n○ Admit nothing"
+  steps = "Next steps:\n- Serve notice\n- Keep records\n- Say little"
+  file = case_of([
+    mail("m1", "lee", "ann", points, :legal_advice),
+    mail("m2", "ann", "sam", points.replace("○", "*")),
+    mail("m3", "lee", "ann", steps, :legal_advice),
+    mail("m4", "ann", "bob", "Next steps:\n➢ Serve notice\n► Keep records\n✓ Say little"),
+    mail("m5", "lee", "ann", "❌", :legal_advice),
+    mail("m6", "ann", "bob", "Lee says ❌"),
+  ])
+  expect proposals(file) == [
+    `{"id":"m1","action":"review","grounds":[{"ground":"legal_advice","source":"m1"}],"concerns":[{"kind":"possible_waiver","source":"m1","disclosed_in":"m2","outsiders":["sam"]}],"in_title":[],"in_body":[{"start":0,"end":92}]}`,
+    `{"id":"m2","action":"review","grounds":[],"concerns":[{"kind":"possible_copy","source":"m1"},{"kind":"possible_waiver","source":"m1","disclosed_in":"m2","outsiders":["sam"]}],"in_title":[],"in_body":[{"start":0,"end":84}]}`,
+    `{"id":"m3","action":"withhold","grounds":[{"ground":"legal_advice","source":"m3"}],"concerns":[],"in_title":[],"in_body":[{"start":0,"end":54}]}`,
+    `{"id":"m4","action":"review","grounds":[],"concerns":[{"kind":"possible_copy","source":"m3"}],"in_title":[],"in_body":[{"start":0,"end":60}]}`,
+    `{"id":"m5","action":"withhold","grounds":[{"ground":"legal_advice","source":"m5"}],"concerns":[],"in_title":[],"in_body":[{"start":0,"end":3}]}`,
+    `{"id":"m6","action":"review","grounds":[],"concerns":[{"kind":"possible_copy","source":"m5"}],"in_title":[],"in_body":[{"start":9,"end":12}]}`,
+  ]
+}
