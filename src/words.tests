@@ -77,6 +77,32 @@ test "a symbol that serves as punctuation is no word" {
   expect words_in("{sign} Don{sign}t") == ["Don", "t"]
 }
 
+// README.md lists these. The last two are half-width forms of → and ○.
+fn is_bullet(c: Char) -> Bool {
+  Int(c) is 0x25a0..=0x25ff or "•‣⁃·*-➢➤❖✓→￫￮".char_list().has(c)
+}
+
+test "a list reads the same with any bullet, whether it's spaced or drawn as an emoji" {
+  for c in every_character().filter(each => is_bullet(each.char_list()[0])) {
+    for mark in [c, "{c} ", "{c}\u{fe0f}\t"] {
+      expect read_alike(
+        "{mark}Do not sign\n{mark}Admit nothing{mark}",
+        "Do not sign. Admit nothing.",
+      )
+    }
+  }
+}
+
+test "every other arrow, shape, dingbat and emoji is a word" {
+  for text in every_character() {
+    c = text.char_list()[0]
+    is_picture = Int(c) is 0x2190..=0x21ff | 0x2580..=0x27bf | 0x2b00..=0x2bff | 0x1f300..=0x1faff
+    if is_picture and unicode.category(c).label[0] == 'S' and not is_bullet(c) {
+      expect words_in("a {text} b") == ["a", text, "b"] and not read_alike("a {text} b", "a b")
+    }
+  }
+}
+
 test "words are in order, and never cut a character" (text: Text) {
   var end = 0
   for span in split(text) {
