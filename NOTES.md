@@ -39,9 +39,10 @@ In 16, a passage may be protected or in doubt, and in any document's body, subje
 - `no_waiver` is about one document, and not its attachments or its message. A waiver that's still open names the earliest disclosure that's left.
 - A tag on a whole message covers its body, and its subject only if the body says nothing. A revealing subject needs its own tag, and so does an attachment's name.
 - Of two roles on one day, an outsider's wins. Otherwise counsel comes before client, and client before confidant.
-- Text is compared by its words, ignoring case, punctuation, line breaks, ligatures, invisible characters and which of Unicode's spellings a character has. Common bullets, the lines of a table and full-width signs such as ＞ are punctuation.
+- Text is compared by its words, ignoring case, punctuation, line breaks, ligatures, invisible characters and which of Unicode's spellings a character has. The bullets that README.md lists, the lines of a table and full-width signs such as ＞ are punctuation.
 - A word that has lost its accents, or is hyphenated at the end of a line, is a different word.
-- An emoji or another symbol, such as £, is a word. So is each character of a script that has no spaces, such as Chinese or Thai. A mark, such as a Thai vowel above or a Japanese voicing mark, belongs to the character before it.
+- Any other emoji or symbol, such as £ or ✔, is a word. A text that's only a bullet, such as ✓, is blank.
+- Each character of a script that has no spaces, such as Chinese or Thai, is a word. A mark, such as a Thai vowel above or a Japanese voicing mark, belongs to the character before it.
 - A tag's or a link's `passage` means each place where those words occur in the title or the body. Of places that overlap, it means the first.
 - A tag on a passage comes before a tag on the whole document. If a document's only tags are on passages, the rest of its body counts as business if a legal one is found in the body alone, and otherwise as untagged. One that's found in the subject or the file name doesn't count, even if the body has its words too. If the body says nothing, any legal one makes business of the rest of the title.
 - Untagged text is in doubt if counsel is on the message, and is otherwise ordinary.

@@ -93,6 +93,8 @@ A `legal_advice` or `advice_request` ruling counts as a tag here. A match that's
 
 A piece with fewer than `copy_words` words is sought whole, and part of it isn't a copy. A copy of a piece is a copy of its passage: that passage's document is the `source`, links from the copy are followed, and if an outsider had it, the whole passage and all its copies are flagged. An unlinked copy goes for review, and is never redacted until a `copy` ruling confirms it.
 
+Case and punctuation make no difference to a copy, and nor do a list's bullets. Those are ➢ ➤ ❖ ✓ →, all the shapes from U+25A0 to U+25FF, such as ● ○ ◦ ■ □ ▪ ◆ and ►, their half-width forms, and any mark of punctuation, such as • ‣ · * and -. Other symbols and emoji are words.
+
 Passages that meet are sought together too. Each unbroken stretch of a title or a body whose words are all in passages, or came from passages by word-for-word links alone, is sought as one passage would be. Each word that's found is an unlinked copy of just the passages that its original is in or came from. Rewordings aren't passages here.
 
 A link or a tag may cut a few words from wording that other mail happens to share with a passage. Such a stretch is a *scrap* if all of these hold, where a rewording counts as a passage:
@@ -110,6 +112,7 @@ The search has these limits:
 - **A run that straddles two passages isn't sought once one of them is released.** What it has of the other is then a short fragment that nobody tagged, and may go out.
 - **One, two or three words beside listed boilerplate aren't caught by themselves,** where it runs on in their sentence, as "Regards" does in "As regards the lease". They are if they're all of the passage, or of that run of a rewording, apart from boilerplate, or are a piece for another reason.
 - **A word that's spelled differently is another word.** That includes one that has lost its accents or is hyphenated at the end of a line, and ½ for 1/2.
+- **A point's number or letter is a word.** So short points that are marked 1, 2, 3 or (a), (b), (c) aren't caught in a copy that marks them otherwise, unless each is tagged or linked.
 - **A link is only followed from its source to its target,** unless it's between two attachments that both have no text. Then each is a possible copy of the other. For a link with no `passage`, boilerplate isn't text.
 - **Four words or more that match by chance still go for review,** if a link or a tag cuts them from a copy.
 

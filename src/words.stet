@@ -150,16 +150,21 @@ fn kind_of(c: Char) -> CharKind {
 }
 
 // Unicode calls these symbols or letters. They're what people and mail programs put for an
-// apostrophe or a hyphen, then the lines of tables and quotations, and then bullets.
+// apostrophe or a hyphen, and then the lines of tables and quotations.
 fn serves_as_punctuation(c: Char) -> Bool {
-  Int(c) is 0xb4 | 0x2bc | 0x1ffd | 0x2212 | 0x2500..=0x257f | 0x25a0 | 0x25aa | 0x25cf | 0x25e6
+  Int(c) is 0xb4 | 0x2bc | 0x1ffd | 0x2212 | 0x2500..=0x257f or is_bullet_symbol(c)
+}
+
+// The range is all of Unicode's geometric shapes. It calls • and some others punctuation already.
+fn is_bullet_symbol(c: Char) -> Bool {
+  c is '➢' | '➤' | '❖' | '✓' | '→' or Int(c) is 0x25a0..=0x25ff
 }
 
 // Whether it's another form of a symbol that's no word, as ＞ is of >: full-width, small, raised,
 // lowered or otherwise.
 fn is_form_of_punctuation(symbol: Char) -> Bool {
   Int(symbol) is 0xff04..=0xff5e | 0xfe62..=0xfe69 | 0x207a..=0x207c | 0x208a..=0x208c
-    or Int(symbol) is 0x1fef | 0x2a74..=0x2a76 | 0xfb29 | 0xffe8 | 0xffed
+    or Int(symbol) is 0x1fef | 0x2a74..=0x2a76 | 0xfb29 | 0xffe8 | 0xffeb | 0xffed | 0xffee
 }
 
 // These scripts put no spaces between words, so each character counts as one. The sign for a long
