@@ -289,6 +289,52 @@ test "screening agrees with the plain model, where links cut through copies" {
   }
 }
 
+// Returns a case of short threads that are worded alike where each reply meets what it quotes. It
+// ends with scraps of them that an outsider had, to show what's sought for which passage.
+fn threads_case(seed: u64) -> CaseFile {
+  var rng = random.new(seed), file = case_of([])
+  file.rules.copy_words = 4 + rng.below(3)
+  file.rules.shortest_copy_words = pick(edit rng, [1, 1, 2, 3])
+  file.rules.boilerplate = ["footer"]
+  for thread in 0..3 + rng.below(2) {
+    var quoted = ""
+    for turn in 0..2 + rng.below(2) {
+      id = "t{thread}m{turn}"
+      greeting = pick(edit rng, ["hi", "hi lee", "hi lee", "hi lee so"])
+      var body = "{greeting} {pick(edit rng, [id, id, "{id} {id}", "ok"])}"
+      if turn > 0 {
+        body += pick(edit rng, ["\nfooter\n", " "])
+        body += "{pick(edit rng, ["at one", "at two", id])} ann roy wrote {quoted}"
+        passage: Text? = if rng.below(4) == 0 { part_of(edit rng, quoted) } else { none }
+        file.quotes.push(Quote { ..quote("t{thread}m{turn - 1}", id), passage })
+      }
+
+      purpose: Purpose = if rng.below(8) == 0 { :business } else { :legal_advice }
+      file.messages.push(mail(id, "lee", "ann", body, purpose))
+      quoted = body
+    }
+  }
+
+  for number in 0..2 {
+    scrap = part_of(edit rng, part_of(edit rng, pick(edit rng, file.messages).body))
+    file.messages.push(mail("m{number}", "ann", pick(edit rng, ["bob", "sam"]), scrap))
+  }
+
+  if rng.below(3) == 0 {
+    passage = pick(edit rng, ["nowhere", "nowhere", "hi lee", "ann roy wrote hi lee", "ok"])
+    file.rulings = [Ruling { ..ruling(:coincidence, "m0"), document: none, passage }]
+  }
+
+  file
+}
+
+test "screening agrees with the plain model, where threads are worded alike" {
+  for seed in 0..200 {
+    file = threads_case(u64(seed))
+    expect real_outcomes(file) == outcomes(file)
+  }
+}
+
 // Returns a case of attachments that are linked to each other, most of which have no text.
 fn scans_case(seed: u64) -> CaseFile {
   var rng = random.new(seed), file = case_of([]), drafts = List<Attachment>()

@@ -1,8 +1,9 @@
 #!/usr/bin/env python3
-"""Checks that the built program, $PROGRAM, isn't slowed by an address in each "wrote:" line.
+"""Checks that the built program, $PROGRAM, isn't slowed by what ordinary threads have in common.
 
 An argument sets the number of threads, each of which has six messages.
 """
+import dataclasses
 import datetime
 import json
 import os
@@ -17,26 +18,47 @@ SIGNATURES = {"ann": "Ann Roy, Acme Limited", "lee": "Lee Chen, Harbour Street"}
 PURPOSES = {"ann": "advice_request", "lee": "legal_advice"}
 
 
-def thread(number, has_address):
+@dataclasses.dataclass
+class Style:
+    wrote: str = "On {day:%d %b %Y} at {hour}:{minute:02}, {name} <{id}@example.com> wrote:"
+    minutes: range = range(60)
+    openings: tuple = ("",)
+    is_signed: bool = True
+    is_ruled: bool = False  # whether there's a coincidence ruling, which settles nothing
+
+
+STYLES = [
+    Style(),
+    Style(minutes=range(0, 60, 30), is_signed=False),
+    Style(openings=("I have", "I have read the", "I think", "Thanks for", "Thanks for this.", "We")),
+    Style(wrote="From: {name} <{id}@example.com>\nSent: {day} {hour}:{minute:02}\n"
+                "To: The Legal Team <legal@example.com>\nSubject: RE: Lease"),
+    Style(is_ruled=True),
+]
+
+
+def thread(number, style):
     """Returns the messages, each of which quotes all of the one before."""
     rng = random.Random(number)
     day = datetime.date(2021, 1, 1) + datetime.timedelta(days=number)
-    time = f"{rng.randrange(24)}:{rng.randrange(60):02}"
+    time = {"day": day, "hour": rng.randrange(24), "minute": rng.choice(style.minutes)}
     messages = []
     for turn in range(6):
         sender, other = ("lee", "ann") if turn % 2 else ("ann", "lee")
         words = " ".join(f"t{number}m{turn}w{at}" for at in range(12))
-        body = f"Hi {other.title()},\n{words}\n{SIGNATURES[sender]}"
+        body = f"Hi {other.title()},\n{rng.choice(style.openings)} {words}\n"
+        if style.is_signed:
+            body += f"{SIGNATURES[sender]}\n"
         if messages:
-            address = f" <{other}@example.com>" if has_address else ""
-            body += f"\nOn {day:%d %b %Y} at {time}, {NAMES[other]}{address} wrote:"
+            body += style.wrote.format(name=NAMES[other], id=other, **time)
             body += f"\n{messages[-1]['body']}"
         messages.append({"id": f"t{number}m{turn}", "date": str(day), "from": sender, "to": [other],
                          "body": body, "tags": [{"purpose": PURPOSES[sender]}]})
     return messages
 
 
-def case_of(threads):
+def case_of(threads, style):
+    ruling = {"finding": "coincidence", "by": "lee", "date": "2026-01-05", "passage": "t0m0w5"}
     return {
         "rules": {"roles": {"ann": "client", "lee": "counsel"},
                   "boilerplate": list(SIGNATURES.values())},
@@ -45,15 +67,16 @@ def case_of(threads):
         "messages": [message for messages in threads for message in messages],
         "quotes": [{"source": source["id"], "target": target["id"]}
                    for messages in threads for source, target in zip(messages, messages[1:])],
+        "rulings": [ruling] if style.is_ruled else [],
     }
 
 
-def seconds_to_screen(has_address):
+def seconds_to_screen(style):
     """Returns the processor time. Each message has to be withheld for itself and those it quotes."""
-    threads = [thread(number, has_address) for number in range(THREADS)]
+    threads = [thread(number, style) for number in range(THREADS)]
     before = resource.getrusage(resource.RUSAGE_CHILDREN)
     output = subprocess.run([os.environ["PROGRAM"], "screen", "-"], check=True, text=True,
-                            input=json.dumps(case_of(threads)), capture_output=True).stdout
+                            input=json.dumps(case_of(threads, style)), capture_output=True).stdout
     after = resource.getrusage(resource.RUSAGE_CHILDREN)
 
     proposals = {each["id"]: each for each in map(json.loads, output.splitlines())}
@@ -66,6 +89,8 @@ def seconds_to_screen(has_address):
     return after.ru_utime + after.ru_stime - before.ru_utime - before.ru_stime
 
 
-plain, addressed = seconds_to_screen(False), seconds_to_screen(True)
-print(f"{addressed:.1f} s with addresses, and {plain:.1f} s without")
-assert addressed < 3 * plain + 1
+plain = seconds_to_screen(Style(wrote="On {day:%d %b %Y} at {hour}:{minute:02}, {name} wrote:"))
+for style in STYLES:
+    seconds = seconds_to_screen(style)
+    print(f"{seconds:.1f} s, against {plain:.1f} s with no address, for {style}")
+    assert seconds < 3 * plain + 1
