@@ -153,6 +153,7 @@ The proofs stop short of these, which are only tested:
 - that words are in doubt where reviewers disagree or are unsure, that an untagged title or quotation is if the body has nothing else, and where a passage ends
 - a piece of a copy that only links lead to, a piece that a link or a tag names along with other words, a long piece that's spliced from two copies, and unlinked copies of a rewording
 - copies that straddle passages, or that repeat a stretch of linked copies
+- that the shortcut for wording that many passages share misses no piece
 - telling scraps from pieces, and following scraps along links
 - which words of a document a `copy` ruling protects, and which words besides the author's own a ruling on a whole document protects
 - a piece that's picked out of words where they're ruled a coincidence, and that a match that's ruled one is ignored
@@ -163,8 +164,10 @@ The proofs stop short of these, which are only tested:
 - that every cleared document is in the production, and every entry in the CSV
 - which files are refused, reading the JSON, the CSV's layout, and what the command prints
 
-The tests compare over 2,000 random cases with a separate plain model: each action, ground, concern and covered text, and for 500 of them the log and the production. The cases have attachments, punctuation, blank bodies, cc, overlapping roles and every one of the case's rules. Another 3,000 have rulings, and 300 more compare the log where subjects repeat bodies. Other tests check that planted advice, tagged or linked pieces of it and runs that straddle passages never come out, and that a planted scrap, or a short side of boilerplate, changes nothing. They check that no ruling on other mail lets advice out or hides a disclosure, and that to answer each concern finishes a case. Each character is compared with its other spellings and its other case. test/large.py runs each command on 34,000 documents, screens them with 5,000 signatures listed, and finishes the case with 16,000 rulings.
+The tests compare over 2,000 random cases with a separate plain model: each action, ground, concern and covered text, and for 500 of them the log and the production. The cases have attachments, punctuation, blank bodies, cc, overlapping roles and every one of the case's rules. Another 3,000 have rulings, and 300 more compare the log where subjects repeat bodies. Other tests check that planted advice, tagged or linked pieces of it and runs that straddle passages never come out, and that a planted scrap, or a short side of boilerplate, changes nothing. They check that no ruling on other mail lets advice out or hides a disclosure, and that to answer each concern finishes a case. They check that to tag a title releases no body, and that a stamp on a blank text hides no concern. Each character is compared with its other spellings and its other case, and each bullet with none. test/large.py runs each command on 34,000 documents, screens them with 5,000 signatures listed, and finishes the case with 16,000 rulings. test/threads.py times 9,000 messages in threads of five kinds.
 
-The whole case is held in memory. One of 150,000 documents and 156 MB took about 14 seconds and 4.4 GB. The log takes about a tenth longer than the proposals. Where thousands of links or tags cut through wording that thousands of passages share, such as a footer that isn't listed, the cost can grow with the product of the two. With 4,000 of each, it was about 8 seconds and up to 1 GB, and twice as many took four times as long. So it is where links quote a place at which such wording meets another passage. A chain of forwards that are each a passage of their own costs the square of its length: 4,000 took 1.4 seconds and 0.5 GB.
+The whole case is held in memory. One of 150,000 documents and 156 MB took about 14 seconds and 4.4 GB. The log takes about a tenth longer than the proposals. Where thousands of links or tags cut through wording that thousands of passages share, such as a footer that isn't listed, the cost can grow with the product of the two. With 4,000 of each, it was about 8 seconds and up to 1 GB, and twice as many took four times as long. So it is where links cut through a place at which such wording meets another passage. A chain of forwards that are each a passage of their own costs the square of its length: 4,000 took 1.4 seconds and 0.5 GB.
 
-Rulings add little: the large test's case, at 150,000 documents, took the same time with 72,000 of them as with none. But the same product applies where thousands of rulings' passages cut through shared wording, as tags' do, or where a `coincidence` names shared wording that meets another passage in thousands of linked letters. With 4,000 letters, those added 4 and 10 seconds.
+Ordinary threads, in which each link quotes all of a "wrote:" line and the greeting after it, need nothing listed but signatures. 24,000 messages took 2.2 seconds, against 1.9 with no address in that line, and 96,000 took 10.5. It's slower where many replies go on alike after the greeting, and there the cost grows faster than the case: with only 500 different words, 48,000 messages took 13 seconds, and 96,000 took 49.
+
+Rulings add little: the large test's case, at 150,000 documents, took the same time with 72,000 of them as with none. But the same product applies where thousands of rulings' passages cut through shared wording, as tags' do, or where a `coincidence` names any words in thousands of linked letters in which shared wording meets another passage. With 4,000 letters, those added 4 and 10 seconds.

@@ -373,7 +373,7 @@ fn Builder.add_shares(edit self, shares: [Share]) {
   for share in shares {
     node = @add_nodes(1)
     for origin in share.origins { @edges.push((origin, node)) }
-    for place in share.places { @lead_to(node, place) }
+    for place in share.places { @lead_to(node, share.part.shifted(place.start)) }
   }
 }
 

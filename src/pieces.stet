@@ -14,6 +14,7 @@ part proofs/pieces
 import ./case_file { Rules }
 import ./coincidences { is_ignored }
 import ./corpus { Corpus }
+import ./crowds { Clue, Crowds }
 import ./evidence { Evidence }
 import ./excerpts { Excerpt, find_excerpts }
 import ./lineage { Lineage, Stretch }
@@ -35,11 +36,14 @@ pub type Search {
   pub readonly origins_by_phrase: List<List<Size>> = [],
   followed: Followed = Map(),
   straddles: read Straddles,
-  shared: Map<Size, List<(Span, Size)>> = Map(),  // by document, the places and numbers of shares
-  scraps: OriginsByWords = Map(),                 // those that were met in earlier passes
+  shared: Map<Size, List<Shared>> = Map(),  // by document
+  scraps: OriginsByWords = Map(),           // those that were met in earlier passes
 }
   claim every origins in @origins_by_phrase { origins.is_sorted() }
   claim @has_coincidences == @is_chance.has(true)
+
+// The number of a share, its words at one place, and those of its whole phrase there.
+data Shared { number: Size, words: Span, phrase: Span }
 
 type OriginsByWords = Map<List<WordKey>, Set<Size>>
 
@@ -263,7 +267,8 @@ fn Search.follow(edit self, take stretch: Stretch) {
 fn Search.follow_share(edit self, number: Size) {
   share = @straddles.shares[number]
   var is_of_all = Map<Size, Bool>()  // by phrase
-  for place in share.places {
+  for phrase in share.places {
+    place = share.part.shifted(phrase.start)
     document = @corpus.document_at(place.start)
     if not @quoted_documents.has(document) { continue }
     is_found = @book.matches(@corpus.keys, @context_of(document, place)).any(each => {
@@ -275,7 +280,9 @@ fn Search.follow_share(edit self, number: Size) {
         })
     })
 
-    if not is_found { @shared.get_or_insert(document, []).push((place, number)) }
+    if not is_found {
+      @shared.get_or_insert(document, []).push(Shared { number, words: place, phrase })
+    }
   }
 }
 
@@ -297,6 +304,7 @@ type Pass {
   // The settings that carry nothing of an origin that isn't followed. Without this, each link from
   // a standard letter would be looked at for every letter.
   settled: Map<Setting, Leftovers> = Map(),
+  crowds: Crowds = Crowds.new(),
 }
 
 // All that a setting has left to give. The places of its scraps in the quoted words may be pieces
@@ -320,8 +328,12 @@ fn Search.go_along(self, excerpt: Excerpt, edit lineage: Lineage, edit pass: Pas
 
   is_passed_on = excerpt.target is some(target) and @quoted_documents.has(target)
   brought = pass.brought.get(excerpt.source) else Set()
+  has_chance =
+    @has_coincidences and (excerpt.originals + excerpt.copies).any(place => @has_chance(place))
+  shared = by_original(excerpt, @shared.get(excerpt.source) else [], each => each.words)
+  in_source = pass.followed.get(excerpt.source) else []
   var carried = Set<(Size, Span)>()
-  for at, followed in @followed_in_originals(excerpt, pass.followed) {
+  for at, stretches in by_original(excerpt, in_source, each => each.words) {
     invariant if pass.new_pieces.is_empty() {
       (old pass.new_pieces).is_empty()
         and if @are_settled(old pass.settled) {
@@ -333,6 +345,22 @@ fn Search.go_along(self, excerpt: Excerpt, edit lineage: Lineage, edit pass: Pas
     original = excerpt.originals[at]
     context = @context_of(excerpt.source, original)
     proof context_is_enough(self, excerpt.source, original, context)
+
+    // Nothing of a crowd is carried, which won't do if a ruling may set the target's matches aside.
+    if not has_chance
+        and @focus_in(original, context, stretches, shared[at], edit lineage, edit pass.crowds)
+          is some(focus) {
+      followed = stretches + @stretches_of(shared[at], focus.origins)
+      pieces = @pieces_in(original, context, followed, brought, focus.origins.keys())
+      if is_passed_on {
+        carry(pieces.filter(piece => focus.apart.has(piece.origin)), original, edit carried)
+      }
+
+      _ = @sort_out(pieces, original, edit lineage, edit pass)
+      continue
+    }
+
+    followed = stretches + @stretches_of(shared[at], none)
 
     // A link that cuts no phrase in two only quotes copies that would be found whole.
     if followed.is_empty() and context == original and not @has_coincidences { continue }
@@ -373,11 +401,97 @@ fn Search.go_along(self, excerpt: Excerpt, edit lineage: Lineage, edit pass: Pas
   }
 }
 
+fn Search.has_chance(self, words: Span) -> Bool { @is_chance[words.start..words.end].has(true) }
+
+// The origins to look at in some quoted words. Only those that are `apart` from the crowd have
+// anything to carry, since the target has all the others' shares and phrases for itself.
+data Focus { origins: Set<Size>, apart: Set<Size> }
+
+// Returns none if there's no crowd to leave out, or if all of it has to be looked at. It does where
+// the link cuts one of its phrases, or is so short that all of it may be a piece.
+fn Search.focus_in(
+  self,
+  quoted: Span,
+  context: Span,
+  followed: [Stretch],
+  shared: [Shared],
+  edit lineage: Lineage,
+  edit crowds: Crowds,
+) -> Focus? {
+  claim result is none or not is_short_piece(quoted, @rules)
+
+  if shared.is_empty() and not @has_coincidences { return none }
+  if quoted.size() < @rules.copy_words or quoted.size() <= most_scrap_words { return none }
+
+  var apart = origins_of(followed), clues = List<Clue>()
+  for (clue, phrase) in @clues_in(quoted, context, shared) {
+    if clue.origins is [origin] {
+      apart.add(origin)
+    } else if quoted.start <= phrase.start and phrase.end <= quoted.end {
+      clues.push(clue)
+    } else {
+      return none
+    }
+  }
+
+  if not clues.any(clue => clue.is_unfound) { return none }
+
+  // What's a scrap of the others is a piece of an origin that it's linked from.
+  short = clues.map(clue => clue.words).filter(words => words.size() <= most_scrap_words)
+  apart.extend(lineage.origins_in(short))
+  waiting = crowds.take_waiting(clues.sorted_by(clue => clue.words.start), apart)
+  Focus { origins: waiting.union(apart), apart }
+}
+
+// Returns each share and phrase that meets the quoted words, and the place of its whole phrase.
+fn Search.clues_in(self, quoted: Span, context: Span, shared: [Shared]) -> List<(Clue, Span)> {
+  from self
+
+  var clues = List<(Clue, Span)>()
+  for each in shared {
+    origins = @straddles.shares[each.number].origins[..]
+    clue = Clue { label: :share(each.number), words: each.words, origins, is_unfound: true }
+    clues.push((clue, each.phrase))
+  }
+
+  matches = @book.matches(@corpus.keys, context)
+  is_joined = @find_joined(quoted, matches)
+  for at, each in matches {
+    if each.place.end <= quoted.start or quoted.end <= each.place.start { continue }
+    origins = @origins_by_phrase[each.number][..]
+    clue = Clue {
+      label: :phrase(each.number),
+      words: each.place,
+      origins,
+      is_unfound: is_joined[at],
+    }
+
+    clues.push((clue, each.place))
+  }
+
+  clues
+}
+
+// Gives each share's words to each of its origins that's `among` any that are given.
+fn Search.stretches_of(self, shared: [Shared], among: Set<Size>?) -> List<Stretch> {
+  shared.flat_map(each => {
+    origins = @straddles.shares[each.number].origins
+    wanted: List<Size> = match among {
+      some(few) if few.size < origins.size =>
+        few.keys().filter(origin => has_sorted(origins, origin))
+      some(many) => origins.filter(origin => many.has(origin))
+      none => origins
+    }
+
+    wanted.map(origin => Stretch { origin, words: each.words })
+  })
+}
+
 fn origins_of(stretches: [Stretch]) -> Set<Size> { Set.of(stretches.map(each => each.origin)) }
 
 // Returns the matches in the copies that would be ignored there, though they count in an original.
 fn Search.matches_brought_by(self, excerpt: Excerpt, brought: Set<Span>) -> List<Span> {
-  if not excerpt.copies.any(place => @is_chance[place.start..place.end].has(true)) { return [] }
+  if not excerpt.copies.any(place => @has_chance(place)) { return [] }
 
   var counted = Set<Span>()
   for original in excerpt.originals {
@@ -439,21 +553,14 @@ fn Search.sort_out(
   scraps
 }
 
-// Returns, for each of the excerpt's originals, the followed stretches that overlap it.
-fn Search.followed_in_originals(self, excerpt: Excerpt, followed: Followed) -> List<List<Stretch>> {
+// Returns, for each of the excerpt's originals, the items whose words overlap it.
+fn by_original<T: Copy>(excerpt: Excerpt, items: [T], words_of: fn(T) -> Span) -> List<List<T>> {
   claim result.size == excerpt.originals.size
 
-  var lists = List.filled(excerpt.originals.size, List<Stretch>())
-  for stretch in followed.get(excerpt.source) else [] {
-    met = overlapping(excerpt.originals, stretch.words)
-    for at in met.start..met.end { lists[at].push(stretch) }
-  }
-
-  for (words, number) in @shared.get(excerpt.source) else [] {
-    met = overlapping(excerpt.originals, words)
-    for at in met.start..met.end {
-      lists[at].append(@straddles.shares[number].origins.map(origin => Stretch { origin, words }))
-    }
+  var lists = List.filled(excerpt.originals.size, List<T>())
+  for item in items {
+    met = overlapping(excerpt.originals, words_of(item))
+    for at in met.start..met.end { lists[at].push(item) }
   }
 
   lists

@@ -1,6 +1,6 @@
 import ./case_file { CaseFile, Message, Quote }
 import ./proposals { Action }
-import ./samples { case_of, mail, quote, quoting, with_tag }
+import ./samples { case_of, mail, quote, quoting, ruled, ruling_on, with_tag }
 import ./screening { screen }
 
 const advice = "a b c d e f g h i j k l"
@@ -320,4 +320,59 @@ test "a short passage in the same words as a scrap gains nothing from the scrap"
   ]
   expect origins_seeking(file, sought, "l") == [1]
   expect origins_seeking(file, sought, "k l").is_empty()
+}
+
+// Returns a case in which two requests begin "Hi Lee", and replies quote each below the same line.
+// Sam has had "Hi Lee", so a request is disclosed just if that's a piece of it.
+fn greeted(messages: [Message], links: [Quote]) -> CaseFile {
+  requests = ["Hi Lee, may we sublet now?", "Hi Lee, is the notice valid?"]
+  var file = case_of([], [quote("q0", "r0"), quote("q1", "r1")] + links)
+  file.rules.copy_words = 5
+  for at, request in requests {
+    file.messages.push(mail("q{at}", "ann", "lee", request, :advice_request))
+  }
+
+  for at, request in requests {
+    file.messages.push(
+      mail("r{at}", "lee", "ann", "No{at}. Ann Roy wrote: {request}", :legal_advice)
+    )
+  }
+
+  file.messages += copy messages + [mail("out", "ann", "sam", "Hi Lee")]
+  file
+}
+
+fn disclosed_requests(file: CaseFile) -> List<Text> {
+  screen(file)
+    .proposals()[..2]
+    .filter(
+      each => each.concerns.any(one => one is :possible_waiver(waiver) and waiver.source == each.id)
+    )
+    .map(each => each.id)
+}
+
+test "a greeting that many passages share is a piece of each one that it's linked from" {
+  var messages = List<Message>(), links = List<Quote>()
+  for id in ["a", "a2", "b", "b2"] {
+    messages.push(mail(id, "ann", "bob", "Ann Roy wrote: Hi Lee"))
+  }
+
+  links += [quote("a", "a2"), quote("b", "b2")]
+  expect disclosed_requests(greeted(messages, links)).is_empty()
+
+  // A link that takes only "Hi" makes a piece of that, which a ruling keeps from counting alone.
+  links += [quoting("q0", "a", "Hi"), quoting("q1", "b", "Hi")]
+  file = ruled(greeted(messages, links), [ruling_on(:coincidence, "out", "Hi")])
+  expect disclosed_requests(file) == ["q0", "q1"]
+}
+
+test "a greeting that many passages share is carried to where it's ruled a coincidence" {
+  line = "Ann Roy wrote: Hi Lee"
+  messages = [
+    mail("a", "ann", "bob", line),
+    mail("b", "ann", "bob", line),
+    mail("c", "ann", "bob", "Hi Lee"),
+  ]
+  file = greeted(messages, [quote("a", "b"), quoting("b", "c", "Hi Lee")])
+  expect disclosed_requests(ruled(file, [ruling_on(:coincidence, "b", line)])) == ["q0", "q1"]
 }

@@ -8,8 +8,13 @@ import ./lineage { Stretch }
 import ./phrases { PhraseBook, telltale_size }
 import ./words { Span, merged, no_word, overlapping }
 
-// The same part of each place that has some phrase, and the origins that it's a copy of.
-pub data Share { origins: List<Size>, places: List<Span> }
+// The same part of each place that has some phrase, and the origins that it's a copy of, in order.
+pub type Share {
+  pub readonly origins: List<Size>,
+  pub readonly part: Span,
+  pub readonly places: List<Span>,
+}
+  claim @origins.is_sorted()
 
 pub data Straddles {
   phrases: List<Stretch> = [],  // those that are all one origin's, and so are sought like its own
@@ -90,18 +95,16 @@ fn find_runs(evidence: Evidence) -> Map<Span, Set<Run>> {
 
 fn find_shares(evidence: Evidence, book: PhraseBook, origins: OriginsByPart) -> List<Share> {
   corpus = evidence.corpus
-  var starts = List.filled(book.size(), List<Size>())
+  var places = List.filled(book.size(), List<Span>())
   for document in corpus.documents {
     for text in [document.title_words, document.body_words] {
       for each in book.matches(corpus.keys, text) {
-        if not is_ignored(each.place, evidence.is_chance) {
-          starts[each.number].push(each.place.start)
-        }
+        if not is_ignored(each.place, evidence.is_chance) { places[each.number].push(each.place) }
       }
     }
   }
 
   origins.map(((number, part), from) => {
-    Share { origins: from.keys(), places: starts[number].map(start => part.shifted(start)) }
+    Share { origins: from.keys().sorted(), part, places: places[number] }
   })
 }
