@@ -41,7 +41,7 @@ In 16, a passage may be protected or in doubt, and in any document's body, subje
 - Of two roles on one day, an outsider's wins. Otherwise counsel comes before client, and client before confidant.
 - Text is compared by its words, ignoring case, punctuation, line breaks, ligatures, invisible characters and which of Unicode's spellings a character has. The bullets that README.md lists, the lines of a table and full-width signs such as ＞ are punctuation.
 - A word that has lost its accents, or is hyphenated at the end of a line, is a different word.
-- Any other emoji or symbol, such as £ or ✔, is a word. A text that's only a bullet, such as ✓, is blank.
+- Any other emoji or symbol, such as £ or ✔, is a word. A text that's only a bullet, such as ✓, is blank, and a `passage` that is only a bullet is refused.
 - Each character of a script that has no spaces, such as Chinese or Thai, is a word. A mark, such as a Thai vowel above or a Japanese voicing mark, belongs to the character before it.
 - A tag's or a link's `passage` means each place where those words occur in the title or the body. Of places that overlap, it means the first.
 - A tag on a passage comes before a tag on the whole document. If a document's only tags are on passages, the rest of its body counts as business if a legal one is found in the body alone, and otherwise as untagged. One that's found in the subject or the file name doesn't count, even if the body has its words too. If the body says nothing, any legal one makes business of the rest of the title.
@@ -65,7 +65,7 @@ In 16, a passage may be protected or in doubt, and in any document's body, subje
 - A linked piece of `copy_words` words or more is caught by a run of the passage's words or of a stretch of them, or by a shorter piece in it. If it has none, as when it's spliced from two unlinked copies, it's sought whole.
 - If a link's words aren't in its target and it doesn't say how they were reworded, the target's whole body is taken as the rewording.
 - An attachment has its message's date and people, but is judged by its own tags. One with no text is withheld if it's protected, and is otherwise sent for review.
-- A body or a text that's only listed boilerplate counts as blank for links with no `passage` and for `unreadable`, and for nothing else. So a message that's only a signature, with no subject, is produced whatever its tag, unless such a link starts from it. A link that has a `passage` isn't followed back from or to a stamped scan.
+- A body or a text that's only listed boilerplate counts as blank for links with no `passage` and for `unreadable`, and for nothing else. So a message that's only a signature, with no subject, is produced even if the whole of it is tagged as advice, unless such a link starts from it. A link that has a `passage` isn't followed back from or to a stamped scan.
 - Such a body's words are still searched and can still be tagged. If they're advice or a copy of it, a link with no `passage` carries them too, as rules 2 and 3 need. Otherwise they aren't in `in_body`, even if the document is withheld or under review.
 - A link between two attachments with no text is followed back from the words at one end to those at the other, even if they're in a file's name. That makes a possible copy, and never a ground.
 - Two scans can't be linked in both directions, which is refused as a circle. One link is enough.
