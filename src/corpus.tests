@@ -1,5 +1,5 @@
 import ./case_file { Attachment, Message }
-import ./samples { case_of, day, mail, on }
+import ./tests/support/samples { case_of, day, mail, on }
 
 test "an attachment follows its message, and has its date and audience" {
   memo = Attachment { id: "a1", name: "memo.pdf" }

@@ -1,6 +1,6 @@
 import ./case_file { Quote }
 import ./quotations { find_quotations }
-import ./samples { case_of, mail, quote, quoting }
+import ./tests/support/samples { case_of, mail, quote, quoting }
 
 // Returns the positions of the words that are from an origin whose own words are the first two.
 // The bodies are those of m0, m1 and so on.

@@ -3,7 +3,7 @@ import csv
 import json
 import server/scenarios { CommandResult, run_command }
 import ./case_file { Quote }
-import ./samples { case_of, mail, on, quote, quoting, with_tag }
+import ./tests/support/samples { case_of, mail, on, quote, quoting, with_tag }
 
 fn small_case() -> Text {
   json.encode(case_of([
@@ -37,8 +37,8 @@ test "log prints the log, and says how many documents it leaves out" with scenar
     result = run_command("log case")
     expect csv.rows(result.stdout, ',').map(cells => cells.join(",")) == [
       "document,attached to,date,from,to,cc,bcc,treatment,grounds,subject",
-      "m1,,2025-03-01,Lee Chen (counsel),Ann Roy (client),,,withheld,Confidential legal advice,",
-      "m2,,2025-03-01,Lee Chen (counsel),Ann Roy (client),,,redacted,Confidential legal advice,",
+      "m1,,2025-03-04,Lee Chen (counsel),Ann Roy (client),,,withheld,Confidential legal advice,",
+      "m2,,2025-03-04,Lee Chen (counsel),Ann Roy (client),,,redacted,Confidential legal advice,",
     ]
     expect result.stderr == "privilege: documents left out until a lawyer reviews them: 1\n"
     expect result.exit_code == 0
@@ -70,7 +70,7 @@ test "a mistake in the case file, or a file that's missing, prints only a messag
 test "a refusal says where the mistake is, and quotes no document's text" with scenarios {
   with_tool(() => {
     advice = mail("m1", "lee", "ann", "Do not sign.", :legal_advice)
-    reply = on("2025-03-02", mail("m2", "ann", "bob", "> Do not sign."))
+    reply = on("2025-03-05", mail("m2", "ann", "bob", "> Do not sign."))
 
     // A log line puts quotes round an id that begins it.
     (file, message) = each(

@@ -1,19 +1,9 @@
 // The owner's own cases for faults that they reported, with the exact output that each has to give.
-import json
-import ./case_file { Attachment, CaseFile, Message, Purpose, Quote, Ruling, Tag }
-import ./privilege_log { entries, to_csv }
-import ./production { cleared_documents }
-import ./samples { case_of, mail, on, quote, ruling_on, titled, with_tag }
+import ./case_file { Attachment, CaseFile, Message, Quote, Tag }
 import ./screening { screen }
-
-fn proposals(file: CaseFile) -> List<Text> {
-  screen(file).proposals().map(each => json.encode(each))
-}
-
-// Returns the rows below the heading.
-fn log_rows(given: CaseFile) -> List<Text> {
-  file = CaseFile { ..given, messages: given.messages.map(message => on("2025-03-04", message)) }
-  to_csv(entries(screen(file))).lines()[1..].map(row => copy row)
+import ./tests/support/answers { expect_log, printed_production, printed_proposals }
+import ./tests/support/samples {
+  attaching, attachment, case_of, coincidence_everywhere, mail, quote, titled, with_tag,
 }
 
 fn with_tagged_subject(id: Str, subject: Str, body: Str) -> Message {
@@ -37,7 +27,7 @@ test "a tag on a subject or a file name leaves the body in doubt" {
     titled("RE: Do not sign yet", with_tagged_subject("m4", "Do not sign yet", "")),
     Message { ..mail("m5", "lee", "ann", "See attached."), attachments: [memo] },
   ])
-  expect proposals(file) == [
+  expect printed_proposals(file) == [
     `{"id":"m1","action":"review","grounds":[{"ground":"legal_advice","source":"m1"}],"concerns":[{"kind":"doubtful","reason":"untagged"}],"in_title":[{"start":0,"end":10}],"in_body":[{"start":0,"end":110}]}`,
     `{"id":"m2","action":"review","grounds":[{"ground":"legal_advice","source":"m2"}],"concerns":[{"kind":"doubtful","reason":"untagged"}],"in_title":[{"start":0,"end":13}],"in_body":[{"start":0,"end":49}]}`,
     `{"id":"m3","action":"redact","grounds":[{"ground":"legal_advice","source":"m3"}],"concerns":[],"in_title":[{"start":0,"end":11}],"in_body":[{"start":14,"end":36}]}`,
@@ -48,14 +38,6 @@ test "a tag on a subject or a file name leaves the body in doubt" {
 }
 
 const stamp = "Scanned with CamScanner"
-
-fn scan(id: Str, name: Str, purpose: Purpose, text: Str = stamp) -> Attachment {
-  Attachment { id, name, text, tags: [Tag { purpose }] }
-}
-
-fn sending(id: Str, from: Str, to: Str, body: Str, attachments: [Attachment]) -> Message {
-  Message { ..mail(id, from, to, body), attachments: copy attachments }
-}
 
 // Adds advice that's in a subject, above a signature, and a linked rewording that an outsider had.
 fn stamped_case(messages: [Message], link: Quote) -> CaseFile {
@@ -71,17 +53,19 @@ fn stamped_case(messages: [Message], link: Quote) -> CaseFile {
 
 test "a linked copy of a text that's only boilerplate isn't produced, and nor is a stamped scan" {
   bills = [
-    scan("a3", "gas.pdf", :business),
-    scan("a4", "water.pdf", :business, "Amount due: 90\n{stamp}"),
+    attachment("a3", "gas.pdf", stamp),
+    attachment("a4", "water.pdf", "Amount due: 90\n{stamp}"),
   ]
   messages = [
-    sending("m1", "lee", "ann", "See attached.", [scan("a1", "opinion.pdf", :legal_advice)]),
-    sending("m2", "ann", "sam", "FYI", [scan("a2", "doc1.pdf", :business)]),
-    sending("m3", "ann", "bob", "Two bills.", bills),
+    attaching(mail("m1", "lee", "ann", "See attached."), [
+      attachment("a1", "opinion.pdf", stamp, :legal_advice),
+    ]),
+    attaching(mail("m2", "ann", "sam", "FYI"), [attachment("a2", "doc1.pdf", stamp)]),
+    attaching(mail("m3", "ann", "bob", "Two bills."), bills),
     titled("Lunch at noon", mail("m6", "lee", "ann", "Lee Chen")),
   ]
-  screening = screen(stamped_case(messages, quote("a1", "a2")))
-  expect cleared_documents(screening).map(each => json.encode(each)) == [
+  file = stamped_case(messages, quote("a1", "a2"))
+  expect printed_production(file) == [
     `{"id":"m1","title":"","body":"See attached."}`,
     `{"id":"m2","title":"","body":"FYI"}`,
     `{"id":"m3","title":"","body":"Two bills."}`,
@@ -89,24 +73,24 @@ test "a linked copy of a text that's only boilerplate isn't produced, and nor is
     `{"id":"m6","title":"Lunch at noon","body":"Lee Chen"}`,
   ]
 
-  waived =
-    screening.proposals().filter(each => each.concerns.any(one => one is :possible_waiver(_)))
+  proposals = screen(file).proposals()
+  waived = proposals.filter(each => each.concerns.any(one => one is :possible_waiver(_)))
   expect waived.map(each => each.id) == ["a1", "a2", "m4", "m5"]
-  expect screening.proposals().filter(each => each.id == "a3")[0].concerns == [:unreadable]
+  expect proposals.filter(each => each.id == "a3")[0].concerns == [:unreadable]
 }
 
 test "a link between stamped scans is followed back, and one that isn't linked is withheld" {
   opinions = [
-    scan("a1", "opinion.pdf", :legal_advice),
-    scan("a2", "second note.pdf", :legal_advice),
+    attachment("a1", "opinion.pdf", stamp, :legal_advice),
+    attachment("a2", "second note.pdf", stamp, :legal_advice),
   ]
   messages = [
-    sending("m1", "lee", "ann", "See attached.", opinions),
-    sending("m2", "ann", "sam", "FYI", [scan("a3", "doc1.pdf", :business)]),
+    attaching(mail("m1", "lee", "ann", "See attached."), opinions),
+    attaching(mail("m2", "ann", "sam", "FYI"), [attachment("a3", "doc1.pdf", stamp)]),
   ]
-  expect log_rows(stamped_case(messages, quote("a3", "a1"))) == [
+  expect_log(stamped_case(messages, quote("a3", "a1")), [
     `"a2","m1","2025-03-04","Lee Chen (counsel)","Ann Roy (client)","","","withheld","Confidential legal advice","[REDACTED]"`,
-  ]
+  ])
 }
 
 test "the log covers advice that's only a subject, in the subject of a reply too" {
@@ -115,11 +99,11 @@ test "the log covers advice that's only a subject, in the subject of a reply too
     titled("Re: Settle now, we would lose in court", request("m2", "Why ever not, may I ask?")),
     titled("Days in court", request("m3", "How long might a trial take?")),
   ])
-  expect log_rows(file) == [
+  expect_log(file, [
     `"m1","","2025-03-04","Lee Chen (counsel)","Ann Roy (client)","","","withheld","Confidential legal advice","[REDACTED]"`,
     `m2,,2025-03-04,Ann Roy (client),Lee Chen (counsel),,,withheld,Confidential request for legal advice,Re: [REDACTED]`,
     `m3,,2025-03-04,Ann Roy (client),Lee Chen (counsel),,,withheld,Confidential request for legal advice,Days in court`,
-  ]
+  ])
 }
 
 fn request(id: Str, body: Str) -> Message { mail(id, "ann", "lee", body, :advice_request) }
@@ -134,13 +118,13 @@ test "the log covers a short body or passage, whatever the rules and rulings say
   ]
   var file = case_of(messages, [quote("m3", "m4")])
   file.rules.shortest_copy_words = 4
-  file.rulings = [Ruling { ..ruling_on(:coincidence, "m1", "do not sign"), document: none }]
-  expect log_rows(file) == [
+  file.rulings = [coincidence_everywhere("do not sign")]
+  expect_log(file, [
     `m1,,2025-03-04,Lee Chen (counsel),Ann Roy (client),,,withheld,Confidential legal advice,Lease`,
     `m2,,2025-03-04,Ann Roy (client),Lee Chen (counsel),,,withheld,Confidential request for legal advice,Re: [REDACTED]`,
     `m3,,2025-03-04,Ann Roy (client),Lee Chen (counsel),,,withheld,Confidential request for legal advice,Offer`,
     `"m4","","2025-03-04","Lee Chen (counsel)","Ann Roy (client)","","","withheld","Confidential legal advice; Confidential request for legal advice quoted from m3","[REDACTED]"`,
-  ]
+  ])
 }
 
 test "a list is still a copy with other bullets, and an emoji is still a word" {
@@ -155,7 +139,7 @@ test "a list is still a copy with other bullets, and an emoji is still a word" {
     mail("m5", "lee", "ann", "❌", :legal_advice),
     mail("m6", "ann", "bob", "Lee says ❌"),
   ])
-  expect proposals(file) == [
+  expect printed_proposals(file) == [
     `{"id":"m1","action":"review","grounds":[{"ground":"legal_advice","source":"m1"}],"concerns":[{"kind":"possible_waiver","source":"m1","disclosed_in":"m2","outsiders":["sam"]}],"in_title":[],"in_body":[{"start":0,"end":92}]}`,
     `{"id":"m2","action":"review","grounds":[],"concerns":[{"kind":"possible_copy","source":"m1"},{"kind":"possible_waiver","source":"m1","disclosed_in":"m2","outsiders":["sam"]}],"in_title":[],"in_body":[{"start":0,"end":84}]}`,
     `{"id":"m3","action":"withhold","grounds":[{"ground":"legal_advice","source":"m3"}],"concerns":[],"in_title":[],"in_body":[{"start":0,"end":54}]}`,

@@ -1,13 +1,10 @@
 // The owner's own cases for rulings, with the exact output that each has to give.
-import json
-import ./case_file { Attachment, CaseFile, Message, Quote, Ruling, Tag }
-import ./privilege_log { entries, to_csv }
-import ./production { cleared_documents }
-import ./samples { case_of, day, mail, on, quote, quoting, ruled, ruling, ruling_on, with_tag }
+import ./case_file { Message, Quote, Ruling }
 import ./screening { screen }
-
-fn proposals(file: CaseFile) -> List<Text> {
-  screen(file).proposals().map(each => json.encode(each))
+import ./tests/support/answers { expect_log, printed_production, printed_proposals }
+import ./tests/support/samples {
+  attachment, case_of, coincidence_everywhere, confirming, day, mail, on, quote, quoting, ruled,
+  ruling, ruling_on, with_tag,
 }
 
 test "rulings protect words, which are then sought and followed" {
@@ -32,7 +29,7 @@ test "rulings protect words, which are then sought and followed" {
     ruling_on(:legal_advice, "m3", "Lee thinks our notice was late"),
     ruling_on(:advice_request, "m5", "Can we sue the agent?"),
   ]
-  expect proposals(ruled(file, rulings)) == [
+  expect printed_proposals(ruled(file, rulings)) == [
     `{"id":"m1","action":"withhold","grounds":[{"ground":"legal_advice","source":"m1"}],"concerns":[],"in_title":[],"in_body":[{"start":0,"end":110}]}`,
     `{"id":"m2","action":"redact","grounds":[{"ground":"legal_advice","source":"m1"}],"concerns":[],"in_title":[],"in_body":[{"start":24,"end":58}]}`,
     `{"id":"m3","action":"review","grounds":[{"ground":"legal_advice","source":"m3"}],"concerns":[{"kind":"possible_waiver","source":"m3","disclosed_in":"m4","outsiders":["sam"]}],"in_title":[],"in_body":[{"start":17,"end":48}]}`,
@@ -67,7 +64,7 @@ test "a release frees copies of its own passage only" {
     ),
   ])
   rulings = [ruling(:not_privileged, "m1"), ruling(:not_privileged, "m5")]
-  expect proposals(ruled(file, rulings)) == [
+  expect printed_proposals(ruled(file, rulings)) == [
     `{"id":"m1","action":"produce","grounds":[],"concerns":[],"in_title":[],"in_body":[]}`,
     `{"id":"m2","action":"withhold","grounds":[{"ground":"legal_advice","source":"m2"}],"concerns":[],"in_title":[],"in_body":[{"start":0,"end":57}]}`,
     `{"id":"m3","action":"produce","grounds":[],"concerns":[],"in_title":[],"in_body":[]}`,
@@ -77,26 +74,20 @@ test "a release frees copies of its own passage only" {
 }
 
 test "rulings of each kind complete the log" {
-  var file = case_of(
+  file = case_of(
     [
-      on(
-        "2025-03-04",
-        mail(
-          "m1",
-          "lee",
-          "ann",
-          "The break clause is weak and we would lose in court.",
-          :legal_advice,
-        ),
+      mail(
+        "m1",
+        "lee",
+        "ann",
+        "The break clause is weak and we would lose in court.",
+        :legal_advice,
       ),
-      on(
-        "2025-03-04",
-        mail(
-          "m2",
-          "ann",
-          "bob",
-          "Hold the budget. The break clause is weak and we would lose in court.",
-        ),
+      mail(
+        "m2",
+        "ann",
+        "bob",
+        "Hold the budget. The break clause is weak and we would lose in court.",
       ),
       on(
         "2025-03-05",
@@ -110,21 +101,19 @@ test "rulings of each kind complete the log" {
       Quote { ..quote("m1", "m4"), reworded: "we cannot win" },
     ],
   )
-  file.people[3].name = "Bob Day"
   rulings = [
-    Ruling { ..ruling(:copy, "m2"), source: "m1" },
-    Ruling { ..ruling(:copy, "m4"), source: "m1" },
+    confirming("m2", "m1"),
+    confirming("m4", "m1"),
     ruling(:no_waiver, "m3"),
     ruling(:advice_request, "m5"),
   ]
-  expect to_csv(entries(screen(ruled(file, rulings)))).lines() == [
-    `document,attached to,date,from,to,cc,bcc,treatment,grounds,subject`,
+  expect_log(ruled(file, rulings), [
     `m1,,2025-03-04,Lee Chen (counsel),Ann Roy (client),,,withheld,Confidential legal advice,`,
     `m2,,2025-03-04,Ann Roy (client),Bob Day (client),,,redacted,Confidential legal advice quoted from m1,`,
     `m3,,2025-03-05,Bob Day (client),Sam Vale (outsider),,,withheld,Confidential legal advice quoted from m1,`,
     `m4,,2025-03-06,Ann Roy (client),Bob Day (client),,,redacted,Confidential legal advice quoted from m1,`,
     `m5,,2025-03-07,Ann Roy (client),Lee Chen (counsel),,,withheld,Confidential request for legal advice,`,
-  ]
+  ])
 }
 
 test "a ruling of no waiver settles one disclosure" {
@@ -159,7 +148,7 @@ test "a ruling of no waiver settles one disclosure" {
     [quote("m1", "m2"), quote("m1", "m3")],
   )
   rulings = [ruling(:no_waiver, "m2"), ruling(:no_waiver, "m4")]
-  expect proposals(ruled(file, rulings)) == [
+  expect printed_proposals(ruled(file, rulings)) == [
     `{"id":"m1","action":"review","grounds":[{"ground":"legal_advice","source":"m1"}],"concerns":[{"kind":"possible_waiver","source":"m1","disclosed_in":"m3","outsiders":["dan"]}],"in_title":[],"in_body":[{"start":0,"end":52}]}`,
     `{"id":"m2","action":"review","grounds":[{"ground":"legal_advice","source":"m1"}],"concerns":[{"kind":"possible_waiver","source":"m1","disclosed_in":"m3","outsiders":["dan"]}],"in_title":[],"in_body":[{"start":5,"end":57}]}`,
     `{"id":"m3","action":"review","grounds":[{"ground":"legal_advice","source":"m1"}],"concerns":[{"kind":"possible_waiver","source":"m1","disclosed_in":"m3","outsiders":["dan"]}],"in_title":[],"in_body":[{"start":5,"end":57}]}`,
@@ -187,13 +176,10 @@ test "a coincidence sets aside only the matches that it names whole" {
     [quoting("m1", "m4", "Please let me know if you have any questions.")],
   )
   rulings = [
-    Ruling {
-      ..ruling_on(:coincidence, "", "Please let me know if you have any questions."),
-      document: none,
-    },
+    coincidence_everywhere("Please let me know if you have any questions."),
     ruling_on(:coincidence, "m6", "Yes"),
   ]
-  expect proposals(ruled(file, rulings)) == [
+  expect printed_proposals(ruled(file, rulings)) == [
     `{"id":"m1","action":"withhold","grounds":[{"ground":"legal_advice","source":"m1"}],"concerns":[],"in_title":[],"in_body":[{"start":0,"end":98}]}`,
     `{"id":"m2","action":"produce","grounds":[],"concerns":[],"in_title":[],"in_body":[]}`,
     `{"id":"m3","action":"review","grounds":[],"concerns":[{"kind":"possible_copy","source":"m1"}],"in_title":[],"in_body":[{"start":0,"end":35}]}`,
@@ -209,20 +195,16 @@ test "rulings settle scans, and a copy of doubtful text waits" {
     Message {
       ..mail("m1", "ann", "bob", "Three files."),
       attachments: [
-        Attachment { id: "a1", name: "plan.pdf", tags: [Tag { purpose: :business }] },
-        Attachment { id: "a2", name: "opinion.pdf", tags: [Tag { purpose: :business }] },
-        Attachment { id: "a3", name: "photo.jpg", tags: [Tag { purpose: :business }] },
+        attachment("a1", "plan.pdf", ""),
+        attachment("a2", "opinion.pdf", ""),
+        attachment("a3", "photo.jpg", ""),
       ],
     },
     mail("m2", "lee", "ann", "Do not file the return until the auditors have signed it.", :unsure),
     mail("m3", "ann", "bob", "Note: Do not file the return until the auditors have signed it."),
   ])
-  rulings = [
-    ruling(:not_privileged, "a1"),
-    ruling(:legal_advice, "a2"),
-    Ruling { ..ruling(:copy, "m3"), source: "m2" },
-  ]
-  expect proposals(ruled(file, rulings)) == [
+  rulings = [ruling(:not_privileged, "a1"), ruling(:legal_advice, "a2"), confirming("m3", "m2")]
+  expect printed_proposals(ruled(file, rulings)) == [
     `{"id":"m1","action":"produce","grounds":[],"concerns":[],"in_title":[],"in_body":[]}`,
     `{"id":"a1","action":"produce","grounds":[],"concerns":[],"in_title":[],"in_body":[]}`,
     `{"id":"a2","action":"withhold","grounds":[{"ground":"legal_advice","source":"a2"}],"concerns":[],"in_title":[{"start":0,"end":11}],"in_body":[{"start":0,"end":0}]}`,
@@ -271,7 +253,7 @@ test "the production follows the ruling that prevails" {
     ruling(:legal_advice, "m3"),
     ruling(:legal_advice, "m4"),
   ]
-  expect cleared_documents(screen(ruled(file, rulings))).map(each => json.encode(each)) == [
+  expect printed_production(ruled(file, rulings)) == [
     `{"id":"m1","title":"","body":"Noon is fine. [REDACTED]"}`,
     `{"id":"m2","title":"","body":"Do not file the return until the auditors have signed it."}`,
     `{"id":"m5","title":"Fw: [REDACTED]","body":"Will do."}`,

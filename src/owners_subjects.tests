@@ -1,22 +1,11 @@
 // The owner's own cases for the log's subjects, with the exact output that each has to give.
-import ./case_file { Attachment, CaseFile, Message, Purpose, Ruling, Tag }
-import ./privilege_log { entries, to_csv }
-import ./samples { case_of, mail, on, quote, ruled, ruling, titled }
-import ./screening { screen }
+import ./case_file { Message }
+import ./tests/support/answers { expect_log }
+import ./tests/support/samples {
+  attachment, case_of, confirming, mail, quote, ruled, ruling, titled,
+}
 
 const advice = "The break clause is weak and we would lose in court."
-const heading = "document,attached to,date,from,to,cc,bcc,treatment,grounds,subject"
-
-fn expect_log(given: CaseFile, rows: [Str]) {
-  var file = copy given
-  file.people[3].name = "Bob Day"
-  file.messages = file.messages.map(message => on("2025-03-04", message))
-  expect to_csv(entries(screen(file))) == "{heading}\r\n" + rows.map(row => "{row}\r\n").join("")
-}
-
-fn attachment(id: Str, name: Str, text: Str, purpose: Purpose = :legal_advice) -> Attachment {
-  Attachment { id, name, text, tags: [Tag { purpose }] }
-}
 
 test "withheld and redacted messages give their subjects" {
   messages = [
@@ -35,15 +24,15 @@ test "an attachment gives its file name" {
     ..mail("m1", "lee", "ann", "Your notice was served late.", :legal_advice),
     subject: "Harbour Street",
     attachments: [
-      attachment("m1-a", "Memo_v2.docx", advice),
-      attachment("m1-b", "plan.pdf", "Ground floor, east wing.", :business),
+      attachment("m1-a", "Memo_v2.docx", advice, :legal_advice),
+      attachment("m1-b", "plan.pdf", "Ground floor, east wing."),
     ],
   }
 
   second = Message {
     ..mail("m2", "lee", "ann", "See enclosed."),
     subject: "Papers",
-    attachments: [attachment("m2-a", "OPINION.pdf", "Do not sign until May.")],
+    attachments: [attachment("m2-a", "OPINION.pdf", "Do not sign until May.", :legal_advice)],
   }
 
   expect_log(case_of([first, second]), [
@@ -58,7 +47,7 @@ test "the cell is empty where there's no subject or file name" {
   answer = Message {
     ..mail("m2", "lee", "ann", "Your notice was served late.", :legal_advice),
     subject: "Papers",
-    attachments: [attachment("m2-a", "", advice)],
+    attachments: [attachment("m2-a", "", advice, :legal_advice)],
   }
 
   expect_log(case_of([request, answer]), [
@@ -92,7 +81,7 @@ test "documents whose grounds come from rulings give their subjects" {
     titled("Harbour Street", mail("m1", "lee", "ann", advice, :unsure)),
     titled("RE: Next quarter", mail("m2", "ann", "bob", "Hold the budget. {advice}")),
   ])
-  rulings = [ruling(:legal_advice, "m1"), Ruling { ..ruling(:copy, "m2"), source: "m1" }]
+  rulings = [ruling(:legal_advice, "m1"), confirming("m2", "m1")]
   expect_log(ruled(file, rulings), [
     `m1,,2025-03-04,Lee Chen (counsel),Ann Roy (client),,,withheld,Confidential legal advice,Harbour Street`,
     `m2,,2025-03-04,Ann Roy (client),Bob Day (client),,,redacted,Confidential legal advice quoted from m1,RE: Next quarter`,

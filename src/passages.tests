@@ -1,5 +1,5 @@
 import ./case_file { Message }
-import ./samples { case_of, mail, with_tag }
+import ./tests/support/samples { case_of, mail, with_tag }
 import ./wording { find_wording }
 
 // Returns the first word, the end and the verdict of each passage.

@@ -1,6 +1,6 @@
 import ./case_file { CaseFile, Message, Quote }
 import ./proposals { Action }
-import ./samples { case_of, mail, quote, quoting, ruled, ruling_on, with_tag }
+import ./tests/support/samples { case_of, mail, quote, quoting, ruled, ruling_on, with_tag }
 import ./screening { screen }
 
 const advice = "a b c d e f g h i j k l"

@@ -3,9 +3,10 @@
 import random { Rng }
 import ./case_file { Attachment, CaseFile, Message, Purpose, Quote }
 import ./production { cleared_documents }
-import ./proposals { Concern, Disclosure, PossibleCopy }
-import ./samples { case_of, mail, quote, quoting, ruling, ruling_on, with_tag }
+import ./proposals { Concern }
 import ./screening { screen }
+import ./tests/support/answers { copy_of, waiver }
+import ./tests/support/samples { case_of, mail, quote, quoting, ruling, ruling_on, with_tag }
 
 // Each word of the advice is different, and no ordinary word is like them.
 fn advice_words(edit rng: Rng) -> List<Text> {
@@ -61,17 +62,16 @@ fn expect_caught(edit rng: Rng, file: CaseFile, piece: [Text], source: Str = "ad
     expect not "{cleared.title} {cleared.body}".contains("secret")
   }
 
-  waiver: Concern =
-    :possible_waiver(Disclosure { source: "advice", disclosed_in: id, outsiders: ["sam"] })
+  leak = waiver("advice", id, "sam")
   for screened in screening.documents {
     proposal = screened.proposal
     if proposal.id == id {
-      expect proposal.concerns.has(:possible_copy(PossibleCopy { source }))
+      expect proposal.concerns.has(copy_of(source))
       expect proposal.action == :review and proposal.grounds.is_empty()
     }
 
     has_advice = "{screened.document.title} {screened.document.body}".contains("secret")
-    expect proposal.concerns.has(waiver) == (is_leaked and has_advice)
+    expect proposal.concerns.has(leak) == (is_leaked and has_advice)
     if is_leaked and has_advice { expect proposal.action == :review }
   }
 }
@@ -345,9 +345,8 @@ test "a scrap that links lead to never goes out, and a lawyer is told if it has"
 
     edit last = trail.file.messages[trail.file.messages.size - 1]
     last.to = ["sam"]
-    waiver: Concern =
-      :possible_waiver(Disclosure { source: "advice", disclosed_in: last.id, outsiders: ["sam"] })
-    expect screen(trail.file).proposals().all(proposal => proposal.concerns.has(waiver))
+    leak = waiver("advice", last.id, "sam")
+    expect screen(trail.file).proposals().all(proposal => proposal.concerns.has(leak))
     count += 1
   }
 
@@ -395,8 +394,8 @@ test "a run of words is caught however many passages it straddles, as a copy of 
     sources = Set.of(copied.map(word => copy word.cut_text("secret").0))
     var expected = Set<Concern>()
     for source in sources {
-      expected.add(:possible_copy(PossibleCopy { source }))
-      expected.add(:possible_waiver(Disclosure { source, disclosed_in: id, outsiders: ["sam"] }))
+      expected.add(copy_of(source))
+      expected.add(waiver(source, id, "sam"))
     }
 
     planted = proposals.first_where(each => each.id == id) else panic("it was planted")

@@ -1,12 +1,6 @@
-import ./case_file { Attachment, CaseFile, Message, Tag }
-import ./samples { case_of, mail, on, quote, with_tag }
-import ./screening { screen }
-import ./words { split }
-
-// Returns the rows below the heading, with their cells unquoted.
-fn rows(file: CaseFile) -> List<Text> {
-  csv.rows(to_csv(entries(screen(file))), ',')[1..].map(cells => cells.join(","))
-}
+import ./case_file { Attachment, Message, Tag }
+import ./tests/support/answers { expect_log, log_cells, printed_log }
+import ./tests/support/samples { attaching, attachment, case_of, mail, on, quote, with_tag }
 
 test "withheld and redacted documents are logged, with people as they stood that day" {
   request = Message { ..mail("m1", "gil", "lee", "May we?", :advice_request), cc: ["ann", "pat"] }
@@ -19,23 +13,23 @@ test "withheld and redacted documents are logged, with people as they stood that
     ],
     [quote("m1", "m2")],
   )
-  expect rows(file) == [
-    "m1,,2025-03-01,Gil Moss (client),Lee Chen (counsel),Ann Roy (client); Pat Diaz (confidant),,withheld,Confidential request for legal advice,",
-    "m2,,2025-07-01,Gil Moss (counsel),Ann Roy (client),,,redacted,Confidential request for legal advice quoted from m1,",
-  ]
+  expect_log(file, [
+    `"m1","","2025-03-04","Gil Moss (client)","Lee Chen (counsel)","Ann Roy (client); Pat Diaz (confidant)","","withheld","Confidential request for legal advice",""`,
+    `m2,,2025-07-01,Gil Moss (counsel),Ann Roy (client),,,redacted,Confidential request for legal advice quoted from m1,`,
+  ])
 }
 
 test "a document with several passages has one row, and an attachment has its own" {
-  memo = Attachment { id: "a1", name: "memo", text: "Pay.", tags: [Tag { purpose: :legal_advice }] }
+  memo = attachment("a1", "memo", "Pay.", :legal_advice)
   advice = with_tag(
     mail("m1", "lee", "ann", "Settle. Why? Lie low.", :legal_advice),
     :advice_request,
     "Why",
   )
-  expect rows(case_of([Message { ..advice, attachments: [memo] }])) == [
-    "m1,,2025-03-01,Lee Chen (counsel),Ann Roy (client),,,withheld,Confidential legal advice; Confidential request for legal advice,",
-    "a1,m1,2025-03-01,Lee Chen (counsel),Ann Roy (client),,,withheld,Confidential legal advice,memo",
-  ]
+  expect_log(case_of([attaching(advice, [memo])]), [
+    `"m1","","2025-03-04","Lee Chen (counsel)","Ann Roy (client)","","","withheld","Confidential legal advice; Confidential request for legal advice",""`,
+    `a1,m1,2025-03-04,Lee Chen (counsel),Ann Roy (client),,,withheld,Confidential legal advice,memo`,
+  ])
 }
 
 test "the log's words are the same whatever a withheld message and its attachment say" (
@@ -60,10 +54,10 @@ test "the log's words are the same whatever a withheld message and its attachmen
   }
 
   file = case_of([with_tag(message, :legal_advice, message.subject)])
-  logged = csv.rows(to_csv(entries(screen(file))), ',')[1..]
+  logged = log_cells(file)
   expect logged.map(cells => cells[..9].join(",")) == [
-    "m1,,2025-03-01,Lee Chen (counsel),Ann Roy (client),,,withheld,Confidential legal advice",
-    "a1,m1,2025-03-01,Lee Chen (counsel),Ann Roy (client),,,withheld,Confidential legal advice",
+    "m1,,2025-03-04,Lee Chen (counsel),Ann Roy (client),,,withheld,Confidential legal advice",
+    "a1,m1,2025-03-04,Lee Chen (counsel),Ann Roy (client),,,withheld,Confidential legal advice",
   ]
 
   // As in the production, punctuation is left if it touches no word.
@@ -75,11 +69,11 @@ test "the log's words are the same whatever a withheld message and its attachmen
 test "a name can't run as a spreadsheet's formula" {
   var file = case_of([mail("m1", "lee", "ann", "Settle.", :legal_advice)])
   file.people[0].name = "=cmd()"
-  expect rows(file)[0].contains(",'=cmd() (counsel),")
+  expect log_cells(file)[0][3] == "'=cmd() (counsel)"
 }
 
 test "the log has no byte-order mark, and an id that begins with a minus gets an apostrophe" {
   file = case_of([mail("-1a@x", "lee", "ann", "Settle.", :legal_advice)])
-  expect to_csv(entries(screen(file))).starts_with("document,")
-  expect rows(file)[0].starts_with("'-1a@x,")
+  expect printed_log(file).starts_with("document,")
+  expect log_cells(file)[0][0] == "'-1a@x"
 }

@@ -1,5 +1,5 @@
 import ./case_file { Message }
-import ./samples { case_of, mail, quote }
+import ./tests/support/samples { case_of, mail, quote }
 import ./screening { screen }
 
 test "cleared documents go out with their subjects and bodies covered, and no others do" {

@@ -1,6 +1,6 @@
 import ./case_file { Message }
 import ./corpus { Corpus }
-import ./samples { case_of, mail }
+import ./tests/support/samples { case_of, mail }
 
 fn proposal_for(findings: Findings) -> Proposal {
   file = case_of([Message { ..mail("m1", "lee", "ann", "Lunch? Settle."), subject: "Lease" }])

@@ -1,5 +1,5 @@
 import ./case_file { Attachment, CaseFile, Message }
-import ./samples { case_of, mail, on, quote }
+import ./tests/support/samples { case_of, mail, on, quote }
 
 fn quotations_in(file: CaseFile) -> List<Quotation> {
   find_quotations(Corpus.of(file), file.quotes)
@@ -52,7 +52,7 @@ test "a link has to name documents and words that are there" {
 
 test "a message can't quote a later one, but may quote a later one's attachment" {
   attachments: List<Attachment> = [Attachment { id: "a1", name: "memo", text: "Hi" }]
-  later = Message { ..on("2025-03-02", mail("m2", "lee", "ann", "Hi")), attachments }
+  later = Message { ..on("2025-03-05", mail("m2", "lee", "ann", "Hi")), attachments }
   messages = [mail("m1", "ann", "bob", "Hi"), later]
   expect quotations_in(case_of(messages, [quote("m2", "m1")])) fails :quote_before_its_source(1)
   expect quotations_in(case_of(messages, [quote("a1", "m1")]))[0].is_exact

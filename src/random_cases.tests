@@ -6,14 +6,17 @@ import ./case_file {
   Attachment, CaseFile, Finding, Message, Person, Purpose, Quote, Role, Ruling, Tag,
 }
 import ./covering { cover }
-import ./model { Outcome, log_rows, outcomes, passage_texts, split_words }
 import ./privilege_log { entries, to_csv }
 import ./production { Cleared, cleared_documents }
-import ./proposals { Action, Concern, Disclosure, PossibleCopy }
-import ./samples { case_of, day, mail, on, quote, quoting, ruling, with_tag }
-import ./screening { Screening, screen }
+import ./proposals { Action, Concern, Disclosure }
+import ./screening { screen }
 import ./verdicts { Doubt }
 import ./words { split }
+import ./tests/support/answers { copy_of, log_cells }
+import ./tests/support/model { Outcome, log_rows, outcomes, passage_texts, split_words }
+import ./tests/support/samples {
+  case_of, coincidence_everywhere, day, mail, on, quote, quoting, ruling, with_tag,
+}
 
 const people: List<Text> = ["lee", "lee", "lee", "ann", "ann", "bob", "pat", "gil", "gil", "dan"]
 
@@ -218,18 +221,17 @@ test "screening agrees with the plain model, on cases that call for every action
   expect Doubt.all.all(doubt => doubts[doubt] >= 20) and scans >= 20
 }
 
-// Returns the rows below the heading, without the apostrophes that keep cells from being formulas.
-fn rows_of_log(screening: Screening) -> List<List<Text>> {
-  csv.rows(to_csv(entries(screening)), ',')[1..]
-    .map(cells => cells.map(cell => csv.unescape_formula(cell)))
+// The model leaves out the apostrophes that keep cells from being formulas.
+fn expect_log_like_model(file: CaseFile) {
+  expect log_cells(file).map(cells => cells.map(cell => csv.unescape_formula(cell)))
+    == log_rows(file)
 }
 
 test "the log and the production are the plain model's" {
   for seed in 0..500 {
     file = random_case(u64(seed))
-    screening = screen(file)
-    expect rows_of_log(screening) == log_rows(file)
-    expect cleared_documents(screening)
+    expect_log_like_model(file)
+    expect cleared_documents(screen(file))
       == outcomes(file)
         .filter(each => each.action is :produce | :redact)
         .map(each => Cleared { id: each.id, title: each.title, body: each.body })
@@ -322,7 +324,7 @@ fn threads_case(seed: u64) -> CaseFile {
 
   if rng.below(3) == 0 {
     passage = pick(edit rng, ["nowhere", "nowhere", "hi lee", "ann roy wrote hi lee", "ok"])
-    file.rulings = [Ruling { ..ruling(:coincidence, "m0"), document: none, passage }]
+    file.rulings = [coincidence_everywhere(passage)]
   }
 
   file
@@ -502,7 +504,7 @@ test "each unlinked copy of advice names it, whatever its tags and its place in 
     file.messages.push(mail("advice", "lee", "ann", secret, :legal_advice))
     rng.shuffle(edit file.messages)
     for proposal in screen(file).proposals().filter(each => each.id.starts_with("paste")) {
-      expect proposal.concerns.has(:possible_copy(PossibleCopy { source: "advice" }))
+      expect proposal.concerns.has(copy_of("advice"))
     }
   }
 }
@@ -580,9 +582,8 @@ test "the log is the plain model's, where subjects repeat bodies" {
   var covered = 0, whole = 0
   for seed in 0..300 {
     file = echoing_case(u64(seed))
-    rows = rows_of_log(screen(file))
-    expect rows == log_rows(file)
-    for cells in rows {
+    expect_log_like_model(file)
+    for cells in log_cells(file) {
       if cells[9].contains("[REDACTED]") { covered += 1 } else { whole += 1 }
     }
   }
@@ -594,7 +595,7 @@ test "no subject in the log has its own body, or four words in a row of any logg
   seed: u64,
 ) {
   file = echoing_case(seed)
-  rows = rows_of_log(screen(file))
+  rows = log_cells(file)
   for draft in drafts_of(file) {
     own = rows.first_where(cells => cells[0] == draft.id) else continue
     body = split_words(draft.text)
@@ -636,9 +637,8 @@ test "no subject in the log has four words of a passage, or all of one or of a w
   seed: u64,
 ) {
   file = replying_case(seed)
-  screening = screen(file)
-  rows = rows_of_log(screening)
-  var barred = screening.documents
+  rows = log_cells(file)
+  var barred = screen(file).documents
     .filter(each => each.proposal.action == :withhold)
     .map(each => split_words(each.document.body))
   for passage in passage_texts(file) {

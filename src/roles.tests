@@ -1,4 +1,4 @@
-fn day(text: Str) -> Date { Date.parse(text) else panic("a test's date is valid") }
+import ./tests/support/samples { day }
 
 fn term(standing: Standing, first: Str, last: Str) -> Term {
   Term { standing, first_day: day(first), last_day: day(last) }

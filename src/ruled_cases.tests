@@ -1,28 +1,16 @@
 // What each kind of ruling settles, and what it leaves open.
-import ./case_file { Attachment, CaseFile, Finding, Message, Quote, Ruling, Tag }
+import ./case_file { Finding, Message, Quote, Ruling }
 import ./covering { cover }
-import ./proposals { Action, Basis, Concern, Disclosure, Doubtful, PossibleCopy }
-import ./samples { case_of, day, mail, on, quote, quoting, ruled, ruling, ruling_on, with_tag }
+import ./proposals { Action, Basis, Doubtful }
 import ./screening { screen }
+import ./tests/support/answers { actions, concerns, copy_of, covered_bodies, waiver }
+import ./tests/support/samples {
+  attaching, attachment, case_of, coincidence_everywhere, confirming, day, mail, on, quote, quoting,
+  ruled, ruling, ruling_on, with_tag,
+}
 
 const weak = "The break clause is weak and we would lose in court."
 const wait = "Do not file the return until the auditors have signed it."
-
-fn actions(file: CaseFile) -> List<Action> { screen(file).proposals().map(each => each.action) }
-
-fn concerns(file: CaseFile) -> List<List<Concern>> {
-  screen(file).proposals().map(each => each.concerns)
-}
-
-fn covered_bodies(file: CaseFile) -> List<Text> {
-  screen(file).documents.map(each => cover(each.document.body, each.proposal.in_body))
-}
-
-fn copy_of(source: Str) -> Concern { :possible_copy(PossibleCopy { source }) }
-
-fn waiver(source: Str, disclosed_in: Str, outsider: Str) -> Concern {
-  :possible_waiver(Disclosure { source, disclosed_in, outsiders: [outsider] })
-}
 
 test "a ruling of no waiver leaves other disclosures and other concerns open" {
   file = case_of(
@@ -43,10 +31,9 @@ test "a ruling of no waiver leaves other disclosures and other concerns open" {
 }
 
 test "a message and its attachment are two disclosures" {
-  attachment = Attachment { id: "a2", name: "memo", text: weak, tags: [Tag { purpose: :business }] }
   file = case_of([
     mail("m1", "lee", "ann", weak, :legal_advice),
-    Message { ..mail("m2", "ann", "sam", weak), attachments: [attachment] },
+    attaching(mail("m2", "ann", "sam", weak), [attachment("a2", "memo", weak)]),
   ])
   (excused, left) = each(("m2", "a2"), ("a2", "m2"))
   open = waiver("m1", left, "sam")
@@ -121,8 +108,8 @@ test "a ruling with a passage wins, then the later date, and then the later in t
 }
 
 test "only a ruling on the whole of a scan settles that it's unreadable" {
-  scan = Attachment { id: "a1", name: "plan.pdf", tags: [Tag { purpose: :business }] }
-  file = case_of([Message { ..mail("m1", "ann", "bob", "A file."), attachments: [scan] }])
+  scan = attachment("a1", "plan.pdf", "")
+  file = case_of([attaching(mail("m1", "ann", "bob", "A file."), [scan])])
   expect actions(ruled(file, [ruling(:not_privileged, "a1")])) == [:produce, :produce]
   expect actions(ruled(file, [ruling(:legal_advice, "a1")])) == [:produce, :withhold]
   finding: Finding = each(:not_privileged, :legal_advice)
@@ -152,8 +139,6 @@ test "a ruling that's wholly overruled makes no piece, and nor does one that rel
   expect screen(ruled(file, each([advice, release], [release, release]))).proposals()
     == screen(file).proposals()
 }
-
-fn confirming(document: Str, source: Str) -> Ruling { Ruling { ..ruling(:copy, document), source } }
 
 test "a confirmed copy is protected, and so is what word-for-word links lead to from it" {
   file = case_of(
@@ -203,10 +188,6 @@ test "a copy of doubtful text waits for a ruling on that text" {
 
 const stock = "Please let me know if you have any questions."
 
-fn everywhere(passage: Str) -> Ruling {
-  Ruling { ..ruling_on(:coincidence, "", passage), document: none }
-}
-
 test "a match is ignored only if all its words are ruled a coincidence, and a link never is" {
   file = case_of(
     [
@@ -220,9 +201,9 @@ test "a match is ignored only if all its words are ruled a coincidence, and a li
   settled = ruled(
     file,
     each(
-      [everywhere(stock)],
+      [coincidence_everywhere(stock)],
       [
-        everywhere("Please let me know"),
+        coincidence_everywhere("Please let me know"),
         ruling_on(:coincidence, "m2", "if you have any questions"),
       ],
     ),
@@ -244,8 +225,9 @@ test "a run that straddles passages is ignored whole, or not at all" {
   advice = with_tag(mail("m1", "lee", "ann", "{weak} {wait}", :legal_advice), :advice_request, wait)
   run = "would lose in court. Do not file the"
   file = case_of([advice, mail("m2", "ann", "bob", run)])
-  expect actions(ruled(file, [everywhere(run)])) == [:withhold, :produce]
-  expect covered_bodies(ruled(file, [everywhere("would lose in court")]))[1] == "[REDACTED]"
+  expect actions(ruled(file, [coincidence_everywhere(run)])) == [:withhold, :produce]
+  expect covered_bodies(ruled(file, [coincidence_everywhere("would lose in court")]))[1]
+    == "[REDACTED]"
 }
 
 test "a link from a match that's ignored gives no piece" {
@@ -258,14 +240,14 @@ test "a link from a match that's ignored gives no piece" {
     [quoting("m2", "m3", "if you have any questions")],
   )
   expect actions(file) == [:review, :review, :review]
-  expect actions(ruled(file, [everywhere(stock)])) == [:withhold, :produce, :produce]
+  expect actions(ruled(file, [coincidence_everywhere(stock)])) == [:withhold, :produce, :produce]
 }
 
 test "a link still makes a piece of words that are ruled a coincidence, if they're a copy anyway" {
   chain = [quote("m1", "m2"), quote("m2", "m3"), quoting("m3", "m4", "have any questions")]
   pasted = chain[1..]
   (links, rulings): ([Quote], List<Ruling>) = each(
-    (chain[..], [everywhere(stock)]),
+    (chain[..], [coincidence_everywhere(stock)]),
     (pasted, [ruling_on(:coincidence, "m1", stock), ruling_on(:coincidence, "m3", stock)]),
   )
   file = case_of(
@@ -309,7 +291,8 @@ test "links that quote the same words from advice and from a paste of it each gi
     each(links, links.reversed()),
   )
   if each(false, true) { file.messages.swap(0, 1) }
-  expect covered_bodies(ruled(file, [everywhere(stock)]))[3] == "I [REDACTED] and [REDACTED] none."
+  expect covered_bodies(ruled(file, [coincidence_everywhere(stock)]))[3]
+    == "I [REDACTED] and [REDACTED] none."
 }
 
 test "a link from a match that's ignored doesn't stand in for one from the same words that count" {
@@ -339,5 +322,5 @@ test "a straddling run that counts gives pieces, though the run beside it is ign
     ],
     [quoting("m2", "m3", "we would lose")],
   )
-  expect concerns(ruled(file, [everywhere(ending)]))[3] == [copy_of("m1")]
+  expect concerns(ruled(file, [coincidence_everywhere(ending)]))[3] == [copy_of("m1")]
 }

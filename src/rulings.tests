@@ -1,5 +1,5 @@
 import ./evidence { Evidence }
-import ./samples { case_of, day, mail, ruled, ruling, ruling_on }
+import ./tests/support/samples { case_of, day, mail, ruled, ruling, ruling_on }
 
 fn check(take last: Ruling) {
   file = case_of([mail("m1", "lee", "ann", "Do not sign."), mail("m2", "ann", "bob", "Hi")])

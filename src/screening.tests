@@ -1,28 +1,9 @@
-import ./case_file { Attachment, Message, Purpose, Quote, Rules, Tag }
+import ./case_file { Message, Purpose, Quote, Rules, Tag }
 import ./covering { cover }
-import ./proposals { Action, Basis, Concern, Disclosure, Doubtful, PossibleCopy }
-import ./samples { case_of, mail, on, quote, quoting, with_tag }
-
-fn actions(file: CaseFile) -> List<Action> { screen(file).proposals().map(each => each.action) }
-
-fn concerns(file: CaseFile, index: Size) -> List<Concern> {
-  screen(file).proposals()[index].concerns
-}
-
-fn covered_body(file: CaseFile, index: Size) -> Text {
-  screened = screen(file).documents[index]
-  cover(screened.document.body, screened.proposal.in_body)
-}
-
-fn copy_of(source: Str) -> Concern { :possible_copy(PossibleCopy { source }) }
-
-fn waiver(source: Str, disclosed_in: Str, outsider: Str) -> Concern {
-  :possible_waiver(Disclosure { source, disclosed_in, outsiders: [outsider] })
-}
-
-fn attaching(message: Message, id: Str, text: Str, purpose: Purpose) -> Message {
-  attachment = Attachment { id, name: "{id}.pdf", text, tags: [Tag { purpose }] }
-  Message { ..message, attachments: message.attachments + [attachment] }
+import ./proposals { Doubtful }
+import ./tests/support/answers { actions, concerns, copy_of, covered_bodies, waiver }
+import ./tests/support/samples {
+  attaching, attachment, case_of, mail, on, quote, quoting, with_tag,
 }
 
 test "an empty case has no proposals" { expect actions(case_of([])).is_empty() }
@@ -33,7 +14,7 @@ test "advice is protected only once its sender has become counsel" {
     on("2025-07-01", mail("m2", "gil", "ann", "Admit nothing.", :legal_advice)),
   ])
   expect actions(file) == [:review, :withhold]
-  expect concerns(file, 0) == [:doubtful(Doubtful { reason: :no_counsel })]
+  expect concerns(file)[0] == [:doubtful(Doubtful { reason: :no_counsel })]
 }
 
 test "a case's rules may say that an in-house lawyer isn't counsel" {
@@ -44,17 +25,21 @@ test "a case's rules may say that an in-house lawyer isn't counsel" {
 }
 
 test "an attachment is judged by its own tags" {
-  advice =
-    attaching(mail("m1", "lee", "ann", "Do not sign.", :legal_advice), "a1", "Lease", :business)
-  cover_note = attaching(mail("m2", "lee", "ann", "See the memo."), "a2", "Settle.", :legal_advice)
+  advice = attaching(mail("m1", "lee", "ann", "Do not sign.", :legal_advice), [
+    attachment("a1", "a1.pdf", "Lease"),
+  ])
+  cover_note = attaching(mail("m2", "lee", "ann", "See the memo."), [
+    attachment("a2", "a2.pdf", "Settle.", :legal_advice),
+  ])
   expect actions(case_of([advice, cover_note])) == [:withhold, :produce, :produce, :withhold]
 }
 
 test "an attachment with no text is never cleared" {
   message = mail("m1", "lee", "ann", "Two scans.")
-  file = case_of([attaching(attaching(message, "a1", "", :business), "a2", "", :legal_advice)])
+  scans = [attachment("a1", "a1.pdf", ""), attachment("a2", "a2.pdf", "", :legal_advice)]
+  file = case_of([attaching(message, scans)])
   expect actions(file) == [:produce, :review, :withhold]
-  expect concerns(file, 1) == [:unreadable]
+  expect concerns(file)[1] == [:unreadable]
 }
 
 test "advice is followed through quotations of quotations, whatever their order in the file" {
@@ -67,7 +52,7 @@ test "advice is followed through quotations of quotations, whatever their order 
     [quote("m2", "m3"), quote("m1", "m2")],
   )
   expect actions(file) == [:redact, :redact, :withhold]
-  expect covered_body(file, 0) == "Agreed.\n> FYI\n>> [REDACTED]"
+  expect covered_bodies(file)[0] == "Agreed.\n> FYI\n>> [REDACTED]"
   expect screen(file).proposals()[0].grounds == [Basis { ground: :legal_advice, source: "m1" }]
 }
 
@@ -88,7 +73,7 @@ test "only the protected part of a quotation is covered" {
     ],
   )
   expect actions(file) == [:redact, :redact, :produce]
-  expect covered_body(file, 1) == "> at noon. [REDACTED]"
+  expect covered_bodies(file)[1] == "> at noon. [REDACTED]"
 }
 
 test "a forward that adds nothing is withheld, however it's tagged" {
@@ -107,7 +92,7 @@ test "an ordinary email isn't protected by being forwarded to a lawyer" {
     [quote("m1", "m2")],
   )
   expect actions(file) == [:produce, :redact]
-  expect covered_body(file, 1) == "[REDACTED]\n> Pay by Friday."
+  expect covered_bodies(file)[1] == "[REDACTED]\n> Pay by Friday."
 }
 
 test "a lawyer's own words stay covered when they repeat the quoted ones" {
@@ -134,8 +119,8 @@ test "a reworded quotation is sent for review, and so is a quotation of that" {
     ],
   )
   expect actions(file) == [:withhold, :review, :review]
-  expect concerns(file, 2) == [copy_of("m1")]
-  expect covered_body(file, 1) == "Hi. [REDACTED]"
+  expect concerns(file)[2] == [copy_of("m1")]
+  expect covered_bodies(file)[1] == "Hi. [REDACTED]"
 }
 
 test "a quotation of text that's in doubt waits for the same ruling" {
@@ -147,7 +132,7 @@ test "a quotation of text that's in doubt waits for the same ruling" {
     [quote("m1", "m2")],
   )
   expect actions(file) == [:review, :review]
-  expect concerns(file, 1) == [copy_of("m1")]
+  expect concerns(file)[1] == [copy_of("m1")]
 }
 
 const long_advice = "In my view the notice was served late, so you may lawfully end the lease."
@@ -160,8 +145,8 @@ fn pasted(advice: Str, body: Str) -> CaseFile {
 test "eight words of advice in a row are a copy, with no link, and seven aren't" {
   file = pasted(long_advice, "Good news: THE NOTICE was served\nlate so you may. Ann")
   expect actions(file) == [:withhold, :review]
-  expect concerns(file, 1) == [copy_of("m1")]
-  expect covered_body(file, 1) == "Good news: [REDACTED] Ann"
+  expect concerns(file)[1] == [copy_of("m1")]
+  expect covered_bodies(file)[1] == "Good news: [REDACTED] Ann"
   expect actions(pasted(long_advice, "The notice was served late, so you")) == [:withhold, :produce]
 }
 
@@ -203,8 +188,10 @@ test "copies are found in subjects, file names and attachments, and in earlier m
   file = case_of([
     mail("m1", "lee", "ann", "Settle now.", :legal_advice),
     Message { ..mail("m2", "ann", "bob", "Hi"), subject: "Re: settle now" },
-    attaching(mail("m3", "ann", "bob", "Hi"), "a1", "Minutes. Settle now.", :business),
-    attaching(mail("m4", "ann", "bob", "Hi"), "settle_now", "Minutes.", :business),
+    attaching(mail("m3", "ann", "bob", "Hi"), [attachment("a1", "a1.pdf", "Minutes. Settle now.")]),
+    attaching(mail("m4", "ann", "bob", "Hi"), [
+      attachment("settle_now", "settle_now.pdf", "Minutes."),
+    ]),
     on("2024-01-01", mail("m5", "ann", "bob", "Draft: settle now")),
   ])
   expect actions(file) == [:withhold, :review, :produce, :review, :produce, :review, :review]
@@ -223,15 +210,15 @@ test "a copy of two passages is put down to the first that's protected, or else 
     mail("m3", "ann", "bob", "So we settle now?"),
   ])
   expect actions(file) == [:review, :withhold, :review]
-  expect concerns(file, 2) == [copy_of("m2")]
+  expect concerns(file)[2] == [copy_of("m2")]
 
   // A waiver still names the first.
   file.messages[2].to = ["sam"]
-  expect concerns(file, 2) == [copy_of("m2"), waiver("m1", "m3", "sam")]
+  expect concerns(file)[2] == [copy_of("m2"), waiver("m1", "m3", "sam")]
 
   tags = file.messages[each(0, 1)].tags
   for edit message in file.messages[..2] { message.tags = tags }
-  expect concerns(file, 2) == [copy_of("m1"), waiver("m1", "m3", "sam")]
+  expect concerns(file)[2] == [copy_of("m1"), waiver("m1", "m3", "sam")]
 }
 
 test "a copy names the advice, though an untagged paste of it comes first in the file" {
@@ -241,8 +228,8 @@ test "a copy names the advice, though an untagged paste of it comes first in the
     mail("m3", "ann", "bob", long_advice),
   ])
   expect actions(file) == [:review, :withhold, :review]
-  expect concerns(file, 0) == [:doubtful(Doubtful { reason: :untagged }), copy_of("m2")]
-  expect concerns(file, 2) == [copy_of("m2")]
+  expect concerns(file)[0] == [:doubtful(Doubtful { reason: :untagged }), copy_of("m2")]
+  expect concerns(file)[2] == [copy_of("m2")]
 }
 
 test "a document's doubts come first, even one that only a repeat in its subject raises" {
@@ -253,7 +240,7 @@ test "a document's doubts come first, even one that only a repeat in its subject
   )
   file.messages.push(mail("m3", "lee", "ann", "Settle.", :legal_advice))
   file.messages[1].subject = "Settle, or sign the lease?"
-  expect concerns(file, 1) == [:doubtful(Doubtful { reason: :untagged }), copy_of("m3")]
+  expect concerns(file)[1] == [:doubtful(Doubtful { reason: :untagged }), copy_of("m3")]
 }
 
 test "links and pasting are followed in any mix" {
@@ -267,7 +254,7 @@ test "links and pasting are followed in any mix" {
     [Quote { ..quote("m2", "m3"), passage: "settle now", reworded: "we pay up" }],
   )
   expect actions(file) == [:withhold, :review, :review, :review]
-  expect concerns(file, 3) == [copy_of("m1")]
+  expect concerns(file)[3] == [copy_of("m1")]
 }
 
 const footer = "Lee Chen, Chen and Partners. This email may be confidential and privileged."
@@ -299,7 +286,7 @@ test "advice is still a copy when a word in its sentence is listed as boilerplat
   ])
   file.rules.boilerplate = ["Regards"]
   expect actions(file) == [:review, :review, :produce]
-  expect concerns(file, 1) == [copy_of("m1"), waiver("m1", "m2", "sam")]
+  expect concerns(file)[1] == [copy_of("m1"), waiver("m1", "m2", "sam")]
 }
 
 test "a listed name is covered in a sentence of advice, and not in the signature" {
@@ -308,7 +295,7 @@ test "a listed name is covered in a sentence of advice, and not in the signature
   file.quotes.push(quote("m1", "m2"))
   file.rules.boilerplate = ["Lee Chen", "Acme Ltd"]
   expect actions(file) == [:withhold, :redact]
-  expect covered_body(file, 1) == "FYI\n> [REDACTED]\n> Lee Chen\n> Acme Ltd"
+  expect covered_bodies(file)[1] == "FYI\n> [REDACTED]\n> Lee Chen\n> Acme Ltd"
 }
 
 test "listed words run on over any kind of space or none, and not over a line break" {
@@ -319,7 +306,7 @@ test "listed words run on over any kind of space or none, and not over a line br
   )
   var file = pasted(advice, "Hi")
   file.rules.boilerplate = [listed]
-  expect covered_body(file, 0) == covered
+  expect covered_bodies(file)[0] == covered
 }
 
 test "short advice is still sought when its signature has lost its line break" {
@@ -341,8 +328,8 @@ test "a word beside boilerplate that runs on isn't sought, unless it's all of th
   ])
   file.rules.boilerplate = ["Regards", "Lee Chen"]
   expect actions(file) == [:withhold, :produce, :withhold, :review, :review]
-  expect concerns(file, 3) == [copy_of("m3")] and concerns(file, 4) == [copy_of("m1")]
-  expect covered_body(file, 3) == "We [REDACTED]" and covered_body(file, 4) == "On [REDACTED]"
+  expect concerns(file)[3] == [copy_of("m3")] and concerns(file)[4] == [copy_of("m1")]
+  expect covered_bodies(file)[3] == "We [REDACTED]" and covered_bodies(file)[4] == "On [REDACTED]"
 }
 
 test "a word beside boilerplate that runs on is still sought if it's tagged or linked" {
@@ -355,7 +342,7 @@ test "a word beside boilerplate that runs on is still sought if it's tagged or l
     file.quotes.push(quoting("m1", "m2", "As"))
   }
 
-  expect concerns(file, 2) == [copy_of("m1")]
+  expect concerns(file)[2] == [copy_of("m1")]
 }
 
 test "a forward to an outsider sends the advice and every copy for review" {
@@ -370,8 +357,8 @@ test "a forward to an outsider sends the advice and every copy for review" {
     [quote("m1", "m2"), quote("m1", "m3"), quote("m1", "m4")],
   )
   expect actions(file) == [:review, :review, :review, :review, :withhold]
-  expect concerns(file, each(0, 1, 3)) == [waiver("m1", "m4", "sam")]
-  expect concerns(file, 2) == [waiver("m1", "m3", "dan")]
+  expect concerns(file)[each(0, 1, 3)] == [waiver("m1", "m4", "sam")]
+  expect concerns(file)[2] == [waiver("m1", "m3", "dan")]
 }
 
 test "whether a forward is a disclosure depends on the date of the forward" {
@@ -386,38 +373,39 @@ test "advice that's pasted into an outsider's attachment is disclosed too" {
   leak = Message { ..mail("m2", "ann", "bob", "Hi"), bcc: ["sam"] }
   file = case_of([
     mail("m1", "lee", "ann", "Settle now.", :legal_advice),
-    attaching(leak, "a1", "We must settle now.", :business),
+    attaching(leak, [attachment("a1", "a1.pdf", "We must settle now.")]),
   ])
   expect actions(file) == [:review, :produce, :review]
-  expect concerns(file, 0) == [waiver("m1", "a1", "sam")]
+  expect concerns(file)[0] == [waiver("m1", "a1", "sam")]
 }
 
 test "advice that's sent straight to an outsider names them" {
   file = case_of([Message { ..mail("m1", "lee", "ann", "Settle.", :legal_advice), cc: ["sam"] }])
-  expect concerns(file, 0)
+  expect concerns(file)[0]
     == [:doubtful(Doubtful { reason: :outsider_present }), waiver("m1", "m1", "sam")]
 }
 
 test "a scan is followed to an outsider by its link" {
   file = case_of(
     [
-      attaching(mail("m1", "lee", "ann", "Hi"), "a1", "", :legal_advice),
-      attaching(mail("m2", "ann", "sam", "Hi"), "a2", "", :business),
+      attaching(mail("m1", "lee", "ann", "Hi"), [attachment("a1", "a1.pdf", "", :legal_advice)]),
+      attaching(mail("m2", "ann", "sam", "Hi"), [attachment("a2", "a2.pdf", "")]),
     ],
     [quote("a1", "a2")],
   )
-  expect concerns(file, 1) == [waiver("a1", "a2", "sam")]
+  expect concerns(file)[1] == [waiver("a1", "a2", "sam")]
 }
 
 // Returns a case in which Sam's a1 is linked to Ann's a2, which is a request to Lee.
 fn passed_to_counsel(from_sam: Str, to_lee: Str) -> CaseFile {
   case_of(
     [
-      attaching(mail("m1", "sam", "ann", "Signed copy attached."), "a1", from_sam, :business),
-      on(
-        "2025-03-02",
-        attaching(mail("m2", "ann", "lee", "Here it is."), "a2", to_lee, :advice_request),
-      ),
+      attaching(mail("m1", "sam", "ann", "Signed copy attached."), [
+        attachment("a1", "a1.pdf", from_sam),
+      ]),
+      on("2025-03-05", attaching(mail("m2", "ann", "lee", "Here it is."), [
+        attachment("a2", "a2.pdf", to_lee, :advice_request),
+      ])),
     ],
     [quote("a1", "a2")],
   )
@@ -426,8 +414,8 @@ fn passed_to_counsel(from_sam: Str, to_lee: Str) -> CaseFile {
 test "a link between two scans is followed back to an outsider" {
   file = passed_to_counsel("", "")
   expect actions(file) == [:produce, :review, :produce, :review]
-  expect concerns(file, 1) == [copy_of("a2"), waiver("a2", "a1", "sam"), :unreadable]
-  expect concerns(file, 3) == [waiver("a2", "a1", "sam")]
+  expect concerns(file)[1] == [copy_of("a2"), waiver("a2", "a1", "sam"), :unreadable]
+  expect concerns(file)[3] == [waiver("a2", "a1", "sam")]
   expect screen(file).proposals()[1].grounds.is_empty()
 }
 
@@ -448,13 +436,13 @@ test "a link isn't followed back if either end has text, or is a message" {
 test "a link from a scan doesn't make copies of the scans that it doesn't name" {
   file = case_of(
     [
-      attaching(mail("m1", "lee", "ann", "Hi"), "a1", "", :legal_advice),
-      attaching(mail("m2", "ann", "bob", "Hi"), "a2", "", :business),
-      attaching(mail("m3", "ann", "sam", "Hi"), "a3", "", :business),
+      attaching(mail("m1", "lee", "ann", "Hi"), [attachment("a1", "a1.pdf", "", :legal_advice)]),
+      attaching(mail("m2", "ann", "bob", "Hi"), [attachment("a2", "a2.pdf", "")]),
+      attaching(mail("m3", "ann", "sam", "Hi"), [attachment("a3", "a3.pdf", "")]),
     ],
     [quote("a1", "a2")],
   )
-  expect actions(file)[1] == :withhold and concerns(file, 5) == [:unreadable]
+  expect actions(file)[1] == :withhold and concerns(file)[5] == [:unreadable]
 }
 
 fn listing(stamp: Str, given: CaseFile) -> CaseFile {
@@ -462,13 +450,16 @@ fn listing(stamp: Str, given: CaseFile) -> CaseFile {
 }
 
 test "a stamped scan that's advice is withheld, though it has no name or a copy is under review" {
-  var opinion_scan = attaching(mail("m1", "lee", "ann", "Hi"), "a1", "Scanned", :legal_advice)
+  var opinion_scan = attaching(mail("m1", "lee", "ann", "Hi"), [
+    attachment("a1", "a1.pdf", "Scanned", :legal_advice),
+  ])
   opinion_scan.attachments[0].name = each("", "opinion.pdf")
-  passed_on = attaching(mail("m2", "ann", "bob", "Hi"), "a2", each("", "Scanned"), :business)
+  passed_on =
+    attaching(mail("m2", "ann", "bob", "Hi"), [attachment("a2", "a2.pdf", each("", "Scanned"))])
   link = each(quote("a1", "a2"), quote("a2", "a1"))
   file = listing("Scanned", case_of([opinion_scan, passed_on], [link]))
   expect actions(file) == [:produce, :withhold, :produce, :review]
-  expect covered_body(file, 1) == "Scanned" and concerns(file, 3) == [copy_of("a1"), :unreadable]
+  expect covered_bodies(file)[1] == "Scanned" and concerns(file)[3] == [copy_of("a1"), :unreadable]
 }
 
 test "a message that's only a signature is produced, unless a link starts from it" {
@@ -500,9 +491,9 @@ test "a tagged sentence is still sought when the words beside it are advice too"
   )
   file = case_of([advice, mail("m2", "ann", "sam", "Lee says: {figure}")])
   expect actions(file) == [:review, :review]
-  expect concerns(file, 0) == [waiver("m1", "m2", "sam")]
-  expect concerns(file, 1) == [copy_of("m1"), waiver("m1", "m2", "sam")]
-  expect covered_body(file, 1) == "Lee says: [REDACTED]"
+  expect concerns(file)[0] == [waiver("m1", "m2", "sam")]
+  expect concerns(file)[1] == [copy_of("m1"), waiver("m1", "m2", "sam")]
+  expect covered_bodies(file)[1] == "Lee says: [REDACTED]"
 }
 
 test "a tagged piece of a passage is found in a subject" {
@@ -511,7 +502,7 @@ test "a tagged piece of a passage is found in a subject" {
     Message { ..mail("m2", "ann", "bob", "See me."), subject: "Fw: {figure}" },
   ])
   expect actions(file) == [:withhold, :review]
-  expect concerns(file, 1) == [copy_of("m1")]
+  expect concerns(file)[1] == [copy_of("m1")]
   expect cover(file.messages[1].subject, screen(file).proposals()[1].in_title) == "Fw: [REDACTED]"
 }
 
@@ -531,22 +522,22 @@ fn budget_reply(to: Str) -> Message {
 test "a sentence that a link quotes is sought where there's no link" {
   file = budget_thread([budget_reply("ann")])
   expect actions(file) == [:withhold, :redact, :review]
-  expect covered_body(file, 1) == "Bob, hold the budget.\n> [REDACTED]"
-  expect concerns(file, 2) == [copy_of("m1")]
+  expect covered_bodies(file)[1] == "Bob, hold the budget.\n> [REDACTED]"
+  expect concerns(file)[2] == [copy_of("m1")]
 }
 
 test "an outsider who has had a linked piece has had the advice" {
   file = budget_thread([budget_reply("sam")])
   expect actions(file) == [:review, :review, :review]
-  expect concerns(file, each(0, 1)) == [waiver("m1", "m3", "sam")]
-  expect concerns(file, 2) == [copy_of("m1"), waiver("m1", "m3", "sam")]
+  expect concerns(file)[each(0, 1)] == [waiver("m1", "m3", "sam")]
+  expect concerns(file)[2] == [copy_of("m1"), waiver("m1", "m3", "sam")]
 }
 
 test "a linked piece of a passage that's in doubt is sought too" {
   file = budget_thread([budget_reply("ann")], :unsure)
   expect actions(file) == [:review, :review, :review]
-  expect concerns(file, 2) == [copy_of("m1")]
-  expect covered_body(file, 2) == "Will do.\n> Bob, hold the budget.\n> [REDACTED]"
+  expect concerns(file)[2] == [copy_of("m1")]
+  expect covered_bodies(file)[2] == "Will do.\n> Bob, hold the budget.\n> [REDACTED]"
 }
 
 test "a sentence that a link says was reworded is sought where there's no link" {
@@ -559,9 +550,9 @@ test "a sentence that a link says was reworded is sought where there's no link" 
     [Quote { ..quoting("m1", "m2", figure), reworded: each("pay up to 40k", none) }],
   )
   expect actions(file) == [:review, :review, :review]
-  expect concerns(file, 0) == [waiver("m1", "m3", "sam")]
-  expect concerns(file, each(1, 2)) == [copy_of("m1"), waiver("m1", "m3", "sam")]
-  expect covered_body(file, 2) == "Lee says: [REDACTED]"
+  expect concerns(file)[0] == [waiver("m1", "m3", "sam")]
+  expect concerns(file)[each(1, 2)] == [copy_of("m1"), waiver("m1", "m3", "sam")]
+  expect covered_bodies(file)[2] == "Lee says: [REDACTED]"
 }
 
 // Returns a case in which m2 forwards all of Lee's m1, with a link and a tag on its last sentence.
@@ -581,8 +572,8 @@ test "a sentence that's tagged in a linked copy is a piece of the advice" {
   file.quotes.push(quoting("m1", "m4", opinion))
   file.rules.advice_without_counsel = each(:produce, :review)
   expect actions(file) == [:review, :review, :review, :review]
-  expect concerns(file, each(0, 1, 3)) == [waiver("m1", "m3", "sam")]
-  expect concerns(file, 2) == [copy_of("m1"), waiver("m1", "m3", "sam")]
+  expect concerns(file)[each(0, 1, 3)] == [waiver("m1", "m3", "sam")]
+  expect concerns(file)[2] == [copy_of("m1"), waiver("m1", "m3", "sam")]
 }
 
 test "a sentence that's tagged as business in a linked copy isn't a piece" {
@@ -604,9 +595,9 @@ test "a sentence that's tagged in an unlinked copy is a piece of the advice" {
   var file = tagged_paste(each(:legal_advice, :advice_request, :unsure), figure, "Lee: {figure}")
   file.rules.advice_without_counsel = each(:produce, :review)
   expect actions(file) == [:review, :review, :review]
-  expect concerns(file, 0) == [waiver("m1", "m3", "sam")]
-  expect concerns(file, 2) == [copy_of("m1"), waiver("m1", "m3", "sam")]
-  expect covered_body(file, 2) == "Lee: [REDACTED]"
+  expect concerns(file)[0] == [waiver("m1", "m3", "sam")]
+  expect concerns(file)[2] == [copy_of("m1"), waiver("m1", "m3", "sam")]
+  expect covered_bodies(file)[2] == "Lee: [REDACTED]"
 }
 
 test "a tag in an unlinked copy makes no piece of a scrap, or if it's business or personal" {
@@ -635,8 +626,8 @@ test "a piece may come along several links, and leaves out the ordinary words th
     ],
   )
   expect actions(file) == [:redact, :redact, :redact, :review, :produce]
-  expect concerns(file, 3) == [copy_of("m1")]
-  expect covered_body(file, 3) == "Budget for [REDACTED] please."
+  expect concerns(file)[3] == [copy_of("m1")]
+  expect covered_bodies(file)[3] == "Budget for [REDACTED] please."
 }
 
 test "a piece that's too short isn't sought, and part of a short piece isn't a copy" {
@@ -671,14 +662,14 @@ test "an outsider who has had only a scrap hasn't had the advice" {
   file = cautioned_thread("The rent is paid.")
   expect actions(file) == [:withhold, :withhold, :redact, :produce]
   expect screen(file).proposals()[2].grounds == [Basis { ground: :legal_advice, source: "m1" }]
-  expect covered_body(file, 2) == "Hold the budget.\n> [REDACTED]"
+  expect covered_bodies(file)[2] == "Hold the budget.\n> [REDACTED]"
 }
 
 test "a piece of one passage that begins with a scrap of another discloses only the first" {
   file = cautioned_thread("Lee says: {weak_clause}")
-  expect concerns(file, each(0, 1, 2)) == [waiver("m1", "m4", "sam")]
-  expect concerns(file, 3) == [copy_of("m1"), waiver("m1", "m4", "sam")]
-  expect covered_body(file, 3) == "Lee says: [REDACTED]"
+  expect concerns(file)[each(0, 1, 2)] == [waiver("m1", "m4", "sam")]
+  expect concerns(file)[3] == [copy_of("m1"), waiver("m1", "m4", "sam")]
+  expect covered_bodies(file)[3] == "Lee says: [REDACTED]"
 }
 
 test "a reworded link makes no piece of a scrap" {
@@ -686,8 +677,8 @@ test "a reworded link makes no piece of a scrap" {
   file.messages[2].body = "Lee doubts our way out."
   file.quotes[0].reworded = "doubts our way out"
   expect actions(file) == [:withhold, :withhold, :review, :produce]
-  expect concerns(file, 2) == [copy_of("m1")]
-  expect covered_body(file, 2) == "Lee [REDACTED]"
+  expect concerns(file)[2] == [copy_of("m1")]
+  expect covered_bodies(file)[2] == "Lee [REDACTED]"
 }
 
 test "a scrap may be at the end of what a link quotes" {
@@ -701,7 +692,7 @@ test "a scrap may be at the end of what a link quotes" {
     [quoting("m1", "m3", "Do not sign the lease.")],
   )
   expect actions(file) == [:withhold, :withhold, :redact, :produce]
-  expect covered_body(file, 2) == "Hold the budget.\n> [REDACTED]"
+  expect covered_bodies(file)[2] == "Hold the budget.\n> [REDACTED]"
 }
 
 test "a scrap is followed along its link, and isn't sought anywhere else" {
@@ -722,8 +713,8 @@ test "a scrap is followed along its link, and isn't sought anywhere else" {
     [quoting("m2", "m3", "I will call the builder.")],
   )
   expect actions(file) == [:withhold, :review, :review, :produce]
-  expect concerns(file, each(1, 2)) == [copy_of("m1")]
-  expect covered_body(file, 2) == "Good.\n> [REDACTED] will call the builder."
+  expect concerns(file)[each(1, 2)] == [copy_of("m1")]
+  expect covered_bodies(file)[2] == "Good.\n> [REDACTED] will call the builder."
 }
 
 const short_opinion = "Settle now. The break clause is weak and we would lose in court."
@@ -739,8 +730,8 @@ test "a few of a passage's own words aren't a scrap, though the link quotes othe
     [quoting("m1", "m2", "Noon is fine. Settle now.")],
   )
   expect actions(file) == [:redact, :redact, :review]
-  expect concerns(file, 2) == [copy_of("m1")]
-  expect covered_body(file, 2) == "So we [REDACTED]"
+  expect concerns(file)[2] == [copy_of("m1")]
+  expect covered_bodies(file)[2] == "So we [REDACTED]"
 }
 
 // Returns a case in which m2 has Lee's advice with no link, m3 quotes some of m2 with one, and Bob
@@ -755,8 +746,8 @@ fn quoted_from_paste(quoted: Str, body: Str) -> CaseFile {
 test "three words of an unlinked copy are a scrap, if the link quotes others too" {
   file = quoted_from_paste("lose in court. Hold the budget.", "Could we lose in court?")
   expect actions(file) == [:withhold, :review, :review, :produce]
-  expect concerns(file, each(1, 2)) == [copy_of("m1")]
-  expect covered_body(file, 2) == "Noted.\n> [REDACTED] Hold the budget."
+  expect concerns(file)[each(1, 2)] == [copy_of("m1")]
+  expect covered_bodies(file)[2] == "Noted.\n> [REDACTED] Hold the budget."
 }
 
 test "four words of an unlinked copy aren't a scrap, and nor is all that a link quotes" {
@@ -766,8 +757,8 @@ test "four words of an unlinked copy aren't a scrap, and nor is all that a link 
   )
   file = quoted_from_paste(quoted, body)
   expect actions(file) == [:withhold, :review, :review, :review]
-  expect concerns(file, each(1, 2, 3)) == [copy_of("m1")]
-  expect covered_body(file, 3) == "{covered} [REDACTED]"
+  expect concerns(file)[each(1, 2, 3)] == [copy_of("m1")]
+  expect covered_bodies(file)[3] == "{covered} [REDACTED]"
 }
 
 const forecast = "I have read the lease and we would lose in court."
@@ -784,9 +775,9 @@ test "a copy that straddles two passages is caught" {
   file =
     advice_and_request("sam", "He says we would lose in court. Tell me when you served the notice")
   expect actions(file) == [:review, :review]
-  expect concerns(file, 0) == [waiver("m1", "m2", "sam")]
-  expect concerns(file, 1) == [copy_of("m1"), waiver("m1", "m2", "sam")]
-  expect covered_body(file, 1) == "He says [REDACTED]"
+  expect concerns(file)[0] == [waiver("m1", "m2", "sam")]
+  expect concerns(file)[1] == [copy_of("m1"), waiver("m1", "m2", "sam")]
+  expect covered_bodies(file)[1] == "He says [REDACTED]"
 }
 
 // Returns a case in which Lee's m2 quotes Ann's request m1, with a link, and then answers it.
@@ -806,8 +797,8 @@ test "eight words that straddle a quotation and its answer are a copy of both, a
     mail("m4", "bob", "ann", "So it doubles in May? No, your notice was fine."),
   ])
   expect actions(file) == [:withhold, :withhold, :review, :produce]
-  expect concerns(file, 2) == [copy_of("m1"), copy_of("m2")]
-  expect covered_body(file, 2) == "FYI: [REDACTED]"
+  expect concerns(file)[2] == [copy_of("m1"), copy_of("m2")]
+  expect covered_bodies(file)[2] == "FYI: [REDACTED]"
 }
 
 test "an outsider who has had a straddling copy has had just the passages that its words are in" {
@@ -816,7 +807,7 @@ test "an outsider who has had a straddling copy has had just the passages that i
     mail("m4", "lee", "bob", "No, your notice was late and the court will hear it.", :legal_advice),
   ])
   expect actions(file) == [:review, :review, :review, :review]
-  expect concerns(file, 2)
+  expect concerns(file)[2]
     == [copy_of("m1"), copy_of("m2"), waiver("m1", "m3", "sam"), waiver("m2", "m3", "sam")]
 }
 

@@ -1,6 +1,9 @@
-import ./case_file { Attachment, CaseFile, Message, Purpose, Ruling, Tag }
-import ./samples { case_of, mail, quote, ruled, ruling, ruling_on, titled, with_tag }
+import ./case_file { CaseFile, Message, Purpose }
+import ./privilege_log { entries }
 import ./screening { screen }
+import ./tests/support/samples {
+  attaching, attachment, case_of, confirming, mail, quote, ruled, ruling_on, titled, with_tag,
+}
 
 const advice = "The break clause is weak and we would lose in court."
 
@@ -9,13 +12,7 @@ fn letter(subject: Str, body: Str = advice) -> Message {
 }
 
 // Returns the subjects of the documents that are withheld or redacted.
-fn subjects(file: CaseFile) -> List<Text> {
-  screening = screen(file)
-  barred = find_barred(screening)
-  screening.documents
-    .filter(each => each.proposal.action is :withhold | :redact)
-    .map(each => subject_of(each, screening, barred))
-}
+fn subjects(file: CaseFile) -> List<Text> { entries(screen(file)).map(entry => entry.subject) }
 
 test "a subject that shares up to three words in a row with the body is given as it's written" {
   subject =
@@ -42,17 +39,15 @@ test "a tag or a ruling on a subject covers the words that it protects" {
 }
 
 test "a subject or a scan's name that's all there is to protect is covered" {
-  scan = Attachment { id: "a1", name: "Pay up.pdf", tags: [Tag { purpose: :legal_advice }] }
-  expect subjects(case_of([Message { ..letter("Admit nothing", ""), attachments: [scan] }]))
+  scan = attachment("a1", "Pay up.pdf", "", :legal_advice)
+  expect subjects(case_of([attaching(letter("Admit nothing", ""), [scan])]))
     == ["[REDACTED]", "[REDACTED]"]
 }
 
 test "a linked or confirmed copy of advice in a subject is covered" {
   messages = [letter("Unit 7", "Settle."), titled("Fw: settle", mail("m2", "ann", "bob", "See."))]
-  file = each(
-    case_of(messages, [quote("m1", "m2")]),
-    ruled(case_of(messages), [Ruling { ..ruling(:copy, "m2"), source: "m1" }]),
-  )
+  file =
+    each(case_of(messages, [quote("m1", "m2")]), ruled(case_of(messages), [confirming("m2", "m1")]))
   expect subjects(file) == ["Unit 7", "Fw: [REDACTED]"]
 }
 
@@ -91,15 +86,8 @@ test "another document's body text is covered, unless that's produced in full" {
 }
 
 test "a file name that repeats its message's body is covered" {
-  memo = Attachment {
-    id: "a1",
-    name: "we_would_lose_in_court v2.pdf",
-    text: "Pay up.",
-    tags: [Tag { purpose: :legal_advice }],
-  }
-
-  expect subjects(case_of([Message { ..letter("Unit 7"), attachments: [memo] }]))
-    == ["Unit 7", "[REDACTED] v2.pdf"]
+  memo = attachment("a1", "we_would_lose_in_court v2.pdf", "Pay up.", :legal_advice)
+  expect subjects(case_of([attaching(letter("Unit 7"), [memo])])) == ["Unit 7", "[REDACTED] v2.pdf"]
 }
 
 test "another document's short body is covered though the case's rules call it too short" {

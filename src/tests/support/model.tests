@@ -1,10 +1,10 @@
 // A slow, plain screening to compare the real one with. It calls none of the real code. The only
 // letters that it knows are ASCII's and é. The links to a document have to be listed before those
 // from it.
-import ./case_file { CaseFile, Message, Person, Purpose, Quote, Ruling, Tag }
-import ./proposals { Action, Basis, Concern, Disclosure, Doubtful, PossibleCopy }
-import ./roles { Standing }
-import ./verdicts { Verdict }
+import /src/case_file { CaseFile, Message, Person, Purpose, Quote, Ruling, Tag }
+import /src/proposals { Action, Basis, Concern, Disclosure, Doubtful, PossibleCopy }
+import /src/roles { Standing }
+import /src/verdicts { Verdict }
 
 // What the model proposes for a document, and how it reads when it's covered.
 pub data Outcome {

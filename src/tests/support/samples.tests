@@ -1,6 +1,8 @@
 // A small cast, and short ways to write their mail, for the other tests.
 import time { Date }
-import ./case_file { CaseFile, Finding, Message, Person, Purpose, Quote, Role, Rules, Ruling, Tag }
+import /src/case_file {
+  Attachment, CaseFile, Finding, Message, Person, Purpose, Quote, Role, Rules, Ruling, Tag,
+}
 
 pub fn day(text: Str) -> Date { Date.parse(text) else panic("a test's date is valid") }
 
@@ -14,7 +16,7 @@ fn cast() -> List<Person> {
     Person { id: "lee", name: "Lee Chen", roles: [role("solicitor", "2020-01-01")] },
     Person { id: "pat", name: "Pat Diaz", roles: [role("paralegal", "2020-01-01")] },
     Person { id: "ann", name: "Ann Roy", roles: [role("manager", "2020-01-01")] },
-    Person { id: "bob", name: "Bob Ito", roles: [role("manager", "2020-01-01")] },
+    Person { id: "bob", name: "Bob Day", roles: [role("manager", "2020-01-01")] },
     Person { id: "dan", name: "Dan Fox", roles: [role("manager", "2020-01-01", "2025-06-30")] },
     Person {
       id: "gil",
@@ -40,11 +42,19 @@ pub fn case_of(messages: [Message], quotes: [Quote] = []) -> CaseFile {
 
 pub fn mail(id: Str, from: Str, to: Str, body: Str, purpose: Purpose? = :business) -> Message {
   tags: List<Tag> = if purpose is some(given) { [Tag { purpose: given }] } else { [] }
-  Message { id, date: day("2025-03-01"), from, to: [to], body, tags }
+  Message { id, date: day("2025-03-04"), from, to: [to], body, tags }
 }
 
 pub fn with_tag(message: Message, purpose: Purpose, passage: Str) -> Message {
   Message { ..message, tags: message.tags + [Tag { purpose, passage }] }
+}
+
+pub fn attachment(id: Str, name: Str, text: Str, purpose: Purpose = :business) -> Attachment {
+  Attachment { id, name, text, tags: [Tag { purpose }] }
+}
+
+pub fn attaching(message: Message, attachments: [Attachment]) -> Message {
+  Message { ..message, attachments: message.attachments + attachments }
 }
 
 pub fn on(date: Str, message: Message) -> Message { Message { ..message, date: day(date) } }
@@ -63,6 +73,14 @@ pub fn ruling(finding: Finding, document: Str) -> Ruling {
 
 pub fn ruling_on(finding: Finding, document: Str, passage: Str) -> Ruling {
   Ruling { ..ruling(finding, document), passage }
+}
+
+pub fn confirming(document: Str, source: Str) -> Ruling {
+  Ruling { ..ruling(:copy, document), source }
+}
+
+pub fn coincidence_everywhere(passage: Str) -> Ruling {
+  Ruling { ..ruling_on(:coincidence, "", passage), document: none }
 }
 
 pub fn ruled(file: CaseFile, rulings: [Ruling]) -> CaseFile {
