@@ -8,7 +8,9 @@ import ./screening { screen }
 import ./words { split }
 import ./tests/support/answers { copy_of, log_cells }
 import ./tests/support/model { passage_texts, split_words }
-import ./tests/support/random_cases { drafts_of, people, pick, random_case, scans_case, stamped }
+import ./tests/support/random_cases {
+  drafts_of, likely_people, pick, random_case, scans_case, stamped,
+}
 import ./tests/support/random_rulings {
   by_kim, finished, mixed_cases_with_rulings, with_random_rulings,
 }
@@ -40,7 +42,9 @@ test "each unlinked copy of advice names it, whatever its tags and its place in 
         pick(edit rng, [:unsure, :business])
       }
 
-      file.messages.push(mail("paste{number}", pick(edit rng, people), "ann", secret, purpose))
+      file.messages.push(
+        mail("paste{number}", pick(edit rng, likely_people), "ann", secret, purpose)
+      )
     }
 
     file.messages.push(mail("advice", "lee", "ann", secret, :legal_advice))

@@ -10,8 +10,8 @@ import /src/verdicts { Doubt }
 import ./support/answers { log_cells }
 import ./support/model { Outcome, log_rows, outcomes }
 import ./support/random_cases {
-  mixed_cases, patchwork_case, pick, purposes, random_case, scans_case, stamped, threads_case,
-  words_of,
+  likely_purposes, mixed_cases, patchwork_case, pick, random_case, scans_case, stamped,
+  threads_case, words_of,
 }
 import ./support/random_rulings { mixed_cases_with_rulings, with_random_rulings }
 import ./support/random_subjects { echoing_case }
@@ -84,7 +84,10 @@ test "screening agrees with the plain model, where texts are only boilerplate" {
     for edit message in file.messages {
       edit scan = message.attachments[0]
       if rng.below(3) == 0 {
-        scan.tags.push(Tag { purpose: pick(edit rng, purposes), passage: words_of(edit rng, scan) })
+        scan.tags.push(Tag {
+          purpose: pick(edit rng, likely_purposes),
+          passage: words_of(edit rng, scan),
+        })
       }
     }
 

@@ -5,11 +5,11 @@ import /src/case_file { Attachment, CaseFile, Message, Purpose, Quote, Role, Tag
 import ./model { split_words }
 import ./samples { case_of, coincidence_everywhere, day, mail, quote, quoting, with_tag }
 
-pub const people: List<Text> = [
+pub const likely_people: List<Text> = [
   "lee", "lee", "lee", "ann", "ann", "bob", "pat", "gil", "gil", "dan",
 ]
 
-pub const purposes: List<Purpose> = [
+pub const likely_purposes: List<Purpose> = [
   :legal_advice,
   :legal_advice,
   :legal_advice,
@@ -71,7 +71,10 @@ fn take_from(edit rng: Rng, source: Attachment, edit draft: Attachment, edit quo
 
 fn add_draft(edit rng: Rng, edit drafts: Drafts, edit quotes: List<Quote>) -> Attachment {
   var draft = Attachment { id: "d{drafts.size}", name: "" }
-  if rng.below(12) > 0 { draft.tags.push(Tag { purpose: pick(edit rng, purposes) }) }
+  if rng.below(12) > 0 {
+    draft.tags.push(Tag { purpose: pick(edit rng, likely_purposes) })
+  }
+
   if rng.below(3) == 0 { draft.name = some_words(edit rng, 2) }
   if rng.below(6) > 0 { draft.text = some_words(edit rng, 5) }
   for _ in 0..rng.below(min(drafts.size + 1, 3)) {
@@ -79,7 +82,10 @@ fn add_draft(edit rng: Rng, edit drafts: Drafts, edit quotes: List<Quote>) -> At
   }
 
   for _ in 0..rng.below(5) / 2 {
-    draft.tags.push(Tag { purpose: pick(edit rng, purposes), passage: passage_of(edit rng, draft) })
+    draft.tags.push(Tag {
+      purpose: pick(edit rng, likely_purposes),
+      passage: passage_of(edit rng, draft),
+    })
   }
 
   drafts.push(draft)
@@ -91,8 +97,8 @@ fn add_message(edit rng: Rng, edit file: CaseFile, edit drafts: Drafts, date: St
   var message = Message {
     id: draft.id,
     date: day(date),
-    from: pick(edit rng, people),
-    to: [pick(edit rng, people)],
+    from: pick(edit rng, likely_people),
+    to: [pick(edit rng, likely_people)],
     subject: draft.name,
     body: draft.text,
     tags: draft.tags,
@@ -103,10 +109,10 @@ fn add_message(edit rng: Rng, edit file: CaseFile, edit drafts: Drafts, date: St
 
   if rng.below(10) == 0 { message.bcc = [pick(edit rng, ["sam", "lee", "pat"])] }
   if rng.below(6) == 0 {
-    message.cc = [pick(edit rng, people), pick(edit rng, people)]
+    message.cc = [pick(edit rng, likely_people), pick(edit rng, likely_people)]
   }
 
-  if rng.below(8) == 0 { message.to.push(pick(edit rng, people)) }
+  if rng.below(8) == 0 { message.to.push(pick(edit rng, likely_people)) }
   file.messages.push(message)
 }
 
@@ -203,7 +209,7 @@ pub fn patchwork_case(seed: u64) -> CaseFile {
   if rng.below(2) == 0 { file.rules.advice_without_counsel = :produce }
   for _ in 0..rng.below(3) {
     edit message = file.messages[rng.below(6)]
-    message = with_tag(message, pick(edit rng, purposes), part_of(edit rng, message.body))
+    message = with_tag(message, pick(edit rng, likely_purposes), part_of(edit rng, message.body))
   }
 
   for _ in 0..rng.below(3) {
@@ -262,7 +268,7 @@ pub fn scans_case(seed: u64) -> CaseFile {
   var rng = random.new(seed), file = case_of([]), drafts = List<Attachment>()
   for number in 0..2 + rng.below(4) {
     var draft = Attachment { id: "a{number}", name: some_words(edit rng, 3) }
-    draft.tags.push(Tag { purpose: pick(edit rng, purposes) })
+    draft.tags.push(Tag { purpose: pick(edit rng, likely_purposes) })
     if rng.below(6) == 0 { draft.text = some_words(edit rng, 3) }
     for _ in 0..min(number, 1 + rng.below(2)) {
       take_from(edit rng, pick(edit rng, drafts), edit draft, edit file.quotes)

@@ -3,7 +3,7 @@ import random { Rng }
 import /src/case_file { CaseFile, Finding, Person, Role, Ruling }
 import /src/proposals { Concern }
 import /src/screening { screen }
-import ./random_cases { drafts_of, mixed_cases, people, pick, words_of }
+import ./random_cases { drafts_of, mixed_cases, pick, words_of }
 import ./samples { day, ruling }
 
 pub fn by_kim(finding: Finding, document: Str) -> Ruling {

@@ -86,3 +86,8 @@ pub fn coincidence_everywhere(passage: Str) -> Ruling {
 pub fn ruled(file: CaseFile, rulings: [Ruling]) -> CaseFile {
   CaseFile { ..file, rulings: file.rulings + rulings }
 }
+
+// Returns a case in which Lee gives this advice, and Ann then writes this to Bob, with no link.
+pub fn pasted(advice: Str, body: Str) -> CaseFile {
+  case_of([mail("m1", "lee", "ann", advice, :legal_advice), mail("m2", "ann", "bob", body)])
+}
