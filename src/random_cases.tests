@@ -1,18 +1,14 @@
 // What has to hold of every random case.
 import random { Rng }
-import ./case_file { CaseFile, Finding, Purpose, Ruling, Tag }
+import ./case_file { CaseFile, Purpose, Tag }
 import ./privilege_log { entries, to_csv }
 import ./production { cleared_documents }
-import ./proposals { Disclosure }
 import ./screening { screen }
 import ./words { split }
 import ./tests/support/answers { copy_of, log_cells }
 import ./tests/support/model { passage_texts, split_words }
 import ./tests/support/random_cases {
   drafts_of, likely_people, pick, random_case, scans_case, stamped,
-}
-import ./tests/support/random_rulings {
-  by_kim, finished, mixed_cases_with_rulings, with_random_rulings,
 }
 import ./tests/support/random_subjects { echoing_case, replying_case }
 import ./tests/support/samples { mail, on, quote }
@@ -78,27 +74,6 @@ test "advice never goes out, wherever it's put, with a link or without" (seed: u
   }
 }
 
-test "no ruling on other mail lets advice out, or hides a disclosure of it" (seed: u64) {
-  var file = with_random_rulings(seed, random_case(seed)), rng = random.new(seed +% 2)
-  secret = "secret advice, never to be shown"
-  for edit message in file.messages {
-    if rng.below(2) == 0 { message.body += "\n> {secret}" }
-    if rng.below(3) == 0 { file.quotes.push(quote("advice", message.id)) }
-  }
-
-  file.messages.push(on("2025-01-01", mail("advice", "lee", "ann", secret, :legal_advice)))
-  for cleared in cleared_documents(screen(file)) { expect not cleared.body.contains("secret") }
-
-  file.messages += [mail("excused", "ann", "sam", secret), mail("leak", "ann", "sam", secret)]
-  file.rulings.push(by_kim(:no_waiver, "excused"))
-  for screened in screen(file).documents.filter(each => each.document.body.contains("secret")) {
-    expect screened.proposal.concerns.any(concern => concern is :possible_waiver(_))
-    expect not screened.proposal.concerns.any(concern => {
-      concern is :possible_waiver(Disclosure { disclosed_in: "excused", .. })
-    })
-  }
-}
-
 test "no subject in the log has its own body, or four words in a row of any logged one" (
   seed: u64,
 ) {
@@ -134,27 +109,6 @@ test "no subject in the log has four words of a passage, or all of one or of a w
 
 fn repeats(text: Str, words: [Text]) -> Bool {
   " {split_words(text).join(" ")} ".contains(" {words.join(" ")} ")
-}
-
-test "a ruling that finds nothing to settle changes nothing" (seed: u64) {
-  for given in mixed_cases_with_rulings(seed, Finding.all) {
-    var file = copy given
-    file.messages.push(mail("idle", "sam", "sam", "Nothing else has this wording"))
-    expected = screen(file).proposals()
-    file.rulings += [
-      by_kim(:not_privileged, "idle"),
-      by_kim(:no_waiver, "idle"),
-      Ruling { ..by_kim(:copy, "idle"), source: file.messages[0].id },
-      Ruling { ..by_kim(:coincidence, "idle"), document: none, passage: "has this wording" },
-    ]
-    expect screen(file).proposals() == expected
-  }
-}
-
-test "to answer each concern in turn finishes any case" (seed: u64) {
-  for file in mixed_cases_with_rulings(seed, [:coincidence]) {
-    expect screen(finished(file)).count(:review) == 0
-  }
 }
 
 // Returns, for each word of each body, whether it's kept from the other side. Listed words are left

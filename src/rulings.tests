@@ -1,5 +1,6 @@
 import ./evidence { Evidence }
-import ./tests/support/samples { case_of, day, mail, ruled, ruling, ruling_on }
+import ./screening { screen }
+import ./tests/support/samples { case_of, day, mail, ruled, ruling, ruling_on, weak }
 
 fn check(take last: Ruling) {
   file = case_of([mail("m1", "lee", "ann", "Do not sign."), mail("m2", "ann", "bob", "Hi")])
@@ -46,4 +47,14 @@ test "a ruling's passage has to be in its document, if it names one" {
   finding: Finding = each(:legal_advice, :not_privileged, :coincidence)
   expect check(ruling_on(finding, "m1", passage)) fails :ruling_not_found(2, "m1")
   check(Ruling { ..ruling_on(:coincidence, "m1", passage), document: none })
+}
+
+test "a ruling is refused once its lawyer's role has ended" {
+  var file = case_of([mail("m1", "lee", "ann", weak, :legal_advice)])
+  file.people[0].roles[0].until = day("2025-12-31")
+  rulings = [
+    Ruling { ..ruling(:legal_advice, "m1"), date: day("2025-12-31") },
+    Ruling { ..ruling(:not_privileged, "m1"), date: day("2026-01-01") },
+  ]
+  expect screen(ruled(file, rulings)) fails :ruling_not_by_counsel(2, "lee")
 }

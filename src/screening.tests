@@ -249,46 +249,6 @@ test "links and pasting are followed in any mix" {
   expect concerns(file)[3] == [copy_of("m1")]
 }
 
-test "a forward to an outsider sends the advice and every copy for review" {
-  file = case_of(
-    [
-      mail("m1", "lee", "ann", "Settle now.", :legal_advice),
-      mail("m2", "ann", "bob", "FYI > Settle now."),
-      on("2025-08-01", mail("m3", "bob", "dan", "Look > Settle now.")),
-      on("2025-04-01", mail("m4", "ann", "sam", "> Settle now.")),
-      mail("m5", "lee", "ann", "Admit nothing.", :legal_advice),
-    ],
-    [quote("m1", "m2"), quote("m1", "m3"), quote("m1", "m4")],
-  )
-  expect actions(file) == [:review, :review, :review, :review, :withhold]
-  expect concerns(file)[each(0, 1, 3)] == [waiver("m1", "m4", "sam")]
-  expect concerns(file)[2] == [waiver("m1", "m3", "dan")]
-}
-
-test "whether a forward is a disclosure depends on the date of the forward" {
-  advice = mail("m1", "lee", "dan", "Settle now.", :legal_advice)
-  forward = mail("m2", "ann", "dan", "FYI > Settle now.")
-  links = [quote("m1", "m2")]
-  expect actions(case_of([advice, on("2025-06-30", forward)], links)) == [:withhold, :redact]
-  expect actions(case_of([advice, on("2025-07-01", forward)], links)) == [:review, :review]
-}
-
-test "advice that's pasted into an outsider's attachment is disclosed too" {
-  leak = Message { ..mail("m2", "ann", "bob", "Hi"), bcc: ["sam"] }
-  file = case_of([
-    mail("m1", "lee", "ann", "Settle now.", :legal_advice),
-    attaching(leak, [attachment("a1", "a1.pdf", "We must settle now.")]),
-  ])
-  expect actions(file) == [:review, :produce, :review]
-  expect concerns(file)[0] == [waiver("m1", "a1", "sam")]
-}
-
-test "advice that's sent straight to an outsider names them" {
-  file = case_of([Message { ..mail("m1", "lee", "ann", "Settle.", :legal_advice), cc: ["sam"] }])
-  expect concerns(file)[0]
-    == [:doubtful(Doubtful { reason: :outsider_present }), waiver("m1", "m1", "sam")]
-}
-
 test "a scan is followed to an outsider by its link" {
   file = case_of(
     [

@@ -1,9 +1,10 @@
 // Listed boilerplate isn't advice, unless it runs on in a sentence that is.
 import random
-import /src/case_file { Message, Quote }
+import /src/case_file { Finding, Message, Quote }
+import /src/proposals { Action }
 import ./support/answers { actions, concerns, copy_of, covered_bodies, waiver }
 import ./support/planting { advice_words, expect_caught, expect_no_change, some_run }
-import ./support/samples { case_of, mail, pasted, quote, quoting, with_tag }
+import ./support/samples { case_of, mail, pasted, quote, quoting, ruled, ruling_on, with_tag }
 
 const footer = "Lee Chen, Chen and Partners. This email may be confidential and privileged."
 
@@ -155,4 +156,15 @@ test "a side of listed words is sought just if it's four words or more, or there
       }
     }
   }
+}
+
+test "a ruling on a sentence doesn't leave the boilerplate that runs on from it to be sought" {
+  var file = case_of([
+    mail("m1", "lee", "ann", "See you at noon Regards", none),
+    mail("m2", "ann", "sam", "Thank you.\nRegards"),
+  ])
+  file.rules.boilerplate = ["Regards"]
+  (finding, action): (Finding, Action) =
+    each((:not_privileged, :produce), (:legal_advice, :withhold))
+  expect actions(ruled(file, [ruling_on(finding, "m1", "See you at noon")])) == [action, :produce]
 }

@@ -4,6 +4,9 @@ import /src/case_file {
   Attachment, CaseFile, Finding, Message, Person, Purpose, Quote, Role, Rules, Ruling, Tag,
 }
 
+pub const weak = "The break clause is weak and we would lose in court."
+pub const wait = "Do not file the return until the auditors have signed it."
+
 pub fn day(text: Str) -> Date { Date.parse(text) else panic("a test's date is valid") }
 
 fn role(name: Str, from: Str, until: Str? = none) -> Role {
