@@ -1,13 +1,17 @@
-import ./case_file { CaseFile, Message, Purpose }
-import ./privilege_log { entries }
-import ./screening { screen }
-import ./tests/support/samples {
-  attaching, attachment, case_of, confirming, mail, quote, ruled, ruling_on, titled, with_tag,
+// What the log covers of a subject or a file name.
+import /src/case_file { CaseFile, Message, Purpose }
+import /src/privilege_log { entries }
+import /src/screening { screen }
+import ./support/answers { expect_log, log_cells }
+import ./support/model { passage_texts, split_words }
+import ./support/random_cases { drafts_of }
+import ./support/random_subjects { echoing_case, replying_case }
+import ./support/samples {
+  attaching, attachment, case_of, coincidence_everywhere, confirming, mail, quote, ruled, ruling_on,
+  titled, weak, with_tag,
 }
 
-const advice = "The break clause is weak and we would lose in court."
-
-fn letter(subject: Str, body: Str = advice) -> Message {
+fn letter(subject: Str, body: Str = weak) -> Message {
   titled(subject, mail("m1", "lee", "ann", body, :legal_advice))
 }
 
@@ -52,11 +56,8 @@ test "a linked or confirmed copy of advice in a subject is covered" {
 }
 
 test "body text is covered even where the screening doesn't call it a copy" {
-  (subject, body) = each(
-    (advice, advice),
-    ("Pay up", "Pay up."),
-    ("Pay up", "Pay up.\nLee Chen, Chen and Partners"),
-  )
+  (subject, body) =
+    each((weak, weak), ("Pay up", "Pay up."), ("Pay up", "Pay up.\nLee Chen, Chen and Partners"))
   var file = case_of([letter("Re: {subject}", body)])
   file.rules.boilerplate = ["Lee Chen, Chen and Partners"]
   if each(true, false) {
@@ -117,4 +118,75 @@ test "a run doesn't reach from a body into the title before it, or the one after
   second = titled("Unit 7 pay the", mail("m2", "lee", "ann", "Call me at noon.", :legal_advice))
   third = titled("in court unit 7 pay the call me", mail("m3", "lee", "ann", "Go.", :legal_advice))
   expect subjects(case_of([letter(""), second, third])) == ["", second.subject, third.subject]
+}
+
+test "the log covers advice that's only a subject, in the subject of a reply too" {
+  file = case_of([
+    titled("Settle now, we would lose in court (EOM)", mail("m1", "lee", "ann", "", :legal_advice)),
+    titled("Re: Settle now, we would lose in court", request("m2", "Why ever not, may I ask?")),
+    titled("Days in court", request("m3", "How long might a trial take?")),
+  ])
+  expect_log(file, [
+    `"m1","","2025-03-04","Lee Chen (counsel)","Ann Roy (client)","","","withheld","Confidential legal advice","[REDACTED]"`,
+    `m2,,2025-03-04,Ann Roy (client),Lee Chen (counsel),,,withheld,Confidential request for legal advice,Re: [REDACTED]`,
+    `m3,,2025-03-04,Ann Roy (client),Lee Chen (counsel),,,withheld,Confidential request for legal advice,Days in court`,
+  ])
+}
+
+fn request(id: Str, body: Str) -> Message { mail(id, "ann", "lee", body, :advice_request) }
+
+test "the log covers a short body or passage, whatever the rules and rulings say" {
+  answer = "Turn it down.\n> Shall we take their offer?"
+  messages = [
+    titled("Lease", mail("m1", "lee", "ann", "Do not sign.", :legal_advice)),
+    titled("Re: Do not sign", request("m2", "Why ever not, may I ask?")),
+    titled("Offer", request("m3", "Shall we take their offer?")),
+    titled("Turn it down", mail("m4", "lee", "ann", answer, :legal_advice)),
+  ]
+  var file = case_of(messages, [quote("m3", "m4")])
+  file.rules.shortest_copy_words = 4
+  file.rulings = [coincidence_everywhere("do not sign")]
+  expect_log(file, [
+    `m1,,2025-03-04,Lee Chen (counsel),Ann Roy (client),,,withheld,Confidential legal advice,Lease`,
+    `m2,,2025-03-04,Ann Roy (client),Lee Chen (counsel),,,withheld,Confidential request for legal advice,Re: [REDACTED]`,
+    `m3,,2025-03-04,Ann Roy (client),Lee Chen (counsel),,,withheld,Confidential request for legal advice,Offer`,
+    `"m4","","2025-03-04","Lee Chen (counsel)","Ann Roy (client)","","","withheld","Confidential legal advice; Confidential request for legal advice quoted from m3","[REDACTED]"`,
+  ])
+}
+
+fn repeats(text: Str, words: [Text]) -> Bool {
+  " {split_words(text).join(" ")} ".contains(" {words.join(" ")} ")
+}
+
+test "no subject in the log has its own body, or four words in a row of any logged one" (
+  seed: u64,
+) {
+  file = echoing_case(seed)
+  rows = log_cells(file)
+  for draft in drafts_of(file) {
+    own = rows.first_where(cells => cells[0] == draft.id) else continue
+    body = split_words(draft.text)
+    expect body.is_empty() or not repeats(own[9], body)
+    for end in 4..=body.size {
+      expect not rows.any(cells => repeats(cells[9], body[end - 4..end]))
+    }
+  }
+}
+
+test "no subject in the log has four words of a passage, or all of one or of a withheld body" (
+  seed: u64,
+) {
+  file = replying_case(seed)
+  rows = log_cells(file)
+  var barred = screen(file).documents
+    .filter(each => each.proposal.action == :withhold)
+    .map(each => split_words(each.document.body))
+  for passage in passage_texts(file) {
+    barred.push(passage)
+    for end in 4..=passage.size { barred.push(copy passage[end - 4..end]) }
+  }
+
+  for words in barred.filter(each => each.join("") != "") {
+    expect not rows.any(cells => repeats(cells[9], words))
+  }
 }
