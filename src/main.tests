@@ -67,6 +67,13 @@ test "a mistake in the case file, or a file that's missing, prints only a messag
   })
 }
 
+test "a misspelled field is refused by its name, since it could hide an outsider" with scenarios {
+  with_tool(() => {
+    result = run_command("log -", input: small_case().replace(`"bcc":[]`, `"bbc":["sam"]`))
+    expect result.exit_code == 1 and result.stdout.is_empty() and result.stderr.contains("bbc")
+  })
+}
+
 test "a refusal says where the mistake is, and quotes no document's text" with scenarios {
   with_tool(() => {
     advice = mail("m1", "lee", "ann", "Do not sign.", :legal_advice)
@@ -92,6 +99,10 @@ test "a refusal says where the mistake is, and quotes no document's text" with s
         "the target of quote 1 is older than its source",
       ),
       (case_of([advice], [quote("m1", "m1")]), "the quotes lead from m1 back to itself"),
+      (
+        case_of([advice, on("2025-03-04", reply)], [quote("m1", "m2"), quote("m2", "m1")]),
+        "the quotes lead from m1 back to itself",
+      ),
       (
         case_of([mail("m1", "le", "ann", "Do not sign.")]),
         "\"m1\" names le, who isn't among the people",

@@ -2,10 +2,13 @@
 import /src/case_file { CaseFile, Message, Quote, Rules }
 import /src/screening { screen }
 import ./support/answers {
-  actions, concerns, copy_of, covered_bodies, expect_log, printed_production, waiver,
+  actions, concerns, copy_of, covered_bodies, expect_log, printed_production, printed_proposals,
+  waiver,
 }
 import ./support/random_cases { random_case, scans_case, stamped }
-import ./support/samples { attaching, attachment, case_of, mail, on, quote, titled, with_tag }
+import ./support/samples {
+  attaching, attachment, case_of, mail, on, quote, quoting, titled, with_tag,
+}
 
 test "an attachment with no text is never cleared" {
   message = mail("m1", "lee", "ann", "Two scans.")
@@ -175,4 +178,49 @@ test "a stamp on a blank text lets nothing out, and hides no concern" (seed: u64
       expect expected[at].concerns.all(concern => proposal.concerns.has(concern))
     }
   }
+}
+
+test "a tag on a blank document protects its title, and a scan that it doesn't protect is reviewed" {
+  var file = case_of([
+    mail("m1", "lee", "ann", "Lee Chen", :legal_advice),
+    titled("Settle now", mail("m2", "lee", "ann", "Lee Chen", :legal_advice)),
+    attaching(mail("m3", "lee", "ann", "See attached."), [
+      attachment("a1", "opinion.pdf", "", :legal_advice),
+      attachment("a2", "note.pdf", stamp, :legal_advice),
+      attachment("a3", "gas.pdf", stamp),
+      attachment("a4", "water.pdf", "✓"),
+    ]),
+  ])
+  file.rules.boilerplate = ["Lee Chen", stamp]
+  expect printed_proposals(file) == [
+    `{"id":"m1","action":"produce","grounds":[],"concerns":[],"in_title":[],"in_body":[]}`,
+    `{"id":"m2","action":"withhold","grounds":[{"ground":"legal_advice","source":"m2"}],"concerns":[],"in_title":[{"start":0,"end":10}],"in_body":[]}`,
+    `{"id":"m3","action":"produce","grounds":[],"concerns":[],"in_title":[],"in_body":[]}`,
+    `{"id":"a1","action":"withhold","grounds":[{"ground":"legal_advice","source":"a1"}],"concerns":[],"in_title":[{"start":0,"end":11}],"in_body":[{"start":0,"end":0}]}`,
+    `{"id":"a2","action":"withhold","grounds":[{"ground":"legal_advice","source":"a2"}],"concerns":[],"in_title":[{"start":0,"end":8}],"in_body":[]}`,
+    `{"id":"a3","action":"review","grounds":[],"concerns":[{"kind":"unreadable"}],"in_title":[],"in_body":[]}`,
+    `{"id":"a4","action":"review","grounds":[],"concerns":[{"kind":"unreadable"}],"in_title":[],"in_body":[]}`,
+  ]
+}
+
+test "a link that has a passage isn't followed back between stamped scans" {
+  marked_up = attachment("a2", "Plan B marked up.pdf", stamp, :legal_advice)
+  var file = case_of(
+    [
+      with_tag(mail("m1", "lee", "ann", "Do not sign", none), :legal_advice, "Do not sign"),
+      mail("m2", "ann", "bob", "Hold the budget.\n> Do not sign"),
+      attaching(mail("m3", "ann", "sam", "Our plan."), [attachment("a1", "Plan B.pdf", stamp)]),
+      attaching(mail("m4", "lee", "ann", "See attached."), [marked_up]),
+    ],
+    [quote("m1", "m2"), quoting("a1", "a2", "Plan B")],
+  )
+  file.rules.boilerplate = ["Do not sign", stamp]
+  expect printed_proposals(file) == [
+    `{"id":"m1","action":"withhold","grounds":[{"ground":"legal_advice","source":"m1"}],"concerns":[],"in_title":[],"in_body":[{"start":0,"end":11}]}`,
+    `{"id":"m2","action":"redact","grounds":[{"ground":"legal_advice","source":"m1"}],"concerns":[],"in_title":[],"in_body":[{"start":19,"end":30}]}`,
+    `{"id":"m3","action":"produce","grounds":[],"concerns":[],"in_title":[],"in_body":[]}`,
+    `{"id":"a1","action":"review","grounds":[],"concerns":[{"kind":"unreadable"}],"in_title":[],"in_body":[]}`,
+    `{"id":"m4","action":"produce","grounds":[],"concerns":[],"in_title":[],"in_body":[]}`,
+    `{"id":"a2","action":"withhold","grounds":[{"ground":"legal_advice","source":"a2"}],"concerns":[],"in_title":[{"start":0,"end":20}],"in_body":[]}`,
+  ]
 }

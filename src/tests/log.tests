@@ -19,7 +19,7 @@ test "withheld and redacted documents are logged, with people as they stood that
     [quote("m1", "m2")],
   )
   expect_log(file, [
-    `"m1","","2025-03-04","Gil Moss (client)","Lee Chen (counsel)","Ann Roy (client); Pat Diaz (confidant)","","withheld","Confidential request for legal advice",""`,
+    `"m1","","2025-03-04","Gil Moss (client)","Lee Chen (counsel)","Ann Roy (client); Pat Oak (confidant)","","withheld","Confidential request for legal advice",""`,
     `m2,,2025-07-01,Gil Moss (counsel),Ann Roy (client),,,redacted,Confidential request for legal advice quoted from m1,`,
   ])
 }
@@ -161,5 +161,20 @@ test "documents whose grounds come from rulings give their subjects" {
   expect_log(ruled(file, rulings), [
     `m1,,2025-03-04,Lee Chen (counsel),Ann Roy (client),,,withheld,Confidential legal advice,Harbour Street`,
     `m2,,2025-03-04,Ann Roy (client),Bob Day (client),,,redacted,Confidential legal advice quoted from m1,RE: Next quarter`,
+  ])
+}
+
+test "the log names everyone who was copied, and leaves out advice to someone who had just left" {
+  arrears = mail("m1", "lee", "dan", "Pay nothing before the hearing.", :legal_advice)
+  leaving = mail("m2", "lee", "dan", "Sign the release today.", :legal_advice)
+  guarantee = mail("m3", "ann", "lee", "Is the guarantee binding?", :advice_request)
+  file = case_of([
+    on("2025-06-30", Message { ..arrears, subject: "Arrears", cc: ["ann", "bob"], bcc: ["pat"] }),
+    on("2025-07-01", titled("Leaving", leaving)),
+    on("2025-07-01", titled("Guarantee", guarantee)),
+  ])
+  expect_log(file, [
+    `"m1","","2025-06-30","Lee Chen (counsel)","Dan Fox (client)","Ann Roy (client); Bob Day (client)","Pat Oak (confidant)","withheld","Confidential legal advice","Arrears"`,
+    `m3,,2025-07-01,Ann Roy (client),Lee Chen (counsel),,,withheld,Confidential request for legal advice,Guarantee`,
   ])
 }

@@ -4,6 +4,7 @@ import /src/case_file { Message }
 import /src/privilege_log { entries, to_csv }
 import /src/production { Cleared, cleared_documents }
 import /src/screening { screen }
+import ./support/answers { printed_production }
 import ./support/random_cases { random_case }
 import ./support/samples { case_of, mail, on, quote }
 
@@ -44,4 +45,23 @@ test "advice never goes out, wherever it's put, with a link or without" (seed: u
   for text in handed_over {
     expect not ["secret", "never", "shown"].any(word => text.lower_ascii().contains(word))
   }
+}
+
+test "a copy is covered whatever its case and punctuation, and the text around it is left alone" {
+  advice = "Café Müller’s notice came too late, so refuse the increase."
+  forward = "Grüße!\n> CAFÉ MÜLLER'S NOTICE came too late;\n> so refuse the increase\nBis später"
+  var file = case_of(
+    [
+      mail("m1", "lee", "ann", advice, :legal_advice),
+      mail("m2", "ann", "bob", "I hear their notice came too late, so we wait."),
+      mail("m3", "ann", "bob", "The notice came too late for the post."),
+      mail("m4", "ann", "bob", forward),
+    ],
+    [quote("m1", "m4")],
+  )
+  file.rules.copy_words = 5
+  expect printed_production(file) == [
+    `{"id":"m3","title":"","body":"The notice came too late for the post."}`,
+    `{"id":"m4","title":"","body":"Grüße!\n> [REDACTED]\nBis später"}`,
+  ]
 }

@@ -168,3 +168,30 @@ test "a coincidence sets aside only the matches that it names whole" {
     `{"id":"m7","action":"review","grounds":[],"concerns":[{"kind":"possible_copy","source":"m5"}],"in_title":[],"in_body":[{"start":9,"end":13}]}`,
   ]
 }
+
+test "to set aside the wording that threads share still leaves a copy of one request to be found" {
+  wrote = "Ann Roy <ann@example.com> wrote:"
+  lease = "Hi Lee,\nCan we end the lease before the rent doubles?"
+  audit = "Hi Lee,\nMust we file the return before the audit ends?"
+  on_lease = "No, the break clause is weak.\nOn 04 Mar 2025 at 9:15, {wrote}\n{lease}"
+  on_audit = "Wait until the auditors sign.\nOn 04 Mar 2025 at 11:40, {wrote}\n{audit}"
+  file = case_of(
+    [
+      mail("a1", "ann", "lee", lease, :advice_request),
+      mail("a2", "lee", "ann", on_lease, :legal_advice),
+      mail("b1", "ann", "lee", audit, :advice_request),
+      mail("b2", "lee", "ann", on_audit, :legal_advice),
+      mail("c1", "bob", "sam", "{wrote}\nHi Lee,\nLunch at noon?"),
+      mail("c2", "bob", "sam", "She asked: must we file the return before the audit ends?"),
+    ],
+    [quote("a1", "a2"), quote("b1", "b2")],
+  )
+  expect printed_proposals(ruled(file, [coincidence_everywhere("{wrote} Hi Lee")])) == [
+    `{"id":"a1","action":"withhold","grounds":[{"ground":"advice_request","source":"a1"}],"concerns":[],"in_title":[],"in_body":[{"start":0,"end":53}]}`,
+    `{"id":"a2","action":"withhold","grounds":[{"ground":"legal_advice","source":"a2"},{"ground":"advice_request","source":"a1"}],"concerns":[],"in_title":[],"in_body":[{"start":0,"end":140}]}`,
+    `{"id":"b1","action":"review","grounds":[{"ground":"advice_request","source":"b1"}],"concerns":[{"kind":"possible_waiver","source":"b1","disclosed_in":"c2","outsiders":["sam"]}],"in_title":[],"in_body":[{"start":0,"end":54}]}`,
+    `{"id":"b2","action":"review","grounds":[{"ground":"legal_advice","source":"b2"},{"ground":"advice_request","source":"b1"}],"concerns":[{"kind":"possible_waiver","source":"b1","disclosed_in":"c2","outsiders":["sam"]}],"in_title":[],"in_body":[{"start":0,"end":142}]}`,
+    `{"id":"c1","action":"produce","grounds":[],"concerns":[],"in_title":[],"in_body":[]}`,
+    `{"id":"c2","action":"review","grounds":[],"concerns":[{"kind":"possible_copy","source":"b1"},{"kind":"possible_waiver","source":"b1","disclosed_in":"c2","outsiders":["sam"]}],"in_title":[],"in_body":[{"start":11,"end":57}]}`,
+  ]
+}

@@ -105,3 +105,25 @@ test "to tag a subject or a file name as legal releases no word of any body" (se
   is_kept = kept_back_words(tagged)
   for at, was_kept in kept_back_words(untagged) { expect is_kept[at] or not was_kept }
 }
+
+test "each doubt has its reason, and a confidant in copy raises none" {
+  file = case_of([
+    Message { ..mail("m1", "lee", "ann", "Keep every record.", :legal_advice), cc: ["pat"] },
+    Message { ..mail("m2", "lee", "ann", "Admit nothing.", :legal_advice), bcc: ["sam"] },
+    Message { ..mail("m3", "ann", "bob", "Can we sue the agent?", :advice_request), cc: ["lee"] },
+    mail("m4", "ann", "bob", "Lee says our notice was late.", :legal_advice),
+    Message {
+      ..mail("m5", "lee", "ann", "Refuse the increase."),
+      tags: [Tag { purpose: :legal_advice }, Tag { purpose: :business }],
+    },
+    mail("m6", "lee", "bob", "Happy birthday!", :personal),
+  ])
+  expect printed_proposals(file) == [
+    `{"id":"m1","action":"withhold","grounds":[{"ground":"legal_advice","source":"m1"}],"concerns":[],"in_title":[],"in_body":[{"start":0,"end":18}]}`,
+    `{"id":"m2","action":"review","grounds":[],"concerns":[{"kind":"doubtful","reason":"outsider_present"},{"kind":"possible_waiver","source":"m2","disclosed_in":"m2","outsiders":["sam"]}],"in_title":[],"in_body":[{"start":0,"end":14}]}`,
+    `{"id":"m3","action":"review","grounds":[],"concerns":[{"kind":"doubtful","reason":"counsel_only_copied"}],"in_title":[],"in_body":[{"start":0,"end":21}]}`,
+    `{"id":"m4","action":"review","grounds":[],"concerns":[{"kind":"doubtful","reason":"no_counsel"}],"in_title":[],"in_body":[{"start":0,"end":29}]}`,
+    `{"id":"m5","action":"review","grounds":[],"concerns":[{"kind":"doubtful","reason":"reviewers_disagree"}],"in_title":[],"in_body":[{"start":0,"end":20}]}`,
+    `{"id":"m6","action":"produce","grounds":[],"concerns":[],"in_title":[],"in_body":[]}`,
+  ]
+}

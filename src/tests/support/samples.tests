@@ -17,7 +17,7 @@ fn role(name: Str, from: Str, until: Str? = none) -> Role {
 fn cast() -> List<Person> {
   [
     Person { id: "lee", name: "Lee Chen", roles: [role("solicitor", "2020-01-01")] },
-    Person { id: "pat", name: "Pat Diaz", roles: [role("paralegal", "2020-01-01")] },
+    Person { id: "pat", name: "Pat Oak", roles: [role("paralegal", "2020-01-01")] },
     Person { id: "ann", name: "Ann Roy", roles: [role("manager", "2020-01-01")] },
     Person { id: "bob", name: "Bob Day", roles: [role("manager", "2020-01-01")] },
     Person { id: "dan", name: "Dan Fox", roles: [role("manager", "2020-01-01", "2025-06-30")] },
