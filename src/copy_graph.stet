@@ -6,8 +6,7 @@
 // - one for each passage
 // - one for each reworded quotation, between all of its original words and all of its new ones
 // - the same again for each quotation between two scans, which lead back along it
-// - one for each share of a phrase that straddles passages, which leads to those words of the
-//   phrase
+// - one for each part of a phrase that straddles passages, which leads to those words of it
 // - one for each phrase that's sought for a passage or a rewording, which leads to its words
 //   wherever they occur, unless they're ruled a coincidence there
 part proofs/copy_graph
@@ -24,7 +23,7 @@ import ./phrases { PhraseBook, is_short_piece }
 import ./pieces { Search, covers_alike }
 import ./quotations { Quotation }
 import ./reach { follows, is_closed }
-import ./straddles { Share, Straddles }
+import ./straddles { StraddlePart, Straddles }
 import ./wording { Wording, find_run_on, is_sought_alone }
 import ./words { Span, WordKey, are_among, is_marked, merged, overlapping, runs_of }
 
@@ -72,7 +71,7 @@ pub fn CopyGraph.of(evidence: Evidence) -> CopyGraph {
   builder.add_links_back(evidence)
   builder.sought += tagged_in_copies(evidence, builder.sought + builder.unsought)
   straddles = Straddles.of(evidence, first_passage)
-  builder.add_shares(straddles.shares)
+  builder.add_straddle_parts(straddles.parts)
   builder.add_phrases(evidence, straddles)
   prove every marks: [Bool] {
     if follows(marks, builder.edges) {
@@ -364,16 +363,16 @@ fn tagged_in_copies(evidence: Evidence, own: [Stretch]) -> List<Stretch> {
   pieces
 }
 
-fn Builder.add_shares(edit self, shares: [Share]) {
+fn Builder.add_straddle_parts(edit self, parts: [StraddlePart]) {
   claim @node_count >= old @node_count and adds_only_from(old @node_count, @edges, old @edges)
   claim every marks: [Bool] {
     if follows(marks, @edges) { follows(marks, old @edges) }
   }
 
-  for share in shares {
+  for part in parts {
     node = @add_nodes(1)
-    for origin in share.origins { @edges.push((origin, node)) }
-    for place in share.places { @lead_to(node, share.part.shifted(place.start)) }
+    for origin in part.origins { @edges.push((origin, node)) }
+    for place in part.places { @lead_to(node, part.words.shifted(place.start)) }
   }
 }
 

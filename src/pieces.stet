@@ -14,7 +14,7 @@ part proofs/pieces
 import ./case_file { Rules }
 import ./coincidences { is_ignored }
 import ./corpus { Corpus }
-import ./crowds { Clue, Crowds }
+import ./crowds { CrowdedPlace, Crowds }
 import ./evidence { Evidence }
 import ./excerpts { Excerpt, find_excerpts }
 import ./lineage { Lineage, Stretch }
@@ -36,14 +36,14 @@ pub type Search {
   pub readonly origins_by_phrase: List<List<Size>> = [],
   followed: Followed = Map(),
   straddles: read Straddles,
-  shared: Map<Size, List<Shared>> = Map(),  // by document
-  scraps: OriginsByWords = Map(),           // those that were met in earlier passes
+  parts: Map<Size, List<FollowedPart>> = Map(),  // by document
+  scraps: OriginsByWords = Map(),                // those that were met in earlier passes
 }
   claim every origins in @origins_by_phrase { origins.is_sorted() }
   claim @has_coincidences == @is_chance.has(true)
 
-// The number of a share, its words at one place, and those of its whole phrase there.
-data Shared { number: Size, words: Span, phrase: Span }
+// The number of a straddle's part, its words at one place, and those of its whole phrase there.
+data FollowedPart { number: Size, words: Span, phrase: Span }
 
 type OriginsByWords = Map<List<WordKey>, Set<Size>>
 
@@ -179,7 +179,7 @@ pub fn Search.of(
     search.seek_runs(stretch)
   }
 
-  for number in 0..straddles.shares.size { search.follow_share(number) }
+  for number in 0..straddles.parts.size { search.follow_part(number) }
 
   // A piece has copies of its own, and links may quote pieces of those. This ends, because a piece
   // that's sought is found whole from then on, and a scrap is only new once.
@@ -262,13 +262,13 @@ fn Search.follow(edit self, take stretch: Stretch) {
   @followed.get_or_insert(@corpus.document_at(stretch.words.start), []).push(stretch)
 }
 
-// A share's places are followed too, apart from those where a phrase of all its origins says as
+// A part's places are followed too, apart from those where a phrase of all its origins says as
 // much. Otherwise each link from a standard letter would be looked at for every letter.
-fn Search.follow_share(edit self, number: Size) {
-  share = @straddles.shares[number]
+fn Search.follow_part(edit self, number: Size) {
+  part = @straddles.parts[number]
   var is_of_all = Map<Size, Bool>()  // by phrase
-  for phrase in share.places {
-    place = share.part.shifted(phrase.start)
+  for phrase in part.places {
+    place = part.words.shifted(phrase.start)
     document = @corpus.document_at(place.start)
     if not @quoted_documents.has(document) { continue }
     is_found = @book.matches(@corpus.keys, @context_of(document, place)).any(each => {
@@ -276,12 +276,12 @@ fn Search.follow_share(edit self, number: Size) {
         and place.end <= each.place.end
         and not is_ignored(each.place, @is_chance)
         and is_of_all.get_or_insert_by(each.number, () => {
-          share.origins.all(origin => has_sorted(@origins_by_phrase[each.number], origin))
+          part.origins.all(origin => has_sorted(@origins_by_phrase[each.number], origin))
         })
     })
 
     if not is_found {
-      @shared.get_or_insert(document, []).push(Shared { number, words: place, phrase })
+      @parts.get_or_insert(document, []).push(FollowedPart { number, words: place, phrase })
     }
   }
 }
@@ -301,13 +301,13 @@ type Pass {
   brought: Map<Size, Set<Span>> = Map(),
   new_pieces: OriginsByWords = Map(),
   new_scraps: OriginsByWords = Map(),
-  // The settings that carry nothing of an origin that isn't followed. Without this, each link from
-  // a standard letter would be looked at for every letter.
-  settled: Map<Setting, Leftovers> = Map(),
+  // The situations that carry nothing of an origin that isn't followed. Without this, each link
+  // from a standard letter would be looked at for every letter.
+  settled: Map<Situation, Leftovers> = Map(),
   crowds: Crowds = Crowds.new(),
 }
 
-// All that a setting has left to give. The places of its scraps in the quoted words may be pieces
+// All that a situation has left to give. The places of its scraps in the quoted words may be pieces
 // of an origin that they're linked from next time. The origins that were followed may not be then.
 data Leftovers { scraps: Set<Span>, followed: Set<Size> }
 
@@ -315,7 +315,7 @@ data Leftovers { scraps: Set<Span>, followed: Set<Size> }
 const few_followed = 8
 
 // Quoted words in their context, and whether they're copied to an excerpt's source.
-data Setting { context: List<WordKey>, is_chance: List<Bool>, quoted: Span, is_passed_on: Bool }
+data Situation { context: List<WordKey>, is_chance: List<Bool>, quoted: Span, is_passed_on: Bool }
 
 fn Search.go_along(self, excerpt: Excerpt, edit lineage: Lineage, edit pass: Pass) {
   proved require excerpt.is_sound(@corpus)
@@ -330,7 +330,7 @@ fn Search.go_along(self, excerpt: Excerpt, edit lineage: Lineage, edit pass: Pas
   brought = pass.brought.get(excerpt.source) else Set()
   has_chance =
     @has_coincidences and (excerpt.originals + excerpt.copies).any(place => @has_chance(place))
-  shared = by_original(excerpt, @shared.get(excerpt.source) else [], each => each.words)
+  parts = by_original(excerpt, @parts.get(excerpt.source) else [], each => each.words)
   in_source = pass.followed.get(excerpt.source) else []
   var carried = Set<(Size, Span)>()
   for at, stretches in by_original(excerpt, in_source, each => each.words) {
@@ -348,9 +348,9 @@ fn Search.go_along(self, excerpt: Excerpt, edit lineage: Lineage, edit pass: Pas
 
     // Nothing of a crowd is carried, which won't do if a ruling may set the target's matches aside.
     if not has_chance
-        and @focus_in(original, context, stretches, shared[at], edit lineage, edit pass.crowds)
+        and @focus_in(original, context, stretches, parts[at], edit lineage, edit pass.crowds)
           is some(focus) {
-      followed = stretches + @stretches_of(shared[at], focus.origins)
+      followed = stretches + @stretches_of(parts[at], focus.origins)
       pieces = @pieces_in(original, context, followed, brought, focus.origins.keys())
       if is_passed_on {
         carry(pieces.filter(piece => focus.apart.has(piece.origin)), original, edit carried)
@@ -360,17 +360,17 @@ fn Search.go_along(self, excerpt: Excerpt, edit lineage: Lineage, edit pass: Pas
       continue
     }
 
-    followed = stretches + @stretches_of(shared[at], none)
+    followed = stretches + @stretches_of(parts[at], none)
 
     // A link that cuts no phrase in two only quotes copies that would be found whole.
     if followed.is_empty() and context == original and not @has_coincidences { continue }
     quoted = original.counted_from(context.start)
     is_chance = copy @is_chance[context.start..context.end]
-    setting = Setting { context: @corpus.keys_in(context), is_chance, quoted, is_passed_on }
-    proof setting_is_enough(self, original, context, setting)
+    situation = Situation { context: @corpus.keys_in(context), is_chance, quoted, is_passed_on }
+    proof situation_is_enough(self, original, context, situation)
     var among: List<Size>? = none
     is_plain = followed.size <= few_followed and brought.is_empty()
-    if is_plain and pass.settled.get(setting) is some(left) {
+    if is_plain and pass.settled.get(situation) is some(left) {
       linked = lineage.origins_in(left.scraps.map(place => place.shifted(original.start)))
       wanted = Set.of(linked).union(left.followed).union(origins_of(followed))
       if wanted.is_empty() { continue }
@@ -382,7 +382,7 @@ fn Search.go_along(self, excerpt: Excerpt, edit lineage: Lineage, edit pass: Pas
     scraps = @sort_out(pieces, original, edit lineage, edit pass)
     if is_plain and among is none {
       left = Leftovers { scraps, followed: origins_of(followed) }
-      if carried.all(each => left.followed.has(each.0)) { pass.settled[setting] = left }
+      if carried.all(each => left.followed.has(each.0)) { pass.settled[situation] = left }
     }
   }
 
@@ -404,7 +404,7 @@ fn Search.go_along(self, excerpt: Excerpt, edit lineage: Lineage, edit pass: Pas
 fn Search.has_chance(self, words: Span) -> Bool { @is_chance[words.start..words.end].has(true) }
 
 // The origins to look at in some quoted words. Only those that are `apart` from the crowd have
-// anything to carry, since the target has all the others' shares and phrases for itself.
+// anything to carry, since the target has all the others' parts and phrases for itself.
 data Focus { origins: Set<Size>, apart: Set<Size> }
 
 // Returns none if there's no crowd to leave out, or if all of it has to be looked at. It does where
@@ -414,44 +414,49 @@ fn Search.focus_in(
   quoted: Span,
   context: Span,
   followed: [Stretch],
-  shared: [Shared],
+  parts: [FollowedPart],
   edit lineage: Lineage,
   edit crowds: Crowds,
 ) -> Focus? {
   claim result is none or not is_short_piece(quoted, @rules)
 
-  if shared.is_empty() and not @has_coincidences { return none }
+  if parts.is_empty() and not @has_coincidences { return none }
   if quoted.size() < @rules.copy_words or quoted.size() <= most_scrap_words { return none }
 
-  var apart = origins_of(followed), clues = List<Clue>()
-  for (clue, phrase) in @clues_in(quoted, context, shared) {
-    if clue.origins is [origin] {
+  var apart = origins_of(followed), places = List<CrowdedPlace>()
+  for (place, phrase) in @places_in(quoted, context, parts) {
+    if place.origins is [origin] {
       apart.add(origin)
     } else if quoted.start <= phrase.start and phrase.end <= quoted.end {
-      clues.push(clue)
+      places.push(place)
     } else {
       return none
     }
   }
 
-  if not clues.any(clue => clue.is_unfound) { return none }
+  if not places.any(place => place.is_unfound) { return none }
 
   // What's a scrap of the others is a piece of an origin that it's linked from.
-  short = clues.map(clue => clue.words).filter(words => words.size() <= most_scrap_words)
+  short = places.map(place => place.words).filter(words => words.size() <= most_scrap_words)
   apart.extend(lineage.origins_in(short))
-  waiting = crowds.take_waiting(clues.sorted_by(clue => clue.words.start), apart)
+  waiting = crowds.take_waiting(places.sorted_by(place => place.words.start), apart)
   Focus { origins: waiting.union(apart), apart }
 }
 
-// Returns each share and phrase that meets the quoted words, and the place of its whole phrase.
-fn Search.clues_in(self, quoted: Span, context: Span, shared: [Shared]) -> List<(Clue, Span)> {
+// Returns each part and phrase that meets the quoted words, and the place of its whole phrase.
+fn Search.places_in(
+  self,
+  quoted: Span,
+  context: Span,
+  parts: [FollowedPart],
+) -> List<(CrowdedPlace, Span)> {
   from self
 
-  var clues = List<(Clue, Span)>()
-  for each in shared {
-    origins = @straddles.shares[each.number].origins[..]
-    clue = Clue { label: :share(each.number), words: each.words, origins, is_unfound: true }
-    clues.push((clue, each.phrase))
+  var places = List<(CrowdedPlace, Span)>()
+  for each in parts {
+    origins = @straddles.parts[each.number].origins[..]
+    place = CrowdedPlace { label: :part(each.number), words: each.words, origins, is_unfound: true }
+    places.push((place, each.phrase))
   }
 
   matches = @book.matches(@corpus.keys, context)
@@ -459,23 +464,23 @@ fn Search.clues_in(self, quoted: Span, context: Span, shared: [Shared]) -> List<
   for at, each in matches {
     if each.place.end <= quoted.start or quoted.end <= each.place.start { continue }
     origins = @origins_by_phrase[each.number][..]
-    clue = Clue {
+    place = CrowdedPlace {
       label: :phrase(each.number),
       words: each.place,
       origins,
       is_unfound: is_joined[at],
     }
 
-    clues.push((clue, each.place))
+    places.push((place, each.place))
   }
 
-  clues
+  places
 }
 
-// Gives each share's words to each of its origins that's `among` any that are given.
-fn Search.stretches_of(self, shared: [Shared], among: Set<Size>?) -> List<Stretch> {
-  shared.flat_map(each => {
-    origins = @straddles.shares[each.number].origins
+// Gives each part's words to each of its origins that's `among` any that are given.
+fn Search.stretches_of(self, parts: [FollowedPart], among: Set<Size>?) -> List<Stretch> {
+  parts.flat_map(each => {
+    origins = @straddles.parts[each.number].origins
     wanted: List<Size> = match among {
       some(few) if few.size < origins.size =>
         few.keys().filter(origin => has_sorted(origins, origin))

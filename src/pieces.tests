@@ -4,7 +4,7 @@ import ./screening { screen }
 import ./tests/support/lettered_threads { action_on, letters, thread }
 import ./tests/support/samples { case_of, mail, quote, quoting, ruled, ruling_on }
 
-test "the same words in the same setting are a scrap from a paste, and a piece from a linked copy" {
+test "the same words in the same situation are a scrap from a paste, and a piece from a linked copy" {
   body = "{letters} then"
   (linked, first) = (each("m2", "m3"), each(0, 1))
   links = [quoting("m2", "m4", "k l then"), quoting("m3", "m4", "k l then")]

@@ -8,17 +8,18 @@ import ./lineage { Stretch }
 import ./phrases { PhraseBook, telltale_size }
 import ./words { Span, merged, no_word, overlapping }
 
-// The same part of each place that has some phrase, and the origins that it's a copy of, in order.
-pub type Share {
+// Some `words` of a phrase that straddles passages, counted from its start. At each of the phrase's
+// `places`, those words are a copy of each of the `origins`.
+pub type StraddlePart {
   pub readonly origins: List<Size>,
-  pub readonly part: Span,
+  pub readonly words: Span,
   pub readonly places: List<Span>,
 }
   claim @origins.is_sorted()
 
 pub data Straddles {
   phrases: List<Stretch> = [],  // those that are all one origin's, and so are sought like its own
-  shares: List<Share> = [],     // the parts of the others
+  parts: List<StraddlePart> = [],  // those of the others
 }
 
 // Some words in a row of the passage at this position, or a linked copy of them.
@@ -56,7 +57,7 @@ pub fn Straddles.of(evidence: Evidence, first_passage: Size) -> Straddles {
     }
   }
 
-  Straddles { phrases, shares: find_shares(evidence, book, origins) }
+  Straddles { phrases, parts: find_parts(evidence, book, origins) }
 }
 
 // Returns the runs in each title and body, going by all of its words.
@@ -93,7 +94,7 @@ fn find_runs(evidence: Evidence) -> Map<Span, Set<Run>> {
   runs
 }
 
-fn find_shares(evidence: Evidence, book: PhraseBook, origins: OriginsByPart) -> List<Share> {
+fn find_parts(evidence: Evidence, book: PhraseBook, origins: OriginsByPart) -> List<StraddlePart> {
   corpus = evidence.corpus
   var places = List.filled(book.size(), List<Span>())
   for document in corpus.documents {
@@ -105,6 +106,6 @@ fn find_shares(evidence: Evidence, book: PhraseBook, origins: OriginsByPart) -> 
   }
 
   origins.map(((number, part), from) => {
-    Share { origins: from.keys().sorted(), part, places: places[number] }
+    StraddlePart { origins: from.keys().sorted(), words: part, places: places[number] }
   })
 }

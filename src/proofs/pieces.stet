@@ -26,15 +26,15 @@ spec fn Search.is_settled(
   }
 }
 
-spec fn Search.is_settled_in(self, setting: Setting) -> Bool {
-  @is_settled(setting.context, setting.is_chance, setting.quoted, Span {
+spec fn Search.is_settled_in(self, situation: Situation) -> Bool {
+  @is_settled(situation.context, situation.is_chance, situation.quoted, Span {
     start: 0,
-    end: setting.context.size,
+    end: situation.context.size,
   })
 }
 
-spec fn Search.are_settled(self, settled: Map<Setting, Leftovers>) -> Bool {
-  every setting, _ in settled { @is_settled_in(setting) }
+spec fn Search.are_settled(self, settled: Map<Situation, Leftovers>) -> Bool {
+  every situation, _ in settled { @is_settled_in(situation) }
 }
 
 spec fn Search.is_context(self, context: Span, source: Size, quoted: Span) -> Bool {
@@ -57,19 +57,19 @@ proof fn context_is_enough(search: Search, source: Size, quoted: Span, context: 
   }
 }
 
-proof fn setting_is_enough(search: Search, quoted: Span, context: Span, setting: Setting) {
+proof fn situation_is_enough(search: Search, quoted: Span, context: Span, situation: Situation) {
   require quoted.is_inside(context), context.end <= search.corpus.keys.size
-  require setting.context == search.corpus.keys[context.start..context.end]
+  require situation.context == search.corpus.keys[context.start..context.end]
   require context.end <= search.is_chance.size,
-    setting.is_chance == search.is_chance[context.start..context.end]
-  require setting.quoted.start == quoted.start - context.start,
-    setting.quoted.end == quoted.end - context.start
-  claim search.is_settled_in(setting)
+    situation.is_chance == search.is_chance[context.start..context.end]
+  require situation.quoted.start == quoted.start - context.start,
+    situation.quoted.end == quoted.end - context.start
+  claim search.is_settled_in(situation)
     == search.is_settled(search.corpus.keys, search.is_chance, quoted, context)
 
   keys = search.corpus.keys
   is_chance = search.is_chance
-  Setting { context: text, is_chance: is_named, quoted: words, .. } = setting
+  Situation { context: text, is_chance: is_named, quoted: words, .. } = situation
   all = Span { start: 0, end: text.size }
   prove every origin: Size {
     search.covers(origin, keys, is_chance, quoted, context)
