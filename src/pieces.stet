@@ -11,6 +11,7 @@
 // Passages and rewordings are called origins here, and are known by their nodes in the graph.
 part proofs/pieces
 
+import ./among { Among, has_sorted }
 import ./case_file { Rules }
 import ./coincidences { is_ignored }
 import ./corpus { Corpus }
@@ -286,13 +287,6 @@ fn Search.follow_part(edit self, number: Size) {
   }
 }
 
-fn has_sorted(origins: [Size], origin: Size) -> Bool {
-  proved require origins.is_sorted()
-  claim result == origins.has(origin)
-
-  origins.get(origins.partition_point(other => other < origin)) == origin
-}
-
 // What has been learned so far, in going down the links once.
 type Pass {
   followed: Followed,
@@ -351,7 +345,7 @@ fn Search.go_along(self, excerpt: Excerpt, edit lineage: Lineage, edit pass: Pas
         and @focus_in(original, context, stretches, parts[at], edit lineage, edit pass.crowds)
           is some(focus) {
       followed = stretches + @stretches_of(parts[at], focus.origins)
-      pieces = @pieces_in(original, context, followed, brought, focus.origins.keys())
+      pieces = @pieces_in(original, context, followed, brought, focus.origins)
       if is_passed_on {
         carry(pieces.filter(piece => focus.apart.has(piece.origin)), original, edit carried)
       }
@@ -360,7 +354,7 @@ fn Search.go_along(self, excerpt: Excerpt, edit lineage: Lineage, edit pass: Pas
       continue
     }
 
-    followed = stretches + @stretches_of(parts[at], none)
+    followed = stretches + @stretches_of(parts[at], :all)
 
     // A link that cuts no phrase in two only quotes copies that would be found whole.
     if followed.is_empty() and context == original and not @has_coincidences { continue }
@@ -368,19 +362,19 @@ fn Search.go_along(self, excerpt: Excerpt, edit lineage: Lineage, edit pass: Pas
     is_chance = copy @is_chance[context.start..context.end]
     situation = Situation { context: @corpus.keys_in(context), is_chance, quoted, is_passed_on }
     proof situation_is_enough(self, original, context, situation)
-    var among: List<Size>? = none
+    var among: Among = :all
     is_plain = followed.size <= few_followed and brought.is_empty()
     if is_plain and pass.settled.get(situation) is some(left) {
       linked = lineage.origins_in(left.scraps.map(place => place.shifted(original.start)))
       wanted = Set.of(linked).union(left.followed).union(origins_of(followed))
       if wanted.is_empty() { continue }
-      among = wanted.keys()
+      among = :only(wanted)
     }
 
     pieces = @pieces_in(original, context, followed, brought, among)
     if is_passed_on { carry(pieces, original, edit carried) }
     scraps = @sort_out(pieces, original, edit lineage, edit pass)
-    if is_plain and among is none {
+    if is_plain and among is :all {
       left = Leftovers { scraps, followed: origins_of(followed) }
       if carried.all(each => left.followed.has(each.0)) { pass.settled[situation] = left }
     }
@@ -405,7 +399,7 @@ fn Search.has_chance(self, words: Span) -> Bool { @is_chance[words.start..words.
 
 // The origins to look at in some quoted words. Only those that are `apart` from the crowd have
 // anything to carry, since the target has all the others' parts and phrases for itself.
-data Focus { origins: Set<Size>, apart: Set<Size> }
+data Focus { origins: Among, apart: Set<Size> }
 
 // Returns none if there's no crowd to leave out, or if all of it has to be looked at. It does where
 // the link cuts one of its phrases, or is so short that all of it may be a piece.
@@ -440,7 +434,7 @@ fn Search.focus_in(
   short = places.map(place => place.words).filter(words => words.size() <= most_scrap_words)
   apart.extend(lineage.origins_in(short))
   waiting = crowds.take_waiting(places.sorted_by(place => place.words.start), apart)
-  Focus { origins: waiting.union(apart), apart }
+  Focus { origins: :only(waiting.union(apart)), apart }
 }
 
 // Returns each part and phrase that meets the quoted words, and the place of its whole phrase.
@@ -477,18 +471,11 @@ fn Search.places_in(
   places
 }
 
-// Gives each part's words to each of its origins that's `among` any that are given.
-fn Search.stretches_of(self, parts: [FollowedPart], among: Set<Size>?) -> List<Stretch> {
+// Gives each part's words to each of its origins that's `among` those to look at.
+fn Search.stretches_of(self, parts: [FollowedPart], among: Among) -> List<Stretch> {
   parts.flat_map(each => {
-    origins = @straddles.parts[each.number].origins
-    wanted: List<Size> = match among {
-      some(few) if few.size < origins.size =>
-        few.keys().filter(origin => has_sorted(origins, origin))
-      some(many) => origins.filter(origin => many.has(origin))
-      none => origins
-    }
-
-    wanted.map(origin => Stretch { origin, words: each.words })
+    origins = among.pick(@straddles.parts[each.number].origins)
+    origins.map(origin => Stretch { origin, words: each.words })
   })
 }
 
@@ -595,9 +582,9 @@ fn Search.pieces_in(
   context: Span,
   followed: [Stretch],
   brought: Set<Span>,
-  among: [Size]?,
+  among: Among,
 ) -> List<Piece> {
-  claim among is not none
+  claim among is :only(_)
     or has_whole(result, quoted)
     or @is_settled(@corpus.keys, @is_chance, quoted, context)
 
@@ -629,7 +616,7 @@ fn Search.pieces_in(
     )
   }
 
-  proof if among is none and not has_whole(pieces, quoted) {
+  proof if among is :all and not has_whole(pieces, quoted) {
     nothing_is_missed(self, quoted, context, matches, unfound, found)
   }
 
@@ -645,11 +632,11 @@ fn Search.unfound_in(
   quoted: Span,
   matches: [Match],
   followed: [Stretch],
-  among: [Size]?,
+  among: Among,
 ) -> PlacesByOrigin {
   claim are_inside(result, quoted)
-  claim among is not none or @has_cut_phrases(result, quoted, matches)
-  claim among is not none or @has_joined_phrases(result, quoted, matches)
+  claim among is :only(_) or @has_cut_phrases(result, quoted, matches)
+  claim among is :only(_) or @has_joined_phrases(result, quoted, matches)
 
   var unfound: PlacesByOrigin = Map()
   for stretch in followed {
@@ -659,8 +646,8 @@ fn Search.unfound_in(
   is_joined = @find_joined(quoted, matches)
   for at, each in matches {
     invariant are_inside(unfound, quoted)
-      and (among is not none or @has_cut_phrases(unfound, quoted, matches[..at]))
-    invariant among is not none or every done in 0..at {
+      and (among is :only(_) or @has_cut_phrases(unfound, quoted, matches[..at]))
+    invariant among is :only(_) or every done in 0..at {
       every origin: Size {
         if is_joined[done]
             and @is_origin_of(origin, matches[done])
@@ -673,7 +660,7 @@ fn Search.unfound_in(
     if each.place.end <= quoted.start or quoted.end <= each.place.start { continue }
     place = each.place.within(quoted)
     if place != each.place or is_joined[at] {
-      @add_place(edit unfound, Match { ..each, place }, among, _ => true)
+      @add_place(edit unfound, Match { ..each, place }, among)
     }
   }
 
@@ -711,44 +698,29 @@ fn Search.found_in(
   claim @has_whole_phrases(result, quoted, matches, unfound)
 
   var found: PlacesByOrigin = Map()
-  wanted = unfound.keys()
+  wanted: Among = :only(Set.of(unfound.keys()))
   for each in matches {
     if each.place.start < quoted.start or quoted.end < each.place.end { continue }
-
-    // Either may be thousands long, as for a standard letter, so this goes through the shorter.
-    if wanted.size < @origins_by_phrase[each.number].size {
-      @add_place(edit found, each, wanted, _ => true)
-    } else {
-      @add_place(edit found, each, none, origin => unfound.has(origin))
-    }
+    @add_place(edit found, each, wanted)
   }
 
   found
 }
 
-// Gives the place to each origin of its phrase that's wanted, and is `among` any that are given.
-fn Search.add_place(
-  self,
-  edit places: PlacesByOrigin,
-  each: Match,
-  among: [Size]?,
-  is_wanted: fn(Size) -> Bool,
-) {
+// Gives the place to each origin of its phrase that's `among` those to look at.
+fn Search.add_place(self, edit places: PlacesByOrigin, each: Match, among: Among) {
   claim @adds_only(each, places, old places)
   claim every origin: Size {
-    if (among else [origin]).has(origin) and @is_origin_of(origin, each) and is_wanted(origin) {
+    if among.has(origin) and @is_origin_of(origin, each) {
       places_of(places, origin).has(each.place)
     }
   }
 
-  origins = @origins_by_phrase[each.number]
-  for at, origin in among else origins {
-    invariant every done in (among else origins)[..at] {
-      if origins.has(done) and is_wanted(done) { places_of(places, done).has(each.place) }
-    }
+  origins = among.pick(@origins_by_phrase[each.number])
+  for at, origin in origins {
+    invariant every done in origins[..at] { places_of(places, done).has(each.place) }
 
-    is_its = among is none or has_sorted(origins, origin)
-    if is_its and is_wanted(origin) { push_place(edit places, origin, each.place) }
+    push_place(edit places, origin, each.place)
   }
 }
 
