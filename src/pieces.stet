@@ -18,6 +18,7 @@ import ./corpus { Corpus }
 import ./crowds { CrowdedPlace, Crowds }
 import ./evidence { Evidence }
 import ./excerpts { Excerpt, find_excerpts }
+import ./followed { Followed, FollowedPart, StretchesByDocument }
 import ./lineage { Lineage, Stretch }
 import ./phrases { Match, PhraseBook, is_short_piece, is_telltale, telltale_phrases }
 import ./straddles { Straddles }
@@ -32,24 +33,14 @@ pub type Search {
   pub readonly rules: read Rules,
   pub readonly is_chance: [Bool],
   pub readonly has_coincidences: Bool,
-  quoted_documents: Set<Size>,  // the sources of excerpts
   pub readonly book: PhraseBook = PhraseBook.new(),
   pub readonly origins_by_phrase: List<List<Size>> = [],
-  followed: Followed = Map(),
-  straddles: read Straddles,
-  parts: Map<Size, List<FollowedPart>> = Map(),  // by document
-  scraps: OriginsByWords = Map(),                // those that were met in earlier passes
+  scraps: OriginsByWords = Map(),  // those that were met in earlier passes
 }
   claim every origins in @origins_by_phrase { origins.is_sorted() }
   claim @has_coincidences == @is_chance.has(true)
 
-// The number of a straddle's part, its words at one place, and those of its whole phrase there.
-data FollowedPart { number: Size, words: Span, phrase: Span }
-
 type OriginsByWords = Map<List<WordKey>, Set<Size>>
-
-// The stretches in each document that phrases may not find, and so have to be followed along links.
-type Followed = Map<Size, List<Stretch>>
 
 pub spec fn Search.seeks(self, origin: Size, phrase: [WordKey]) -> Bool {
   @book.numbers.get(phrase) is some(number)
@@ -143,9 +134,9 @@ pub fn Search.of(
   take evidence: read Evidence,
   sought: [Stretch],
   unsought: [Stretch],
-  take straddles: read Straddles,
+  straddles: Straddles,
 ) -> Search {
-  from evidence, straddles
+  from evidence
   claim identical(result.corpus, evidence.corpus) and identical(result.rules, evidence.rules)
   claim result.is_chance == evidence.is_chance
   claim every stretch in sought {
@@ -162,12 +153,9 @@ pub fn Search.of(
     rules: evidence.rules,
     is_chance: evidence.is_chance,
     has_coincidences: evidence.is_chance.has(true),
-    quoted_documents: Set.of(excerpts.map(each => each.source)),
-    straddles,
   }
 
   var lineage = Lineage.of(evidence.corpus, sought + unsought, evidence.quotations)
-  for stretch in unsought { search.follow(stretch) }
   for each in straddles.phrases {
     search.seek(each.origin, evidence.corpus.keys_in(each.words))
   }
@@ -180,19 +168,18 @@ pub fn Search.of(
     search.seek_runs(stretch)
   }
 
-  for number in 0..straddles.parts.size { search.follow_part(number) }
+  sources = Set.of(excerpts.map(each => each.source))
+  followed = Followed.of(search, sought, unsought, straddles, sources)
 
   // A piece has copies of its own, and links may quote pieces of those. This ends, because a piece
   // that's sought is found whole from then on, and a scrap is only new once.
   loop {
-    pass = search.go_down(excerpts, edit lineage)
+    pass = search.go_down(excerpts, followed, edit lineage)
     if pass.new_pieces.is_empty() and pass.new_scraps.is_empty() { return search }
     search.learn(pass)
   }
 }
 
-// A stretch that's too short to seek is followed along links instead, and so are words that its
-// phrases may not find for being ruled a coincidence.
 fn Search.seek_runs(edit self, stretch: Stretch) {
   claim @seeks_runs_of(stretch, @corpus.keys, @rules) and @seeks_all_of(old self)
 
@@ -203,33 +190,25 @@ fn Search.seek_runs(edit self, stretch: Stretch) {
 
     @seek(stretch.origin, phrase)
   }
-
-  if phrases.is_empty() { return @follow(stretch) }
-
-  is_chance = @is_chance[stretch.words.start..stretch.words.end]
-  if not is_chance.has(true) { return }
-  for run in runs_of(is_chance).filter(run => is_chance[run.start]) {
-    @follow(Stretch { ..stretch, words: run.shifted(stretch.words.start) })
-  }
 }
 
-fn Search.go_down(self, excerpts: [Excerpt], edit lineage: Lineage) -> Pass {
+fn Search.go_down(self, excerpts: [Excerpt], followed: Followed, edit lineage: Lineage) -> Pass {
   proved require every excerpt in excerpts { excerpt.is_sound(@corpus) }
   claim if result.new_pieces.is_empty() {
     every excerpt in excerpts { @finds_all_quoted(excerpt) }
   }
 
-  var pass = Pass { followed: @followed }
+  var pass = Pass { stretches: followed.stretches }
   for at, excerpt in excerpts {
     invariant if pass.new_pieces.is_empty() {
       @are_settled(pass.settled) and every done in 0..at { @finds_all_quoted(excerpts[done]) }
     }
 
-    @go_along(excerpt, edit lineage, edit pass)
+    @go_along(excerpt, followed, edit lineage, edit pass)
 
     // A link may carry a scrap of every passage, so they're only kept while they're needed.
     if excerpts.get(at + 1)?.source != excerpt.source {
-      _ = pass.followed.swap_remove(excerpt.source)
+      _ = pass.stretches.swap_remove(excerpt.source)
     }
   }
 
@@ -256,40 +235,9 @@ fn Search.seek(edit self, origin: Size, phrase: [WordKey]) {
   if origins.get(at) != origin { origins.insert(at, origin) }
 }
 
-fn Search.follow(edit self, take stretch: Stretch) {
-  // A placeholder gives no piece, which would be found in every scan.
-  if @corpus.keys_in(stretch.words).has(no_word) { return }
-
-  @followed.get_or_insert(@corpus.document_at(stretch.words.start), []).push(stretch)
-}
-
-// A part's places are followed too, apart from those where a phrase of all its origins says as
-// much. Otherwise each link from a standard letter would be looked at for every letter.
-fn Search.follow_part(edit self, number: Size) {
-  part = @straddles.parts[number]
-  var is_of_all = Map<Size, Bool>()  // by phrase
-  for phrase in part.places {
-    place = part.words.shifted(phrase.start)
-    document = @corpus.document_at(place.start)
-    if not @quoted_documents.has(document) { continue }
-    is_found = @book.matches(@corpus.keys, @context_of(document, place)).any(each => {
-      each.place.start <= place.start
-        and place.end <= each.place.end
-        and not is_ignored(each.place, @is_chance)
-        and is_of_all.get_or_insert_by(each.number, () => {
-          part.origins.all(origin => has_sorted(@origins_by_phrase[each.number], origin))
-        })
-    })
-
-    if not is_found {
-      @parts.get_or_insert(document, []).push(FollowedPart { number, words: place, phrase })
-    }
-  }
-}
-
 // What has been learned so far, in going down the links once.
 type Pass {
-  followed: Followed,
+  stretches: StretchesByDocument,
   // By document, the matches that count though they're ruled a coincidence, as a link has brought
   // them from where they do count. Each may have thousands of origins, so they aren't `followed`.
   brought: Map<Size, Set<Span>> = Map(),
@@ -311,7 +259,13 @@ const few_followed = 8
 // Quoted words in their context, and whether they're copied to an excerpt's source.
 data Situation { context: List<WordKey>, is_chance: List<Bool>, quoted: Span, is_passed_on: Bool }
 
-fn Search.go_along(self, excerpt: Excerpt, edit lineage: Lineage, edit pass: Pass) {
+fn Search.go_along(
+  self,
+  excerpt: Excerpt,
+  all_followed: Followed,
+  edit lineage: Lineage,
+  edit pass: Pass,
+) {
   proved require excerpt.is_sound(@corpus)
   claim if pass.new_pieces.is_empty() {
     (old pass.new_pieces).is_empty()
@@ -320,12 +274,12 @@ fn Search.go_along(self, excerpt: Excerpt, edit lineage: Lineage, edit pass: Pas
       }
   }
 
-  is_passed_on = excerpt.target is some(target) and @quoted_documents.has(target)
+  is_passed_on = excerpt.target is some(target) and all_followed.sources.has(target)
   brought = pass.brought.get(excerpt.source) else Set()
   has_chance =
     @has_coincidences and (excerpt.originals + excerpt.copies).any(place => @has_chance(place))
-  parts = by_original(excerpt, @parts.get(excerpt.source) else [], each => each.words)
-  in_source = pass.followed.get(excerpt.source) else []
+  parts = by_original(excerpt, all_followed.parts.get(excerpt.source) else [], each => each.words())
+  in_source = pass.stretches.get(excerpt.source) else []
   var carried = Set<(Size, Span)>()
   for at, stretches in by_original(excerpt, in_source, each => each.words) {
     invariant if pass.new_pieces.is_empty() {
@@ -388,7 +342,7 @@ fn Search.go_along(self, excerpt: Excerpt, edit lineage: Lineage, edit pass: Pas
   }
 
   for (origin, words) in carried {
-    edit in_target = pass.followed.get_or_insert(target, [])
+    edit in_target = pass.stretches.get_or_insert(target, [])
     for place in excerpt.copies {
       in_target.push(Stretch { origin, words: words.shifted(place.start) })
     }
@@ -444,12 +398,18 @@ fn Search.places_in(
   context: Span,
   parts: [FollowedPart],
 ) -> List<(CrowdedPlace, Span)> {
-  from self
+  from self, parts
 
   var places = List<(CrowdedPlace, Span)>()
   for each in parts {
-    origins = @straddles.parts[each.number].origins[..]
-    place = CrowdedPlace { label: :part(each.number), words: each.words, origins, is_unfound: true }
+    origins = each.part.origins[..]
+    place = CrowdedPlace {
+      label: :part(each.number),
+      words: each.words(),
+      origins,
+      is_unfound: true,
+    }
+
     places.push((place, each.phrase))
   }
 
@@ -474,8 +434,8 @@ fn Search.places_in(
 // Gives each part's words to each of its origins that's `among` those to look at.
 fn Search.stretches_of(self, parts: [FollowedPart], among: Among) -> List<Stretch> {
   parts.flat_map(each => {
-    origins = among.pick(@straddles.parts[each.number].origins)
-    origins.map(origin => Stretch { origin, words: each.words })
+    origins = among.pick(each.part.origins)
+    origins.map(origin => Stretch { origin, words: each.words() })
   })
 }
 
@@ -559,7 +519,7 @@ fn by_original<T: Copy>(excerpt: Excerpt, items: [T], words_of: fn(T) -> Span) -
 }
 
 // Widens quoted words to take in any phrase that overlaps them.
-fn Search.context_of(self, source: Size, quoted: Span) -> Span {
+pub fn Search.context_of(self, source: Size, quoted: Span) -> Span {
   claim @is_context(result, source, quoted)
 
   part = @corpus.documents[source].title_or_body(quoted)

@@ -37,7 +37,7 @@ spec fn Search.are_settled(self, settled: Map<Situation, Leftovers>) -> Bool {
   every situation, _ in settled { @is_settled_in(situation) }
 }
 
-spec fn Search.is_context(self, context: Span, source: Size, quoted: Span) -> Bool {
+pub spec fn Search.is_context(self, context: Span, source: Size, quoted: Span) -> Bool {
   source < @corpus.documents.size
     and if @corpus.documents[source].holds(quoted) {
       quoted.is_inside(context) and context.end <= @corpus.keys.size and every place: Span {
