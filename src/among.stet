@@ -28,3 +28,6 @@ pub fn has_sorted(origins: [Size], origin: Size) -> Bool {
 
   origins.get(origins.partition_point(other => other < origin)) == origin
 }
+
+// The origins to look at in some quoted words, and those of them whose pieces the link carries on.
+pub data Scope { looked_at: Among, carried: Among = :all }

@@ -15,18 +15,18 @@ import ./among { Among, has_sorted }
 import ./case_file { Rules }
 import ./coincidences { is_ignored }
 import ./corpus { Corpus }
-import ./crowds { CrowdedPlace, Crowds }
 import ./evidence { Evidence }
 import ./excerpts { Excerpt, find_excerpts }
 import ./followed { Followed, FollowedPart, StretchesByDocument }
 import ./lineage { Lineage, Stretch }
 import ./phrases { Match, PhraseBook, is_short_piece, is_telltale, telltale_phrases }
+import ./shortcuts { Shortcuts }
 import ./straddles { Straddles }
 import ./words {
   Span, WordKey, are_runs_of, is_in_any, is_marked, merged, no_word, overlapping, runs_of,
 }
 
-const most_scrap_words = 3
+pub const most_scrap_words = 3
 
 pub type Search {
   pub readonly corpus: read Corpus,
@@ -201,7 +201,7 @@ fn Search.go_down(self, excerpts: [Excerpt], followed: Followed, edit lineage: L
   var pass = Pass { stretches: followed.stretches }
   for at, excerpt in excerpts {
     invariant if pass.new_pieces.is_empty() {
-      @are_settled(pass.settled) and every done in 0..at { @finds_all_quoted(excerpts[done]) }
+      pass.shortcuts.are_safe(self) and every done in 0..at { @finds_all_quoted(excerpts[done]) }
     }
 
     @go_along(excerpt, followed, edit lineage, edit pass)
@@ -243,203 +243,91 @@ type Pass {
   brought: Map<Size, Set<Span>> = Map(),
   new_pieces: OriginsByWords = Map(),
   new_scraps: OriginsByWords = Map(),
-  // The situations that carry nothing of an origin that isn't followed. Without this, each link
-  // from a standard letter would be looked at for every letter.
-  settled: Map<Situation, Leftovers> = Map(),
-  crowds: Crowds = Crowds.new(),
+  shortcuts: Shortcuts = Shortcuts.new(),
 }
 
-// All that a situation has left to give. The places of its scraps in the quoted words may be pieces
-// of an origin that they're linked from next time. The origins that were followed may not be then.
-data Leftovers { scraps: Set<Span>, followed: Set<Size> }
+// One place that a link or a tag names, and all that's known to be a copy there.
+pub data Quoted {
+  words: Span,
+  context: Span,  // the words, and any around them that a phrase could take in
+  stretches: [Stretch],
+  parts: [FollowedPart],
+  brought: read Set<Span>,
+  is_passed_on: Bool,    // whether they're copied to a document that's quoted in its turn
+  is_near_chance: Bool,  // whether a coincidence ruling names any word at either end of the link
+}
 
-// With more stretches than this to follow, it's no quicker to pick out their origins.
-const few_followed = 8
-
-// Quoted words in their context, and whether they're copied to an excerpt's source.
-data Situation { context: List<WordKey>, is_chance: List<Bool>, quoted: Span, is_passed_on: Bool }
+// Returns the stretches that are followed here, with those of the parts for the origins `among`.
+pub fn Quoted.followed(self, among: Among) -> List<Stretch> {
+  @stretches + @parts.flat_map(each => {
+    among.pick(each.part.origins).map(origin => Stretch { origin, words: each.words() })
+  })
+}
 
 fn Search.go_along(
   self,
   excerpt: Excerpt,
-  all_followed: Followed,
+  followed: Followed,
   edit lineage: Lineage,
   edit pass: Pass,
 ) {
   proved require excerpt.is_sound(@corpus)
   claim if pass.new_pieces.is_empty() {
     (old pass.new_pieces).is_empty()
-      and if @are_settled(old pass.settled) {
-        @are_settled(pass.settled) and @finds_all_quoted(excerpt)
+      and if (old pass.shortcuts).are_safe(self) {
+        pass.shortcuts.are_safe(self) and @finds_all_quoted(excerpt)
       }
   }
 
-  is_passed_on = excerpt.target is some(target) and all_followed.sources.has(target)
-  brought = pass.brought.get(excerpt.source) else Set()
-  has_chance =
+  is_passed_on = excerpt.target is some(target) and followed.sources.has(target)
+  is_near_chance =
     @has_coincidences and (excerpt.originals + excerpt.copies).any(place => @has_chance(place))
-  parts = by_original(excerpt, all_followed.parts.get(excerpt.source) else [], each => each.words())
-  in_source = pass.stretches.get(excerpt.source) else []
-  var carried = Set<(Size, Span)>()
-  for at, stretches in by_original(excerpt, in_source, each => each.words) {
+  brought = pass.brought.get(excerpt.source) else Set()
+  stretches = by_original(excerpt, pass.stretches.get(excerpt.source) else [], each => each.words)
+  parts = by_original(excerpt, followed.parts.get(excerpt.source) else [], each => each.words())
+  var carried = Set<Stretch>()
+  for at, words in excerpt.originals {
     invariant if pass.new_pieces.is_empty() {
       (old pass.new_pieces).is_empty()
-        and if @are_settled(old pass.settled) {
-          @are_settled(pass.settled)
+        and if (old pass.shortcuts).are_safe(self) {
+          pass.shortcuts.are_safe(self)
             and every done, original in excerpt.originals { done >= at or @finds_alone(original) }
         }
     }
 
-    original = excerpt.originals[at]
-    context = @context_of(excerpt.source, original)
-    proof context_is_enough(self, excerpt.source, original, context)
-
-    // Nothing of a crowd is carried, which won't do if a ruling may set the target's matches aside.
-    if not has_chance
-        and @focus_in(original, context, stretches, parts[at], edit lineage, edit pass.crowds)
-          is some(focus) {
-      followed = stretches + @stretches_of(parts[at], focus.origins)
-      pieces = @pieces_in(original, context, followed, brought, focus.origins)
-      if is_passed_on {
-        carry(pieces.filter(piece => focus.apart.has(piece.origin)), original, edit carried)
-      }
-
-      _ = @sort_out(pieces, original, edit lineage, edit pass)
-      continue
+    quoted = Quoted {
+      words,
+      context: @context_of(excerpt.source, words),
+      stretches: stretches[at],
+      parts: parts[at],
+      brought,
+      is_passed_on,
+      is_near_chance,
     }
 
-    followed = stretches + @stretches_of(parts[at], :all)
-
-    // A link that cuts no phrase in two only quotes copies that would be found whole.
-    if followed.is_empty() and context == original and not @has_coincidences { continue }
-    quoted = original.counted_from(context.start)
-    is_chance = copy @is_chance[context.start..context.end]
-    situation = Situation { context: @corpus.keys_in(context), is_chance, quoted, is_passed_on }
-    proof situation_is_enough(self, original, context, situation)
-    var among: Among = :all
-    is_plain = followed.size <= few_followed and brought.is_empty()
-    if is_plain and pass.settled.get(situation) is some(left) {
-      linked = lineage.origins_in(left.scraps.map(place => place.shifted(original.start)))
-      wanted = Set.of(linked).union(left.followed).union(origins_of(followed))
-      if wanted.is_empty() { continue }
-      among = :only(wanted)
-    }
-
-    pieces = @pieces_in(original, context, followed, brought, among)
-    if is_passed_on { carry(pieces, original, edit carried) }
-    scraps = @sort_out(pieces, original, edit lineage, edit pass)
-    if is_plain and among is :all {
-      left = Leftovers { scraps, followed: origins_of(followed) }
-      if carried.all(each => left.followed.has(each.0)) { pass.settled[situation] = left }
-    }
+    proof context_is_enough(self, excerpt.source, words, quoted.context)
+    scope = pass.shortcuts.scope_of(self, quoted, edit lineage) else continue
+    pieces = @pieces_in(quoted, scope.looked_at)
+    if is_passed_on { carry(pieces, words, scope.carried, edit carried) }
+    scraps = @sort_out(pieces, words, edit lineage, edit pass)
+    if scope.looked_at is :all { pass.shortcuts.remember(self, quoted, scraps, carried) }
   }
 
-  target = excerpt.target else return
-  if is_passed_on {
+  if is_passed_on and excerpt.target is some(target) {
     for place in @matches_brought_by(excerpt, brought) {
       pass.brought.get_or_insert(target, Set()).add(place)
     }
-  }
 
-  for (origin, words) in carried {
-    edit in_target = pass.stretches.get_or_insert(target, [])
-    for place in excerpt.copies {
-      in_target.push(Stretch { origin, words: words.shifted(place.start) })
+    for stretch in carried {
+      edit in_target = pass.stretches.get_or_insert(target, [])
+      for place in excerpt.copies {
+        in_target.push(Stretch { ..stretch, words: stretch.words.shifted(place.start) })
+      }
     }
   }
 }
 
 fn Search.has_chance(self, words: Span) -> Bool { @is_chance[words.start..words.end].has(true) }
-
-// The origins to look at in some quoted words. Only those that are `apart` from the crowd have
-// anything to carry, since the target has all the others' parts and phrases for itself.
-data Focus { origins: Among, apart: Set<Size> }
-
-// Returns none if there's no crowd to leave out, or if all of it has to be looked at. It does where
-// the link cuts one of its phrases, or is so short that all of it may be a piece.
-fn Search.focus_in(
-  self,
-  quoted: Span,
-  context: Span,
-  followed: [Stretch],
-  parts: [FollowedPart],
-  edit lineage: Lineage,
-  edit crowds: Crowds,
-) -> Focus? {
-  claim result is none or not is_short_piece(quoted, @rules)
-
-  if parts.is_empty() and not @has_coincidences { return none }
-  if quoted.size() < @rules.copy_words or quoted.size() <= most_scrap_words { return none }
-
-  var apart = origins_of(followed), places = List<CrowdedPlace>()
-  for (place, phrase) in @places_in(quoted, context, parts) {
-    if place.origins is [origin] {
-      apart.add(origin)
-    } else if quoted.start <= phrase.start and phrase.end <= quoted.end {
-      places.push(place)
-    } else {
-      return none
-    }
-  }
-
-  if not places.any(place => place.is_unfound) { return none }
-
-  // What's a scrap of the others is a piece of an origin that it's linked from.
-  short = places.map(place => place.words).filter(words => words.size() <= most_scrap_words)
-  apart.extend(lineage.origins_in(short))
-  waiting = crowds.take_waiting(places.sorted_by(place => place.words.start), apart)
-  Focus { origins: :only(waiting.union(apart)), apart }
-}
-
-// Returns each part and phrase that meets the quoted words, and the place of its whole phrase.
-fn Search.places_in(
-  self,
-  quoted: Span,
-  context: Span,
-  parts: [FollowedPart],
-) -> List<(CrowdedPlace, Span)> {
-  from self, parts
-
-  var places = List<(CrowdedPlace, Span)>()
-  for each in parts {
-    origins = each.part.origins[..]
-    place = CrowdedPlace {
-      label: :part(each.number),
-      words: each.words(),
-      origins,
-      is_unfound: true,
-    }
-
-    places.push((place, each.phrase))
-  }
-
-  matches = @book.matches(@corpus.keys, context)
-  is_joined = @find_joined(quoted, matches)
-  for at, each in matches {
-    if each.place.end <= quoted.start or quoted.end <= each.place.start { continue }
-    origins = @origins_by_phrase[each.number][..]
-    place = CrowdedPlace {
-      label: :phrase(each.number),
-      words: each.place,
-      origins,
-      is_unfound: is_joined[at],
-    }
-
-    places.push((place, each.place))
-  }
-
-  places
-}
-
-// Gives each part's words to each of its origins that's `among` those to look at.
-fn Search.stretches_of(self, parts: [FollowedPart], among: Among) -> List<Stretch> {
-  parts.flat_map(each => {
-    origins = among.pick(each.part.origins)
-    origins.map(origin => Stretch { origin, words: each.words() })
-  })
-}
-
-fn origins_of(stretches: [Stretch]) -> Set<Size> { Set.of(stretches.map(each => each.origin)) }
 
 // Returns the matches in the copies that would be ignored there, though they count in an original.
 fn Search.matches_brought_by(self, excerpt: Excerpt, brought: Set<Span>) -> List<Span> {
@@ -465,10 +353,10 @@ fn Search.counts(self, place: Span, brought: Set<Span>) -> Bool {
 //
 // Like a piece, a scrap only counts as a copy from the pass after it's met. Sooner than that, it
 // could join a piece that it's put beside, which would then never be sought by itself.
-fn carry(pieces: [Piece], quoted: Span, edit carried: Set<(Size, Span)>) {
+fn carry(pieces: [Piece], quoted: Span, among: Among, edit carried: Set<Stretch>) {
   for piece in pieces {
-    if not piece.is_to_be_sought or piece.is_known_scrap {
-      carried.add((piece.origin, piece.words.counted_from(quoted.start)))
+    if (not piece.is_to_be_sought or piece.is_known_scrap) and among.has(piece.origin) {
+      carried.add(Stretch { origin: piece.origin, words: piece.words.counted_from(quoted.start) })
     }
   }
 }
@@ -481,7 +369,7 @@ fn Search.sort_out(
   edit lineage: Lineage,
   edit pass: Pass,
 ) -> Set<Span> {
-  claim identical(pass.settled, old pass.settled)
+  claim identical(pass.shortcuts, old pass.shortcuts)
 
   // All that a link quotes is never a scrap.
   claim if pass.new_pieces.is_empty() {
@@ -536,33 +424,25 @@ fn Piece.is_scrap_of(self, quoted: Span, edit lineage: Lineage) -> Bool {
 
 // Returns each unbroken stretch of the quoted words that's a copy of one origin, unless its phrases
 // would find all of that stretch anyway.
-fn Search.pieces_in(
-  self,
-  quoted: Span,
-  context: Span,
-  followed: [Stretch],
-  brought: Set<Span>,
-  among: Among,
-) -> List<Piece> {
-  claim among is :only(_)
-    or has_whole(result, quoted)
-    or @is_settled(@corpus.keys, @is_chance, quoted, context)
+fn Search.pieces_in(self, quoted: Quoted, among: Among) -> List<Piece> {
+  claim among is :only(_) or has_whole(result, quoted.words) or quoted.is_settled(self)
 
-  all = @book.matches(@corpus.keys, context)
-  matches = all.filter(each => @counts(each.place, brought))
-  unfound = @unfound_in(quoted, matches, followed, among)
+  all = @book.matches(@corpus.keys, quoted.context)
+  matches = all.filter(each => @counts(each.place, quoted.brought))
+  unfound = @unfound_in(quoted.words, matches, quoted.followed(among), among)
   var pieces = List<Piece>()
-  found = @found_in(quoted, matches, unfound)
-  ignored = @found_in(quoted, all.filter(each => not @counts(each.place, brought)), unfound)
+  found = @found_in(quoted.words, matches, unfound)
+  ignored =
+    @found_in(quoted.words, all.filter(each => not @counts(each.place, quoted.brought)), unfound)
   prove @has_coincidences or every origin: Size { places_of(ignored, origin).is_empty() } by {
     prove @has_coincidences or every each in all { not is_marked(@is_chance, each.place.start) }
     prove @has_coincidences or every each in all { not each.place.is_all_marked(@is_chance) }
   }
 
   for origin, places in unfound {
-    invariant has_whole(pieces, quoted) or every done: Size {
+    invariant has_whole(pieces, quoted.words) or every done: Size {
       if unfound.has(done) and not _rest.has(done) {
-        @has_no_whole(done, quoted, places_of(unfound, done), places_of(found, done))
+        @has_no_whole(done, quoted.words, places_of(unfound, done), places_of(found, done))
       }
     }
 
@@ -571,13 +451,13 @@ fn Search.pieces_in(
       places,
       found.get(origin) else [],
       ignored.get(origin) else [],
-      proof_only(quoted),
+      proof_only(quoted.words),
       edit pieces,
     )
   }
 
-  proof if among is :all and not has_whole(pieces, quoted) {
-    nothing_is_missed(self, quoted, context, matches, unfound, found)
+  proof if among is :all and not has_whole(pieces, quoted.words) {
+    nothing_is_missed(self, quoted.words, quoted.context, matches, unfound, found)
   }
 
   pieces
@@ -629,7 +509,7 @@ fn Search.unfound_in(
 
 // Returns, for each match, whether it's short and meets another that is, inside the quoted words.
 // That only matters if there are coincidences.
-fn Search.find_joined(self, quoted: Span, matches: [Match]) -> List<Bool> {
+pub fn Search.find_joined(self, quoted: Span, matches: [Match]) -> List<Bool> {
   claim result.size == matches.size
   claim every at, each in matches {
     if @is_part_of_piece(each, quoted, matches) { result[at] }

@@ -10,7 +10,7 @@ spec fn Search.seeks_all_of(self, before: Search) -> Bool {
 }
 
 // Whether the words around a short stretch make no difference to finding all of it.
-spec fn Search.is_settled(
+pub spec fn Search.is_settled(
   self,
   text: [WordKey],
   is_chance: [Bool],
@@ -26,15 +26,15 @@ spec fn Search.is_settled(
   }
 }
 
-spec fn Search.is_settled_in(self, situation: Situation) -> Bool {
-  @is_settled(situation.context, situation.is_chance, situation.quoted, Span {
-    start: 0,
-    end: situation.context.size,
-  })
+// Whether looking at its context has shown all there is to know of whether it's found by itself.
+pub spec fn Quoted.is_sound(self, search: Search) -> Bool {
+  @words.is_inside(@context)
+    and @context.end <= search.corpus.keys.size
+    and if @is_settled(search) { search.finds_alone(@words) }
 }
 
-spec fn Search.are_settled(self, settled: Map<Situation, Leftovers>) -> Bool {
-  every situation, _ in settled { @is_settled_in(situation) }
+pub spec fn Quoted.is_settled(self, search: Search) -> Bool {
+  search.is_settled(search.corpus.keys, search.is_chance, @words, @context)
 }
 
 pub spec fn Search.is_context(self, context: Span, source: Size, quoted: Span) -> Bool {
@@ -54,33 +54,6 @@ proof fn context_is_enough(search: Search, source: Size, quoted: Span, context: 
   require search.is_context(context, source, quoted), search.corpus.documents[source].holds(quoted)
   claim if search.is_settled(search.corpus.keys, search.is_chance, quoted, context) {
     search.finds_alone(quoted)
-  }
-}
-
-proof fn situation_is_enough(search: Search, quoted: Span, context: Span, situation: Situation) {
-  require quoted.is_inside(context), context.end <= search.corpus.keys.size
-  require situation.context == search.corpus.keys[context.start..context.end]
-  require context.end <= search.is_chance.size,
-    situation.is_chance == search.is_chance[context.start..context.end]
-  require situation.quoted.start == quoted.start - context.start,
-    situation.quoted.end == quoted.end - context.start
-  claim search.is_settled_in(situation)
-    == search.is_settled(search.corpus.keys, search.is_chance, quoted, context)
-
-  keys = search.corpus.keys
-  is_chance = search.is_chance
-  Situation { context: text, is_chance: is_named, quoted: words, .. } = situation
-  all = Span { start: 0, end: text.size }
-  prove every origin: Size {
-    search.covers(origin, keys, is_chance, quoted, context)
-        == search.covers(origin, text, is_named, words, all)
-      and search.covers(origin, keys, is_chance, quoted, quoted)
-        == search.covers(origin, text, is_named, words, words)
-  } by {
-    covers_alike(search, origin, keys, is_chance, quoted, context, text, is_named, words, all)
-    covers_alike(search, origin, text, is_named, words, all, keys, is_chance, quoted, context)
-    covers_alike(search, origin, keys, is_chance, quoted, quoted, text, is_named, words, words)
-    covers_alike(search, origin, text, is_named, words, words, keys, is_chance, quoted, quoted)
   }
 }
 
@@ -184,7 +157,7 @@ spec fn Search.has_cut_phrases(
 
 // Whether the match is just a part of some short quoted words that matches fill, in a case that has
 // coincidences.
-spec fn Search.is_part_of_piece(self, each: Match, quoted: Span, matches: [Match]) -> Bool {
+pub spec fn Search.is_part_of_piece(self, each: Match, quoted: Span, matches: [Match]) -> Bool {
   @has_coincidences
     and is_short_piece(quoted, @rules)
     and each.place.is_inside(quoted)
