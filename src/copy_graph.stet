@@ -19,10 +19,11 @@ import ./evidence { Evidence }
 import ./excerpts { tagged_excerpts }
 import ./lineage { Lineage, Stretch }
 import ./passages { Passage }
+import ./passes { plan_search }
 import ./phrases { PhraseBook, is_short_piece }
-import ./pieces { Search, covers_alike }
 import ./quotations { Quotation }
 import ./reach { follows, is_closed }
+import ./search { Search, covers_alike }
 import ./straddles { StraddlePart, Straddles }
 import ./wording { Wording, find_run_on, is_sought_alone }
 import ./words { Span, WordKey, are_among, is_marked, merged, overlapping, runs_of }
@@ -111,7 +112,7 @@ pub spec fn is_copied(from: Int, to: Int, quotations: [Quotation]) -> Bool {
   any quotation in quotations { quotation.copies_word(from, to) }
 }
 
-// `sought` and `unsought` are gathered for `Search.of`. Each method that adds edges claims what
+// `sought` and `unsought` are gathered for `plan_search`. Each method that adds edges claims what
 // marks that follow them must then be like.
 type Builder {
   node_count: Size,
@@ -386,7 +387,7 @@ fn Builder.add_phrases(edit self, evidence: Evidence, straddles: Straddles) {
     }
   }
 
-  search = Search.of(evidence, @sought, @unsought, straddles)
+  search = plan_search(evidence, @sought, @unsought, straddles)
   @add_search(search, evidence)
   prove every marks: [Bool] {
     every origin: Size {

@@ -6,7 +6,8 @@
 import ./among { Scope }
 import ./lineage { Lineage }
 import ./phrases { is_short_piece }
-import ./pieces { Quoted, Search, most_scrap_words }
+import ./pieces { Quoted, find_joined, most_scrap_words }
+import ./search { Search }
 import ./words { Span, merged, overlapping }
 
 // The number of a straddle's part, or of a phrase in the book.
@@ -72,7 +73,7 @@ fn places_in(search: Search, quoted: Quoted) -> List<(CrowdedPlace, Span)> {
   }
 
   matches = search.book.matches(search.corpus.keys, quoted.context)
-  is_joined = search.find_joined(quoted.words, matches)
+  is_joined = find_joined(search, quoted.words, matches)
   for at, each in matches {
     words = each.place
     if words.end <= quoted.words.start or quoted.words.end <= words.start { continue }

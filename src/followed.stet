@@ -1,10 +1,10 @@
 // Gathers the words that are a copy of some origin, though none of its phrases may find them. They
 // have to be followed along links, or a link from them would make no piece.
+import ./among { has_sorted }
 import ./coincidences { is_ignored }
 import ./lineage { Stretch }
-import ./among { has_sorted }
 import ./phrases { telltale_size }
-import ./pieces { Search }
+import ./search { Search }
 import ./straddles { StraddlePart, Straddles }
 import ./words { Span, no_word, runs_of }
 

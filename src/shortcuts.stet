@@ -6,7 +6,8 @@ part proofs/shortcuts
 import ./among { Among, Scope }
 import ./crowds { Crowds }
 import ./lineage { Lineage, Stretch }
-import ./pieces { Quoted, Search, covers_alike }
+import ./pieces { Quoted }
+import ./search { Search, covers_alike }
 import ./words { Span, WordKey }
 
 // What they've seen only holds while the same phrases are sought, so each pass has new ones.

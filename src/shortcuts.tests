@@ -1,6 +1,10 @@
 // Cases in which a shortcut of the search could go wrong. The rules' own tests are in tests/.
 import ./case_file { CaseFile, Message, Quote }
+import ./evidence { Evidence }
+import ./passes { plan_search }
+import ./phrases { Match }
 import ./screening { screen }
+import ./straddles { Straddles }
 import ./tests/support/lettered_threads { action_on, letters, thread }
 import ./tests/support/samples { case_of, mail, quote, quoting, ruled, ruling_on }
 
@@ -30,7 +34,7 @@ test "of two links that quote the same scrap, the one that's quoted in its turn 
 fn origins_seeking(file: CaseFile, sought: [Stretch], phrase: Str) -> List<Size> {
   evidence = Evidence.of(file)
   straddles = Straddles {}
-  search = Search.of(evidence, sought, [], straddles)
+  search = plan_search(evidence, sought, [], straddles)
   keys = evidence.corpus.phrase_of(phrase)
   var origins = List<Size>()
   for Match { number, place } in search.book.matches(keys, Span { start: 0, end: keys.size }) {
