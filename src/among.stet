@@ -1,11 +1,21 @@
 // Says which origins to look at. Thousands may have some wording in common, as the copies of a
 // standard letter do, when only a few of them can give anything new.
-pub type Among = all | only(Set<Size>)
+pub type Among = all | only(SortedOrigins)
+
+pub type SortedOrigins = List<Size> where it.is_sorted()
+
+pub fn Among.of(origins: [Size]) -> Among {
+  claim result is :only(sorted) and is_permutation(sorted, origins)
+
+  :only(origins.sorted())
+}
 
 pub fn Among.has(self, origin: Size) -> Bool {
+  claim result == (self is :all or (self is :only(origins) and origins.has(origin)))
+
   match self {
     :all => true
-    :only(origins) => origins.has(origin)
+    :only(origins) => has_sorted(origins, origin)
   }
 }
 
@@ -13,12 +23,13 @@ pub fn Among.has(self, origin: Size) -> Bool {
 // shorter.
 pub fn Among.pick(self, origins: [Size]) -> List<Size> {
   proved require origins.is_sorted()
-  claim every origin: Size { result.has(origin) == (origins.has(origin) and @has(origin)) }
+  claim every origin in result { origins.has(origin) }
+  claim every origin in origins { result.has(origin) == @has(origin) }
 
   match self {
     :all => copy origins
-    :only(few) if few.size < origins.size => few.keys().filter(each => has_sorted(origins, each))
-    :only(many) => origins.filter(each => many.has(each))
+    :only(few) if few.size < origins.size => few.filter(each => has_sorted(origins, each))
+    :only(many) => origins.filter(each => has_sorted(many, each))
   }
 }
 

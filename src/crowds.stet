@@ -3,10 +3,11 @@
 //
 // The pieces that a link makes of an origin depend only on the places of that origin that meet each
 // other. So once it's been looked at among some places, it gives nothing new where they come again.
-import ./among { Scope }
+import ./among { Among, Scope }
+import ./chance_matches { find_joined }
 import ./lineage { Lineage }
 import ./phrases { is_short_piece }
-import ./pieces { Quoted, find_joined, most_scrap_words }
+import ./pieces { Quoted, most_scrap_words }
 import ./search { Search }
 import ./words { Span, merged, overlapping }
 
@@ -58,7 +59,7 @@ pub fn Crowds.scope_of(edit self, search: Search, quoted: Quoted, edit lineage: 
   short = crowded.map(place => place.words).filter(words => words.size() <= most_scrap_words)
   apart.extend(lineage.origins_in(short))
   waiting = @take_waiting(crowded.sorted_by(place => place.words.start), apart)
-  Scope { looked_at: :only(waiting.union(apart)), carried: :only(apart) }
+  Scope { looked_at: Among.of(waiting.union(apart).keys()), carried: Among.of(apart.keys()) }
 }
 
 // Returns each part and phrase that meets the quoted words, and the place of its whole phrase.

@@ -4,11 +4,12 @@
 // A link or a tag is said to quote the words that it names, though only a word-for-word link
 // carries them to another document.
 import ./among { Among }
+import ./chance_matches { is_near_chance, matches_brought_by }
 import ./evidence { Evidence }
 import ./excerpts { Excerpt, find_excerpts }
 import ./followed { Followed, StretchesByDocument }
 import ./lineage { Lineage, Stretch }
-import ./pieces { Piece, Quoted, has_chance, has_whole, matches_brought_by, pieces_in }
+import ./pieces { Piece, Quoted, has_whole, pieces_in }
 import ./search { OriginsByWords, Search, context_is_enough }
 import ./shortcuts { Shortcuts }
 import ./straddles { Straddles }
@@ -118,8 +119,7 @@ fn go_along(
   }
 
   is_passed_on = excerpt.target is some(target) and followed.sources.has(target)
-  is_near_chance = search.has_coincidences
-    and (excerpt.originals + excerpt.copies).any(place => has_chance(search, place))
+  has_chance = is_near_chance(search, excerpt)
   brought = pass.brought.get(excerpt.source) else Set()
   stretches = by_original(excerpt, pass.stretches.get(excerpt.source) else [], each => each.words)
   parts = by_original(excerpt, followed.parts.get(excerpt.source) else [], each => each.words())
@@ -141,7 +141,7 @@ fn go_along(
       parts: parts[at],
       brought,
       is_passed_on,
-      is_near_chance,
+      is_near_chance: has_chance,
     }
 
     proof context_is_enough(search, excerpt.source, words, quoted.context)

@@ -5,26 +5,27 @@
 // by chance. They're a scrap, which is followed along links and isn't sought.
 part proofs/pieces
 
-import ./among { Among, has_sorted }
-import ./coincidences { is_ignored }
-import ./excerpts { Excerpt }
+import ./among { Among }
+import ./chance_matches {
+  are_counted, find_joined, is_part_of_piece, matches_in, needs_own_phrase, vouched_for,
+}
 import ./followed { FollowedPart }
 import ./lineage { Lineage, Stretch }
 import ./phrases { Match, is_short_piece }
 import ./search { Search }
-import ./words { Span, are_runs_of, is_in_any, is_marked, merged, overlapping }
+import ./words { Span, fill, is_in_any, merged, one_run_if_filled, overlapping }
 
 pub const most_scrap_words = 3
 
 // One place that a link or a tag names, and all that's known to be a copy there.
 pub data Quoted {
   words: Span,
-  context: Span,  // the words, and any around them that a phrase could take in
-  stretches: [Stretch],
+  context: Span,         // the words, and any around them that a phrase could take in
+  stretches: [Stretch],  // those that are followed
   parts: [FollowedPart],
-  brought: read Set<Span>,
-  is_passed_on: Bool,    // whether they're copied to a document that's quoted in its turn
-  is_near_chance: Bool,  // whether a coincidence ruling names any word at either end of the link
+  brought: read Set<Span>,  // the matches that count though they're ruled a coincidence
+  is_passed_on: Bool,       // whether they're copied to a document that's quoted in its turn
+  is_near_chance: Bool,     // whether a coincidence ruling names a word at either end of the link
 }
 
 // Returns the stretches that are followed here, with those of the parts for the origins `among`.
@@ -34,9 +35,8 @@ pub fn Quoted.followed(self, among: Among) -> List<Stretch> {
   })
 }
 
-// Some quoted words that are a copy of one origin. They aren't to be sought if they're too short,
-// or if a phrase catches them already. Nor are they if `is_scrap_of` says so, which is slower to
-// tell.
+// It isn't to be sought if it's too short, or if a phrase catches it already. That leaves out
+// whether it's a scrap, which depends on where its words came from.
 pub data Piece { origin: Size, words: Span, is_to_be_sought: Bool, is_known_scrap: Bool }
 
 pub fn Piece.is_scrap_of(self, quoted: Span, edit lineage: Lineage) -> Bool {
@@ -48,28 +48,18 @@ pub fn Piece.is_scrap_of(self, quoted: Span, edit lineage: Lineage) -> Bool {
 pub fn pieces_in(search: Search, quoted: Quoted, among: Among) -> List<Piece> {
   claim among is :only(_) or has_whole(result, quoted.words) or quoted.is_settled(search)
 
-  all = search.book.matches(search.corpus.keys, quoted.context)
-  matches = all.filter(each => counts(search, each.place, quoted.brought))
-  unfound = unfound_in(search, quoted.words, matches, quoted.followed(among), among)
-  var pieces = List<Piece>()
-  found = found_in(search, quoted.words, matches, unfound)
-  ignored = found_in(
-    search,
-    quoted.words,
-    all.filter(each => not counts(search, each.place, quoted.brought)),
-    unfound,
-  )
-  prove search.has_coincidences or every origin: Size { places_of(ignored, origin).is_empty() } by {
-    prove search.has_coincidences
-      or every each in all { not is_marked(search.is_chance, each.place.start) }
-    prove search.has_coincidences
-      or every each in all { not each.place.is_all_marked(search.is_chance) }
-  }
+  words = quoted.words
+  matches = matches_in(search, quoted.context, quoted.brought)
+  unfound = unfound_in(search, words, matches.counted, quoted.followed(among), among)
+  found = found_in(search, words, matches.counted, unfound)
+  ignored = found_in(search, words, matches.ignored, unfound)
+  prove search.has_coincidences or every origin: Size { places_of(ignored, origin).is_empty() }
 
+  var pieces = List<Piece>()
   for origin, places in unfound {
-    invariant has_whole(pieces, quoted.words) or every done: Size {
+    invariant has_whole(pieces, words) or every done: Size {
       if unfound.has(done) and not _rest.has(done) {
-        has_no_whole(search, done, quoted.words, places_of(unfound, done), places_of(found, done))
+        has_no_whole(search, done, words, places_of(unfound, done), places_of(found, done))
       }
     }
 
@@ -79,13 +69,13 @@ pub fn pieces_in(search: Search, quoted: Quoted, among: Among) -> List<Piece> {
       places,
       found.get(origin) else [],
       ignored.get(origin) else [],
-      proof_only(quoted.words),
+      proof_only(words),
       edit pieces,
     )
   }
 
-  proof if among is :all and not has_whole(pieces, quoted.words) {
-    nothing_is_missed(search, quoted.words, quoted.context, matches, unfound, found)
+  proof if among is :all and not has_whole(pieces, words) {
+    nothing_is_missed(search, words, quoted.context, matches.counted, unfound, found)
   }
 
   pieces
@@ -93,8 +83,9 @@ pub fn pieces_in(search: Search, quoted: Quoted, among: Among) -> List<Piece> {
 
 type PlacesByOrigin = Map<Size, List<Span>>
 
-// Only an origin with words that are followed, or a phrase that's cut, can have a new piece. So can
-// one whose short phrases meet, if a ruling could set some of them aside elsewhere.
+// Returns the quoted words that are a copy of an origin, but might not be found by themselves:
+// those that are followed, what's quoted of a phrase that's cut, and short phrases that are joined.
+// Only an origin that has some can have a new piece.
 fn unfound_in(
   search: Search,
   quoted: Span,
@@ -129,6 +120,9 @@ fn unfound_in(
     place = each.place.within(quoted)
     if place != each.place or is_joined[at] {
       add_place(search, edit unfound, Match { ..each, place }, among)
+      prove among is :only(_) or every origin: Size {
+        if search.is_origin_of(origin, each) { places_of(unfound, origin).has(place) }
+      }
     }
   }
 
@@ -146,7 +140,9 @@ fn found_in(
   claim has_whole_phrases(search, result, quoted, matches, unfound)
 
   var found: PlacesByOrigin = Map()
-  wanted: Among = :only(Set.of(unfound.keys()))
+  if matches.is_empty() or unfound.is_empty() { return found }
+
+  wanted = Among.of(unfound.keys())
   for each in matches {
     if each.place.start < quoted.start or quoted.end < each.place.end { continue }
     add_place(search, edit found, each, wanted)
@@ -196,19 +192,16 @@ fn add_pieces(
   claim has_whole(pieces, quoted)
     or (not has_whole(old pieces, quoted) and has_no_whole(search, origin, quoted, unfound, found))
 
-  var whole = merged(found)
   stretches = merged(unfound + found)
+  proof one_run_if_filled(quoted, unfound + found, stretches)
 
-  // In words that are a copy anyway, these show what's sought already, but have to be carried.
-  if not ignored.is_empty() {
-    vouched = ignored.filter(place => is_inside_one(place, stretches))
-    whole = merged(found + vouched)
-    for words in merged(vouched) {
-      pieces.push(Piece { origin, words, is_to_be_sought: false, is_known_scrap: false })
-    }
+  // These are sought already, but may be set aside in the target too, and so have to be carried.
+  vouched = vouched_for(ignored, stretches)
+  for words in vouched {
+    pieces.push(Piece { origin, words, is_to_be_sought: false, is_known_scrap: false })
   }
 
-  proof one_run_if_filled(quoted, unfound, found, stretches)
+  whole = if vouched.is_empty() { merged(found) } else { merged(found + vouched) }
   for at, words in stretches {
     invariant has_whole(pieces, quoted)
       or (not has_whole(old pieces, quoted)
@@ -225,75 +218,7 @@ fn add_pieces(
     // A long piece with a phrase in it can't go out whole, and it's costly to seek.
     is_caught = words.size() >= search.rules.copy_words and met.size() > 0
     is_to_be_sought = words.size() >= search.rules.shortest_copy_words and not is_caught
-    is_known_scrap = search.knows_scrap(origin, words)
+    is_known_scrap = is_to_be_sought and search.knows_scrap(origin, words)
     pieces.push(Piece { origin, words, is_to_be_sought, is_known_scrap })
   }
-}
-
-// The runs have to be in order, and apart.
-fn is_inside_one(place: Span, runs: [Span]) -> Bool {
-  met = overlapping(runs, place)
-  runs[met.start..met.end].any(run => run.start <= place.start and place.end <= run.end)
-}
-
-pub fn has_chance(search: Search, words: Span) -> Bool {
-  search.is_chance[words.start..words.end].has(true)
-}
-
-fn counts(search: Search, place: Span, brought: Set<Span>) -> Bool {
-  not is_ignored(place, search.is_chance) or brought.has(place)
-}
-
-// Returns the matches in the copies that would be ignored there, though they count in an original.
-pub fn matches_brought_by(search: Search, excerpt: Excerpt, brought: Set<Span>) -> List<Span> {
-  if not excerpt.copies.any(place => has_chance(search, place)) { return [] }
-
-  var counted = Set<Span>()
-  for original in excerpt.originals {
-    for each in search.book.matches(search.corpus.keys, original) {
-      if counts(search, each.place, brought) {
-        counted.add(each.place.counted_from(original.start))
-      }
-    }
-  }
-
-  excerpt.copies
-    .flat_map(place => counted.map(words => words.shifted(place.start)))
-    .filter(place => is_ignored(place, search.is_chance))
-}
-
-// Returns, for each match, whether it's short and meets another that is, inside the quoted words.
-// That only matters if there are coincidences.
-pub fn find_joined(search: Search, quoted: Span, matches: [Match]) -> List<Bool> {
-  claim result.size == matches.size
-  claim every at, each in matches {
-    if is_part_of_piece(search, each, quoted, matches) { result[at] }
-  }
-
-  if not search.has_coincidences { return List.filled(matches.size, false) }
-
-  short = matches.map(each => each.place).filter(place => {
-    quoted.start <= place.start
-      and place.end <= quoted.end
-      and place.size() < search.rules.copy_words
-  })
-
-  runs = merged(short)
-  proof one_run_if_filled(quoted, short, [], runs)
-  joined = Set.of(short).difference(Set.of(runs))
-  matches.map(each => joined.has(each.place))
-}
-
-// Shorter phrases that make up a short piece find all of it, unless a ruling sets one of them
-// aside.
-fn needs_own_phrase(search: Search, origin: Size, words: Span) -> Bool {
-  claim result
-    or not search.has_coincidences
-    or words.size() >= search.rules.copy_words
-    or search.finds(origin, search.corpus.keys, words)
-
-  if not search.has_coincidences or words.size() >= search.rules.copy_words { return false }
-
-  number = search.book.numbers.get(search.corpus.keys_in(words)) else return true
-  not has_sorted(search.origins_by_phrase[number], origin)
 }

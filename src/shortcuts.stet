@@ -88,7 +88,7 @@ fn Shortcuts.scope_if_repeated(
   left = @settled.get(situation) else return Scope { looked_at: :all }
   linked = lineage.origins_in(left.scraps.map(place => place.shifted(quoted.words.start)))
   origins = Set.of(linked).union(left.followed).union(followed_origins(quoted))
-  if origins.is_empty() { none } else { Scope { looked_at: :only(origins) } }
+  if origins.is_empty() { none } else { Scope { looked_at: Among.of(origins.keys()) } }
 }
 
 // Notes words in which all origins were looked at. If the link has had to carry an origin that

@@ -81,6 +81,22 @@ pub fn merged(spans: [Span]) -> List<Span> {
   runs
 }
 
+// Whether the spans are inside the whole, and have all of it.
+pub spec fn fill(whole: Span, spans: [Span]) -> Bool {
+  (every span in spans { span.is_inside(whole) })
+    and every at in whole.start..whole.end { is_in_any(at, spans) }
+}
+
+pub proof fn one_run_if_filled(whole: Span, spans: [Span], runs: [Span]) {
+  require are_runs_of(runs, spans)
+  claim if whole.start < whole.end and fill(whole, spans) { runs.has(whole) }
+
+  if whole.start < whole.end and fill(whole, spans) {
+    prove every at in whole.start..whole.end { is_in_any(at, runs) }
+    prove every run in runs { not is_in_any(run.end, runs) }
+  }
+}
+
 // Whether there's a mark at this position, and it's set.
 pub spec fn is_marked(marks: [Bool], at: Int) -> Bool { 0 <= at < marks.size and marks[at] }
 

@@ -1,7 +1,7 @@
 // Why the rule misses no short piece that's all of what a link quotes.
 part of pieces
 
-// Whether looking at its context has shown all there is to know of whether it's found by itself.
+// Whether the context has every phrase that could help to find the words.
 pub spec fn Quoted.is_sound(self, search: Search) -> Bool {
   @words.is_inside(@context)
     and @context.end <= search.corpus.keys.size
@@ -21,25 +21,6 @@ spec fn places_of(places: PlacesByOrigin, origin: Size) -> [Span] { places.get(o
 spec fn are_inside(places: PlacesByOrigin, quoted: Span) -> Bool {
   every origin: Size {
     every place in places_of(places, origin) { place.is_inside(quoted) }
-  }
-}
-
-// Whether the places are inside the quoted words, and have all of them.
-spec fn fill(quoted: Span, unfound: [Span], found: [Span]) -> Bool {
-  (every place in unfound + found { place.is_inside(quoted) })
-    and every word in quoted.start..quoted.end {
-      is_in_any(word, unfound) or is_in_any(word, found)
-    }
-}
-
-proof fn one_run_if_filled(quoted: Span, unfound: [Span], found: [Span], runs: [Span]) {
-  require are_runs_of(runs, unfound + found)
-  claim if quoted.start < quoted.end and fill(quoted, unfound, found) { runs.has(quoted) }
-
-  if quoted.start < quoted.end and fill(quoted, unfound, found) {
-    prove every word in quoted.start..quoted.end { is_in_any(word, runs) }
-
-    prove every run in runs { not is_in_any(run.end, runs) }
   }
 }
 
@@ -76,7 +57,7 @@ proof fn nothing_is_missed(
     }
 
     if unfound.has(origin) {
-      prove fill(quoted, places_of(unfound, origin), places_of(found, origin))
+      prove fill(quoted, places_of(unfound, origin) + places_of(found, origin))
     }
   }
 }
@@ -116,19 +97,6 @@ spec fn has_cut_phrases(
   }
 }
 
-// Whether the match is just a part of some short quoted words that matches fill, in a case that has
-// coincidences.
-pub spec fn is_part_of_piece(search: Search, each: Match, quoted: Span, matches: [Match]) -> Bool {
-  search.has_coincidences
-    and is_short_piece(quoted, search.rules)
-    and each.place.is_inside(quoted)
-    and each.place.meets(quoted)
-    and each.place != quoted
-    and every word in quoted.start..quoted.end {
-      any other in matches { other.place.has(word) and other.place.is_inside(quoted) }
-    }
-}
-
 spec fn has_joined_phrases(
   search: Search,
   unfound: PlacesByOrigin,
@@ -142,21 +110,6 @@ spec fn has_joined_phrases(
       }
     }
   }
-}
-
-// Whether these are matches in the context, and leave out none that isn't ruled a coincidence.
-spec fn are_counted(search: Search, matches: [Match], context: Span) -> Bool {
-  (every each in matches {
-    each.place.is_inside(context)
-      and search.book.number_at(search.corpus.keys, each.place) == each.number
-  })
-    and every place: Span {
-      if place.is_inside(context)
-          and search.book.number_at(search.corpus.keys, place) is not none
-          and not place.is_all_marked(search.is_chance) {
-        any each in matches { each.place == place }
-      }
-    }
 }
 
 spec fn has_whole_phrases(
@@ -198,7 +151,7 @@ spec fn has_no_whole(
   unfound: [Span],
   found: [Span],
 ) -> Bool {
-  if is_short_piece(quoted, search.rules) and fill(quoted, unfound, found) {
+  if is_short_piece(quoted, search.rules) and fill(quoted, unfound + found) {
     if search.has_coincidences {
       search.finds(origin, search.corpus.keys, quoted)
     } else {
