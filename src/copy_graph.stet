@@ -317,13 +317,13 @@ fn Builder.add_links_back(edit self, evidence: Evidence) {
   claim every marks: [Bool] {
     if follows(marks, @edges) {
       follows(marks, old @edges) and every quotation in evidence.quotations {
-        if evidence.joins_scans(quotation) { quotation.carries_back(marks) }
+        if quotation.is_between_scans(evidence.corpus) { quotation.carries_back(marks) }
       }
     }
   }
 
   for quotation in evidence.quotations {
-    if not evidence.joins_scans(quotation) { continue }
+    if not quotation.is_between_scans(evidence.corpus) { continue }
     back = quotation.reversed()
     if back.is_exact { @add_exact(back) } else { _ = @add_reworded(back) }
   }

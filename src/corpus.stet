@@ -1,16 +1,14 @@
 // A case's documents, with all their words in one row. From here on, a word is known by its
 // position in that row.
+part blanks
+
 import ./case_file { Attachment, CaseFile, Message, Problem, Ruling, Tag }
 import ./headers { Directory, Header }
 import ./matching { ends_with, find_all }
 import ./phrases { PhraseBook }
-import ./words { Span, Vocabulary, WordKey, is_marked, merged, no_word, split }
+import ./words { Span, Vocabulary, WordKey, is_marked, no_word, split }
 
 // A message or an attachment. Its title is its subject or its file name.
-//
-// A body with no words, such as a scan, gets a placeholder, so that it can be tagged and quoted. So
-// does one that's only listed boilerplate, after those words, if it's an attachment's or a link
-// with no passage starts from it.
 pub data Document {
   header: Header,
   title: Str,
@@ -18,9 +16,9 @@ pub data Document {
   tags: [Tag],
   rulings: List<Ruling>,  // those whose `document` it is, in the file's order
   title_words: Span,
-  body_words: Span,
-  written_words: Span,  // the body's, without a placeholder that follows boilerplate
-}
+  body_words: Span,  // with any placeholder
+  body_kind: BodyKind,
+} where body_words.start < body_words.end
 
 spec fn Document.is_message(self, message: Message) -> Bool {
   @header.id == message.id
@@ -94,18 +92,6 @@ pub spec fn Document.holds(self, words: Span) -> Bool {
   words.start < words.end and (words.is_inside(@title_words) or words.is_inside(@body_words))
 }
 
-// Returns whether its body has a placeholder as well as words.
-pub fn Document.is_only_boilerplate(self) -> Bool { @written_words.end < @body_words.end }
-
-// Returns the body's last word, which is its placeholder if it's blank.
-pub fn Document.placeholder(self) -> Span { Span { ..@body_words, start: @body_words.end - 1 } }
-
-// Returns the bytes of each of its written words. A placeholder with no others takes up all of it.
-pub fn Document.split_body(self) -> List<Span> {
-  spans = split(@body)
-  if spans.is_empty() { [Span { start: 0, end: @body.size }] } else { spans }
-}
-
 // Counts a span of this document's words from the first of them.
 pub fn Document.local(self, span: Span) -> Span { span.counted_from(@title_words.start) }
 
@@ -113,16 +99,14 @@ pub type Corpus {
   pub readonly documents: List<Document> = [],
   pub readonly keys: List<WordKey> = [],
   positions: Map<Text, Size> = Map(),
-  vocabulary: Vocabulary = Vocabulary.new(),
+  vocabulary: Vocabulary,
+  pub readonly boilerplate: PhraseBook,
 }
   // So no two documents have the same id.
   claim every at, document in @documents { @positions.get(document.header.id) == at }
   claim every id, at in @positions { at < @documents.size and @documents[at].header.id == id }
   claim every document in @documents {
-    document.title_words.end == document.body_words.start
-      and document.body_words.start < document.body_words.end <= @keys.size
-      and document.body_words.start == document.written_words.start < document.written_words.end
-      and document.written_words.end <= document.body_words.end <= document.written_words.end + 1
+    document.title_words.end == document.body_words.start and document.body_words.end <= @keys.size
   }
 
   claim every later, document in @documents {
@@ -141,22 +125,33 @@ pub fn Corpus.of(file: CaseFile) -> Corpus {
 
   directory = Directory.of(file)
   rulings = by_document(file.rulings)
-  var corpus = Corpus {}
-  blanks = Blanks.of(file, edit corpus.vocabulary)
+  sources = quoted_whole(file)
+  var corpus = Corpus.listing(file.rules.boilerplate)
   for at, message in file.messages {
     header = directory.header_of(message)
-    corpus.add(header, message.subject, message.body, message.tags, rulings, blanks)
+    corpus.add(header, message.subject, message.body, message.tags, rulings, sources)
     for number, attachment in message.attachments {
       invariant every document in corpus.documents { document.is_from(file) }
       invariant leave_nothing_out(corpus.documents, file.messages[..at])
       invariant has_documents(corpus.documents, message, number)
 
       attached = Header { ..header, id: attachment.id, attached_to: message.id }
-      corpus.add(attached, attachment.name, attachment.text, attachment.tags, rulings, blanks)
+      corpus.add(attached, attachment.name, attachment.text, attachment.tags, rulings, sources)
     }
   }
 
   corpus
+}
+
+// Returns a corpus with no documents yet.
+fn Corpus.listing(boilerplate: [Text]) -> Corpus {
+  var vocabulary = Vocabulary.new(), book = PhraseBook.new()
+  for text in boilerplate {
+    phrase = vocabulary.keys_of(text)
+    if not phrase.is_empty() { _ = book.add(phrase) }
+  }
+
+  Corpus { vocabulary, boilerplate: book }
 }
 
 type RulingsById = Map<Text, List<Ruling>>
@@ -172,26 +167,6 @@ fn by_document(rulings: [Ruling]) -> RulingsById {
   grouped
 }
 
-// Tells which bodies count as blank though they have words.
-type Blanks { boilerplate: PhraseBook, quoted_whole: Set<Text> }
-
-fn Blanks.of(file: CaseFile, edit vocabulary: Vocabulary) -> Blanks {
-  var boilerplate = PhraseBook.new()
-  for text in file.rules.boilerplate {
-    phrase = vocabulary.keys_of(text)
-    if not phrase.is_empty() { _ = boilerplate.add(phrase) }
-  }
-
-  whole = file.quotes.filter(quote => quote.passage is none)
-  Blanks { boilerplate, quoted_whole: Set.of(whole.map(quote => quote.source)) }
-}
-
-fn Blanks.has(self, header: Header, body: [WordKey]) -> Bool {
-  all = Span { start: 0, end: body.size }
-  (header.attached_to is not none or @quoted_whole.has(header.id))
-    and merged(@boilerplate.places_in(body, all)) == [all]
-}
-
 fn Corpus.add(
   edit self,
   take header: Header,
@@ -199,14 +174,16 @@ fn Corpus.add(
   take body: Str,
   take tags: [Tag],
   all_rulings: RulingsById,
-  blanks: Blanks,
+  quoted_sources: Set<Text>,
 ) {
   if @positions.has(header.id) { fail Problem.repeated_document(header.id) }
 
   title_words = @append(@vocabulary.keys_of(title))
   body_keys = @vocabulary.keys_of(body)
-  written_words = @append(if body_keys.is_empty() { [no_word] } else { body_keys })
-  if blanks.has(header, body_keys) { @keys.push(no_word) }
+  stands_for_more = header.attached_to is not none or quoted_sources.has(header.id)
+  body_kind = kind_of_body(body_keys, @boilerplate, stands_for_more)
+  written_words = @append(body_keys)
+  if body_kind.has_placeholder { @keys.push(no_word) }
   body_words = Span { ..written_words, end: @keys.size }
   @positions[header.id] = @documents.size
   rulings: List<Ruling> = all_rulings.get(header.id) else []
@@ -218,7 +195,7 @@ fn Corpus.add(
     rulings,
     title_words,
     body_words,
-    written_words,
+    body_kind,
   })
 }
 
@@ -242,16 +219,6 @@ pub spec fn Corpus.is_kept_inside(self, marks: [Bool]) -> Bool {
   every document in @documents {
     if document.has_marked(marks) { not document.is_disclosure() }
   }
-}
-
-// Returns whether the document's body has a placeholder.
-pub fn Corpus.is_blank(self, document: Document) -> Bool {
-  @keys[document.body_words.end - 1] == no_word
-}
-
-// Returns whether it's an attachment with no text, or none but boilerplate.
-pub fn Corpus.is_scan(self, document: Document) -> Bool {
-  document.header.attached_to is not none and @is_blank(document)
 }
 
 // Whether these words are the phrase's.

@@ -66,18 +66,9 @@ pub fn Evidence.of(file: CaseFile) -> Evidence {
 // Whether every link has carried these marks over to its copies, and back if it's between scans.
 pub spec fn Evidence.carries(self, marks: [Bool]) -> Bool {
   every quotation in @quotations {
-    quotation.carries(marks) and if @joins_scans(quotation) { quotation.carries_back(marks) }
+    quotation.carries(marks)
+      and if quotation.is_between_scans(@corpus) { quotation.carries_back(marks) }
   }
-}
-
-// Attachments that are only boilerplate count just for a quotation from a placeholder.
-pub fn Evidence.joins_scans(self, quotation: Quotation) -> Bool {
-  quoted = @corpus.documents[quotation.source]
-  quoting = @corpus.documents[quotation.target]
-  has_words = quoted.is_only_boilerplate() or quoting.is_only_boilerplate()
-  @corpus.is_scan(quoted)
-    and @corpus.is_scan(quoting)
-    and (not has_words or quotation.originals[0] == quoted.placeholder())
 }
 
 // Whether the marks have the passage, and all that's to be `found` of it with no link: each copy of

@@ -53,8 +53,9 @@ spec fn Passage.has_piece(self, place: Span) -> Bool {
   }
 }
 
-// Whether the word's tags leave it protected or in doubt: it's called legal, or counsel is on the
-// message and nobody has judged it. The case's rules may let tags go if no counsel is on it.
+// Whether the word's tags leave it protected or in doubt: it's called legal, or it's the author's
+// own, counsel is on the message and nobody has judged it. The case's rules may let tags go if no
+// counsel is on it.
 spec fn is_kept_by_tags(
   corpus: Corpus,
   wording: [Wording],
@@ -63,7 +64,7 @@ spec fn is_kept_by_tags(
   rules: Rules,
 ) -> Bool {
   has_counsel = document.header.audience.has(:counsel)
-  (has_counsel and is_unreviewed(corpus, wording, document, word))
+  (has_counsel and wording.get(word) == :own and is_unreviewed(corpus, document, word))
     or ((has_counsel or rules.advice_without_counsel == :review)
       and is_called_legal(corpus, wording, document, word))
 }
@@ -149,11 +150,11 @@ fn passages_of(corpus: Corpus, wording: [Wording], index: Size, rules: Rules) ->
   }
 
   in_title = cut_up(index, document.title_words.start, verdicts[..title_size], pieces)
-  written = document.local(document.written_words)
+  written = document.local(document.written_words())
   in_text = cut_up(index, document.body_words.start, verdicts[title_size..written.end], pieces)
 
   // A placeholder is a passage by itself, since no passage that has one is sought.
-  in_placeholder = cut_up(index, document.written_words.end, verdicts[written.end..], pieces)
+  in_placeholder = cut_up(index, document.written_words().end, verdicts[written.end..], pieces)
   prove every passage in in_title { passage.is_sound(corpus) }
   prove every passage in in_text { passage.is_sound(corpus) }
   prove every passage in in_placeholder { passage.is_sound(corpus) }
@@ -293,7 +294,7 @@ fn judge_words(
   by_tags = judge_by_tags(corpus, wording, document, tagged, run_on, rules)
   if document.rulings.is_empty() { return by_tags }
 
-  var is_in_scope = overall_scope(corpus, wording, document)
+  var is_in_scope = overall_scope(wording, document)
   for place in run_on {
     local = document.local(place)
     for at in local.start..local.end { is_in_scope[at] = true }
@@ -332,8 +333,8 @@ fn judge_by_tags(
   }
 
   setting = Setting.of(document.header.audience, rules.advice_without_counsel)
-  overall = setting.judge(overall_purposes(corpus, wording, document))
-  is_in_scope = overall_scope(corpus, wording, document)
+  overall = setting.judge(overall_purposes(corpus, document))
+  is_in_scope = overall_scope(wording, document)
   specific = passage_purposes(document, tagged)
 
   apart = List.filled_by(specific.size, at => {
@@ -371,14 +372,14 @@ fn taken_in(
   is_taken_in
 }
 
-fn overall_purposes(corpus: Corpus, wording: [Wording], document: Document) -> Purposes {
+fn overall_purposes(corpus: Corpus, document: Document) -> Purposes {
   claim every ground: Ground {
     result.gives(ground)
       == any tag in document.tags { tag.passage is none and tag.purpose == ground.purpose() }
   }
 
   claim every word: Int {
-    if is_unreviewed(corpus, wording, document, word) { result == Purposes {} }
+    if is_unreviewed(corpus, document, word) { result == Purposes {} }
   }
 
   var overall = Purposes {}
@@ -386,22 +387,22 @@ fn overall_purposes(corpus: Corpus, wording: [Wording], document: Document) -> P
     if tag.passage is none { overall.add(tag.purpose) }
   }
 
-  if overall.is_empty() and is_picked_over(corpus, wording, document) { overall.add(:business) }
+  if overall.is_empty() and is_picked_over(corpus, document) { overall.add(:business) }
   overall
 }
 
 // To pick out the advice says that the rest isn't. To pick out some business says no such thing,
 // and a tag that's found in the title doesn't show that anyone has read the body.
-fn is_picked_over(corpus: Corpus, wording: [Wording], document: Document) -> Bool {
+fn is_picked_over(corpus: Corpus, document: Document) -> Bool {
   claim every word: Int {
-    if is_unreviewed(corpus, wording, document, word) { not result }
+    if is_unreviewed(corpus, document, word) { not result }
   }
 
-  is_all_in_title = says_nothing(corpus, wording, document)
   for tag in document.tags {
     if tag.purpose is not :legal_advice | :advice_request { continue }
     places = corpus.find_passage(document, tag.passage else continue)
-    if is_all_in_title or places.all(place => place.start >= document.body_words.start) {
+    if document.body_kind.is_blank
+        or places.all(place => place.start >= document.body_words.start) {
       return true
     }
   }
@@ -409,16 +410,10 @@ fn is_picked_over(corpus: Corpus, wording: [Wording], document: Document) -> Boo
   false
 }
 
-// Returns whether the body is blank, or is only boilerplate.
-fn says_nothing(corpus: Corpus, wording: [Wording], document: Document) -> Bool {
-  body = wording[document.body_words.start..document.body_words.end]
-  corpus.is_blank(document) or body.all(word => word == :boilerplate)
-}
-
 // Returns, for each of the document's words, whether a tag on the whole document speaks of it.
 // That's what its author wrote in the body. What they quoted is judged where it was first written,
 // so an ordinary email doesn't become protected by being forwarded to a lawyer.
-fn overall_scope(corpus: Corpus, wording: [Wording], document: Document) -> List<Bool> {
+fn overall_scope(wording: [Wording], document: Document) -> List<Bool> {
   claim result.size == document.title_words.size() + document.body_words.size()
   claim every word in document.body_words.start..document.body_words.end {
     if wording[word] == :own {
@@ -431,9 +426,9 @@ fn overall_scope(corpus: Corpus, wording: [Wording], document: Document) -> List
   // A tag always speaks of something: failing those words, the quoted ones, or else the title
   // and any placeholder.
   spoken_of: Wording = if body.has(:own) { :own } else { :quoted }
-  in_title = List.filled(document.title_words.size(), says_nothing(corpus, wording, document))
+  in_title = List.filled(document.title_words.size(), document.body_kind.is_blank)
   var is_in_scope = in_title + body.map(word => word == spoken_of)
-  if corpus.is_blank(document) { is_in_scope[is_in_scope.size - 1] = true }
+  if document.body_kind.has_placeholder { is_in_scope[is_in_scope.size - 1] = true }
   is_in_scope
 }
 

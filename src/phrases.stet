@@ -1,6 +1,6 @@
 // Finds many phrases in one pass over a text. This is how copies that nobody linked are caught.
 import ./case_file { Rules }
-import ./words { Span, WordKey, no_word }
+import ./words { Span, WordKey, merged, no_word }
 
 // Whether a repeat of this run of some words is a copy of them.
 pub spec fn is_telltale(run: Span, words: Span, keys: [WordKey], rules: Rules) -> Bool {
@@ -115,4 +115,12 @@ pub fn PhraseBook.places_in(self, text: [WordKey], part: Span) -> List<Span> {
   }
 
   places
+}
+
+// Returns whether those places take up all of the text. Most texts fail at their first word.
+pub fn PhraseBook.fills(self, text: [WordKey]) -> Bool {
+  all = Span { start: 0, end: text.size }
+  text.first() is some(first)
+    and @sizes_by_first_word.has(first)
+    and merged(@places_in(text, all)) == [all]
 }

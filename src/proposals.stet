@@ -98,13 +98,14 @@ pub fn propose(document: Document, findings: Findings) -> Proposal {
     findings.body[at].is_sensitive() or is_untouched(word, result.in_body)
   }
 
-  written = findings.body[..document.written_words.size()]
+  // A placeholder after boilerplate has a mark, but no bytes to cover.
+  words = document.split_body()
   Proposal {
     id: document.header.id,
     action: findings.action(),
     grounds: findings.grounds,
     concerns: findings.concerns,
     in_title: spans_to_cover(document.title, split(document.title), findings.title),
-    in_body: spans_to_cover(document.body, document.split_body(), written),
+    in_body: spans_to_cover(document.body, words, findings.body[..words.size]),
   }
 }

@@ -1,7 +1,7 @@
 // Finds the words at both ends of each quotation link.
 import graph { Graph }
 import ./case_file { Problem, Quote }
-import ./corpus { Corpus, Document }
+import ./corpus { Corpus, Document, joins_scans }
 import ./words { Span, is_marked }
 
 // `originals` and `copies` are each place where the passage occurs in the source and the target.
@@ -77,73 +77,64 @@ pub spec fn Quotation.is_sound(self, corpus: Corpus) -> Bool {
     }
 }
 
-// Where a link with no passage starts. From a body that's only boilerplate, it gives a quotation of
-// each. That body counts as blank, but a tag or a link may have made advice of its words too.
-type Start = written_words | placeholder
-
-fn Start.words_of(self, document: Document) -> Span {
-  match self {
-    :written_words => document.written_words
-    :placeholder => document.placeholder()
-  }
+pub fn Quotation.is_between_scans(self, corpus: Corpus) -> Bool {
+  joins_scans(corpus.documents[@source], @originals[0], corpus.documents[@target])
 }
 
-fn has_second_start(quote: Quote, corpus: Corpus) -> Bool {
-  quote.passage is none
-    and corpus.position_of(quote.source) is some(source)
-    and corpus.documents[source].is_only_boilerplate()
+// Returns what's taken for a rewording if a link's words aren't in its target.
+fn unnamed_copy(quoted: Document, original: Span, quoting: Document) -> Span {
+  if joins_scans(quoted, original, quoting) { quoting.placeholder() } else { quoting.body_words }
 }
 
-// Returns what's taken for a rewording if a link's words aren't in its target. That's all of the
-// body, except that a copy of one scan's placeholder is just the other's.
-fn unnamed_copy(corpus: Corpus, quoted: Document, original: Span, quoting: Document) -> Span {
-  if corpus.is_scan(quoted) and corpus.is_scan(quoting) and original == quoted.placeholder() {
-    quoting.placeholder()
-  } else {
-    quoting.body_words
+spec fn are_originals(originals: [Span], quote: Quote, quoted: Document, corpus: Corpus) -> Bool {
+  match quote.passage {
+    some(passage) => corpus.phrase_of(passage) returns _
+      and corpus.are_places(originals, quoted, corpus.phrase_of(passage))
+    none => originals.size == 1 and quoted.has_body_part(originals[0])
   }
 }
 
 // Whether this is what the link says.
-spec fn Quotation.is_of(self, quote: Quote, start: Start, corpus: Corpus) -> Bool {
+spec fn Quotation.is_of(self, quote: Quote, corpus: Corpus) -> Bool {
   if not @is_sound(corpus) { return false }
 
   quoted = corpus.documents[@source]
   quoting = corpus.documents[@target]
-  has_originals = match quote.passage {
-    some(passage) => corpus.phrase_of(passage) returns _
-      and corpus.are_places(@originals, quoted, corpus.phrase_of(passage))
-    none => @originals == [start.words_of(quoted)]
-  }
-
   phrase = corpus.keys[@originals[0].start..@originals[0].end]
   has_copies = match quote.reworded {
     some(reworded) => corpus.phrase_of(reworded) returns _
       and corpus.are_places(@copies, quoting, corpus.phrase_of(reworded))
     none if @is_exact => corpus.are_places(@copies, quoting, phrase)
-    none => @copies == [unnamed_copy(corpus, quoted, @originals[0], quoting)]
+    none => @copies == [unnamed_copy(quoted, @originals[0], quoting)]
       and corpus.are_places([], quoting, phrase)
   }
 
   quoted.header.id == quote.source
     and quoting.header.id == quote.target
-    and has_originals
+    and are_originals(@originals, quote, quoted, corpus)
     and has_copies
 }
 
-// Whether there's a quotation for each start of each link, and for nothing else.
+// Whether the link has a quotation. With no passage, it needs one for each part of its source's
+// body.
+spec fn has_link(quotations: [Quotation], quote: Quote, corpus: Corpus) -> Bool {
+  (any quotation in quotations { quotation.is_of(quote, corpus) })
+    and if quote.passage is none and corpus.position_of(quote.source) is some(source) {
+      every words: Span {
+        if corpus.documents[source].has_body_part(words) {
+          any quotation in quotations {
+            quotation.is_of(quote, corpus) and quotation.originals == [words]
+          }
+        }
+      }
+    }
+}
+
+// Whether there are quotations for each link, and for nothing else.
 pub spec fn are_links(quotations: [Quotation], quotes: [Quote], corpus: Corpus) -> Bool {
-  (every quote in quotes {
-    (any quotation in quotations { quotation.is_of(quote, :written_words, corpus) })
-      and if has_second_start(quote, corpus) {
-        any quotation in quotations { quotation.is_of(quote, :placeholder, corpus) }
-      }
-  })
+  (every quote in quotes { has_link(quotations, quote, corpus) })
     and every quotation in quotations {
-      any quote in quotes {
-        quotation.is_of(quote, :written_words, corpus)
-          or (has_second_start(quote, corpus) and quotation.is_of(quote, :placeholder, corpus))
-      }
+      any quote in quotes { quotation.is_of(quote, corpus) }
     }
 }
 
@@ -155,34 +146,55 @@ pub fn find_quotations(corpus: Corpus, quotes: [Quote]) -> List<Quotation> {
   for at, quote in quotes {
     invariant are_links(quotations, quotes[..at], corpus)
 
-    quotations.push(find_quotation(corpus, quote, :written_words, at + 1))
-    if has_second_start(quote, corpus) {
-      quotations.push(find_quotation(corpus, quote, :placeholder, at + 1))
-    }
+    quotations.append(quotations_of(corpus, quote, at + 1))
   }
 
   sources_first(corpus, quotations)
 }
 
-fn find_quotation(corpus: Corpus, quote: Quote, start: Start, number: Int) -> Quotation {
-  claim if succeeds { result.is_of(quote, start, corpus) }
+fn quotations_of(corpus: Corpus, quote: Quote, number: Int) -> List<Quotation> {
+  claim if succeeds { has_link(result, quote, corpus) }
+  claim if succeeds {
+    every quotation in result { quotation.is_of(quote, corpus) }
+  }
 
   source = corpus.position_of(quote.source) else fail Problem.unknown_document(number, quote.source)
   target = corpus.position_of(quote.target) else fail Problem.unknown_document(number, quote.target)
   quoted = corpus.documents[source]
-  quoting = corpus.documents[target]
 
   // A link that's the wrong way round would make a lawyer's words look like someone else's. An
   // attachment, though, may be older than the message that it's on.
-  if quoting.header.date < quoted.header.date and quoted.header.attached_to is none {
+  if corpus.documents[target].header.date < quoted.header.date
+      and quoted.header.attached_to is none {
     fail Problem.quote_before_its_source(number)
   }
 
-  originals: List<Span> = match quote.passage {
-    some(passage) => corpus.find_passage(quoted, passage)
-    none => [start.words_of(quoted)]
+  if quote.passage is some(passage) {
+    return [
+      find_copies(corpus, quote, source, target, corpus.find_passage(quoted, passage), number),
+    ]
   }
 
+  quoted.body_parts().map(words => find_copies(corpus, quote, source, target, [words], number))
+}
+
+// Returns the link's quotation of these words of its source.
+fn find_copies(
+  corpus: Corpus,
+  quote: Quote,
+  source: Size,
+  target: Size,
+  take originals: List<Span>,
+  number: Int,
+) -> Quotation {
+  proved require corpus.position_of(quote.source) == source
+  proved require corpus.position_of(quote.target) == target
+  proved require are_originals(originals, quote, corpus.documents[source], corpus)
+  claim if succeeds {
+    result.is_of(quote, corpus) and result.originals == old originals
+  }
+
+  quoting = corpus.documents[target]
   original = originals.first() else fail Problem.quote_not_found(number, quote.source)
   phrase = corpus.keys_in(original)
   copies: List<Span> = match quote.reworded {
@@ -203,7 +215,7 @@ fn find_quotation(corpus: Corpus, quote: Quote, start: Start, number: Int) -> Qu
   if quote.reworded is not none { fail Problem.quote_not_found(number, quote.target) }
 
   // The words were changed and the link doesn't say to what, so they could be anywhere in the body.
-  rewording = unnamed_copy(corpus, quoted, original, quoting)
+  rewording = unnamed_copy(corpus.documents[source], original, quoting)
   Quotation { source, target, originals, copies: [rewording], is_exact: false }
 }
 

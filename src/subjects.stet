@@ -54,7 +54,7 @@ spec fn is_barred(phrase: [WordKey], screening: Screening) -> Bool {
 // Whether it's four words in a row of a body that isn't produced in full, or all of a shorter one
 // that's withheld.
 spec fn is_from_body(phrase: [WordKey], screened: Screened, keys: [WordKey]) -> Bool {
-  body = screened.document.written_words
+  body = screened.document.written_words()
   (screened.proposal.action != :produce and has_run(body, phrase, keys))
     or (screened.proposal.action == :withhold and is_all_of_short(body, phrase, keys))
 }
@@ -73,7 +73,7 @@ spec fn has_run(part: Span, phrase: [WordKey], keys: [WordKey]) -> Bool {
 
 // Whether the phrase is shorter, and is all of this body or of a stretch that's protected in it.
 spec fn is_short_text(phrase: [WordKey], screened: Screened, keys: [WordKey]) -> Bool {
-  body = screened.document.written_words
+  body = screened.document.written_words()
   0 < phrase.size < 4
     and (reads(keys, body.start, body.end, phrase) or any span in screened.proposal.in_body {
       any stretch: Span {
@@ -126,7 +126,7 @@ pub fn find_barred(screening: Screening) -> Phrases {
           })
     }
 
-    body = each.document.written_words
+    body = each.document.written_words()
     if each.proposal.action != :produce {
       add_runs_among(edit barred, body, screening.keys, in_titles)
     }
@@ -284,7 +284,7 @@ fn is_in_phrase(word: Size, title: Span, keys: [WordKey], phrases: Phrases) -> B
 fn short_texts(screened: Screened, keys: [WordKey]) -> Phrases {
   claim every phrase: List<WordKey> { result.has(phrase) == is_short_text(phrase, screened, keys) }
 
-  body = screened.document.written_words
+  body = screened.document.written_words()
   words = split(screened.document.body)
   stretches = screened.proposal.in_body.map(span => words_under(span, words).shifted(body.start))
   var short: Phrases = Set()

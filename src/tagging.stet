@@ -37,24 +37,16 @@ pub spec fn is_called_legal(
   }
 }
 
-// Whether it's the author's own word in the body, and no reviewer has judged it. To pick out advice
-// in the body judges the rest of that, but a tag that's found in the title says nothing of it.
-pub spec fn is_unreviewed(
-  corpus: Corpus,
-  wording: [Wording],
-  document: Document,
-  word: Int,
-) -> Bool {
-  document.body_words.has(word)
-    and wording.get(word) == :own
-    and not corpus.is_blank(document)
-    and every tag in document.tags {
-      tag.passage is not none
-        and not names_word(corpus, document, tag.passage, word)
-        and (tag.purpose is :business | :personal | :unsure or any place: Span {
-          names(corpus, document, tag.passage, place) and place.start < document.body_words.start
-        })
-    }
+// Whether it's in a body that isn't blank, and no reviewer has judged it. To pick out advice in the
+// body judges the rest of that, but a tag that's found in the title says nothing of it.
+pub spec fn is_unreviewed(corpus: Corpus, document: Document, word: Int) -> Bool {
+  document.body_words.has(word) and not document.body_kind.is_blank and every tag in document.tags {
+    tag.passage is not none
+      and not names_word(corpus, document, tag.passage, word)
+      and (tag.purpose is :business | :personal | :unsure or any place: Span {
+        names(corpus, document, tag.passage, place) and place.start < document.body_words.start
+      })
+  }
 }
 
 // Whether the word passed in confidence to or from counsel, under a tag that gives this ground.

@@ -142,7 +142,7 @@ fn Trace.concerns(self, index: Size) -> List<Concern> {
 
 // A scan is settled if it's withheld anyway, or if a lawyer has released all of it.
 fn Trace.is_unreadable(self, document: Document) -> Bool {
-  @evidence.corpus.is_scan(document)
+  document.is_scan()
     and not @marks(document.body_words).has(:protected)
     and not document.rulings.any(each => each.finding == :not_privileged and each.passage is none)
 }

@@ -22,7 +22,7 @@ pub spec fn is_listed(place: Span, corpus: Corpus, texts: [Text]) -> Bool {
 
 spec fn is_placeholder_after_boilerplate(word: Int, corpus: Corpus) -> Bool {
   any document in corpus.documents {
-    document.is_only_boilerplate() and word == document.body_words.end - 1
+    document.body_kind == :boilerplate_and_placeholder and document.placeholder().has(word)
   }
 }
 
@@ -59,7 +59,9 @@ pub fn find_wording(corpus: Corpus, quotations: [Quotation], boilerplate: [Text]
 
   // A placeholder after boilerplate is no more worth producing than that is.
   for document in corpus.documents {
-    if document.is_only_boilerplate() { wording[document.body_words.end - 1] = :boilerplate }
+    if document.body_kind == :boilerplate_and_placeholder {
+      wording[document.placeholder().start] = :boilerplate
+    }
   }
 
   wording
