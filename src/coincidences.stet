@@ -1,8 +1,8 @@
 // Finds the words that lawyers have ruled to match by chance.
 import ./case_file { Ruling }
 import ./corpus { Corpus }
+import ./phrases { PhraseBook }
 import ./tagging { names_word }
-import ./wording { is_listed, listed_places }
 import ./words { Span, is_in_any }
 
 // An unlinked match is ignored just if rulings name all its words, where it's found.
@@ -33,7 +33,7 @@ spec fn is_named_everywhere(word: Int, corpus: Corpus, rulings: [Ruling]) -> Boo
     ruling.finding == :coincidence
       and ruling.document is none
       and ruling.passage is some(text)
-      and any place: Span { place.has(word) and is_listed(place, corpus, [text]) }
+      and any place: Span { place.has(word) and corpus.is_listed(place, [text]) }
   }
 }
 
@@ -45,7 +45,7 @@ pub fn find_coincidences(corpus: Corpus, rulings: [Ruling]) -> List<Bool> {
   everywhere = rulings
     .filter(ruling => ruling.finding == :coincidence and ruling.document is none)
     .filter_map(ruling => ruling.passage)
-  mark(listed_places(corpus, everywhere), edit is_chance)
+  mark(corpus.places_of(PhraseBook.of(everywhere, corpus.vocabulary)), edit is_chance)
   for document in corpus.documents {
     for ruling in document.rulings {
       if ruling.finding == :coincidence and ruling.passage is some(text) {

@@ -99,7 +99,7 @@ pub type Corpus {
   pub readonly documents: List<Document> = [],
   pub readonly keys: List<WordKey> = [],
   positions: Map<Text, Size> = Map(),
-  vocabulary: Vocabulary,
+  pub readonly vocabulary: Vocabulary,
   pub readonly boilerplate: PhraseBook,
 }
   // So no two documents have the same id.
@@ -122,18 +122,27 @@ pub fn Corpus.of(file: CaseFile) -> Corpus {
   }
 
   claim if succeeds { leave_nothing_out(result.documents, file.messages) }
+  claim if succeeds {
+    result.boilerplate.is_of(file.rules.boilerplate, result.vocabulary)
+  }
 
   directory = Directory.of(file)
   rulings = by_document(file.rulings)
   sources = quoted_whole(file)
   var corpus = Corpus.listing(file.rules.boilerplate)
+  spec listed = corpus
   for at, message in file.messages {
+    invariant every document in corpus.documents { document.is_from(file) }
+    invariant leave_nothing_out(corpus.documents, file.messages[..at])
+    invariant corpus.has_words_of(listed)
+
     header = directory.header_of(message)
     corpus.add(header, message.subject, message.body, message.tags, rulings, sources)
     for number, attachment in message.attachments {
       invariant every document in corpus.documents { document.is_from(file) }
       invariant leave_nothing_out(corpus.documents, file.messages[..at])
       invariant has_documents(corpus.documents, message, number)
+      invariant corpus.has_words_of(listed)
 
       attached = Header { ..header, id: attachment.id, attached_to: message.id }
       corpus.add(attached, attachment.name, attachment.text, attachment.tags, rulings, sources)
@@ -143,15 +152,17 @@ pub fn Corpus.of(file: CaseFile) -> Corpus {
   corpus
 }
 
+spec fn Corpus.has_words_of(self, before: Corpus) -> Bool {
+  identical(@boilerplate, before.boilerplate) and @vocabulary.has_all_of(before.vocabulary)
+}
+
 // Returns a corpus with no documents yet.
 fn Corpus.listing(boilerplate: [Text]) -> Corpus {
-  var vocabulary = Vocabulary.new(), book = PhraseBook.new()
-  for text in boilerplate {
-    phrase = vocabulary.keys_of(text)
-    if not phrase.is_empty() { _ = book.add(phrase) }
-  }
+  claim result.documents.is_empty() and result.boilerplate.is_of(boilerplate, result.vocabulary)
 
-  Corpus { vocabulary, boilerplate: book }
+  var vocabulary = Vocabulary.new()
+  for text in boilerplate { _ = vocabulary.keys_of(text) }
+  Corpus { boilerplate: PhraseBook.of(boilerplate, vocabulary), vocabulary }
 }
 
 type RulingsById = Map<Text, List<Ruling>>
@@ -176,6 +187,17 @@ fn Corpus.add(
   all_rulings: RulingsById,
   quoted_sources: Set<Text>,
 ) {
+  claim @has_words_of(old self)
+  claim if succeeds {
+    @documents.last() is some(added)
+      and identical(@documents, old @documents + [added])
+      and identical(added.header, old header)
+      and added.title == old title
+      and added.body == old body
+      and added.tags == old tags
+      and added.rulings == (all_rulings.get(added.header.id) else [])
+  }
+
   if @positions.has(header.id) { fail Problem.repeated_document(header.id) }
 
   title_words = @append(@vocabulary.keys_of(title))
@@ -224,6 +246,30 @@ pub spec fn Corpus.is_kept_inside(self, marks: [Bool]) -> Bool {
 // Whether these words are the phrase's.
 pub spec fn Corpus.reads(self, words: Span, phrase: [WordKey]) -> Bool {
   words.end <= @keys.size and @keys[words.start..words.end] == phrase
+}
+
+// Whether the place has one of the texts.
+pub spec fn Corpus.is_listed(self, place: Span, texts: [Text]) -> Bool {
+  place.end <= @keys.size
+    and any text in texts { @vocabulary.spells(text, @keys[place.start..place.end]) }
+}
+
+// Returns the places in any title or body that have one of the book's phrases.
+pub fn Corpus.places_of(self, book: PhraseBook) -> List<Span> {
+  claim every texts: [Text] {
+    if book.is_of(texts, @vocabulary) {
+      every place in result { @is_listed(place, texts) }
+    }
+  }
+
+  var places = List<Span>()
+  for part in @documents.flat_map(document => [document.title_words, document.body_words]) {
+    invariant every place in places { book.number_at(@keys, place) is not none }
+
+    places += book.places_in(@keys, part)
+  }
+
+  places
 }
 
 // Whether each place in any title or body that repeats these words is marked, unless all of that

@@ -57,7 +57,7 @@ pub fn Evidence.of(file: CaseFile) -> Evidence {
   corpus = Corpus.of(file)
   check_rulings(file, corpus)
   quotations = find_quotations(corpus, file.quotes)
-  wording = find_wording(corpus, quotations, file.rules.boilerplate)
+  wording = find_wording(corpus, quotations)
   passages = find_passages(corpus, wording, file.rules)
   is_chance = find_coincidences(corpus, file.rulings)
   Evidence { rules: file.rules, corpus, quotations, wording, passages, is_chance }

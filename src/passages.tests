@@ -6,7 +6,7 @@ import ./wording { find_wording }
 fn passages_in(message: Message) -> List<(Int, Int, Verdict)> {
   file = case_of([message])
   corpus = Corpus.of(file)
-  find_passages(corpus, find_wording(corpus, [], []), file.rules)
+  find_passages(corpus, find_wording(corpus, []), file.rules)
     .map(passage => (Int(passage.words.start), Int(passage.words.end), passage.verdict))
 }
 
@@ -40,7 +40,7 @@ test "a tag that spans several passages names a piece of each, and none of the w
   message = with_tag(mail("m1", "ann", "bob", "a b c d e f g"), :business, "b c d e f")
   file = case_of([with_tag(with_tag(message, :unsure, "a b c"), :unsure, "e f g")])
   corpus = Corpus.of(file)
-  pieces = find_passages(corpus, find_wording(corpus, [], []), file.rules)
+  pieces = find_passages(corpus, find_wording(corpus, []), file.rules)
     .map(passage => passage.pieces.map(piece => (Int(piece.start), Int(piece.end))))
   expect pieces == [[(1, 3), (0, 3)], [(4, 6), (4, 7)]]
 }

@@ -1,6 +1,6 @@
 // Finds many phrases in one pass over a text. This is how copies that nobody linked are caught.
 import ./case_file { Rules }
-import ./words { Span, WordKey, merged, no_word }
+import ./words { Span, Vocabulary, WordKey, merged, no_word }
 
 // Whether a repeat of this run of some words is a copy of them.
 pub spec fn is_telltale(run: Span, words: Span, keys: [WordKey], rules: Rules) -> Bool {
@@ -46,6 +46,26 @@ pub type PhraseBook {
 pub data Match { number: Size, place: Span }
 
 pub fn PhraseBook.new() -> PhraseBook { PhraseBook { numbers: Map(), sizes_by_first_word: Map() } }
+
+// A text with a word that the vocabulary lacks is left out, since it can't be anywhere.
+pub fn PhraseBook.of(texts: [Text], vocabulary: Vocabulary) -> PhraseBook {
+  claim result.is_of(texts, vocabulary)
+
+  var book = PhraseBook.new()
+  for text in texts {
+    phrase = vocabulary.known_keys_of(text) else continue
+    if not phrase.is_empty() { _ = book.add(phrase) }
+  }
+
+  book
+}
+
+// Whether each of its phrases is one of the texts.
+pub spec fn PhraseBook.is_of(self, texts: [Text], vocabulary: Vocabulary) -> Bool {
+  every phrase, _ in @numbers {
+    any text in texts { vocabulary.spells(text, phrase) }
+  }
+}
 
 pub fn PhraseBook.size(self) -> Size { @numbers.size }
 

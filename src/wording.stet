@@ -1,6 +1,5 @@
 // Tells a document's own words from those that it only repeats.
 import ./corpus { Corpus, Document }
-import ./phrases { PhraseBook }
 import ./quotations { Quotation }
 import ./words { Span }
 
@@ -10,13 +9,6 @@ pub type Wording = own | quoted | boilerplate
 spec fn is_quoted(word: Int, quotations: [Quotation]) -> Bool {
   any quotation in quotations {
     quotation.is_exact and any place in quotation.copies { place.has(word) }
-  }
-}
-
-// Whether the place has one of the texts.
-pub spec fn is_listed(place: Span, corpus: Corpus, texts: [Text]) -> Bool {
-  any text in texts {
-    corpus.phrase_of(text) returns _ and corpus.reads(place, corpus.phrase_of(text))
   }
 }
 
@@ -37,13 +29,17 @@ pub spec fn is_fair(
     (kind != :quoted or is_quoted(word, quotations))
       and (kind != :boilerplate
         or is_placeholder_after_boilerplate(word, corpus)
-        or any place: Span { place.has(word) and is_listed(place, corpus, boilerplate) })
+        or any place: Span { place.has(word) and corpus.is_listed(place, boilerplate) })
   }
 }
 
 // Returns the wording of each word of the corpus.
-pub fn find_wording(corpus: Corpus, quotations: [Quotation], boilerplate: [Text]) -> List<Wording> {
-  claim is_fair(result, corpus, quotations, boilerplate)
+pub fn find_wording(corpus: Corpus, quotations: [Quotation]) -> List<Wording> {
+  claim every boilerplate: [Text] {
+    if corpus.boilerplate.is_of(boilerplate, corpus.vocabulary) {
+      is_fair(result, corpus, quotations, boilerplate)
+    }
+  }
 
   var wording = List<Wording>.filled(corpus.keys.size, :own)
   for quotation in quotations {
@@ -53,7 +49,7 @@ pub fn find_wording(corpus: Corpus, quotations: [Quotation], boilerplate: [Text]
     }
   }
 
-  for place in listed_places(corpus, boilerplate) {
+  for place in corpus.places_of(corpus.boilerplate) {
     for word in place.start..place.end { wording[word] = :boilerplate }
   }
 
@@ -65,37 +61,6 @@ pub fn find_wording(corpus: Corpus, quotations: [Quotation], boilerplate: [Text]
   }
 
   wording
-}
-
-// Returns the places that have any of the texts, from one pass over the corpus.
-pub fn listed_places(corpus: Corpus, texts: [Text]) -> List<Span> {
-  claim every place in result { is_listed(place, corpus, texts) }
-
-  book = book_of(corpus, texts)
-  var places = List<Span>()
-  for part in corpus.documents.flat_map(document => [document.title_words, document.body_words]) {
-    invariant every place in places { book.number_at(corpus.keys, place) is not none }
-
-    places += book.places_in(corpus.keys, part)
-  }
-
-  places
-}
-
-fn book_of(corpus: Corpus, texts: [Text]) -> PhraseBook {
-  claim every phrase, _ in result.numbers {
-    any text in texts {
-      corpus.phrase_of(text) returns _ and corpus.phrase_of(text) == phrase
-    }
-  }
-
-  var book = PhraseBook.new()
-  for text in texts {
-    phrase = corpus.phrase_of(text)
-    if not phrase.is_empty() { _ = book.add(phrase) }
-  }
-
-  book
 }
 
 // Returns each place in the body where fewer than `copy_words` listed words run on from the

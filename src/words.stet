@@ -246,6 +246,8 @@ fn plain_spelling(word: Str) -> Text {
   unicode.fold_full(unicode.nfkd(visible)).replace("ı", "i").replace("i\u{307}", "i")
 }
 
+fn spelling_at(word: Span, text: Str) -> Text { plain_spelling(text[word.start..word.end]) }
+
 // Two words are the same if they have the same key.
 pub type WordKey = u32
 
@@ -257,19 +259,36 @@ pub type Vocabulary { keys: Map<Text, WordKey> }
 
 pub fn Vocabulary.new() -> Vocabulary { Vocabulary { keys: Map() } }
 
+// Whether these are the keys of the text's words.
+pub spec fn Vocabulary.spells(self, text: Str, keys: [WordKey]) -> Bool {
+  keys.size == split(text).size
+    and every at, span in split(text) { @keys.get(spelling_at(span, text)) == keys[at] }
+}
+
+pub spec fn Vocabulary.has_all_of(self, before: Vocabulary) -> Bool {
+  every word, key in before.keys { @keys.get(word) == key }
+}
+
 pub fn Vocabulary.keys_of(edit self, text: Str) -> List<WordKey> {
-  split(text).map(span => {
+  claim @has_all_of(old self)
+
+  spans = split(text)
+  var keys = List<WordKey>()
+  keys.reserve(spans.size)
+  for span in spans {
     unused_key = WordKey(@keys.size + 1)
-    @keys.get_or_insert(plain_spelling(text[span.start..span.end]), unused_key)
-  })
+    keys.push(@keys.get_or_insert(spelling_at(span, text), unused_key))
+  }
+
+  keys
 }
 
 // Returns none if the text has a word that the vocabulary doesn't.
 pub fn Vocabulary.known_keys_of(self, text: Str) -> List<WordKey>? {
+  claim if result is some(keys) { @spells(text, keys) }
+
   var keys = List<WordKey>()
-  for span in split(text) {
-    keys.push(try @keys.get(plain_spelling(text[span.start..span.end])))
-  }
+  for span in split(text) { keys.push(try @keys.get(spelling_at(span, text))) }
 
   keys
 }
