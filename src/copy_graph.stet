@@ -23,10 +23,11 @@ import ./passes { plan_search }
 import ./phrases { PhraseBook, is_short_piece }
 import ./quotations { Quotation }
 import ./reach { follows, is_closed }
+import ./run_on { find_run_on, join_to_rewording }
 import ./search { Search, covers_alike }
 import ./straddles { StraddlePart, Straddles }
-import ./wording { Wording, find_run_on, is_sought_alone }
-import ./words { Span, WordKey, are_among, is_marked, merged, overlapping, runs_of }
+import ./wording { Wording }
+import ./words { Span, WordKey, are_among, is_marked }
 
 pub type CopyGraph {
   pub readonly graph: Graph,
@@ -301,7 +302,8 @@ fn Builder.add_reworded_quotations(edit self, evidence: Evidence) {
     // A rewording is new text, which can be pasted on in its turn.
     target = evidence.corpus.documents[quotation.target]
     run_on = find_run_on(target, evidence.wording, evidence.rules.copy_words)
-    own_runs = quotation.copies.flat_map(place => own_runs_in(evidence.wording, run_on, place))
+    own_runs =
+      quotation.copies.flat_map(place => join_to_rewording(place, evidence.wording, run_on))
     @sought.append(own_runs.map(words => Stretch { origin: node, words }))
 
     // What it takes in from elsewhere only counts as a piece of it once a link quotes that.
@@ -327,21 +329,6 @@ fn Builder.add_links_back(edit self, evidence: Evidence) {
     back = quotation.reversed()
     if back.is_exact { @add_exact(back) } else { _ = @add_reworded(back) }
   }
-}
-
-// Returns the runs of own words with any boilerplate that runs on, and the sides to seek without
-// it.
-fn own_runs_in(wording: [Wording], run_on: [Span], place: Span) -> List<Span> {
-  own = runs_of(wording[place.start..place.end])
-    .map(run => run.shifted(place.start))
-    .filter(run => wording[run.start] == :own)
-  met = overlapping(run_on, place)
-  if met.size() == 0 { return own }
-
-  joined = merged(own + run_on[met.start..met.end].map(words => words.within(place)))
-  sides =
-    own.filter(side => is_sought_alone(side, joined[overlapping(joined, side).start], wording))
-  sides + joined.filter(run => wording[run.start..run.end].has(:own))
 }
 
 fn without_boilerplate_ends(wording: [Wording], place: Span) -> Span? {

@@ -1,4 +1,5 @@
-// Gives each of a document's words a verdict, by its own tags, people and rulings.
+// Gives each of a document's words a verdict, by its own tags, people and rulings. Boilerplate that
+// runs on is left to run_on.stet.
 import ./case_file { Problem, Purpose, Rules, Tag }
 import ./corpus { Corpus, Document }
 import ./precedence { find_prevailing, is_ruled, prevails, verdict_of }
@@ -54,42 +55,79 @@ pub spec fn is_advice(
   }
 }
 
-// Returns a verdict for each of the document's words. Rulings come before tags.
+// The lists have an item for each of the document's words.
+pub data Judgment {
+  by_tags: TagVerdicts,
+  by_rulings: List<Verdict?>,  // of the ruling that prevails, even one that leaves this word alone
+  verdicts: List<Verdict>,
+}
+
+pub data TagVerdicts {
+  overall: Verdict,          // of the tags on the whole document
+  is_in_scope: List<Bool>,   // whether those speak of the word
+  specific: List<Purposes>,  // what the tags on passages say
+  verdicts: List<Verdict>,
+}
+
+// Whether the verdicts are its own, except that an open word may have the one that it would get if
+// a ruling or a tag on the whole document spoke of it.
+pub spec fn Judgment.allows(self, verdicts: [Verdict]) -> Bool {
+  verdicts.size == @verdicts.size and every at, verdict in verdicts {
+    verdict == @verdicts[at]
+      or (@verdicts[at] == :open
+        and at < @by_rulings.size
+        and verdict == (@by_rulings[at] else @by_tags.overall))
+  }
+}
+
+// Whether there's a verdict for each word, which is justified, and is only open if it's no advice.
+pub spec fn are_right(
+  verdicts: [Verdict],
+  corpus: Corpus,
+  wording: [Wording],
+  document: Document,
+  rules: Rules,
+) -> Bool {
+  verdicts.size == document.body_words.end - document.title_words.start
+    and every at, verdict in verdicts {
+      word = document.title_words.start + at
+      if verdict == :open {
+        not is_advice(corpus, wording, document, word, rules)
+      } else {
+        is_justified(verdict, corpus, document, word)
+      }
+    }
+}
+
+// Rulings come before tags. One with no passage is about the words that tags keep, and those that a
+// tag on the whole document would speak of.
 pub fn judge_words(
   corpus: Corpus,
   wording: [Wording],
   document: Document,
   tagged: [TaggedPlace],
-  run_on: [Span],
   rules: Rules,
-) -> List<Verdict> {
+) -> Judgment {
   proved require are_places_of(tagged, corpus, document, document.tags)
   proved require document.title_words.end == document.body_words.start
-  claim result.size == document.body_words.end - document.title_words.start
-  claim every at, verdict in result {
-    word = document.title_words.start + at
-    if verdict == :open {
-      not is_advice(corpus, wording, document, word, rules)
-    } else {
-      is_justified(verdict, corpus, document, word)
-    }
+  claim are_right(result.verdicts, corpus, wording, document, rules)
+  claim every at, ruled in result.by_rulings {
+    verdict = ruled else result.by_tags.overall
+    is_justified(verdict, corpus, document, document.title_words.start + at)
   }
 
-  by_tags = judge_by_tags(corpus, wording, document, tagged, run_on, rules)
-  if document.rulings.is_empty() { return by_tags }
-
-  var is_in_scope = overall_scope(wording, document)
-  for place in run_on {
-    local = document.local(place)
-    for at in local.start..local.end { is_in_scope[at] = true }
-  }
-
+  by_tags = judge_by_tags(corpus, wording, document, tagged, rules)
   winners = find_prevailing(corpus, document)
-  List.filled_by(by_tags.size, at => {
-    ruling = document.rulings[winners[at] else return by_tags[at]]
-    if ruling.passage is none and not is_in_scope[at] and by_tags[at] == :open { return :open }
-    verdict_of(ruling.finding) else panic("only a ruling that judges words prevails")
+  by_rulings = winners.map(winner => verdict_of(document.rulings[try winner].finding))
+  verdicts = List.filled_by(winners.size, at => {
+    ruling = document.rulings[winners[at] else return by_tags.verdicts[at]]
+    is_left =
+      ruling.passage is none and not by_tags.is_in_scope[at] and by_tags.verdicts[at] == :open
+    if is_left { return :open }
+    by_rulings[at] else panic("only a ruling that judges words prevails")
   })
+
+  Judgment { by_tags, by_rulings, verdicts }
 }
 
 // Tags on a passage come before those on the whole document.
@@ -98,19 +136,26 @@ fn judge_by_tags(
   wording: [Wording],
   document: Document,
   tagged: [TaggedPlace],
-  run_on: [Span],
   rules: Rules,
-) -> List<Verdict> {
+) -> TagVerdicts {
   proved require are_places_of(tagged, corpus, document, document.tags)
   proved require document.title_words.end == document.body_words.start
-  claim result.size == document.body_words.end - document.title_words.start
-  claim every at, verdict in result {
+  claim result.verdicts.size == document.body_words.end - document.title_words.start
+  claim every word in document.body_words.start..document.body_words.end {
+    if wording[word] == :own { result.is_in_scope[word - document.title_words.start] }
+  }
+
+  claim every word: Int {
+    if result.overall is :protected(ground) { has_tagged_ground(corpus, document, word, ground) }
+  }
+
+  claim every at, verdict in result.verdicts {
     if verdict is :protected(ground) {
       has_tagged_ground(corpus, document, document.title_words.start + at, ground)
     }
   }
 
-  claim every at, verdict in result {
+  claim every at, verdict in result.verdicts {
     if is_kept_by_tags(corpus, wording, document, document.title_words.start + at, rules) {
       verdict != :open
     }
@@ -120,40 +165,12 @@ fn judge_by_tags(
   overall = setting.judge(overall_purposes(corpus, document))
   is_in_scope = overall_scope(wording, document)
   specific = passage_purposes(document, tagged)
-
-  apart = List.filled_by(specific.size, at => {
+  verdicts = List.filled_by(specific.size, at => {
     if not specific[at].is_empty() { return setting.judge(specific[at]) }
     if is_in_scope[at] { overall } else { :open }
   })
 
-  if run_on.is_empty() { return apart }
-
-  is_taken_in = taken_in(document, run_on, specific, apart.map(verdict => verdict == overall))
-  List.filled_by(apart.size, at => match apart[at] {
-    :open if is_taken_in[at] => overall
-    else => apart[at]
-  })
-}
-
-// Returns, for each of the document's words, whether it's boilerplate that no tag names, and that
-// runs on beside a word with the overall verdict. Alone, it would be sought in every email.
-fn taken_in(
-  document: Document,
-  run_on: [Span],
-  specific: [Purposes],
-  has_overall: [Bool],
-) -> List<Bool> {
-  var is_taken_in = List.filled(specific.size, false)
-  for place in run_on {
-    Span { start, end } = document.local(place)
-    follows = place.start > document.body_words.start and has_overall[start - 1]
-    leads = place.end < document.body_words.end and has_overall[end]
-    if (follows or leads) and specific[start..end].all(said => said.is_empty()) {
-      for at in start..end { is_taken_in[at] = true }
-    }
-  }
-
-  is_taken_in
+  TagVerdicts { overall, is_in_scope, specific, verdicts }
 }
 
 fn overall_purposes(corpus: Corpus, document: Document) -> Purposes {

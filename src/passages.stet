@@ -1,11 +1,12 @@
 // Finds the passages that are protected, or may be, in their own right. Copies come later.
 import ./case_file { Rules }
 import ./corpus { Corpus, Document }
-import ./judging { TaggedPlace, is_advice, is_justified, judge_words, tagged_places }
+import ./judging { TaggedPlace, are_right, is_advice, is_justified, judge_words, tagged_places }
 import ./precedence { find_ruled_pieces, is_ruled_piece }
+import ./run_on { Joined, find_run_on, join_to_passages }
 import ./tagging { names }
 import ./verdicts { Verdict }
-import ./wording { Wording, find_run_on, is_sought_alone }
+import ./wording { Wording }
 import ./words { Span, overlapping, runs_of }
 
 // A run of words in one document, whose verdict isn't :open. `pieces` has the part of it that each
@@ -84,38 +85,30 @@ fn passages_of(corpus: Corpus, wording: [Wording], index: Size, rules: Rules) ->
 
   document = corpus.documents[index]
   tagged = tagged_places(corpus, document)
+  judgment = judge_words(corpus, wording, document, tagged, rules)
   run_on = find_run_on(document, wording, rules.copy_words)
-  verdicts = judge_words(corpus, wording, document, tagged, run_on, rules)
-  var pieces = named_pieces(corpus, document, tagged)
-  title_size = document.title_words.size()
+  Joined { verdicts, sides } = join_to_passages(document, wording, run_on, judgment)
+  prove are_right(verdicts, corpus, wording, document, rules)
 
-  // What runs on may be a signature after all, so the words beside it are sought without it too.
-  var apart = verdicts
-  if not run_on.is_empty() {
-    apart = judge_words(corpus, wording, document, tagged, [], rules)
-    pieces += sides_in(
-      document.body_words.start,
-      verdicts[title_size..],
-      apart[title_size..],
-      wording,
-    )
+  pieces = named_pieces(corpus, document, tagged) + sides
+  parts = [document.title_words] + document.body_parts()
+  var passages = List<Passage>()
+  for done, part in parts {
+    invariant every passage in passages { passage.is_sound(corpus) }
+    invariant every earlier in parts[..done] {
+      every word in earlier.start..earlier.end {
+        verdicts[word - document.title_words.start] == :open
+          or any passage in passages { passage.words.has(word) }
+      }
+    }
+
+    local = document.local(part)
+    in_part = cut_up(index, part.start, verdicts[local.start..local.end], pieces)
+    prove every passage in in_part { passage.is_sound(corpus) }
+    passages.append(in_part)
   }
 
-  in_title = cut_up(index, document.title_words.start, verdicts[..title_size], pieces)
-  written = document.local(document.written_words())
-  in_text = cut_up(index, document.body_words.start, verdicts[title_size..written.end], pieces)
-
-  // A placeholder is a passage by itself, since no passage that has one is sought.
-  in_placeholder = cut_up(index, document.written_words().end, verdicts[written.end..], pieces)
-  prove every passage in in_title { passage.is_sound(corpus) }
-  prove every passage in in_text { passage.is_sound(corpus) }
-  prove every passage in in_placeholder { passage.is_sound(corpus) }
-
-  // Rulings on the words beside it may leave what runs on alone, to be sought in every email.
-  in_title + (in_text + in_placeholder).filter(passage => {
-    local = document.local(passage.words)
-    apart[local.start..local.end].any(verdict => verdict != :open)
-  })
+  passages
 }
 
 // Returns the places that tags name, and those that rulings protect.
@@ -138,18 +131,7 @@ fn named_pieces(corpus: Corpus, document: Document, tagged: [TaggedPlace]) -> Li
   pieces
 }
 
-// Returns the sides to seek in a body, whose first word is `first`. `apart` has the verdicts that
-// its words would have if no boilerplate ran on.
-fn sides_in(first: Size, verdicts: [Verdict], apart: [Verdict], wording: [Wording]) -> List<Span> {
-  runs_of(verdicts).flat_map(whole => {
-    runs_of(apart[whole.start..whole.end])
-      .filter(side => apart[whole.start + side.start] != :open)
-      .map(side => side.shifted(first + whole.start))
-      .filter(side => is_sought_alone(side, whole.shifted(first), wording))
-  })
-}
-
-// Returns the passages in a title or a body, whose first word is `first`.
+// Returns the passages in a title or a part of a body, whose first word is `first`.
 fn cut_up(document: Size, first: Size, verdicts: [Verdict], pieces: [Span]) -> List<Passage> {
   claim every at, verdict in verdicts {
     verdict == :open or any passage in result { passage.words.has(first + at) }

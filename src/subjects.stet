@@ -2,12 +2,11 @@
 // covered, and so is what it repeats of a passage or a body.
 import ./covering { Mark, cover, covered_words_are_gone, hides_marked, is_covered, spans_to_cover }
 import ./screening { Screened, Screening }
-import ./wording { most_chance_words }
 import ./words { Span, WordKey, are_in_order, is_marked, overlapping, split }
 
 // This many words in a row from a passage or a body are its text. Fewer may only name the same
 // topic.
-const run_size = most_chance_words + 1
+const run_size = 4
 
 type Phrases = Set<List<WordKey>>
 

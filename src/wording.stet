@@ -1,5 +1,5 @@
 // Tells a document's own words from those that it only repeats.
-import ./corpus { Corpus, Document }
+import ./corpus { Corpus }
 import ./quotations { Quotation }
 import ./words { Span }
 
@@ -61,51 +61,4 @@ pub fn find_wording(corpus: Corpus, quotations: [Quotation]) -> List<Wording> {
   }
 
   wording
-}
-
-// Returns each place in the body where fewer than `copy_words` listed words run on from the
-// author's own, or into them. That may be a signature that has lost its line break, but it may be
-// part of a sentence, as "Regards" is of "as regards the lease".
-pub fn find_run_on(document: Document, wording: [Wording], copy_words: Int) -> List<Span> {
-  body = wording[document.body_words.start..document.body_words.end]
-  if not body.has(:boilerplate) { return [] }
-
-  words = document.split_body()
-  var places = List<Span>(), start = 0, follows_own = false
-  for end in 1..=body.size {
-    gap = gap_after(end - 1, document.body, words)
-    if not gap.has('\n') and body[end] == body[start] { continue }
-
-    leads_to_own = is_spacing(gap) and body[end] == :own
-    if body[start] == :boilerplate and end - start < copy_words and (follows_own or leads_to_own) {
-      places.push(Span { start, end }.shifted(document.body_words.start))
-    }
-
-    follows_own = is_spacing(gap) and body[start] == :own
-    start = end
-  }
-
-  places
-}
-
-pub const most_chance_words = 3
-
-// Returns whether the words on one side of boilerplate that runs on are sought by themselves, as
-// well as in the whole passage or run. A few would match by chance, unless they're all that it
-// says.
-pub fn is_sought_alone(side: Span, whole: Span, wording: [Wording]) -> Bool {
-  side.size() > most_chance_words
-    or (wording[whole.start..side.start].all(word => word == :boilerplate)
-      and wording[side.end..whole.end].all(word => word == :boilerplate))
-}
-
-// The end of the text counts as the end of a line.
-fn gap_after(at: Size, text: Str, words: [Span]) -> Str {
-  next = words.get(at + 1) else return "\n"
-  text[words[at].end..next.start]
-}
-
-// There may be no gap at all, as in Chinese.
-fn is_spacing(gap: Str) -> Bool {
-  gap.char_list().all(c => c.is_space() and c is not '\n' | '\r')
 }
