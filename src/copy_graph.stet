@@ -16,17 +16,15 @@ import ./case_file { Problem }
 import ./coincidences { is_ignored }
 import ./disclosures { are_outside, first_disclosures }
 import ./evidence { Evidence }
-import ./excerpts { tagged_excerpts }
-import ./lineage { Lineage, Stretch }
+import ./lineage { Stretch }
 import ./passages { Passage }
 import ./passes { plan_search }
 import ./phrases { PhraseBook, is_short_piece }
 import ./quotations { Quotation }
 import ./reach { follows, is_closed }
-import ./run_on { find_run_on, join_to_rewording }
 import ./search { Search, covers_alike }
+import ./seeds { Rewording, Seeds }
 import ./straddles { StraddlePart, Straddles }
-import ./wording { Wording }
 import ./words { Span, WordKey, are_among, is_marked }
 
 pub type CopyGraph {
@@ -69,12 +67,11 @@ pub fn CopyGraph.of(evidence: Evidence) -> CopyGraph {
   builder.add_exact_quotations(evidence)
   spec exact_edges = builder.edges
   first_passage = builder.add_passages(evidence.passages)
-  builder.add_reworded_quotations(evidence)
+  rewordings = builder.add_reworded_quotations(evidence)
   builder.add_links_back(evidence)
-  builder.sought += tagged_in_copies(evidence, builder.sought + builder.unsought)
   straddles = Straddles.of(evidence, first_passage)
   builder.add_straddle_parts(straddles.parts)
-  builder.add_phrases(evidence, straddles)
+  builder.add_phrases(evidence, Seeds.of(evidence, first_passage, rewordings), straddles)
   prove every marks: [Bool] {
     if follows(marks, builder.edges) {
       evidence.carries(marks) and every index, passage in evidence.passages {
@@ -113,14 +110,8 @@ pub spec fn is_copied(from: Int, to: Int, quotations: [Quotation]) -> Bool {
   any quotation in quotations { quotation.copies_word(from, to) }
 }
 
-// `sought` and `unsought` are gathered for `plan_search`. Each method that adds edges claims what
-// marks that follow them must then be like.
-type Builder {
-  node_count: Size,
-  edges: List<(Int, Int)> = [],
-  sought: List<Stretch> = [],
-  unsought: List<Stretch> = [],
-}
+// Each method that adds edges claims what marks that follow them must then be like.
+type Builder { node_count: Size, edges: List<(Int, Int)> = [] }
 
 // Returns the first of the new nodes.
 fn Builder.add_nodes(edit self, count: Size) -> Size {
@@ -266,24 +257,12 @@ fn Builder.add_passages(edit self, passages: [Passage]) -> Size {
     }
   }
 
-  claim every index, passage in passages {
-    every words in [passage.words] + passage.pieces {
-      any stretch in @sought { stretch.origin == result + index and stretch.words == words }
-    }
-  }
-
   first = @add_nodes(passages.size)
-  for index, passage in passages {
-    @lead_to(first + index, passage.words)
-    for words in [passage.words] + passage.pieces {
-      @sought.push(Stretch { origin: first + index, words })
-    }
-  }
-
+  for index, passage in passages { @lead_to(first + index, passage.words) }
   first
 }
 
-fn Builder.add_reworded_quotations(edit self, evidence: Evidence) {
+fn Builder.add_reworded_quotations(edit self, evidence: Evidence) -> List<Rewording> {
   claim @node_count >= old @node_count and adds_only_from(old @node_count, @edges, old @edges)
   claim every marks: [Bool] {
     if follows(marks, @edges) {
@@ -293,23 +272,13 @@ fn Builder.add_reworded_quotations(edit self, evidence: Evidence) {
     }
   }
 
-  claim every stretch in old @sought { @sought.has(stretch) }
-
-  for quotation in evidence.quotations {
+  var rewordings = List<Rewording>()
+  for at, quotation in evidence.quotations {
     if quotation.is_exact { continue }
-    node = @add_reworded(quotation)
-
-    // A rewording is new text, which can be pasted on in its turn.
-    target = evidence.corpus.documents[quotation.target]
-    run_on = find_run_on(target, evidence.wording, evidence.rules.copy_words)
-    own_runs =
-      quotation.copies.flat_map(place => join_to_rewording(place, evidence.wording, run_on))
-    @sought.append(own_runs.map(words => Stretch { origin: node, words }))
-
-    // What it takes in from elsewhere only counts as a piece of it once a link quotes that.
-    places = quotation.copies.filter_map(place => without_boilerplate_ends(evidence.wording, place))
-    @unsought.append(places.map(words => Stretch { origin: node, words }))
+    rewordings.push(Rewording { quotation: at, origin: @add_reworded(quotation) })
   }
+
+  rewordings
 }
 
 // No search can tell that two scans are alike, so each may be a copy of the other. These nodes come
@@ -331,26 +300,6 @@ fn Builder.add_links_back(edit self, evidence: Evidence) {
   }
 }
 
-fn without_boilerplate_ends(wording: [Wording], place: Span) -> Span? {
-  words = wording[place.start..place.end]
-  first = try words.find_where(word => word != :boilerplate)
-  last = try words.find_last_where(word => word != :boilerplate)
-  Span { start: first, end: last + 1 }.shifted(place.start)
-}
-
-// A tag in a linked copy names a piece of whatever its words came from, even if the case's rules
-// make nothing of that tag in its own document. `own` has the words of each passage and rewording.
-fn tagged_in_copies(evidence: Evidence, own: [Stretch]) -> List<Stretch> {
-  var lineage = Lineage.of(evidence.corpus, own, evidence.quotations), pieces = List<Stretch>()
-  for target in Set.of(evidence.quotations.map(quotation => quotation.target)) {
-    for excerpt in tagged_excerpts(evidence.corpus, target) {
-      for place in excerpt.originals { pieces.append(lineage.stretches_in(place)) }
-    }
-  }
-
-  pieces
-}
-
 fn Builder.add_straddle_parts(edit self, parts: [StraddlePart]) {
   claim @node_count >= old @node_count and adds_only_from(old @node_count, @edges, old @edges)
   claim every marks: [Bool] {
@@ -364,26 +313,26 @@ fn Builder.add_straddle_parts(edit self, parts: [StraddlePart]) {
   }
 }
 
-fn Builder.add_phrases(edit self, evidence: Evidence, straddles: Straddles) {
+fn Builder.add_phrases(edit self, evidence: Evidence, seeds: Seeds, straddles: Straddles) {
   claim @node_count >= old @node_count and adds_only_from(old @node_count, @edges, old @edges)
   claim every marks: [Bool] {
     if follows(marks, @edges) {
       follows(marks, old @edges) and every origin: Size {
-        if is_marked(marks, origin) { has_found(marks, origin, @sought, evidence) }
+        if is_marked(marks, origin) { has_found(marks, origin, seeds.sought, evidence) }
       }
     }
   }
 
-  search = plan_search(evidence, @sought, @unsought, straddles)
+  search = plan_search(evidence, seeds, straddles)
   @add_search(search, evidence)
   prove every marks: [Bool] {
     every origin: Size {
       if follows(marks, @edges) and is_marked(marks, origin) {
-        has_found(marks, origin, @sought, evidence)
+        has_found(marks, origin, seeds.sought, evidence)
       }
     }
   } by {
-    all_is_found(marks, origin, @sought, search, evidence)
+    all_is_found(marks, origin, seeds.sought, search, evidence)
   }
 }
 

@@ -5,6 +5,7 @@ import ./coincidences { is_ignored }
 import ./lineage { Stretch }
 import ./phrases { telltale_size }
 import ./search { Search }
+import ./seeds { Seeds }
 import ./straddles { StraddlePart, Straddles }
 import ./words { Span, no_word, runs_of }
 
@@ -22,19 +23,18 @@ pub type Followed {
   pub readonly parts: Map<Size, List<FollowedPart>> = Map(),  // by document
 }
 
-// The search has to have the phrases of `sought` and of the straddles already.
+// The search has to have the phrases of the seeds and of the straddles already.
 pub fn Followed.of(
   search: Search,
-  sought: [Stretch],
-  unsought: [Stretch],
+  seeds: Seeds,
   take straddles: read Straddles,
   take sources: Set<Size>,
 ) -> Followed {
   from straddles
 
   var followed = Followed { sources }
-  for stretch in unsought { followed.add(search, stretch) }
-  for stretch in sought { followed.add_if_unfound(search, stretch) }
+  for stretch in seeds.unsought { followed.add(search, stretch) }
+  for stretch in seeds.sought { followed.add_if_unfound(search, stretch) }
   for number, part in straddles.parts { followed.add_part(search, number, part) }
   followed
 }

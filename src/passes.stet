@@ -1,5 +1,5 @@
-// Decides which phrases to seek. Each origin starts with its own. Then passes go down all the links
-// and tags, and add the pieces that those name, until one finds nothing new.
+// Decides which phrases to seek. Each origin starts with those of its seeds. Then passes go down
+// all the links and tags, and add the pieces that those name, until one finds nothing new.
 //
 // A link or a tag is said to quote the words that it names, though only a word-for-word link
 // carries them to another document.
@@ -11,22 +11,16 @@ import ./followed { Followed, StretchesByDocument }
 import ./lineage { Lineage, Stretch }
 import ./pieces { Piece, Quoted, has_whole, pieces_in }
 import ./search { OriginsByWords, Search, context_is_enough }
+import ./seeds { Seeds }
 import ./shortcuts { Shortcuts }
 import ./straddles { Straddles }
 import ./words { Span, overlapping }
 
-// The words of `sought` are looked for everywhere. Those of `unsought` only are if a link or a tag
-// names them.
-pub fn plan_search(
-  take evidence: read Evidence,
-  sought: [Stretch],
-  unsought: [Stretch],
-  straddles: Straddles,
-) -> Search {
+pub fn plan_search(take evidence: read Evidence, seeds: Seeds, straddles: Straddles) -> Search {
   from evidence
   claim identical(result.corpus, evidence.corpus) and identical(result.rules, evidence.rules)
   claim result.is_chance == evidence.is_chance
-  claim every stretch in sought {
+  claim every stretch in seeds.sought {
     result.seeks_runs_of(stretch, evidence.corpus.keys, evidence.rules)
   }
 
@@ -39,8 +33,8 @@ pub fn plan_search(
     search.seek(each.origin, evidence.corpus.keys_in(each.words))
   }
 
-  for at, stretch in sought {
-    invariant every done in sought[..at] {
+  for at, stretch in seeds.sought {
+    invariant every done in seeds.sought[..at] {
       search.seeks_runs_of(done, evidence.corpus.keys, evidence.rules)
     }
 
@@ -49,8 +43,8 @@ pub fn plan_search(
 
   excerpts = find_excerpts(evidence)
   sources = Set.of(excerpts.map(each => each.source))
-  followed = Followed.of(search, sought, unsought, straddles, sources)
-  var lineage = Lineage.of(evidence.corpus, sought + unsought, evidence.quotations)
+  followed = Followed.of(search, seeds, straddles, sources)
+  var lineage = Lineage.of(evidence.corpus, seeds.sought + seeds.unsought, evidence.quotations)
 
   // A piece has copies of its own, and links may quote pieces of those. This ends, because a piece
   // that's sought is found whole from then on, and a scrap is only new once.

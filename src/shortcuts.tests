@@ -4,6 +4,7 @@ import ./evidence { Evidence }
 import ./passes { plan_search }
 import ./phrases { Match }
 import ./screening { screen }
+import ./seeds { Seeds }
 import ./straddles { Straddles }
 import ./tests/support/lettered_threads { action_on, letters, thread }
 import ./tests/support/samples { case_of, mail, quote, quoting, ruled, ruling_on }
@@ -34,7 +35,7 @@ test "of two links that quote the same scrap, the one that's quoted in its turn 
 fn origins_seeking(file: CaseFile, sought: [Stretch], phrase: Str) -> List<Size> {
   evidence = Evidence.of(file)
   straddles = Straddles {}
-  search = plan_search(evidence, sought, [], straddles)
+  search = plan_search(evidence, Seeds { sought: copy sought }, straddles)
   keys = evidence.corpus.phrase_of(phrase)
   var origins = List<Size>()
   for Match { number, place } in search.book.matches(keys, Span { start: 0, end: keys.size }) {
