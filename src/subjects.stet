@@ -4,8 +4,9 @@ import ./covering { Mark, cover, covered_words_are_gone, hides_marked, is_covere
 import ./screening { Screened, Screening }
 import ./words { Span, WordKey, are_in_order, is_marked, overlapping, split }
 
-// This many words in a row from a passage or a body are its text. Fewer may only name the same
-// topic.
+// A *run* is this many words in a row. One from a passage or a body is its text, while fewer words
+// may only name the same topic. A text that has fewer is *short*, and is only repeated whole. The
+// claims spell the number out, so that a slip here can't change them too.
 const run_size = 4
 
 type Phrases = Set<List<WordKey>>
@@ -39,13 +40,13 @@ spec fn is_repeat(word: Int, screened: Screened, screening: Screening) -> Bool {
     place.has(word)
       and place.is_inside(screened.document.title_words)
       and place.end <= screening.keys.size
-      and (is_barred(screening.keys[place.start..place.end], screening)
-        or is_short_text(screening.keys[place.start..place.end], screened, screening.keys))
+      and (is_barred_in_all_rows(screening.keys[place.start..place.end], screening)
+        or is_barred_in_own_row(screening.keys[place.start..place.end], screened, screening.keys))
   }
 }
 
 // Whether no row's subject may have the phrase.
-spec fn is_barred(phrase: [WordKey], screening: Screening) -> Bool {
+spec fn is_barred_in_all_rows(phrase: [WordKey], screening: Screening) -> Bool {
   (any each in screening.documents { is_from_body(phrase, each, screening.keys) })
     or any passage in screening.passages { is_from_passage(phrase, passage, screening.keys) }
 }
@@ -62,19 +63,21 @@ spec fn is_from_passage(phrase: [WordKey], passage: Span, keys: [WordKey]) -> Bo
   has_run(passage, phrase, keys) or is_all_of_short(passage, phrase, keys)
 }
 
-spec fn is_all_of_short(text: Span, phrase: [WordKey], keys: [WordKey]) -> Bool {
-  0 < phrase.size < 4 and reads(keys, text.start, text.end, phrase)
-}
-
 spec fn has_run(part: Span, phrase: [WordKey], keys: [WordKey]) -> Bool {
   any end in part.start + 4..=part.end { end <= keys.size and keys[end - 4..end] == phrase }
 }
 
-// Whether the phrase is shorter, and is all of this body or of a stretch that's protected in it.
-spec fn is_short_text(phrase: [WordKey], screened: Screened, keys: [WordKey]) -> Bool {
+// Whether the text is short, and the phrase is all of it.
+spec fn is_all_of_short(text: Span, phrase: [WordKey], keys: [WordKey]) -> Bool {
+  0 < phrase.size < 4 and reads(keys, text.start, text.end, phrase)
+}
+
+// Whether this document's own subject may not have the phrase. That's so if it's all of a short
+// text that's the document's body, or a stretch that's protected in it.
+spec fn is_barred_in_own_row(phrase: [WordKey], screened: Screened, keys: [WordKey]) -> Bool {
   body = screened.document.written_words()
-  0 < phrase.size < 4
-    and (reads(keys, body.start, body.end, phrase) or any span in screened.proposal.in_body {
+  is_all_of_short(body, phrase, keys)
+    or (0 < phrase.size < 4 and any span in screened.proposal.in_body {
       any stretch: Span {
         are_words_under(stretch, span, split(screened.document.body))
           and reads(keys, body.start + stretch.start, body.start + stretch.end, phrase)
@@ -93,7 +96,7 @@ spec fn reads(keys: [WordKey], start: Int, end: Int, phrase: [WordKey]) -> Bool 
 spec fn are_barred(barred: Phrases, screening: Screening) -> Bool {
   every phrase: List<WordKey> {
     barred.has(phrase)
-      == (is_barred(phrase, screening)
+      == (is_barred_in_all_rows(phrase, screening)
         and (phrase.size < 4 or any each in screening.documents {
           has_run(each.document.title_words, phrase, screening.keys)
         }))
@@ -113,7 +116,7 @@ pub fn find_barred(screening: Screening) -> Phrases {
       }
     }
 
-    add_runs(edit in_titles, each.document.title_words, screening.keys)
+    add_runs(edit in_titles, each.document.title_words, screening.keys, _ => true)
   }
 
   for done, each in screening.documents {
@@ -127,7 +130,7 @@ pub fn find_barred(screening: Screening) -> Phrases {
 
     body = each.document.written_words()
     if each.proposal.action != :produce {
-      add_runs_among(edit barred, body, screening.keys, in_titles)
+      add_runs(edit barred, body, screening.keys, run => in_titles.has(run))
     }
 
     if each.proposal.action == :withhold { add_if_short(edit barred, body, screening.keys) }
@@ -144,7 +147,7 @@ pub fn find_barred(screening: Screening) -> Phrases {
             }))
     }
 
-    add_runs_among(edit barred, passage, screening.keys, in_titles)
+    add_runs(edit barred, passage, screening.keys, run => in_titles.has(run))
     add_if_short(edit barred, passage, screening.keys)
   }
 
@@ -159,30 +162,23 @@ fn add_if_short(edit phrases: Phrases, text: Span, keys: [WordKey]) {
   if 0 < text.size() < run_size { phrases.add(keys[text.start..text.end]) }
 }
 
-fn add_runs(edit runs: Phrases, part: Span, keys: [WordKey]) {
-  claim every phrase: List<WordKey> {
-    runs.has(phrase) == ((old runs).has(phrase) or has_run(part, phrase, keys))
-  }
-
-  for end in part.start + run_size..part.end + 1 { runs.add(keys[end - run_size..end]) }
-}
-
-fn add_runs_among(edit runs: Phrases, part: Span, keys: [WordKey], wanted: Phrases) {
+fn add_runs(edit runs: Phrases, part: Span, keys: [WordKey], is_wanted: fn([WordKey]) -> Bool) {
   claim every phrase: List<WordKey> {
     runs.has(phrase)
-      == ((old runs).has(phrase) or (wanted.has(phrase) and has_run(part, phrase, keys)))
+      == ((old runs).has(phrase) or (has_run(part, phrase, keys) and is_wanted(phrase)))
   }
 
   for end in part.start + run_size..part.end + 1 {
     invariant every phrase: List<WordKey> {
       runs.has(phrase)
         == ((old runs).has(phrase)
-          or (wanted.has(phrase) and any done in part.start + 4..end {
+          or ((any done in part.start + 4..end {
             done <= keys.size and keys[done - 4..done] == phrase
-          }))
+          }) and is_wanted(phrase)))
     }
 
-    if wanted.has(keys[end - run_size..end]) { runs.add(keys[end - run_size..end]) }
+    run = keys[end - run_size..end]
+    if is_wanted(run) { runs.add(run) }
   }
 }
 
@@ -241,11 +237,11 @@ fn find_repeats(screened: Screened, screening: Screening, barred: Phrases) -> Li
     is_repeated == is_repeat(screened.document.title_words.start + at, screened, screening)
   }
 
-  short = short_texts(screened, screening.keys)
+  own = find_barred_in_own_row(screened, screening.keys)
   title = screened.document.title_words
   List.filled_by(title.size(), at => {
     is_in_phrase(title.start + at, title, screening.keys, barred)
-      or is_in_phrase(title.start + at, title, screening.keys, short)
+      or is_in_phrase(title.start + at, title, screening.keys, own)
   })
 }
 
@@ -279,9 +275,11 @@ fn is_in_phrase(word: Size, title: Span, keys: [WordKey], phrases: Phrases) -> B
   false
 }
 
-// Returns the body, and each stretch of protected text in it, if it's too short to have a run.
-fn short_texts(screened: Screened, keys: [WordKey]) -> Phrases {
-  claim every phrase: List<WordKey> { result.has(phrase) == is_short_text(phrase, screened, keys) }
+// Returns the body, and each stretch of protected text in it, if it's short.
+fn find_barred_in_own_row(screened: Screened, keys: [WordKey]) -> Phrases {
+  claim every phrase: List<WordKey> {
+    result.has(phrase) == is_barred_in_own_row(phrase, screened, keys)
+  }
 
   body = screened.document.written_words()
   words = split(screened.document.body)
@@ -290,9 +288,7 @@ fn short_texts(screened: Screened, keys: [WordKey]) -> Phrases {
   texts = [body] + stretches
   for done, text in texts {
     invariant every phrase: List<WordKey> {
-      short.has(phrase)
-        == (0 < phrase.size < 4
-          and any each in texts[..done] { reads(keys, each.start, each.end, phrase) })
+      short.has(phrase) == any each in texts[..done] { is_all_of_short(each, phrase, keys) }
     }
 
     add_if_short(edit short, text, keys)
