@@ -117,7 +117,7 @@ spec fn bytes_between(text: [u8], start: Int, end: Int) -> [u8] {
 }
 
 // Whether two texts are the same, apart from bytes that are inside the spans.
-pub spec fn differ_only_in(text: [u8], other: [u8], spans: [Span]) -> Bool {
+spec fn differ_only_in(text: [u8], other: [u8], spans: [Span]) -> Bool {
   text.size == other.size and every at in 0..text.size {
     text[at] == other[at] or any span in spans { span.start <= at < span.end }
   }
@@ -144,6 +144,7 @@ pub spec fn hides_marked(
   }
 }
 
+// What's under a notice is gone: any other bytes there would have come out just the same.
 pub proof fn covered_words_are_gone(
   text: [u8],
   spans: [Span],
@@ -165,16 +166,6 @@ pub proof fn covered_words_are_gone(
   } by {
     shown_alike(text, other, spans, text.size)
   }
-}
-
-// What's under a notice is gone: any other bytes there would have come out just the same.
-pub proof fn covered_bytes_are_gone(text: Str, other: Str, spans: [Span]) {
-  require differ_only_in(text.bytes, other.bytes, spans)
-  claim if cover(text, spans) returns first and cover(other, spans) returns second {
-    first == second
-  }
-
-  if are_in_order(spans, text.size) { shown_alike(text.bytes, other.bytes, spans, text.size) }
 }
 
 proof fn shown_alike(text: [u8], other: [u8], spans: [Span], end: Int) {
