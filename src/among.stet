@@ -2,7 +2,7 @@
 // standard letter do, when only a few of them can give anything new.
 pub type Among = all | only(SortedOrigins)
 
-pub type SortedOrigins = List<Size> where it.is_sorted()
+type SortedOrigins = List<Size> where it.is_sorted()
 
 pub fn Among.of(origins: [Size]) -> Among {
   claim result is :only(sorted) and is_permutation(sorted, origins)

@@ -3,7 +3,7 @@
 // A blank body may still stand for something: a scan has a page that can't be read, and a link may
 // quote a message whose advice is all in its subject. So its written words, if it has any, are
 // followed by a *placeholder*. That's one word with the key `no_word`, which tags and links treat
-// like any other, but which takes up no bytes of its own, matches nothing and is never sought.
+// like any other, but which matches nothing and is never sought.
 //
 // A tag on the whole of a blank document speaks of its title and its placeholder.
 part of corpus
@@ -32,11 +32,18 @@ fn quoted_whole(file: CaseFile) -> Set<Text> {
 
 // Returns the body's words without any placeholder.
 pub fn Document.written_words(self) -> Span {
+  claim result.start == @body_words.start and @body_words.end - 1 <= result.end <= @body_words.end
+
   Span { ..@body_words, end: @body_words.end - if @body_kind.has_placeholder { 1 } else { 0 } }
 }
 
 // The span is empty if the body has none.
-pub fn Document.placeholder(self) -> Span { Span { ..@body_words, start: @written_words().end } }
+pub fn Document.placeholder(self) -> Span {
+  claim result.end == @body_words.end
+    and result.size() == if @body_kind.has_placeholder { 1 } else { 0 }
+
+  Span { ..@body_words, start: @written_words().end }
+}
 
 pub spec fn Document.has_body_part(self, words: Span) -> Bool {
   words.start < words.end and (words == @written_words() or words == @placeholder())
@@ -51,8 +58,8 @@ pub fn Document.body_parts(self) -> List<Span> {
   [@written_words(), @placeholder()].filter(words => words.size() > 0)
 }
 
-// Returns the bytes of each written word. A body with none has one span, for its placeholder, so
-// that a cover takes in whatever marks it does have.
+// Returns the bytes of each written word. A wordless body has one span, for its placeholder, so
+// that a cover takes in any punctuation that it has.
 pub fn Document.split_body(self) -> List<Span> {
   spans = split(@body)
   if spans.is_empty() { [Span { start: 0, end: @body.size }] } else { spans }

@@ -117,6 +117,11 @@ pub fn judge_words(
   }
 
   by_tags = judge_by_tags(corpus, wording, document, tagged, rules)
+  if document.rulings.is_empty() {
+    by_rulings = List<Verdict?>.filled(by_tags.verdicts.size, none)
+    return Judgment { verdicts: by_tags.verdicts, by_tags, by_rulings }
+  }
+
   winners = find_prevailing(corpus, document)
   by_rulings = winners.map(winner => verdict_of(document.rulings[try winner].finding))
   verdicts = List.filled_by(winners.size, at => {
