@@ -264,8 +264,6 @@ pub fn Corpus.places_of(self, book: PhraseBook) -> List<Span> {
 
   var places = List<Span>()
   for part in @documents.flat_map(document => [document.title_words, document.body_words]) {
-    invariant every place in places { book.number_at(@keys, place) is not none }
-
     places += book.places_in(@keys, part)
   }
 

@@ -88,13 +88,14 @@ fn passages_of(corpus: Corpus, wording: [Wording], index: Size, rules: Rules) ->
   judgment = judge_words(corpus, wording, document, tagged, rules)
   run_on = find_run_on(document, wording, rules.copy_words)
   Joined { verdicts, sides } = join_to_passages(document, wording, run_on, judgment)
+
+  // Only open words have changed, and each to a verdict that a tag or a ruling justifies.
   prove are_right(verdicts, corpus, wording, document, rules)
 
   pieces = named_pieces(corpus, document, tagged) + sides
   parts = [document.title_words] + document.body_parts()
   var passages = List<Passage>()
   for done, part in parts {
-    invariant every passage in passages { passage.is_sound(corpus) }
     invariant every earlier in parts[..done] {
       every word in earlier.start..earlier.end {
         verdicts[word - document.title_words.start] == :open

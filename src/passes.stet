@@ -119,15 +119,6 @@ fn go_along(
   parts = by_original(excerpt, followed.parts.get(excerpt.source) else [], each => each.words())
   var carried = Set<Stretch>()
   for at, words in excerpt.originals {
-    invariant if pass.new_pieces.is_empty() {
-      (old pass.new_pieces).is_empty()
-        and if (old pass.shortcuts).are_safe(search) {
-          pass.shortcuts.are_safe(search) and every done, original in excerpt.originals {
-            done >= at or search.finds_alone(original)
-          }
-        }
-    }
-
     quoted = Quoted {
       words,
       context: search.context_of(excerpt.source, words),

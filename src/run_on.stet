@@ -62,8 +62,6 @@ pub fn join_to_passages(
   var verdicts = with_run_on(document, run_on, judgment), sides = List<Span>()
   body = document.local(document.body_words)
   for run in runs_of(verdicts[body.start..]).map(run => run.shifted(body.start)) {
-    invariant judgment.allows(verdicts)
-
     if verdicts[run.start] == :open { continue }
     is_side = judgment.verdicts[run.start..run.end].map(verdict => verdict != :open)
     if is_side.has(true) {

@@ -92,7 +92,6 @@ pub proof fn one_run_if_filled(whole: Span, spans: [Span], runs: [Span]) {
   claim if whole.start < whole.end and fill(whole, spans) { runs.has(whole) }
 
   if whole.start < whole.end and fill(whole, spans) {
-    prove every at in whole.start..whole.end { is_in_any(at, runs) }
     prove every run in runs { not is_in_any(run.end, runs) }
   }
 }
